@@ -1,0 +1,52 @@
+// The instructions that a model is made of. Every goroutine of a function runs the same list of
+// them, from its own position and with its own copy of the variables.
+
+// The position of an instruction. The function itself starts at 0.
+pub type Address = Size
+
+// The number of a variable.
+pub type Slot = Size
+
+// The number of a place in the source that makes a channel.
+pub type Site = Size
+
+// A Bool is the number 0 or 1, and a slice is the number of its items.
+pub type Operand = unknown | nil | number(Int) | slot(Slot)
+
+pub type Operator = add | subtract | multiply | divide | remainder | least | greatest
+
+pub type Formula =
+  | value(Operand)
+  | length(Operand)
+  | capacity(Operand)
+  | arithmetic(Operator, Operand, Operand)
+
+pub type Test =
+  | is_true(Operand)
+  | is_nil(Operand)
+  | equal(Operand, Operand)
+  | less(Operand, Operand)
+
+// Goes on to the instruction's `next` if the test holds. If that isn't known, it may go either way.
+pub data Branch { test: Test, otherwise: Address }
+
+pub type Direction = send | receive
+
+// A case on an unknown channel, such as a timer's, may be taken at any time.
+pub data Case { direction: Direction, channel: Operand, next: Address, ok: Slot? = none }
+
+pub type Action =
+  | skip
+  | assign(Slot, Formula)
+  | branch(Branch)
+  | make_channel(Slot, Site, capacity: Operand)
+  | select(cases: List<Case>, fallback: Address?)  // A plain send or receive has just one case.
+  | close(Operand)
+  | start(Address)  // Starts a goroutine.
+  | call(Address)
+  | defer(Address)
+  | finish  // Runs the latest deferred call, or else returns to the caller.
+  | idle    // Runs for ever without touching a channel, so its deferred calls never run.
+  | exit    // Ends the whole program.
+
+pub data Instruction { line: Int, action: Action, next: Address = 0 }

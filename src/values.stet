@@ -1,0 +1,94 @@
+// What a goroutine knows about its variables.
+import ./code { Formula, Operand, Operator, Slot, Test }
+
+pub type Value =
+  | unknown
+  | nil
+  | not_nil
+  | number(Int)
+  | object(Size)  // A position in the state's list of channels.
+
+pub data Binding { slot: Slot, value: Value }
+
+// The bindings are sorted by slot and leave out what's unknown, so equal knowledge compares equal.
+pub type Values { pub readonly bindings: List<Binding> = [] }
+
+pub fn Values.new() -> Values { Values {} }
+
+pub fn Values.get(self, operand: Operand) -> Value {
+  match operand {
+    :unknown => :unknown
+    :nil => :nil
+    :number(number) => :number(number)
+    :slot(slot) => @bindings.first_where(binding => binding.slot == slot)?.value else :unknown
+  }
+}
+
+pub fn Values.set(edit self, slot: Slot, value: Value) {
+  @bindings.retain(binding => binding.slot != slot)
+  if value is :unknown { return }
+  position = @bindings.find_where(binding => binding.slot > slot) else @bindings.size
+  @bindings.insert(position, Binding { slot, value })
+}
+
+// Returns none if Go would overflow or divide by zero.
+fn calculate(operator: Operator, left: Int, right: Int) -> Int? {
+  match operator {
+    :add => left.checked_add(right)
+    :subtract => left.checked_sub(right)
+    :multiply => left.checked_mul(right)
+    :divide => left.checked_div(right)
+    :remainder => left - (try left.checked_div(right)) * right
+    :least => min(left, right)
+    :greatest => max(left, right)
+  }
+}
+
+pub fn Values.evaluate(self, formula: Formula, capacity_of: fn(Size) -> Value) -> Value {
+  match formula {
+    :value(operand) => @get(operand)
+    :length(operand) => match @get(operand) {
+      :number(length) => :number(length)
+      :nil => :number(0)
+      :unknown | :not_nil | :object(_) => :unknown
+    }
+    :capacity(operand) => if @get(operand) is :object(id) { capacity_of(id) } else { :unknown }
+    :arithmetic(operator, left, right) => {
+      (:number(a), :number(b)) = (@get(left), @get(right)) else return :unknown
+      :number(calculate(operator, a, b) else return :unknown)
+    }
+  }
+}
+
+// Returns none if the test could go either way.
+pub fn Values.answer(self, test: Test) -> Bool? {
+  match test {
+    :is_true(operand) => if @get(operand) is :number(number) { number != 0 } else { none }
+    :is_nil(operand) => match @get(operand) {
+      :nil => true
+      :not_nil | :object(_) => false
+      :number(length) if length > 0 => false
+      :number(_) | :unknown => none
+    }
+    :equal(left, right) => match (@get(left), @get(right)) {
+      (:number(a), :number(b)) => a == b
+      (:object(a), :object(b)) => a == b
+      else => none
+    }
+    :less(left, right) => match (@get(left), @get(right)) {
+      (:number(a), :number(b)) => a < b
+      else => none
+    }
+  }
+}
+
+// Remembers which way a test went, so that `if err != nil` and a later `if err == nil` agree.
+pub fn Values.assume(edit self, test: Test, holds: Bool) {
+  (slot, value): (Slot, Value) = match test {
+    :is_true(:slot(slot)) => (slot, :number(if holds { 1 } else { 0 }))
+    :is_nil(:slot(slot)) => (slot, if holds { :nil } else { :not_nil })
+    else => return
+  }
+
+  if @get(:slot(slot)) is :unknown { @set(slot, value) }
+}
