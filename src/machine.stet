@@ -1,0 +1,229 @@
+// Go's rules for goroutines and channels: which moves a state allows, and where each one leads.
+import ./channel { Channel }
+import ./code { Action, Address, Case, Instruction, Operand, Site }
+import ./values { Value, Values }
+
+pub data Goroutine {
+  number: Int,  // The function's own goroutine is 0, and its workers count up from 1.
+  at: Address,
+  pending: List<Address> = [],  // Deferred calls and return addresses. The last runs first.
+  values: Values = Values.new(),
+}
+
+pub type Object = channel(Site, Channel)
+
+pub type Panic = send_on_closed | close_of_closed | close_of_nil | negative_buffer
+
+pub type Status =
+  | running
+  | exited
+  | panicked(Panic)
+  | unknown_size(line: Int)  // The model can't go on without a number that it doesn't have.
+
+pub data State {
+  goroutines: List<Goroutine>,  // One that has finished is removed.
+  objects: List<Object> = [],
+  workers_started: Int = 0,
+  status: Status = :running,
+}
+
+pub fn start() -> State { State { goroutines: [Goroutine { number: 0, at: 0 }] } }
+
+pub type Choice =
+  | proceed  // For an instruction that has only one way on.
+  | decide(holds: Bool)
+  | take_case(Size)
+  | take_default
+  | hand_over(case: Size, receiver: Size, receiver_case: Size)
+
+// `mover` and a handover's `receiver` are positions in the state's list of goroutines.
+pub data Move { mover: Size, choice: Choice }
+
+pub fn State.instruction(self, code: [Instruction], mover: Size) -> read Instruction {
+  code[@goroutines[mover].at]
+}
+
+pub fn State.value(self, mover: Size, operand: Operand) -> Value {
+  @goroutines[mover].values.get(operand)
+}
+
+pub fn State.case(self, code: [Instruction], mover: Size, index: Size) -> Case? {
+  if mover >= @goroutines.size { return none }
+  :select(cases, _) = @instruction(code, mover).action else return none
+  cases.get(index)
+}
+
+pub fn State.channel(self, value: Value) -> Channel? {
+  if value is :object(id) and @objects[id] is :channel(_, channel) { channel } else { none }
+}
+
+// Whether a case can finish with no other goroutine's help. It's none for an unknown channel.
+fn State.is_ready(self, mover: Size, case: Case) -> Bool? {
+  value = @value(mover, case.channel)
+  if value is :nil { return false }
+  channel = try @channel(value)
+  match case.direction {
+    :send => channel.is_ready_to_send()
+    :receive => channel.is_ready_to_receive()
+  }
+}
+
+pub fn State.allows(self, code: [Instruction], move: Move) -> Bool {
+  Move { mover, choice } = move
+  if @status is not :running or mover >= @goroutines.size { return false }
+  action = @instruction(code, mover).action
+  match choice {
+    :proceed => action is not (:branch(_) | :select(_, _))
+    :decide(holds) =>
+      action is :branch(branch) and @goroutines[mover].values.answer(branch.test) != (not holds)
+    :take_case(index) => @case(code, mover, index) is some(case) and @is_ready(mover, case) != false
+
+    // A partner for a handover doesn't rule out the default, since it may not have arrived yet.
+    :take_default =>
+      action is :select(cases, some(_)) and cases.all(case => @is_ready(mover, case) != true)
+    :hand_over(index, receiver, receiver_index) => {
+      sent = @case(code, mover, index) else return false
+      received = @case(code, receiver, receiver_index) else return false
+      value = @value(mover, sent.channel)
+      mover != receiver
+        and sent.direction is :send
+        and received.direction is :receive
+        and value == @value(receiver, received.channel)
+        and @channel(value)?.needs_handover() == true
+        // One of the two has to be waiting, and a select with a default never waits.
+        and (action is :select(_, none) or @instruction(code, receiver).action is :select(_, none))
+    }
+  }
+}
+
+// Every move that the state allows.
+pub fn State.moves(self, code: [Instruction]) -> List<Move> {
+  var moves = List<Move>(), sends = List<(Size, Size)>(), receives = List<(Size, Size)>()
+  for mover, goroutine in @goroutines {
+    match code[goroutine.at].action {
+      :branch(_) => for holds in [true, false] {
+        moves.push(Move { mover, choice: :decide(holds) })
+      }
+      :select(cases, _) => {
+        for index, case in cases {
+          moves.push(Move { mover, choice: :take_case(index) })
+          match case.direction {
+            :send => sends.push((mover, index))
+            :receive => receives.push((mover, index))
+          }
+        }
+
+        moves.push(Move { mover, choice: :take_default })
+      }
+      else => moves.push(Move { mover, choice: :proceed })
+    }
+  }
+
+  for (mover, index) in sends {
+    for (receiver, receiver_index) in receives {
+      moves.push(Move { mover, choice: :hand_over(index, receiver, receiver_index) })
+    }
+  }
+
+  moves.filter(move => @allows(code, move))
+}
+
+pub fn Move.involves(self, position: Size) -> Bool {
+  @mover == position or (@choice is :hand_over(_, receiver, _) and receiver == position)
+}
+
+pub fn State.after(take self, code: [Instruction], move: Move) -> State {
+  proved require @allows(code, move)
+
+  Move { mover, choice } = move
+  instruction = code[@goroutines[mover].at]
+  match choice {
+    :proceed => @proceed(mover, instruction)
+    :decide(holds) => {
+      :branch(branch) = instruction.action else panic("only a branch is decided")
+      @goroutines[mover].values.assume(branch.test, holds)
+      @goroutines[mover].at = if holds { instruction.next } else { branch.otherwise }
+    }
+    :take_case(index) => @take_case(mover, @case(code, mover, index) else panic("no such case"))
+    :take_default => {
+      :select(_, some(fallback)) = instruction.action else panic("no default to take")
+      @goroutines[mover].at = fallback
+    }
+    :hand_over(index, receiver, receiver_index) => {
+      sent = @case(code, mover, index) else panic("no such case")
+      received = @case(code, receiver, receiver_index) else panic("no such case")
+      @goroutines[mover].enter(sent, ok: :unknown)
+      @goroutines[receiver].enter(received, ok: :number(1))
+    }
+  }
+
+  self
+}
+
+fn Goroutine.enter(edit self, case: Case, ok: Value) {
+  if case.ok is some(slot) { @values.set(slot, ok) }
+  @at = case.next
+}
+
+fn State.take_case(edit self, mover: Size, case: Case) {
+  proved require @is_ready(mover, case) != false
+
+  var ok = Value.unknown
+  if @value(mover, case.channel) is :object(id) and edit @objects[id] is :channel(_, channel) {
+    match case.direction {
+      :send => if not channel.send() { @status = :panicked(:send_on_closed) }
+      :receive => ok = :number(if channel.receive() { 1 } else { 0 })
+    }
+  }
+
+  @goroutines[mover].enter(case, ok)
+}
+
+fn State.proceed(edit self, mover: Size, instruction: Instruction) {
+  @goroutines[mover].at = instruction.next
+  match instruction.action {
+    :skip => {}
+    :assign(slot, formula) => {
+      value = @goroutines[mover].values.evaluate(formula, id => @capacity_of(id))
+      @goroutines[mover].values.set(slot, value)
+    }
+    :make_channel(slot, site, capacity) => {
+      :number(number) = @value(mover, capacity) else return @stop(:unknown_size(instruction.line))
+      if number < 0 { return @stop(:panicked(:negative_buffer)) }
+      size = Size.of(number) else return @stop(:unknown_size(instruction.line))
+      @goroutines[mover].values.set(slot, :object(@objects.size))
+      @objects.push(:channel(site, Channel.new(size)))
+    }
+    :close(operand) => @close(@value(mover, operand))
+    :start(entry) => {
+      @workers_started += 1
+      values = @goroutines[mover].values
+      @goroutines.push(Goroutine { number: @workers_started, at: entry, values })
+    }
+    :call(entry) => {
+      @goroutines[mover].pending.push(instruction.next)
+      @goroutines[mover].at = entry
+    }
+    :defer(entry) => @goroutines[mover].pending.push(entry)
+    :finish => match @goroutines[mover].pending.pop() {
+      some(address) => @goroutines[mover].at = address
+      none => _ = @goroutines.remove(mover)
+    }
+    :idle => _ = @goroutines.remove(mover)
+    :exit => @stop(:exited)
+    :branch(_) | :select(_, _) => panic("a branch or a select needs a choice")
+  }
+}
+
+fn State.stop(edit self, status: Status) { @status = status }
+
+fn State.capacity_of(self, id: Size) -> Value {
+  if @channel(:object(id)) is some(channel) { :number(channel.capacity) } else { :unknown }
+}
+
+fn State.close(edit self, value: Value) {
+  if value is :nil { return @stop(:panicked(:close_of_nil)) }
+  if value is :object(id) and edit @objects[id] is :channel(_, channel) and not channel.close() {
+    @stop(:panicked(:close_of_closed))
+  }
+}
