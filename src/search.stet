@@ -1,0 +1,44 @@
+// Looks for a schedule that goes wrong.
+import ./code { Instruction }
+import ./machine { Panic }
+import ./schedule { Schedule }
+import ./space { Budget, Space }
+
+// Why a search couldn't cover every ordering.
+pub type Gap = limit | unknown_size(line: Int)
+
+pub type Verdict =
+  | safe
+  | stranded(Schedule, waiting: List<Size>)  // Positions among the goroutines at its end.
+  | panics(Schedule, Panic)
+  | incomplete(Gap)
+
+fn schedule_to(code: [Instruction], explored: Space, position: Size) -> Schedule {
+  var schedule = Schedule.new(code)
+  for move in explored.path_to(position) {
+    if not schedule.extend(move) { panic("the search made an illegal move") }
+  }
+
+  schedule
+}
+
+// A stranded goroutine is reported ahead of a panic, and either of them ahead of a gap.
+pub fn search(code: [Instruction], edit budget: Budget) -> Verdict {
+  explored = space.explore(code, edit budget)
+  if explored.ending is :deadlock(position) {
+    schedule = schedule_to(code, explored, position)
+    waiting = List.filled_by(schedule.end.goroutines.size, each => Size(each))
+    return :stranded(schedule, waiting)
+  }
+
+  var gap: Gap? = if explored.ending is :out_of_budget { :limit } else { none }
+  for position in 0..explored.states.size {
+    match explored.states.key_at(position).status {
+      :running | :exited => {}
+      :panicked(reason) => return :panics(schedule_to(code, explored, position), reason)
+      :unknown_size(line) => gap = gap else :unknown_size(line)
+    }
+  }
+
+  if gap is some(reason) { :incomplete(reason) } else { :safe }
+}

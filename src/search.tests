@@ -1,0 +1,44 @@
+import ./code { Branch }
+import ./samples { in_order, make, receive, send }
+
+fn verdict_of(code: [Instruction], limit: Size = 100_000) -> Verdict {
+  var budget = Budget { left: limit }
+  search(code, edit budget)
+}
+
+// Two workers each send once, and only one value is received.
+fn first_of_two(capacity: Int) -> List<Instruction> {
+  in_order([make(0, capacity), :start(5), :start(5), receive(0, 4), :finish, send(0, 4)])
+}
+
+test "a worker whose value nobody takes is stranded, unless there's a buffer" {
+  :stranded(schedule, waiting) = verdict_of(first_of_two(0)) else panic("not stranded")
+  expect waiting == [0] and schedule.end.goroutines.map(goroutine => goroutine.at) == [5]
+  expect verdict_of(first_of_two(1)) is :safe
+}
+
+test "a search that's cut short anywhere never says that all is well" {
+  expect verdict_of(first_of_two(0), limit: each(0..200)) is (:incomplete(:limit) | :stranded(_, _))
+}
+
+test "starting workers without end runs into the limit" {
+  var code = in_order([make(0, 0), :start(3), :finish, send(0, 2)])
+  code[1].next = 1
+  expect verdict_of(code) is :incomplete(:limit)
+}
+
+test "a panic in just one ordering is found" {
+  code = in_order([make(0, 1), :start(4), :close(:slot(0)), :finish, send(0, 3)])
+  expect verdict_of(code) is :panics(_, :send_on_closed)
+}
+
+test "a buffer of unknown size is a gap, but doesn't hide what happens on another path" {
+  unsized: code.Action = :make_channel(0, 0, :unknown)
+  expect verdict_of(in_order([unsized, :finish])) is :incomplete(:unknown_size(0))
+  either: code.Action = :branch(Branch { test: :is_true(:unknown), otherwise: 2 })
+  expect verdict_of(in_order([either, unsized, make(0, 0), send(0, 4), :finish])) is :stranded(_, _)
+}
+
+test "nobody waits in a program that has exited" {
+  expect verdict_of(in_order([make(0, 0), :start(3), :exit, send(0, 4), :finish])) is :safe
+}
