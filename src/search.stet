@@ -2,7 +2,8 @@
 import ./code { Instruction }
 import ./machine { Panic }
 import ./schedule { Schedule }
-import ./space { Budget, Space }
+import ./shortcuts { Shortcuts }
+import ./space { Budget }
 
 // Why a search couldn't cover every ordering.
 pub type Gap = limit | unknown_size(line: Int)
@@ -13,20 +14,12 @@ pub type Verdict =
   | panics(Schedule, Panic)
   | incomplete(Gap)
 
-fn schedule_to(code: [Instruction], explored: Space, position: Size) -> Schedule {
-  var schedule = Schedule.new(code)
-  for move in explored.path_to(position) {
-    if not schedule.extend(move) { panic("the search made an illegal move") }
-  }
-
-  schedule
-}
-
 // A stranded goroutine is reported ahead of a panic, and either of them ahead of a gap.
 pub fn search(code: [Instruction], edit budget: Budget) -> Verdict {
-  explored = space.explore(code, edit budget)
+  shortcuts = Shortcuts.new(code)
+  explored = space.explore(shortcuts, edit budget)
   if explored.ending is :deadlock(position) {
-    schedule = schedule_to(code, explored, position)
+    schedule = explored.schedule_to(shortcuts, position)
     waiting = List.filled_by(schedule.end.goroutines.size, each => Size(each))
     return :stranded(schedule, waiting)
   }
@@ -35,7 +28,7 @@ pub fn search(code: [Instruction], edit budget: Budget) -> Verdict {
   for position in 0..explored.states.size {
     match explored.states.key_at(position).status {
       :running | :exited => {}
-      :panicked(reason) => return :panics(schedule_to(code, explored, position), reason)
+      :panicked(reason) => return :panics(explored.schedule_to(shortcuts, position), reason)
       :unknown_size(line) => gap = gap else :unknown_size(line)
     }
   }

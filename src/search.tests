@@ -42,3 +42,11 @@ test "a buffer of unknown size is a gap, but doesn't hide what happens on anothe
 test "nobody waits in a program that has exited" {
   expect verdict_of(in_order([make(0, 0), :start(3), :exit, send(0, 4), :finish])) is :safe
 }
+
+test "thirty identical workers are checked in little work" {
+  var actions: List<code.Action> = [make(0, 0)]
+  for _ in 0..30 { actions.push(:start(62)) }
+  for i in 0..30 { actions.push(receive(0, 32 + i)) }
+  actions.extend([:finish, send(0, 61)])
+  expect verdict_of(in_order(actions), limit: 10_000) is :safe
+}

@@ -1,6 +1,8 @@
 // Walks through the states that a model can reach, nearest first.
 import ./code { Instruction }
 import ./machine { Move, State }
+import ./schedule { Schedule }
+import ./shortcuts { Shortcuts }
 
 // Work is counted by the size of the states that are built, so that it bounds memory as well as
 // time, even in a function that starts workers without end.
@@ -27,17 +29,17 @@ pub fn is_deadlocked(code: [Instruction], state: State) -> Bool {
 }
 
 // Stops at the first deadlock.
-pub fn explore(code: [Instruction], edit budget: Budget) -> Space {
+pub fn explore(shortcuts: Shortcuts, edit budget: Budget) -> Space {
   var states = Set.of([machine.start()]), arrivals = List<(Size, Move)>(), at = 0
   while at < states.size {
     state = copy states.key_at(at)
-    moves = state.moves(code)
-    if moves.is_empty() and is_deadlocked(code, state) {
+    moves = shortcuts.moves(state)
+    if moves.is_empty() and is_deadlocked(shortcuts.code, state) {
       return Space { states, arrivals, ending: :deadlock(at) }
     }
 
     for move in moves {
-      next = state.after(code, move)
+      next = shortcuts.step(state, move)
       if not budget.spend(next) { return Space { states, arrivals, ending: :out_of_budget } }
       if states.put(next) { arrivals.push((at, move)) }
     }
@@ -49,7 +51,7 @@ pub fn explore(code: [Instruction], edit budget: Budget) -> Space {
 }
 
 // A shortest list of moves from the start to this state.
-pub fn Space.path_to(self, position: Size) -> List<Move> {
+fn Space.path_to(self, position: Size) -> List<Move> {
   var path = List<Move>(), at = position
   while at > 0 {
     (previous, move) = @arrivals[at - 1]
@@ -58,4 +60,33 @@ pub fn Space.path_to(self, position: Size) -> List<Move> {
   }
 
   path.reversed()
+}
+
+// The path's moves name goroutines by their positions in tidied states. So this follows the path in
+// a tidied state that keeps their numbers, and makes each move for the goroutines with those
+// numbers.
+pub fn Space.schedule_to(self, shortcuts: Shortcuts, position: Size) -> Schedule {
+  var schedule = Schedule.new(shortcuts.code), tidied = machine.start()
+  for move in @path_to(position) {
+    mover = same_goroutine(tidied, move.mover, schedule.end)
+    choice: machine.Choice = match move.choice {
+      :hand_over(case, receiver, receiver_case) =>
+        :hand_over(case, same_goroutine(tidied, receiver, schedule.end), receiver_case)
+      else => move.choice
+    }
+
+    if not tidied.allows(shortcuts.code, move) or not schedule.extend(Move { mover, choice }) {
+      panic("the search made an illegal move")
+    }
+
+    tidied = shortcuts.tidy(tidied.after(shortcuts.code, move))
+  }
+
+  schedule
+}
+
+fn same_goroutine(from: State, position: Size, to: State) -> Size {
+  number = from.goroutines[position].number
+  to.goroutines.find_where(goroutine => goroutine.number == number)
+    else panic("tidying adds no goroutine")
 }

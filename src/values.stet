@@ -31,6 +31,36 @@ pub fn Values.set(edit self, slot: Slot, value: Value) {
   @bindings.insert(position, Binding { slot, value })
 }
 
+pub fn Values.retain(edit self, should_keep: fn(Slot) -> Bool) {
+  @bindings.retain(binding => should_keep(binding.slot))
+}
+
+pub fn Values.renumber_objects(edit self, new_ids: [Size]) {
+  for edit binding in @bindings {
+    if binding.value is :object(id) { binding.value = :object(new_ids[id]) }
+  }
+}
+
+fn sort_key(binding: Binding) -> (Int, Int, Int) {
+  match binding.value {
+    :unknown => (binding.slot, 0, 0)
+    :nil => (binding.slot, 1, 0)
+    :not_nil => (binding.slot, 2, 0)
+    :number(number) => (binding.slot, 3, number)
+    :object(id) => (binding.slot, 4, id)
+  }
+}
+
+// An arbitrary order, for sorting.
+pub fn Values.comes_before(self, other: Values) -> Bool {
+  if @bindings.size != other.bindings.size { return @bindings.size < other.bindings.size }
+  for i, binding in @bindings {
+    if binding != other.bindings[i] { return sort_key(binding) < sort_key(other.bindings[i]) }
+  }
+
+  false
+}
+
 // Returns none if Go would overflow or divide by zero.
 fn calculate(operator: Operator, left: Int, right: Int) -> Int? {
   match operator {

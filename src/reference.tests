@@ -1,0 +1,166 @@
+// Compares the search with a slow, plain explorer on generated models. The plain one has its own
+// statement of Go's rules, and takes no shortcuts.
+import ./code { Action, Branch, Case, Direction, Instruction }
+import ./samples { case, in_order, make }
+import ./search
+import ./space { Budget }
+
+type Pipe = Size where it <= 1
+type Capacity = Size where it <= 2
+type Jump = Size where it <= 3
+data Use { direction: Direction, pipe: Pipe }
+
+// A jump is to a position in the same routine, so it may make a loop.
+type Step =
+  | plain(Use)
+  | either(Use, Use, Jump)
+  | poll(Use, Jump)
+  | close(Pipe)
+  | maybe_jump(Jump)
+  | jump(Jump)
+
+type Routine = List<Step> where it.size <= 3
+
+// The function starts two copies of `twin` and one of `other`, and then runs `own`.
+data Sample { capacities: [Capacity; 2], own: Routine, twin: Routine, other: Routine }
+
+fn add_routine(edit actions: List<Action>, routine: Routine) {
+  base = actions.size
+  for step in routine {
+    next = actions.size + 1
+    actions.push(match step {
+      :plain(use) => :select([case(use.direction, use.pipe, next)], none)
+      :either(first, second, to) => :select(
+        [
+          case(first.direction, first.pipe, next),
+          case(second.direction, second.pipe, base + min(to, routine.size)),
+        ],
+        none,
+      )
+      :poll(use, to) => :select([case(use.direction, use.pipe, next)], base + min(to, routine.size))
+      :close(pipe) => :close(:slot(pipe))
+      :maybe_jump(to) =>
+        :branch(Branch { test: :is_true(:unknown), otherwise: base + min(to, routine.size) })
+      :jump(to) =>
+        :branch(Branch { test: :is_true(:number(0)), otherwise: base + min(to, routine.size) })
+    })
+  }
+
+  actions.push(:finish)
+}
+
+fn code_of(sample: Sample) -> List<Instruction> {
+  twin = 6 + sample.own.size
+  other = twin + sample.twin.size + 1
+  var actions: List<Action> = [make(0, sample.capacities[0]), make(1, sample.capacities[1])]
+  actions.extend([:start(twin), :start(other), :start(twin)])
+  for routine in [sample.own, sample.twin, sample.other] { add_routine(edit actions, routine) }
+  in_order(actions)
+}
+
+data World { at: [Size; 4], queued: [Int; 2], closed: [Bool; 2], has_panicked: Bool }
+
+fn routines(sample: Sample) -> [Routine; 4] { [sample.own, sample.twin, sample.other, sample.twin] }
+
+fn step_of(sample: Sample, world: World, who: Int) -> Step? {
+  routines(sample)[who].get(world.at[who])
+}
+
+// What a step offers to do, and where it goes then.
+fn offers(step: Step?, at: Size) -> List<(Use, Size)> {
+  match step {
+    some(:plain(use) | :poll(use, _)) => [(use, at + 1)]
+    some(:either(first, second, to)) => [(first, at + 1), (second, to)]
+    else => []
+  }
+}
+
+fn moved(take world: World, who: Int, to: Size) -> World {
+  world.at[who] = to
+  world
+}
+
+// Each world that can come next, with the goroutines that moved.
+fn futures(sample: Sample, world: World) -> List<(World, List<Int>)> {
+  var found = List<(World, List<Int>)>()
+  if world.has_panicked { return found }
+  for who in 0..4 {
+    step = step_of(sample, world, who) else continue
+    var is_ready = false
+    for (use, to) in offers(step, world.at[who]) {
+      var next = moved(world, who, to)
+      pipe = use.pipe
+      if use.direction is :send and world.closed[pipe] {
+        next.has_panicked = true
+      } else if use.direction is :send and world.queued[pipe] < sample.capacities[pipe] {
+        next.queued[pipe] += 1
+      } else if use.direction is :receive and world.queued[pipe] > 0 {
+        next.queued[pipe] -= 1
+      } else if use.direction is :send or not world.closed[pipe] {
+        if use.direction is :receive or sample.capacities[pipe] > 0 { continue }
+        for partner in 0..4 {
+          theirs = step_of(sample, world, partner)
+          if partner == who or (step is :poll(_, _) and theirs is some(:poll(_, _))) { continue }
+          for (wanted, then) in offers(theirs, world.at[partner]) {
+            if wanted == Use { direction: :receive, pipe } {
+              found.push((moved(next, partner, then), [who, partner]))
+            }
+          }
+        }
+
+        continue
+      }
+
+      is_ready = true
+      found.push((next, [who]))
+    }
+
+    match step {
+      :poll(_, to) => if not is_ready { found.push((moved(world, who, to), [who])) }
+      :close(pipe) => {
+        var next = moved(world, who, world.at[who] + 1)
+        next.has_panicked = world.closed[pipe]
+        next.closed[pipe] = true
+        found.push((next, [who]))
+      }
+      :maybe_jump(to) => for way in [to, world.at[who] + 1] {
+        found.push((moved(world, who, way), [who]))
+      }
+      :jump(to) => found.push((moved(world, who, to), [who]))
+      :plain(_) | :either(_, _, _) => {}
+    }
+  }
+
+  found
+}
+
+type Outcome = safe | stranded | panics
+
+fn plain_outcome(sample: Sample) -> Outcome {
+  first = World { at: [0; 4], queued: [0; 2], closed: [false; 2], has_panicked: false }
+  var worlds = Set.of([first]), at = 0
+  while at < worlds.size {
+    world = copy worlds.key_at(at)
+    next = futures(sample, world)
+    is_unfinished = [0, 1, 2, 3].any(who => step_of(sample, world, who) is not none)
+    if next.is_empty() and is_unfinished and not world.has_panicked { return :stranded }
+    for (future, _) in next { worlds.add(future) }
+    at += 1
+  }
+
+  if worlds.any(world => world.has_panicked) { :panics } else { :safe }
+}
+
+fn outcome(sample: Sample) -> Outcome {
+  var budget = Budget { left: 10_000_000 }
+  match search.search(code_of(sample), edit budget) {
+    :safe => :safe
+    :stranded(_, _) => :stranded
+    :panics(_, _) => :panics
+    :incomplete(_) => panic("the budget is ample")
+  }
+}
+
+test "the search agrees with a plain explorer" (sample: Sample) {
+  expect outcome(sample) == plain_outcome(sample)
+}

@@ -1,0 +1,102 @@
+// Ways to explore fewer states without missing a stranded goroutine or a panic.
+import ./code { Instruction, Slot }
+import ./flow
+import ./machine { Choice, Goroutine, Move, Object, State }
+
+pub type Shortcuts {
+  pub readonly code: List<Instruction>,
+  live: List<Set<Slot>>,
+  is_private: List<Bool>,
+}
+
+pub fn Shortcuts.new(take code: List<Instruction>) -> Shortcuts {
+  live = flow.live_slots(code)
+  is_private = List.filled_by(code.size, at => is_private_step(code[at], at))
+  Shortcuts { code, live, is_private }
+}
+
+// No other goroutine can affect or observe a private step, so it can be taken ahead of theirs.
+// Every loop has a step that leads backward, and that one is left out, or a loop could starve the
+// others.
+fn is_private_step(instruction: Instruction, at: Int) -> Bool {
+  is_local = match instruction.action {
+    :skip | :assign(_, _) | :branch(_) | :make_channel(_, _, _) => true
+    :start(_) | :call(_) | :defer(_) | :finish | :idle => true
+    :select(_, _) | :close(_) | :exit => false
+  }
+
+  is_local and flow.successors(instruction).all(next => next > at)
+}
+
+// Whether a goroutine is in the same state as the one before it.
+fn is_twin(state: State, position: Size) -> Bool {
+  position > 0 and state.goroutines[position] == state.goroutines[position - 1]
+}
+
+// Whether the move only repeats, for a twin, what an earlier move does.
+fn is_repeat(state: State, move: Move) -> Bool {
+  is_twin(state, move.mover)
+    or (move.choice is :hand_over(_, receiver, _)
+      and is_twin(state, receiver)
+      and receiver - 1 != move.mover)
+}
+
+// The moves that are worth trying. There are none only if the state allows none.
+pub fn Shortcuts.moves(self, state: State) -> List<Move> {
+  if state.goroutines.find_where(goroutine => @is_private[goroutine.at]) is some(mover) {
+    choices: [Choice] = [:proceed, :decide(true), :decide(false)]
+    moves = choices.map(choice => Move { mover, choice }).filter(move => state.allows(@code, move))
+    if not moves.is_empty() { return moves }
+  }
+
+  state.moves(@code).filter(move => not is_repeat(state, move))
+}
+
+fn comes_before(first: Goroutine, second: Goroutine) -> Bool {
+  if first.at != second.at { return first.at < second.at }
+  if first.pending != second.pending { return first.pending < second.pending }
+  first.values.comes_before(second.values)
+}
+
+// Forgets what can't matter again, and sorts the goroutines, so that equivalent states look alike.
+pub fn Shortcuts.tidy(self, take state: State) -> State {
+  if state.status is not :running { return State { goroutines: [], status: state.status } }
+  for edit goroutine in state.goroutines {
+    goroutine.values.retain(slot => {
+      @live[goroutine.at].has(slot) or goroutine.pending.any(at => @live[at].has(slot))
+    })
+  }
+
+  drop_unused_objects(edit state)
+  state.goroutines.sort_with(comes_before)
+  state
+}
+
+fn drop_unused_objects(edit state: State) {
+  var is_used = List.filled(state.objects.size, false)
+  for goroutine in state.goroutines {
+    for binding in goroutine.values.bindings {
+      if binding.value is :object(id) { is_used[id] = true }
+    }
+  }
+
+  if not is_used.has(false) { return }
+  var kept = List<Object>(), new_ids = List<Size>()
+  for id, object in state.objects {
+    new_ids.push(kept.size)
+    if is_used[id] { kept.push(object) }
+  }
+
+  state.objects = kept
+  for edit goroutine in state.goroutines { goroutine.values.renumber_objects(new_ids) }
+}
+
+// Makes a move, and forgets which goroutine is which.
+pub fn Shortcuts.step(self, take state: State, move: Move) -> State {
+  proved require state.allows(@code, move)
+
+  var next = @tidy(state.after(@code, move))
+  next.workers_started = 0
+  for edit goroutine in next.goroutines { goroutine.number = 0 }
+  next
+}
