@@ -136,16 +136,31 @@ fn futures(sample: Sample, world: World) -> List<(World, List<Int>)> {
 
 type Outcome = safe | stranded | panics
 
+// A goroutine is stranded in a world if no future has it move, or ends the program.
 fn plain_outcome(sample: Sample) -> Outcome {
   first = World { at: [0; 4], queued: [0; 2], closed: [false; 2], has_panicked: false }
-  var worlds = Set.of([first]), at = 0
+  var worlds = Set.of([first]), edges = List<(Int, Int, List<Int>)>(), at = 0
   while at < worlds.size {
-    world = copy worlds.key_at(at)
-    next = futures(sample, world)
-    is_unfinished = [0, 1, 2, 3].any(who => step_of(sample, world, who) is not none)
-    if next.is_empty() and is_unfinished and not world.has_panicked { return :stranded }
-    for (future, _) in next { worlds.add(future) }
+    for (future, movers) in futures(sample, worlds.key_at(at)) {
+      worlds.add(future)
+      edges.push((at, worlds.position(future) else panic("it was just added"), movers))
+    }
+
     at += 1
+  }
+
+  for who in 0..4 {
+    var has_hope = worlds.map(world => world.has_panicked or step_of(sample, world, who) is none)
+    loop {
+      known = has_hope.count(hope => hope)
+      for (from, to, movers) in reverse edges {
+        if has_hope[to] or movers.has(who) { has_hope[from] = true }
+      }
+
+      if has_hope.count(hope => hope) == known { break }
+    }
+
+    if has_hope.has(false) { return :stranded }
   }
 
   if worlds.any(world => world.has_panicked) { :panics } else { :safe }

@@ -1,9 +1,10 @@
 // Looks for a schedule that goes wrong.
 import ./code { Instruction }
+import ./endless
 import ./machine { Panic }
 import ./schedule { Schedule }
 import ./shortcuts { Shortcuts }
-import ./space { Budget }
+import ./space { Budget, Space }
 
 // Why a search couldn't cover every ordering.
 pub type Gap = limit | unknown_size(line: Int)
@@ -14,17 +15,33 @@ pub type Verdict =
   | panics(Schedule, Panic)
   | incomplete(Gap)
 
+fn stranded_at(shortcuts: Shortcuts, explored: Space, position: Size) -> Verdict {
+  schedule = explored.schedule_to(shortcuts, position)
+
+  // This only covers ground that the search has paid for already.
+  var budget = Budget { left: 1 << 56 }
+  waiting = List
+    .filled_by(schedule.end.goroutines.size, each => Size(each))
+    .filter(each => endless.can_move_again(shortcuts, schedule.end, each, edit budget) == false)
+  if waiting.is_empty() { panic("the schedule doesn't lead to what the search found") }
+  :stranded(schedule, waiting)
+}
+
 // A stranded goroutine is reported ahead of a panic, and either of them ahead of a gap.
 pub fn search(code: [Instruction], edit budget: Budget) -> Verdict {
   shortcuts = Shortcuts.new(code)
   explored = space.explore(shortcuts, edit budget)
-  if explored.ending is :deadlock(position) {
-    schedule = explored.schedule_to(shortcuts, position)
-    waiting = List.filled_by(schedule.end.goroutines.size, each => Size(each))
-    return :stranded(schedule, waiting)
+  var gap: Gap? = none
+  match explored.ending {
+    :deadlock(position) => return stranded_at(shortcuts, explored, position)
+    :out_of_budget => gap = :limit
+    :complete => match endless.find_stranded(shortcuts, explored, edit budget) {
+      :stranded(position) => return stranded_at(shortcuts, explored, position)
+      :out_of_budget => gap = :limit
+      :nobody => {}
+    }
   }
 
-  var gap: Gap? = if explored.ending is :out_of_budget { :limit } else { none }
   for position in 0..explored.states.size {
     match explored.states.key_at(position).status {
       :running | :exited => {}

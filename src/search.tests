@@ -50,3 +50,24 @@ test "thirty identical workers are checked in little work" {
   actions.extend([:finish, send(0, 61)])
   expect verdict_of(in_order(actions), limit: 10_000) is :safe
 }
+
+test "a worker is stranded even while two others talk for ever" {
+  code = in_order([
+    make(0, 0),
+    make(1, 0),
+    :start(5),
+    :start(6),
+    send(0, 4),
+    receive(0, 5),
+    send(1, 7),
+    :finish,
+  ])
+
+  :stranded(schedule, waiting) = verdict_of(code) else panic("not stranded")
+  expect waiting.map(each => schedule.end.goroutines[each].number) == [2]
+}
+
+test "a worker that could always get its turn isn't stranded" {
+  code = in_order([make(0, 0), :start(4), :start(4), receive(0, 3), send(0, 4)])
+  expect verdict_of(code) is :safe
+}

@@ -91,12 +91,18 @@ fn drop_unused_objects(edit state: State) {
   for edit goroutine in state.goroutines { goroutine.values.renumber_objects(new_ids) }
 }
 
-// Makes a move, and forgets which goroutine is which.
+// The number of a goroutine that `step` keeps track of.
+pub const watched = -1
+
+// Makes a move, and forgets which goroutine is which, apart from one that's watched.
 pub fn Shortcuts.step(self, take state: State, move: Move) -> State {
   proved require state.allows(@code, move)
 
   var next = @tidy(state.after(@code, move))
   next.workers_started = 0
-  for edit goroutine in next.goroutines { goroutine.number = 0 }
+  for edit goroutine in next.goroutines {
+    if goroutine.number != watched { goroutine.number = 0 }
+  }
+
   next
 }

@@ -1,4 +1,5 @@
 // Walks through the states that a model can reach, nearest first.
+import graph { Graph }
 import ./code { Instruction }
 import ./machine { Move, State }
 import ./schedule { Schedule }
@@ -20,6 +21,7 @@ pub type Ending = complete | deadlock(Size) | out_of_budget
 pub data Space {
   states: Set<State>,                 // A state is known by its position here, and the start is 0.
   arrivals: List<(Size, Move)> = [],  // How each state after the start was first reached.
+  edges: Graph,                       // Has a node for each state whose moves have all been tried.
   ending: Ending = :complete,
 }
 
@@ -30,24 +32,36 @@ pub fn is_deadlocked(code: [Instruction], state: State) -> Bool {
 
 // Stops at the first deadlock.
 pub fn explore(shortcuts: Shortcuts, edit budget: Budget) -> Space {
-  var states = Set.of([machine.start()]), arrivals = List<(Size, Move)>(), at = 0
+  var states = Set.of([machine.start()])
+  var arrivals = List<(Size, Move)>()
+  var edges = Graph.new()
+  var at = 0
   while at < states.size {
     state = copy states.key_at(at)
     moves = shortcuts.moves(state)
     if moves.is_empty() and is_deadlocked(shortcuts.code, state) {
-      return Space { states, arrivals, ending: :deadlock(at) }
+      return Space { states, arrivals, edges, ending: :deadlock(at) }
     }
 
     for move in moves {
       next = shortcuts.step(state, move)
-      if not budget.spend(next) { return Space { states, arrivals, ending: :out_of_budget } }
-      if states.put(next) { arrivals.push((at, move)) }
+      if not budget.spend(next) {
+        return Space { states, arrivals, edges, ending: :out_of_budget }
+      }
+
+      position = states.position(next) else states.size
+      edges.add(position)
+      if position == states.size {
+        states.put(next)
+        arrivals.push((at, move))
+      }
     }
 
+    edges.end_node()
     at += 1
   }
 
-  Space { states, arrivals }
+  Space { states, arrivals, edges }
 }
 
 // A shortest list of moves from the start to this state.
