@@ -1,0 +1,31 @@
+fn parsed(body: Str) -> syntax.File {
+  Parser.parse("package p\nconst two = 1 + 1\nfunc f(x int) \{\n{body}\n}")
+}
+
+fn form_of(file: syntax.File, text: Str) -> syntax.Form {
+  file.expressions.last_where(each => each.text == text)?.form else panic("no {text}")
+}
+
+test "a syntax error has its real line" {
+  expect Parser.parse("package p\n//line other.go:90\nfunc f( \{") fails SyntaxError { line: 3, .. }
+  expect Parser.parse(each([], [0xff, 0xfe])) fails SyntaxError { line: 1, .. }
+}
+
+test "only functions that make a channel are kept" {
+  file = Parser.parse(
+    "package p\ntype queue chan int\nfunc a() \{}\nfunc (s *S[T]) b() \{ use(make(queue)) }"
+  )
+
+  expect file.top_level.map(id => file.functions[id].name) == ["S.b"]
+}
+
+test "constants are worked out" {
+  expect form_of(parsed("use(make(chan int, two*3))"), "two*3") == :number(6)
+}
+
+test "a parameter hides a variable or a builtin of the same name" {
+  file = parsed("use(make(chan int), x, func(x int, close func(int)) \{ close(x) })")
+  mentions = file.expressions.filter(each => each.text == "x").map(each => each.form)
+  expect mentions.size == 2 and mentions[0] != mentions[1]
+  expect form_of(file, "close(x)") is :call(:other(_), _)
+}

@@ -1,0 +1,79 @@
+// A Go file, cut down to what matters for channels. Nodes refer to each other by their positions
+// in the file's lists, because a deeply nested value can't be passed from Go.
+import ./code { Direction, Operator }
+
+pub type ExpressionId = Size
+pub type StatementId = Size
+pub type FunctionId = Size
+pub type VariableId = Size  // Two variables with the same name have different ids.
+pub type Label = Size
+pub type Block = List<StatementId>
+
+pub data File {
+  expressions: List<Expression>,
+  statements: List<Statement>,
+  functions: List<Function>,
+  variable_names: List<Text>,
+  top_level: List<FunctionId>,  // Only those that make a channel somewhere inside.
+}
+
+pub data Function { name: Text, line: Int, parameters: List<VariableId>, body: Block }
+
+// The text is the source, on one line, and shortened if it's long.
+pub data Expression { line: Int, text: Text, form: Form }
+
+pub type Comparison = equal | not_equal | less | less_or_equal | greater | greater_or_equal
+
+pub type Form =
+  | number(Int)  // Any integer or Bool constant.
+  | nil
+  | variable(VariableId)
+  | field(parts: List<ExpressionId>)  // A field or a package-level name, known by its text.
+  | length(ExpressionId)
+  | capacity(ExpressionId)
+  | arithmetic(operator: Operator, left: ExpressionId, right: ExpressionId)
+  | compare(comparison: Comparison, left: ExpressionId, right: ExpressionId)
+  | negation(ExpressionId)
+  | both(left: ExpressionId, right: ExpressionId)
+  | either(left: ExpressionId, right: ExpressionId)
+  | address(ExpressionId)
+  | make_channel(capacity: ExpressionId)
+  | receive(ExpressionId)
+  | closure(FunctionId)
+  | call(callee: Callee, arguments: List<ExpressionId>)
+  | other(parts: List<ExpressionId>)  // Anything else, with every expression that's inside it.
+
+pub type Callee = literal(FunctionId) | close | other(ExpressionId)
+
+pub type Target = blank | declare(VariableId) | existing(ExpressionId)
+
+pub data Clause {
+  line: Int,
+  direction: Direction,
+  channel: ExpressionId,
+  sent: ExpressionId?,
+  targets: List<Target>,  // The value that's received, and then `ok`.
+  body: Block,
+}
+
+pub data Loop { condition: ExpressionId, body: Block, post: Block }
+
+pub type RangeKind = channel | integer | list | other
+
+pub data Range { kind: RangeKind, over: ExpressionId, key: Target, value: Target, body: Block }
+
+pub data Statement { line: Int, kind: Kind }
+
+// A switch, a break, a continue and a goto all become jumps.
+pub type Kind =
+  | evaluate(ExpressionId)
+  | assign(targets: List<Target>, values: List<ExpressionId>)  // There are as many of each.
+  | select(clauses: List<Clause>, fallback: Block?)
+  | go(call: ExpressionId)
+  | defer(call: ExpressionId)
+  | choose(condition: ExpressionId, then: Block, otherwise: Block)
+  | repeat(Loop)
+  | range(Range)
+  | label(Label)
+  | jump(Label)
+  | finish(results: List<ExpressionId>)
