@@ -12,6 +12,7 @@ import (
 	"go/scanner"
 	"go/token"
 	"go/types"
+	"slices"
 	"strings"
 )
 
@@ -26,9 +27,10 @@ type converter struct {
 	// needs no types.
 	info      *types.Info
 	variables map[*ast.Object]Int
-	labels    Int
+	lastLabel Int
 	owner     string // The declaration that's being converted, after which literals are named.
 	literals  int
+	problem   error
 }
 
 func Parse(source []byte) (File, error) {
@@ -57,7 +59,14 @@ func Parse(source []byte) (File, error) {
 		}
 		return false
 	})
-	return c.out, nil
+	return c.out, c.problem
+}
+
+// reject reports a mistake that go/parser leaves to the compiler.
+func (c *converter) reject(node ast.Node, message string) {
+	if c.problem == nil {
+		c.problem = SyntaxError{c.line(node), message}
+	}
 }
 
 func inferTypes(files *token.FileSet, tree *ast.File) *types.Info {
@@ -309,11 +318,18 @@ func (c *converter) function(name string, receiver *ast.FieldList, signature *as
 	for _, parameter := range append(names(receiver), names(signature.Params)...) {
 		function.Parameters = append(function.Parameters, c.variable(parameter))
 	}
-	for _, statement := range body.List {
-		if e, isExpression := statement.(*ast.ExprStmt); isExpression {
-			function.Body = append(function.Body, push(&c.out.Statements, Statement{c.line(e), KindEvaluate{c.expression(e.X)}}))
+	b := &block{converter: c, scope: scope{labels: map[string]Int{}, ways: map[string]ways{}}}
+	if signature.Results != nil {
+		for _, field := range signature.Results.List {
+			for _, result := range field.Names {
+				id := c.variable(result)
+				b.assign(result, TargetDeclare{id}, c.zero(result, field.Type))
+				b.results = append(b.results, c.made(result, FormVariable{id}))
+			}
 		}
 	}
+	b.statements(body.List)
+	function.Body = b.ids
 	return push(&c.out.Functions, function)
 }
 
@@ -329,4 +345,361 @@ func names(fields *ast.FieldList) (list []*ast.Ident) {
 		list = append(list, field.Names...)
 	}
 	return list
+}
+
+func (c *converter) zero(name *ast.Ident, declared ast.Expr) Int {
+	var form Form = FormOther{}
+	switch kind := c.typeOf(declared).(type) {
+	case *types.Basic:
+		if kind.Info()&(types.IsInteger|types.IsBoolean) != 0 {
+			form = FormNumber{0}
+		}
+	case *types.Chan, *types.Slice, *types.Pointer, *types.Interface, *types.Signature:
+		form = FormNil{}
+	}
+	return c.made(name, form)
+}
+
+// Statements
+
+// ways holds where a break and a continue go.
+type ways struct{ out, again Int }
+
+type scope struct {
+	results   []Int          // The function's named results, as expressions.
+	labels    map[string]Int // Where a goto goes.
+	ways      map[string]ways
+	innermost ways
+}
+
+// A block collects converted statements.
+type block struct {
+	*converter
+	scope
+	ids []Int
+}
+
+func (b *block) add(node ast.Node, kind Kind) {
+	b.ids = append(b.ids, push(&b.out.Statements, Statement{b.line(node), kind}))
+}
+
+func (b *block) assign(node ast.Node, target Target, value Int) {
+	b.add(node, KindAssign{[]Target{target}, []Int{value}})
+}
+
+func (b *block) nested(fill func(inner *block)) []Int {
+	inner := &block{converter: b.converter, scope: b.scope}
+	fill(inner)
+	return inner.ids
+}
+
+func (b *block) body(list ...ast.Stmt) []Int {
+	return b.nested(func(inner *block) { inner.statements(list) })
+}
+
+func (b *block) statements(list []ast.Stmt) {
+	for _, statement := range list {
+		b.statement(statement, "")
+	}
+}
+
+func (c *converter) newLabel() Int {
+	c.lastLabel++
+	return c.lastLabel
+}
+
+func (b *block) namedLabel(name *ast.Ident) Int {
+	if b.labels[name.Name] == 0 {
+		b.labels[name.Name] = b.newLabel()
+	}
+	return b.labels[name.Name]
+}
+
+func (c *converter) target(e ast.Expr) Target {
+	name, isName := ast.Unparen(e).(*ast.Ident)
+	if e == nil || isName && name.Name == "_" {
+		return TargetBlank{}
+	} else if isName && c.isLocal(name) && name.Obj.Pos() == name.Pos() {
+		return TargetDeclare{c.variable(name)}
+	}
+	return TargetExisting{c.expression(e)}
+}
+
+func (c *converter) targets(list []ast.Expr) (targets []Target) {
+	for _, e := range list {
+		targets = append(targets, c.target(e))
+	}
+	return targets
+}
+
+func (b *block) statement(statement ast.Stmt, label string) {
+	switch s := statement.(type) {
+	case *ast.ExprStmt:
+		b.add(s, KindEvaluate{b.expression(s.X)})
+	case *ast.SendStmt:
+		b.add(s, KindSelect{Clauses: []Clause{b.clause(s)}})
+	case *ast.IncDecStmt:
+		op := token.ADD
+		if s.Tok == token.DEC {
+			op = token.SUB
+		}
+		b.update(s.X, op, b.made(s, FormNumber{1}))
+	case *ast.AssignStmt:
+		if s.Tok == token.ASSIGN || s.Tok == token.DEFINE {
+			b.assignment(s)
+		} else {
+			// go/token lists `+=` and the others in the same order as their operators.
+			b.update(s.Lhs[0], s.Tok-token.ADD_ASSIGN+token.ADD, b.expression(s.Rhs[0]))
+		}
+	case *ast.DeclStmt:
+		b.declaration(s.Decl.(*ast.GenDecl))
+	case *ast.GoStmt:
+		b.add(s, KindGo{b.expression(s.Call)})
+	case *ast.DeferStmt:
+		b.add(s, KindDefer{b.expression(s.Call)})
+	case *ast.ReturnStmt:
+		b.finish(s)
+	case *ast.BlockStmt:
+		b.statements(s.List)
+	case *ast.IfStmt:
+		b.statement(s.Init, "")
+		b.add(s, KindChoose{b.expression(s.Cond), b.body(s.Body), b.body(s.Else)})
+	case *ast.LabeledStmt:
+		b.add(s, KindLabel{b.namedLabel(s.Label)})
+		b.statement(s.Stmt, s.Label.Name)
+	case *ast.BranchStmt:
+		b.branch(s)
+	case *ast.ForStmt, *ast.RangeStmt, *ast.SelectStmt, *ast.SwitchStmt, *ast.TypeSwitchStmt:
+		b.breakable(s, label)
+	}
+}
+
+// update converts `x += y` and its like.
+func (b *block) update(target ast.Expr, op token.Token, operand Int) {
+	var value Form = FormOther{[]Int{operand}}
+	if _, isName := ast.Unparen(target).(*ast.Ident); isName {
+		value = binary(op, b.expression(target), operand)
+	}
+	b.assign(target, b.target(target), b.made(target, value))
+}
+
+func (b *block) assignment(s *ast.AssignStmt) {
+	if len(s.Lhs) == 2 && len(s.Rhs) == 1 && received(s.Rhs[0]) != nil {
+		b.add(s, KindSelect{Clauses: []Clause{b.clause(s)}})
+	} else {
+		b.assignAll(s, b.targets(s.Lhs), s.Rhs)
+	}
+}
+
+// assignAll gives unknown values to targets that share one expression, as in `x, err := f()`.
+func (b *block) assignAll(node ast.Node, targets []Target, values []ast.Expr) {
+	ids := b.expressions(values)
+	if len(ids) != len(targets) {
+		b.add(node, KindEvaluate{b.made(values[0], FormOther{ids})})
+		ids = slices.Repeat([]Int{b.made(values[0], FormOther{})}, len(targets))
+	}
+	b.add(node, KindAssign{targets, ids})
+}
+
+func (b *block) declaration(declaration *ast.GenDecl) {
+	if declaration.Tok != token.VAR {
+		return
+	}
+	for _, spec := range declaration.Specs {
+		spec := spec.(*ast.ValueSpec)
+		var targets []ast.Expr
+		for _, name := range spec.Names {
+			targets = append(targets, name)
+			if len(spec.Values) == 0 {
+				b.assign(name, b.target(name), b.zero(name, spec.Type))
+			}
+		}
+		if len(spec.Values) > 0 {
+			b.assignment(&ast.AssignStmt{Lhs: targets, Rhs: spec.Values})
+		}
+	}
+}
+
+// finish sets any named results first, since a deferred call may read them.
+func (b *block) finish(s *ast.ReturnStmt) {
+	if len(b.results) == 0 {
+		b.add(s, KindFinish{b.expressions(s.Results)})
+		return
+	}
+	if len(s.Results) > 0 {
+		var targets []Target
+		for _, result := range b.results {
+			targets = append(targets, TargetExisting{result})
+		}
+		b.assignAll(s, targets, s.Results)
+	}
+	b.add(s, KindFinish{b.results})
+}
+
+func (b *block) branch(s *ast.BranchStmt) {
+	ways := b.innermost
+	if s.Label != nil {
+		ways = b.ways[s.Label.Name]
+	}
+	switch {
+	case s.Tok == token.BREAK && ways.out != 0:
+		b.add(s, KindJump{ways.out})
+	case s.Tok == token.CONTINUE && ways.again != 0:
+		b.add(s, KindJump{ways.again})
+	case s.Tok == token.GOTO && s.Label != nil && s.Label.Obj != nil:
+		b.add(s, KindJump{b.namedLabel(s.Label)})
+	case s.Tok != token.FALLTHROUGH:
+		b.reject(s, s.Tok.String()+" has nowhere to go")
+	}
+}
+
+func (b *block) breakable(statement ast.Stmt, label string) {
+	outer := b.innermost
+	b.innermost.out = b.newLabel()
+	switch statement.(type) {
+	case *ast.ForStmt, *ast.RangeStmt:
+		b.innermost.again = b.newLabel()
+	}
+	b.ways[label] = b.innermost
+
+	switch s := statement.(type) {
+	case *ast.ForStmt:
+		b.statement(s.Init, "")
+		condition := b.made(s, FormNumber{1})
+		if s.Cond != nil {
+			condition = b.expression(s.Cond)
+		}
+		b.add(s, KindRepeat{Loop{condition, b.loopBody(s.Body), b.body(s.Post)}})
+	case *ast.RangeStmt:
+		b.add(s, KindRange{Range{b.rangeKind(s), b.expression(s.X), b.target(s.Key), b.target(s.Value), b.loopBody(s.Body)}})
+	case *ast.SelectStmt:
+		b.selection(s)
+	case *ast.SwitchStmt:
+		b.statement(s.Init, "")
+		b.cases(s.Body, b.caseTest(s.Tag))
+	case *ast.TypeSwitchStmt:
+		b.typeSwitch(s)
+	}
+	b.add(statement, KindLabel{b.innermost.out})
+	b.innermost = outer
+}
+
+func (b *block) loopBody(body *ast.BlockStmt) []Int {
+	return b.nested(func(inner *block) {
+		inner.statements(body.List)
+		inner.add(body, KindLabel{b.innermost.again})
+	})
+}
+
+func (c *converter) rangeKind(s *ast.RangeStmt) RangeKind {
+	switch kind := c.typeOf(s.X).(type) {
+	case *types.Chan:
+		return RangeKindChannel
+	case *types.Slice, *types.Array:
+		return RangeKindList
+	case *types.Basic:
+		if kind.Info()&types.IsInteger != 0 {
+			return RangeKindInteger
+		}
+	}
+	return RangeKindOther
+}
+
+// received returns the channel of a receive, or nil for any other expression.
+func received(e ast.Expr) ast.Expr {
+	if unary, isUnary := ast.Unparen(e).(*ast.UnaryExpr); isUnary && unary.Op == token.ARROW {
+		return unary.X
+	}
+	return nil
+}
+
+func (c *converter) clause(communication ast.Stmt) Clause {
+	clause := Clause{Line: c.line(communication), Direction: DirectionReceive}
+	var channel ast.Expr
+	switch s := communication.(type) {
+	case *ast.SendStmt:
+		sent := c.expression(s.Value)
+		channel, clause.Direction, clause.Sent = s.Chan, DirectionSend, &sent
+	case *ast.ExprStmt:
+		channel = received(s.X)
+	case *ast.AssignStmt:
+		channel, clause.Targets = received(s.Rhs[0]), c.targets(s.Lhs)
+	}
+	if channel == nil {
+		c.reject(communication, "select case must be a send or a receive")
+		return clause
+	}
+	clause.Channel = c.expression(channel)
+	return clause
+}
+
+func (b *block) selection(s *ast.SelectStmt) {
+	var selection KindSelect
+	for _, each := range s.Body.List {
+		each := each.(*ast.CommClause)
+		if each.Comm == nil {
+			body := b.body(each.Body...)
+			selection.Fallback = &body
+		} else {
+			clause := b.clause(each.Comm)
+			clause.Body = b.body(each.Body...)
+			selection.Clauses = append(selection.Clauses, clause)
+		}
+	}
+	b.add(s, selection)
+}
+
+// caseTest evaluates a switch's tag once, and returns a way to compare a case with it.
+func (b *block) caseTest(tag ast.Expr) func(ast.Expr) Int {
+	if tag == nil {
+		return b.expression
+	}
+	saved := push(&b.out.VariableNames, b.text(tag))
+	b.assign(tag, TargetDeclare{saved}, b.expression(tag))
+	return func(e ast.Expr) Int {
+		form := FormCompare{ComparisonEqual, b.made(tag, FormVariable{saved}), b.expression(e)}
+		return push(&b.out.Expressions, Expression{b.line(e), b.text(tag) + " == " + b.text(e), form})
+	}
+}
+
+func (b *block) typeSwitch(s *ast.TypeSwitchStmt) {
+	b.statement(s.Init, "")
+	b.statement(s.Assign, "")
+	b.cases(s.Body, func(e ast.Expr) Int {
+		return push(&b.out.Expressions, Expression{b.line(e), "case " + b.text(e), FormOther{}})
+	})
+}
+
+// cases writes a switch as a row of tests that jump, and then the bodies in order.
+func (b *block) cases(body *ast.BlockStmt, test func(ast.Expr) Int) {
+	var entries []Int
+	otherwise := b.innermost.out
+	for _, each := range body.List {
+		entry, list := b.newLabel(), each.(*ast.CaseClause).List
+		entries = append(entries, entry)
+		if list == nil {
+			otherwise = entry
+		}
+		for _, e := range list {
+			jump := b.nested(func(inner *block) { inner.add(e, KindJump{entry}) })
+			b.add(e, KindChoose{Condition: test(e), Then: jump})
+		}
+	}
+	b.add(body, KindJump{otherwise})
+	for i, each := range body.List {
+		list := each.(*ast.CaseClause).Body
+		b.add(each, KindLabel{entries[i]})
+		b.statements(list)
+		if !fallsThrough(list) {
+			b.add(each, KindJump{b.innermost.out})
+		}
+	}
+}
+
+func fallsThrough(list []ast.Stmt) bool {
+	if len(list) == 0 {
+		return false
+	}
+	last, isBranch := list[len(list)-1].(*ast.BranchStmt)
+	return isBranch && last.Tok == token.FALLTHROUGH
 }

@@ -29,3 +29,29 @@ test "a parameter hides a variable or a builtin of the same name" {
   expect mentions.size == 2 and mentions[0] != mentions[1]
   expect form_of(file, "close(x)") is :call(:other(_), _)
 }
+
+fn kinds(body: Str) -> List<syntax.Kind> {
+  file = parsed("_ = make(chan int)\n{body}")
+  file.functions[file.top_level[0]].body[1..].map(id => file.statements[id].kind)
+}
+
+test "a receive with `ok` is a select with one case" {
+  [:select([clause], none)] = kinds("v, ok := <-c") else panic("not a select")
+  expect clause.direction is :receive and clause.targets is [:declare(_), :declare(_)]
+}
+
+test "`:=` reuses a variable of the same scope" {
+  expect kinds("x, y := 1, 2") is [:assign([:existing(_), :declare(_)], _)]
+}
+
+test "a range over a channel is recognized even if the type of its values is unknown" {
+  [_, :range(range), _] =
+    kinds("c := make(chan image.Image, other.Size)\nfor range c \{}") else panic("no range")
+
+  expect range.kind is :channel
+}
+
+test "mistakes that only the compiler would catch are syntax errors too" {
+  body = each("break", "switch \{ default: continue }", "goto nowhere", "select \{ case f(): }")
+  expect kinds(body) fails SyntaxError { line: 5, .. }
+}
