@@ -28,7 +28,12 @@ pub type Test =
   | less(Operand, Operand)
 
 // Goes on to the instruction's `next` if the test holds. If that isn't known, it may go either way.
-pub data Branch { test: Test, otherwise: Address }
+pub data Branch {
+  test: Test,
+  otherwise: Address,
+  if_holds: Text = "",  // How a schedule describes each way.
+  if_fails: Text = "",
+}
 
 pub type Direction = send | receive
 

@@ -1,0 +1,135 @@
+// A function's instructions as they're being written, with what has been seen of its variables.
+//
+// In the machine, a new goroutine gets a copy of its parent's variables, where in Go it shares
+// them. That comes to the same unless a variable changes while it's shared. So this notes when each
+// one is written and captured, and marks those whose copies could go stale.
+import /src/code { Action, Address, Instruction, Operand, Slot }
+import /src/model { Escape, Origin }
+
+// The number of instructions that had been written when something happened.
+pub type Time = Size
+
+pub data Variable {
+  name: Text,
+  owner: Int,  // The goroutine that declares it.
+  declared: Time,
+  is_outside: Bool = false,  // A field, say, which may change at any time.
+  captured: Time? = none,    // When another goroutine last read it.
+  written: Time? = none,
+  is_written_by_defer: Bool = false,
+  is_untracked: Bool = false,
+  escape: Escape? = none,
+}
+
+// An instruction that gives a variable an unknown value, which may turn out to be a count.
+pub data Input { at: Address, slot: Slot }
+
+// Where the code that's being written will run.
+pub data Context {
+  goroutine: Int = 0,
+  is_repeated: Bool = false,
+  loop_start: Time? = none,  // Of the outermost loop around it in the same call.
+  is_deferred: Bool = false,
+  stale: (Time, Time)? = none,        // Variables declared in this span are gone when it runs.
+  passed_on: (Time, Escape)? = none,  // It's in a function value, which began at this time.
+}
+
+pub data Draft {
+  code: List<Instruction> = [Instruction { line: 0, action: :skip }],
+  current: Address = 0,  // Always a skip, which the next instruction replaces.
+  context: Context = Context {},
+  variables: List<Variable> = [],
+  origins: List<Origin> = [],
+  inputs: List<Input> = [],
+  loop_tests: List<Address> = [],  // Branches that compare a loop's counter with its bound.
+}
+
+pub fn Draft.now(self) -> Time { @code.size }
+
+// A label is a skip. Once it's placed, it leads to the code that follows.
+pub fn Draft.label(edit self) -> Address {
+  @code.push(Instruction { line: 0, action: :skip })
+  @code.size - 1
+}
+
+pub fn Draft.emit(edit self, line: Int, action: Action) {
+  next = @label()
+  @code[@current] = Instruction { line, action, next }
+  @current = next
+}
+
+// Emits an action that goes on to `next`. What follows is out of reach until a label is placed.
+pub fn Draft.emit_toward(edit self, line: Int, action: Action, next: Address) {
+  @code[@current] = Instruction { line, action, next }
+  @current = @label()
+}
+
+pub fn Draft.jump(edit self, label: Address) {
+  is_backward = @code[label].next != 0
+  if is_backward { @end_loop(@code[label].next) }
+  @emit_toward(0, :skip, label)
+}
+
+pub fn Draft.place(edit self, label: Address) {
+  @emit_toward(0, :skip, label)
+  @code[label].next = @current
+}
+
+// A loop's later rounds put all of its writes after all of its captures.
+fn Draft.end_loop(edit self, start: Time) {
+  for edit variable in @variables {
+    (some(captured), some(written)) = (variable.captured, variable.written) else continue
+    if variable.declared <= start < min(captured, written) { variable.is_untracked = true }
+  }
+}
+
+pub fn Draft.declare(edit self, name: Str) -> Slot {
+  @variables.push(Variable { name, owner: @context.goroutine, declared: @now() })
+  @variables.size - 1
+}
+
+pub fn Draft.declare_outside(edit self, name: Str) -> Slot {
+  @variables.push(Variable { name, owner: 0, declared: 0, is_outside: true })
+  @variables.size - 1
+}
+
+pub fn Draft.read(edit self, slot: Slot) -> Operand {
+  now = @now()
+  edit variable = @variables[slot]
+  if variable.owner != @context.goroutine {
+    variable.captured = now
+    if variable.is_written_by_defer { variable.is_untracked = true }
+  }
+
+  if @context.stale is some((from, to)) and from < variable.declared < to {
+    variable.is_untracked = true
+  }
+
+  if @context.passed_on is some((start, escape)) and variable.declared < start {
+    variable.escape = variable.escape else escape
+  }
+
+  :slot(slot)
+}
+
+// Notes a write to a variable that has been declared already.
+pub fn Draft.note_write(edit self, slot: Slot) {
+  now = @now()
+  edit variable = @variables[slot]
+  variable.written = now
+  if @context.is_deferred { variable.is_written_by_defer = true }
+  if variable.owner != @context.goroutine or variable.captured is not none {
+    variable.is_untracked = true
+  }
+}
+
+pub fn Draft.escape(edit self, operand: Operand, line: Int, how: Str) {
+  if operand is :slot(slot) and @variables[slot].escape is none {
+    @variables[slot].escape = Escape { line, how }
+  }
+}
+
+pub fn Draft.input(edit self, line: Int, slot: Slot) {
+  @inputs.push(Input { at: @current, slot })
+  @emit(line, :assign(slot, :value(:unknown)))
+}

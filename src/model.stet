@@ -1,0 +1,20 @@
+// The model of one Go function.
+import ./code { Address, Instruction }
+
+// How a channel got out of the model's sight, as in "is passed to `f`".
+pub data Escape { line: Int, how: Text }
+
+// A place in the source that makes a channel. One that has an escape is unchecked: the code treats
+// it like any channel from outside, which never holds anyone up.
+pub data Origin { name: Text, line: Int, escape: Escape? = none }
+
+// A number that the function doesn't fix, such as `len(sizes)`. It's assigned at this address.
+pub data Count { name: Text, at: Address }
+
+pub data Model {
+  name: Text,
+  line: Int,
+  code: List<Instruction>,
+  origins: List<Origin>,  // One for each Site.
+  counts: List<Count>,
+}
