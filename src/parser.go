@@ -111,10 +111,12 @@ func push[T any](list *[]T, item T) Int {
 	return len(*list) - 1
 }
 
-// line ignores //line comments, since reports name the file that was read.
-func (c *converter) line(node ast.Node) Int {
-	return c.positions.PositionFor(node.Pos(), false).Line
+// lineAt ignores //line comments, since reports name the file that was read.
+func (c *converter) lineAt(position token.Pos) Int {
+	return c.positions.PositionFor(position, false).Line
 }
+
+func (c *converter) line(node ast.Node) Int { return c.lineAt(node.Pos()) }
 
 func (c *converter) text(node ast.Node) string {
 	start, end := c.positions.Offset(node.Pos()), c.positions.Offset(node.End())
@@ -314,7 +316,7 @@ func (c *converter) literal(e *ast.FuncLit) Int {
 }
 
 func (c *converter) function(name string, receiver *ast.FieldList, signature *ast.FuncType, body *ast.BlockStmt) Int {
-	function := Function{Name: name, Line: c.line(signature)}
+	function := Function{Name: name, Line: c.line(signature), LastLine: c.lineAt(body.Rbrace)}
 	for _, parameter := range append(names(receiver), names(signature.Params)...) {
 		function.Parameters = append(function.Parameters, c.variable(parameter))
 	}
@@ -376,7 +378,8 @@ type scope struct {
 type block struct {
 	*converter
 	scope
-	ids []Int
+	ids      []Int
+	loopInit ast.Stmt // In a loop's post statement, the statement that declared its variables.
 }
 
 func (b *block) add(node ast.Node, kind Kind) {
@@ -415,19 +418,24 @@ func (b *block) namedLabel(name *ast.Ident) Int {
 	return b.labels[name.Name]
 }
 
-func (c *converter) target(e ast.Expr) Target {
+func (b *block) target(e ast.Expr) Target {
 	name, isName := ast.Unparen(e).(*ast.Ident)
 	if e == nil || isName && name.Name == "_" {
 		return TargetBlank{}
-	} else if isName && c.isLocal(name) && name.Obj.Pos() == name.Pos() {
-		return TargetDeclare{c.variable(name)}
 	}
-	return TargetExisting{c.expression(e)}
+	if isName && b.isLocal(name) {
+		if name.Obj.Pos() == name.Pos() {
+			return TargetDeclare{b.variable(name)}
+		} else if b.loopInit != nil && name.Obj.Pos() >= b.loopInit.Pos() {
+			return TargetRenew{b.variable(name)}
+		}
+	}
+	return TargetExisting{b.expression(e)}
 }
 
-func (c *converter) targets(list []ast.Expr) (targets []Target) {
+func (b *block) targets(list []ast.Expr) (targets []Target) {
 	for _, e := range list {
-		targets = append(targets, c.target(e))
+		targets = append(targets, b.target(e))
 	}
 	return targets
 }
@@ -569,7 +577,7 @@ func (b *block) breakable(statement ast.Stmt, label string) {
 		if s.Cond != nil {
 			condition = b.expression(s.Cond)
 		}
-		b.add(s, KindRepeat{Loop{condition, b.loopBody(s.Body), b.body(s.Post)}})
+		b.add(s, KindRepeat{Loop{condition, b.loopBody(s.Body), b.post(s)}})
 	case *ast.RangeStmt:
 		b.add(s, KindRange{Range{b.rangeKind(s), b.expression(s.X), b.target(s.Key), b.target(s.Value), b.loopBody(s.Body)}})
 	case *ast.SelectStmt:
@@ -588,6 +596,13 @@ func (b *block) loopBody(body *ast.BlockStmt) []Int {
 	return b.nested(func(inner *block) {
 		inner.statements(body.List)
 		inner.add(body, KindLabel{b.innermost.again})
+	})
+}
+
+func (b *block) post(s *ast.ForStmt) []Int {
+	return b.nested(func(inner *block) {
+		inner.loopInit = s.Init
+		inner.statement(s.Post, "")
 	})
 }
 
@@ -613,23 +628,23 @@ func received(e ast.Expr) ast.Expr {
 	return nil
 }
 
-func (c *converter) clause(communication ast.Stmt) Clause {
-	clause := Clause{Line: c.line(communication), Direction: DirectionReceive}
+func (b *block) clause(communication ast.Stmt) Clause {
+	clause := Clause{Line: b.line(communication), Direction: DirectionReceive}
 	var channel ast.Expr
 	switch s := communication.(type) {
 	case *ast.SendStmt:
-		sent := c.expression(s.Value)
+		sent := b.expression(s.Value)
 		channel, clause.Direction, clause.Sent = s.Chan, DirectionSend, &sent
 	case *ast.ExprStmt:
 		channel = received(s.X)
 	case *ast.AssignStmt:
-		channel, clause.Targets = received(s.Rhs[0]), c.targets(s.Lhs)
+		channel, clause.Targets = received(s.Rhs[0]), b.targets(s.Lhs)
 	}
 	if channel == nil {
-		c.reject(communication, "select case must be a send or a receive")
+		b.reject(communication, "select case must be a send or a receive")
 		return clause
 	}
-	clause.Channel = c.expression(channel)
+	clause.Channel = b.expression(channel)
 	return clause
 }
 

@@ -17,7 +17,13 @@ pub data File {
   top_level: List<FunctionId>,  // Only those that make a channel somewhere inside.
 }
 
-pub data Function { name: Text, line: Int, parameters: List<VariableId>, body: Block }
+pub data Function {
+  name: Text,
+  line: Int,
+  last_line: Int,
+  parameters: List<VariableId>,
+  body: Block,
+}
 
 // The text is the source, on one line, and shortened if it's long.
 pub data Expression { line: Int, text: Text, form: Form }
@@ -45,7 +51,11 @@ pub type Form =
 
 pub type Callee = literal(FunctionId) | close | other(ExpressionId)
 
-pub type Target = blank | declare(VariableId) | existing(ExpressionId)
+pub type Target =
+  | blank
+  | declare(VariableId)
+  | renew(VariableId)  // The `i++` of a for statement, which gives the next round its own `i`.
+  | existing(ExpressionId)
 
 pub data Clause {
   line: Int,

@@ -4,6 +4,7 @@
 // them. That comes to the same unless a variable changes while it's shared. So this notes when each
 // one is written and captured, and marks those whose copies could go stale.
 import /src/code { Action, Address, Instruction, Operand, Slot }
+import /src/flow
 import /src/model { Escape, Origin }
 
 // The number of instructions that had been written when something happened.
@@ -132,4 +133,17 @@ pub fn Draft.escape(edit self, operand: Operand, line: Int, how: Str) {
 pub fn Draft.input(edit self, line: Int, slot: Slot) {
   @inputs.push(Input { at: @current, slot })
   @emit(line, :assign(slot, :value(:unknown)))
+}
+
+// Takes a loop's condition, which was written before its body, to count rounds if the body changes
+// something that it reads. `i < n` does, but `queue.Len() > 0` doesn't.
+pub fn Draft.note_loop_tests(edit self, test_start: Address, body_start: Address) {
+  changed = Set.of(@code[body_start..].filter_map(each => flow.target(each.action)))
+  reads = @code[test_start..body_start].flat_map(each => flow.reads(each.action))
+  if not reads.any(slot => changed.has(slot)) { return }
+  for at in test_start..body_start {
+    if @code[at].action is :branch(branch) and branch.test is (:less(_, _) | :equal(_, _)) {
+      @loop_tests.push(at)
+    }
+  }
 }

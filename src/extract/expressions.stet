@@ -1,0 +1,213 @@
+part of lower
+
+const deepest_nesting = 2000
+
+// A variable of an enclosing function is outside this one.
+fn Lowering.slot_of(edit self, variable: VariableId) -> Slot {
+  if @slots.get(variable) is some(slot) { return slot }
+  slot = @draft.declare_outside(@file.variable_names[variable])
+  @slots[variable] = slot
+  slot
+}
+
+fn Lowering.outside_slot(edit self, text: Str) -> Slot {
+  if @outside.get(text) is some(slot) { return slot }
+  slot = @draft.declare_outside(text)
+  @outside[text] = slot
+  slot
+}
+
+// Reads an operand again, in the code that's being written now.
+fn Lowering.reread(edit self, operand: Operand) -> Operand {
+  if operand is :slot(slot) { @draft.read(slot) } else { operand }
+}
+
+fn Lowering.temporary(edit self, line: Int, formula: Formula) -> Slot {
+  slot = @draft.declare("")
+  @draft.emit(line, :assign(slot, formula))
+  slot
+}
+
+fn Lowering.operand(edit self, id: ExpressionId) -> Operand {
+  formula = @formula(id)
+  if formula is :value(operand) { return operand }
+  :slot(@temporary(@file.expressions[id].line, formula))
+}
+
+// An operand that later assignments can't change.
+fn Lowering.snapshot(edit self, id: ExpressionId) -> Operand {
+  formula = @formula(id)
+  if formula is :value(operand) and operand is not :slot(_) { return operand }
+  :slot(@temporary(@file.expressions[id].line, formula))
+}
+
+// An operand that's used as a number. An unknown one is named by its text, so that two uses of
+// `runtime.NumCPU()` can be the same count.
+fn Lowering.amount(edit self, id: ExpressionId) -> Operand {
+  operand = @operand(id)
+  if operand is not :unknown { return operand }
+  file = @file
+  slot = @outside_slot(file.expressions[id].text)
+  @draft.read(slot)
+}
+
+fn Lowering.discard(edit self, id: ExpressionId) { _ = @formula(id) }
+
+// Evaluates an expression whose value goes where the model can't follow.
+fn Lowering.escape(edit self, id: ExpressionId, how: Str) {
+  operand = @operand(id)
+  @draft.escape(operand, @file.expressions[id].line, how)
+}
+
+// Passes an argument to an unknown function. If that gets a variable's address, it's taken to set
+// the variable during the call, as json.Unmarshal does, and not to keep the address.
+fn Lowering.pass(edit self, id: ExpressionId, how: Str) {
+  file = @file
+  if file.expressions[id].form is :address(inner) and file.expressions[inner].form is :variable(_) {
+    @escape(inner, how)
+    @store(file.expressions[id].line, :existing(inner), :value(:unknown))
+  } else {
+    @escape(id, how)
+  }
+}
+
+// Emits whatever the expression does, and returns its value.
+fn Lowering.formula(edit self, id: ExpressionId) -> Formula {
+  max_depth deepest_nesting
+
+  file = @file
+  expression = file.expressions[id]
+  line = expression.line
+  match expression.form {
+    :number(number) => return :value(:number(number))
+    :nil => return :value(:nil)
+    :variable(variable) => {
+      slot = @slot_of(variable)
+      return :value(@draft.read(slot))
+    }
+    :field(parts) => {
+      for part in parts { @escape(part, "is used in `{expression.text}`") }
+      slot = @outside_slot(expression.text)
+      return :value(@draft.read(slot))
+    }
+    :length(of) => return :length(@amount(of))
+    :capacity(of) => return :capacity(@operand(of))
+    :arithmetic(operator, left, right) => {
+      first = @amount(left)
+      return :arithmetic(operator, first, @amount(right))
+    }
+    :compare(_, _, _) | :negation(_) | :both(_, _) | :either(_, _) => return :value(@truth(id))
+    :make_channel(capacity) => {
+      size = @amount(capacity)
+      slot = @draft.declare("")
+      site = @site_of(id)
+      @draft.emit(line, :make_channel(slot, site, size))
+      return :value(:slot(slot))
+    }
+    :receive(from) => {
+      channel = @operand(from)
+      next = @draft.label()
+      @draft.emit(line, :select([Case { direction: :receive, channel, next }], none))
+      @draft.place(next)
+    }
+    :address(of) => {
+      operand = @operand(of)
+      @draft.escape(operand, line, "has its address taken")
+      if operand is :slot(slot) and file.expressions[of].form is :variable(_) {
+        @draft.variables[slot].is_untracked = true
+      }
+    }
+    :closure(function) => @pass_on(function)
+    :call(_, _) => @call(id, :now)
+    :other(parts) => for part in parts { @escape(part, "is used in `{expression.text}`") }
+  }
+
+  :value(:unknown)
+}
+
+fn Lowering.site_of(edit self, id: ExpressionId) -> code.Site {
+  if @sites.get(id) is some(site) { return site }
+  site = @draft.origins.size
+  @draft.origins.push(Origin { name: @file.expressions[id].text, line: @file.expressions[id].line })
+  @sites[id] = site
+  site
+}
+
+// The value of a condition, as 1 or 0.
+fn Lowering.truth(edit self, id: ExpressionId) -> Operand {
+  slot = @draft.declare("")
+  (yes, no, end) = (@draft.label(), @draft.label(), @draft.label())
+  @condition(id, yes, no)
+  for (label, number) in [(yes, 1), (no, 0)] {
+    @draft.place(label)
+    @draft.emit_toward(@file.expressions[id].line, :assign(slot, :value(:number(number))), end)
+  }
+
+  @draft.place(end)
+  :slot(slot)
+}
+
+// Goes to `yes` if the expression is true, and to `no` if it isn't.
+fn Lowering.condition(edit self, id: ExpressionId, yes: Address, no: Address) {
+  max_depth deepest_nesting
+
+  file = @file
+  expression = file.expressions[id]
+  (test, is_negated): (Test, Bool) = match expression.form {
+    :number(number) => return @draft.jump(if number != 0 { yes } else { no })
+    :negation(inner) => return @condition(inner, no, yes)
+    :both(left, right) | :either(left, right) => {
+      rest = @draft.label()
+      if expression.form is :both(_, _) {
+        @condition(left, rest, no)
+      } else {
+        @condition(left, yes, rest)
+      }
+
+      @draft.place(rest)
+      return @condition(right, yes, no)
+    }
+    :compare(comparison, left, right) => {
+      first = @amount(left)
+      second = @amount(right)
+      @comparison(comparison, first, second)
+    }
+    else => {
+      operand = @operand(id)
+      (:is_true(@steady(operand)), false)
+    }
+  }
+
+  (next, otherwise) = if is_negated { (no, yes) } else { (yes, no) }
+  if_holds = "finds that `{expression.text}` is {not is_negated}"
+  if_fails = "finds that `{expression.text}` is {is_negated}"
+  @draft.emit_toward(expression.line, :branch(Branch { test, otherwise, if_holds, if_fails }), next)
+}
+
+// Returns a test, and whether the comparison is its opposite.
+fn Lowering.comparison(
+  self,
+  comparison: syntax.Comparison,
+  left: Operand,
+  right: Operand,
+) -> (Test, Bool) {
+  match comparison {
+    :equal | :not_equal => {
+      test: Test = match (left, right) {
+        (:nil, other) | (other, :nil) => :is_nil(@steady(other))
+        else => :equal(left, right)
+      }
+
+      (test, comparison is :not_equal)
+    }
+    :less => (:less(left, right), false)
+    :greater_or_equal => (:less(left, right), true)
+    :greater => (:less(right, left), false)
+    :less_or_equal => (:less(right, left), true)
+  }
+}
+
+// The machine remembers how a test of a slot went, which would be wrong for one that may change.
+fn Lowering.steady(self, operand: Operand) -> Operand {
+  if operand is :slot(slot) and @draft.variables[slot].is_outside { :unknown } else { operand }
+}

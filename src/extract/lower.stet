@@ -1,0 +1,143 @@
+// Turns a function's syntax into instructions. A function literal that's called on the spot, or by
+// `go` or `defer`, becomes part of the same code. One that's passed on is a function of its own.
+part expressions, statements
+
+import /src/code { Action, Address, Branch, Case, Formula, Operand, Slot, Test }
+import /src/model { Escape, Origin }
+import /src/syntax { ExpressionId, File, FunctionId, Label, VariableId }
+import ./draft { Context, Draft, Input }
+
+pub data Lowered { draft: Draft, passed_on: List<FunctionId> }
+
+type Lowering {
+  file: read File,
+  draft: Draft = Draft {},
+  slots: Map<VariableId, Slot> = Map(),
+  outside: Map<Text, Slot> = Map(),  // Fields and other values that are known only by their text.
+  sites: Map<ExpressionId, code.Site> = Map(),
+  labels: Map<Label, Address> = Map(),  // Those of the innermost function.
+  goroutines: Int = 0,
+  passed_on: List<FunctionId> = [],
+}
+
+pub fn lower(file: File, id: FunctionId) -> Lowered {
+  var lowering = Lowering { file }
+  body = lowering.draft.label()
+  prologue = lowering.draft.label()
+  lowering.draft.jump(prologue)
+  lowering.draft.place(body)
+  lowering.function_body(id, [])
+
+  // Only now is it known which outside values the body reads.
+  lowering.draft.place(prologue)
+  for slot in 0..lowering.draft.variables.size {
+    if lowering.draft.variables[slot].is_outside {
+      lowering.draft.input(file.functions[id].line, slot)
+    }
+  }
+
+  lowering.draft.emit_toward(0, :skip, body)
+  Lowered { draft: lowering.draft, passed_on: lowering.passed_on }
+}
+
+// A parameter that has no argument is unknown.
+fn Lowering.function_body(edit self, id: FunctionId, arguments: [Operand]) {
+  file = @file
+  function = file.functions[id]
+  outer_labels = replace(edit @labels, Map())
+  for i, parameter in function.parameters {
+    argument = @reread(arguments.get(i) else :unknown)
+    @store(function.line, :declare(parameter), :value(argument))
+  }
+
+  @block(function.body)
+  @draft.emit(function.last_line, :finish)
+  @labels = outer_labels
+}
+
+// What's needed to get back from writing a piece of code that runs elsewhere.
+data Detour { context: Context, resume: Address }
+
+fn Lowering.begin_detour(edit self, entry: Address, take context: Context) -> Detour {
+  resume = @draft.label()
+  @draft.jump(resume)
+  @draft.place(entry)
+  Detour { context: replace(edit @draft.context, context), resume }
+}
+
+fn Lowering.end_detour(edit self, take detour: Detour) {
+  @draft.context = detour.context
+  @draft.place(detour.resume)
+}
+
+type Timing = now | concurrent | deferred
+
+fn Lowering.context_for(edit self, timing: Timing) -> Context {
+  var context = Context { ..@draft.context, loop_start: none }
+  match timing {
+    :now => {}
+    :concurrent => {
+      @goroutines += 1
+      context.goroutine = @goroutines
+      context.is_deferred = false
+    }
+    :deferred => {
+      context.is_deferred = true
+
+      // Every round's deferred call would see the last round's variables.
+      if @draft.context.loop_start is some(start) {
+        context.stale = (context.stale?.0 else start, @draft.now())
+      }
+    }
+  }
+
+  context
+}
+
+fn Lowering.call(edit self, id: ExpressionId, timing: Timing) {
+  file = @file
+  line = file.expressions[id].line
+  :call(callee, argument_ids) = file.expressions[id].form else return @discard(id)
+  if callee is :other(function) {
+    @escape(function, "is used in `{file.expressions[function].text}`")
+    how = "is passed to `{file.expressions[function].text}`"
+    for argument in argument_ids { @pass(argument, how) }
+    return
+  }
+
+  var arguments = List<Operand>()
+  for argument in argument_ids { arguments.push(@snapshot(argument)) }
+  entry = @draft.label()
+  @draft.emit(line, match timing {
+    :now => :call(entry)
+    :concurrent => :start(entry)
+    :deferred => :defer(entry)
+  })
+
+  context = @context_for(timing)
+  detour = @begin_detour(entry, context)
+  match callee {
+    :literal(function) => @function_body(function, arguments)
+    :close => {
+      channel = @reread(arguments[0])
+      @draft.emit(line, :close(channel))
+      @draft.emit(line, :finish)
+    }
+    :other(_) => panic("an unknown function has no body")
+  }
+
+  @end_detour(detour)
+}
+
+// A function value may be called at any time and by anyone. Its body is written where nothing leads
+// to it, just to learn which of this function's variables it uses.
+fn Lowering.pass_on(edit self, id: FunctionId) {
+  if @draft.context.passed_on is none { @passed_on.push_unique(id) }
+  entry = @draft.label()
+  var context = @context_for(:concurrent)
+  escape = Escape { line: @file.functions[id].line, how: "is used by a function value" }
+  context.passed_on = (@draft.now(), escape)
+  detour = @begin_detour(entry, context)
+  @function_body(id, [])
+  @end_detour(detour)
+}

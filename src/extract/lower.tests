@@ -1,0 +1,59 @@
+import /src/parser { Parser }
+import /src/search
+import /src/space { Budget }
+
+// Runs the instructions just as they were written, in a function that has made `c`.
+fn strands(body: Str) -> Bool {
+  file = Parser.parse("package p\nfunc f() (err error) \{\nc := make(chan int)\n{body}\n}")
+  var budget = Budget { left: 100_000 }
+  match search.search(lower(file, file.top_level[0]).draft.code, edit budget) {
+    :safe => false
+    :stranded(_, _) => true
+    :panics(_, _) | :incomplete(_) => panic("neither safe nor stranded")
+  }
+}
+
+// Whether the body receives from `c` exactly this many times, on every path.
+fn receives(times: Int, body: Str) -> Bool {
+  not strands("go func() \{ for range {times} \{ c <- 1 } }()\n{body}")
+}
+
+expect receives(1, `<-c`) and not receives(2, `<-c`) and not receives(0, `<-c`)
+expect receives(3, `use(<-c + <-c, []int{<-c})`)
+expect receives(1, `if false && <-c > 0 || true { <-c }`)
+expect receives(3, `for i := 5; i >= 0; i -= 2 { <-c }`)
+expect receives(2, `for i := range 5 { if i == 1 { continue }; if i == 3 { break }; <-c }`)
+expect receives(2, `outer: for range 2 { for { <-c; continue outer } }`)
+expect receives(2, `i := 0; again: <-c; i++; if i < 2 { goto again }`)
+expect receives(2, `n := 1; switch n { case 0, 1: <-c; fallthrough; default: <-c; case 2: <-c }`)
+expect receives(1, `switch x.(type) { case int: <-c; default: <-c }`)
+expect receives(2, `a, b := 1, 2; a, b = b, a; for range a { <-c }`)
+expect receives(1, `func(from <-chan int) { <-from; return }(c)`)
+expect receives(1, `defer func() { <-c }(); if failed() { return }`)
+expect receives(1, `defer func() { if err != nil { <-c } }(); if err == nil { <-c }; return err`)
+expect receives(1, `verbose := flag(); if verbose { <-c }; if !verbose { <-c }`)
+expect not receives(1, `if s.verbose { <-c }; if !s.verbose { <-c }`)
+
+expect strands(`go func() { c <- 1 }(); select { case <-c: case <-time.After(d): }`)
+expect not strands(`go func() { select { case c <- 1: case <-ctx.Done(): } }()`)
+expect not strands(`go func() { select { case c <- 1: default: } }()`)
+expect strands(`go func() { c <- 1 }(); select {}`)
+expect strands(`go func() { for range c {} }(); c <- 1`)
+expect not strands(`go func() { for range c {} }(); defer close(c); c <- 1`)
+expect not strands(`go close(c); for { if _, ok := <-c; !ok { break } }`)
+
+test "a channel that's set to nil drops out of a select" {
+  body = `
+    a, b := c, make(chan int)
+    go close(a)
+    go func(out chan int) { out <- 1; close(out) }(b)
+    for a != nil || b != nil {
+      select { case _, ok := <-a: if !ok { a = nil }; case _, ok := <-b: if !ok { b = nil } }
+    }
+    `
+  expect not strands(body)
+}
+
+test "nesting that's too deep for the stack is refused" {
+  expect strands("use({"!".repeat(50_000)}x)") fails TooDeep {}
+}

@@ -1,0 +1,199 @@
+part of lower
+
+fn Lowering.block(edit self, block: [syntax.StatementId]) {
+  max_depth deepest_nesting
+
+  file = @file
+  for id in block { @statement(file.statements[id]) }
+}
+
+fn Lowering.address_of(edit self, label: Label) -> Address {
+  if @labels.get(label) is some(address) { return address }
+  address = @draft.label()
+  @labels[label] = address
+  address
+}
+
+fn Lowering.statement(edit self, statement: syntax.Statement) {
+  line = statement.line
+  match statement.kind {
+    :evaluate(id) => @discard(id)
+    :assign(targets, values) => @assign(line, targets, values)
+    :select(clauses, fallback) => @select(line, clauses, fallback)
+    :go(call) => @call(call, :concurrent)
+    :defer(call) => @call(call, :deferred)
+    :choose(condition, then, otherwise) => {
+      (yes, no, end) = (@draft.label(), @draft.label(), @draft.label())
+      @condition(condition, yes, no)
+      @draft.place(yes)
+      @block(then)
+      @draft.jump(end)
+      @draft.place(no)
+      @block(otherwise)
+      @draft.place(end)
+    }
+    :repeat(repeat) => @repeat(repeat)
+    :range(range) => if range.kind is :channel { @drain(line, range) } else { @count(line, range) }
+    :label(label) => {
+      address = @address_of(label)
+      @draft.place(address)
+    }
+    :jump(label) => {
+      address = @address_of(label)
+      @draft.jump(address)
+    }
+    :finish(results) => {
+      for result in results { @escape(result, "is returned") }
+      @draft.emit(line, :finish)
+    }
+  }
+}
+
+fn Lowering.assign(edit self, line: Int, targets: [syntax.Target], values: [ExpressionId]) {
+  var formulas = List<Formula>()
+  for value in values {
+    formulas.push(if values.size == 1 { @formula(value) } else { :value(@snapshot(value)) })
+  }
+
+  for i, target in targets {
+    if @sites.get(values[i]) is some(site) and @name_of(target) is some(name) {
+      @draft.origins[site].name = name
+    }
+
+    @store(line, target, formulas[i])
+  }
+}
+
+fn Lowering.name_of(self, target: syntax.Target) -> Text? {
+  match target {
+    :blank => none
+    :declare(variable) | :renew(variable) => @file.variable_names[variable]
+    :existing(id) => @file.expressions[id].text
+  }
+}
+
+fn Lowering.store(edit self, line: Int, target: syntax.Target, formula: Formula) {
+  file = @file
+  slot = match target {
+    :blank => return
+    :declare(variable) => {
+      new = @draft.declare(file.variable_names[variable])
+      @slots[variable] = new
+      new
+    }
+    :renew(variable) => @slot_of(variable)
+    :existing(id) => {
+      place = @formula(id)
+      if not (place is :value(:slot(local)) and not @draft.variables[local].is_outside) {
+        if formula is :value(operand) {
+          @draft.escape(operand, line, "is stored in `{file.expressions[id].text}`")
+        }
+      }
+
+      :value(:slot(existing)) = place else return
+      @draft.note_write(existing)
+      existing
+    }
+  }
+
+  if formula is not :value(:unknown) and not @draft.variables[slot].is_outside {
+    @draft.emit(line, :assign(slot, formula))
+  } else if target is :declare(_) or not @draft.context.is_repeated {
+    @draft.input(line, slot)
+  } else {
+    // A count is the same in every round, so a loop that waited for this to change would never end.
+    @draft.emit(line, :assign(slot, :value(:unknown)))
+  }
+}
+
+fn Lowering.select(edit self, line: Int, clauses: [syntax.Clause], fallback: syntax.Block?) {
+  if clauses.is_empty() and fallback is none { return @draft.emit(line, :idle) }
+  var cases = List<Case>()
+  for clause in clauses {
+    channel = @operand(clause.channel)
+    if clause.sent is some(sent) { @escape(sent, "is sent over a channel") }
+    ok: Slot? = if clause.targets.size == 2 { @draft.declare("") } else { none }
+    cases.push(Case { direction: clause.direction, channel, next: @draft.label(), ok })
+  }
+
+  (otherwise, end) = (@draft.label(), @draft.label())
+  @draft.emit(line, :select(cases, if fallback is none { none } else { otherwise }))
+  for i, clause in clauses {
+    @draft.place(cases[i].next)
+    if clause.targets.first() is some(target) { @store(clause.line, target, :value(:unknown)) }
+    if cases[i].ok is some(ok) { @store(clause.line, clause.targets[1], :value(:slot(ok))) }
+    @block(clause.body)
+    @draft.jump(end)
+  }
+
+  @draft.place(otherwise)
+  if fallback is some(body) { @block(body) }
+  @draft.place(end)
+}
+
+data OpenLoop { head: Address, body: Address, end: Address, outer: Context }
+
+fn Lowering.begin_loop(edit self) -> OpenLoop {
+  (head, body, end) = (@draft.label(), @draft.label(), @draft.label())
+  outer = @draft.context
+  @draft.context.is_repeated = true
+  @draft.context.loop_start = outer.loop_start else @draft.now()
+  @draft.place(head)
+  OpenLoop { head, body, end, outer }
+}
+
+fn Lowering.end_loop(edit self, take open: OpenLoop) {
+  @draft.jump(open.head)
+  @draft.place(open.end)
+  @draft.context = open.outer
+}
+
+fn Lowering.repeat(edit self, repeat: syntax.Loop) {
+  open = @begin_loop()
+  test_start = @draft.current
+  @condition(repeat.condition, open.body, open.end)
+  @draft.place(open.body)
+  body_start = @draft.current
+  @block(repeat.body)
+  @block(repeat.post)
+  @draft.note_loop_tests(test_start, body_start)
+  @end_loop(open)
+}
+
+// Branches on whether a range has another item.
+fn Lowering.ask_for_more(edit self, line: Int, range: syntax.Range, test: Test, open: OpenLoop) {
+  over = @file.expressions[range.over].text
+  (if_holds, if_fails) = ("finds more in `{over}`", "finds no more in `{over}`")
+  branch = Branch { test, otherwise: open.end, if_holds, if_fails }
+  @draft.emit_toward(line, :branch(branch), open.body)
+  @draft.place(open.body)
+}
+
+// A range over a channel.
+fn Lowering.drain(edit self, line: Int, range: syntax.Range) {
+  channel = @snapshot(range.over)
+  open = @begin_loop()
+  (ok, next) = (@draft.declare(""), @draft.label())
+  @draft.emit(line, :select([Case { direction: :receive, channel, next, ok }], none))
+  @draft.place(next)
+  @ask_for_more(line, range, :is_true(:slot(ok)), open)
+  @store(line, range.key, :value(:unknown))
+  @block(range.body)
+  @end_loop(open)
+}
+
+// A range over anything else, which has a round for each item.
+fn Lowering.count(edit self, line: Int, range: syntax.Range) {
+  over = @amount(range.over)
+  @draft.escape(over, line, "is ranged over in a way that isn't understood")
+  rounds = @temporary(line, if range.kind is :integer { :value(over) } else { :length(over) })
+  index = @temporary(line, :value(:number(0)))
+  open = @begin_loop()
+  @draft.loop_tests.push(@draft.current)
+  @ask_for_more(line, range, :less(:slot(index), :slot(rounds)), open)
+  @store(line, range.key, :value(if range.kind is :other { :unknown } else { :slot(index) }))
+  @store(line, range.value, :value(:unknown))
+  @block(range.body)
+  @draft.emit(line, :assign(index, :arithmetic(:add, :slot(index), :number(1))))
+  @end_loop(open)
+}
