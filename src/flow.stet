@@ -1,4 +1,5 @@
 // How control and data move through a list of instructions.
+import graph { Graph }
 import ./code { Action, Address, Branch, Case, Formula, Instruction, Operand, Slot, Test }
 
 // Where the same goroutine, or one that it starts, may go from here.
@@ -13,6 +14,8 @@ pub fn successors(instruction: Instruction) -> List<Address> {
     :finish | :idle | :exit => []
   }
 }
+
+pub fn graph_of(code: [Instruction]) -> Graph { Graph.of_lists(code.map(successors)) }
 
 fn operands(action: Action) -> List<Operand> {
   match action {
@@ -30,6 +33,32 @@ fn operands(action: Action) -> List<Operand> {
 
 pub fn reads(action: Action) -> List<Slot> {
   operands(action).filter_map(operand => if operand is :slot(slot) { slot } else { none })
+}
+
+pub fn with_operands(action: Action, change: fn(Operand) -> Operand) -> Action {
+  match action {
+    :assign(slot, formula) => :assign(slot, match formula {
+      :value(only) => :value(change(only))
+      :length(only) => :length(change(only))
+      :capacity(only) => :capacity(change(only))
+      :arithmetic(operator, left, right) => :arithmetic(operator, change(left), change(right))
+    })
+    :branch(branch) => {
+      test: Test = match branch.test {
+        :is_true(only) => :is_true(change(only))
+        :is_nil(only) => :is_nil(change(only))
+        :equal(left, right) => :equal(change(left), change(right))
+        :less(left, right) => :less(change(left), change(right))
+      }
+
+      :branch(Branch { ..branch, test })
+    }
+    :make_channel(slot, site, capacity) => :make_channel(slot, site, change(capacity))
+    :close(channel) => :close(change(channel))
+    :select(cases, fallback) =>
+      :select(cases.map(case => Case { ..case, channel: change(case.channel) }), fallback)
+    :skip | :start(_) | :call(_) | :defer(_) | :finish | :idle | :exit => action
+  }
 }
 
 // The slot that an action sets whichever way it goes on.

@@ -1,5 +1,5 @@
 // The model of one Go function.
-import ./code { Address, Instruction }
+import ./code { Address, Instruction, Site }
 
 // How a channel got out of the model's sight, as in "is passed to `f`".
 pub data Escape { line: Int, how: Text }
@@ -15,6 +15,6 @@ pub data Model {
   name: Text,
   line: Int,
   code: List<Instruction>,
-  origins: List<Origin>,  // One for each Site.
+  origins: Map<Site, Origin>,
   counts: List<Count>,
 }

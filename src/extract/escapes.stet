@@ -1,0 +1,58 @@
+// Finds the channels that leave the function, and takes them out of the model.
+import graph { Graph }
+import /src/code { Action, Site, Slot }
+import /src/flow
+import /src/model { Escape, Origin }
+import ./draft { Draft, Variable }
+
+fn escape_through(variable: Variable, origin: Origin) -> Escape? {
+  if variable.escape is some(escape) { return escape }
+  if not variable.is_untracked { return none }
+  how = "is in a variable that changes while a worker or a deferred call may use it"
+  Escape { line: origin.line, how }
+}
+
+// For each site that can be reached, the slots that may ever hold what it makes.
+fn holders(draft: Draft) -> Map<Site, List<Slot>> {
+  is_reached = flow.graph_of(draft.code).reached([0])
+  var copies = List.filled(draft.variables.size, List<Int>()), made = Map<Site, List<Int>>()
+  for at, instruction in draft.code {
+    match instruction.action {
+      :assign(to, :value(:slot(from))) => copies[from].push(to)
+      :make_channel(slot, site, _) if is_reached[at] => made.get_or_insert(site, []).push(slot)
+      else => {}
+    }
+  }
+
+  copy_graph = Graph.of_lists(copies)
+  Map.of_pairs(
+    made.map((site, slots) => (site, copy_graph.reachable(slots).map(slot => Size(slot))))
+  )
+}
+
+// Returns each site that can be reached, with the first way in which its channel leaves.
+pub fn remove_escaped(edit draft: Draft) -> Map<Site, Origin> {
+  var origins = Map<Site, Origin>(), holds_checked = Set<Slot>()
+  for site, slots in holders(draft) {
+    origin = draft.origins[site]
+    escapes = slots.filter_map(slot => escape_through(draft.variables[slot], origin))
+    origins[site] = Origin { ..origin, escape: escapes.min_by(escape => escape.line) }
+    if escapes.is_empty() { holds_checked.extend(slots) }
+  }
+
+  for edit instruction in draft.code {
+    action = flow.with_operands(instruction.action, operand => {
+      if operand is :slot(slot) and draft.variables[slot].is_untracked { :unknown } else { operand }
+    })
+
+    is_checked = flow.reads(action).any(slot => holds_checked.has(slot))
+    instruction.action = match action {
+      :make_channel(slot, _, _) if not holds_checked.has(slot) => :assign(slot, :value(:unknown))
+      :select(_, _) if not is_checked => flow.with_operands(action, _ => :unknown)
+      :close(_) if not is_checked => :skip
+      else => action
+    }
+  }
+
+  origins
+}

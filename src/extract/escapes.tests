@@ -1,0 +1,80 @@
+import ./sources { model_of, models_of }
+
+// How the channel `c` leaves, or "" if it doesn't.
+fn way_out(body: Str) -> Text {
+  model_of("c := make(chan int); {body}").origins.values()[0].escape?.how else ""
+}
+
+expect way_out(`go work(c)`) == "is passed to `work`"
+expect way_out(`d := c; e, _ := d, 1; defer s.stop(e)`) == "is passed to `s.stop`"
+expect way_out(`return c`) == "is returned"
+expect way_out(`out = c; return`) == "is returned"
+expect way_out(`s.results = c`) == "is stored in `s.results`"
+expect way_out(`all[0] = c`) == "is stored in `all[0]`"
+expect way_out(`global = c`) == "is stored in `global`"
+expect way_out(`requests <- c`) == "is sent over a channel"
+expect way_out(`p := &c`) == "has its address taken"
+expect way_out(`use(Job{done: c})`) == "is used in `done: c`"
+expect way_out(`group.Go(func() error { c <- 1; return nil })`) == "is used by a function value"
+
+test "no other way out is missed" {
+  body = each(
+    `use(&c)`,
+    `use((<-chan int)(c))`,
+    `use(map[chan int]bool{c: true})`,
+    `seen[c] = true`,
+    `list = append(list, c)`,
+    `var box any = c; use(box.(chan int))`,
+    `var box any = c; switch v := box.(type) { default: use(v) }`,
+    `use(func() chan int { return c }())`,
+    `use(func() { go func() { close(c) }() })`,
+    `go func(d chan int) { use(d) }(c)`,
+    `func(all ...chan int) { <-all[0] }(c)`,
+    `select { case other <- c: default: }`,
+    `for _, d := range []chan int{c} { <-d }`,
+    `panic(c)`,
+  )
+
+  expect way_out(body) != ""
+}
+
+test "a channel is unchecked if a worker's copy of its variable could go stale" {
+  body = each(
+    `go func() { <-c }(); c = nil`,
+    `go func() { c = nil }()`,
+    `for { c = other; go func() { <-c }() }`,
+    `defer func() { c = nil }(); go func() { <-c }()`,
+    `for range xs { d := c; defer close(d) }`,
+  )
+
+  expect way_out(body).starts_with("is in a variable that changes")
+}
+
+test "ordinary uses don't count as leaving" {
+  body = each(
+    `use(len(c), cap(c), c == nil, <-c); _ = c`,
+    `type job struct{ c int }; use(job{c: 1})`,
+    `go func(to chan<- int) { to <- 1 }(c); c = nil`,
+    `for range xs { d := c; go func() { <-d }() }`,
+    `{ c := 1; use(c) }`,
+    `use(func(c chan int) { <-c })`,
+  )
+
+  expect way_out(body) == ""
+}
+
+test "nothing is left in the code of a channel that leaves" {
+  code = model_of(`c := make(chan int); go work(c); <-c; close(c)`).code
+  expect code.all(instruction => match instruction.action {
+    :make_channel(_, _, _) | :close(_) => false
+    :select(cases, _) => cases.all(case => case.channel is :unknown)
+    else => true
+  })
+}
+
+test "a function value is modeled apart from the function that it's in" {
+  models = models_of(`c := make(chan int); handle(func() { d := make(chan int); c = d })`)
+  expect models.map(model => (model.name, model.origins.values().map(origin => origin.name)))
+    == [("f", ["c"]), ("f.func1", ["d"])]
+  expect models.all(model => model.origins.all((_, origin) => origin.escape is not none))
+}
