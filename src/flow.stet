@@ -15,6 +15,23 @@ pub fn successors(instruction: Instruction) -> List<Address> {
   }
 }
 
+pub fn with_successors(instruction: Instruction, change: fn(Address) -> Address) -> Instruction {
+  action: Action = match instruction.action {
+    :branch(branch) => :branch(Branch { ..branch, otherwise: change(branch.otherwise) })
+    :select(cases, fallback) => {
+      moved = cases.map(case => Case { ..case, next: change(case.next) })
+      return Instruction { line: instruction.line, action: :select(moved, fallback.map(change)) }
+    }
+    :finish | :idle | :exit => return Instruction { ..instruction, next: 0 }
+    :start(entry) => :start(change(entry))
+    :call(entry) => :call(change(entry))
+    :defer(entry) => :defer(change(entry))
+    :skip | :assign(_, _) | :make_channel(_, _, _) | :close(_) => instruction.action
+  }
+
+  Instruction { line: instruction.line, action, next: change(instruction.next) }
+}
+
 pub fn graph_of(code: [Instruction]) -> Graph { Graph.of_lists(code.map(successors)) }
 
 fn operands(action: Action) -> List<Operand> {

@@ -3,6 +3,7 @@ import /src/model { Model }
 import /src/syntax { File, FunctionId }
 import ./escapes
 import ./lower
+import ./slice
 
 pub type Extracted = modeled(Model) | too_large(name: Text, line: Int)
 
@@ -25,7 +26,7 @@ pub fn extract(file: File) -> List<Extracted> {
     model = Model {
       name: function.name,
       line: function.line,
-      code: draft.code,
+      code: slice.of(draft.code).apply(draft.code),
       origins,
       counts: [],
     }
