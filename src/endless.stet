@@ -20,7 +20,7 @@ pub fn can_move_again(
     for move in shortcuts.moves(state) {
       if move.involves(position) { return true }
       next = shortcuts.step(state, move)
-      if not budget.spend(next) { return none }
+      if not budget.spend(space.cost_of(next)) { return none }
       states.put(next)
     }
 

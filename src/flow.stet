@@ -34,7 +34,7 @@ pub fn with_successors(instruction: Instruction, change: fn(Address) -> Address)
 
 pub fn graph_of(code: [Instruction]) -> Graph { Graph.of_lists(code.map(successors)) }
 
-fn operands(action: Action) -> List<Operand> {
+pub fn operands(action: Action) -> List<Operand> {
   match action {
     :assign(_, :value(only) | :length(only) | :capacity(only)) => [only]
     :assign(_, :arithmetic(_, left, right)) => [left, right]
@@ -81,6 +81,12 @@ pub fn with_operands(action: Action, change: fn(Operand) -> Operand) -> Action {
 // The slot that an action sets whichever way it goes on.
 pub fn target(action: Action) -> Slot? {
   if action is (:assign(slot, _) | :make_channel(slot, _, _)) { slot } else { none }
+}
+
+// The slots that an action may set.
+pub fn writes(action: Action) -> List<Slot> {
+  if action is :select(cases, _) { return cases.filter_map(case => case.ok) }
+  if target(action) is some(slot) { [slot] } else { [] }
 }
 
 // For each address, the slots that may be read from there on, before they're set again. It stops at

@@ -18,3 +18,16 @@ pub data Model {
   origins: Map<Site, Origin>,
   counts: List<Count>,
 }
+
+// The code with a value for each count.
+pub fn Model.code_for(self, counts: [Int]) -> List<Instruction> {
+  require counts.size == @counts.size
+
+  var code = copy @code
+  for i, count in @counts {
+    :assign(slot, _) = code[count.at].action else panic("a count is always assigned")
+    code[count.at].action = :assign(slot, :value(:number(counts[i])))
+  }
+
+  code
+}

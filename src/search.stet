@@ -29,6 +29,7 @@ fn stranded_at(shortcuts: Shortcuts, explored: Space, position: Size) -> Verdict
 
 // A stranded goroutine is reported ahead of a panic, and either of them ahead of a gap.
 pub fn search(code: [Instruction], edit budget: Budget) -> Verdict {
+  if not budget.spend(code.size) { return :incomplete(:limit) }
   shortcuts = Shortcuts.new(code)
   explored = space.explore(shortcuts, edit budget)
   var gap: Gap? = none

@@ -10,10 +10,13 @@ import ./shortcuts { Shortcuts }
 pub data Budget { left: Size }
 
 // Returns false if there isn't enough left.
-pub fn Budget.spend(edit self, state: State) -> Bool {
-  cost = 1 + state.objects.size + state.goroutines.sum(goroutine => 1 + goroutine.pending.size)
+pub fn Budget.spend(edit self, cost: Int) -> Bool {
   @left = Size.of(@left - cost) else return false
   true
+}
+
+pub fn cost_of(state: State) -> Int {
+  1 + state.objects.size + state.goroutines.sum(goroutine => 1 + goroutine.pending.size)
 }
 
 pub type Ending = complete | deadlock(Size) | out_of_budget
@@ -45,7 +48,7 @@ pub fn explore(shortcuts: Shortcuts, edit budget: Budget) -> Space {
 
     for move in moves {
       next = shortcuts.step(state, move)
-      if not budget.spend(next) {
+      if not budget.spend(cost_of(next)) {
         return Space { states, arrivals, edges, ending: :out_of_budget }
       }
 

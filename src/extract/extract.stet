@@ -1,11 +1,32 @@
 // Builds a model of each function that makes a channel.
-import /src/model { Model }
+import /src/model { Count, Model }
 import /src/syntax { File, FunctionId }
+import ./counts
+import ./draft { Draft }
 import ./escapes
 import ./lower
 import ./slice
 
 pub type Extracted = modeled(Model) | too_large(name: Text, line: Int)
+
+// Returns none if the function makes no channel itself.
+fn model_of(function: syntax.Function, take draft: Draft) -> Model? {
+  origins = escapes.remove_escaped(edit draft)
+  if origins.is_empty() { return none }
+  candidates = counts.find(draft, slice.of(draft.code))
+  counts.blur_comparisons(edit draft.code, candidates)
+
+  // Blurring may have left less that matters.
+  kept = slice.of(draft.code)
+  moved = kept.new_addresses()
+  Model {
+    name: function.name,
+    line: function.line,
+    code: kept.apply(draft.code),
+    origins,
+    counts: candidates.filter_map(count => Count { ..count, at: try moved.get(count.at) }),
+  }
+}
 
 // Returns the functions in the order of their lines, including literals that are passed on.
 pub fn extract(file: File) -> List<Extracted> {
@@ -20,18 +41,7 @@ pub fn extract(file: File) -> List<Extracted> {
     }
 
     waiting.extend(lowered.passed_on)
-    var draft = lowered.draft
-    origins = escapes.remove_escaped(edit draft)
-    if origins.is_empty() { continue }
-    model = Model {
-      name: function.name,
-      line: function.line,
-      code: slice.of(draft.code).apply(draft.code),
-      origins,
-      counts: [],
-    }
-
-    found.push(:modeled(model))
+    if model_of(function, lowered.draft) is some(model) { found.push(:modeled(model)) }
   }
 
   found.sorted_by(each => match each {

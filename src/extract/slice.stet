@@ -18,11 +18,6 @@ fn always_matters(action: Action) -> Bool {
   }
 }
 
-fn writes(action: Action) -> List<Slot> {
-  if action is :select(cases, _) { return cases.filter_map(case => case.ok) }
-  if flow.target(action) is some(slot) { [slot] } else { [] }
-}
-
 // Keeps whatever sets a slot that a kept instruction reads.
 fn keep_writers(code: [Instruction], writers: Map<Slot, List<Address>>, edit is_kept: List<Bool>) {
   var needed = Set<Slot>(), done = 0
@@ -70,7 +65,7 @@ pub fn of(code: [Instruction]) -> Slice {
   for at, instruction in code {
     is_kept.push(at == 0 or (is_reached[at] and always_matters(instruction.action)))
     if not is_reached[at] { continue }
-    for slot in writes(instruction.action) { writers.get_or_insert(slot, []).push(at) }
+    for slot in flow.writes(instruction.action) { writers.get_or_insert(slot, []).push(at) }
   }
 
   loop {

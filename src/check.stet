@@ -1,0 +1,48 @@
+// Searches a model once for each combination of small counts.
+import ./model { Model }
+import ./search { Verdict }
+import ./space { Budget }
+
+pub type Workers = Int where it >= 1
+
+pub data Bounds {
+  workers: Workers,  // Each count is tried from 1 to this.
+  limit: Size,       // The work for all of the searches together.
+}
+
+// One search, with a value for each of the model's counts.
+pub data Trial { counts: List<Int>, verdict: Verdict }
+
+// Tries the combinations with the smallest sums first. Stops after a trial that strands a goroutine
+// or runs out of work.
+pub fn trials(model: Model, bounds: Bounds) -> List<Trial> {
+  var budget = Budget { left: bounds.limit }, done = List<Trial>()
+  var waiting = Set.of([List.filled(model.counts.size, 1)])
+  while done.size < waiting.size {
+    counts = copy waiting.key_at(done.size)
+    verdict = search.search(model.code_for(counts), edit budget)
+    is_last = verdict is (:stranded(_, _) | :incomplete(:limit))
+    done.push(Trial { counts, verdict })
+    if is_last { break }
+    for i, count in counts {
+      if count >= bounds.workers { continue }
+      var larger = copy counts
+      larger[i] += 1
+      waiting.put(larger)
+    }
+  }
+
+  done
+}
+
+table seriousness(verdict: Verdict) -> Int {
+  :safe           => 0
+  :incomplete(_)  => 1
+  :panics(_, _)   => 2
+  :stranded(_, _) => 3
+}
+
+// The first of the most serious trials.
+pub fn worst(all: [Trial]) -> read Trial {
+  all.min_by(trial => -seriousness(trial.verdict)) else panic("there's always one trial")
+}

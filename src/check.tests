@@ -1,0 +1,45 @@
+import ./extract/sources { model_of }
+
+fn worst_of(body: Str, workers: Workers = 3) -> Trial {
+  worst(trials(model_of(body), Bounds { workers, limit: 1_000_000 }))
+}
+
+const fan_out = `c := make(chan error); for range xs { go func() { c <- work() }() }`
+
+test "an early return strands a worker once there are two" {
+  body = fan_out + `; for i := 0; i < len(xs); i++ { if err := <-c; err != nil { return } }`
+  expect worst_of(body) is Trial { counts: [2], verdict: :stranded(_, _) }
+  expect worst_of(body, workers: 1).verdict is :safe
+}
+
+test "loops over the same thing have the same number of rounds" {
+  receive = each(
+    `for range xs { <-c }`,
+    `left := len(xs); for left > 0 { <-c; left-- }`,
+    `all := xs; for i := range len(all) { use(i, <-c) }`,
+    `for seen := 0; ; { <-c; seen++; if seen == len(xs) { break } }`,
+  )
+
+  expect worst_of("{fan_out}; {receive}").verdict is :safe
+}
+
+test "loops over different things don't" {
+  expect worst_of(fan_out + `; for range ys { <-c }`).verdict is :stranded(_, _)
+}
+
+test "every combination is tried once" {
+  model = model_of(`c := make(chan int, n*len(xs)); for range n { for range xs { c <- 1 } }`)
+  expect trials(model, Bounds { workers: 2, limit: 100_000 }).map(trial => trial.counts)
+    == [[1, 1], [2, 1], [1, 2], [2, 2]]
+}
+
+test "the limit covers all of the combinations together" {
+  expect worst_of(`_ = make(chan int, n+len(xs)+len(ys))`, workers: 1_000_000).verdict
+    is :incomplete(:limit)
+}
+
+test "a panic with few workers doesn't hide a stranding with more" {
+  body = `c := make(chan int, n-2); for range n { go func() { c <- 1 }() }`
+  expect worst_of(body, workers: 1).verdict is :panics(_, :negative_buffer)
+  expect worst_of(body).verdict is :stranded(_, _)
+}

@@ -1,0 +1,81 @@
+// Picks out the unknown numbers that decide how many workers there are, or how large a buffer is.
+import graph
+import /src/code { Instruction, Operand, Slot }
+import /src/flow
+import /src/model { Count }
+import ./draft { Draft }
+import ./slice { Slice }
+
+// A slot that's used as a number, either itself or by its length.
+data Use { slot: Slot, is_length: Bool }
+
+fn direct_uses(instruction: Instruction) -> List<Use> {
+  flow.reads(instruction.action).map(slot => Use { slot, is_length: false })
+}
+
+// The uses that this one comes from, if the instruction sets its slot.
+fn sources(instruction: Instruction, use: Use) -> List<Use> {
+  :assign(slot, formula) = instruction.action else return []
+  if slot != use.slot { return [] }
+  match formula {
+    :value(:slot(from)) => [Use { slot: from, is_length: use.is_length }]
+    :length(:slot(from)) => [Use { slot: from, is_length: true }]
+    :arithmetic(_, _, _) => direct_uses(instruction)
+    :value(_) | :length(_) | :capacity(_) => []
+  }
+}
+
+// The inputs that reach a kept loop's bound or a buffer's size.
+pub fn find(draft: Draft, slice: Slice) -> List<Count> {
+  loop_tests = Set.of(draft.loop_tests)
+  var kept = List<Instruction>(), starts = List<Use>()
+  for at, instruction in draft.code {
+    if not slice.is_kept[at] { continue }
+    kept.push(instruction)
+    if loop_tests.has(at) or instruction.action is :make_channel(_, _, _) {
+      starts.extend(direct_uses(instruction))
+    }
+  }
+
+  uses = graph.reachable(starts, use => kept.flat_map(instruction => sources(instruction, use)))
+  draft.inputs.filter_map(input => {
+    name = draft.variables[input.slot].name
+    if not slice.is_kept[input.at] { return none }
+    if uses.has(Use { slot: input.slot, is_length: false }) { return Count { name, at: input.at } }
+    if not uses.has(Use { slot: input.slot, is_length: true }) { return none }
+    Count { name: "len({name})", at: input.at }
+  })
+}
+
+fn may_be_known(operand: Operand, known: Set<Slot>) -> Bool {
+  if operand is :slot(slot) { known.has(slot) } else { operand is not :unknown }
+}
+
+// The slots that are sometimes given a known value.
+fn known_slots(code: [Instruction], counts: [Count]) -> Set<Slot> {
+  var known = Set.of(counts.filter_map(count => flow.target(code[count.at].action)))
+  loop {
+    size_before = known.size
+    for instruction in code {
+      if flow.operands(instruction.action).all(operand => may_be_known(operand, known))
+          or instruction.action is not :assign(_, _) {
+        known.extend(flow.writes(instruction.action))
+      }
+    }
+
+    if known.size == size_before { return known }
+  }
+}
+
+// A comparison with something that's never known can always go either way. Saying so frees its
+// other side, which may be a counter that would otherwise make a new state in every round.
+pub fn blur_comparisons(edit code: List<Instruction>, counts: [Count]) {
+  known = known_slots(code, counts)
+  for edit instruction in code {
+    :branch(branch) = instruction.action else continue
+    (:less(left, right) | :equal(left, right)) = branch.test else continue
+    if not may_be_known(left, known) or not may_be_known(right, known) {
+      instruction.action = flow.with_operands(instruction.action, _ => :unknown)
+    }
+  }
+}

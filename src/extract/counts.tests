@@ -1,0 +1,23 @@
+import ./sources { model_of }
+
+fn counts_of(body: Str) -> List<Text> {
+  model_of("c := make(chan int)\n{body}").counts.map(count => count.name)
+}
+
+expect counts_of(`for range xs { <-c }; for range n { <-c }`) == ["len(xs)", "n"]
+expect counts_of(`for range xs { log() }; if n > 10 { <-c }`).is_empty()
+
+expect counts_of(`k := len(s.jobs); for range s.jobs { <-c }; _ = make(chan int, k)`)
+  == ["len(s.jobs)"]
+
+expect counts_of(`for i := 0; i < runtime.NumCPU(); i++ { <-c }`) == ["runtime.NumCPU()"]
+expect counts_of(`files, err := list(); for range files { <-c }`) == ["len(files)"]
+expect counts_of(`var all []int; decode(&all); for range all { <-c }`) == ["len(all)"]
+
+// These would never end if what they wait for were the same in every round.
+expect counts_of(`for queue.Len() > 0 { <-c }`).is_empty()
+
+test "a counter is dropped if it's only compared with what can't be known" {
+  code = model_of(`c := make(chan int); for i := 0; ; i++ { if i > limit() { break }; <-c }`).code
+  expect not code.any(instruction => instruction.action is :assign(_, :arithmetic(_, _, _)))
+}
