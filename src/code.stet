@@ -38,7 +38,14 @@ pub data Branch {
 pub type Direction = send | receive
 
 // A case on an unknown channel, such as a timer's, may be taken at any time.
-pub data Case { direction: Direction, channel: Operand, next: Address, ok: Slot? = none }
+pub data Case {
+  direction: Direction,
+  channel: Operand,
+  next: Address,
+  ok: Slot? = none,
+  line: Int = 0,
+  text: Text = "",  // The channel, as the source has it.
+}
 
 pub type Action =
   | skip

@@ -49,13 +49,17 @@ pub fn Shortcuts.moves(self, state: State) -> List<Move> {
     if not moves.is_empty() { return moves }
   }
 
-  state.moves(@code).filter(move => not is_repeat(state, move))
+  // Channel operations go last, so that a schedule tends to start all of its workers first.
+  var moves = state.moves(@code).filter(move => not is_repeat(state, move))
+  moves.sort_by(move => move.choice is not (:proceed | :decide(_)))
+  moves
 }
 
 fn comes_before(first: Goroutine, second: Goroutine) -> Bool {
   if first.at != second.at { return first.at < second.at }
   if first.pending != second.pending { return first.pending < second.pending }
-  first.values.comes_before(second.values)
+  if first.values != second.values { return first.values.comes_before(second.values) }
+  first.number < second.number
 }
 
 // Forgets what can't matter again, and sorts the goroutines, so that equivalent states look alike.

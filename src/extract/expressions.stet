@@ -106,9 +106,7 @@ fn Lowering.formula(edit self, id: ExpressionId) -> Formula {
     }
     :receive(from) => {
       channel = @operand(from)
-      next = @draft.label()
-      @draft.emit(line, :select([Case { direction: :receive, channel, next }], none))
-      @draft.place(next)
+      @receive(from, channel, ok: none)
     }
     :address(of) => {
       operand = @operand(of)
@@ -123,6 +121,14 @@ fn Lowering.formula(edit self, id: ExpressionId) -> Formula {
   }
 
   :value(:unknown)
+}
+
+fn Lowering.receive(edit self, source: ExpressionId, channel: Operand, ok: Slot?) {
+  file = @file
+  syntax.Expression { line, text, .. } = file.expressions[source]
+  next = @draft.label()
+  @draft.emit(line, :select([Case { direction: :receive, channel, next, ok, line, text }], none))
+  @draft.place(next)
 }
 
 fn Lowering.site_of(edit self, id: ExpressionId) -> code.Site {

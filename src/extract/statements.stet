@@ -113,7 +113,9 @@ fn Lowering.select(edit self, line: Int, clauses: [syntax.Clause], fallback: syn
     channel = @operand(clause.channel)
     if clause.sent is some(sent) { @escape(sent, "is sent over a channel") }
     ok: Slot? = if clause.targets.size == 2 { @draft.declare("") } else { none }
-    cases.push(Case { direction: clause.direction, channel, next: @draft.label(), ok })
+    text = copy @file.expressions[clause.channel].text
+    next = @draft.label()
+    cases.push(Case { direction: clause.direction, channel, next, ok, line: clause.line, text })
   }
 
   (otherwise, end) = (@draft.label(), @draft.label())
@@ -173,9 +175,8 @@ fn Lowering.ask_for_more(edit self, line: Int, range: syntax.Range, test: Test, 
 fn Lowering.drain(edit self, line: Int, range: syntax.Range) {
   channel = @snapshot(range.over)
   open = @begin_loop()
-  (ok, next) = (@draft.declare(""), @draft.label())
-  @draft.emit(line, :select([Case { direction: :receive, channel, next, ok }], none))
-  @draft.place(next)
+  ok = @draft.declare("")
+  @receive(range.over, channel, ok)
   @ask_for_more(line, range, :is_true(:slot(ok)), open)
   @store(line, range.key, :value(:unknown))
   @block(range.body)

@@ -1,0 +1,115 @@
+// Puts a schedule into words. Steps that only compute, or that had no choice, are left out.
+import ./code { Case, Instruction }
+import ./machine { Move, State }
+import ./model { Model }
+import ./schedule { Schedule }
+import ./values { Value }
+
+pub data Event { line: Int, text: Text }
+
+// One state of a run, with what's needed to name things in it.
+data Scene { model: read Model, code: [Instruction], state: read State }
+
+fn Scene.who(self, position: Size) -> Text {
+  number = @state.goroutines[position].number
+  if number == 0 { @model.name } else { "worker {number}" }
+}
+
+fn Scene.site_name(self, site: code.Site) -> Text {
+  "`{@model.origins.get(site)?.name else panic("a site that's reached has an origin")}`"
+}
+
+fn Scene.object_name(self, value: Value) -> Text? {
+  :object(id) = value else return none
+  match @state.objects[id] {
+    :channel(site, _) => @site_name(site)
+  }
+}
+
+fn Scene.channel_name(self, position: Size, case: Case) -> Text {
+  value = @state.value(position, case.channel)
+  @object_name(value) else "`{case.text}` ({if value is :nil { "nil" } else { "unchecked" }})"
+}
+
+fn Scene.case(self, position: Size, index: Size) -> Case {
+  @state.case(@code, position, index) else panic("a legal move names a real case")
+}
+
+fn Scene.describe_case(self, position: Size, case: Case) -> Text {
+  name = @channel_name(position, case)
+  match (case.direction, @state.channel(@state.value(position, case.channel))) {
+    (:send, none) => "sends on {name}"
+    (:send, some(channel)) if channel.is_closed => "sends on {name}, which is closed"
+    (:send, some(channel)) =>
+      "sends on {name}, which now holds {channel.queued + 1} of {channel.capacity}"
+    (:receive, none) => "receives from {name}"
+    (:receive, some(channel)) if channel.queued == 0 => "finds {name} closed"
+    (:receive, some(channel)) =>
+      "receives from {name}, which now holds {channel.queued - 1} of {channel.capacity}"
+  }
+}
+
+fn Scene.describe_action(self, position: Size) -> Text? {
+  goroutine = @state.goroutines[position]
+  match @code[goroutine.at].action {
+    :make_channel(_, site, capacity) => match goroutine.values.get(capacity) {
+      :number(0) => "makes {@site_name(site)} with no buffer"
+      :number(size) => "makes {@site_name(site)} with a buffer of {size}"
+      else => panic("a schedule is never shown past a buffer of unknown size")
+    }
+    :close(channel) => "closes {@object_name(goroutine.values.get(channel)) else "a channel"}"
+    :start(_) => "starts worker {@state.workers_started + 1}"
+    :finish if goroutine.pending.is_empty() => "returns"
+    :idle => "goes on forever without using a checked channel"
+    :exit => "ends the program"
+    :finish | :skip | :assign(_, _) | :call(_) | :defer(_) | :branch(_) | :select(_, _) => none
+  }
+}
+
+fn Scene.event(self, move: Move) -> Event? {
+  Move { mover, choice } = move
+  instruction = @state.instruction(@code, mover)
+  (line, deed): (Int, Text) = match choice {
+    :proceed => (instruction.line, try @describe_action(mover))
+    :decide(holds) => {
+      :branch(branch) = instruction.action else panic("only a branch is decided")
+      if @state.goroutines[mover].values.answer(branch.test) is not none { return none }
+      (instruction.line, if holds { branch.if_holds } else { branch.if_fails })
+    }
+    :take_case(index) => {
+      case = @case(mover, index)
+      (case.line, @describe_case(mover, case))
+    }
+    :take_default => (instruction.line, "takes the default case")
+    :hand_over(index, receiver, receiver_index) => {
+      sent = @case(mover, index)
+      taken = "{@who(receiver)} receives it at line {@case(receiver, receiver_index).line}"
+      (sent.line, "sends on {@channel_name(mover, sent)}, and {taken}")
+    }
+  }
+
+  Event { line, text: "{@who(mover)} {deed}" }
+}
+
+pub fn events(model: Model, schedule: Schedule) -> List<Event> {
+  var state = machine.start(), found = List<Event>()
+  for move in schedule.moves {
+    if Scene { model, code: schedule.code, state }.event(move) is some(event) { found.push(event) }
+    state = state.after(schedule.code, move)
+  }
+
+  found
+}
+
+// What a goroutine is waiting for at the end of a schedule.
+pub fn wait_of(model: Model, schedule: Schedule, position: Size) -> Text {
+  scene = Scene { model, code: schedule.code, state: schedule.end }
+  instruction = schedule.end.instruction(schedule.code, position)
+  :select(cases, _) = instruction.action else panic("nothing else can wait")
+  wishes = cases.map(case => {
+    verb = if case.direction is :send { "send on" } else { "receive from" }
+    "to {verb} {scene.channel_name(position, case)}"
+  })
+
+  "{scene.who(position)} waits forever at line {instruction.line} {wishes.join(" or ")}"
+}

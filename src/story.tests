@@ -1,0 +1,51 @@
+import ./check { Bounds }
+import ./extract/sources { model_of }
+
+fn story_of(body: Str) -> List<Text> {
+  model = model_of(body)
+  trials = check.trials(model, Bounds { workers: 3, limit: 100_000 })
+  :stranded(schedule, waiting) = check.worst(trials).verdict else panic("not stranded")
+  events(model, schedule).map(event => "{event.line}: {event.text}")
+    + waiting.map(position => wait_of(model, schedule, position))
+}
+
+test "a schedule shows each choice and how full the buffer is" {
+  body = `
+    c := make(chan error, 1)
+    for range xs {
+      go func(out chan error) { out <- work() }(c)
+    }
+    if err := <-c; err == nil { for range len(xs) - 1 { <-c } }
+    `
+  expect story_of(body) == [
+    "1: f makes `c` with a buffer of 1",
+    "3: f starts worker 1",
+    "3: f starts worker 2",
+    "3: f starts worker 3",
+    "3: worker 1 sends on `c`, which now holds 1 of 1",
+    "3: worker 1 returns",
+    "5: f receives from `c`, which now holds 0 of 1",
+    "5: f finds that `err == nil` is false",
+    "6: f returns",
+    "3: worker 2 sends on `c`, which now holds 1 of 1",
+    "3: worker 2 returns",
+    "worker 3 waits forever at line 3 to send on `c`",
+  ]
+}
+
+test "a schedule names outside channels, and everything that a select waits for" {
+  body = `
+    c, d := make(chan int), make(chan int)
+    var off chan int
+    go func() { select { case c <- 1: case <-d: case <-off: } }()
+    select {
+    case <-c:
+    case <-ctx.Done():
+    }
+    `
+  expect story_of(body)[3..] == [
+    "6: f receives from `ctx.Done()` (unchecked)",
+    "8: f returns",
+    "worker 1 waits forever at line 3 to send on `c` or to receive from `d` or to receive from `off` (nil)",
+  ]
+}
