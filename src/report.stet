@@ -1,0 +1,122 @@
+// Checks one function, and writes what was found.
+import ./check { Bounds, Trial }
+import ./extract/extract { Extracted }
+import ./machine { Panic }
+import ./model { Model }
+import ./schedule { Schedule }
+import ./search { Gap }
+import ./story
+
+pub type Outcome = safe | unchecked | incomplete | faulty
+
+pub data Report { outcome: Outcome, lines: List<Text> }
+
+table panic_text(reason: Panic) -> Str {
+  :send_on_closed  => "send on closed channel"
+  :close_of_closed => "close of closed channel"
+  :close_of_nil    => "close of nil channel"
+  :negative_buffer => "negative buffer size"
+}
+
+fn gap_text(gap: Gap) -> Text {
+  match gap {
+    :limit => "the search reached its limit"
+    :unknown_size(line) => "the size at line {line} isn't known"
+  }
+}
+
+// As in ", with len(sizes) = 2".
+fn values_text(model: Model, trial: Trial) -> Text {
+  if model.counts.is_empty() { return "" }
+  values = List.filled_by(model.counts.size, i => "{model.counts[i].name} = {trial.counts[i]}")
+  ", with {values.join(", ")}"
+}
+
+// As in ", with len(sizes) from 1 to 3".
+fn range_text(model: Model, bounds: Bounds) -> Text {
+  if model.counts.is_empty() { return "" }
+  names = model.counts.map(count => count.name).join(" and ")
+  ", with {names} {if bounds.workers == 1 { "= 1" } else { "from 1 to {bounds.workers}" }}"
+}
+
+fn schedule_lines(model: Model, schedule: Schedule) -> List<Text> {
+  events = story.events(model, schedule)
+  width = "{events.size}".size
+  List.filled_by(events.size, i => {
+    "  {"{i + 1}".pad_start(width)}. line {events[i].line}: {events[i].text}"
+  })
+}
+
+// The first line is the headline.
+fn findings(model: Model, bounds: Bounds) -> Report {
+  checked = model.origins.values().filter(origin => origin.escape is none)
+  if checked.is_empty() {
+    return Report { outcome: :unchecked, lines: ["not checked"] }
+  }
+
+  trials = check.trials(model, bounds)
+  trial = check.worst(trials)
+  match trial.verdict {
+    :safe => {
+      names = checked.map(origin => "`{origin.name}`").join(", ")
+      Report { outcome: :safe, lines: ["nobody is stranded on {names}{range_text(model, bounds)}"] }
+    }
+    :incomplete(gap) => {
+      headline = "inconclusive: {gap_text(gap)}{values_text(model, trial)}"
+      Report { outcome: :incomplete, lines: [headline] }
+    }
+    :panics(schedule, reason) => {
+      var lines: List<Text> = ["can panic{values_text(model, trial)}"]
+      lines += schedule_lines(model, schedule)
+      lines.push("panic: {panic_text(reason)}")
+      Report { outcome: :faulty, lines }
+    }
+    :stranded(schedule, waiting) => {
+      is_worker = waiting.any(position => schedule.end.goroutines[position].number != 0)
+      harm = if is_worker { "can strand a worker" } else { "can wait forever" }
+      var lines: List<Text> = ["{harm}{values_text(model, trial)}"]
+      lines += schedule_lines(model, schedule)
+      lines += waiting.map(position => "stranded: {story.wait_of(model, schedule, position)}")
+      Report { outcome: :faulty, lines }
+    }
+  }
+}
+
+fn unchecked_lines(model: Model) -> List<Text> {
+  model.origins.values().filter_map(origin => {
+    escape = try origin.escape
+    "unchecked: `{origin.name}`, made at line {origin.line}, {escape.how} at line {escape.line}"
+  })
+}
+
+pub fn of(file_name: Str, function: Extracted, bounds: Bounds) -> Report {
+  match function {
+    :too_large(name, line) => {
+      headline = "{file_name}:{line}: {name}: inconclusive: it's too large to model"
+      Report { outcome: :incomplete, lines: [headline] }
+    }
+    :modeled(model) => {
+      found = findings(model, bounds)
+      headline = "{file_name}:{model.line}: {model.name}: {found.lines[0]}"
+      details = (found.lines[1..] + unchecked_lines(model)).map(line => "  {line}")
+      Report { outcome: found.outcome, lines: [headline] + details }
+    }
+  }
+}
+
+pub fn summary(outcomes: [Outcome]) -> Text {
+  if outcomes.is_empty() { return "No function makes a channel." }
+  words: [(Outcome, Str)] = [
+    (:faulty, "with a fault"),
+    (:incomplete, "inconclusive"),
+    (:safe, "with no fault found"),
+    (:unchecked, "not checked"),
+  ]
+
+  parts = words.filter_map(((outcome, word)) => {
+    count = outcomes.count(each => each == outcome)
+    if count == 0 { none } else { "{count} {word}" }
+  })
+
+  "{outcomes.size.with_noun("function", "functions")}: {parts.join(", ")}."
+}
