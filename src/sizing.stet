@@ -1,0 +1,70 @@
+// Buffer sizes that may depend on a model's counts. A fixed size that's enough for three workers
+// would strand a fourth, so a buffer whose need grows gets a size such as `len(sizes)`.
+
+// Counts are named by their positions in the model.
+pub type Term = sum(List<Size>) | product(Size, Size)
+
+// Stands for `factor * term + extra`.
+pub data Sizing { factor: Int = 1, term: Term = :sum([]), extra: Int = 0 }
+
+pub fn Sizing.fixed(size: Int) -> Sizing { Sizing { extra: size } }
+
+fn Term.value(self, counts: [Int]) -> Int {
+  match self {
+    :sum(parts) => parts.sum(part => counts[part])
+    :product(first, second) => counts[first] * counts[second]
+  }
+}
+
+pub fn Sizing.value(self, counts: [Int]) -> Int { @factor * @term.value(counts) + @extra }
+
+// As a Go expression.
+pub fn Sizing.source(self, names: [Text]) -> Text {
+  factor = if @factor == 1 { "" } else { "{@factor}*" }
+  var parts: List<Text> = match @term {
+    :sum(counts) => counts.map(count => "{factor}{names[count]}")
+    :product(first, second) => ["{factor}{names[first]}*{names[second]}"]
+  }
+
+  if @extra != 0 or parts.is_empty() { parts.push("{@extra}") }
+  parts.join(" + ")
+}
+
+// The most values that a channel held, with these counts.
+pub data Need { counts: List<Int>, peak: Int }
+
+// The simplest come first.
+fn terms(count_total: Size) -> List<Term> {
+  var found = List.filled_by(count_total, i => Term.sum([Size(i)]))
+  for first in 0..count_total {
+    for second in first..count_total {
+      if first != second { found.push(:sum([first, second])) }
+      found.push(:product(first, second))
+    }
+  }
+
+  if count_total > 2 { found.push(:sum(List.filled_by(count_total, i => Size(i)))) }
+  found
+}
+
+fn spread(numbers: [Int]) -> Int { (numbers.max() else 0) - (numbers.min() else 0) }
+
+// A line through this term that covers every need. Nothing is subtracted, since Go would panic on a
+// negative size when a count is 0.
+fn line_through(take term: Term, needs: [Need]) -> Sizing? {
+  run = spread(needs.map(need => term.value(need.counts)))
+  if run == 0 { return none }
+  factor = spread(needs.map(need => need.peak)).ceil_div(run)
+  shortfall = try needs.map(need => need.peak - factor * term.value(need.counts)).max()
+  Sizing { factor, term, extra: max(shortfall, 0) }
+}
+
+// The tightest size that covers every need. It's only a guess about other counts.
+pub fn fit(needs: [Need]) -> Sizing {
+  require not needs.is_empty()
+
+  if needs.all(need => need.peak == needs[0].peak) { return Sizing.fixed(needs[0].peak) }
+  lines = terms(needs[0].counts.size).filter_map(term => line_through(term, needs))
+  lines.min_by(line => needs.sum(need => line.value(need.counts)))
+    else panic("needs that differ have different counts")
+}
