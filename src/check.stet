@@ -6,8 +6,9 @@ import ./space { Budget }
 pub type Workers = Int where it >= 1
 
 pub data Bounds {
-  workers: Workers,  // Each count is tried from 1 to this.
-  limit: Size,       // The work for all of the searches together.
+  workers: Workers,            // Each count is tried from 1 to this.
+  limit: Size,                 // The work for all of the searches together.
+  largest_buffer: Int = 1000,  // The most that a remedy tries.
 }
 
 // One search, with a value for each of the model's counts.
@@ -35,8 +36,12 @@ pub fn trials(model: Model, bounds: Bounds) -> List<Trial> {
   done
 }
 
+pub fn passes(model: Model, bounds: Bounds) -> Bool {
+  trials(model, bounds).all(trial => trial.verdict is :safe(_))
+}
+
 table seriousness(verdict: Verdict) -> Int {
-  :safe           => 0
+  :safe(_)        => 0
   :incomplete(_)  => 1
   :panics(_, _)   => 2
   :stranded(_, _) => 3

@@ -9,7 +9,7 @@ const fan_out = `c := make(chan error); for range xs { go func() { c <- work() }
 test "an early return strands a worker once there are two" {
   body = fan_out + `; for i := 0; i < len(xs); i++ { if err := <-c; err != nil { return } }`
   expect worst_of(body) is Trial { counts: [2], verdict: :stranded(_, _) }
-  expect worst_of(body, workers: 1).verdict is :safe
+  expect worst_of(body, workers: 1).verdict is :safe(_)
 }
 
 test "loops over the same thing have the same number of rounds" {
@@ -20,7 +20,7 @@ test "loops over the same thing have the same number of rounds" {
     `for seen := 0; ; { <-c; seen++; if seen == len(xs) { break } }`,
   )
 
-  expect worst_of("{fan_out}; {receive}").verdict is :safe
+  expect worst_of("{fan_out}; {receive}").verdict is :safe(_)
 }
 
 test "loops over different things don't" {

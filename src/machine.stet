@@ -12,6 +12,12 @@ pub data Goroutine {
 
 pub type Object = channel(Site, Channel)
 
+pub fn Object.site(self) -> Site {
+  match self {
+    :channel(site, _) => site
+  }
+}
+
 pub type Panic = send_on_closed | close_of_closed | close_of_nil | negative_buffer
 
 pub type Status =

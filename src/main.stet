@@ -1,4 +1,4 @@
-// stranded [--workers N] [--limit N] FILE...
+// stranded [--workers N] [--limit N] [--max-buffer N] FILE...
 //
 // Finds schedules in which a Go function leaves a worker waiting forever on a channel.
 import cli
@@ -16,13 +16,14 @@ data Options {
   files: Files,
   workers: check.Workers = 3,  // try each unknown count from 1 to N
   limit: Limit = 5_000_000,    // give up on a check after N units of work
+  max_buffer: Limit = 1000,    // try buffers of up to N as a remedy
 }
 
 type Files = List<cli.File> where it.size > 0
 type Limit = Size where it >= 1
 
 Options is cli.Cli {
-  files as "FILE", workers as "-w --workers N", limit as "--limit N"
+  files as "FILE", workers as "-w --workers N", limit as "--limit N", max_buffer as "--max-buffer N"
 }
 
 type Run { bounds: Bounds, outcomes: List<Outcome> = [], has_bad_input: Bool = false }
@@ -53,7 +54,8 @@ fn Run.exit_code(self) -> u8 {
 
 fn main() -> u8 {
   options = cli.read<Options>("stranded") catch e { return cli.report(e) }
-  var run = Run { bounds: Bounds { workers: options.workers, limit: options.limit } }
+  Options { workers, limit, max_buffer, .. } = options
+  var run = Run { bounds: Bounds { workers, limit, largest_buffer: max_buffer } }
   for file in options.files { run.check_file(file.text(), file.path()) }
   if not run.outcomes.is_empty() or not run.has_bad_input { print(report.summary(run.outcomes)) }
   run.exit_code()

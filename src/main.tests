@@ -22,6 +22,8 @@ test "the photo service's early failure strands a worker" with scenarios {
         6. line 21: makeThumbnails finds that `r.err != nil` is true
         7. line 22: makeThumbnails returns
       stranded: worker 2 waits forever at line 14 to send on `results`
+      remedy: give `results`, made at line 10, a buffer of len(sizes)
+      rechecked: nobody is stranded then, with len(sizes) from 1 to 3
     thumbnails.go:30: archive: not checked
       unchecked: `done`, made at line 31, is passed to `upload` at line 32
     2 functions: 1 with a fault, 1 not checked.
@@ -53,6 +55,13 @@ test "a search that reaches its limit is inconclusive" with scenarios {
   body = `c := make(chan int); for { go func() { c <- 1 }() }`
   with_tool(() => {
     expect run_on(body, "--limit 1000") == CommandResult { exit_code: 3, stdout }
+  })
+}
+
+test "a buffer that doesn't help isn't recommended" with scenarios {
+  with_tool(() => {
+    output = run_on(`c := make(chan int); go func() { for { c <- 1 } }()`, "--max-buffer 9").stdout
+    expect output.contains("\n  no remedy: even a buffer of 9 on `c` leaves a fault\n")
   })
 }
 

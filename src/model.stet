@@ -1,5 +1,6 @@
 // The model of one Go function.
 import ./code { Address, Instruction, Site }
+import ./sizing { Sizing }
 
 // How a channel got out of the model's sight, as in "is passed to `f`".
 pub data Escape { line: Int, how: Text }
@@ -17,7 +18,14 @@ pub data Model {
   code: List<Instruction>,
   origins: Map<Site, Origin>,
   counts: List<Count>,
+  buffers: Map<Site, Sizing> = Map(),  // These replace the sizes in the source.
 }
+
+pub fn Model.origin(self, site: Site) -> read Origin {
+  @origins.get(site) else panic("a site that's reached has an origin")
+}
+
+pub fn Model.with_buffers(self, buffers: Map<Site, Sizing>) -> Model { Model { ..self, buffers } }
 
 // The code with a value for each count.
 pub fn Model.code_for(self, counts: [Int]) -> List<Instruction> {
@@ -27,6 +35,12 @@ pub fn Model.code_for(self, counts: [Int]) -> List<Instruction> {
   for i, count in @counts {
     :assign(slot, _) = code[count.at].action else panic("a count is always assigned")
     code[count.at].action = :assign(slot, :value(:number(counts[i])))
+  }
+
+  for edit instruction in code {
+    if instruction.action is :make_channel(slot, site, _) and @buffers.get(site) is some(size) {
+      instruction.action = :make_channel(slot, site, :number(size.value(counts)))
+    }
   }
 
   code

@@ -169,7 +169,7 @@ fn plain_outcome(sample: Sample) -> Outcome {
 fn outcome(sample: Sample) -> Outcome {
   var budget = Budget { left: 10_000_000 }
   match search.search(code_of(sample), edit budget) {
-    :safe => :safe
+    :safe(_) => :safe
     :stranded(_, _) => :stranded
     :panics(_, _) => :panics
     :incomplete(_) => panic("the budget is ample")

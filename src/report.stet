@@ -3,6 +3,7 @@ import ./check { Bounds, Trial }
 import ./extract/extract { Extracted }
 import ./machine { Panic }
 import ./model { Model }
+import ./remedy { Advice }
 import ./schedule { Schedule }
 import ./search { Gap }
 import ./story
@@ -47,6 +48,26 @@ fn schedule_lines(model: Model, schedule: Schedule) -> List<Text> {
   })
 }
 
+fn advice_lines(model: Model, bounds: Bounds, advice: Advice) -> List<Text> {
+  match advice {
+    :enlarge(found) => {
+      names = found.model.counts.map(count => count.name)
+      changes = found.buffers.map((site, size) => {
+        origin = found.model.origin(site)
+        "remedy: give `{origin.name}`, made at line {origin.line}, a buffer of {size.source(names)}"
+      })
+
+      changes + ["rechecked: nobody is stranded then{range_text(found.model, found.bounds)}"]
+    }
+    :no_channel => ["no remedy: no buffer is being waited for"]
+    :still_faulty(sites) => {
+      names = sites.map(site => "`{model.origin(site).name}`").join(" and ")
+      ["no remedy: even a buffer of {bounds.largest_buffer} on {names} leaves a fault"]
+    }
+    :unconfirmed => ["no remedy: no buffer size could be fully rechecked"]
+  }
+}
+
 // The first line is the headline.
 fn findings(model: Model, bounds: Bounds) -> Report {
   checked = model.origins.values().filter(origin => origin.escape is none)
@@ -57,7 +78,7 @@ fn findings(model: Model, bounds: Bounds) -> Report {
   trials = check.trials(model, bounds)
   trial = check.worst(trials)
   match trial.verdict {
-    :safe => {
+    :safe(_) => {
       names = checked.map(origin => "`{origin.name}`").join(", ")
       Report { outcome: :safe, lines: ["nobody is stranded on {names}{range_text(model, bounds)}"] }
     }
@@ -77,6 +98,7 @@ fn findings(model: Model, bounds: Bounds) -> Report {
       var lines: List<Text> = ["{harm}{values_text(model, trial)}"]
       lines += schedule_lines(model, schedule)
       lines += waiting.map(position => "stranded: {story.wait_of(model, schedule, position)}")
+      lines += advice_lines(model, bounds, remedy.advise(model, bounds, schedule, waiting))
       Report { outcome: :faulty, lines }
     }
   }

@@ -1,5 +1,5 @@
 // Looks for a schedule that goes wrong.
-import ./code { Instruction }
+import ./code { Instruction, Site }
 import ./endless
 import ./machine { Panic }
 import ./schedule { Schedule }
@@ -10,7 +10,7 @@ import ./space { Budget, Space }
 pub type Gap = limit | unknown_size(line: Int)
 
 pub type Verdict =
-  | safe
+  | safe(peaks: Map<Site, Int>)
   | stranded(Schedule, waiting: List<Size>)  // Positions among the goroutines at its end.
   | panics(Schedule, Panic)
   | incomplete(Gap)
@@ -51,5 +51,5 @@ pub fn search(code: [Instruction], edit budget: Budget) -> Verdict {
     }
   }
 
-  if gap is some(reason) { :incomplete(reason) } else { :safe }
+  if gap is some(reason) { :incomplete(reason) } else { :safe(explored.peaks(code)) }
 }

@@ -14,7 +14,7 @@ fn first_of_two(capacity: Int) -> List<Instruction> {
 test "a worker whose value nobody takes is stranded, unless there's a buffer" {
   :stranded(schedule, waiting) = verdict_of(first_of_two(0)) else panic("not stranded")
   expect waiting == [0] and schedule.end.goroutines.map(goroutine => goroutine.at) == [5]
-  expect verdict_of(first_of_two(1)) is :safe
+  expect verdict_of(first_of_two(1)) is :safe(_)
 }
 
 test "a search that's cut short anywhere never says that all is well" {
@@ -40,7 +40,7 @@ test "a buffer of unknown size is a gap, but doesn't hide what happens on anothe
 }
 
 test "nobody waits in a program that has exited" {
-  expect verdict_of(in_order([make(0, 0), :start(3), :exit, send(0, 4), :finish])) is :safe
+  expect verdict_of(in_order([make(0, 0), :start(3), :exit, send(0, 4), :finish])) is :safe(_)
 }
 
 test "thirty identical workers are checked in little work" {
@@ -48,7 +48,7 @@ test "thirty identical workers are checked in little work" {
   for _ in 0..30 { actions.push(:start(62)) }
   for i in 0..30 { actions.push(receive(0, 32 + i)) }
   actions.extend([:finish, send(0, 61)])
-  expect verdict_of(in_order(actions), limit: 10_000) is :safe
+  expect verdict_of(in_order(actions), limit: 10_000) is :safe(_)
 }
 
 test "a worker is stranded even while two others talk for ever" {
@@ -69,5 +69,5 @@ test "a worker is stranded even while two others talk for ever" {
 
 test "a worker that could always get its turn isn't stranded" {
   code = in_order([make(0, 0), :start(4), :start(4), receive(0, 3), send(0, 4)])
-  expect verdict_of(code) is :safe
+  expect verdict_of(code) is :safe(_)
 }

@@ -1,6 +1,6 @@
 // Walks through the states that a model can reach, nearest first.
 import graph { Graph }
-import ./code { Instruction }
+import ./code { Instruction, Site }
 import ./machine { Move, State }
 import ./schedule { Schedule }
 import ./shortcuts { Shortcuts }
@@ -65,6 +65,26 @@ pub fn explore(shortcuts: Shortcuts, edit budget: Budget) -> Space {
   }
 
   Space { states, arrivals, edges }
+}
+
+// The most values that a send ever asked each site's channels to hold. It looks at senders and not
+// at buffers, because a state forgets a channel as soon as its last sender is done with it.
+pub fn Space.peaks(self, code: [Instruction]) -> Map<Site, Int> {
+  var peaks = Map<Site, Int>()
+  for state in @states {
+    for goroutine in state.goroutines {
+      :select(cases, _) = code[goroutine.at].action else continue
+      for case in cases {
+        :object(id) = goroutine.values.get(case.channel) else continue
+        if case.direction is :send and state.objects[id] is :channel(site, channel) {
+          edit peak = peaks.get_or_insert(site, 0)
+          peak = max(peak, channel.queued + 1)
+        }
+      }
+    }
+  }
+
+  peaks
 }
 
 // A shortest list of moves from the start to this state.

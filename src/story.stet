@@ -15,15 +15,11 @@ fn Scene.who(self, position: Size) -> Text {
   if number == 0 { @model.name } else { "worker {number}" }
 }
 
-fn Scene.site_name(self, site: code.Site) -> Text {
-  "`{@model.origins.get(site)?.name else panic("a site that's reached has an origin")}`"
-}
+fn Scene.site_name(self, site: code.Site) -> Text { "`{@model.origin(site).name}`" }
 
 fn Scene.object_name(self, value: Value) -> Text? {
   :object(id) = value else return none
-  match @state.objects[id] {
-    :channel(site, _) => @site_name(site)
-  }
+  @site_name(@state.objects[id].site())
 }
 
 fn Scene.channel_name(self, position: Size, case: Case) -> Text {

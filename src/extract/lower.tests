@@ -7,7 +7,7 @@ fn strands(body: Str) -> Bool {
   file = Parser.parse("package p\nfunc f() (err error) \{\nc := make(chan int)\n{body}\n}")
   var budget = Budget { left: 100_000 }
   match search.search(lower(file, file.top_level[0]).draft.code, edit budget) {
-    :safe => false
+    :safe(_) => false
     :stranded(_, _) => true
     :panics(_, _) | :incomplete(_) => panic("neither safe nor stranded")
   }

@@ -24,13 +24,13 @@ expect kept_conditions(`x, y := 0, 0; if a { x++ }; if b { y++ }; if x > 0 { <-c
 test "a counter that nothing depends on doesn't keep the search going" {
   body =
     `go func() { defer close(c); for more() { c <- 1 } }(); k := 0; for range c { k++ }; use(k)`
-  expect verdict_of(body) is :safe
+  expect verdict_of(body) is :safe(_)
 }
 
 test "an endless loop that's cut out still keeps a deferred close from running" {
   worker = `go func() { <-c }(); defer close(c)`
   expect verdict_of("{worker}; if a \{ for \{ work() } }") is :stranded(_, _)
-  expect verdict_of("{worker}; for a \{ work() }") is :safe
+  expect verdict_of("{worker}; for a \{ work() }") is :safe(_)
 }
 
 test "a select on outside channels is kept when it decides something" {
