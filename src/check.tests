@@ -43,3 +43,24 @@ test "a panic with few workers doesn't hide a stranding with more" {
   expect worst_of(body, workers: 1).verdict is :panics(_, :negative_buffer)
   expect worst_of(body).verdict is :stranded(_, _)
 }
+
+test "a wait group can tell when to close a channel" {
+  start = each(
+    `var wg sync.WaitGroup; for range xs { wg.Add(1); go func() { defer wg.Done(); c <- 1 }() }`,
+    `wg := &sync.WaitGroup{}; wg.Add(len(xs)); for range xs { go func() { c <- 1; wg.Done() }() }`,
+    `wg := new(sync.WaitGroup); for range xs { wg.Go(func() { c <- 1 }) }`,
+    `var wg sync.WaitGroup; wg.Add(1); go func(g *sync.WaitGroup) { c <- 1; g.Done() }(&wg)`,
+  )
+
+  body = "c := make(chan int); {start}; "
+  expect worst_of(body + `go func() { wg.Wait(); close(c) }(); for range c {}`).verdict is :safe(_)
+  expect worst_of(body + `wg.Wait(); close(c); for range c {}`).verdict is :stranded(_, _)
+  expect worst_of(body + `close(c); wg.Wait()`).verdict is :panics(_, :send_on_closed)
+}
+
+test "a wait group's counter can't go below zero, or change by an unknown amount" {
+  body = `_ = make(chan int); var wg sync.WaitGroup; `
+  expect worst_of(body + `wg.Done()`).verdict is :panics(_, :negative_counter)
+  expect worst_of(body + `k := 0; go func() { k++ }(); wg.Add(k)`).verdict
+    is :incomplete(:unknown_size(1))
+}

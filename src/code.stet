@@ -7,7 +7,7 @@ pub type Address = Size
 // The number of a variable.
 pub type Slot = Size
 
-// The number of a place in the source that makes a channel.
+// The number of a place in the source that makes a channel or a wait group.
 pub type Site = Size
 
 // A Bool is the number 0 or 1, and a slice is the number of its items.
@@ -54,6 +54,9 @@ pub type Action =
   | make_channel(Slot, Site, capacity: Operand)
   | select(cases: List<Case>, fallback: Address?)  // A plain send or receive has just one case.
   | close(Operand)
+  | make_group(Slot, Site)  // A sync.WaitGroup.
+  | add(group: Operand, amount: Operand)
+  | wait(group: Operand)
   | start(Address)  // Starts a goroutine.
   | call(Address)
   | defer(Address)

@@ -7,6 +7,7 @@ pub fn successors(instruction: Instruction) -> List<Address> {
   next = instruction.next
   match instruction.action {
     :skip | :assign(_, _) | :make_channel(_, _, _) | :close(_) => [next]
+    :make_group(_, _) | :add(_, _) | :wait(_) => [next]
     :branch(branch) => [next, branch.otherwise]
     :select(cases, some(fallback)) => cases.map(case => case.next) + [fallback]
     :select(cases, none) => cases.map(case => case.next)
@@ -27,6 +28,7 @@ pub fn with_successors(instruction: Instruction, change: fn(Address) -> Address)
     :call(entry) => :call(change(entry))
     :defer(entry) => :defer(change(entry))
     :skip | :assign(_, _) | :make_channel(_, _, _) | :close(_) => instruction.action
+    :make_group(_, _) | :add(_, _) | :wait(_) => instruction.action
   }
 
   Instruction { line: instruction.line, action, next: change(instruction.next) }
@@ -37,14 +39,14 @@ pub fn graph_of(code: [Instruction]) -> Graph { Graph.of_lists(code.map(successo
 pub fn operands(action: Action) -> List<Operand> {
   match action {
     :assign(_, :value(only) | :length(only) | :capacity(only)) => [only]
-    :assign(_, :arithmetic(_, left, right)) => [left, right]
+    :assign(_, :arithmetic(_, left, right)) | :add(left, right) => [left, right]
     :branch(branch) => match branch.test {
       :is_true(only) | :is_nil(only) => [only]
       :equal(left, right) | :less(left, right) => [left, right]
     }
-    :make_channel(_, _, only) | :close(only) => [only]
+    :make_channel(_, _, only) | :close(only) | :wait(only) => [only]
     :select(cases, _) => cases.map(case => case.channel)
-    :skip | :start(_) | :call(_) | :defer(_) | :finish | :idle | :exit => []
+    :skip | :make_group(_, _) | :start(_) | :call(_) | :defer(_) | :finish | :idle | :exit => []
   }
 }
 
@@ -74,13 +76,19 @@ pub fn with_operands(action: Action, change: fn(Operand) -> Operand) -> Action {
     :close(channel) => :close(change(channel))
     :select(cases, fallback) =>
       :select(cases.map(case => Case { ..case, channel: change(case.channel) }), fallback)
-    :skip | :start(_) | :call(_) | :defer(_) | :finish | :idle | :exit => action
+    :add(group, amount) => :add(change(group), change(amount))
+    :wait(group) => :wait(change(group))
+    :skip | :make_group(_, _) | :start(_) | :call(_) | :defer(_) | :finish | :idle | :exit => action
   }
 }
 
 // The slot that an action sets whichever way it goes on.
 pub fn target(action: Action) -> Slot? {
-  if action is (:assign(slot, _) | :make_channel(slot, _, _)) { slot } else { none }
+  if action is (:assign(slot, _) | :make_channel(slot, _, _) | :make_group(slot, _)) {
+    slot
+  } else {
+    none
+  }
 }
 
 // The slots that an action may set.

@@ -10,15 +10,20 @@ pub data Goroutine {
   values: Values = Values.new(),
 }
 
-pub type Object = channel(Site, Channel)
+pub type Object = channel(Site, Channel) | group(Site, unfinished: Size)
 
 pub fn Object.site(self) -> Site {
   match self {
-    :channel(site, _) => site
+    :channel(site, _) | :group(site, _) => site
   }
 }
 
-pub type Panic = send_on_closed | close_of_closed | close_of_nil | negative_buffer
+pub type Panic =
+  | send_on_closed
+  | close_of_closed
+  | close_of_nil
+  | negative_buffer
+  | negative_counter
 
 pub type Status =
   | running
@@ -63,6 +68,11 @@ pub fn State.channel(self, value: Value) -> Channel? {
   if value is :object(id) and @objects[id] is :channel(_, channel) { channel } else { none }
 }
 
+// An unchecked wait group never holds anyone up.
+fn State.is_busy(self, group: Value) -> Bool {
+  group is :object(id) and @objects[id] is :group(_, unfinished) and unfinished > 0
+}
+
 // Whether a case can finish with no other goroutine's help. It's none for an unknown channel.
 fn State.is_ready(self, mover: Size, case: Case) -> Bool? {
   value = @value(mover, case.channel)
@@ -79,7 +89,11 @@ pub fn State.allows(self, code: [Instruction], move: Move) -> Bool {
   if @status is not :running or mover >= @goroutines.size { return false }
   action = @instruction(code, mover).action
   match choice {
-    :proceed => action is not (:branch(_) | :select(_, _))
+    :proceed => match action {
+      :branch(_) | :select(_, _) => false
+      :wait(group) => not @is_busy(@value(mover, group))
+      else => true
+    }
     :decide(holds) =>
       action is :branch(branch) and @goroutines[mover].values.answer(branch.test) != (not holds)
     :take_case(index) => @case(code, mover, index) is some(case) and @is_ready(mover, case) != false
@@ -188,7 +202,7 @@ fn State.take_case(edit self, mover: Size, case: Case) {
 fn State.proceed(edit self, mover: Size, instruction: Instruction) {
   @goroutines[mover].at = instruction.next
   match instruction.action {
-    :skip => {}
+    :skip | :wait(_) => {}
     :assign(slot, formula) => {
       value = @goroutines[mover].values.evaluate(formula, id => @capacity_of(id))
       @goroutines[mover].values.set(slot, value)
@@ -197,9 +211,10 @@ fn State.proceed(edit self, mover: Size, instruction: Instruction) {
       :number(number) = @value(mover, capacity) else return @stop(:unknown_size(instruction.line))
       if number < 0 { return @stop(:panicked(:negative_buffer)) }
       size = Size.of(number) else return @stop(:unknown_size(instruction.line))
-      @goroutines[mover].values.set(slot, :object(@objects.size))
-      @objects.push(:channel(site, Channel.new(size)))
+      @create(mover, slot, :channel(site, Channel.new(size)))
     }
+    :make_group(slot, site) => @create(mover, slot, :group(site, 0))
+    :add(group, amount) => @add(@value(mover, group), @value(mover, amount), instruction.line)
     :close(operand) => @close(@value(mover, operand))
     :start(entry) => {
       @workers_started += 1
@@ -222,6 +237,20 @@ fn State.proceed(edit self, mover: Size, instruction: Instruction) {
 }
 
 fn State.stop(edit self, status: Status) { @status = status }
+
+fn State.create(edit self, mover: Size, slot: code.Slot, object: Object) {
+  @goroutines[mover].values.set(slot, :object(@objects.size))
+  @objects.push(object)
+}
+
+fn State.add(edit self, group: Value, amount: Value, line: Int) {
+  :object(id) = group else return
+  :group(site, unfinished) = @objects[id] else return
+  :number(change) = amount else return @stop(:unknown_size(line))
+  if change < -unfinished { return @stop(:panicked(:negative_counter)) }
+  total = unfinished.checked_add(change) else return @stop(:unknown_size(line))
+  @objects[id] = :group(site, Size.of(total) else return @stop(:unknown_size(line)))
+}
 
 fn State.capacity_of(self, id: Size) -> Value {
   if @channel(:object(id)) is some(channel) { :number(channel.capacity) } else { :unknown }

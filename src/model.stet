@@ -5,9 +5,9 @@ import ./sizing { Sizing }
 // How a channel got out of the model's sight, as in "is passed to `f`".
 pub data Escape { line: Int, how: Text }
 
-// A place in the source that makes a channel. One that has an escape is unchecked: the code treats
-// it like any channel from outside, which never holds anyone up.
-pub data Origin { name: Text, line: Int, escape: Escape? = none }
+// A place in the source that makes a channel or a wait group. One that has an escape is unchecked:
+// the code treats it like one from outside, which never holds anyone up.
+pub data Origin { name: Text, line: Int, is_channel: Bool, escape: Escape? = none }
 
 // A number that the function doesn't fix, such as `len(sizes)`. It's assigned at this address.
 pub data Count { name: Text, at: Address }

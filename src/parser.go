@@ -76,9 +76,41 @@ func inferTypes(files *token.FileSet, tree *ast.File) *types.Info {
 		Uses:  map[*ast.Ident]types.Object{},
 	}
 	// Errors are expected, since the rest of the package and its imports are missing.
-	config := types.Config{Error: func(error) {}}
+	config := types.Config{Importer: syncOnly{files}, Error: func(error) {}}
 	_, _ = config.Check("", files, []*ast.File{tree}, info)
 	return info
+}
+
+// syncOnly supplies just enough of package sync for a wait group to be recognized.
+type syncOnly struct{ files *token.FileSet }
+
+func (importer syncOnly) Import(path string) (*types.Package, error) {
+	if path != "sync" {
+		return nil, errors.New("imports aren't read")
+	}
+	stub, err := parser.ParseFile(importer.files, "", "package sync; type WaitGroup struct{}", 0)
+	if err != nil {
+		return nil, err
+	}
+	return new(types.Config).Check(path, importer.files, []*ast.File{stub}, nil)
+}
+
+func isGroup(t types.Type) bool {
+	return t != nil && types.TypeString(types.Unalias(t), nil) == "sync.WaitGroup"
+}
+
+// groupMethod returns the receiver and the name of a wait group's method, or nil and "".
+func (c *converter) groupMethod(call *ast.CallExpr) (ast.Expr, string) {
+	if method, isMethod := ast.Unparen(call.Fun).(*ast.SelectorExpr); isMethod {
+		receiver := c.info.TypeOf(method.X)
+		if pointer, isPointer := receiver.(*types.Pointer); isPointer {
+			receiver = pointer.Elem()
+		}
+		if isGroup(receiver) {
+			return method.X, method.Sel.Name
+		}
+	}
+	return nil, ""
 }
 
 func declarationName(declaration *ast.FuncDecl) string {
@@ -216,7 +248,9 @@ func (c *converter) form(e ast.Expr) Form {
 	case *ast.BasicLit:
 		return constantForm(constant.MakeFromLiteral(e.Value, e.Kind, 0))
 	case *ast.Ident:
-		if c.isLocal(e) {
+		if c.isLocal(e) && isGroup(c.info.TypeOf(e)) {
+			return FormOther{[]Int{c.made(e, c.referTo(e))}} // The model can't follow a copy.
+		} else if c.isLocal(e) {
 			return FormVariable{c.variable(e)}
 		} else if e.Obj == nil && e.Name == "nil" {
 			return FormNil{}
@@ -226,6 +260,10 @@ func (c *converter) form(e ast.Expr) Form {
 		return FormField{[]Int{c.expression(e.X)}}
 	case *ast.FuncLit:
 		return FormClosure{c.literal(e)}
+	case *ast.CompositeLit:
+		if isGroup(c.info.TypeOf(e)) {
+			return FormMakeGroup{}
+		}
 	case *ast.CallExpr:
 		return c.call(e)
 	case *ast.UnaryExpr:
@@ -235,6 +273,9 @@ func (c *converter) form(e ast.Expr) Form {
 		case token.NOT:
 			return FormNegation{c.expression(e.X)}
 		case token.AND:
+			if isGroup(c.info.TypeOf(e.X)) {
+				return c.referTo(e.X)
+			}
 			return FormAddress{c.expression(e.X)}
 		}
 	case *ast.BinaryExpr:
@@ -277,7 +318,16 @@ func (c *converter) parts(whole ast.Expr) (ids []Int) {
 
 func (c *converter) call(e *ast.CallExpr) Form {
 	name, count := builtin(e), len(e.Args)
+	group, method := c.groupMethod(e)
 	switch {
+	case name == "new" && count == 1 && isGroup(c.info.TypeOf(e.Args[0])):
+		return FormMakeGroup{}
+	case method == "Add" && count == 1:
+		return FormCall{CalleeAdd{}, []Int{c.made(group, c.referTo(group)), c.expression(e.Args[0])}}
+	case method == "Done":
+		return c.addTo(group, -1)
+	case method == "Wait":
+		return FormCall{CalleeWait{}, []Int{c.made(group, c.referTo(group))}}
 	case c.makesChannel(e) && count == 1:
 		return FormMakeChannel{c.made(e, FormNumber{0})}
 	case c.makesChannel(e):
@@ -299,6 +349,18 @@ func (c *converter) call(e *ast.CallExpr) Form {
 		return FormCall{CalleeLiteral{c.literal(literal)}, c.expressions(e.Args)}
 	}
 	return FormCall{CalleeOther{c.expression(e.Fun)}, c.expressions(e.Args)}
+}
+
+// referTo converts a wait group that's used in place. In the model, its variable is a reference.
+func (c *converter) referTo(group ast.Expr) Form {
+	if name, isName := ast.Unparen(group).(*ast.Ident); isName && c.isLocal(name) {
+		return FormVariable{c.variable(name)}
+	}
+	return c.form(ast.Unparen(group))
+}
+
+func (c *converter) addTo(group ast.Expr, amount Int) Form {
+	return FormCall{CalleeAdd{}, []Int{c.made(group, c.referTo(group)), c.made(group, FormNumber{amount})}}
 }
 
 func isVariadic(literal *ast.FuncLit) bool {
@@ -350,6 +412,9 @@ func names(fields *ast.FieldList) (list []*ast.Ident) {
 }
 
 func (c *converter) zero(name *ast.Ident, declared ast.Expr) Int {
+	if isGroup(c.info.TypeOf(declared)) {
+		return c.made(name, FormMakeGroup{})
+	}
 	var form Form = FormOther{}
 	switch kind := c.typeOf(declared).(type) {
 	case *types.Basic:
@@ -429,6 +494,7 @@ func (b *block) target(e ast.Expr) Target {
 		} else if b.loopInit != nil && name.Obj.Pos() >= b.loopInit.Pos() {
 			return TargetRenew{b.variable(name)}
 		}
+		return TargetExisting{b.made(name, FormVariable{b.variable(name)})}
 	}
 	return TargetExisting{b.expression(e)}
 }
@@ -443,7 +509,7 @@ func (b *block) targets(list []ast.Expr) (targets []Target) {
 func (b *block) statement(statement ast.Stmt, label string) {
 	switch s := statement.(type) {
 	case *ast.ExprStmt:
-		b.add(s, KindEvaluate{b.expression(s.X)})
+		b.evaluate(s)
 	case *ast.SendStmt:
 		b.add(s, KindSelect{Clauses: []Clause{b.clause(s)}})
 	case *ast.IncDecStmt:
@@ -480,6 +546,26 @@ func (b *block) statement(statement ast.Stmt, label string) {
 	case *ast.ForStmt, *ast.RangeStmt, *ast.SelectStmt, *ast.SwitchStmt, *ast.TypeSwitchStmt:
 		b.breakable(s, label)
 	}
+}
+
+func (b *block) evaluate(s *ast.ExprStmt) {
+	if call, isCall := ast.Unparen(s.X).(*ast.CallExpr); isCall && len(call.Args) == 1 {
+		group, method := b.groupMethod(call)
+		if task, isLiteral := ast.Unparen(call.Args[0]).(*ast.FuncLit); isLiteral && method == "Go" {
+			b.goInGroup(group, task)
+			return
+		}
+	}
+	b.add(s, KindEvaluate{b.expression(s.X)})
+}
+
+// goInGroup writes `wg.Go(func() { ... })` as `wg.Add(1); go func() { defer wg.Done(); ... }()`.
+func (b *block) goInGroup(group ast.Expr, task *ast.FuncLit) {
+	b.add(group, KindEvaluate{b.made(group, b.addTo(group, 1))})
+	done := b.nested(func(inner *block) { inner.add(group, KindDefer{b.made(group, b.addTo(group, -1))}) })
+	id := b.literal(task)
+	b.out.Functions[id].Body = append(done, b.out.Functions[id].Body...)
+	b.add(group, KindGo{b.made(task, FormCall{Callee: CalleeLiteral{id}})})
 }
 
 // update converts `x += y` and its like.

@@ -13,10 +13,11 @@ pub type Outcome = safe | unchecked | incomplete | faulty
 pub data Report { outcome: Outcome, lines: List<Text> }
 
 table panic_text(reason: Panic) -> Str {
-  :send_on_closed  => "send on closed channel"
-  :close_of_closed => "close of closed channel"
-  :close_of_nil    => "close of nil channel"
-  :negative_buffer => "negative buffer size"
+  :send_on_closed   => "send on closed channel"
+  :close_of_closed  => "close of closed channel"
+  :close_of_nil     => "close of nil channel"
+  :negative_buffer  => "negative buffer size"
+  :negative_counter => "negative WaitGroup counter"
 }
 
 fn gap_text(gap: Gap) -> Text {
@@ -70,7 +71,7 @@ fn advice_lines(model: Model, bounds: Bounds, advice: Advice) -> List<Text> {
 
 // The first line is the headline.
 fn findings(model: Model, bounds: Bounds) -> Report {
-  checked = model.origins.values().filter(origin => origin.escape is none)
+  checked = model.origins.values().filter(origin => origin.is_channel and origin.escape is none)
   if checked.is_empty() {
     return Report { outcome: :unchecked, lines: ["not checked"] }
   }
@@ -107,7 +108,8 @@ fn findings(model: Model, bounds: Bounds) -> Report {
 fn unchecked_lines(model: Model) -> List<Text> {
   model.origins.values().filter_map(origin => {
     escape = try origin.escape
-    "unchecked: `{origin.name}`, made at line {origin.line}, {escape.how} at line {escape.line}"
+    name = "{if origin.is_channel { "" } else { "wait group " }}`{origin.name}`"
+    "unchecked: {name}, made at line {origin.line}, {escape.how} at line {escape.line}"
   })
 }
 

@@ -20,9 +20,9 @@ pub fn Shortcuts.new(take code: List<Instruction>) -> Shortcuts {
 // others.
 fn is_private_step(instruction: Instruction, at: Int) -> Bool {
   is_local = match instruction.action {
-    :skip | :assign(_, _) | :branch(_) | :make_channel(_, _, _) => true
+    :skip | :assign(_, _) | :branch(_) | :make_channel(_, _, _) | :make_group(_, _) => true
     :start(_) | :call(_) | :defer(_) | :finish | :idle => true
-    :select(_, _) | :close(_) | :exit => false
+    :select(_, _) | :close(_) | :add(_, _) | :wait(_) | :exit => false
   }
 
   is_local and flow.successors(instruction).all(next => next > at)

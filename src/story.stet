@@ -54,10 +54,17 @@ fn Scene.describe_action(self, position: Size) -> Text? {
       else => panic("a schedule is never shown past a buffer of unknown size")
     }
     :close(channel) => "closes {@object_name(goroutine.values.get(channel)) else "a channel"}"
+    :add(group, amount) => {
+      name = try @object_name(goroutine.values.get(group))
+      :number(change) = goroutine.values.get(amount) else panic("an unknown amount is never shown")
+      if change == -1 { "is done with {name}" } else { "adds {change} to {name}" }
+    }
+    :wait(group) => "finishes waiting for {try @object_name(goroutine.values.get(group))}"
     :start(_) => "starts worker {@state.workers_started + 1}"
     :finish if goroutine.pending.is_empty() => "returns"
     :idle => "goes on forever without using a checked channel"
     :exit => "ends the program"
+    :make_group(_, _) => none
     :finish | :skip | :assign(_, _) | :call(_) | :defer(_) | :branch(_) | :select(_, _) => none
   }
 }
@@ -101,11 +108,17 @@ pub fn events(model: Model, schedule: Schedule) -> List<Event> {
 pub fn wait_of(model: Model, schedule: Schedule, position: Size) -> Text {
   scene = Scene { model, code: schedule.code, state: schedule.end }
   instruction = schedule.end.instruction(schedule.code, position)
+  opening = "{scene.who(position)} waits forever at line {instruction.line}"
+  if instruction.action is :wait(group) {
+    name = scene.object_name(schedule.end.value(position, group)) else panic("it's a checked group")
+    return "{opening} for {name}"
+  }
+
   :select(cases, _) = instruction.action else panic("nothing else can wait")
   wishes = cases.map(case => {
     verb = if case.direction is :send { "send on" } else { "receive from" }
     "to {verb} {scene.channel_name(position, case)}"
   })
 
-  "{scene.who(position)} waits forever at line {instruction.line} {wishes.join(" or ")}"
+  "{opening} {wishes.join(" or ")}"
 }

@@ -49,3 +49,13 @@ test "a schedule names outside channels, and everything that a select waits for"
     "worker 1 waits forever at line 3 to send on `c` or to receive from `d` or to receive from `off` (nil)",
   ]
 }
+
+test "a schedule shows a wait group that never empties" {
+  body = `c := make(chan int); var wg sync.WaitGroup; wg.Go(func() { c <- 1 }); wg.Wait(); <-c`
+  expect story_of(body)[1..] == [
+    "1: f adds 1 to `wg`",
+    "1: f starts worker 1",
+    "f waits forever at line 1 for `wg`",
+    "worker 1 waits forever at line 1 to send on `c`",
+  ]
+}

@@ -44,12 +44,14 @@ pub type Form =
   | either(left: ExpressionId, right: ExpressionId)
   | address(ExpressionId)
   | make_channel(capacity: ExpressionId)
+  | make_group
   | receive(ExpressionId)
   | closure(FunctionId)
   | call(callee: Callee, arguments: List<ExpressionId>)
   | other(parts: List<ExpressionId>)  // Anything else, with every expression that's inside it.
 
-pub type Callee = literal(FunctionId) | close | other(ExpressionId)
+// A wait group is the first argument of `add` and `wait`.
+pub type Callee = literal(FunctionId) | close | add | wait | other(ExpressionId)
 
 pub type Target =
   | blank

@@ -6,7 +6,7 @@ pub type Value =
   | nil
   | not_nil
   | number(Int)
-  | object(Size)  // A position in the state's list of channels.
+  | object(Size)  // A position in the state's list of channels and wait groups.
 
 pub data Binding { slot: Slot, value: Value }
 

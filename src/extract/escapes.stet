@@ -1,4 +1,4 @@
-// Finds the channels that leave the function, and takes them out of the model.
+// Finds the channels and wait groups that leave the function, and takes them out of the model.
 import graph { Graph }
 import /src/code { Action, Site, Slot }
 import /src/flow
@@ -19,7 +19,8 @@ fn holders(draft: Draft) -> Map<Site, List<Slot>> {
   for at, instruction in draft.code {
     match instruction.action {
       :assign(to, :value(:slot(from))) => copies[from].push(to)
-      :make_channel(slot, site, _) if is_reached[at] => made.get_or_insert(site, []).push(slot)
+      :make_channel(slot, site, _) | :make_group(slot, site) if is_reached[at] =>
+        made.get_or_insert(site, []).push(slot)
       else => {}
     }
   }
@@ -47,9 +48,10 @@ pub fn remove_escaped(edit draft: Draft) -> Map<Site, Origin> {
 
     is_checked = flow.reads(action).any(slot => holds_checked.has(slot))
     instruction.action = match action {
-      :make_channel(slot, _, _) if not holds_checked.has(slot) => :assign(slot, :value(:unknown))
+      :make_channel(slot, _, _) | :make_group(slot, _) if not holds_checked.has(slot) =>
+        :assign(slot, :value(:unknown))
       :select(_, _) if not is_checked => flow.with_operands(action, _ => :unknown)
-      :close(_) if not is_checked => :skip
+      :close(_) | :add(_, _) | :wait(_) if not is_checked => :skip
       else => action
     }
   }

@@ -78,3 +78,14 @@ test "a function value is modeled apart from the function that it's in" {
     == [("f", ["c"]), ("f.func1", ["d"])]
   expect models.all(model => model.origins.all((_, origin) => origin.escape is not none))
 }
+
+test "a wait group can leave too" {
+  model = model_of(`_ = make(chan int); var wg sync.WaitGroup; go work(&wg); wg.Wait()`)
+  expect model.origin(1).escape?.how == "is passed to `work`"
+  expect not model.code.any(instruction => instruction.action is :wait(_))
+}
+
+test "a wait group that's copied isn't taken for the original" {
+  body = `_ = make(chan int); var wg sync.WaitGroup; go func(g sync.WaitGroup) { g.Done() }(wg)`
+  expect model_of(body).origin(1).escape is not none
+}

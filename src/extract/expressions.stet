@@ -104,6 +104,12 @@ fn Lowering.formula(edit self, id: ExpressionId) -> Formula {
       @draft.emit(line, :make_channel(slot, site, size))
       return :value(:slot(slot))
     }
+    :make_group => {
+      slot = @draft.declare("")
+      site = @site_of(id)
+      @draft.emit(line, :make_group(slot, site))
+      return :value(:slot(slot))
+    }
     :receive(from) => {
       channel = @operand(from)
       @receive(from, channel, ok: none)
@@ -134,7 +140,9 @@ fn Lowering.receive(edit self, source: ExpressionId, channel: Operand, ok: Slot?
 fn Lowering.site_of(edit self, id: ExpressionId) -> code.Site {
   if @sites.get(id) is some(site) { return site }
   site = @draft.origins.size
-  @draft.origins.push(Origin { name: @file.expressions[id].text, line: @file.expressions[id].line })
+  file = @file
+  syntax.Expression { line, text, form } = file.expressions[id]
+  @draft.origins.push(Origin { name: text, line, is_channel: form is :make_channel(_) })
   @sites[id] = site
   site
 }

@@ -12,7 +12,7 @@ pub type Extracted = modeled(Model) | too_large(name: Text, line: Int)
 // Returns none if the function makes no channel itself.
 fn model_of(function: syntax.Function, take draft: Draft) -> Model? {
   origins = escapes.remove_escaped(edit draft)
-  if origins.is_empty() { return none }
+  if not origins.any((_, origin) => origin.is_channel) { return none }
   candidates = counts.find(draft, slice.of(draft.code))
   counts.blur_comparisons(edit draft.code, candidates)
 

@@ -106,6 +106,11 @@ fn Lowering.call(edit self, id: ExpressionId, timing: Timing) {
   }
 
   var arguments = List<Operand>()
+  if timing is :now and callee is not :literal(_) {
+    for argument in argument_ids { arguments.push(@amount(argument)) }
+    return @operate(line, callee, arguments)
+  }
+
   for argument in argument_ids { arguments.push(@snapshot(argument)) }
   entry = @draft.label()
   @draft.emit(line, match timing {
@@ -116,17 +121,24 @@ fn Lowering.call(edit self, id: ExpressionId, timing: Timing) {
 
   context = @context_for(timing)
   detour = @begin_detour(entry, context)
-  match callee {
-    :literal(function) => @function_body(function, arguments)
-    :close => {
-      channel = @reread(arguments[0])
-      @draft.emit(line, :close(channel))
-      @draft.emit(line, :finish)
-    }
-    :other(_) => panic("an unknown function has no body")
+  if callee is :literal(function) {
+    @function_body(function, arguments)
+  } else {
+    for argument in arguments { _ = @reread(argument) }
+    @operate(line, callee, arguments)
+    @draft.emit(line, :finish)
   }
 
   @end_detour(detour)
+}
+
+fn Lowering.operate(edit self, line: Int, callee: syntax.Callee, arguments: [Operand]) {
+  @draft.emit(line, match callee {
+    :close => :close(arguments[0])
+    :add => :add(arguments[0], arguments[1])
+    :wait => :wait(arguments[0])
+    :literal(_) | :other(_) => panic("not a built-in operation")
+  })
 }
 
 // A function value may be called at any time and by anyone. Its body is written where nothing leads

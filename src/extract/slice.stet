@@ -14,6 +14,7 @@ fn always_matters(action: Action) -> Bool {
     :skip | :assign(_, _) | :branch(_) => false
     :select(cases, _) => cases.any(case => case.channel is not :unknown)
     :make_channel(_, _, _) | :close(_) | :start(_) | :call(_) | :defer(_) => true
+    :make_group(_, _) | :add(_, _) | :wait(_) => true
     :finish | :idle | :exit => true
   }
 }

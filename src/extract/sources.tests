@@ -3,9 +3,11 @@ import /src/model { Model }
 import /src/parser { Parser }
 import ./extract
 
+const opening = `package p; import "sync"; func f(xs []Item, ys other.List, n int) (out any) {`
+
 // The body begins on line 1, and the parameters are xs, ys and n.
 pub fn models_of(body: Str) -> List<Model> {
-  source = "package p; func f(xs []Item, ys other.List, n int) (out any) \{ {body}\n}"
+  source = "{opening} {body}\n}"
   extract.extract(Parser.parse(source)).map(each => match each {
     :modeled(model) => model
     :too_large(_, _) => panic("too large")
