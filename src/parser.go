@@ -12,6 +12,7 @@ import (
 	"go/scanner"
 	"go/token"
 	"go/types"
+	"regexp"
 	"slices"
 	"strings"
 )
@@ -383,6 +384,7 @@ func (c *converter) function(name string, receiver *ast.FieldList, signature *as
 		function.Parameters = append(function.Parameters, c.variable(parameter))
 	}
 	b := &block{converter: c, scope: scope{labels: map[string]Int{}, ways: map[string]ways{}}}
+	b.recovers = defersRecover(body)
 	if signature.Results != nil {
 		for _, field := range signature.Results.List {
 			for _, result := range field.Names {
@@ -395,6 +397,17 @@ func (c *converter) function(name string, receiver *ast.FieldList, signature *as
 	b.statements(body.List)
 	function.Body = b.ids
 	return push(&c.out.Functions, function)
+}
+
+func defersRecover(body *ast.BlockStmt) (found bool) {
+	ast.Inspect(body, func(node ast.Node) bool {
+		if deferred, isDefer := node.(*ast.DeferStmt); isDefer {
+			found = found || hasCall(deferred, func(call *ast.CallExpr) bool { return builtin(call) == "recover" })
+		}
+		_, isLiteral := node.(*ast.FuncLit)
+		return !isLiteral
+	})
+	return found
 }
 
 // names has a blank for each field that has no name.
@@ -437,6 +450,7 @@ type scope struct {
 	labels    map[string]Int // Where a goto goes.
 	ways      map[string]ways
 	innermost ways
+	recovers  bool // If so, a panic is taken to be a return.
 }
 
 // A block collects converted statements.
@@ -549,7 +563,8 @@ func (b *block) statement(statement ast.Stmt, label string) {
 }
 
 func (b *block) evaluate(s *ast.ExprStmt) {
-	if call, isCall := ast.Unparen(s.X).(*ast.CallExpr); isCall && len(call.Args) == 1 {
+	call, isCall := ast.Unparen(s.X).(*ast.CallExpr)
+	if isCall && len(call.Args) == 1 {
 		group, method := b.groupMethod(call)
 		if task, isLiteral := ast.Unparen(call.Args[0]).(*ast.FuncLit); isLiteral && method == "Go" {
 			b.goInGroup(group, task)
@@ -557,7 +572,19 @@ func (b *block) evaluate(s *ast.ExprStmt) {
 		}
 	}
 	b.add(s, KindEvaluate{b.expression(s.X)})
+	if !isCall {
+		return
+	}
+	name := types.ExprString(call.Fun)
+	if name == "runtime.Goexit" || builtin(call) == "panic" && b.recovers {
+		b.add(s, KindFinish{b.results})
+	} else if builtin(call) == "panic" || endsProgram.MatchString(name) {
+		b.add(s, KindExit{})
+	}
 }
+
+// A test's Fatal only ends the test, but nobody minds what a failed test leaves behind.
+var endsProgram = regexp.MustCompile(`^os\.Exit$|^log\.Panic(f|ln)?$|\.(Fatal(f|ln)?|FailNow)$`)
 
 // goInGroup writes `wg.Go(func() { ... })` as `wg.Add(1); go func() { defer wg.Done(); ... }()`.
 func (b *block) goInGroup(group ast.Expr, task *ast.FuncLit) {

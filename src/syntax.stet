@@ -89,3 +89,4 @@ pub type Kind =
   | label(Label)
   | jump(Label)
   | finish(results: List<ExpressionId>)
+  | exit

@@ -42,6 +42,16 @@ expect strands(`go func() { for range c {} }(); c <- 1`)
 expect not strands(`go func() { for range c {} }(); defer close(c); c <- 1`)
 expect not strands(`go close(c); for { if _, ok := <-c; !ok { break } }`)
 
+test "nobody is left waiting when the program ends" {
+  stop = each(`panic(err)`, `os.Exit(1)`, `log.Fatalf("%v", err)`, `t.Fatal(err)`)
+  expect receives(1, "if failed() \{ {stop}; return }; <-c")
+}
+
+test "a panic that's recovered only ends its function" {
+  expect strands(`go func() { defer func() { recover() }(); if bad() { panic(1) }; c <- 1 }(); <-c`)
+  expect strands(`go func() { runtime.Goexit(); c <- 1 }(); <-c`)
+}
+
 test "a channel that's set to nil drops out of a select" {
   body = `
     a, b := c, make(chan int)

@@ -46,6 +46,7 @@ fn Lowering.statement(edit self, statement: syntax.Statement) {
       for result in results { @escape(result, "is returned") }
       @draft.emit(line, :finish)
     }
+    :exit => @draft.emit(line, :exit)
   }
 }
 
