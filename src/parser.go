@@ -28,6 +28,8 @@ type converter struct {
 	// needs no types.
 	info      *types.Info
 	variables map[*ast.Object]Int
+	helpers   map[*ast.Object]Int // The literals of variables that are only ever called.
+	otherUses map[*ast.Object]int // How often each name appears without being called.
 	lastLabel Int
 	owner     string // The declaration that's being converted, after which literals are named.
 	literals  int
@@ -48,7 +50,7 @@ func Parse(source []byte) (File, error) {
 	}
 
 	c := &converter{source: source, positions: positions, tree: tree, info: inferTypes(files, tree)}
-	c.variables = map[*ast.Object]Int{}
+	c.variables, c.helpers, c.otherUses = map[*ast.Object]Int{}, map[*ast.Object]Int{}, countOtherUses(tree)
 	ast.Inspect(tree, func(node ast.Node) bool {
 		switch node := node.(type) {
 		case *ast.FuncDecl:
@@ -112,6 +114,22 @@ func (c *converter) groupMethod(call *ast.CallExpr) (ast.Expr, string) {
 		}
 	}
 	return nil, ""
+}
+
+func countOtherUses(tree *ast.File) map[*ast.Object]int {
+	uses := map[*ast.Object]int{}
+	ast.Inspect(tree, func(node ast.Node) bool {
+		switch node := node.(type) {
+		case *ast.Ident:
+			uses[node.Obj]++
+		case *ast.CallExpr:
+			if name, isName := ast.Unparen(node.Fun).(*ast.Ident); isName {
+				uses[name.Obj]--
+			}
+		}
+		return true
+	})
+	return uses
 }
 
 func declarationName(declaration *ast.FuncDecl) string {
@@ -345,6 +363,11 @@ func (c *converter) call(e *ast.CallExpr) Form {
 		return FormArithmetic{OperatorGreatest, c.expression(e.Args[0]), c.expression(e.Args[1])}
 	case strings.HasPrefix(strings.TrimPrefix(name, "u"), "int") && count == 1 && c.info.Types[e.Fun].IsType():
 		return c.form(ast.Unparen(e.Args[0]))
+	}
+	if name, isName := ast.Unparen(e.Fun).(*ast.Ident); isName {
+		if helper, isHelper := c.helpers[name.Obj]; isHelper {
+			return FormCall{CalleeLiteral{helper}, c.expressions(e.Args)}
+		}
 	}
 	if literal, isLiteral := ast.Unparen(e.Fun).(*ast.FuncLit); isLiteral && !isVariadic(literal) {
 		return FormCall{CalleeLiteral{c.literal(literal)}, c.expressions(e.Args)}
@@ -607,9 +630,25 @@ func (b *block) update(target ast.Expr, op token.Token, operand Int) {
 func (b *block) assignment(s *ast.AssignStmt) {
 	if len(s.Lhs) == 2 && len(s.Rhs) == 1 && received(s.Rhs[0]) != nil {
 		b.add(s, KindSelect{Clauses: []Clause{b.clause(s)}})
+	} else if name, literal := b.helper(s); literal != nil {
+		b.helpers[name.Obj] = b.literal(literal)
 	} else {
 		b.assignAll(s, b.targets(s.Lhs), s.Rhs)
 	}
+}
+
+// helper recognizes `work := func() { ... }`, if work is only ever called. Each call of it is then
+// converted as a call of the literal. Its own body can't name it, so it isn't recursive.
+func (c *converter) helper(s *ast.AssignStmt) (*ast.Ident, *ast.FuncLit) {
+	name, isName := s.Lhs[0].(*ast.Ident)
+	literal, isLiteral := s.Rhs[0].(*ast.FuncLit)
+	if len(s.Lhs) != 1 || !isName || !isLiteral || isVariadic(literal) {
+		return nil, nil
+	}
+	if !c.isLocal(name) || name.Obj.Pos() != name.Pos() || c.otherUses[name.Obj] != 1 {
+		return nil, nil
+	}
+	return name, literal
 }
 
 // assignAll gives unknown values to targets that share one expression, as in `x, err := f()`.

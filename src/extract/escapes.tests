@@ -33,6 +33,10 @@ test "no other way out is missed" {
     `select { case other <- c: default: }`,
     `for _, d := range []chan int{c} { <-d }`,
     `panic(c)`,
+    `send := func() { c <- 1 }; use(send)`,
+    `send := func() { c <- 1 }; use(func() { send() })`,
+    `send := func() { c <- 1 }; send = other; send()`,
+    `var walk func(); walk = func() { c <- 1; walk() }; walk()`,
   )
 
   expect way_out(body) != ""

@@ -7,6 +7,11 @@ import /src/model { Escape, Origin }
 import /src/syntax { ExpressionId, File, FunctionId, Label, VariableId }
 import ./draft { Context, Draft, Input }
 
+// Each call of a helper gets its own copy, so helpers that call each other can grow exponentially.
+const most_instructions = 200_000
+
+pub data TooLarge {}
+
 pub data Lowered { draft: Draft, passed_on: List<FunctionId> }
 
 type Lowering {
@@ -42,6 +47,7 @@ pub fn lower(file: File, id: FunctionId) -> Lowered {
 
 // A parameter that has no argument is unknown.
 fn Lowering.function_body(edit self, id: FunctionId, arguments: [Operand]) {
+  if @draft.code.size > most_instructions { fail TooLarge {} }
   file = @file
   function = file.functions[id]
   outer_labels = replace(edit @labels, Map())

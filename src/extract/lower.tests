@@ -42,6 +42,16 @@ expect strands(`go func() { for range c {} }(); c <- 1`)
 expect not strands(`go func() { for range c {} }(); defer close(c); c <- 1`)
 expect not strands(`go close(c); for { if _, ok := <-c; !ok { break } }`)
 
+test "a named literal that's only called is followed" {
+  expect receives(3, `take := func(k int) { for range k { <-c } }; take(1); defer take(2)`)
+  expect strands(`work := func() { c <- 1 }; go work(); go work(); <-c`)
+}
+
+test "helpers that double at every level are refused" {
+  helpers = List.filled_by(40, i => "h{i + 1} := func() \{ h{i}(); h{i}() }")
+  expect strands("h0 := func() \{ <-c }; {helpers.join("; ")}; h40()") fails TooLarge {}
+}
+
 test "nobody is left waiting when the program ends" {
   stop = each(`panic(err)`, `os.Exit(1)`, `log.Fatalf("%v", err)`, `t.Fatal(err)`)
   expect receives(1, "if failed() \{ {stop}; return }; <-c")
