@@ -282,7 +282,11 @@ func (c *converter) form(e ast.Expr) Form {
 	case *ast.CompositeLit:
 		if isGroup(c.info.TypeOf(e)) {
 			return FormMakeGroup{}
+		} else if c.isSlice(e.Type) && !slices.ContainsFunc(e.Elts, isKeyed) {
+			return FormList{c.made(e, FormNumber{len(e.Elts)}), c.expressions(e.Elts)}
 		}
+	case *ast.SliceExpr:
+		return c.subslice(e)
 	case *ast.CallExpr:
 		return c.call(e)
 	case *ast.UnaryExpr:
@@ -308,6 +312,66 @@ func (c *converter) form(e ast.Expr) Form {
 		}
 	}
 	return FormOther{c.parts(e)}
+}
+
+func (c *converter) isSlice(t ast.Expr) bool {
+	if written, isArray := t.(*ast.ArrayType); isArray {
+		return written.Len == nil
+	}
+	_, isSlice := c.typeOf(t).(*types.Slice)
+	return isSlice
+}
+
+func isKeyed(element ast.Expr) bool {
+	_, hasKey := element.(*ast.KeyValueExpr)
+	return hasKey
+}
+
+func (c *converter) lengthOf(e ast.Expr) Int { return c.made(e, FormLength{c.expression(e)}) }
+
+func (c *converter) subslice(e *ast.SliceExpr) Form {
+	var length Int
+	var parts []Int
+	if e.High == nil {
+		length = c.lengthOf(e.X)
+	} else {
+		length, parts = c.expression(e.High), []Int{c.expression(e.X)}
+	}
+	if e.Low != nil {
+		length = c.made(e, FormArithmetic{OperatorSubtract, length, c.expression(e.Low)})
+	}
+	if e.Max != nil {
+		parts = append(parts, c.expression(e.Max))
+	}
+	return FormList{length, parts}
+}
+
+func (c *converter) appended(e *ast.CallExpr) Form {
+	var added Int
+	var items []Int
+	if e.Ellipsis.IsValid() && len(e.Args) == 2 {
+		added = c.lengthOf(e.Args[1])
+	} else {
+		added, items = c.made(e, FormNumber{len(e.Args) - 1}), c.expressions(e.Args[1:])
+	}
+	return FormList{c.made(e, FormArithmetic{OperatorAdd, c.lengthOf(e.Args[0]), added}), items}
+}
+
+// changed converts something that a call or an assignment may change the length of.
+func (c *converter) changed(e ast.Expr) Int { return c.made(e, FormAddress{c.expression(e)}) }
+
+// changesReceiver reports whether a call passes its receiver's address without an &.
+func (c *converter) changesReceiver(method *ast.SelectorExpr) bool {
+	function, isFunction := c.info.Uses[method.Sel].(*types.Func)
+	if _, isPointer := c.typeOf(method.X).(*types.Pointer); isPointer || !isFunction {
+		return false
+	}
+	receiver := function.Type().(*types.Signature).Recv()
+	if receiver == nil {
+		return false
+	}
+	_, takesPointer := receiver.Type().(*types.Pointer)
+	return takesPointer
 }
 
 func binary(op token.Token, left, right Int) Form {
@@ -353,6 +417,12 @@ func (c *converter) call(e *ast.CallExpr) Form {
 		return FormMakeChannel{c.expression(e.Args[1])}
 	case name == "close" && count == 1:
 		return FormCall{CalleeClose{}, c.expressions(e.Args)}
+	case name == "make" && count >= 2 && c.isSlice(e.Args[0]):
+		return FormList{c.expression(e.Args[1]), c.expressions(e.Args[2:])}
+	case name == "append" && count >= 1:
+		return c.appended(e)
+	case (name == "delete" || name == "clear") && count >= 1:
+		return FormCall{CalleeOther{c.expression(e.Fun)}, append([]Int{c.changed(e.Args[0])}, c.expressions(e.Args[1:])...)}
 	case name == "len" && count == 1:
 		return FormLength{c.expression(e.Args[0])}
 	case name == "cap" && count == 1:
@@ -371,6 +441,9 @@ func (c *converter) call(e *ast.CallExpr) Form {
 	}
 	if literal, isLiteral := ast.Unparen(e.Fun).(*ast.FuncLit); isLiteral && !isVariadic(literal) {
 		return FormCall{CalleeLiteral{c.literal(literal)}, c.expressions(e.Args)}
+	}
+	if method, isMethod := ast.Unparen(e.Fun).(*ast.SelectorExpr); isMethod && c.changesReceiver(method) {
+		return FormCall{CalleeOther{c.made(method, FormOther{})}, append([]Int{c.changed(method.X)}, c.expressions(e.Args)...)}
 	}
 	return FormCall{CalleeOther{c.expression(e.Fun)}, c.expressions(e.Args)}
 }
@@ -532,6 +605,12 @@ func (b *block) target(e ast.Expr) Target {
 			return TargetRenew{b.variable(name)}
 		}
 		return TargetExisting{b.made(name, FormVariable{b.variable(name)})}
+	}
+	if entry, isIndex := ast.Unparen(e).(*ast.IndexExpr); isIndex {
+		if _, isMap := b.typeOf(entry.X).(*types.Map); isMap {
+			insertion := FormCall{CalleeOther{b.made(e, FormOther{})}, []Int{b.changed(entry.X), b.expression(entry.Index)}}
+			return TargetExisting{b.made(e, insertion)}
+		}
 	}
 	return TargetExisting{b.expression(e)}
 }

@@ -55,3 +55,11 @@ test "mistakes that only the compiler would catch are syntax errors too" {
   body = each("break", "switch \{ default: continue }", "goto nowhere", "select \{ case f(): }")
   expect kinds(body) fails SyntaxError { line: 5, .. }
 }
+
+test "a method that takes a pointer gets its receiver's address" {
+  file = Parser.parse(
+    `package p; type Q []int; func (*Q) Pop() {}; func f(q Q) { q.Pop(); _ = make(chan int) }`
+  )
+  :call(_, [receiver]) = form_of(file, "q.Pop()") else panic("no receiver")
+  expect file.expressions[receiver].form is :address(_)
+}

@@ -43,6 +43,7 @@ pub type Form =
   | both(left: ExpressionId, right: ExpressionId)
   | either(left: ExpressionId, right: ExpressionId)
   | address(ExpressionId)
+  | list(length: ExpressionId, parts: List<ExpressionId>)  // A new slice, and what goes in it.
   | make_channel(capacity: ExpressionId)
   | make_group
   | receive(ExpressionId)

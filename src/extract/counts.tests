@@ -17,6 +17,12 @@ expect counts_of(`var all []int; decode(&all); for range all { <-c }`) == ["len(
 // These would never end if what they wait for were the same in every round.
 expect counts_of(`for queue.Len() > 0 { <-c }`).is_empty()
 
+test "a length isn't taken to be constant in a loop that may change it" {
+  change = each(`delete(m, 1)`, `m[1] = true`, `shrink(&m)`)
+  model = model_of("c := make(chan int); m := map[int]bool\{}; for len(m) > 0 \{ <-c; {change} }")
+  expect model.code.count(instruction => instruction.action is :assign(_, :value(:unknown))) == 2
+}
+
 test "a counter is dropped if it's only compared with what can't be known" {
   code = model_of(`c := make(chan int); for i := 0; ; i++ { if i > limit() { break }; <-c }`).code
   expect not code.any(instruction => instruction.action is :assign(_, :arithmetic(_, _, _)))

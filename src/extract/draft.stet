@@ -135,6 +135,13 @@ pub fn Draft.input(edit self, line: Int, slot: Slot) {
   @emit(line, :assign(slot, :value(:unknown)))
 }
 
+// Gives an existing variable an unknown value. In a loop that can't be a count, since a count is
+// the same in every round, and a loop that waited for it to change would never end.
+pub fn Draft.forget(edit self, line: Int, slot: Slot) {
+  if not @context.is_repeated { return @input(line, slot) }
+  @emit(line, :assign(slot, :value(:unknown)))
+}
+
 // Takes a loop's condition, which was written before its body, to count rounds if the body changes
 // something that it reads. `i < n` does, but `queue.Len() > 0` doesn't.
 pub fn Draft.note_loop_tests(edit self, test_start: Address, body_start: Address) {

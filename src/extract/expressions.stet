@@ -63,11 +63,12 @@ fn Lowering.escape(edit self, id: ExpressionId, how: Str) {
 // the variable during the call, as json.Unmarshal does, and not to keep the address.
 fn Lowering.pass(edit self, id: ExpressionId, how: Str) {
   file = @file
-  if file.expressions[id].form is :address(inner) and file.expressions[inner].form is :variable(_) {
-    @escape(inner, how)
-    @store(file.expressions[id].line, :existing(inner), :value(:unknown))
-  } else {
-    @escape(id, how)
+  :address(inner) = file.expressions[id].form else return @escape(id, how)
+  operand = @operand(inner)
+  @draft.escape(operand, file.expressions[id].line, how)
+  if operand is :slot(slot) and file.expressions[inner].form is (:variable(_) | :field(_)) {
+    @draft.note_write(slot)
+    @draft.forget(file.expressions[id].line, slot)
   }
 }
 
@@ -97,6 +98,13 @@ fn Lowering.formula(edit self, id: ExpressionId) -> Formula {
       return :arithmetic(operator, first, @amount(right))
     }
     :compare(_, _, _) | :negation(_) | :both(_, _) | :either(_, _) => return :value(@truth(id))
+    :list(length, parts) => {
+      size = @amount(length)
+      for part in parts { @escape(part, "is used in `{expression.text}`") }
+
+      // Go would panic on a negative length, which small counts can give where real ones don't.
+      return :arithmetic(:greatest, size, :number(0))
+    }
     :make_channel(capacity) => {
       size = @amount(capacity)
       slot = @draft.declare("")

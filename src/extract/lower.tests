@@ -42,6 +42,18 @@ expect strands(`go func() { for range c {} }(); c <- 1`)
 expect not strands(`go func() { for range c {} }(); defer close(c); c <- 1`)
 expect not strands(`go close(c); for { if _, ok := <-c; !ok { break } }`)
 
+test "a slice's length is followed" {
+  two = each(
+    `xs := []other.Size{small, large}`,
+    `xs := make([]int, 2, 9)`,
+    `var xs []int; xs = append(xs, 1); xs = append(xs, xs...)`,
+    `xs := []int{1, 2, 3}[1:]`,
+    `xs := items[1:3]`,
+  )
+
+  expect receives(2, "{two}; for range xs \{ <-c }")
+}
+
 test "a named literal that's only called is followed" {
   expect receives(3, `take := func(k int) { for range k { <-c } }; take(1); defer take(2)`)
   expect strands(`work := func() { c <- 1 }; go work(); go work(); <-c`)

@@ -99,11 +99,10 @@ fn Lowering.store(edit self, line: Int, target: syntax.Target, formula: Formula)
 
   if formula is not :value(:unknown) and not @draft.variables[slot].is_outside {
     @draft.emit(line, :assign(slot, formula))
-  } else if target is :declare(_) or not @draft.context.is_repeated {
+  } else if target is :declare(_) {
     @draft.input(line, slot)
   } else {
-    // A count is the same in every round, so a loop that waited for this to change would never end.
-    @draft.emit(line, :assign(slot, :value(:unknown)))
+    @draft.forget(line, slot)
   }
 }
 
