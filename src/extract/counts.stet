@@ -3,7 +3,7 @@ import graph
 import /src/code { Instruction, Operand, Slot }
 import /src/flow
 import /src/model { Count }
-import ./draft { Draft }
+import ./draft { Draft, Input }
 import ./slice { Slice }
 
 // A slot that's used as a number, either itself or by its length.
@@ -41,11 +41,37 @@ pub fn find(draft: Draft, slice: Slice) -> List<Count> {
 
   uses = graph.reachable(starts, use => kept.flat_map(instruction => sources(instruction, use)))
   draft.inputs.filter_map(input => {
-    name = draft.variables[input.slot].name
-    if not slice.is_kept[input.at] { return none }
-    if uses.has(Use { slot: input.slot, is_length: false }) { return Count { name, at: input.at } }
-    if not uses.has(Use { slot: input.slot, is_length: true }) { return none }
-    Count { name: "len({name})", at: input.at }
+    Input { at, slot } = input
+    is_direct = uses.has(Use { slot, is_length: false })
+    if not slice.is_kept[at] or not (is_direct or uses.has(Use { slot, is_length: true })) {
+      return none
+    }
+
+    variable = draft.variables[slot]
+    name = if is_direct { variable.name } else { "len({variable.name})" }
+    Count {
+      at,
+      name: if variable.written is none {
+        name
+      } else {
+        "{name} (as of line {draft.code[at].line})"
+      },
+    }
+  })
+}
+
+// Leaves out the counts that are always replaced before they're read.
+pub fn live_only(code: [Instruction], counts: [Count]) -> List<Count> {
+  live = flow.live_slots(code)
+  resumes = code.filter_map(instruction => match instruction.action {
+    :call(_) => instruction.next
+    :defer(entry) => entry
+    else => none
+  })
+
+  counts.filter(count => {
+    slot = flow.target(code[count.at].action) else panic("a count is always assigned")
+    live[code[count.at].next].has(slot) or resumes.any(at => live[at].has(slot))
   })
 }
 

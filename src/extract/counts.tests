@@ -12,7 +12,20 @@ expect counts_of(`k := len(s.jobs); for range s.jobs { <-c }; _ = make(chan int,
 
 expect counts_of(`for i := 0; i < runtime.NumCPU(); i++ { <-c }`) == ["runtime.NumCPU()"]
 expect counts_of(`files, err := list(); for range files { <-c }`) == ["len(files)"]
-expect counts_of(`var all []int; decode(&all); for range all { <-c }`) == ["len(all)"]
+
+expect counts_of(`var all []int; decode(&all); for range all { <-c }`)
+  == ["len(all) (as of line 2)"]
+
+// A variable that changes is named with a line, so that a recommended size can't be misread.
+expect counts_of(`n /= 2; for range n { <-c }; n = other()`) == ["n (as of line 1)"]
+
+test "a slice that's filled by an open-ended loop is a count from then on" {
+  body = `var all []string; for in.Scan() { all = append(all, in.Text()) }; for range all { <-c }`
+  expect counts_of(body) == ["len(all) (as of line 2)"]
+  expect counts_of(
+    `var all []int; for i := 0; i < n; i++ { all = append(all, i) }; for range all { <-c }`
+  ) == ["n"]
+}
 
 // These would never end if what they wait for were the same in every round.
 expect counts_of(`for queue.Len() > 0 { <-c }`).is_empty()

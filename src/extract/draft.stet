@@ -143,14 +143,36 @@ pub fn Draft.forget(edit self, line: Int, slot: Slot) {
 }
 
 // Takes a loop's condition, which was written before its body, to count rounds if the body changes
-// something that it reads. `i < n` does, but `queue.Len() > 0` doesn't.
-pub fn Draft.note_loop_tests(edit self, test_start: Address, body_start: Address) {
+// something that it reads. `i < n` does, but `queue.Len() > 0` doesn't. Returns whether it does.
+pub fn Draft.note_loop_tests(edit self, test_start: Address, body_start: Address) -> Bool {
   changed = Set.of(@code[body_start..].filter_map(each => flow.target(each.action)))
   reads = @code[test_start..body_start].flat_map(each => flow.reads(each.action))
-  if not reads.any(slot => changed.has(slot)) { return }
+  if not reads.any(slot => changed.has(slot)) { return false }
+  known_tests = @loop_tests.size
   for at in test_start..body_start {
     if @code[at].action is :branch(branch) and branch.test is (:less(_, _) | :equal(_, _)) {
       @loop_tests.push(at)
     }
   }
+
+  @loop_tests.size > known_tests
+}
+
+fn is_concurrent(action: Action) -> Bool {
+  action is (:select(_, _) | :close(_) | :add(_, _) | :wait(_) | :start(_))
+}
+
+// A loop that reads lines into a slice could make it any length, and each length would be a state.
+// So if the code from `start` on does nothing concurrent, this forgets its arithmetic, and returns
+// the older variables that it was changing.
+pub fn Draft.blur_arithmetic(edit self, start: Address) -> List<Slot> {
+  var changed = List<Slot>()
+  if @code[start..].any(instruction => is_concurrent(instruction.action)) { return changed }
+  for edit instruction in @code[start..] {
+    :assign(slot, :arithmetic(_, _, _)) = instruction.action else continue
+    instruction.action = :assign(slot, :value(:unknown))
+    if @variables[slot].declared <= start { changed.push_unique(slot) }
+  }
+
+  changed
 }

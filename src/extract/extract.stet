@@ -19,12 +19,14 @@ fn model_of(function: syntax.Function, take draft: Draft) -> Model? {
   // Blurring may have left less that matters.
   kept = slice.of(draft.code)
   moved = kept.new_addresses()
+  code = kept.apply(draft.code)
+  remaining = candidates.filter_map(count => Count { ..count, at: try moved.get(count.at) })
   Model {
     name: function.name,
     line: function.line,
-    code: kept.apply(draft.code),
+    code,
     origins,
-    counts: candidates.filter_map(count => Count { ..count, at: try moved.get(count.at) }),
+    counts: counts.live_only(code, remaining),
   }
 }
 

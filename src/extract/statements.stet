@@ -32,7 +32,7 @@ fn Lowering.statement(edit self, statement: syntax.Statement) {
       @block(otherwise)
       @draft.place(end)
     }
-    :repeat(repeat) => @repeat(repeat)
+    :repeat(repeat) => @repeat(line, repeat)
     :range(range) => if range.kind is :channel { @drain(line, range) } else { @count(line, range) }
     :label(label) => {
       address = @address_of(label)
@@ -150,7 +150,7 @@ fn Lowering.end_loop(edit self, take open: OpenLoop) {
   @draft.context = open.outer
 }
 
-fn Lowering.repeat(edit self, repeat: syntax.Loop) {
+fn Lowering.repeat(edit self, line: Int, repeat: syntax.Loop) {
   open = @begin_loop()
   test_start = @draft.current
   @condition(repeat.condition, open.body, open.end)
@@ -158,8 +158,10 @@ fn Lowering.repeat(edit self, repeat: syntax.Loop) {
   body_start = @draft.current
   @block(repeat.body)
   @block(repeat.post)
-  @draft.note_loop_tests(test_start, body_start)
+  is_counted = @draft.note_loop_tests(test_start, body_start)
   @end_loop(open)
+  if is_counted { return }
+  for slot in @draft.blur_arithmetic(test_start) { @draft.forget(line, slot) }
 }
 
 // Branches on whether a range has another item.
