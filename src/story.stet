@@ -1,5 +1,7 @@
 // Puts a schedule into words. Steps that only compute, or that had no choice, are left out.
-import ./code { Case, Instruction }
+import graph
+import ./code { Address, Case, Instruction }
+import ./flow
 import ./machine { Move, State }
 import ./model { Model }
 import ./schedule { Schedule }
@@ -61,11 +63,15 @@ fn Scene.describe_action(self, position: Size) -> Text? {
     }
     :wait(group) => "finishes waiting for {try @object_name(goroutine.values.get(group))}"
     :start(_) => "starts worker {@state.workers_started + 1}"
-    :finish if goroutine.pending.is_empty() => "returns"
+    :finish => if goroutine.pending.is_empty() {
+      "returns"
+    } else {
+      "returns, running its deferred calls"
+    }
     :idle => "goes on forever without using a checked channel"
     :exit => "ends the program"
     :make_group(_, _) => none
-    :finish | :skip | :assign(_, _) | :call(_) | :defer(_) | :branch(_) | :select(_, _) => none
+    :skip | :assign(_, _) | :call(_) | :defer(_) | :branch(_) | :select(_, _) => none
   }
 }
 
@@ -94,10 +100,27 @@ fn Scene.event(self, move: Move) -> Event? {
   Event { line, text: "{@who(mover)} {deed}" }
 }
 
+// The addresses in the bodies of goroutines, as opposed to the functions that they call or defer.
+fn outermost_addresses(code: [Instruction]) -> Set<Address> {
+  entries: List<Address> = [0]
+  workers = code.filter_map(each => if each.action is :start(entry) { entry } else { none })
+  graph.reachable(entries + workers, at => {
+    if code[at].action is (:call(_) | :defer(_)) {
+      [code[at].next]
+    } else {
+      flow.successors(code[at])
+    }
+  })
+}
+
 pub fn events(model: Model, schedule: Schedule) -> List<Event> {
+  outermost = outermost_addresses(schedule.code)
   var state = machine.start(), found = List<Event>()
   for move in schedule.moves {
-    if Scene { model, code: schedule.code, state }.event(move) is some(event) { found.push(event) }
+    at = state.goroutines[move.mover].at
+    is_inner_return = schedule.code[at].action is :finish and not outermost.has(at)
+    scene = Scene { model, code: schedule.code, state }
+    if not is_inner_return and scene.event(move) is some(event) { found.push(event) }
     state = state.after(schedule.code, move)
   }
 

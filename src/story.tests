@@ -59,3 +59,16 @@ test "a schedule shows a wait group that never empties" {
     "worker 1 waits forever at line 1 to send on `c`",
   ]
 }
+
+test "a return is shown where it's written, and not where its deferred calls end" {
+  body = `
+    c, done := make(chan int), make(chan int)
+    defer close(done)
+    go func() { <-done; c <- 1 }()
+    `
+  expect story_of(body)[3..6] == [
+    "4: f returns, running its deferred calls",
+    "2: f closes `done`",
+    "3: worker 1 finds `done` closed",
+  ]
+}
