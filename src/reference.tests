@@ -1,6 +1,7 @@
 // Compares the search with a slow, plain explorer on generated models. The plain one has its own
 // statement of Go's rules, and takes no shortcuts.
 import ./code { Action, Branch, Case, Direction, Instruction }
+import ./extract/sources { model_of }
 import ./samples { case, in_order, make }
 import ./search
 import ./space { Budget }
@@ -166,9 +167,9 @@ fn plain_outcome(sample: Sample) -> Outcome {
   if worlds.any(world => world.has_panicked) { :panics } else { :safe }
 }
 
-fn outcome(sample: Sample) -> Outcome {
+fn outcome(code: [Instruction]) -> Outcome {
   var budget = Budget { left: 10_000_000 }
-  match search.search(code_of(sample), edit budget) {
+  match search.search(code, edit budget) {
     :safe(_) => :safe
     :stranded(_, _) => :stranded
     :panics(_, _) => :panics
@@ -177,5 +178,38 @@ fn outcome(sample: Sample) -> Outcome {
 }
 
 test "the search agrees with a plain explorer" (sample: Sample) {
-  expect outcome(sample) == plain_outcome(sample)
+  expect outcome(code_of(sample)) == plain_outcome(sample)
+}
+
+fn Use.in_go(self) -> Text {
+  if @direction is :send { "c{@pipe} <- 1" } else { "<-c{@pipe}" }
+}
+
+fn in_go(routine: Routine) -> Text {
+  var body = ""
+  for at, step in routine {
+    statement = match step {
+      :plain(use) => use.in_go()
+      :either(first, second, to) =>
+        "select \{ case {first.in_go()}: case {second.in_go()}: goto L{min(to, routine.size)} }"
+      :poll(use, to) => "select \{ case {use.in_go()}: default: goto L{min(to, routine.size)} }"
+      :close(pipe) => "close(c{pipe})"
+      :maybe_jump(to) => "if coin() \{ goto L{min(to, routine.size)} }"
+      :jump(to) => "goto L{min(to, routine.size)}"
+    }
+
+    body.add("L{at}: {statement}\n")
+  }
+
+  "func() \{\n{body}L{routine.size}: return }"
+}
+
+test "so does the search of a model that's extracted from the same program in Go" (sample: Sample) {
+  source = """
+    c0, c1 := make(chan int, {sample.capacities[0]}), make(chan int, {sample.capacities[1]})
+    for range 2 \{ go {in_go(sample.twin)}() }
+    go {in_go(sample.other)}()
+    {in_go(sample.own)}()
+    """
+  expect outcome(model_of(source).code) == plain_outcome(sample)
 }
