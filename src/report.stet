@@ -98,7 +98,7 @@ fn findings(model: Model, bounds: Bounds) -> Report {
       harm = if is_worker { "can strand a worker" } else { "can wait forever" }
       var lines: List<Text> = ["{harm}{values_text(model, trial)}"]
       lines += schedule_lines(model, schedule)
-      lines += waiting.map(position => "stranded: {story.wait_of(model, schedule, position)}")
+      lines += story.waits(model, schedule, waiting).map(wait => "stranded: {wait}")
       lines += advice_lines(model, bounds, remedy.advise(model, bounds, schedule, waiting))
       Report { outcome: :faulty, lines }
     }

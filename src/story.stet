@@ -57,7 +57,9 @@ fn Scene.describe_action(self, position: Size) -> Text? {
     }
     :close(channel) => "closes {@object_name(goroutine.values.get(channel)) else "a channel"}"
     :add(group, amount) => {
-      name = try @object_name(goroutine.values.get(group))
+      :object(id) = goroutine.values.get(group) else return none
+      :group(site, _) = @state.objects[id] else return none
+      name = @site_name(site)
       :number(change) = goroutine.values.get(amount) else panic("an unknown amount is never shown")
       if change == -1 { "is done with {name}" } else { "adds {change} to {name}" }
     }
@@ -127,21 +129,33 @@ pub fn events(model: Model, schedule: Schedule) -> List<Event> {
   found
 }
 
-// What a goroutine is waiting for at the end of a schedule.
-pub fn wait_of(model: Model, schedule: Schedule, position: Size) -> Text {
-  scene = Scene { model, code: schedule.code, state: schedule.end }
-  instruction = schedule.end.instruction(schedule.code, position)
-  opening = "{scene.who(position)} waits forever at line {instruction.line}"
+fn Scene.wish(self, position: Size) -> Text {
+  instruction = @state.instruction(@code, position)
   if instruction.action is :wait(group) {
-    name = scene.object_name(schedule.end.value(position, group)) else panic("it's a checked group")
-    return "{opening} for {name}"
+    name = @object_name(@state.value(position, group)) else panic("it's a checked group")
+    return "at line {instruction.line} for {name}"
   }
 
   :select(cases, _) = instruction.action else panic("nothing else can wait")
   wishes = cases.map(case => {
     verb = if case.direction is :send { "send on" } else { "receive from" }
-    "to {verb} {scene.channel_name(position, case)}"
+    "to {verb} {@channel_name(position, case)}"
   })
 
-  "{opening} {wishes.join(" or ")}"
+  "at line {instruction.line} {wishes.join(" or ")}"
+}
+
+// What these goroutines are waiting for at the end of a schedule, with a line for each wish.
+pub fn waits(model: Model, schedule: Schedule, waiting: [Size]) -> List<Text> {
+  scene = Scene { model, code: schedule.code, state: schedule.end }
+  var by_wish = Map<Text, List<Text>>()
+  for position in waiting {
+    by_wish.get_or_insert(scene.wish(position), []).push(scene.who(position))
+  }
+
+  by_wish.map((wish, names) => match names {
+    [only] => "{only} waits forever {wish}"
+    [first, second] => "{first} and {second} wait forever {wish}"
+    else => "{names[0]} and {names.size - 1} others wait forever {wish}"
+  })
 }

@@ -6,7 +6,7 @@ fn story_of(body: Str) -> List<Text> {
   trials = check.trials(model, Bounds { workers: 3, limit: 100_000 })
   :stranded(schedule, waiting) = check.worst(trials).verdict else panic("not stranded")
   events(model, schedule).map(event => "{event.line}: {event.text}")
-    + waiting.map(position => wait_of(model, schedule, position))
+    + waits(model, schedule, waiting)
 }
 
 test "a schedule shows each choice and how full the buffer is" {
@@ -71,4 +71,10 @@ test "a return is shown where it's written, and not where its deferred calls end
     "2: f closes `done`",
     "3: worker 1 finds `done` closed",
   ]
+}
+
+test "workers that wait for the same thing share a line" {
+  (workers, names) = each((2, "worker 1 and worker 2"), (50, "worker 1 and 49 others"))
+  story = story_of("c := make(chan int); for range {workers} \{ go func() \{ <-c }() }")
+  expect story.last() == "{names} wait forever at line 1 to receive from `c`"
 }
