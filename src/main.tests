@@ -94,6 +94,19 @@ test "a bad file is reported, and the others are still checked" with scenarios {
   })
 }
 
+test "a folder is searched for Go files" with scenarios {
+  with_tool(() => {
+    for name in [
+      "a.go", "deep/b.go", "vendor/c.go", "deep/testdata/d.go", ".git/e.go", "_f.go", "g.txt",
+    ] {
+      write_file("app/{name}", `package p; func f() { _ = make(chan int) }`)
+    }
+
+    headings = run_command("app/").stdout.lines().map(line => copy line.cut(':').0)
+    expect headings == ["app/a.go", "app/deep/b.go", "2 functions"]
+  })
+}
+
 test "source text can't control the terminal" with scenarios {
   with_tool(() => {
     output = run_on("c := make(chan int); if is(`\u{1b}[2J`) \{ <-c }").stdout
