@@ -7,7 +7,7 @@ pub type Workers = Int where it >= 1
 
 pub data Bounds {
   workers: Workers,            // Each count is tried from 1 to this.
-  limit: Size,                 // The work for all of the searches together.
+  limit: Int,                  // The work for all of the searches together.
   largest_buffer: Int = 1000,  // The most that a remedy tries.
 }
 

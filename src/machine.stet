@@ -117,9 +117,16 @@ pub fn State.allows(self, code: [Instruction], move: Move) -> Bool {
 }
 
 // Every move that the state allows.
-pub fn State.moves(self, code: [Instruction]) -> List<Move> {
-  var moves = List<Move>(), sends = List<(Size, Size)>(), receives = List<(Size, Size)>()
+pub fn State.moves(self, code: [Instruction]) -> List<Move> { @moves_among(code, _ => true) }
+
+// A case that may be one half of a handover.
+data Offer { mover: Size, index: Size, channel: Value }
+
+// The allowed moves that involve only these goroutines.
+pub fn State.moves_among(self, code: [Instruction], is_included: fn(Size) -> Bool) -> List<Move> {
+  var moves = List<Move>(), sends = List<Offer>(), receives = List<Offer>()
   for mover, goroutine in @goroutines {
+    if not is_included(mover) { continue }
     match code[goroutine.at].action {
       :branch(_) => for holds in [true, false] {
         moves.push(Move { mover, choice: :decide(holds) })
@@ -127,9 +134,10 @@ pub fn State.moves(self, code: [Instruction]) -> List<Move> {
       :select(cases, _) => {
         for index, case in cases {
           moves.push(Move { mover, choice: :take_case(index) })
+          offer = Offer { mover, index, channel: goroutine.values.get(case.channel) }
           match case.direction {
-            :send => sends.push((mover, index))
-            :receive => receives.push((mover, index))
+            :send => sends.push(offer)
+            :receive => receives.push(offer)
           }
         }
 
@@ -139,9 +147,13 @@ pub fn State.moves(self, code: [Instruction]) -> List<Move> {
     }
   }
 
-  for (mover, index) in sends {
-    for (receiver, receiver_index) in receives {
-      moves.push(Move { mover, choice: :hand_over(index, receiver, receiver_index) })
+  for send in sends {
+    for receive in receives {
+      if send.channel != receive.channel { continue }
+      moves.push(Move {
+        mover: send.mover,
+        choice: :hand_over(send.index, receive.mover, receive.index),
+      })
     }
   }
 

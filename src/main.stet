@@ -20,7 +20,7 @@ data Options {
 }
 
 type Files = List<cli.File> where it.size > 0
-type Limit = Size where it >= 1
+type Limit = Int where it >= 1
 
 Options is cli.Cli {
   files as "PATH", workers as "-w --workers N", limit as "--limit N", max_buffer as "--max-buffer N"

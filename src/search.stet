@@ -19,7 +19,7 @@ fn stranded_at(shortcuts: Shortcuts, explored: Space, position: Size) -> Verdict
   schedule = explored.schedule_to(shortcuts, position)
 
   // This only covers ground that the search has paid for already.
-  var budget = Budget { left: 1 << 56 }
+  var budget = Budget { left: Int.max_value() }
   waiting = List
     .filled_by(schedule.end.goroutines.size, each => Size(each))
     .filter(each => endless.can_move_again(shortcuts, schedule.end, each, edit budget) == false)

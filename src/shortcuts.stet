@@ -49,8 +49,12 @@ pub fn Shortcuts.moves(self, state: State) -> List<Move> {
     if not moves.is_empty() { return moves }
   }
 
+  // Two identical goroutines may meet each other, but a third adds nothing.
+  var moves =
+    state.moves_among(@code, each => not (is_twin(state, each) and is_twin(state, each - 1)))
+  moves.retain(move => not is_repeat(state, move))
+
   // Channel operations go last, so that a schedule tends to start all of its workers first.
-  var moves = state.moves(@code).filter(move => not is_repeat(state, move))
   moves.sort_by(move => move.choice is not (:proceed | :decide(_)))
   moves
 }

@@ -7,16 +7,19 @@ import ./shortcuts { Shortcuts }
 
 // Work is counted by the size of the states that are built, so that it bounds memory as well as
 // time, even in a function that starts workers without end.
-pub data Budget { left: Size }
+pub data Budget { left: Int }
 
 // Returns false if there isn't enough left.
 pub fn Budget.spend(edit self, cost: Int) -> Bool {
-  @left = Size.of(@left - cost) else return false
+  if cost > @left { return false }
+  @left -= cost
   true
 }
 
 pub fn cost_of(state: State) -> Int {
-  1 + state.objects.size + state.goroutines.sum(goroutine => 1 + goroutine.pending.size)
+  1
+    + state.objects.size
+    + state.goroutines.sum(goroutine => 1 + goroutine.pending.size + goroutine.values.bindings.size)
 }
 
 pub type Ending = complete | deadlock(Size) | out_of_budget

@@ -1,0 +1,30 @@
+#!/bin/sh
+# Runs the built program on functions that are very long, or that have too many states, with the
+# default limit. Each takes a second or so.
+set -eu
+
+# Checks a function that has made `c`, whose body is on standard input.
+expect() {
+  { echo 'package p; func f() { c := make(chan int)'; cat; echo '}'; } > large.go
+  code=0
+  timeout 30 "$PROGRAM" large.go > out || code=$?
+  if [ "$code" != "$1" ] || ! grep -qF -- "$2" out; then
+    echo "expected exit code $1 and '$2', but got $code: $(head -n 1 out)"
+    exit 1
+  fi
+}
+
+repeat() { awk -v times="$1" -v line="$2" 'BEGIN { while (times--) print line }'; }
+
+{ echo 'go func() { c <- 1 }()'; repeat 30000 'if x := a(); x > 3 { log(x) }'; echo '<-c'; } |
+  expect 0 'nobody is stranded'
+{ echo 'go func() { c <- 1 }()'; repeat 3000 'if a() { <-c; return }'; } |
+  expect 1 'a buffer of 1'
+echo 'for { go func() { c <- 1 }(); go func() { <-c }() }' |
+  expect 3 'the search reached its limit'
+echo 'd := make(chan int); for range 1000 { go func() { c <- 1 }(); go func() { <-d }() }' |
+  expect 3 'the search reached its limit'
+echo 'for range 20000 { d := make(chan int); go func() { d <- 1 }(); <-d }; <-c' |
+  expect 1 'f waits forever'
+{ echo 'use('; repeat 50000 '<-c +'; echo '1)'; } |
+  expect 3 'too large to model'
