@@ -1,6 +1,6 @@
 // Go's rules for goroutines and channels: which moves a state allows, and where each one leads.
 import ./channel { Channel }
-import ./code { Action, Address, Case, Instruction, Operand, Site }
+import ./code { Action, Address, Case, Direction, Instruction, Operand, Site }
 import ./values { Value, Values }
 
 pub data Goroutine {
@@ -117,47 +117,150 @@ pub fn State.allows(self, code: [Instruction], move: Move) -> Bool {
 }
 
 // Every move that the state allows.
-pub fn State.moves(self, code: [Instruction]) -> List<Move> { @moves_among(code, _ => true) }
+pub fn State.moves(self, code: [Instruction]) -> List<Move> {
+  claim every move: Move { result.has(move) == @allows(code, move) }
+
+  everyone = List.filled_by(@goroutines.size, position => Size(position))
+  prove every position in 0..@goroutines.size {
+    everyone[position] == position and everyone.has(position)
+  }
+
+  prove every move: Move {
+    if @allows(code, move) { is_among(move, everyone) }
+  }
+
+  @moves_among(code, everyone)
+}
+
+// The allowed moves that involve only the goroutines at these positions.
+pub fn State.moves_among(self, code: [Instruction], positions: [Size]) -> List<Move> {
+  claim every move in result { @allows(code, move) }
+  claim every move: Move {
+    if @allows(code, move) and is_among(move, positions) { result.has(move) }
+  }
+
+  solos = positions.flat_map(mover => solo_moves(@instruction(code, mover).action, mover))
+  sends = @offers(code, positions, :send)
+  receives = @offers(code, positions, :receive)
+  pairs = handovers(sends, receives)
+  prove every move: Move {
+    if move.choice is :hand_over(index, receiver, receiver_index)
+        and is_among(move, positions)
+        and @allows(code, move) {
+      sent = @case(code, move.mover, index)
+      if sent is some(case) {
+        send = Offer { mover: move.mover, index, channel: @value(move.mover, case.channel) }
+        receive = Offer { mover: receiver, index: receiver_index, channel: send.channel }
+        sends.has(send) and receives.has(receive) and handover(send, receive) == move
+      }
+    }
+  }
+
+  prove every move: Move {
+    if move.choice is :hand_over(_, _, _) and is_among(move, positions) and @allows(code, move) {
+      pairs.has(move)
+    }
+  }
+
+  prove every move: Move {
+    if move.choice is not :hand_over(_, _, _)
+        and positions.has(move.mover)
+        and @allows(code, move) {
+      solo_moves(@instruction(code, move.mover).action, move.mover).has(move) and solos.has(move)
+    }
+  }
+
+  (solos + pairs).filter(move => @allows(code, move))
+}
+
+spec fn is_among(move: Move, positions: [Size]) -> Bool {
+  positions.has(move.mover)
+    and if move.choice is :hand_over(_, receiver, _) { positions.has(receiver) }
+}
+
+// What a goroutine could do by itself, if the state allowed it.
+fn solo_moves(action: Action, mover: Size) -> List<Move> {
+  claim if action is :select(cases, _) {
+    every index in 0..cases.size { result.has(Move { mover, choice: :take_case(index) }) }
+  }
+
+  claim match action {
+    :branch(_) => every holds: Bool { result.has(Move { mover, choice: :decide(holds) }) }
+    :select(_, _) => result.has(Move { mover, choice: :take_default })
+    else => result.has(Move { mover, choice: :proceed })
+  }
+
+  match action {
+    :branch(_) => [Move { mover, choice: :decide(true) }, Move { mover, choice: :decide(false) }]
+    :select(cases, _) => {
+      var moves = List<Move>()
+      for index in 0..cases.size {
+        invariant every done in 0..index { moves.has(Move { mover, choice: :take_case(done) }) }
+
+        moves.push(Move { mover, choice: :take_case(index) })
+      }
+
+      moves.push(Move { mover, choice: :take_default })
+      moves
+    }
+    else => [Move { mover, choice: :proceed }]
+  }
+}
 
 // A case that may be one half of a handover.
 data Offer { mover: Size, index: Size, channel: Value }
 
-// The allowed moves that involve only these goroutines.
-pub fn State.moves_among(self, code: [Instruction], is_included: fn(Size) -> Bool) -> List<Move> {
-  var moves = List<Move>(), sends = List<Offer>(), receives = List<Offer>()
-  for mover, goroutine in @goroutines {
-    if not is_included(mover) { continue }
-    match code[goroutine.at].action {
-      :branch(_) => for holds in [true, false] {
-        moves.push(Move { mover, choice: :decide(holds) })
-      }
-      :select(cases, _) => {
-        for index, case in cases {
-          moves.push(Move { mover, choice: :take_case(index) })
-          offer = Offer { mover, index, channel: goroutine.values.get(case.channel) }
-          match case.direction {
-            :send => sends.push(offer)
-            :receive => receives.push(offer)
-          }
-        }
+spec fn State.is_offer(self, code: [Instruction], offer: Offer, direction: Direction) -> Bool {
+  @case(code, offer.mover, offer.index) is some(case)
+    and case.direction == direction
+    and offer.channel == @value(offer.mover, case.channel)
+}
 
-        moves.push(Move { mover, choice: :take_default })
+fn State.offers(self, code: [Instruction], positions: [Size], direction: Direction) -> List<Offer> {
+  claim every offer: Offer {
+    if positions.has(offer.mover) and @is_offer(code, offer, direction) { result.has(offer) }
+  }
+
+  var offers = List<Offer>()
+  for at, mover in positions {
+    invariant every offer: Offer {
+      if positions[..at].has(offer.mover) and @is_offer(code, offer, direction) {
+        offers.has(offer)
       }
-      else => moves.push(Move { mover, choice: :proceed })
+    }
+
+    :select(cases, _) = @instruction(code, mover).action else continue
+    for index, case in cases {
+      invariant every offer: Offer {
+        is_done = positions[..at].has(offer.mover) or (offer.mover == mover and offer.index < index)
+        if is_done and @is_offer(code, offer, direction) { offers.has(offer) }
+      }
+
+      if case.direction == direction {
+        offers.push(Offer { mover, index, channel: @value(mover, case.channel) })
+      }
     }
   }
 
-  for send in sends {
-    for receive in receives {
-      if send.channel != receive.channel { continue }
-      moves.push(Move {
-        mover: send.mover,
-        choice: :hand_over(send.index, receive.mover, receive.index),
-      })
+  offers
+}
+
+fn handover(send: Offer, receive: Offer) -> Move {
+  Move { mover: send.mover, choice: :hand_over(send.index, receive.mover, receive.index) }
+}
+
+fn handovers(sends: [Offer], receives: [Offer]) -> List<Move> {
+  claim every send in sends {
+    every receive in receives {
+      if send.channel == receive.channel { result.has(handover(send, receive)) }
     }
   }
 
-  moves.filter(move => @allows(code, move))
+  sends.flat_map(send => {
+    receives
+      .filter(receive => receive.channel == send.channel)
+      .map(receive => handover(send, receive))
+  })
 }
 
 pub fn Move.involves(self, position: Size) -> Bool {

@@ -35,3 +35,14 @@ pub fn Schedule.extend(edit self, move: Move) -> Bool {
   @states = proof_only(@states + [@end])
   true
 }
+
+// Shows each move, with the state that it's made in.
+pub fn Schedule.replay(self, visit: fn(State, Move)) {
+  var state = machine.start()
+  for at, move in @moves {
+    invariant state == @states[at]
+
+    visit(state, move)
+    state = state.after(@code, move)
+  }
+}

@@ -43,6 +43,8 @@ fn is_repeat(state: State, move: Move) -> Bool {
 
 // The moves that are worth trying. There are none only if the state allows none.
 pub fn Shortcuts.moves(self, state: State) -> List<Move> {
+  claim every move in result { state.allows(@code, move) }
+
   if state.goroutines.find_where(goroutine => @is_private[goroutine.at]) is some(mover) {
     choices: [Choice] = [:proceed, :decide(true), :decide(false)]
     moves = choices.map(choice => Move { mover, choice }).filter(move => state.allows(@code, move))
@@ -50,8 +52,12 @@ pub fn Shortcuts.moves(self, state: State) -> List<Move> {
   }
 
   // Two identical goroutines may meet each other, but a third adds nothing.
-  var moves =
-    state.moves_among(@code, each => not (is_twin(state, each) and is_twin(state, each - 1)))
+  var positions = List<Size>()
+  for each in 0..state.goroutines.size {
+    if not (is_twin(state, each) and is_twin(state, each - 1)) { positions.push(each) }
+  }
+
+  var moves = state.moves_among(@code, positions)
   moves.retain(move => not is_repeat(state, move))
 
   // Channel operations go last, so that a schedule tends to start all of its workers first.

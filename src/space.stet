@@ -33,23 +33,47 @@ pub data Space {
 
 // Some goroutine is left, and none can move.
 pub fn is_deadlocked(code: [Instruction], state: State) -> Bool {
+  claim result
+    == (state.status is :running
+      and not state.goroutines.is_empty()
+      and every move: Move { not state.allows(code, move) })
+
   state.status is :running and not state.goroutines.is_empty() and state.moves(code).is_empty()
+}
+
+// The state isn't a deadlock, and every move that's worth trying in it leads to one of `states`.
+pub spec fn is_settled(shortcuts: Shortcuts, state: State, states: Set<State>) -> Bool {
+  not is_deadlocked(shortcuts.code, state)
+    and every move in shortcuts.moves(state) { states.has(shortcuts.step(state, move)) }
 }
 
 // Stops at the first deadlock.
 pub fn explore(shortcuts: Shortcuts, edit budget: Budget) -> Space {
+  // **Nothing left out.**
+  claim result.states.has(machine.start())
+  claim if result.ending is :complete {
+    every state in result.states { is_settled(shortcuts, state, result.states) }
+  }
+
   var states = Set.of([machine.start()])
   var arrivals = List<(Size, Move)>()
   var edges = Graph.new()
   var at = 0
   while at < states.size {
+    invariant 0 <= at <= states.size and states.has(machine.start())
+    invariant every done in 0..at { is_settled(shortcuts, states.key_at(done), states) }
+
     state = copy states.key_at(at)
     moves = shortcuts.moves(state)
     if moves.is_empty() and is_deadlocked(shortcuts.code, state) {
       return Space { states, arrivals, edges, ending: :deadlock(at) }
     }
 
-    for move in moves {
+    for tried, move in moves {
+      invariant at < states.size and states.key_at(at) == state and states.has(machine.start())
+      invariant every done in 0..at { is_settled(shortcuts, states.key_at(done), states) }
+      invariant every earlier in moves[..tried] { states.has(shortcuts.step(state, earlier)) }
+
       next = shortcuts.step(state, move)
       if not budget.spend(cost_of(next)) {
         return Space { states, arrivals, edges, ending: :out_of_budget }

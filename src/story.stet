@@ -117,14 +117,13 @@ fn outermost_addresses(code: [Instruction]) -> Set<Address> {
 
 pub fn events(model: Model, schedule: Schedule) -> List<Event> {
   outermost = outermost_addresses(schedule.code)
-  var state = machine.start(), found = List<Event>()
-  for move in schedule.moves {
+  var found = List<Event>()
+  schedule.replay((state, move) => {
     at = state.goroutines[move.mover].at
     is_inner_return = schedule.code[at].action is :finish and not outermost.has(at)
     scene = Scene { model, code: schedule.code, state }
     if not is_inner_return and scene.event(move) is some(event) { found.push(event) }
-    state = state.after(schedule.code, move)
-  }
+  })
 
   found
 }
