@@ -14,23 +14,48 @@ pub data Bounds {
 // One search, with a value for each of the model's counts.
 pub data Trial { counts: List<Int>, verdict: Verdict }
 
+// The combinations that have one count raised by one.
+fn next_counts(counts: [Int], workers: Workers) -> List<List<Int>> {
+  var found = List<List<Int>>()
+  for i, count in counts {
+    if count >= workers { continue }
+    var larger = copy counts
+    larger[i] += 1
+    found.push(larger)
+  }
+
+  found
+}
+
 // Tries the combinations with the smallest sums first. Stops after a trial that strands a goroutine
 // or runs out of work.
 pub fn trials(model: Model, bounds: Bounds) -> List<Trial> {
+  // If every trial is safe, they began with the smallest counts, and went on to every next one.
+  claim result.size > 0 and result[0].counts == List.filled(model.counts.size, 1)
+  claim if result.all(trial => trial.verdict is :safe(_)) {
+    every trial in result {
+      every next in next_counts(trial.counts, bounds.workers) {
+        result.any(other => other.counts == next)
+      }
+    }
+  }
+
   var budget = Budget { left: bounds.limit }, done = List<Trial>()
   var waiting = Set.of([List.filled(model.counts.size, 1)])
   while done.size < waiting.size {
+    invariant waiting.size > 0 and waiting.key_at(0) == List.filled(model.counts.size, 1)
+    invariant done.size <= waiting.size
+    invariant every i in 0..done.size { done[i].counts == waiting.key_at(i) }
+    invariant every trial in done {
+      every next in next_counts(trial.counts, bounds.workers) { waiting.has(next) }
+    }
+
     counts = copy waiting.key_at(done.size)
     verdict = search.search(model.code_for(counts), edit budget)
     is_last = verdict is (:stranded(_, _) | :incomplete(:limit))
     done.push(Trial { counts, verdict })
     if is_last { break }
-    for i, count in counts {
-      if count >= bounds.workers { continue }
-      var larger = copy counts
-      larger[i] += 1
-      waiting.put(larger)
-    }
+    waiting.extend(next_counts(counts, bounds.workers))
   }
 
   done

@@ -21,6 +21,9 @@ pub type Remedy {
 
 pub fn Remedy.confirm(model: Model, bounds: Bounds, buffers: Buffers) -> Remedy? {
   claim (result is not none) == check.passes(model.with_buffers(buffers), bounds)
+  claim if result is some(remedy) {
+    remedy.model == model and remedy.bounds == bounds and remedy.buffers == buffers
+  }
 
   if not check.passes(model.with_buffers(buffers), bounds) { return none }
   Remedy { model, bounds, buffers }
@@ -64,6 +67,8 @@ fn suggested_size(site: Site, safe_trials: [Trial], largest: Int) -> Sizing {
 
 // Leaves alone each channel that doesn't need to change.
 fn trimmed(take remedy: Remedy) -> Remedy {
+  claim result.model == (old remedy).model and result.bounds == (old remedy).bounds
+
   for site in remedy.buffers.keys() {
     if remedy.buffers.size == 1 { break }
     fewer = remedy.buffers.filter((other, _) => other != site)
@@ -75,6 +80,9 @@ fn trimmed(take remedy: Remedy) -> Remedy {
 
 // Starts from a schedule that strands the goroutines in `waiting`.
 pub fn advise(model: Model, bounds: Bounds, schedule: Schedule, waiting: [Size]) -> Advice {
+  // The recheck was of this model, and went as far as the check that found the fault.
+  claim if result is :enlarge(remedy) { remedy.model == model and remedy.bounds == bounds }
+
   var large = Buffers(), more = suspects(schedule, waiting, large)
   if more.is_empty() { return :no_channel }
   while not more.is_empty() {

@@ -29,6 +29,15 @@ fn stranded_at(shortcuts: Shortcuts, explored: Space, position: Size) -> Verdict
 
 // A stranded goroutine is reported ahead of a panic, and either of them ahead of a gap.
 pub fn search(code: [Instruction], edit budget: Budget) -> Verdict {
+  // **No verdict from half a search.**
+  claim if result is :safe(_) {
+    space.explore returned Space { ending: :complete, .. }
+      and endless.find_stranded returned :nobody
+  }
+
+  // A schedule is about the code that was searched.
+  claim if result is (:stranded(schedule, _) | :panics(schedule, _)) { schedule.code == code }
+
   if not budget.spend(code.size) { return :incomplete(:limit) }
   shortcuts = Shortcuts.new(code)
   explored = space.explore(shortcuts, edit budget)

@@ -130,6 +130,8 @@ fn Space.path_to(self, position: Size) -> List<Move> {
 // a tidied state that keeps their numbers, and makes each move for the goroutines with those
 // numbers.
 pub fn Space.schedule_to(self, shortcuts: Shortcuts, position: Size) -> Schedule {
+  claim result.code == shortcuts.code
+
   var schedule = Schedule.new(shortcuts.code), tidied = machine.start()
   for move in @path_to(position) {
     mover = same_goroutine(tidied, move.mover, schedule.end)
