@@ -1,7 +1,9 @@
 // Compares the search with a slow, plain explorer on generated models. The plain one has its own
 // statement of Go's rules, and takes no shortcuts.
+import arrays
 import ./code { Action, Branch, Case, Direction, Instruction }
 import ./extract/sources { model_of }
+import ./machine
 import ./samples { case, in_order, make }
 import ./search
 import ./space { Budget }
@@ -76,8 +78,8 @@ fn offers(step: Step?, at: Size) -> List<(Use, Size)> {
   }
 }
 
-fn moved(take world: World, who: Int, to: Size) -> World {
-  world.at[who] = to
+fn moved(sample: Sample, take world: World, who: Int, to: Size) -> World {
+  world.at[who] = min(to, routines(sample)[who].size)
   world
 }
 
@@ -89,7 +91,7 @@ fn futures(sample: Sample, world: World) -> List<(World, List<Int>)> {
     step = step_of(sample, world, who) else continue
     var is_ready = false
     for (use, to) in offers(step, world.at[who]) {
-      var next = moved(world, who, to)
+      var next = moved(sample, world, who, to)
       pipe = use.pipe
       if use.direction is :send and world.closed[pipe] {
         next.has_panicked = true
@@ -104,7 +106,7 @@ fn futures(sample: Sample, world: World) -> List<(World, List<Int>)> {
           if partner == who or (step is :poll(_, _) and theirs is some(:poll(_, _))) { continue }
           for (wanted, then) in offers(theirs, world.at[partner]) {
             if wanted == Use { direction: :receive, pipe } {
-              found.push((moved(next, partner, then), [who, partner]))
+              found.push((moved(sample, next, partner, then), [who, partner]))
             }
           }
         }
@@ -117,17 +119,17 @@ fn futures(sample: Sample, world: World) -> List<(World, List<Int>)> {
     }
 
     match step {
-      :poll(_, to) => if not is_ready { found.push((moved(world, who, to), [who])) }
+      :poll(_, to) => if not is_ready { found.push((moved(sample, world, who, to), [who])) }
       :close(pipe) => {
-        var next = moved(world, who, world.at[who] + 1)
+        var next = moved(sample, world, who, world.at[who] + 1)
         next.has_panicked = world.closed[pipe]
         next.closed[pipe] = true
         found.push((next, [who]))
       }
       :maybe_jump(to) => for way in [to, world.at[who] + 1] {
-        found.push((moved(world, who, way), [who]))
+        found.push((moved(sample, world, who, way), [who]))
       }
-      :jump(to) => found.push((moved(world, who, to), [who]))
+      :jump(to) => found.push((moved(sample, world, who, to), [who]))
       :plain(_) | :either(_, _, _) => {}
     }
   }
@@ -137,8 +139,10 @@ fn futures(sample: Sample, world: World) -> List<(World, List<Int>)> {
 
 type Outcome = safe | stranded | panics
 
+data Facts { stranded: Set<(World, Int)>, can_panic: Bool }
+
 // A goroutine is stranded in a world if no future has it move, or ends the program.
-fn plain_outcome(sample: Sample) -> Outcome {
+fn plain_facts(sample: Sample) -> Facts {
   first = World { at: [0; 4], queued: [0; 2], closed: [false; 2], has_panicked: false }
   var worlds = Set.of([first]), edges = List<(Int, Int, List<Int>)>(), at = 0
   while at < worlds.size {
@@ -150,6 +154,7 @@ fn plain_outcome(sample: Sample) -> Outcome {
     at += 1
   }
 
+  var stranded = Set<(World, Int)>()
   for who in 0..4 {
     var has_hope = worlds.map(world => world.has_panicked or step_of(sample, world, who) is none)
     loop {
@@ -161,10 +166,17 @@ fn plain_outcome(sample: Sample) -> Outcome {
       if has_hope.count(hope => hope) == known { break }
     }
 
-    if has_hope.has(false) { return :stranded }
+    for i, hope in has_hope {
+      if not hope { stranded.add((worlds.key_at(i), who)) }
+    }
   }
 
-  if worlds.any(world => world.has_panicked) { :panics } else { :safe }
+  Facts { stranded, can_panic: worlds.any(world => world.has_panicked) }
+}
+
+fn plain_outcome(sample: Sample) -> Outcome {
+  facts = plain_facts(sample)
+  if not facts.stranded.is_empty() { :stranded } else if facts.can_panic { :panics } else { :safe }
 }
 
 fn outcome(code: [Instruction]) -> Outcome {
@@ -179,6 +191,31 @@ fn outcome(code: [Instruction]) -> Outcome {
 
 test "the search agrees with a plain explorer" (sample: Sample) {
   expect outcome(code_of(sample)) == plain_outcome(sample)
+}
+
+fn world_of(sample: Sample, state: machine.State) -> World {
+  twin = 6 + sample.own.size
+  bases = [5, twin, twin + sample.twin.size + 1, twin]
+  at = arrays.map(routines(sample), routine => Size(routine.size))
+  var world = World { at, queued: [0; 2], closed: [false; 2], has_panicked: false }
+  for each in state.goroutines { world.at[each.number] = Size(each.at - bases[each.number]) }
+  for pipe in 0..2 {
+    channel = state.channel(:object(pipe)) else panic("both channels are made first")
+    world.queued[pipe] = channel.queued
+    world.closed[pipe] = channel.is_closed
+  }
+
+  world
+}
+
+test "a schedule ends where the plain explorer strands exactly the same goroutines" (
+  sample: Sample,
+) {
+  var budget = Budget { left: 10_000_000 }
+  :stranded(schedule, waiting) = search.search(code_of(sample), edit budget) else return
+  (world, facts) = (world_of(sample, schedule.end), plain_facts(sample))
+  expect waiting.map(position => schedule.end.goroutines[position].number)
+    == [0, 1, 2, 3].filter(who => facts.stranded.has((world, who)))
 }
 
 fn Use.in_go(self) -> Text {
@@ -204,7 +241,7 @@ fn in_go(routine: Routine) -> Text {
   "func() \{\n{body}L{routine.size}: return }"
 }
 
-test "so does the search of a model that's extracted from the same program in Go" (sample: Sample) {
+test "a model that's extracted from the same program in Go gets the same verdict" (sample: Sample) {
   source = """
     c0, c1 := make(chan int, {sample.capacities[0]}), make(chan int, {sample.capacities[1]})
     for range 2 \{ go {in_go(sample.twin)}() }

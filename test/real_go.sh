@@ -1,0 +1,41 @@
+#!/bin/sh
+# Runs the example in real Go. It has to leak goroutines as it's written, and none with the buffer
+# that the tool recommends, even with far more workers than the tool tried.
+set -eu
+
+example="$(dirname "$0")/../examples/thumbnails.go"
+size=$("$PROGRAM" "$example" | sed -n 's/^  remedy: give `results`.* a buffer of //p')
+test -n "$size"
+
+cat > driver.go <<'GO'
+package main
+
+import (
+	"errors"
+	"fmt"
+	"os"
+	"runtime"
+	"time"
+)
+
+func resize([]byte, int) ([]byte, error) { return nil, errors.New("bad photo") }
+func upload([]byte, chan error)          {}
+
+// Prints how many workers are left, once there are none or the given time has passed.
+func main() {
+	patience, _ := time.ParseDuration(os.Args[1])
+	makeThumbnails(nil, make([]int, 50))
+	for start := time.Now(); runtime.NumGoroutine() > 1 && time.Since(start) < patience; {
+		time.Sleep(time.Millisecond)
+	}
+	fmt.Println(runtime.NumGoroutine() - 1)
+}
+GO
+
+GOCACHE="$PWD/cache"
+export GOCACHE
+sed 's/^package photos/package main/' "$example" > leaky.go
+sed "s/make(chan result)/make(chan result, $size)/" leaky.go > mended.go
+test "$(go run driver.go leaky.go 200ms)" -ge 49
+test "$(go run driver.go mended.go 20s)" = 0
+"$PROGRAM" mended.go | grep -qF 'nobody is stranded on `results`'
