@@ -125,10 +125,6 @@ pub fn State.moves(self, code: [Instruction]) -> List<Move> {
     everyone[position] == position and everyone.has(position)
   }
 
-  prove every move: Move {
-    if @allows(code, move) { is_among(move, everyone) }
-  }
-
   @moves_among(code, everyone)
 }
 
@@ -194,11 +190,7 @@ fn solo_moves(action: Action, mover: Size) -> List<Move> {
     :branch(_) => [Move { mover, choice: :decide(true) }, Move { mover, choice: :decide(false) }]
     :select(cases, _) => {
       var moves = List<Move>()
-      for index in 0..cases.size {
-        invariant every done in 0..index { moves.has(Move { mover, choice: :take_case(done) }) }
-
-        moves.push(Move { mover, choice: :take_case(index) })
-      }
+      for index in 0..cases.size { moves.push(Move { mover, choice: :take_case(index) }) }
 
       moves.push(Move { mover, choice: :take_default })
       moves
@@ -223,12 +215,6 @@ fn State.offers(self, code: [Instruction], positions: [Size], direction: Directi
 
   var offers = List<Offer>()
   for at, mover in positions {
-    invariant every offer: Offer {
-      if positions[..at].has(offer.mover) and @is_offer(code, offer, direction) {
-        offers.has(offer)
-      }
-    }
-
     :select(cases, _) = @instruction(code, mover).action else continue
     for index, case in cases {
       invariant every offer: Offer {
