@@ -14,10 +14,26 @@ pub data Bounds {
 // One search, with a value for each of the model's counts.
 pub data Trial { counts: List<Int>, verdict: Verdict }
 
+spec fn has_raised(found: [List<Int>], counts: [Int], raised: Int) -> Bool {
+  any next in found {
+    next.size == counts.size and every i, count in counts {
+      next[i] == count + if i == raised { 1 } else { 0 }
+    }
+  }
+}
+
 // The combinations that have one count raised by one.
 fn next_counts(counts: [Int], workers: Workers) -> List<List<Int>> {
+  claim every i, count in counts {
+    if count < workers { has_raised(result, counts, i) }
+  }
+
   var found = List<List<Int>>()
   for i, count in counts {
+    invariant every done in 0..i {
+      if counts[done] < workers { has_raised(found, counts, done) }
+    }
+
     if count >= workers { continue }
     var larger = copy counts
     larger[i] += 1
@@ -37,6 +53,13 @@ pub fn trials(model: Model, bounds: Bounds) -> List<Trial> {
       every next in next_counts(trial.counts, bounds.workers) {
         result.any(other => other.counts == next)
       }
+    }
+  }
+
+  // Each verdict is what a search said about the model with those counts.
+  claim every trial in result {
+    any search.search(code, _) returned verdict {
+      code == model.code_for(trial.counts) and verdict == trial.verdict
     }
   }
 
@@ -62,6 +85,8 @@ pub fn trials(model: Model, bounds: Bounds) -> List<Trial> {
 }
 
 pub fn passes(model: Model, bounds: Bounds) -> Bool {
+  claim result == every trial in trials(model, bounds) { trial.verdict is :safe(_) }
+
   trials(model, bounds).all(trial => trial.verdict is :safe(_))
 }
 
