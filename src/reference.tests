@@ -1,6 +1,5 @@
 // Compares the search with a slow, plain explorer on generated models. The plain one has its own
 // statement of Go's rules, and takes no shortcuts.
-import arrays
 import ./code { Action, Branch, Case, Direction, Instruction }
 import ./extract/sources { model_of }
 import ./machine
@@ -196,7 +195,7 @@ test "the search agrees with a plain explorer" (sample: Sample) {
 fn world_of(sample: Sample, state: machine.State) -> World {
   twin = 6 + sample.own.size
   bases = [5, twin, twin + sample.twin.size + 1, twin]
-  at = arrays.map(routines(sample), routine => Size(routine.size))
+  at: [Size; 4] = [sample.own.size, sample.twin.size, sample.other.size, sample.twin.size]
   var world = World { at, queued: [0; 2], closed: [false; 2], has_panicked: false }
   for each in state.goroutines { world.at[each.number] = Size(each.at - bases[each.number]) }
   for pipe in 0..2 {

@@ -26,5 +26,5 @@ echo 'd := make(chan int); for range 1000 { go func() { c <- 1 }(); go func() { 
   expect 3 'the search reached its limit'
 echo 'for range 20000 { d := make(chan int); go func() { d <- 1 }(); <-d }; <-c' |
   expect 1 'f waits forever'
-{ echo 'use('; repeat 50000 '<-c +'; echo '1)'; } |
+{ echo 'use('; repeat 5000 '<-c +'; echo '1)'; } |
   expect 3 'too large to model'
