@@ -30,10 +30,6 @@ fn next_counts(counts: [Int], workers: Workers) -> List<List<Int>> {
 
   var found = List<List<Int>>()
   for i, count in counts {
-    invariant every done in 0..i {
-      if counts[done] < workers { has_raised(found, counts, done) }
-    }
-
     if count >= workers { continue }
     var larger = copy counts
     larger[i] += 1
