@@ -1,5 +1,12 @@
 # Notes
 
+## Open questions
+- Should a count of 0 be tried? It isn't, because nearly every pool hangs with no workers, and that
+  would bury the real findings. So a hang that needs an empty list is missed.
+- Should an unchecked channel fail the run? It doesn't: it's reported, and the exit code can be 0.
+- Does a channel "leave the function" if it goes to another function in the same file, or into a
+  literal that's passed to `errgroup.Group.Go`? It's taken to, so those are unchecked.
+
 ## Rules that must always hold
 1. Every schedule that I'm shown can really happen in the model, one step after another.
 2. No schedule puts more values in a channel than its buffer holds.
@@ -7,3 +14,34 @@
 4. I'm told that nobody is stranded only if every ordering was explored. A search that hit its limit says so.
 5. A buffer size is recommended only after the whole model has been checked again with it, and nothing went wrong.
 6. A channel that leaves its function is reported as unchecked, and is never blamed or passed as safe.
+
+## Other rules
+Findings
+- The function's own goroutine can be stranded too, and so can one that waits for a wait group.
+- A goroutine that could always still get its turn isn't stranded.
+- Each function gets one finding: a stranding if there is one, or else a panic, such as a send on a closed channel. It has the smallest counts that show it.
+- A schedule leaves out steps that only compute, and conditions whose answer was known.
+- `main` is treated like any other function, though the program ends when it returns.
+
+Counts
+- A count is an unknown number or length that bounds a loop, sizes a buffer or is added to a wait group. It's the same in every round of an enclosing loop.
+- Constants keep their values, so a function with hundreds of workers may be inconclusive. So is one that starts workers in an open-ended loop, unless a fault turns up.
+- Files are read one at a time, so a constant from another file is a count. Fields and calls with the same text are the same count.
+- A count whose variable is reassigned is named with a line, as in `n (as of line 4)`.
+
+The model
+- A function literal is followed if it's called on the spot, by `go`, `defer` or `WaitGroup.Go`, or through a `:=` variable that's only ever called. Any other is checked as a function of its own, named like `f.func1`, and the channels that it captures are unchecked.
+- A channel is also unchecked if its variable may change while a worker or a deferred call uses it.
+- Other functions are taken to return, and not to keep the address of a variable that they're passed.
+- A loop that can't affect a checked channel is taken to end, if it has a way out.
+- `os.Exit`, `log.Panic`, any `Fatal` or `FailNow`, and a `panic` end the program, which strands nobody. `runtime.Goexit`, and a `panic` in a function that defers a `recover`, are returns.
+- Each round of a loop has its own variables, as in Go 1.22 and later.
+- A function that nests some 2,000 levels deep, or whose helpers expand past 200,000 instructions, is inconclusive.
+
+Remedies
+- The size that's recommended lets every send finish without waiting, so it may be more than the least that works. If the need grows over the counts that were tried, it's written with a count and not as a fixed number. If a sender would fill any buffer, only a size of 1 is tried.
+- Each recheck gets the whole limit again.
+
+Input
+- In a folder, links, vendor, testdata and names that begin with `.` or `_` are passed over.
+- A file that can't be read or parsed is reported, and the rest are still checked.
