@@ -15,3 +15,22 @@ pub fn case(direction: Direction, slot: Size, next: Size) -> Case {
 pub fn send(slot: Size, next: Size) -> Action { :select([case(:send, slot, next)], none) }
 
 pub fn receive(slot: Size, next: Size) -> Action { :select([case(:receive, slot, next)], none) }
+
+// Works out a printed size, which is a sum of products, as Go would.
+pub fn value_in_go(source: Str, names: [Text], values: [Int]) -> Int {
+  var total = 0
+  for addend in source.split('+') {
+    var product = 1
+    for factor in addend.trim().split('*') {
+      product *= if names.find_where(name => name == factor) is some(position) {
+        values[position]
+      } else {
+        factor.to_int() else panic("`{factor}` is neither a count nor a number")
+      }
+    }
+
+    total += product
+  }
+
+  total
+}

@@ -18,12 +18,21 @@ fn Term.value(self, counts: [Int]) -> Int {
 
 pub fn Sizing.value(self, counts: [Int]) -> Int { @factor * @term.value(counts) + @extra }
 
+const operators = ascii_set("+-*/%&|^<>")
+
+// A count may be named by an expression such as `n>>1`, and `2*n>>1` isn't twice that.
+fn as_operand(name: Str) -> Text {
+  if name.find_in(operators) is none { name } else { "({name})" }
+}
+
 // As a Go expression.
 pub fn Sizing.source(self, names: [Text]) -> Text {
+  if @factor == 1 and @term is :sum([only]) and @extra == 0 { return names[only] }
+  operands = names.map(name => as_operand(name))
   factor = if @factor == 1 { "" } else { "{@factor}*" }
   var parts: List<Text> = match @term {
-    :sum(counts) => counts.map(count => "{factor}{names[count]}")
-    :product(first, second) => ["{factor}{names[first]}*{names[second]}"]
+    :sum(counts) => counts.map(count => "{factor}{operands[count]}")
+    :product(first, second) => ["{factor}{operands[first]}*{operands[second]}"]
   }
 
   if @extra != 0 or parts.is_empty() { parts.push("{@extra}") }

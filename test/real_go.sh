@@ -39,3 +39,22 @@ sed "s/make(chan result)/make(chan result, $size)/" leaky.go > mended.go
 test "$(go run driver.go leaky.go 200ms)" -ge 49
 test "$(go run driver.go mended.go 20s)" = 0
 "$PROGRAM" mended.go | grep -qF 'nobody is stranded on `results`'
+
+# A size with a factor, and a count that's an expression, have to mean in Go what was rechecked.
+cat > grid.go <<'GO'
+package main
+
+func makeThumbnails(_ []byte, sizes []int) {
+	n := len(sizes) + 1
+	results := make(chan int)
+	for row := 0; row < n>>1; row++ {
+		for column := 0; column < n|2; column++ {
+			go func() { results <- 1; results <- 2 }()
+		}
+	}
+}
+GO
+size=$("$PROGRAM" grid.go | sed -n 's/^  remedy: give `results`.* a buffer of //p')
+test "$size" = '2*(n>>1)*(n|2)'
+sed "s/make(chan int)/make(chan int, $size)/" grid.go > mended.go
+test "$(go run driver.go mended.go 20s)" = 0
