@@ -26,8 +26,8 @@ Findings
 Counts
 - A count is an unknown number or length that bounds a loop, sizes a buffer or is added to a wait group. It's the same in every round of an enclosing loop.
 - Constants keep their values, so a function with hundreds of workers may be inconclusive. So is one that starts workers in an open-ended loop, unless a fault turns up.
-- Files are read one at a time, so a constant from another file is a count. Fields and calls with the same text are the same count.
-- A count whose variable is reassigned is named with a line, as in `n (as of line 4)`.
+- Files are read one at a time, so a constant from another file is a count. Fields and calls with the same text are the same count, unless it's over 100 bytes long. Each receive is a count of its own.
+- A count whose variable is reassigned, or has the name of an earlier one, is named with a line, as in `n (as of line 4)`.
 
 The model
 - A function literal is followed if it's called on the spot, by `go`, `defer` or `WaitGroup.Go`, or through a `:=` variable that's only ever called. Any other is checked as a function of its own, named like `f.func1`, and the channels that it captures are unchecked.

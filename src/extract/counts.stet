@@ -49,15 +49,16 @@ pub fn find(draft: Draft, slice: Slice) -> List<Count> {
 
     variable = draft.variables[slot]
     name = if is_direct { variable.name } else { "len({variable.name})" }
-    Count {
-      at,
-      name: if variable.written is none {
-        name
-      } else {
-        "{name} (as of line {draft.code[at].line})"
-      },
-    }
+    line = draft.code[at].line
+    Count { at, name: if is_ambiguous(draft, slot) { "{name} (as of line {line})" } else { name } }
   })
+}
+
+// Whether a variable's name may stand for another value where a recommended size is written.
+fn is_ambiguous(draft: Draft, slot: Slot) -> Bool {
+  variable = draft.variables[slot]
+  variable.written is not none
+    or draft.variables[..slot].any(earlier => earlier.name == variable.name)
 }
 
 // Leaves out the counts that are always replaced before they're read.

@@ -19,6 +19,20 @@ expect counts_of(`var all []int; decode(&all); for range all { <-c }`)
 // A variable that changes is named with a line, so that a recommended size can't be misread.
 expect counts_of(`n /= 2; for range n { <-c }; n = other()`) == ["n (as of line 1)"]
 
+// So is one that hides an earlier variable, though a later one of the same name doesn't matter.
+expect counts_of(`if n := other(); ok() { for i := 0; i < n; i++ { <-c } }`) == ["n (as of line 2)"]
+
+expect counts_of(`func(n int) { for range n { <-c } }(n)`) == ["n"]
+
+test "two values aren't one count just because they're shown alike" {
+  long = "store.Lookup({"first, ".repeat(20)}"
+  (one, other): (Text, Text) =
+    each(("<-sizes", "<-sizes"), ("{long} 1)", "{long} 2)"), ("{long} 1).items", "{long} 2).items"))
+
+  names = counts_of("for range {one} \{ <-c }; for range {other} \{ <-c }")
+  expect names.size == 2 and names[0] != names[1]
+}
+
 test "a slice that's filled by an open-ended loop is a count from then on" {
   body = `var all []string; for in.Scan() { all = append(all, in.Text()) }; for range all { <-c }`
   expect counts_of(body) == ["len(all) (as of line 2)"]

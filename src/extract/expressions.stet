@@ -10,8 +10,9 @@ fn Lowering.slot_of(edit self, variable: VariableId) -> Slot {
   slot
 }
 
+// A text that the parser has shortened may stand for several expressions, so it's never shared.
 fn Lowering.outside_slot(edit self, text: Str) -> Slot {
-  if @outside.get(text) is some(slot) { return slot }
+  if not text.ends_with("...") and @outside.get(text) is some(slot) { return slot }
   slot = @draft.declare_outside(text)
   @outside[text] = slot
   slot
@@ -42,12 +43,19 @@ fn Lowering.snapshot(edit self, id: ExpressionId) -> Operand {
 }
 
 // An operand that's used as a number. An unknown one is named by its text, so that two uses of
-// `runtime.NumCPU()` can be the same count.
+// `runtime.NumCPU()` can be the same count. Two receives never are.
 fn Lowering.amount(edit self, id: ExpressionId) -> Operand {
   operand = @operand(id)
   if operand is not :unknown { return operand }
   file = @file
-  slot = @outside_slot(file.expressions[id].text)
+  syntax.Expression { line, text, form } = file.expressions[id]
+  if form is :receive(_) {
+    received = @draft.declare(text)
+    @draft.input(line, received)
+    return :slot(received)
+  }
+
+  slot = @outside_slot(text)
   @draft.read(slot)
 }
 
