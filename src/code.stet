@@ -11,7 +11,7 @@ pub type Slot = Size
 pub type Site = Size
 
 // A Bool is the number 0 or 1, and a slice is the number of its items.
-pub type Operand = unknown | nil | number(Int) | slot(Slot)
+pub type Operand = unknown | nil | not_nil | number(Int) | slot(Slot)
 
 pub type Operator = add | subtract | multiply | divide | remainder | least | greatest
 

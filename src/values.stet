@@ -19,6 +19,7 @@ pub fn Values.get(self, operand: Operand) -> Value {
   match operand {
     :unknown => :unknown
     :nil => :nil
+    :not_nil => :not_nil
     :number(number) => :number(number)
     :slot(slot) => @bindings.first_where(binding => binding.slot == slot)?.value else :unknown
   }

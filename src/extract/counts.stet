@@ -77,7 +77,7 @@ pub fn live_only(code: [Instruction], counts: [Count]) -> List<Count> {
 }
 
 fn may_be_known(operand: Operand, known: Set<Slot>) -> Bool {
-  if operand is :slot(slot) { known.has(slot) } else { operand is not :unknown }
+  if operand is :slot(slot) { known.has(slot) } else { operand is not (:unknown | :not_nil) }
 }
 
 // The slots that are sometimes given a known value.

@@ -49,7 +49,7 @@ pub fn remove_escaped(edit draft: Draft) -> Map<Site, Origin> {
     is_checked = flow.reads(action).any(slot => holds_checked.has(slot))
     instruction.action = match action {
       :make_channel(slot, _, _) | :make_group(slot, _) if not holds_checked.has(slot) =>
-        :assign(slot, :value(:unknown))
+        :assign(slot, :value(:not_nil))
       :select(_, _) if not is_checked => flow.with_operands(action, _ => :unknown)
       :close(_) | :add(_, _) | :wait(_) if not is_checked => :skip
       else => action

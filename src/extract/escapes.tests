@@ -1,3 +1,4 @@
+import /src/check { Bounds }
 import ./sources { model_of, models_of }
 
 // How the channel `c` leaves, or "" if it doesn't.
@@ -74,6 +75,12 @@ test "nothing is left in the code of a channel that leaves" {
     :select(cases, _) => cases.all(case => case.channel is :unknown)
     else => true
   })
+}
+
+test "a channel that leaves is still known not to be nil, so nobody is said to wait on it" {
+  body =
+    `c, d := make(chan int), make(chan int); use(c); if c == nil { select { case <-c: case <-d: } }`
+  expect check.passes(model_of(body), Bounds { workers: 1, limit: 10_000 })
 }
 
 test "a function value is modeled apart from the function that it's in" {
