@@ -1,0 +1,222 @@
+// Runs a made-up program in every order, straight from its statements. It has its own statement of
+// Go's rules, and shares no code with the extraction, the machine or the search.
+import ./programs { Block, Clause, Function, Pipe, Program }
+
+// A program with a value for each count and each buffer.
+pub data Setup { program: Program, counts: List<Int>, capacities: List<Int> }
+
+pub fn Setup.of(program: Program, counts: [Int]) -> Setup {
+  Setup { program, counts, capacities: program.capacities.map(amount => amount.value(counts)) }
+}
+
+// A function's deferred calls lie just under its `end`.
+pub type Task = statement(Size) | end(line: Int, is_outermost: Bool)
+
+// What a goroutine still has to do. The last task is next.
+type Tasks = List<Task>
+
+pub type Ending = running | exited | panicked(Text)
+
+pub data World {
+  goroutines: List<Tasks>,  // The function's own, and then each worker that has been started.
+  queued: [Int; 2] = [0; 2],
+  closed: [Bool; 2] = [false; 2],
+  unfinished: Int = 0,
+  ending: Ending = :running,
+}
+
+pub data Step { who: Int, next: World, receiver: Int? = none }
+
+fn tasks_of(block: [Size]) -> Tasks { block.reversed().map(id => Task.statement(id)) }
+
+fn call_of(function: Function, is_outermost: Bool) -> Tasks {
+  ending: Tasks = [:end(function.last_line, is_outermost)]
+  ending + tasks_of(function.body)
+}
+
+fn nearest_end(tasks: [Task]) -> Size {
+  tasks.find_last_where(task => task is :end(_, _)) else panic("a statement is in a function")
+}
+
+// Unrolls loops and enters calls, until the next task is a step.
+fn Setup.settled(self, take tasks: Tasks) -> Tasks {
+  while tasks.pop() is some(task) {
+    if task is :end(_, false) { continue }
+    :statement(id) = task else return tasks + [task]
+    statement = @program.statements[id]
+    match statement.kind {
+      :repeat(amount, body) => for _ in 0..amount.value(@counts) { tasks += tasks_of(body) }
+      :endless(body) => tasks += [task] + tasks_of(body)
+      :run(:now, function) => tasks += call_of(function, false)
+      :run(:deferred, function) => {
+        end = nearest_end(tasks)
+        tasks = tasks[..end] + call_of(function, false) + tasks[end..]
+      }
+      :leave => {
+        end = nearest_end(tasks)
+        is_outermost = tasks[end] is :end(_, true)
+        tasks.truncate(end)
+        tasks.push(:end(statement.line, is_outermost))
+      }
+      else => return tasks + [task]
+    }
+  }
+
+  tasks
+}
+
+pub fn Setup.start(self) -> World {
+  World { goroutines: [@settled(call_of(@program.main, true))] }
+}
+
+// The world in which a goroutine has finished its task, and has this block to run next.
+fn Setup.advanced(self, take world: World, who: Int, block: [Size] = []) -> World {
+  tasks = world.goroutines[who]
+  world.goroutines[who] = @settled(tasks[..tasks.size - 1] + tasks_of(block))
+  world
+}
+
+// The sends and receives that a goroutine offers, and its default.
+pub fn Setup.offers(self, world: World, who: Int) -> (List<Clause>, Block?) {
+  some(:statement(id)) = world.goroutines[who].last() else return ([], none)
+  statement = @program.statements[id]
+  match statement.kind {
+    :select(clauses, fallback) => (clauses, fallback)
+    :drain(pipe) => {
+      body: Block = if world.closed[pipe] and world.queued[pipe] == 0 { [] } else { [id] }
+      ([Clause { line: statement.line, direction: :receive, pipe, body }], none)
+    }
+    else => ([], none)
+  }
+}
+
+// The step that a clause can take with nobody's help.
+fn Setup.solo_step(self, world: World, who: Int, clause: Clause) -> Step? {
+  var next = @advanced(world, who, clause.body)
+  pipe = clause.pipe
+  if clause.direction is :receive {
+    if world.queued[pipe] > 0 {
+      next.queued[pipe] -= 1
+    } else if not world.closed[pipe] {
+      return none
+    }
+  } else if world.closed[pipe] {
+    next.ending = :panicked("send on closed channel")
+  } else {
+    if world.queued[pipe] == @capacities[pipe] { return none }
+    next.queued[pipe] += 1
+  }
+
+  Step { who, next }
+}
+
+fn Setup.select_steps(self, world: World, who: Int) -> List<Step> {
+  (clauses, fallback) = @offers(world, who)
+  var steps = clauses.filter_map(clause => @solo_step(world, who, clause))
+  if steps.is_empty() and fallback is some(body) {
+    steps.push(Step { who, next: @advanced(world, who, body) })
+  }
+
+  for sent in clauses {
+    if sent.direction is :receive or @capacities[sent.pipe] > 0 or world.closed[sent.pipe] {
+      continue
+    }
+
+    for receiver in 0..world.goroutines.size {
+      (theirs, their_fallback) = @offers(world, receiver)
+      if receiver == who or (fallback is not none and their_fallback is not none) { continue }
+      for taken in theirs {
+        if taken.direction is :send or taken.pipe != sent.pipe { continue }
+        next = @advanced(@advanced(world, who, sent.body), receiver, taken.body)
+        steps.push(Step { who, next, receiver })
+      }
+    }
+  }
+
+  steps
+}
+
+fn Setup.steps_of(self, world: World, who: Int) -> List<Step> {
+  task = world.goroutines[who].last() else return []
+  var next = @advanced(world, who)
+  :statement(id) = task else return [Step { who, next }]
+  match @program.statements[id].kind {
+    :select(_, _) | :drain(_) => return @select_steps(world, who)
+    :maybe(body, is_loop) => {
+      entered = @advanced(world, who, if is_loop { body + [id] } else { body })
+      return [Step { who, next: entered }, Step { who, next }]
+    }
+    :make(_) => {}
+    :close(pipe) => {
+      if world.closed[pipe] { next.ending = :panicked("close of closed channel") }
+      next.closed[pipe] = true
+    }
+    :add(amount) => {
+      next.unfinished += amount.value(@counts)
+      if next.unfinished < 0 { next.ending = :panicked("negative WaitGroup counter") }
+    }
+    :wait => if world.unfinished > 0 { return [] }
+    :run(_, worker) => next.goroutines.push(@settled(call_of(worker, true)))
+    :exit => next.ending = :exited
+    :repeat(_, _) | :endless(_) | :leave => panic("it has been settled")
+  }
+
+  [Step { who, next }]
+}
+
+pub fn Setup.steps(self, world: World) -> List<Step> {
+  var steps = List<Step>()
+  if world.ending is not :running { return steps }
+  for who in 0..world.goroutines.size { steps += @steps_of(world, who) }
+  steps
+}
+
+data Edge { from: Int, to: Int, who: Int, receiver: Int? }
+
+// Every world that can be reached, with the goroutines that are stranded in it. One is stranded if
+// it has work left, and no future has it move or ends the program.
+pub fn Setup.explore(self) -> Map<World, List<Int>> {
+  var worlds = Set.of([@start()]), edges = List<Edge>(), from = 0
+  while from < worlds.size {
+    for step in @steps(worlds.key_at(from)) {
+      to = worlds.position(step.next) else worlds.size
+      if to == worlds.size { worlds.put(step.next) }
+      edges.push(Edge { from, to, who: step.who, receiver: step.receiver })
+    }
+
+    from += 1
+  }
+
+  var stranded = List.filled(worlds.size, List<Int>())
+  for who in 0..(worlds.map(world => world.goroutines.size).max() else 0) {
+    var has_hope = worlds.map(world => {
+      world.ending is not :running or world.goroutines.get(who)?.is_empty() != false
+    })
+
+    loop {
+      known = has_hope.count(hope => hope)
+      for edge in reverse edges {
+        if has_hope[edge.to] or edge.who == who or edge.receiver == who {
+          has_hope[edge.from] = true
+        }
+      }
+
+      if has_hope.count(hope => hope) == known { break }
+    }
+
+    for i, hope in has_hope {
+      if not hope { stranded[i].push(who) }
+    }
+  }
+
+  Map.of_pairs(List.filled_by(worlds.size, i => (copy worlds.key_at(i), stranded[i])))
+}
+
+// The least serious is first.
+pub type Fate = safe | panics | stranded
+
+pub fn Setup.fate(self) -> Fate {
+  worlds = @explore()
+  if worlds.any((_, stranded) => not stranded.is_empty()) { return :stranded }
+  if worlds.any((world, _) => world.ending is :panicked(_)) { :panics } else { :safe }
+}
