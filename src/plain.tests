@@ -25,7 +25,33 @@ pub data World {
   ending: Ending = :running,
 }
 
-pub data Step { who: Int, next: World, receiver: Int? = none }
+pub type Deed =
+  | make(Pipe)
+  | send(Pipe)
+  | receive(Pipe)
+  | hand_over(Pipe, receiver: Int, line: Int)
+  | take_default
+  | close(Pipe)
+  | add(Int)
+  | wait
+  | start
+  | choose(Bool)
+  | finish
+  | exit
+
+pub data Step { who: Int, line: Int, deed: Deed, next: World }
+
+fn Step.movers(self) -> List<Int> {
+  if @deed is :hand_over(_, receiver, _) { [@who, receiver] } else { [@who] }
+}
+
+// The line of a goroutine's next task.
+pub fn Setup.line(self, world: World, who: Int) -> Int {
+  match world.goroutines[who].last() else panic("it has finished") {
+    :statement(id) => @program.statements[id].line
+    :end(line, _) => line
+  }
+}
 
 fn tasks_of(block: [Size]) -> Tasks { block.reversed().map(id => Task.statement(id)) }
 
@@ -107,14 +133,16 @@ fn Setup.solo_step(self, world: World, who: Int, clause: Clause) -> Step? {
     next.queued[pipe] += 1
   }
 
-  Step { who, next }
+  deed: Deed = if clause.direction is :send { :send(pipe) } else { :receive(pipe) }
+  Step { who, line: clause.line, deed, next }
 }
 
 fn Setup.select_steps(self, world: World, who: Int) -> List<Step> {
   (clauses, fallback) = @offers(world, who)
   var steps = clauses.filter_map(clause => @solo_step(world, who, clause))
   if steps.is_empty() and fallback is some(body) {
-    steps.push(Step { who, next: @advanced(world, who, body) })
+    next = @advanced(world, who, body)
+    steps.push(Step { who, line: @line(world, who), deed: :take_default, next })
   }
 
   for sent in clauses {
@@ -128,7 +156,8 @@ fn Setup.select_steps(self, world: World, who: Int) -> List<Step> {
       for taken in theirs {
         if taken.direction is :send or taken.pipe != sent.pipe { continue }
         next = @advanced(@advanced(world, who, sent.body), receiver, taken.body)
-        steps.push(Step { who, next, receiver })
+        deed: Deed = :hand_over(sent.pipe, receiver, taken.line)
+        steps.push(Step { who, line: sent.line, deed, next })
       }
     }
   }
@@ -138,30 +167,42 @@ fn Setup.select_steps(self, world: World, who: Int) -> List<Step> {
 
 fn Setup.steps_of(self, world: World, who: Int) -> List<Step> {
   task = world.goroutines[who].last() else return []
+  line = @line(world, who)
   var next = @advanced(world, who)
-  :statement(id) = task else return [Step { who, next }]
-  match @program.statements[id].kind {
+  :statement(id) = task else return [Step { who, line, deed: :finish, next }]
+  deed: Deed = match @program.statements[id].kind {
     :select(_, _) | :drain(_) => return @select_steps(world, who)
     :maybe(body, is_loop) => {
       entered = @advanced(world, who, if is_loop { body + [id] } else { body })
-      return [Step { who, next: entered }, Step { who, next }]
+      return [
+        Step { who, line, deed: :choose(true), next: entered },
+        Step { who, line, deed: :choose(false), next },
+      ]
     }
-    :make(_) => {}
+    :make(pipe) => :make(pipe)
     :close(pipe) => {
       if world.closed[pipe] { next.ending = :panicked("close of closed channel") }
       next.closed[pipe] = true
+      :close(pipe)
     }
     :add(amount) => {
       next.unfinished += amount.value(@counts)
       if next.unfinished < 0 { next.ending = :panicked("negative WaitGroup counter") }
+      :add(amount.value(@counts))
     }
-    :wait => if world.unfinished > 0 { return [] }
-    :run(_, worker) => next.goroutines.push(@settled(call_of(worker, true)))
-    :exit => next.ending = :exited
+    :wait => if world.unfinished > 0 { return [] } else { :wait }
+    :run(_, worker) => {
+      next.goroutines.push(@settled(call_of(worker, true)))
+      :start
+    }
+    :exit => {
+      next.ending = :exited
+      :exit
+    }
     :repeat(_, _) | :endless(_) | :leave => panic("it has been settled")
   }
 
-  [Step { who, next }]
+  [Step { who, line, deed, next }]
 }
 
 pub fn Setup.steps(self, world: World) -> List<Step> {
@@ -171,7 +212,7 @@ pub fn Setup.steps(self, world: World) -> List<Step> {
   steps
 }
 
-data Edge { from: Int, to: Int, who: Int, receiver: Int? }
+data Edge { from: Int, to: Int, movers: List<Int> }
 
 // Every world that can be reached, with the goroutines that are stranded in it. One is stranded if
 // it has work left, and no future has it move or ends the program.
@@ -181,7 +222,7 @@ pub fn Setup.explore(self) -> Map<World, List<Int>> {
     for step in @steps(worlds.key_at(from)) {
       to = worlds.position(step.next) else worlds.size
       if to == worlds.size { worlds.put(step.next) }
-      edges.push(Edge { from, to, who: step.who, receiver: step.receiver })
+      edges.push(Edge { from, to, movers: step.movers() })
     }
 
     from += 1
@@ -196,7 +237,7 @@ pub fn Setup.explore(self) -> Map<World, List<Int>> {
     loop {
       known = has_hope.count(hope => hope)
       for edge in reverse edges {
-        if has_hope[edge.to] or edge.who == who or edge.receiver == who {
+        if has_hope[edge.to] or edge.movers.has(who) {
           has_hope[edge.from] = true
         }
       }

@@ -2,8 +2,8 @@
 import ./check { Bounds }
 import ./extract/extract
 import ./parser { Parser }
-import ./plain { Fate, Setup }
-import ./programs { Program, count_names, largest_count }
+import ./plain { Fate, Setup, Step, World }
+import ./programs { Pipe, Program, count_names, largest_count, pipe_names }
 import ./report { Report }
 
 const bounds = Bounds { workers: largest_count, limit: 10_000_000, largest_buffer: 8 }
@@ -48,11 +48,100 @@ fn check_headline(program: Program, found: Report) {
   expect fates[shown] == worst and all_counts[shown].sum() == all_counts[smallest].sum()
 }
 
+// The rest of each line that has this label.
+fn labeled(found: Report, label: Str) -> List<Text> {
+  found.lines.filter_map(line => copy try line.strip_prefix("  {label}: "))
+}
+
+fn name_of(who: Int) -> Text {
+  if who == 0 { "f" } else { "worker {who}" }
+}
+
+fn quoted(pipe: Pipe) -> Text { "`{pipe_names[pipe]}`" }
+
+fn holding(setup: Setup, step: Step, pipe: Pipe) -> Text {
+  "{quoted(pipe)}, which now holds {step.next.queued[pipe]} of {setup.capacities[pipe]}"
+}
+
+// How a step from this world should be printed.
+fn in_words(setup: Setup, world: World, step: Step) -> Text {
+  deed: Text = match step.deed {
+    :make(pipe) if setup.capacities[pipe] == 0 => "makes {quoted(pipe)} with no buffer"
+    :make(pipe) => "makes {quoted(pipe)} with a buffer of {setup.capacities[pipe]}"
+    :send(pipe) if world.closed[pipe] => "sends on {quoted(pipe)}, which is closed"
+    :send(pipe) => "sends on {holding(setup, step, pipe)}"
+    :receive(pipe) if world.queued[pipe] == 0 => "finds {quoted(pipe)} closed"
+    :receive(pipe) => "receives from {holding(setup, step, pipe)}"
+    :hand_over(pipe, receiver, line) =>
+      "sends on {quoted(pipe)}, and {name_of(receiver)} receives it at line {line}"
+    :take_default => "takes the default case"
+    :close(pipe) => "closes {quoted(pipe)}"
+    :add(-1) => "is done with `wg`"
+    :add(amount) => "adds {amount} to `wg`"
+    :wait => "finishes waiting for `wg`"
+    :start => "starts worker {world.goroutines.size}"
+    :choose(holds) => "finds that `coin()` is {holds}"
+    :finish if world.goroutines[step.who].size > 1 => "returns, running its deferred calls"
+    :finish => "returns"
+    :exit => "ends the program"
+  }
+
+  "line {step.line}: {name_of(step.who)} {deed}"
+}
+
+// Makes each printed step by the plain rules, and returns the worlds that they may lead to.
+fn replay(setup: Setup, found: Report) -> List<World> {
+  var worlds: List<World> = [setup.start()]
+  printed = found.lines.filter(line => line.trim().get(0)?.is_digit() == true)
+  for i, line in printed {
+    worlds = worlds.flat_map(world => {
+      setup.steps(world)
+        .filter(step => line.trim() == "{i + 1}. {in_words(setup, world, step)}")
+        .map(step => step.next)
+    })
+
+    if worlds.is_empty() { panic("this step can't happen: {line}") }
+  }
+
+  worlds
+}
+
+fn wish(setup: Setup, world: World, who: Int) -> Text {
+  wishes = setup.offers(world, who).0.map(clause => {
+    "to {if clause.direction is :send { "send on" } else { "receive from" }} {quoted(clause.pipe)}"
+  })
+
+  "at line {setup.line(world, who)} {if wishes.is_empty() { "for `wg`" } else { wishes.join(" or ") }}"
+}
+
+fn waits(setup: Setup, world: World, stranded: [Int]) -> List<Text> {
+  stranded.group_by(who => wish(setup, world, who)).map((wanted, group) => match group.size {
+    1 => "{name_of(group[0])} waits forever {wanted}"
+    2 => "{name_of(group[0])} and {name_of(group[1])} wait forever {wanted}"
+    else => "{name_of(group[0])} and {group.size - 1} others wait forever {wanted}"
+  })
+}
+
+// The schedule can happen, and ends just as the report says.
+fn check_schedule(program: Program, found: Report) {
+  setup = Setup.of(program, counts_in(found))
+  worlds = setup.explore()
+  said = (headline(found).cut(',').0, labeled(found, "stranded"), labeled(found, "panic"))
+  expect replay(setup, found).any(world => {
+    if world.ending is :panicked(reason) { return said == ("can panic", [], [reason]) }
+    stranded = worlds.get(world) else panic("it was reached")
+    harm = if stranded == [0] { "can wait forever" } else { "can strand a worker" }
+    not stranded.is_empty() and said == (harm, waits(setup, world, stranded), [])
+  })
+}
+
 fn check_report(seed: u64) {
   program = programs.program(seed)
-  for line in program.source.lines() { Log.line("{line}") }  // It's shown if the test fails.
+  for line in program.source.lines() { Log.line("{line}") }  // A test that fails shows its log.
   found = report_on(program)
+  for line in found.lines { Log.line("{line}") }
   check_headline(program, found)
+  if found.outcome is :faulty { check_schedule(program, found) }
 }
 
 test "the report on each of 400 programs is true" { check_report(u64(each(0..400))) }
