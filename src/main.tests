@@ -58,6 +58,19 @@ test "a search that reaches its limit is inconclusive" with scenarios {
   })
 }
 
+test "buffers that were rechecked together are all printed" with scenarios {
+  worker = `go func() { results <- 1; results <- 2 }()`
+  body = `results, done := make(chan int), make(chan bool); go func() { done <- true }(); `
+    + "for range xs \{ for range n \{ {worker} } }"
+  with_tool(() => {
+    expect run_on(body, "-w 2").stdout.lines().filter(line => line.starts_with("  re")) == [
+      "  remedy: give `done`, made at line 1, a buffer of 1",
+      "  remedy: give `results`, made at line 1, a buffer of 2*len(xs)*n",
+      "  rechecked: nobody is stranded then, with len(xs) and n from 1 to 2",
+    ]
+  })
+}
+
 test "a buffer that doesn't help isn't recommended" with scenarios {
   with_tool(() => {
     output = run_on(`c := make(chan int); go func() { for { c <- 1 } }()`, "--max-buffer 9").stdout

@@ -237,9 +237,7 @@ pub fn Setup.explore(self) -> Map<World, List<Int>> {
     loop {
       known = has_hope.count(hope => hope)
       for edge in reverse edges {
-        if has_hope[edge.to] or edge.movers.has(who) {
-          has_hope[edge.from] = true
-        }
+        if has_hope[edge.to] or edge.movers.has(who) { has_hope[edge.from] = true }
       }
 
       if has_hope.count(hope => hope) == known { break }

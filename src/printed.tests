@@ -5,6 +5,7 @@ import ./parser { Parser }
 import ./plain { Fate, Setup, Step, World }
 import ./programs { Pipe, Program, count_names, largest_count, pipe_names }
 import ./report { Report }
+import ./samples { value_in_go }
 
 const bounds = Bounds { workers: largest_count, limit: 10_000_000, largest_buffer: 8 }
 
@@ -135,6 +136,42 @@ fn check_schedule(program: Program, found: Report) {
   })
 }
 
+// The fate with these counts, if each channel that `size_of` knows is given that buffer.
+fn fate_with(program: Program, counts: [Int], size_of: fn(Pipe) -> Int?) -> Fate {
+  var setup = Setup.of(program, counts)
+  for pipe in 0..2 {
+    if size_of(pipe) is some(size) { setup.capacities[pipe] = size }
+  }
+
+  setup.fate()
+}
+
+// Each channel is made on a line of its own, from line 2.
+fn origin_of(pipe: Pipe) -> Text { "{quoted(pipe)}, made at line {pipe + 2}" }
+
+// The sizes work as they're printed, and a buffer that's said not to help really doesn't.
+fn check_advice(program: Program, found: Report) {
+  changes = labeled(found, "remedy")
+  expect changes.is_empty() == labeled(found, "rechecked").is_empty()
+  if not changes.is_empty() {
+    expect all_counts.all(
+      counts => :safe == fate_with(program, counts, pipe => {
+        sizes =
+          changes.filter_map(change => change.strip_prefix("give {origin_of(pipe)}, a buffer of "))
+        value_in_go(try sizes.first(), count_names, counts)
+      })
+    )
+  }
+
+  if labeled(found, "no remedy") is [reason] and reason.starts_with("even a buffer of 8 on ") {
+    expect all_counts.any(
+      counts => :safe != fate_with(program, counts, pipe => {
+        if reason.contains(quoted(pipe)) { 8 } else { none }
+      })
+    )
+  }
+}
+
 fn check_report(seed: u64) {
   program = programs.program(seed)
   for line in program.source.lines() { Log.line("{line}") }  // A test that fails shows its log.
@@ -142,6 +179,7 @@ fn check_report(seed: u64) {
   for line in found.lines { Log.line("{line}") }
   check_headline(program, found)
   if found.outcome is :faulty { check_schedule(program, found) }
+  check_advice(program, found)
 }
 
 test "the report on each of 400 programs is true" { check_report(u64(each(0..400))) }
