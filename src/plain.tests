@@ -64,13 +64,15 @@ fn nearest_end(tasks: [Task]) -> Size {
   tasks.find_last_where(task => task is :end(_, _)) else panic("a statement is in a function")
 }
 
-// Unrolls loops and enters calls, until the next task is a step.
+// Unrolls loops, enters calls and passes over what's unchecked, until the next task is a step.
 fn Setup.settled(self, take tasks: Tasks) -> Tasks {
   while tasks.pop() is some(task) {
     if task is :end(_, false) { continue }
     :statement(id) = task else return tasks + [task]
     statement = @program.statements[id]
     match statement.kind {
+      :make(pipe) | :close(pipe) if @program.is_unchecked(pipe) => {}
+      :add(_) | :wait if @program.leaks.has("wg") => {}
       :repeat(amount, body) => for _ in 0..amount.value(@counts) { tasks += tasks_of(body) }
       :endless(body) => tasks += [task] + tasks_of(body)
       :run(:now, function) => tasks += call_of(function, false)
@@ -120,7 +122,9 @@ pub fn Setup.offers(self, world: World, who: Int) -> (List<Clause>, Block?) {
 fn Setup.solo_step(self, world: World, who: Int, clause: Clause) -> Step? {
   var next = @advanced(world, who, clause.body)
   pipe = clause.pipe
-  if clause.direction is :receive {
+  if @program.is_unchecked(pipe) {
+    // It never holds anyone up.
+  } else if clause.direction is :receive {
     if world.queued[pipe] > 0 {
       next.queued[pipe] -= 1
     } else if not world.closed[pipe] {
@@ -140,12 +144,13 @@ fn Setup.solo_step(self, world: World, who: Int, clause: Clause) -> Step? {
 fn Setup.select_steps(self, world: World, who: Int) -> List<Step> {
   (clauses, fallback) = @offers(world, who)
   var steps = clauses.filter_map(clause => @solo_step(world, who, clause))
-  if steps.is_empty() and fallback is some(body) {
+  if steps.size == clauses.count(clause => @program.is_unchecked(clause.pipe))
+      and fallback is some(body) {
     next = @advanced(world, who, body)
     steps.push(Step { who, line: @line(world, who), deed: :take_default, next })
   }
 
-  for sent in clauses {
+  for sent in clauses.filter(clause => not @program.is_unchecked(clause.pipe)) {
     if sent.direction is :receive or @capacities[sent.pipe] > 0 or world.closed[sent.pipe] {
       continue
     }

@@ -1,4 +1,5 @@
 // Reads the report on a made-up program as a user would, and holds it against the plain explorer.
+import graph
 import ./check { Bounds }
 import ./extract/extract
 import ./parser { Parser }
@@ -69,6 +70,8 @@ fn in_words(setup: Setup, world: World, step: Step) -> Text {
   deed: Text = match step.deed {
     :make(pipe) if setup.capacities[pipe] == 0 => "makes {quoted(pipe)} with no buffer"
     :make(pipe) => "makes {quoted(pipe)} with a buffer of {setup.capacities[pipe]}"
+    :send(pipe) if setup.program.is_unchecked(pipe) => "sends on {quoted(pipe)} (unchecked)"
+    :receive(pipe) if setup.program.is_unchecked(pipe) => "receives from {quoted(pipe)} (unchecked)"
     :send(pipe) if world.closed[pipe] => "sends on {quoted(pipe)}, which is closed"
     :send(pipe) => "sends on {holding(setup, step, pipe)}"
     :receive(pipe) if world.queued[pipe] == 0 => "finds {quoted(pipe)} closed"
@@ -90,9 +93,27 @@ fn in_words(setup: Setup, world: World, step: Step) -> Text {
   "line {step.line}: {name_of(step.who)} {deed}"
 }
 
+// The tool leaves out a step that can't affect a checked channel.
+fn may_be_left_out(setup: Setup, world: World, step: Step) -> Bool {
+  match step.deed {
+    :choose(_) => not setup.program.leaks.is_empty()
+    :send(_) | :receive(_) | :take_default =>
+      setup.offers(world, step.who).0.all(clause => setup.program.is_unchecked(clause.pipe))
+    else => false
+  }
+}
+
+fn after_hidden_steps(setup: Setup, worlds: [World]) -> List<World> {
+  graph
+    .reachable(worlds, world => {
+      setup.steps(world).filter(step => may_be_left_out(setup, world, step)).map(step => step.next)
+    })
+    .keys()
+}
+
 // Makes each printed step by the plain rules, and returns the worlds that they may lead to.
 fn replay(setup: Setup, found: Report) -> List<World> {
-  var worlds: List<World> = [setup.start()]
+  var worlds = after_hidden_steps(setup, [setup.start()])
   printed = found.lines.filter(line => line.trim().get(0)?.is_digit() == true)
   for i, line in printed {
     worlds = worlds.flat_map(world => {
@@ -102,6 +123,7 @@ fn replay(setup: Setup, found: Report) -> List<World> {
     })
 
     if worlds.is_empty() { panic("this step can't happen: {line}") }
+    worlds = after_hidden_steps(setup, worlds)
   }
 
   worlds
@@ -172,16 +194,39 @@ fn check_advice(program: Program, found: Report) {
   }
 }
 
+// All that leaves is listed, and only the rest is passed as safe.
+fn check_unchecked(program: Program, found: Report) {
+  expected = program.leaks.map((name, leak) => {
+    origin: Text = if pipe_names.find(name) is some(pipe) {
+      origin_of(pipe)
+    } else {
+      "wait group `wg`, made at line 1"
+    }
+
+    "{origin}, {leak.how} at line {leak.line}"
+  })
+
+  expect labeled(found, "unchecked").sorted() == expected.sorted()
+  checked = pipe_names.filter(name => not program.leaks.has(name)).map(name => "`{name}`")
+  expect (found.outcome is :unchecked) == checked.is_empty()
+  expect (headline(found) == "not checked") == checked.is_empty()
+  if found.outcome is :safe {
+    expect headline(found).cut_text(", with ").0 == "nobody is stranded on {checked.join(", ")}"
+  }
+}
+
 fn check_report(seed: u64) {
   program = programs.program(seed)
   for line in program.source.lines() { Log.line("{line}") }  // A test that fails shows its log.
   found = report_on(program)
   for line in found.lines { Log.line("{line}") }
+  check_unchecked(program, found)
+  if found.outcome is :unchecked { return }
   check_headline(program, found)
   if found.outcome is :faulty { check_schedule(program, found) }
   check_advice(program, found)
 }
 
-test "the report on each of 400 programs is true" { check_report(u64(each(0..400))) }
+test "the report on each of 600 programs is true" { check_report(u64(each(0..600))) }
 
 test "the report on any other program is true" (seed: u64) { check_report(seed) }

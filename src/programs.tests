@@ -32,12 +32,18 @@ pub type Kind =
 
 pub data Statement { line: Int, kind: Kind }
 
+// How a channel or the wait group leaves the function, in the report's words.
+pub data Leak { line: Int, how: Text }
+
 pub data Program {
   source: Text,
+  leaks: Map<Text, Leak>,  // By the variable's name.
   capacities: List<Amount>,
   statements: List<Statement>,
   main: Function,
 }
+
+pub fn Program.is_unchecked(self, pipe: Pipe) -> Bool { @leaks.has(pipe_names[pipe]) }
 
 pub fn Amount.value(self, counts: [Int]) -> Int {
   match self {
@@ -61,6 +67,8 @@ type Writer {
   room: Int = 16,
   workers_left: Int = 4,
   is_in_worker: Bool = false,
+  to_leak: List<Text> = [],
+  leaks: Map<Text, Leak> = Map(),
 }
 
 // How often the code that's being written may run, and whether it's directly in a loop.
@@ -191,6 +199,30 @@ fn Writer.braced(edit self, heading: Str, fill: fn(edit Writer) -> Block) -> (In
   (line, body)
 }
 
+// Each has a `$` for the channel.
+const ways_out: List<(Text, Text)> = [
+  ("go work($)", "is passed to `work`"),
+  ("\{ other := $; use(1, other) }", "is passed to `use`"),
+  ("s.out = $", "is stored in `s.out`"),
+  ("requests <- $", "is sent over a channel"),
+  ("use(Job\{$})", "is used in `Job\{$}`"),
+  ("handle(func() \{ <-$ })", "is used by a function value"),
+]
+
+// It's no statement for the plain explorer, since it does nothing there.
+fn Writer.leak(edit self) -> Block {
+  name = @to_leak.pop() else panic("something is left to leak")
+  (text, how): (Text, Text) = if name == "wg" {
+    ("use(&wg)", "is passed to `use`")
+  } else {
+    @pick(ways_out)
+  }
+
+  line = @write(text.replace("$", name))
+  @leaks[name] = Leak { line, how: how.replace("$", name) }
+  []
+}
+
 table Idea        | weight: F64 {
   send_or_receive | 26.0
   select          | 7.0
@@ -210,6 +242,7 @@ table Idea        | weight: F64 {
   endless_loop    | 2.0
   early_return    | 3.0
   exit            | 3.0
+  leak            | 15.0
 }
 
 // The tool doesn't follow every `defer` in a loop, so there are none.
@@ -219,6 +252,10 @@ fn Writer.has_room_for(self, idea: Idea, place: Place) -> Bool {
     :pool => @room > 0 and @workers_left >= place.times * largest_count
     :deferred_call => @room > 0 and not place.is_in_loop
     :select | :call | :repeat | :maybe => @room > 0 and place.times <= largest_count
+    :leak => not @to_leak.is_empty()
+
+    // The plain explorer has no rule for these on an unchecked channel.
+    :drain | :endless_loop => @to_leak.is_empty() and @leaks.is_empty()
     else => true
   }
 }
@@ -273,6 +310,7 @@ fn Writer.carry_out(edit self, idea: Idea, place: Place) -> Block {
       @add(line, :maybe(body, false))
     }
     :exit => @simple("os.Exit(1)", :exit)
+    :leak => @leak()
   }
 }
 
@@ -291,10 +329,18 @@ pub fn program(seed: u64) -> Program {
     body += writer.simple("{name} := make(chan int, {capacity.in_go()})", :make(pipe))
   }
 
+  if writer.rng.below(4) == 0 {
+    names: List<Text> = ["a", "b", "wg"]
+    how_many = Size(writer.rng.between(1, 2))
+    writer.to_leak = writer.rng.sample(names, how_many)
+  }
+
   first = writer.pick([Idea.worker, :worker_in_group, :pool])
   body += writer.carry_out(first, Place {})
   size = writer.rng.between(1, 3)
   body += writer.block(Place {}, size)
+  while not writer.to_leak.is_empty() { body += writer.leak() }
   main = Function { body, last_line: writer.write("}") }
-  Program { source: writer.lines.join("\n"), capacities, statements: writer.statements, main }
+  source = writer.lines.join("\n")
+  Program { source, leaks: writer.leaks, capacities, statements: writer.statements, main }
 }
