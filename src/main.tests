@@ -78,6 +78,13 @@ test "a buffer that doesn't help isn't recommended" with scenarios {
   })
 }
 
+test "a step isn't said to be at a line that doesn't exist" with scenarios {
+  with_tool(() => {
+    output = run_on(`c := make(chan int); go func() { for { work() } }(); <-c`).stdout
+    expect output.lines()[3] == "    3. worker 1 goes on forever without using a checked channel"
+  })
+}
+
 test "a panic is a fault too" with scenarios {
   stdout = """
     a.go:1: f: can panic

@@ -45,7 +45,9 @@ fn schedule_lines(model: Model, schedule: Schedule) -> List<Text> {
   events = story.events(model, schedule)
   width = "{events.size}".size
   List.filled_by(events.size, i => {
-    "  {"{i + 1}".pad_start(width)}. line {events[i].line}: {events[i].text}"
+    // An endless loop that was cut out of the model has no line.
+    place = if events[i].line == 0 { "" } else { "line {events[i].line}: " }
+    "  {"{i + 1}".pad_start(width)}. {place}{events[i].text}"
   })
 }
 
