@@ -1,5 +1,5 @@
 // The model of one Go function.
-import ./code { Address, Instruction, Site }
+import ./code { Action, Address, Instruction, Site }
 import ./sizing { Sizing }
 
 // How a channel got out of the model's sight, as in "is passed to `f`".
@@ -27,17 +27,57 @@ pub fn Model.origin(self, site: Site) -> read Origin {
 
 pub fn Model.with_buffers(self, buffers: Map<Site, Sizing>) -> Model { Model { ..self, buffers } }
 
+// What an action becomes with these counts, if it doesn't set a count itself.
+spec fn Model.is_sized(self, action: Action, original: Action, counts: [Int]) -> Bool {
+  if original is :make_channel(slot, site, _) and @buffers.get(site) is some(size) {
+    action is :make_channel(new_slot, new_site, :number(capacity))
+      and (new_slot, new_site) == (slot, site)
+      and capacity == size.value(counts)
+  } else {
+    action == original
+  }
+}
+
 // The code with a value for each count.
 pub fn Model.code_for(self, counts: [Int]) -> List<Instruction> {
   require counts.size == @counts.size
+  claim result.size == @code.size
+  claim every at, original in @code {
+    result[at].line == original.line and result[at].next == original.next
+  }
+
+  // Each count's variable is given its value, unless a later count has the same address.
+  claim every i, count in @counts {
+    if @counts[i + 1..].all(later => later.at != count.at) {
+      @code[count.at].action is :assign(slot, _)
+        and result[count.at].action == :assign(slot, :value(:number(counts[i])))
+    }
+  }
+
+  // Every channel that has a new buffer is made with that size, and nothing else changes.
+  claim every at, original in @code {
+    if @counts.all(count => count.at != at) {
+      @is_sized(result[at].action, original.action, counts)
+    }
+  }
 
   var code = copy @code
   for i, count in @counts {
+    invariant code.size == @code.size
+    invariant every at, original in @code {
+      if @counts[..i].all(done => done.at != at) { code[at] == original }
+    }
+
     :assign(slot, _) = code[count.at].action else panic("a count is always assigned")
     code[count.at].action = :assign(slot, :value(:number(counts[i])))
   }
 
-  for edit instruction in code {
+  spec counted = code
+  for at, edit instruction in code {
+    invariant code.size == counted.size
+    invariant every later in at..code.size { code[later] == counted[later] }
+    invariant every done in 0..at { @is_sized(code[done].action, counted[done].action, counts) }
+
     if instruction.action is :make_channel(slot, site, _) and @buffers.get(site) is some(size) {
       instruction.action = :make_channel(slot, site, :number(size.value(counts)))
     }
