@@ -1,7 +1,7 @@
 // Looks for a schedule that goes wrong.
 import ./code { Instruction, Site }
 import ./endless
-import ./machine { Panic }
+import ./machine { Panic, State }
 import ./schedule { Schedule }
 import ./shortcuts { Shortcuts }
 import ./space { Budget, Space }
@@ -27,12 +27,34 @@ fn stranded_at(shortcuts: Shortcuts, explored: Space, position: Size) -> Verdict
   :stranded(schedule, waiting)
 }
 
+// The start is among these states, and no move that's worth trying leads out of them. None of them
+// is a deadlock, has panicked or has stopped at an unknown size.
+spec fn are_all_clear(shortcuts: Shortcuts, states: Set<State>) -> Bool {
+  states.has(machine.start()) and every state in states {
+    space.is_settled(shortcuts, state, states) and state.status is (:running | :exited)
+  }
+}
+
+pub spec fn is_clear(code: [Instruction]) -> Bool {
+  any states: Set<State> { are_all_clear(Shortcuts.new(code), states) }
+}
+
 // A stranded goroutine is reported ahead of a panic, and either of them ahead of a gap.
 pub fn search(code: [Instruction], edit budget: Budget) -> Verdict {
   // **No verdict from half a search.**
+  claim if result is :safe(_) { is_clear(code) }
+
+  // Nor was anyone found to wait while the others run on, in the whole space of this code.
   claim if result is :safe(_) {
-    space.explore returned Space { ending: :complete, .. }
-      and endless.find_stranded returned :nobody
+    any space.explore(shortcuts, _) returned explored {
+      shortcuts.code == code
+        and explored.ending is :complete
+        and any endless.find_stranded(searched_with, searched, _) returned finding {
+          finding is :nobody
+            and identical(searched_with, shortcuts)
+            and identical(searched, explored)
+        }
+    }
   }
 
   // A schedule is about the code that was searched.
@@ -53,6 +75,12 @@ pub fn search(code: [Instruction], edit budget: Budget) -> Verdict {
   }
 
   for position in 0..explored.states.size {
+    invariant if gap is none {
+      explored.ending is :complete and every done in 0..position {
+        explored.states.key_at(done).status is (:running | :exited)
+      }
+    }
+
     match explored.states.key_at(position).status {
       :running | :exited => {}
       :panicked(reason) => return :panics(explored.schedule_to(shortcuts, position), reason)
@@ -60,5 +88,6 @@ pub fn search(code: [Instruction], edit budget: Budget) -> Verdict {
     }
   }
 
+  prove if gap is none { are_all_clear(shortcuts, explored.states) }
   if gap is some(reason) { :incomplete(reason) } else { :safe(explored.peaks(code)) }
 }
