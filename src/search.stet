@@ -16,15 +16,28 @@ pub type Verdict =
   | incomplete(Gap)
 
 fn stranded_at(shortcuts: Shortcuts, explored: Space, position: Size) -> Verdict {
+  claim result is :stranded(schedule, waiting)
+    and schedule.code == shortcuts.code
+    and are_stranded(shortcuts, schedule.end, waiting)
+
   schedule = explored.schedule_to(shortcuts, position)
 
   // This only covers ground that the search has paid for already.
-  var budget = Budget { left: Int.max_value() }
-  waiting = List
-    .filled_by(schedule.end.goroutines.size, each => Size(each))
-    .filter(each => endless.can_move_again(shortcuts, schedule.end, each, edit budget) == false)
+  var budget = Budget { left: Int.max_value() }, waiting = List<Size>()
+  for each in 0..schedule.end.goroutines.size {
+    invariant every earlier in waiting { endless.waits_forever(shortcuts, schedule.end, earlier) }
+
+    can_move = endless.can_move_again(shortcuts, schedule.end, each, edit budget)
+    if can_move == false { waiting.push(each) }
+  }
+
   if waiting.is_empty() { panic("the schedule doesn't lead to what the search found") }
   :stranded(schedule, waiting)
+}
+
+spec fn are_stranded(shortcuts: Shortcuts, state: State, waiting: [Size]) -> Bool {
+  not waiting.is_empty()
+    and every position in waiting { endless.waits_forever(shortcuts, state, position) }
 }
 
 // The start is among these states, and no move that's worth trying leads out of them. None of them
@@ -55,6 +68,11 @@ pub fn search(code: [Instruction], edit budget: Budget) -> Verdict {
             and identical(searched, explored)
         }
     }
+  }
+
+  // **Nobody is named who could still move,** in any future that the shortcuts keep.
+  claim if result is :stranded(schedule, waiting) {
+    are_stranded(Shortcuts.new(code), schedule.end, waiting)
   }
 
   // A schedule is about the code that was searched.
