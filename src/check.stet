@@ -59,6 +59,10 @@ pub fn trials(model: Model, bounds: Bounds) -> List<Trial> {
     }
   }
 
+  claim every trial in result {
+    if trial.verdict is :safe(_) { search.is_clear(model.code_for(trial.counts)) }
+  }
+
   var budget = Budget { left: bounds.limit }, done = List<Trial>()
   var waiting = Set.of([List.filled(model.counts.size, 1)])
   while done.size < waiting.size {
@@ -80,10 +84,49 @@ pub fn trials(model: Model, bounds: Bounds) -> List<Trial> {
   done
 }
 
+pub spec fn are_in_range(counts: [Int], model: Model, bounds: Bounds) -> Bool {
+  counts.size == model.counts.size and every count in counts { 1 <= count <= bounds.workers }
+}
+
+// Raising one count at a time leads from the smallest counts to any others.
+proof fn none_is_skipped(done: [Trial], counts: [Int], workers: Workers) {
+  require every count in counts { 1 <= count <= workers }
+  require done.size > 0 and done[0].counts.size == counts.size
+  require every count in done[0].counts { count == 1 }
+  require every trial in done {
+    every i, count in trial.counts {
+      if count < workers { has_raised(done.map(other => other.counts), trial.counts, i) }
+    }
+  }
+
+  claim any trial in done { trial.counts == counts }
+  decreases counts.sum()
+
+  if counts.find_where(count => count > 1) is some(i) {
+    none_is_skipped(done, counts.with_item_at(i, counts[i] - 1), workers)
+  } else {
+    prove done[0].counts == counts
+  }
+}
+
 pub fn passes(model: Model, bounds: Bounds) -> Bool {
   claim result == every trial in trials(model, bounds) { trial.verdict is :safe(_) }
 
-  trials(model, bounds).all(trial => trial.verdict is :safe(_))
+  // **Every combination.** It passes only if the code is clear with each count from 1 to the bound.
+  claim every counts: List<Int> {
+    if result and are_in_range(counts, model, bounds) { search.is_clear(model.code_for(counts)) }
+  }
+
+  done = trials(model, bounds)
+  prove every counts: List<Int> {
+    if done.all(trial => trial.verdict is :safe(_)) and are_in_range(counts, model, bounds) {
+      any trial in done { trial.counts == counts }
+    }
+  } by {
+    none_is_skipped(done, counts, bounds.workers)
+  }
+
+  done.all(trial => trial.verdict is :safe(_))
 }
 
 table seriousness(verdict: Verdict) -> Int {
@@ -95,5 +138,10 @@ table seriousness(verdict: Verdict) -> Int {
 
 // The first of the most serious trials.
 pub fn worst(all: [Trial]) -> read Trial {
+  claim any trial in all { identical(trial, result) }
+  claim (result.verdict is :safe(_)) == all.all(trial => trial.verdict is :safe(_))
+  claim (result.verdict is :stranded(_, _)) == all.any(trial => trial.verdict is :stranded(_, _))
+  claim if result.verdict is :incomplete(_) { all.all(trial => trial.verdict is not :panics(_, _)) }
+
   all.min_by(trial => -seriousness(trial.verdict)) else panic("there's always one trial")
 }

@@ -25,7 +25,11 @@ pub fn Model.origin(self, site: Site) -> read Origin {
   @origins.get(site) else panic("a site that's reached has an origin")
 }
 
-pub fn Model.with_buffers(self, buffers: Map<Site, Sizing>) -> Model { Model { ..self, buffers } }
+pub fn Model.with_buffers(self, buffers: Map<Site, Sizing>) -> Model {
+  claim identical(result.buffers, buffers) and result.code == @code and result.counts == @counts
+
+  Model { ..self, buffers }
+}
 
 // What an action becomes with these counts, if it doesn't set a count itself.
 spec fn Model.is_sized(self, action: Action, original: Action, counts: [Int]) -> Bool {
