@@ -28,6 +28,18 @@ Options is cli.Cli {
 
 type Run { bounds: Bounds, outcomes: List<Outcome> = [], has_bad_input: Bool = false }
 
+spec fn Run.is_clean(self) -> Bool {
+  not @has_bad_input and not @outcomes.has(:faulty) and not @outcomes.has(:incomplete)
+}
+
+// Every file that was tried so far has been read and parsed, and every function that was reported
+// on has passed its check, or has no channel to check.
+spec fn is_all_well() -> Bool {
+  io.read never failed
+    and Parser.parse never failed
+    and every report.of(_, _, _) returned found { found.outcome is (:safe | :unchecked) }
+}
+
 // Names and source text come from other people's files, so they mustn't control the terminal.
 fn print(line: Str) { Console.print(printf.replace_control_chars(line)) }
 
@@ -37,9 +49,24 @@ fn Run.complain(edit self, message: Str) {
 }
 
 fn Run.check_file(edit self, name: Str, path: Path) {
+  claim if @is_clean() { (old self).is_clean() and is_all_well() }
+
+  // No function is passed over.
+  claim after extract.extract(_) returned functions {
+    every function in functions {
+      any report.of(_, reported, _) returned _ { identical(reported, function) }
+    }
+  }
+
   source = io.read(path) catch e { return @complain(e.unquoted()) }
   file = Parser.parse(source) catch e { return @complain("{name}:{e.line}: {e.message}") }
-  for function in extract.extract(file) {
+  functions = extract.extract(file)
+  for at, function in functions {
+    invariant if @is_clean() { (old self).is_clean() and is_all_well() }
+    invariant every earlier in functions[..at] {
+      any report.of(_, reported, _) returned _ { identical(reported, earlier) }
+    }
+
     found = report.of(name, function, @bounds)
     for line in found.lines { print(line) }
     @outcomes.push(found.outcome)
@@ -54,17 +81,21 @@ fn is_ignored(relative_path: Str) -> Bool {
 }
 
 fn Run.check(edit self, operand: cli.File) {
+  claim if @is_clean() { (old self).is_clean() and is_all_well() }
+
   stat = io.stat(operand.path()) catch e { return @complain(e.unquoted()) }
   if stat?.kind != :folder { return @check_file(operand.text(), operand.path()) }
-  entries = io.walk(
-    operand.path(),
-    enter: below => not is_ignored(below),
-    on_failure: (_, e) => @complain(e.unquoted()),
-  ) catch e {
+  entries = io.walk(operand.path(), enter: below => not is_ignored(below), on_failure: (_, e) => {
+    invariant if @is_clean() { (old self).is_clean() }
+
+    @complain(e.unquoted())
+  }) catch e {
     return @complain(e.unquoted())
   }
 
   for entry in entries {
+    invariant if @is_clean() { (old self).is_clean() and is_all_well() }
+
     if entry.stat.kind is :file and entry.name.ends_with(".go") and not is_ignored(entry.name) {
       @check_file("{operand.text().trim_suffix("/")}/{entry.name}", entry.path)
     }
@@ -78,10 +109,18 @@ fn Run.exit_code(self) -> u8 {
 }
 
 fn main() -> u8 {
+  // **No false all-clear.**
+  claim if result == 0 { is_all_well() }
+
   options = cli.read<Options>("stranded") catch e { return cli.report(e) }
   Options { workers, limit, max_buffer, .. } = options
   var run = Run { bounds: Bounds { workers, limit, largest_buffer: max_buffer } }
-  for file in options.files { run.check(file) }
+  for file in options.files {
+    invariant if run.is_clean() { is_all_well() }
+
+    run.check(file)
+  }
+
   if not run.outcomes.is_empty() or not run.has_bad_input { print(report.summary(run.outcomes)) }
   run.exit_code()
 }

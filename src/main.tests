@@ -114,6 +114,22 @@ test "a bad file is reported, and the others are still checked" with scenarios {
   })
 }
 
+test "the exit code is that of the most serious result, in either order" with scenarios {
+  kinds: [(Str, Int)] = [
+    (`_ = make(chan int)`, 0),
+    (`use(make(chan int))`, 0),
+    (`c := make(chan int); for { go func() { c <- 1 }() }`, 3),
+    (`<-make(chan int)`, 1),
+    (`)`, 2),
+  ]
+
+  (first, second) = (each(0..5), each(0..5))
+  with_tool(() => {
+    write_file("b.go", "package p; func g() \{ {kinds[first].0} }")
+    expect run_on(kinds[second].0, "--limit 1000 b.go").exit_code == kinds[max(first, second)].1
+  })
+}
+
 test "a folder is searched for Go files" with scenarios {
   with_tool(() => {
     for name in [

@@ -71,8 +71,22 @@ fn advice_lines(model: Model, bounds: Bounds, advice: Advice) -> List<Text> {
   }
 }
 
+spec fn has_checked_channel(model: Model) -> Bool {
+  any origin in model.origins.values() { origin.is_channel and origin.escape is none }
+}
+
 // The first line is the headline.
 fn findings(model: Model, bounds: Bounds) -> Report {
+  claim (result.outcome is :unchecked) == not has_checked_channel(model)
+  claim (result.outcome is :safe) == (has_checked_channel(model) and check.passes(model, bounds))
+  claim result.lines.size > 0
+    and result.lines[0].starts_with("nobody is stranded") == (result.outcome is :safe)
+
+  // A fault is never passed off as an inconclusive search.
+  claim if result.outcome is :incomplete {
+    every trial in check.trials(model, bounds) { trial.verdict is (:safe(_) | :incomplete(_)) }
+  }
+
   checked = model.origins.values().filter(origin => origin.is_channel and origin.escape is none)
   if checked.is_empty() {
     return Report { outcome: :unchecked, lines: ["not checked"] }
@@ -116,6 +130,18 @@ fn unchecked_lines(model: Model) -> List<Text> {
 }
 
 pub fn of(file_name: Str, function: Extracted, bounds: Bounds) -> Report {
+  // **Safe means checked.** The outcome and the headline say so only of a model that has passed.
+  claim (result.outcome is :safe)
+    == (function is :modeled(model) and has_checked_channel(model) and check.passes(model, bounds))
+
+  claim (result.outcome is :unchecked)
+    == (function is :modeled(model) and not has_checked_channel(model))
+
+  claim if function is :modeled(model) {
+    result.lines[0].starts_with("{file_name}:{model.line}: {model.name}: nobody is stranded")
+      == (result.outcome is :safe)
+  }
+
   match function {
     :too_large(name, line) => {
       headline = "{file_name}:{line}: {name}: inconclusive: it's too large to model"
