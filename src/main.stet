@@ -43,6 +43,13 @@ spec fn is_all_well() -> Bool {
 // Names and source text come from other people's files, so they mustn't control the terminal.
 fn print(line: Str) { Console.print(printf.replace_control_chars(line)) }
 
+fn print_lines(lines: [Text]) {
+  claim Console.print.calls.size == lines.size
+  claim every line in lines { print(line) called }
+
+  for line in lines { print(line) }
+}
+
 fn Run.complain(edit self, message: Str) {
   _ = io.report(2, "stranded: {system.unquoted_line(message)}")
   @has_bad_input = true
@@ -58,6 +65,9 @@ fn Run.check_file(edit self, name: Str, path: Path) {
     }
   }
 
+  // Every line of every report is printed.
+  claim after report.of(_, _, _) returned found { print_lines(found.lines) called }
+
   source = io.read(path) catch e { return @complain(e.unquoted()) }
   file = Parser.parse(source) catch e { return @complain("{name}:{e.line}: {e.message}") }
   functions = extract.extract(file)
@@ -68,7 +78,7 @@ fn Run.check_file(edit self, name: Str, path: Path) {
     }
 
     found = report.of(name, function, @bounds)
-    for line in found.lines { print(line) }
+    print_lines(found.lines)
     @outcomes.push(found.outcome)
   }
 }

@@ -2,7 +2,7 @@
 import ./check { Bounds, Trial }
 import ./extract/extract { Extracted }
 import ./machine { Panic }
-import ./model { Model }
+import ./model { Escape, Model, Origin }
 import ./remedy { Advice }
 import ./schedule { Schedule }
 import ./search { Gap }
@@ -52,6 +52,17 @@ fn schedule_lines(model: Model, schedule: Schedule) -> List<Text> {
 }
 
 fn advice_lines(model: Model, bounds: Bounds, advice: Advice) -> List<Text> {
+  // Each buffer that was rechecked has a line, with its channel and its size, and no other has.
+  claim if advice is :enlarge(found) {
+    result.size == found.buffers.size + 1 and every i, entry in found.buffers.entry_list() {
+      origin = found.model.origin(entry.key)
+      size = entry.value.source(found.model.counts.map(count => count.name))
+      result[i] == "remedy: give `{origin.name}`, made at line {origin.line}, a buffer of {size}"
+    }
+  }
+
+  claim if advice is not :enlarge(_) { result is [only] and only.starts_with("no remedy: ") }
+
   match advice {
     :enlarge(found) => {
       names = found.model.counts.map(count => count.name)
@@ -85,6 +96,13 @@ fn findings(model: Model, bounds: Bounds) -> Report {
   // A fault is never passed off as an inconclusive search.
   claim if result.outcome is :incomplete {
     every trial in check.trials(model, bounds) { trial.verdict is (:safe(_) | :incomplete(_)) }
+  }
+
+  // All of the advice is given, and it's about this model and these bounds.
+  claim every remedy.advise(advised, within, _, _) returned advice {
+    identical(advised, model)
+      and within == bounds
+      and every line in advice_lines(model, bounds, advice) { result.lines[1..].has(line) }
   }
 
   checked = model.origins.values().filter(origin => origin.is_channel and origin.escape is none)
@@ -121,12 +139,17 @@ fn findings(model: Model, bounds: Bounds) -> Report {
   }
 }
 
+fn unchecked_line(origin: Origin, escape: Escape) -> Text {
+  claim if origin.is_channel {
+    result.starts_with("unchecked: `{origin.name}`, made at line {origin.line}, ")
+  }
+
+  name = "{if origin.is_channel { "" } else { "wait group " }}`{origin.name}`"
+  "unchecked: {name}, made at line {origin.line}, {escape.how} at line {escape.line}"
+}
+
 fn unchecked_lines(model: Model) -> List<Text> {
-  model.origins.values().filter_map(origin => {
-    escape = try origin.escape
-    name = "{if origin.is_channel { "" } else { "wait group " }}`{origin.name}`"
-    "unchecked: {name}, made at line {origin.line}, {escape.how} at line {escape.line}"
-  })
+  model.origins.values().filter_map(origin => unchecked_line(origin, try origin.escape))
 }
 
 pub fn of(file_name: Str, function: Extracted, bounds: Bounds) -> Report {
@@ -140,6 +163,17 @@ pub fn of(file_name: Str, function: Extracted, bounds: Bounds) -> Report {
   claim if function is :modeled(model) {
     result.lines[0].starts_with("{file_name}:{model.line}: {model.name}: nobody is stranded")
       == (result.outcome is :safe)
+  }
+
+  // **Nothing is left out.** Every line that was found is kept, and so is each channel that leaves.
+  claim if function is :modeled(model) {
+    every line in findings(model, bounds).lines[1..] { result.lines.has("  {line}") }
+  }
+
+  claim if function is :modeled(model) {
+    every origin in model.origins.values() {
+      if origin.escape is some(escape) { result.lines.has("  {unchecked_line(origin, escape)}") }
+    }
   }
 
   match function {
