@@ -71,3 +71,23 @@ test "a worker that could always get its turn isn't stranded" {
   code = in_order([make(0, 0), :start(4), :start(4), receive(0, 3), send(0, 4)])
   expect verdict_of(code) is :safe(_)
 }
+
+// In each of these, the fault is lost if one step is always taken ahead of the others'.
+test "a wait may pass before a worker adds to the group" {
+  code = in_order([
+    :make_group(0, 0),
+    :start(5),
+    :wait(:slot(0)),
+    :close(:nil),
+    :finish,
+    :add(:slot(0), :number(1)),
+    :exit,
+  ])
+
+  expect verdict_of(code) is :panics(_, :close_of_nil)
+}
+
+test "a worker may panic before the program exits" {
+  expect verdict_of(in_order([:start(2), :exit, :close(:nil), :finish]))
+    is :panics(_, :close_of_nil)
+}

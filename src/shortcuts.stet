@@ -28,6 +28,18 @@ fn is_private_step(instruction: Instruction, at: Int) -> Bool {
   is_local and flow.successors(instruction).all(next => next > at)
 }
 
+// A private step doesn't depend on any channel or wait group, changes none, and isn't an exit.
+pub proof fn private_step_is_unseen(code: [Instruction], state: State, move: Move) {
+  require move.mover < state.goroutines.size and state.goroutines[move.mover].at < code.size
+  require is_private_step(state.instruction(code, move.mover), state.goroutines[move.mover].at)
+  require state.allows(code, move)
+
+  claim every objects: List<Object> { State { ..state, objects }.allows(code, move) }
+  claim if state.after(code, move) returns next {
+    state.objects.is_prefix_of(next.objects) and next.status is not :exited
+  }
+}
+
 // Whether a goroutine is in the same state as the one before it.
 fn is_twin(state: State, position: Size) -> Bool {
   position > 0 and state.goroutines[position] == state.goroutines[position - 1]

@@ -77,7 +77,32 @@ fn Scene.describe_action(self, position: Size) -> Text? {
   }
 }
 
+// Whether taking this case puts a value in a buffer, or takes one out.
+spec fn Scene.uses_buffer(self, position: Size, case: Case) -> Bool {
+  @state.channel(@state.value(position, case.channel)) is some(channel)
+    and if case.direction is :send { not channel.is_closed } else { channel.queued > 0 }
+}
+
 fn Scene.event(self, move: Move) -> Event? {
+  proved require @state.allows(@code, move)
+
+  // A step is told of the goroutine that makes it, and no send or receive goes untold.
+  claim if result is some(event) { event.text.starts_with("{@who(move.mover)} ") }
+  claim if move.choice is (:take_case(index) | :hand_over(index, _, _)) {
+    result is some(event) and event.line == @case(move.mover, index).line
+  }
+
+  // **Never shown overfilled.** "Holds 1 of 2" is what the channel holds after the move.
+  claim if move.choice is :take_case(index) and @uses_buffer(move.mover, @case(move.mover, index)) {
+    value = @state.value(move.mover, @case(move.mover, index).channel)
+    if @state.after(@code, move) returns next {
+      next.channel(value) is some(channel)
+        and channel.queued <= channel.capacity
+        and result is some(event)
+        and event.text.ends_with(", which now holds {channel.queued} of {channel.capacity}")
+    }
+  }
+
   Move { mover, choice } = move
   instruction = @state.instruction(@code, mover)
   (line, deed): (Int, Text) = match choice {
