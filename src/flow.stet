@@ -1,6 +1,6 @@
 // How control and data move through a list of instructions.
 import graph { Graph }
-import ./code { Action, Address, Branch, Case, Formula, Instruction, Operand, Slot, Test }
+import ./code { Action, Address, Branch, Case, Formula, Instruction, Operand, Site, Slot, Test }
 
 // Where the same goroutine, or one that it starts, may go from here.
 pub fn successors(instruction: Instruction) -> List<Address> {
@@ -16,7 +16,13 @@ pub fn successors(instruction: Instruction) -> List<Address> {
   }
 }
 
+pub spec fn site_made(action: Action) -> Site? {
+  if action is (:make_channel(_, site, _) | :make_group(_, site)) { site } else { none }
+}
+
 pub fn with_successors(instruction: Instruction, change: fn(Address) -> Address) -> Instruction {
+  claim site_made(result.action) == site_made(instruction.action)
+
   action: Action = match instruction.action {
     :branch(branch) => :branch(Branch { ..branch, otherwise: change(branch.otherwise) })
     :select(cases, fallback) => {

@@ -1,6 +1,6 @@
 // Finds the channels and wait groups that leave the function, and takes them out of the model.
 import graph { Graph }
-import /src/code { Action, Site, Slot }
+import /src/code { Action, Instruction, Site, Slot }
 import /src/flow
 import /src/model { Escape, Origin }
 import ./draft { Draft, Variable }
@@ -31,8 +31,30 @@ fn holders(draft: Draft) -> Map<Site, List<Slot>> {
   )
 }
 
+fn is_checked_site(origins: Map<Site, Origin>, site: Site) -> Bool {
+  origins.get(site) is some(origin) and origin.escape is none
+}
+
+pub spec fn makes_only_checked(code: [Instruction], origins: Map<Site, Origin>) -> Bool {
+  every instruction in code {
+    if flow.site_made(instruction.action) is some(site) {
+      origins.get(site) is some(origin) and origin.escape is none
+    }
+  }
+}
+
 // Returns each site that can be reached, with the first way in which its channel leaves.
 pub fn remove_escaped(edit draft: Draft) -> Map<Site, Origin> {
+  claim makes_only_checked(draft.code, result)
+
+  // A site is checked only if no variable that may hold its channel was seen to let it out.
+  claim every site, slots in holders(old draft) {
+    result.get(site) is some(origin)
+      and (origin.escape is none) == slots.all(slot => {
+        (old draft).variables[slot].escape is none and not (old draft).variables[slot].is_untracked
+      })
+  }
+
   var origins = Map<Site, Origin>(), holds_checked = Set<Slot>()
   for site, slots in holders(draft) {
     origin = draft.origins[site]
@@ -48,8 +70,8 @@ pub fn remove_escaped(edit draft: Draft) -> Map<Site, Origin> {
 
     is_checked = flow.reads(action).any(slot => holds_checked.has(slot))
     instruction.action = match action {
-      :make_channel(slot, _, _) | :make_group(slot, _) if not holds_checked.has(slot) =>
-        :assign(slot, :value(:not_nil))
+      :make_channel(slot, site, _) | :make_group(slot, site)
+        if not is_checked_site(origins, site) => :assign(slot, :value(:not_nil))
       :select(_, _) if not is_checked => flow.with_operands(action, _ => :unknown)
       :close(_) | :add(_, _) | :wait(_) if not is_checked => :skip
       else => action

@@ -11,6 +11,9 @@ pub type Extracted = modeled(Model) | too_large(name: Text, line: Int)
 
 // Returns none if the function makes no channel itself.
 fn model_of(function: syntax.Function, take draft: Draft) -> Model? {
+  // **Never blamed.** The model doesn't make what it lists as unchecked, so nobody can wait on it.
+  claim if result is some(model) { escapes.makes_only_checked(model.code, model.origins) }
+
   origins = escapes.remove_escaped(edit draft)
   if not origins.any((_, origin) => origin.is_channel) { return none }
   candidates = counts.find(draft, slice.of(draft.code))

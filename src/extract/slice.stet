@@ -97,6 +97,12 @@ pub fn Slice.new_addresses(self) -> Map<Address, Address> {
 
 // The sliced code ends with an `idle`, which stands for every endless loop that was cut out.
 pub fn Slice.apply(self, code: [Instruction]) -> List<Instruction> {
+  claim every instruction in result {
+    if flow.site_made(instruction.action) is some(site) {
+      any original in code { flow.site_made(original.action) == site }
+    }
+  }
+
   moved = @new_addresses()
   sliced = moved.map((at, _) => flow.with_successors(code[at], next => {
     kept = @leads_to[next] else return moved.size
