@@ -84,6 +84,18 @@ fn Draft.end_loop(edit self, start: Time) {
   }
 }
 
+// If a jump to this label closes a loop around a `defer`, every round's deferred call would see the
+// last round's variables. Each span is the body of a call that this function has deferred.
+pub fn Draft.note_repeated_defers(edit self, label: Address, spans: [(Time, Time)]) {
+  start = @code[label].next
+  if start == 0 { return }
+  for (from, to) in spans {
+    for slot in @code[from..to].flat_map(instruction => flow.reads(instruction.action)) {
+      if start < @variables[slot].declared < from { @variables[slot].is_untracked = true }
+    }
+  }
+}
+
 pub fn Draft.declare(edit self, name: Str) -> Slot {
   @variables.push(Variable { name, owner: @context.goroutine, declared: @now() })
   @variables.size - 1

@@ -50,6 +50,7 @@ test "a channel is unchecked if a worker's copy of its variable could go stale" 
     `for { c = other; go func() { <-c }() }`,
     `defer func() { c = nil }(); go func() { <-c }()`,
     `for range xs { d := c; defer close(d) }`,
+    `again: d := c; defer func() { <-d }(); if more() { goto again }`,
   )
 
   expect way_out(body).starts_with("is in a variable that changes")
@@ -61,6 +62,8 @@ test "ordinary uses don't count as leaving" {
     `type job struct{ c int }; use(job{c: 1})`,
     `go func(to chan<- int) { to <- 1 }(c); c = nil`,
     `for range xs { d := c; go func() { <-d }() }`,
+    `again: func() { d := c; defer close(d) }(); defer func() { <-c }(); if more() { goto again }`,
+    `defer close(c); again: if more() { goto again }; d := c; defer close(d)`,
     `{ c := 1; use(c) }`,
     `use(func(c chan int) { <-c })`,
   )

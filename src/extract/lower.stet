@@ -5,7 +5,7 @@ part expressions, statements
 import /src/code { Action, Address, Branch, Case, Formula, Operand, Slot, Test }
 import /src/model { Escape, Origin }
 import /src/syntax { ExpressionId, File, FunctionId, Label, VariableId }
-import ./draft { Context, Draft, Input }
+import ./draft { Context, Draft, Input, Time }
 
 // Each call of a helper gets its own copy, so helpers that call each other can grow exponentially.
 const most_instructions = 200_000
@@ -21,6 +21,7 @@ type Lowering {
   outside: Map<Text, Slot> = Map(),  // Fields and other values that are known only by their text.
   sites: Map<ExpressionId, code.Site> = Map(),
   labels: Map<Label, Address> = Map(),  // Those of the innermost function.
+  deferred: List<(Time, Time)> = [],    // The bodies of the calls that it has deferred.
   goroutines: Int = 0,
   passed_on: List<FunctionId> = [],
 }
@@ -51,6 +52,7 @@ fn Lowering.function_body(edit self, id: FunctionId, arguments: [Operand]) {
   file = @file
   function = file.functions[id]
   outer_labels = replace(edit @labels, Map())
+  outer_deferred = replace(edit @deferred, [])
   for i, parameter in function.parameters {
     argument = @reread(arguments.get(i) else :unknown)
     @store(function.line, :declare(parameter), :value(argument))
@@ -59,6 +61,7 @@ fn Lowering.function_body(edit self, id: FunctionId, arguments: [Operand]) {
   @block(function.body)
   @draft.emit(function.last_line, :finish)
   @labels = outer_labels
+  @deferred = outer_deferred
 }
 
 // What's needed to get back from writing a piece of code that runs elsewhere.
@@ -125,6 +128,7 @@ fn Lowering.call(edit self, id: ExpressionId, timing: Timing) {
     :deferred => :defer(entry)
   })
 
+  body_start = @draft.now()
   context = @context_for(timing)
   detour = @begin_detour(entry, context)
   if callee is :literal(function) {
@@ -135,6 +139,7 @@ fn Lowering.call(edit self, id: ExpressionId, timing: Timing) {
     @draft.emit(line, :finish)
   }
 
+  if timing is :deferred { @deferred.push((body_start, @draft.now())) }
   @end_detour(detour)
 }
 

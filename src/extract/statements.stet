@@ -40,6 +40,7 @@ fn Lowering.statement(edit self, statement: syntax.Statement) {
     }
     :jump(label) => {
       address = @address_of(label)
+      @draft.note_repeated_defers(address, @deferred)
       @draft.jump(address)
     }
     :finish(results) => {
