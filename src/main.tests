@@ -71,6 +71,18 @@ test "buffers that were rechecked together are all printed" with scenarios {
   })
 }
 
+test "a size that can't be known is inconclusive" with scenarios {
+  stdout = """
+    a.go:1: f: inconclusive: the size at line 1 isn't known
+    1 function: 1 inconclusive.
+
+    """
+  body = `k := 0; go func() { k++ }(); _ = make(chan int, k)`
+  with_tool(() => {
+    expect run_on(body) == CommandResult { exit_code: 3, stdout }
+  })
+}
+
 test "a buffer that doesn't help isn't recommended" with scenarios {
   with_tool(() => {
     output = run_on(`c := make(chan int); go func() { for { c <- 1 } }()`, "--max-buffer 9").stdout

@@ -51,20 +51,26 @@ test "thirty identical workers are checked in little work" {
   expect verdict_of(in_order(actions), limit: 10_000) is :safe(_)
 }
 
-test "a worker is stranded even while two others talk for ever" {
-  code = in_order([
-    make(0, 0),
-    make(1, 0),
-    :start(5),
-    :start(6),
-    send(0, 4),
-    receive(0, 5),
-    send(1, 7),
-    :finish,
-  ])
+const two_talk_for_ever: List<Instruction> = in_order([
+  make(0, 0),
+  make(1, 0),
+  :start(5),
+  :start(6),
+  send(0, 4),
+  receive(0, 5),
+  send(1, 7),
+  :finish,
+])
 
-  :stranded(schedule, waiting) = verdict_of(code) else panic("not stranded")
+test "a worker is stranded even while two others talk for ever" {
+  :stranded(schedule, waiting) = verdict_of(two_talk_for_ever) else panic("not stranded")
   expect waiting.map(each => schedule.end.goroutines[each].number) == [2]
+}
+
+test "running out of work while looking for that worker isn't taken for safety" {
+  verdicts = List.filled_by(100, limit => verdict_of(two_talk_for_ever, Size(limit)))
+  expect verdicts.all(verdict => verdict is (:incomplete(:limit) | :stranded(_, _)))
+  expect verdicts.last() is some(:stranded(_, _))
 }
 
 test "a worker that could always get its turn isn't stranded" {

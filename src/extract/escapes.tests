@@ -93,6 +93,13 @@ test "a function value is modeled apart from the function that it's in" {
   expect models.all(model => model.origins.all((_, origin) => origin.escape is not none))
 }
 
+test "a helper's channel is unchecked if it leaves in any call" {
+  calls = each(`fresh(true); fresh(false)`, `fresh(false); fresh(true)`)
+  helper = `fresh := func(share bool) { c := make(chan int); if share { use(c) }; <-c }`
+  model = model_of("{helper}; {calls}")
+  expect model.origins.values().map(origin => origin.escape?.how) == ["is passed to `use`"]
+}
+
 test "a wait group can leave too" {
   model = model_of(`_ = make(chan int); var wg sync.WaitGroup; go work(&wg); wg.Wait()`)
   expect model.origin(1).escape?.how == "is passed to `work`"

@@ -22,6 +22,13 @@ expect receives(1, `<-c`) and not receives(2, `<-c`) and not receives(0, `<-c`)
 expect receives(3, `use(<-c + <-c, []int{<-c})`)
 expect receives(1, `if false && <-c > 0 || true { <-c }`)
 expect receives(3, `for i := 5; i >= 0; i -= 2 { <-c }`)
+expect receives(3, `for i := 1; i <= 3; i++ { <-c }`)
+expect receives(2, `for i := 2; i > 0; i-- { <-c }`)
+expect receives(2, `low, high := 2, 5; for range min(low, high) { <-c }`)
+expect receives(5, `low, high := 2, 5; for range max(low, high) { <-c }`)
+expect receives(2, `turns := make(chan int, 2); for range cap(turns) { <-c }`)
+expect receives(1, `d, e := c, make(chan int); if d == c { <-c }; if e == c { <-c }`)
+expect receives(1, `xs := []int{1}; if xs != nil { <-c }`)
 expect receives(2, `for i := range 5 { if i == 1 { continue }; if i == 3 { break }; <-c }`)
 expect receives(2, `outer: for range 2 { for { <-c; continue outer } }`)
 expect receives(2, `i := 0; again: <-c; i++; if i < 2 { goto again }`)
