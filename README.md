@@ -54,24 +54,59 @@ literals, counters and the lengths of slices. Every answer is about that model:
 NOTES.md has the finer rules.
 
 ## What's proved
+The proofs are about the model, and about calls that return. The search takes shortcuts, such as
+trying only one of several identical workers, and "every move" means every move that they keep.
+
+**Schedules**
 - No channel in the model ever holds more values than its buffer has room for.
 - A schedule begins at the start of its function, and each step is one that the model's rules allow.
   That's checked as each step is added, and it's proved that no step can get in unchecked.
-- A buffer size is recommended only if the same model, with those sizes and the same bounds, has
-  passed the whole check again.
-- A check passes only if it went from the smallest counts through every next combination, and each
-  search ran to its end. Such a search has tried every move that its shortcuts keep, in every state
-  that it reached, and none of those states is a deadlock.
+- A step's words name the goroutine that moves. A send or a receive has its own line, and "now holds
+  1 of 2" is what the buffer holds afterwards. Numbering the workers and listing the steps in order
+  are only tested.
+- The search calls a goroutine stranded only if every move, in every future of the schedule's end,
+  leaves it where it is. That it finds all such goroutines, and the lines that name them, are only
+  tested.
 - When a deadlock is detected, no move that the rules allow has been overlooked.
 
+**"Nobody is stranded"**
+- That headline is given just when the function has a checked channel and its check has passed.
+- A check passes only if, for every combination of counts from 1 to `--workers`, every move was tried
+  in every state that was reached, and none of those states is a deadlock, a panic or an unknown
+  size. The search for a goroutine that waits while others run on has also finished, and found
+  nobody. That this search looks in the right states is only tested.
+- The code that's searched is the model's, with those counts and any new buffers put in, and nothing
+  else changed.
+- A step that's taken ahead of other goroutines' steps neither waits for a channel or a wait group
+  nor changes one, and isn't an exit.
+- The exit code is 0 only if every file that was tried was read and parsed, and each function that
+  was extracted from it has passed its check or has no channel to check. Finding the files in a
+  folder is only tested.
+
+**Remedies**
+- A buffer size is recommended only if the same model, with those sizes and the same bounds, has
+  passed the whole check again.
+- All of the buffers that were rechecked together are printed, each with its channel and its size.
+  That the size's text, such as `2*a*b`, has the value that was rechecked is only tested.
+
+**Unchecked channels**
+- A channel is checked only if none of the variables that were found to hold it was seen to leave.
+  Finding those variables, and seeing them leave, are only tested.
+- Each channel that isn't checked has an `unchecked:` line, and the model never makes it.
+
 ## What's only tested
-- That the rules are Go's, that the shortcuts lose nothing, that panics are noticed, and that the
-  right workers are named, even while others run on forever. These are compared with a separate,
-  plain explorer on generated programs. Wait groups and counters have only examples.
-- Extracting the model from Go, including which channels leave. It has examples, and the same
-  generated programs written as Go.
-- Putting counts and buffer sizes into a model, choosing a size, and the words that are printed.
-  One script applies the example's remedy and runs it in real Go.
+Besides the jobs that are named above: that the rules are Go's, that the shortcuts lose nothing,
+extracting the model from Go, and choosing a size.
+
+- src/printed.tests reads the reports on made-up Go functions, and holds them against a plain
+  explorer that shares no code with the tool. It checks each verdict, replays each printed step,
+  tries each printed remedy, and compares who is stranded and what's unchecked. The functions have
+  two channels, a wait group, two counts of up to 2, selects, loops, deferred calls, helpers, exits
+  and workers that start workers.
+- src/reference.tests does the same for the verdict on programs that jump about with `goto`.
+- Other Go has only examples. That includes counters, the lengths of slices, `switch`, nil channels,
+  `recover` and a `defer` in a loop.
+- One script applies two remedies and runs them in real Go.
 
 ## The code
 src/parser.go turns go/ast's tree into the simpler one in src/syntax.stet, and src/extract/ makes
