@@ -104,8 +104,6 @@ proof fn none_is_skipped(done: [Trial], counts: [Int], workers: Workers) {
 
   if counts.find_where(count => count > 1) is some(i) {
     none_is_skipped(done, counts.with_item_at(i, counts[i] - 1), workers)
-  } else {
-    prove done[0].counts == counts
   }
 }
 

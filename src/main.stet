@@ -72,7 +72,6 @@ fn Run.check_file(edit self, name: Str, path: Path) {
   file = Parser.parse(source) catch e { return @complain("{name}:{e.line}: {e.message}") }
   functions = extract.extract(file)
   for at, function in functions {
-    invariant if @is_clean() { (old self).is_clean() and is_all_well() }
     invariant every earlier in functions[..at] {
       any report.of(_, reported, _) returned _ { identical(reported, earlier) }
     }

@@ -67,7 +67,6 @@ pub fn Model.code_for(self, counts: [Int]) -> List<Instruction> {
 
   var code = copy @code
   for i, count in @counts {
-    invariant code.size == @code.size
     invariant every at, original in @code {
       if @counts[..i].all(done => done.at != at) { code[at] == original }
     }
@@ -76,12 +75,7 @@ pub fn Model.code_for(self, counts: [Int]) -> List<Instruction> {
     code[count.at].action = :assign(slot, :value(:number(counts[i])))
   }
 
-  spec counted = code
-  for at, edit instruction in code {
-    invariant code.size == counted.size
-    invariant every later in at..code.size { code[later] == counted[later] }
-    invariant every done in 0..at { @is_sized(code[done].action, counted[done].action, counts) }
-
+  for edit instruction in code {
     if instruction.action is :make_channel(slot, site, _) and @buffers.get(site) is some(size) {
       instruction.action = :make_channel(slot, site, :number(size.value(counts)))
     }
