@@ -19,7 +19,7 @@
 Findings
 - The function's own goroutine can be stranded too, and so can one that waits for a wait group.
 - A goroutine that could always still get its turn isn't stranded.
-- Each function gets one finding: a stranding if there is one, or else a panic, such as a send on a closed channel. It has the smallest counts that show it.
+- Each function gets one finding: a stranding if there is one, or else a panic, such as a send on a closed channel. It has the smallest counts that show it. If the limit was reached too, a panic is followed by an `unfinished:` line.
 - A schedule leaves out steps that only compute, and conditions whose answer was known. A step into an endless loop that uses no checked channel has no line.
 - `main` is treated like any other function, though the program ends when it returns.
 

@@ -128,10 +128,10 @@ pub fn passes(model: Model, bounds: Bounds) -> Bool {
 }
 
 table seriousness(verdict: Verdict) -> Int {
-  :safe(_)        => 0
-  :incomplete(_)  => 1
-  :panics(_, _)   => 2
-  :stranded(_, _) => 3
+  :safe(_)         => 0
+  :incomplete(_)   => 1
+  :panics(_, _, _) => 2
+  :stranded(_, _)  => 3
 }
 
 // The first of the most serious trials.
@@ -139,7 +139,9 @@ pub fn worst(all: [Trial]) -> read Trial {
   claim any trial in all { identical(trial, result) }
   claim (result.verdict is :safe(_)) == all.all(trial => trial.verdict is :safe(_))
   claim (result.verdict is :stranded(_, _)) == all.any(trial => trial.verdict is :stranded(_, _))
-  claim if result.verdict is :incomplete(_) { all.all(trial => trial.verdict is not :panics(_, _)) }
+  claim if result.verdict is :incomplete(_) {
+    all.all(trial => trial.verdict is not :panics(_, _, _))
+  }
 
   all.min_by(trial => -seriousness(trial.verdict)) else panic("there's always one trial")
 }

@@ -40,7 +40,7 @@ test "the limit covers all of the combinations together" {
 
 test "a panic with few workers doesn't hide a stranding with more" {
   body = `c := make(chan int, n-2); for range n { go func() { c <- 1 }() }`
-  expect worst_of(body, workers: 1).verdict is :panics(_, :negative_buffer)
+  expect worst_of(body, workers: 1).verdict is :panics(_, :negative_buffer, _)
   expect worst_of(body).verdict is :stranded(_, _)
 }
 
@@ -55,12 +55,12 @@ test "a wait group can tell when to close a channel" {
   body = "c := make(chan int); {start}; "
   expect worst_of(body + `go func() { wg.Wait(); close(c) }(); for range c {}`).verdict is :safe(_)
   expect worst_of(body + `wg.Wait(); close(c); for range c {}`).verdict is :stranded(_, _)
-  expect worst_of(body + `close(c); wg.Wait()`).verdict is :panics(_, :send_on_closed)
+  expect worst_of(body + `close(c); wg.Wait()`).verdict is :panics(_, :send_on_closed, _)
 }
 
 test "a wait group's counter can't go below zero, or change by an unknown amount" {
   body = `_ = make(chan int); var wg sync.WaitGroup; `
-  expect worst_of(body + `wg.Done()`).verdict is :panics(_, :negative_counter)
+  expect worst_of(body + `wg.Done()`).verdict is :panics(_, :negative_counter, _)
   expect worst_of(body + `k := 0; go func() { k++ }(); wg.Add(k)`).verdict
     is :incomplete(:unknown_size(1))
 }

@@ -113,6 +113,20 @@ test "a panic is a fault too" with scenarios {
   })
 }
 
+test "a search that finds a panic still says that it reached its limit" with scenarios {
+  workers =
+    each(`for { go func() { c <- 1 }() }`, `for range 1000 * (n - 1) { go func() { c <- 1 }() }`)
+  with_tool(() => {
+    result =
+      run_on("c := make(chan int); if bad() \{ close(c); close(c) }; {workers}", "--limit 1000")
+    expect result.exit_code == 1
+      and result.stdout.lines().last_items(3)[..2] == [
+        "  panic: close of closed channel",
+        "  unfinished: the search reached its limit, so it may have missed a stranded worker",
+      ]
+  })
+}
+
 test "a bad file is reported, and the others are still checked" with scenarios {
   with_tool(() => {
     write_file("bad.go", "package p\nfunc")

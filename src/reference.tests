@@ -183,7 +183,7 @@ fn outcome(code: [Instruction]) -> Outcome {
   match search.search(code, edit budget) {
     :safe(_) => :safe
     :stranded(_, _) => :stranded
-    :panics(_, _) => :panics
+    :panics(_, _, _) => :panics
     :incomplete(_) => panic("the budget is ample")
   }
 }

@@ -90,7 +90,7 @@ pub fn advise(model: Model, bounds: Bounds, schedule: Schedule, waiting: [Size])
     trials = check.trials(model.with_buffers(large), bounds)
     match check.worst(trials).verdict {
       :stranded(next, still_waiting) => more = suspects(next, still_waiting, large)
-      :panics(_, _) => break
+      :panics(_, _, _) => break
       :incomplete(_) => return :unconfirmed
       :safe(_) => {
         sizes = large.map((site, _) => (site, suggested_size(site, trials, bounds.largest_buffer)))

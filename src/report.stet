@@ -121,10 +121,14 @@ fn findings(model: Model, bounds: Bounds) -> Report {
       headline = "inconclusive: {gap_text(gap)}{values_text(model, trial)}"
       Report { outcome: :incomplete, lines: [headline] }
     }
-    :panics(schedule, reason) => {
+    :panics(schedule, reason, _) => {
       var lines: List<Text> = ["can panic{values_text(model, trial)}"]
       lines += schedule_lines(model, schedule)
       lines.push("panic: {panic_text(reason)}")
+      if trials.any(each => each.verdict.has_reached_limit()) {
+        lines.push("unfinished: {gap_text(:limit)}, so it may have missed a stranded worker")
+      }
+
       Report { outcome: :faulty, lines }
     }
     :stranded(schedule, waiting) => {

@@ -12,8 +12,12 @@ pub type Gap = limit | unknown_size(line: Int)
 pub type Verdict =
   | safe(peaks: Map<Site, Int>)
   | stranded(Schedule, waiting: List<Size>)  // Positions among the goroutines at its end.
-  | panics(Schedule, Panic)
+  | panics(Schedule, Panic, is_cut_short: Bool)
   | incomplete(Gap)
+
+pub fn Verdict.has_reached_limit(self) -> Bool {
+  self is (:incomplete(:limit) | :panics(_, _, true))
+}
 
 fn stranded_at(shortcuts: Shortcuts, explored: Space, position: Size) -> Verdict {
   claim result is :stranded(schedule, waiting)
@@ -76,7 +80,7 @@ pub fn search(code: [Instruction], edit budget: Budget) -> Verdict {
   }
 
   // A schedule is about the code that was searched.
-  claim if result is (:stranded(schedule, _) | :panics(schedule, _)) { schedule.code == code }
+  claim if result is (:stranded(schedule, _) | :panics(schedule, _, _)) { schedule.code == code }
 
   if not budget.spend(code.size) { return :incomplete(:limit) }
   shortcuts = Shortcuts.new(code)
@@ -101,7 +105,8 @@ pub fn search(code: [Instruction], edit budget: Budget) -> Verdict {
 
     match explored.states.key_at(position).status {
       :running | :exited => {}
-      :panicked(reason) => return :panics(explored.schedule_to(shortcuts, position), reason)
+      :panicked(reason) =>
+        return :panics(explored.schedule_to(shortcuts, position), reason, gap == :limit)
       :unknown_size(line) => gap = gap else :unknown_size(line)
     }
   }

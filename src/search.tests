@@ -29,7 +29,7 @@ test "starting workers without end runs into the limit" {
 
 test "a panic in just one ordering is found" {
   code = in_order([make(0, 1), :start(4), :close(:slot(0)), :finish, send(0, 3)])
-  expect verdict_of(code) is :panics(_, :send_on_closed)
+  expect verdict_of(code) is :panics(_, :send_on_closed, _)
 }
 
 test "a buffer of unknown size is a gap, but doesn't hide what happens on another path" {
@@ -90,10 +90,10 @@ test "a wait may pass before a worker adds to the group" {
     :exit,
   ])
 
-  expect verdict_of(code) is :panics(_, :close_of_nil)
+  expect verdict_of(code) is :panics(_, :close_of_nil, _)
 }
 
 test "a worker may panic before the program exits" {
   expect verdict_of(in_order([:start(2), :exit, :close(:nil), :finish]))
-    is :panics(_, :close_of_nil)
+    is :panics(_, :close_of_nil, _)
 }

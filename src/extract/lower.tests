@@ -9,7 +9,7 @@ fn strands(body: Str) -> Bool {
   match search.search(lower(file, file.top_level[0]).draft.code, edit budget) {
     :safe(_) => false
     :stranded(_, _) => true
-    :panics(_, _) | :incomplete(_) => panic("neither safe nor stranded")
+    :panics(_, _, _) | :incomplete(_) => panic("neither safe nor stranded")
   }
 }
 
