@@ -61,9 +61,9 @@ trying only one of several identical workers, and "every move" means every move 
 - No channel in the model ever holds more values than its buffer has room for.
 - A schedule begins at the start of its function, and each step is one that the model's rules allow.
   That's checked as each step is added, and it's proved that no step can get in unchecked.
-- A step's words name the goroutine that moves. A send or a receive has its own line, and "now holds
-  1 of 2" is what the buffer holds afterwards. Numbering the workers and listing the steps in order
-  are only tested.
+- A step's words begin with the goroutine that moves, a send or a receive is shown at its case's
+  line, and "now holds 1 of 2" is what the buffer holds afterwards. Numbering the workers, the
+  receiver's half of a handover, and listing the steps in order are only tested.
 - The search calls a goroutine stranded only if every move, in every future of the schedule's end,
   leaves it where it is. That it finds all such goroutines, and the lines that name them, are only
   tested.
@@ -76,12 +76,12 @@ trying only one of several identical workers, and "every move" means every move 
   size. The search for a goroutine that waits while others run on has also finished, and found
   nobody. That this search looks in the right states is only tested.
 - The code that's searched is the model's, with those counts and any new buffers put in, and nothing
-  else changed.
-- A step that's taken ahead of other goroutines' steps neither waits for a channel or a wait group
-  nor changes one, and isn't an exit.
+  else changed. That no two counts share an instruction is only tested.
+- The search may take a private step ahead of other goroutines' steps. No step that counts as
+  private waits for a channel or a wait group, changes one, or is an exit.
 - The exit code is 0 only if every file that was tried was read and parsed, and each function that
-  was extracted from it has passed its check or has no channel to check. Finding the files in a
-  folder is only tested.
+  was extracted from it has passed its check or has no channel to check. Reading the options and
+  finding the files in a folder are only tested.
 
 **Remedies**
 - A buffer size is recommended only if the same model, with those sizes and the same bounds, has
@@ -92,7 +92,7 @@ trying only one of several identical workers, and "every move" means every move 
 **Unchecked channels**
 - A channel is checked only if none of the variables that were found to hold it was seen to leave.
   Finding those variables, and seeing them leave, are only tested.
-- Each channel that isn't checked has an `unchecked:` line, and the model never makes it.
+- Each channel that's found to leave has an `unchecked:` line, and the model never makes it.
 
 ## What's only tested
 Besides the jobs that are named above: that the rules are Go's, that the shortcuts lose nothing,

@@ -17,7 +17,9 @@ fn watching(take state: State, goroutine: Size) -> State {
 spec fn is_passed_over(shortcuts: Shortcuts, state: State, states: Set<State>) -> Bool {
   state.goroutines.find_where(each => each.number == watched) is some(position)
     and every move in shortcuts.moves(state) {
-      not move.involves(position) and states.has(shortcuts.step(state, move))
+      move.mover != position
+        and (if move.choice is :hand_over(_, receiver, _) { receiver != position })
+        and states.has(shortcuts.step(state, move))
     }
 }
 
