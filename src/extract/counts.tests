@@ -33,6 +33,11 @@ test "two values aren't one count just because they're shown alike" {
   expect names.size == 2 and names[0] != names[1]
 }
 
+test "a field of a variable that has changed is another count" {
+  expect counts_of("for range len(ys.jobs) \{ <-c }\nys = other()\nfor range len(ys.jobs) \{ <-c }")
+    == ["len(ys.jobs)", "len(ys.jobs) (as of line 3)"]
+}
+
 test "a slice that's filled by an open-ended loop is a count from then on" {
   body = `var all []string; for in.Scan() { all = append(all, in.Text()) }; for range all { <-c }`
   expect counts_of(body) == ["len(all) (as of line 2)"]
