@@ -3,6 +3,10 @@
 ## Open questions
 - Should a count of 0 be tried? It isn't, because nearly every pool hangs with no workers, and that
   would bury the real findings. So a hang that needs an empty list is missed.
+- May a count be taken to stay the same while other functions run? It is, so a change inside a call,
+  or through a second pointer, is missed: `q.Len()` is one count on both sides of `q.Pop()`, and so
+  is a map's length around `prune(m)`. That can give a false "nobody is stranded". The other way,
+  any call of a method of `s` between two loops over `s.jobs` would give a false alarm.
 - Should an unchecked channel fail the run? It doesn't: it's reported, and the exit code can be 0.
 - Does a channel "leave the function" if it goes to another function in the same file, or into a
   literal that's passed to `errgroup.Group.Go`? It's taken to, so those are unchecked.
@@ -26,7 +30,7 @@ Findings
 Counts
 - A count is an unknown number or length that bounds a loop, sizes a buffer or is added to a wait group. It's the same in every round of an enclosing loop.
 - Constants keep their values, so a function with hundreds of workers may be inconclusive. So is one that starts workers in an open-ended loop, unless a fault turns up.
-- Files are read one at a time, so a constant from another file is a count. Fields and calls with the same text are the same count, unless it's over 100 bytes long. Each receive is a count of its own.
+- Files are read one at a time, so a constant from another file is a count. Fields and calls with the same text are the same count, unless it's over 100 bytes long, or a variable in it holds something else by then. A variable does once it or an item of it is assigned, or its address is passed. Each receive is a count of its own.
 - A count whose variable is reassigned, or has the name of an earlier one, is named with a line, as in `n (as of line 4)`.
 
 The model

@@ -6,6 +6,7 @@
 import /src/code { Action, Address, Instruction, Operand, Slot }
 import /src/flow
 import /src/model { Escape, Origin }
+import ./identity { Identities, Identity }
 
 // The number of instructions that had been written when something happened.
 pub type Time = Size
@@ -14,8 +15,11 @@ pub data Variable {
   name: Text,
   owner: Int,  // The goroutine that declares it.
   declared: Time,
-  is_outside: Bool = false,  // A field, say, which may change at any time.
-  captured: Time? = none,    // When another goroutine last read it.
+  identity: Identity,              // Of what it holds now.
+  line: Int = 0,                   // Where it was last set.
+  deferred_uses: List<Slot> = [],  // Its fields and the like, if a deferred call reads them.
+  is_outside: Bool = false,        // A field, say, which may change at any time.
+  captured: Time? = none,          // When another goroutine last read it.
   written: Time? = none,
   is_written_by_defer: Bool = false,
   is_untracked: Bool = false,
@@ -40,6 +44,7 @@ pub data Draft {
   current: Address = 0,  // Always a skip, which the next instruction replaces.
   context: Context = Context {},
   variables: List<Variable> = [],
+  identities: Identities = Identities.new(),
   origins: List<Origin> = [],
   inputs: List<Input> = [],
   loop_tests: List<Address> = [],  // Branches that compare a loop's counter with its bound.
@@ -97,12 +102,14 @@ pub fn Draft.note_repeated_defers(edit self, label: Address, spans: [(Time, Time
 }
 
 pub fn Draft.declare(edit self, name: Str) -> Slot {
-  @variables.push(Variable { name, owner: @context.goroutine, declared: @now() })
+  identity = @identities.fresh()
+  @variables.push(Variable { name, owner: @context.goroutine, declared: @now(), identity })
   @variables.size - 1
 }
 
-pub fn Draft.declare_outside(edit self, name: Str) -> Slot {
-  @variables.push(Variable { name, owner: 0, declared: 0, is_outside: true })
+pub fn Draft.declare_outside(edit self, name: Str, line: Int) -> Slot {
+  identity = @identities.fresh()
+  @variables.push(Variable { name, owner: 0, declared: 0, identity, line, is_outside: true })
   @variables.size - 1
 }
 
@@ -125,8 +132,18 @@ pub fn Draft.read(edit self, slot: Slot) -> Operand {
   :slot(slot)
 }
 
+// Notes that a variable's fields or items may no longer be what they were.
+pub fn Draft.note_change(edit self, line: Int, slot: Slot) {
+  @variables[slot].identity = @identities.fresh()
+  @variables[slot].line = line
+  for use in replace(edit @variables[slot].deferred_uses, []) {
+    @variables[use].is_untracked = true
+  }
+}
+
 // Notes a write to a variable that has been declared already.
-pub fn Draft.note_write(edit self, slot: Slot) {
+pub fn Draft.note_write(edit self, line: Int, slot: Slot) {
+  @note_change(line, slot)
   now = @now()
   edit variable = @variables[slot]
   variable.written = now

@@ -7,10 +7,10 @@ fn read_in_worker(edit draft: Draft, slot: Slot) {
 test "a variable is lost if it's written after a worker has captured it, but not before" {
   var draft = Draft {}
   slot = draft.declare("x")
-  draft.note_write(slot)
+  draft.note_write(1, slot)
   read_in_worker(edit draft, slot)
   expect not draft.variables[slot].is_untracked
-  draft.note_write(slot)
+  draft.note_write(1, slot)
   expect draft.variables[slot].is_untracked
 }
 
@@ -21,7 +21,7 @@ test "a loop puts a write after a capture, unless each round has its own variabl
   draft.place(head)
   inner = draft.declare("inner")
   for slot in [outer, inner] {
-    draft.note_write(slot)
+    draft.note_write(1, slot)
     read_in_worker(edit draft, slot)
   }
 

@@ -5,16 +5,9 @@ const deepest_nesting = 2000
 // A variable of an enclosing function is outside this one.
 fn Lowering.slot_of(edit self, variable: VariableId) -> Slot {
   if @slots.get(variable) is some(slot) { return slot }
-  slot = @draft.declare_outside(@file.variable_names[variable])
+  file = @file
+  slot = @declare_outside(file.variable_names[variable], [])
   @slots[variable] = slot
-  slot
-}
-
-// A text that the parser has shortened may stand for several expressions, so it's never shared.
-fn Lowering.outside_slot(edit self, text: Str) -> Slot {
-  if not text.ends_with("...") and @outside.get(text) is some(slot) { return slot }
-  slot = @draft.declare_outside(text)
-  @outside[text] = slot
   slot
 }
 
@@ -23,8 +16,19 @@ fn Lowering.reread(edit self, operand: Operand) -> Operand {
   if operand is :slot(slot) { @draft.read(slot) } else { operand }
 }
 
+// Declares a variable that's about to be given this value.
+fn Lowering.declare(edit self, name: Str, line: Int, formula: Formula) -> Slot {
+  slot = @draft.declare(name)
+  @draft.variables[slot].line = line
+  if formula is :value(:slot(from)) {
+    @draft.variables[slot].identity = @draft.variables[from].identity
+  }
+
+  slot
+}
+
 fn Lowering.temporary(edit self, line: Int, formula: Formula) -> Slot {
-  slot = @draft.declare("")
+  slot = @declare("", line, formula)
   @draft.emit(line, :assign(slot, formula))
   slot
 }
@@ -45,6 +49,7 @@ fn Lowering.snapshot(edit self, id: ExpressionId) -> Operand {
 // An operand that's used as a number. An unknown one is named by its text, so that two uses of
 // `runtime.NumCPU()` can be the same count. Two receives never are.
 fn Lowering.amount(edit self, id: ExpressionId) -> Operand {
+  first_mention = @mentions.size
   operand = @operand(id)
   if operand is not :unknown { return operand }
   file = @file
@@ -55,7 +60,7 @@ fn Lowering.amount(edit self, id: ExpressionId) -> Operand {
     return :slot(received)
   }
 
-  slot = @outside_slot(text)
+  slot = @outside_slot(id, first_mention)
   @draft.read(slot)
 }
 
@@ -75,7 +80,7 @@ fn Lowering.pass(edit self, id: ExpressionId, how: Str) {
   operand = @operand(inner)
   @draft.escape(operand, file.expressions[id].line, how)
   if operand is :slot(slot) and file.expressions[inner].form is (:variable(_) | :field(_)) {
-    @draft.note_write(slot)
+    @draft.note_write(file.expressions[id].line, slot)
     @draft.forget(file.expressions[id].line, slot)
   }
 }
@@ -87,17 +92,18 @@ fn Lowering.formula(edit self, id: ExpressionId) -> Formula {
   file = @file
   expression = file.expressions[id]
   line = expression.line
+  first_mention = @mentions.size
   match expression.form {
     :number(number) => return :value(:number(number))
     :nil => return :value(:nil)
     :variable(variable) => {
       slot = @slot_of(variable)
-      return :value(@draft.read(slot))
+      return @mention(slot)
     }
     :field(parts) => {
       for part in parts { @escape(part, "is used in `{expression.text}`") }
-      slot = @outside_slot(expression.text)
-      return :value(@draft.read(slot))
+      slot = @outside_slot(id, first_mention)
+      return @mention(slot)
     }
     :length(of) => return :length(@amount(of))
     :capacity(of) => return :capacity(@operand(of))
@@ -129,6 +135,10 @@ fn Lowering.formula(edit self, id: ExpressionId) -> Formula {
     :receive(from) => {
       channel = @operand(from)
       @receive(from, channel, ok: none)
+
+      // Each receive gives another value, so `(<-c).jobs` is never the same count twice.
+      received = @declare("", line, :value(:unknown))
+      @mentions.push(received)
     }
     :address(of) => {
       operand = @operand(of)

@@ -1,11 +1,12 @@
 // Turns a function's syntax into instructions. A function literal that's called on the spot, or by
 // `go` or `defer`, becomes part of the same code. One that's passed on is a function of its own.
-part expressions, statements
+part expressions, outside, statements
 
 import /src/code { Action, Address, Branch, Case, Formula, Operand, Slot, Test }
 import /src/model { Escape, Origin }
 import /src/syntax { ExpressionId, File, FunctionId, Label, VariableId }
 import ./draft { Context, Draft, Input, Time }
+import ./identity { Identity }
 
 // Each call of a helper gets its own copy, so helpers that call each other can grow exponentially.
 const most_instructions = 200_000
@@ -16,9 +17,12 @@ pub data Lowered { draft: Draft, passed_on: List<FunctionId> }
 
 type Lowering {
   file: read File,
+  first_line: Int,
   draft: Draft = Draft {},
   slots: Map<VariableId, Slot> = Map(),
-  outside: Map<Text, Slot> = Map(),  // Fields and other values that are known only by their text.
+  outside: Map<Identity, Slot> = Map(),
+  prologue: List<(Int, Slot)> = [],  // Each outside value, with the line that it dates from.
+  mentions: List<Slot> = [],  // The variables that the innermost function has named, in order.
   sites: Map<ExpressionId, code.Site> = Map(),
   labels: Map<Label, Address> = Map(),  // Those of the innermost function.
   deferred: List<(Time, Time)> = [],    // The bodies of the calls that it has deferred.
@@ -27,7 +31,7 @@ type Lowering {
 }
 
 pub fn lower(file: File, id: FunctionId) -> Lowered {
-  var lowering = Lowering { file }
+  var lowering = Lowering { file, first_line: file.functions[id].line }
   body = lowering.draft.label()
   prologue = lowering.draft.label()
   lowering.draft.jump(prologue)
@@ -36,12 +40,7 @@ pub fn lower(file: File, id: FunctionId) -> Lowered {
 
   // Only now is it known which outside values the body reads.
   lowering.draft.place(prologue)
-  for slot in 0..lowering.draft.variables.size {
-    if lowering.draft.variables[slot].is_outside {
-      lowering.draft.input(file.functions[id].line, slot)
-    }
-  }
-
+  for (line, slot) in lowering.prologue { lowering.draft.input(line, slot) }
   lowering.draft.emit_toward(0, :skip, body)
   Lowered { draft: lowering.draft, passed_on: lowering.passed_on }
 }
@@ -53,6 +52,7 @@ fn Lowering.function_body(edit self, id: FunctionId, arguments: [Operand]) {
   function = file.functions[id]
   outer_labels = replace(edit @labels, Map())
   outer_deferred = replace(edit @deferred, [])
+  outer_mentions = replace(edit @mentions, [])
   for i, parameter in function.parameters {
     argument = @reread(arguments.get(i) else :unknown)
     @store(function.line, :declare(parameter), :value(argument))
@@ -62,6 +62,7 @@ fn Lowering.function_body(edit self, id: FunctionId, arguments: [Operand]) {
   @draft.emit(function.last_line, :finish)
   @labels = outer_labels
   @deferred = outer_deferred
+  @mentions = outer_mentions
 }
 
 // What's needed to get back from writing a piece of code that runs elsewhere.

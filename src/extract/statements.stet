@@ -52,9 +52,11 @@ fn Lowering.statement(edit self, statement: syntax.Statement) {
 }
 
 fn Lowering.assign(edit self, line: Int, targets: [syntax.Target], values: [ExpressionId]) {
-  var formulas = List<Formula>()
+  var formulas = List<Formula>(), identities = List<Identity>()
   for value in values {
+    first_mention = @mentions.size
     formulas.push(if values.size == 1 { @formula(value) } else { :value(@snapshot(value)) })
+    identities.push(@identify(value, first_mention))
   }
 
   for i, target in targets {
@@ -63,6 +65,9 @@ fn Lowering.assign(edit self, line: Int, targets: [syntax.Target], values: [Expr
     }
 
     @store(line, target, formulas[i])
+    if @file.expressions[values[i]].form is (:number(_) | :address(_) | :other([_, ..])) {
+      @declared_as(target, identities[i])
+    }
   }
 }
 
@@ -74,18 +79,32 @@ fn Lowering.name_of(self, target: syntax.Target) -> Text? {
   }
 }
 
+// Evaluates what's assigned to. Setting `xs[i]` or `*p` changes what `xs` or `p` holds.
+fn Lowering.place(edit self, id: ExpressionId) -> Formula {
+  file = @file
+  syntax.Expression { line, text, form } = file.expressions[id]
+  :other(parts) = form else return @formula(id)
+  for i, part in parts {
+    operand = @operand(part)
+    @draft.escape(operand, line, "is used in `{text}`")
+    if i == 0 and operand is :slot(whole) { @draft.note_change(line, whole) }
+  }
+
+  :value(:unknown)
+}
+
 fn Lowering.store(edit self, line: Int, target: syntax.Target, formula: Formula) {
   file = @file
   slot = match target {
     :blank => return
     :declare(variable) => {
-      new = @draft.declare(file.variable_names[variable])
+      new = @declare(file.variable_names[variable], line, formula)
       @slots[variable] = new
       new
     }
     :renew(variable) => @slot_of(variable)
     :existing(id) => {
-      place = @formula(id)
+      place = @place(id)
       if not (place is :value(:slot(local)) and not @draft.variables[local].is_outside) {
         if formula is :value(operand) {
           @draft.escape(operand, line, "is stored in `{file.expressions[id].text}`")
@@ -93,7 +112,7 @@ fn Lowering.store(edit self, line: Int, target: syntax.Target, formula: Formula)
       }
 
       :value(:slot(existing)) = place else return
-      @draft.note_write(existing)
+      @draft.note_write(line, existing)
       existing
     }
   }
@@ -188,7 +207,9 @@ fn Lowering.drain(edit self, line: Int, range: syntax.Range) {
 
 // A range over anything else, which has a round for each item.
 fn Lowering.count(edit self, line: Int, range: syntax.Range) {
+  first_mention = @mentions.size
   over = @amount(range.over)
+  whole = @identify(range.over, first_mention)
   @draft.escape(over, line, "is ranged over in a way that isn't understood")
   rounds = @temporary(line, if range.kind is :integer { :value(over) } else { :length(over) })
   index = @temporary(line, :value(:number(0)))
@@ -197,6 +218,13 @@ fn Lowering.count(edit self, line: Int, range: syntax.Range) {
   @ask_for_more(line, range, :less(:slot(index), :slot(rounds)), open)
   @store(line, range.key, :value(if range.kind is :other { :unknown } else { :slot(index) }))
   @store(line, range.value, :value(:unknown))
+
+  // Two ranges over the same thing meet the same items.
+  for (target, role) in [(range.key, "a key of"), (range.value, "an item of")] {
+    identity = @draft.identities.of(role, [whole])
+    @declared_as(target, identity)
+  }
+
   @block(range.body)
   @draft.emit(line, :assign(index, :arithmetic(:add, :slot(index), :number(1))))
   @end_loop(open)

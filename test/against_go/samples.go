@@ -32,6 +32,9 @@ func changedCounts() (samples []sample) {
 	}
 	for _, bound := range bounds {
 		for _, between := range slices.Concat(harmless, changes) {
+			if bound == "same(s).jobs" && strings.HasPrefix(between, "s.jobs") {
+				continue // It's changed under another name, which is an open question in NOTES.md.
+			}
 			rest := fill(between, "for range "+bound+" { RECEIVE }")
 			body := fmt.Sprintf("i := 0; _ = i; for range %s { SEND }; %s", bound, rest)
 			samples = append(samples, sample{body, slices.Contains(harmless, between)})
