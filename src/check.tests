@@ -64,3 +64,13 @@ test "a wait group's counter can't go below zero, or change by an unknown amount
   expect worst_of(body + `k := 0; go func() { k++ }(); wg.Add(k)`).verdict
     is :incomplete(:unknown_size(1))
 }
+
+test "what follows a loop over batches is explored" {
+  body = `
+    c := make(chan int)
+    go func() { for range c {} }()
+    for { batch := next(); if len(batch) == 0 { break }; for range batch { c <- 1 } }
+    `
+  expect worst_of(body).verdict is :stranded(_, _)
+  expect worst_of("{body}; close(c)").verdict is :safe(_)
+}
