@@ -26,6 +26,7 @@ const parameters = `n, m int, xs []int, grid [][]int, s, t *Service, p *int`
 const declarations = `
 type Service struct { jobs []int; size int; inner *Service }
 func (s *Service) Size() int { return s.size }
+func (s *Service) Next() []int { if s.size == 0 { return nil }; s.size--; return s.jobs }
 func same[T any](value T) T { return value }
 `
 

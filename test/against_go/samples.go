@@ -7,7 +7,7 @@ import (
 )
 
 func allSamples() []sample {
-	return slices.Concat(changedCounts())
+	return slices.Concat(changedCounts(), openLoops())
 }
 
 // fill puts a piece of code in place of each $.
@@ -50,6 +50,36 @@ func changedCounts() (samples []sample) {
 		for _, second := range []string{"one", "other"} {
 			loops := fmt.Sprintf(walk, "one", "SEND") + "; " + fmt.Sprintf(walk, second, "RECEIVE")
 			samples = append(samples, sample{"one, other := []*Service{s}, []*Service{t}; _ = other; " + loops, true})
+		}
+	}
+	return samples
+}
+
+// A loop ends when something runs out, whose size is also a count.
+func openLoops() (samples []sample) {
+	ends := []string{"len(b) == 0", "len(b) < 1", "b == nil", "len(b)-1 < 0", "len(b) != n", "s.Size() == 0", "s.size < 1"}
+	loops := []string{
+		"for { b := s.Next(); WORK; if $ { break } }",
+		"for { b := s.Next(); WORK; if $ && m > 0 { break } }",
+		"for i := 0; ; i++ { b := s.Next(); WORK; if $ { break } }",
+		"for more := true; more; { b := s.Next(); WORK; more = !($) }",
+		"for { b := s.Next(); WORK; switch { case $: goto out } }; out: _ = 0",
+		"again: b := s.Next(); WORK; if !($) { goto again }",
+		"var b []int; again: b = s.Next(); WORK; if !($) { goto again }",
+	}
+	whole := []string{
+		"for s.Size() > 0 { b := s.Next(); WORK }",
+		"for len(xs) > 0 { b := s.Next(); WORK; xs = b }",
+	}
+	for _, loop := range loops {
+		for _, end := range ends {
+			whole = append(whole, fill(loop, end))
+		}
+	}
+	for _, loop := range whole {
+		loop = strings.ReplaceAll(loop, "WORK", "for range len(b) + s.Size() + s.size { SEND; RECEIVE }")
+		for _, around := range []string{"$; SEND", "SEND; $; RECEIVE"} {
+			samples = append(samples, sample{fill(around, loop), true})
 		}
 	}
 	return samples
