@@ -28,7 +28,8 @@ Findings
 - `main` is treated like any other function, though the program ends when it returns.
 
 Counts
-- A count is an unknown number or length that bounds a loop, sizes a buffer or is added to a wait group. It's the same in every round of an enclosing loop.
+- A count is an unknown number or length that bounds a loop, sizes a buffer or is added to a wait group. It's the same in every round of an enclosing loop, and in every worker.
+- In a loop that no counter bounds, a test such as `len(batch) == 0` or `q.Len() > 0` may go either way, though it's of a count, since each round reads it afresh.
 - Constants keep their values, so a function with hundreds of workers may be inconclusive. So is one that starts workers in an open-ended loop, unless a fault turns up.
 - Files are read one at a time, so a constant from another file is a count. Fields and calls with the same text are the same count, unless it's over 100 bytes long, or a variable in it holds something else by then. A variable does once it or an item of it is assigned, or its address is passed. Each receive is a count of its own.
 - A count whose variable is reassigned, or has the name of an earlier one, is named with a line, as in `n (as of line 4)`.

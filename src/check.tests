@@ -74,3 +74,8 @@ test "what follows a loop over batches is explored" {
   expect worst_of(body).verdict is :stranded(_, _)
   expect worst_of("{body}; close(c)").verdict is :safe(_)
 }
+
+test "a count that can't have changed still decides a test in an open-ended loop" {
+  body = `c := make(chan int, n); for more() { if n > 0 { c <- 1 }; <-c }`
+  expect worst_of(body).verdict is :safe(_)
+}

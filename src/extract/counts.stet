@@ -27,12 +27,11 @@ fn sources(instruction: Instruction, use: Use) -> List<Use> {
 
 // The inputs that reach a kept loop's bound, a buffer's size or a wait group's counter.
 pub fn find(draft: Draft, slice: Slice) -> List<Count> {
-  loop_tests = Set.of(draft.loop_tests)
   var kept = List<Instruction>(), starts = List<Use>()
   for at, instruction in draft.code {
     if not slice.is_kept[at] { continue }
     kept.push(instruction)
-    if loop_tests.has(at) or instruction.action is :make_channel(_, _, _) {
+    if draft.loop_tests.has(at) or instruction.action is :make_channel(_, _, _) {
       starts.extend(direct_uses(instruction))
     } else if instruction.action is :add(_, :slot(slot)) {
       starts.push(Use { slot, is_length: false })

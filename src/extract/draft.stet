@@ -29,6 +29,9 @@ pub data Variable {
 // An instruction that gives a variable an unknown value, which may turn out to be a count.
 pub data Input { at: Address, slot: Slot }
 
+// The instructions from a label up to a jump back to it.
+pub data Loop { start: Address, end: Address }
+
 // Where the code that's being written will run.
 pub data Context {
   goroutine: Int = 0,
@@ -47,7 +50,10 @@ pub data Draft {
   identities: Identities = Identities.new(),
   origins: List<Origin> = [],
   inputs: List<Input> = [],
-  loop_tests: List<Address> = [],  // Branches that compare a loop's counter with its bound.
+  loops: List<Loop> = [],
+
+  // Branches that compare a loop's counter with its bound, each with the start of that loop.
+  loop_tests: Map<Address, Address> = Map(),
 }
 
 pub fn Draft.now(self) -> Time { @code.size }
@@ -81,8 +87,10 @@ pub fn Draft.place(edit self, label: Address) {
   @code[label].next = @current
 }
 
-// A loop's later rounds put all of its writes after all of its captures.
 fn Draft.end_loop(edit self, start: Time) {
+  @loops.push(Loop { start, end: @now() })
+
+  // A loop's later rounds put all of its writes after all of its captures.
   for edit variable in @variables {
     (some(captured), some(written)) = (variable.captured, variable.written) else continue
     if variable.declared <= start < min(captured, written) { variable.is_untracked = true }
@@ -180,7 +188,7 @@ pub fn Draft.note_loop_tests(edit self, test_start: Address, body_start: Address
   known_tests = @loop_tests.size
   for at in test_start..body_start {
     if @code[at].action is :branch(branch) and branch.test is (:less(_, _) | :equal(_, _)) {
-      @loop_tests.push(at)
+      @loop_tests[at] = test_start
     }
   }
 

@@ -4,6 +4,7 @@ import /src/syntax { File, FunctionId }
 import ./counts
 import ./draft { Draft }
 import ./escapes
+import ./loops
 import ./lower
 import ./slice
 
@@ -16,7 +17,9 @@ fn model_of(function: syntax.Function, take draft: Draft) -> Model? {
 
   origins = escapes.remove_escaped(edit draft)
   if not origins.any((_, origin) => origin.is_channel) { return none }
-  candidates = counts.find(draft, slice.of(draft.code))
+  relevant = slice.of(draft.code)
+  candidates = counts.find(draft, relevant)
+  loops.free_exits(edit draft, relevant, candidates)
   counts.blur_comparisons(edit draft.code, candidates)
 
   // Blurring may have left less that matters.

@@ -214,7 +214,7 @@ fn Lowering.count(edit self, line: Int, range: syntax.Range) {
   rounds = @temporary(line, if range.kind is :integer { :value(over) } else { :length(over) })
   index = @temporary(line, :value(:number(0)))
   open = @begin_loop()
-  @draft.loop_tests.push(@draft.current)
+  @draft.loop_tests[@draft.current] = @draft.current
   @ask_for_more(line, range, :less(:slot(index), :slot(rounds)), open)
   @store(line, range.key, :value(if range.kind is :other { :unknown } else { :slot(index) }))
   @store(line, range.value, :value(:unknown))

@@ -1,0 +1,69 @@
+// Keeps counts from deciding when an open-ended loop ends.
+//
+// In the model a count is the same in every round, but the length of each new batch isn't, and nor
+// is `queue.Len()`. A loop that waited for such a count to run out would never end, and the code
+// after it would never be explored.
+import graph
+import /src/code { Address, Slot }
+import /src/flow
+import /src/model { Count }
+import ./draft { Draft, Loop }
+import ./slice { Slice }
+
+// What each slot is worked out from, within one loop.
+type Sources { direct: Map<Slot, List<Slot>> }
+
+fn Sources.new(draft: Draft, span: Loop) -> Sources {
+  var direct = Map<Slot, List<Slot>>()
+  for instruction in draft.code[span.start..span.end] {
+    slot = flow.target(instruction.action) else continue
+    direct.get_or_insert(slot, []).extend(flow.reads(instruction.action))
+  }
+
+  Sources { direct }
+}
+
+// These slots, and all that they come from.
+fn Sources.behind(self, slots: [Slot]) -> Set<Slot> {
+  graph.reachable(slots, slot => copy (@direct.get(slot) else []))
+}
+
+fn Sources.comes_from_itself(self, slot: Slot) -> Bool {
+  @direct.get(slot) is some(direct) and @behind(direct).has(slot)
+}
+
+// Lets a test of such a count go either way, unless it's held against a counter, as in `i < n`.
+pub fn free_exits(edit draft: Draft, slice: Slice, counts: [Count]) {
+  var counting = Set<Address>(), rereading = Set<Address>()
+  for span in draft.loops {
+    sources = Sources.new(draft, span)
+    reread = counts.filter_map(count => {
+      slot = flow.target(draft.code[count.at].action) else panic("a count is always assigned")
+      if draft.variables[slot].is_outside or span.start <= count.at < span.end {
+        slot
+      } else {
+        none
+      }
+    })
+
+    var is_bounded = false, tests = List<Address>()
+    for at in span.start..span.end {
+      if not slice.is_kept[at] or draft.code[at].action is not :branch(_) { continue }
+      slots = sources.behind(flow.reads(draft.code[at].action))
+      if slots.any(
+        slot => draft.variables[slot].declared <= span.start and sources.comes_from_itself(slot)
+      ) {
+        counting.put(at)
+        if draft.loop_tests.get(at) == span.start { is_bounded = true }
+      } else if reread.any(slot => slots.has(slot)) {
+        tests.push(at)
+      }
+    }
+
+    if not is_bounded { rereading.extend(tests) }
+  }
+
+  for at in rereading.difference(counting) {
+    draft.code[at].action = flow.with_operands(draft.code[at].action, _ => :unknown)
+  }
+}
