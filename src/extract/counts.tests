@@ -59,3 +59,21 @@ test "a counter is dropped if it's only compared with what can't be known" {
   code = model_of(`c := make(chan int); for i := 0; ; i++ { if i > limit() { break }; <-c }`).code
   expect not code.any(instruction => instruction.action is :assign(_, :arithmetic(_, _, _)))
 }
+
+test "only an integer or a length is a count" {
+  expect counts_of(`for x := 0.0; x < 0.5; x += 0.25 { <-c }`).is_empty()
+  expect counts_of(`for i := 0; lines[i] != ""; i++ { <-c }`).is_empty()
+}
+
+test "a count is still itself when it's converted or negated" {
+  expect counts_of(`_ = make(chan int, s.size); for range int(s.size) { <-c }`) == ["s.size"]
+  expect counts_of(`var wg sync.WaitGroup; wg.Add(n); wg.Add(-n)`) == ["n"]
+}
+
+test "an array's length is a constant" {
+  expect counts_of(`sizes := [...]int{1, 2, 3, 4, 5}; for range sizes { <-c }`).is_empty()
+}
+
+test "a string may have fewer runes than bytes" {
+  expect counts_of(`func(s string) { for range s { <-c } }(name())`) == ["len([]rune(s))", "len(s)"]
+}
