@@ -20,7 +20,7 @@ type sample struct {
 	isFollowed bool
 }
 
-const parameters = `n, m int, xs []int, grid [][]int, s, t *Service, p *int`
+const parameters = `n, m int, xs []int, grid [][]int, s, t *Service, p *int, word string`
 
 // The tool sees these.
 const declarations = `
@@ -44,7 +44,7 @@ func strands(f func(` + parameters + `), n, m int) bool {
 	go func() {
 		defer func() { result <- recover() == nil && balance != 0 }()
 		size, grid := n, [][]int{make([]int, n), make([]int, m)}
-		f(n, m, make([]int, n), grid, service(n), service(m), &size)
+		f(n, m, make([]int, n), grid, service(n), service(m), &size, []string{"a", "é", "abc"}[n-1])
 	}()
 	return <-result
 }

@@ -2,12 +2,13 @@ package main
 
 import (
 	"fmt"
+	"regexp"
 	"slices"
 	"strings"
 )
 
 func allSamples() []sample {
-	return slices.Concat(changedCounts(), openLoops())
+	return slices.Concat(changedCounts(), openLoops(), rounds())
 }
 
 // fill puts a piece of code in place of each $.
@@ -83,4 +84,33 @@ func openLoops() (samples []sample) {
 		}
 	}
 	return samples
+}
+
+// Each way to write a loop starts the workers, and each other way receives from them.
+func rounds() (samples []sample) {
+	const values = `const fixed = "aéb"; array, ratio := [...]int{1, 2, 3, 4}, float64(n); _, _ = array, ratio`
+	followed := []string{
+		"range 3", "range 4", "range array", "range &array", "range array[:]", "range array[1:]", "range len(array)",
+		"range fixed", "range len(fixed)", "range n", "range +n", "range int64(n)", "i := -n; i < 0; i++",
+		"range n / 2 * 2", "range s.size", "range uint(s.size)", "range int(int32(s.Size()))", "range len(word)",
+	}
+	others := []string{
+		"range word", "range []byte(word)", "range len(word + `a`) - 1", "range int(ratio / 2 * 2)",
+		"x := 0.0; x < ratio; x += 0.5", "x := ratio - ratio; x < ratio; x++", "rest := word; rest != ``; rest = rest[1:]",
+	}
+
+	// The tool can't know that two inputs are equal, as the judge's are.
+	input := regexp.MustCompile(`\bn\b|s\.\w+|word`)
+	for _, first := range slices.Concat(followed, others) {
+		for _, second := range slices.Concat(followed, others) {
+			body := fmt.Sprintf("%s; for %s { SEND }; for %s { RECEIVE }", values, first, second)
+			areFollowed := slices.Contains(followed, first) && slices.Contains(followed, second)
+			samples = append(samples, sample{body, areFollowed && input.FindString(first) == input.FindString(second)})
+		}
+	}
+	return append(samples,
+		sample{"for range word { SEND }; for range word { RECEIVE }", true},
+		sample{"a, b := word[:1], `xyz`[:1]; SEND; if a == b { RECEIVE }", false},
+		sample{"a, b := word[:1], `xyz`[:1]; if a < b { SEND }", false},
+	)
 }
