@@ -7,6 +7,9 @@
   or through a second pointer, is missed: `q.Len()` is one count on both sides of `q.Pop()`, and so
   is a map's length around `prune(m)`. That can give a false "nobody is stranded". The other way,
   any call of a method of `s` between two loops over `s.jobs` would give a false alarm.
+- Should integers wrap as their types do? They don't: all are signed and have 64 bits, so a loop that
+  only goes wrong by wrapping, such as `for i := uint(2); i >= 0; i--`, is passed. Many types are in
+  files that aren't read, so the other way is to guess at every test of such a counter.
 - Should an unchecked channel fail the run? It doesn't: it's reported, and the exit code can be 0.
 - Does a channel "leave the function" if it goes to another function in the same file, or into a
   literal that's passed to `errgroup.Group.Go`? It's taken to, so those are unchecked.
@@ -30,7 +33,8 @@ Findings
 Counts
 - A count is an unknown number or length that bounds a loop, sizes a buffer or is added to a wait group. It's the same in every round of an enclosing loop, and in every worker.
 - In a loop that no counter bounds, a test such as `len(batch) == 0` or `q.Len() > 0` may go either way, though it's of a count, since each round reads it afresh.
-- Constants keep their values, so a function with hundreds of workers may be inconclusive. So is one that starts workers in an open-ended loop, unless a fault turns up.
+- A range over a string has the count `len([]rune(s))`, which is cut down to `len(s)`. Sums and comparisons of strings and floats aren't worked out.
+- Constants and the lengths of arrays keep their values, so a function with hundreds of workers may be inconclusive. So is one that starts workers in an open-ended loop, unless a fault turns up.
 - Files are read one at a time, so a constant from another file is a count. Fields and calls with the same text are the same count, unless it's over 100 bytes long, or a variable in it holds something else by then. A variable does once it or an item of it is assigned, or its address is passed. Each receive is a count of its own.
 - A count whose variable is reassigned, or has the name of an earlier one, is named with a line, as in `n (as of line 4)`.
 

@@ -15,6 +15,7 @@ import (
 	"regexp"
 	"slices"
 	"strings"
+	"unicode/utf8"
 )
 
 const maxTextBytes = 100
@@ -180,10 +181,25 @@ func (c *converter) text(node ast.Node) string {
 
 // typeOf returns the underlying type, or nil.
 func (c *converter) typeOf(e ast.Expr) types.Type {
+	if conversion, isCall := ast.Unparen(e).(*ast.CallExpr); isCall && c.info.Types[conversion.Fun].IsType() {
+		e = conversion.Fun // This is known even if what's converted isn't.
+	}
 	if known := c.info.TypeOf(e); known != nil {
 		return known.Underlying()
 	}
 	return nil
+}
+
+func (c *converter) isBasic(e ast.Expr, kinds types.BasicInfo) bool {
+	basic, isBasic := c.typeOf(e).(*types.Basic)
+	return isBasic && basic.Info()&kinds != 0
+}
+
+// isOpaque reports whether a value is of a type that the model can't add or compare. It would take
+// a float for an integer, and a string or an array for its length.
+func (c *converter) isOpaque(e ast.Expr) bool {
+	_, isArray := c.typeOf(e).(*types.Array)
+	return isArray || c.isBasic(e, types.IsString|types.IsFloat|types.IsComplex)
 }
 
 func (c *converter) isLocal(name *ast.Ident) bool {
@@ -236,7 +252,17 @@ func (c *converter) made(node ast.Node, form Form) Int {
 
 func (c *converter) expression(e ast.Expr) Int {
 	e = ast.Unparen(e)
+	if call, isCall := e.(*ast.CallExpr); isCall && c.info.Types[e].Value == nil && c.convertsInteger(call) {
+		return c.expression(call.Args[0])
+	}
 	return c.made(e, c.form(e))
+}
+
+// convertsInteger recognizes `int64(n)` and its like, but not `int(math.Ceil(x))`.
+func (c *converter) convertsInteger(call *ast.CallExpr) bool {
+	isToInteger := strings.HasPrefix(strings.TrimPrefix(builtin(call), "u"), "int") && c.info.Types[call.Fun].IsType()
+	return isToInteger && len(call.Args) == 1 &&
+		!c.isOpaque(call.Args[0]) && !strings.HasPrefix(c.text(call.Args[0]), "math.")
 }
 
 func (c *converter) expressions(list []ast.Expr) (ids []Int) {
@@ -295,6 +321,10 @@ func (c *converter) form(e ast.Expr) Form {
 			return FormReceive{c.expression(e.X)}
 		case token.NOT:
 			return FormNegation{c.expression(e.X)}
+		case token.ADD, token.SUB:
+			if !c.isOpaque(e.X) {
+				return binary(e.Op, c.made(e, FormNumber{0}), c.expression(e.X))
+			}
 		case token.AND:
 			if isGroup(c.info.TypeOf(e.X)) {
 				return c.referTo(e.X)
@@ -302,7 +332,9 @@ func (c *converter) form(e ast.Expr) Form {
 			return FormAddress{c.expression(e.X)}
 		}
 	case *ast.BinaryExpr:
-		return binary(e.Op, c.expression(e.X), c.expression(e.Y))
+		if !c.isOpaque(e.X) && !c.isOpaque(e.Y) {
+			return binary(e.Op, c.expression(e.X), c.expression(e.Y))
+		}
 	case *ast.KeyValueExpr:
 		// The parser takes a field's name for a variable that's spelled the same.
 		if key, isName := e.Key.(*ast.Ident); isName {
@@ -327,7 +359,25 @@ func isKeyed(element ast.Expr) bool {
 	return hasKey
 }
 
-func (c *converter) lengthOf(e ast.Expr) Int { return c.made(e, FormLength{c.expression(e)}) }
+// array returns the type of an array, or of one that's pointed to, or nil.
+func (c *converter) array(e ast.Expr) *types.Array {
+	kind := c.typeOf(e)
+	if pointer, isPointer := kind.(*types.Pointer); isPointer {
+		kind = pointer.Elem().Underlying()
+	}
+	array, _ := kind.(*types.Array)
+	return array
+}
+
+// measured converts something whose length is wanted. An array's is in its type.
+func (c *converter) measured(e ast.Expr) Int {
+	if array := c.array(e); array != nil && array.Len() >= 0 {
+		return c.made(e, FormList{c.made(e, FormNumber{Int(array.Len())}), []Int{c.expression(e)}})
+	}
+	return c.expression(e)
+}
+
+func (c *converter) lengthOf(e ast.Expr) Int { return c.made(e, FormLength{c.measured(e)}) }
 
 func (c *converter) subslice(e *ast.SliceExpr) Form {
 	var length Int
@@ -424,15 +474,13 @@ func (c *converter) call(e *ast.CallExpr) Form {
 	case (name == "delete" || name == "clear") && count >= 1:
 		return FormCall{CalleeOther{c.expression(e.Fun)}, append([]Int{c.changed(e.Args[0])}, c.expressions(e.Args[1:])...)}
 	case name == "len" && count == 1:
-		return FormLength{c.expression(e.Args[0])}
+		return FormLength{c.measured(e.Args[0])}
 	case name == "cap" && count == 1:
 		return FormCapacity{c.expression(e.Args[0])}
 	case name == "min" && count == 2:
 		return FormArithmetic{OperatorLeast, c.expression(e.Args[0]), c.expression(e.Args[1])}
 	case name == "max" && count == 2:
 		return FormArithmetic{OperatorGreatest, c.expression(e.Args[0]), c.expression(e.Args[1])}
-	case strings.HasPrefix(strings.TrimPrefix(name, "u"), "int") && count == 1 && c.info.Types[e.Fun].IsType():
-		return c.form(ast.Unparen(e.Args[0]))
 	}
 	if name, isName := ast.Unparen(e.Fun).(*ast.Ident); isName {
 		if helper, isHelper := c.helpers[name.Obj]; isHelper {
@@ -700,7 +748,7 @@ func (b *block) goInGroup(group ast.Expr, task *ast.FuncLit) {
 // update converts `x += y` and its like.
 func (b *block) update(target ast.Expr, op token.Token, operand Int) {
 	var value Form = FormOther{[]Int{operand}}
-	if _, isName := ast.Unparen(target).(*ast.Ident); isName {
+	if _, isName := ast.Unparen(target).(*ast.Ident); isName && !b.isOpaque(target) {
 		value = binary(op, b.expression(target), operand)
 	}
 	b.assign(target, b.target(target), b.made(target, value))
@@ -810,7 +858,8 @@ func (b *block) breakable(statement ast.Stmt, label string) {
 		}
 		b.add(s, KindRepeat{Loop{condition, b.loopBody(s.Body), b.post(s)}})
 	case *ast.RangeStmt:
-		b.add(s, KindRange{Range{b.rangeKind(s), b.expression(s.X), b.target(s.Key), b.target(s.Value), b.loopBody(s.Body)}})
+		kind, over := b.rangeOver(s.X)
+		b.add(s, KindRange{Range{kind, over, b.target(s.Key), b.target(s.Value), b.loopBody(s.Body)}})
 	case *ast.SelectStmt:
 		b.selection(s)
 	case *ast.SwitchStmt:
@@ -837,16 +886,24 @@ func (b *block) post(s *ast.ForStmt) []Int {
 	})
 }
 
-func (c *converter) rangeKind(s *ast.RangeStmt) RangeKind {
-	switch kind := c.typeOf(s.X).(type) {
+func (c *converter) rangeOver(e ast.Expr) (RangeKind, Int) {
+	if value := c.info.Types[e].Value; value != nil && value.Kind() == constant.String {
+		return RangeKindOther, c.made(e, FormNumber{utf8.RuneCountInString(constant.StringVal(value))})
+	}
+	return c.rangeKind(e), c.measured(e)
+}
+
+func (c *converter) rangeKind(e ast.Expr) RangeKind {
+	switch c.typeOf(e).(type) {
 	case *types.Chan:
 		return RangeKindChannel
 	case *types.Slice, *types.Array:
 		return RangeKindList
-	case *types.Basic:
-		if kind.Info()&types.IsInteger != 0 {
-			return RangeKindInteger
-		}
+	}
+	if c.isBasic(e, types.IsInteger) {
+		return RangeKindInteger
+	} else if c.isBasic(e, types.IsString) {
+		return RangeKindText
 	}
 	return RangeKindOther
 }

@@ -71,7 +71,7 @@ pub data Clause {
 
 pub data Loop { condition: ExpressionId, body: Block, post: Block }
 
-pub type RangeKind = channel | integer | list | other
+pub type RangeKind = channel | integer | list | text | other
 
 pub data Range { kind: RangeKind, over: ExpressionId, key: Target, value: Target, body: Block }
 

@@ -60,7 +60,7 @@ fn Lowering.amount(edit self, id: ExpressionId) -> Operand {
     return :slot(received)
   }
 
-  slot = @outside_slot(id, first_mention)
+  slot = @outside_slot(text, first_mention)
   @draft.read(slot)
 }
 
@@ -102,7 +102,7 @@ fn Lowering.formula(edit self, id: ExpressionId) -> Formula {
     }
     :field(parts) => {
       for part in parts { @escape(part, "is used in `{expression.text}`") }
-      slot = @outside_slot(id, first_mention)
+      slot = @outside_slot(expression.text, first_mention)
       return @mention(slot)
     }
     :length(of) => return :length(@amount(of))

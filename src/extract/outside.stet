@@ -8,17 +8,15 @@ fn Lowering.mention(edit self, slot: Slot) -> Formula {
 }
 
 // The identity of an expression that has just been written, whose mentions begin at `first`.
-fn Lowering.identify(edit self, id: ExpressionId, first: Size) -> Identity {
-  file = @file
+fn Lowering.identify(edit self, text: Str, first: Size) -> Identity {
   parts = @mentions[first..].map(slot => @draft.variables[slot].identity)
-  @draft.identities.of(file.expressions[id].text, parts)
+  @draft.identities.of(text, parts)
 }
 
-fn Lowering.outside_slot(edit self, id: ExpressionId, first: Size) -> Slot {
-  file = @file
-  identity = @identify(id, first)
+fn Lowering.outside_slot(edit self, text: Str, first: Size) -> Slot {
+  identity = @identify(text, first)
   parts = copy @mentions[first..]
-  slot = @outside.get(identity) else @declare_outside(file.expressions[id].text, parts)
+  slot = @outside.get(identity) else @declare_outside(text, parts)
   @outside[identity] = slot
   if @draft.context.is_deferred {
     for part in parts { @draft.variables[part].deferred_uses.push_unique(slot) }

@@ -52,11 +52,12 @@ fn Lowering.statement(edit self, statement: syntax.Statement) {
 }
 
 fn Lowering.assign(edit self, line: Int, targets: [syntax.Target], values: [ExpressionId]) {
+  file = @file
   var formulas = List<Formula>(), identities = List<Identity>()
   for value in values {
     first_mention = @mentions.size
     formulas.push(if values.size == 1 { @formula(value) } else { :value(@snapshot(value)) })
-    identities.push(@identify(value, first_mention))
+    identities.push(@identify(file.expressions[value].text, first_mention))
   }
 
   for i, target in targets {
@@ -65,7 +66,7 @@ fn Lowering.assign(edit self, line: Int, targets: [syntax.Target], values: [Expr
     }
 
     @store(line, target, formulas[i])
-    if @file.expressions[values[i]].form is (:number(_) | :address(_) | :other([_, ..])) {
+    if file.expressions[values[i]].form is (:number(_) | :address(_) | :other([_, ..])) {
       @declared_as(target, identities[i])
     }
   }
@@ -207,16 +208,28 @@ fn Lowering.drain(edit self, line: Int, range: syntax.Range) {
 
 // A range over anything else, which has a round for each item.
 fn Lowering.count(edit self, line: Int, range: syntax.Range) {
+  file = @file
+  text = file.expressions[range.over].text
   first_mention = @mentions.size
   over = @amount(range.over)
-  whole = @identify(range.over, first_mention)
+  whole = @identify(text, first_mention)
   @draft.escape(over, line, "is ranged over in a way that isn't understood")
-  rounds = @temporary(line, if range.kind is :integer { :value(over) } else { :length(over) })
+  var rounds = @temporary(line, if range.kind is :integer { :value(over) } else { :length(over) })
+
+  // A string has a round for each rune, which may be fewer than its length.
+  if range.kind is :text {
+    runes = @outside_slot("[]rune({text})", first_mention)
+    operand = @draft.read(runes)
+    rune_count = @temporary(line, :length(operand))
+    rounds = @temporary(line, :arithmetic(:least, :slot(rounds), :slot(rune_count)))
+  }
+
   index = @temporary(line, :value(:number(0)))
   open = @begin_loop()
   @draft.loop_tests[@draft.current] = @draft.current
   @ask_for_more(line, range, :less(:slot(index), :slot(rounds)), open)
-  @store(line, range.key, :value(if range.kind is :other { :unknown } else { :slot(index) }))
+  key: Operand = if range.kind is (:integer | :list) { :slot(index) } else { :unknown }
+  @store(line, range.key, :value(key))
   @store(line, range.value, :value(:unknown))
 
   // Two ranges over the same thing meet the same items.

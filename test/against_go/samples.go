@@ -90,7 +90,8 @@ func openLoops() (samples []sample) {
 func rounds() (samples []sample) {
 	const values = `const fixed = "aéb"; array, ratio := [...]int{1, 2, 3, 4}, float64(n); _, _ = array, ratio`
 	followed := []string{
-		"range 3", "range 4", "range array", "range &array", "range array[:]", "range array[1:]", "range len(array)",
+		"range 3", "range 4", "range int(4e0)", "i := 0; i < 4e0; i++", "range make([]int, 4e0)",
+		"range array", "range &array", "range array[:]", "range array[1:]", "range len(array)",
 		"range fixed", "range len(fixed)", "range n", "range +n", "range int64(n)", "i := -n; i < 0; i++",
 		"range n / 2 * 2", "range s.size", "range uint(s.size)", "range int(int32(s.Size()))", "range len(word)",
 	}
