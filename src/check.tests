@@ -65,6 +65,18 @@ test "a wait group's counter can't go below zero, or change by an unknown amount
     is :incomplete(:unknown_size(1))
 }
 
+test "a branch that Go takes isn't ruled out" {
+  body = each(
+    `var err error; defer func() { if err != nil { <-c } }(); defer shut(&err); err = nil`,
+    `type list []int; var q list; q.Fill(); if len(q) > 0 { <-c }`,
+    `for i := 0; i < 2; i++ { defer func() { if i == 0 { <-c } }() }`,
+    `var p *int; var box any = p; if box != nil { <-c }`,
+    `switch { case true: goto on; on: fallthrough; case false: <-c }`,
+  )
+
+  expect worst_of("c := make(chan int); {body}").verdict is :stranded(_, _)
+}
+
 test "what follows a loop over batches is explored" {
   body = `
     c := make(chan int)
