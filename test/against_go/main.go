@@ -27,12 +27,16 @@ const declarations = `
 type Service struct { jobs []int; size int; inner *Service }
 func (s *Service) Size() int { return s.size }
 func (s *Service) Next() []int { if s.size == 0 { return nil }; s.size--; return s.jobs }
+type List []int
+func (list *List) Push() { *list = append(*list, 1) }
 func same[T any](value T) T { return value }
 `
 
 // It doesn't see these.
 const judge = `
 var balance int
+
+func (list *List) PushElsewhere() { list.Push() }
 
 func service(n int) *Service {
 	return &Service{make([]int, n), n, &Service{jobs: make([]int, n)}}

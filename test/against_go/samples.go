@@ -8,7 +8,7 @@ import (
 )
 
 func allSamples() []sample {
-	return slices.Concat(changedCounts(), openLoops(), rounds())
+	return slices.Concat(changedCounts(), openLoops(), rounds(), conditions())
 }
 
 // fill puts a piece of code in place of each $.
@@ -114,4 +114,41 @@ func rounds() (samples []sample) {
 		sample{"a, b := word[:1], `xyz`[:1]; SEND; if a == b { RECEIVE }", false},
 		sample{"a, b := word[:1], `xyz`[:1]; if a < b { SEND }", false},
 	)
+}
+
+// A variable is changed in some way and at some time, and then tested at some time.
+func conditions() (samples []sample) {
+	changes := []string{
+		"v = List{1}", "v = append(v, 1)", "v, _ = List{1}, 0", "v.Push()", "v.PushElsewhere()", "(&v).Push()",
+		"(*List).Push(&v)", "push := v.Push; v = nil; push()", "to := &v; v = nil; to.Push()",
+		"for _, v = range []List{{1}} {}", "func() { v = List{1} }()", "same(func() { v = List{1} })()",
+	}
+	times := []string{
+		"$; TEST", "TEST; $", "defer func() { TEST }(); $", "defer func() { TEST }(); defer func() { $ }()",
+		"defer func(v List) { TEST }(v); $", "for range 2 { TEST; $ }", "test := func() { TEST }; $; test()",
+		"switch { case true: $; fallthrough; default: TEST }", "switch { case true: $; fallthrough;; default: TEST }",
+		"switch { case true: $; goto on; on: fallthrough; default: TEST }",
+		"defer func() { TEST }(); defer $; v = nil",
+	}
+	bodies := []string{
+		"for v := v; len(v) < 2; v = append(v, 1) { defer func() { TEST }() }",
+		"for v := v; len(v) < 2; v = append(v, 1) { test := func() { TEST }; defer test() }",
+		"for range 2 { v = append(v, 1); v := v[1:]; defer func() { TEST }() }",
+		"{ var v any = v; TEST }", "{ old := v; var v any; v = old; TEST }", "func(v any) { TEST }(v)",
+		"test := func(_ int, v any) { TEST }; test(0, v)", "func(old List) (v any) { defer func() { TEST }(); return old }(v)",
+	}
+	for _, time := range times {
+		for _, change := range changes {
+			isCall := strings.HasSuffix(change, ")") && !regexp.MustCompile(`^\w+ :?=`).MatchString(change)
+			if isCall || !strings.Contains(time, "defer $") {
+				bodies = append(bodies, fill(time, change))
+			}
+		}
+	}
+	for _, body := range bodies {
+		for _, test := range []string{"if v == nil { SEND }", "if v != nil { SEND }"} {
+			samples = append(samples, sample{"var v List; " + strings.ReplaceAll(body, "TEST", test), false})
+		}
+	}
+	return samples
 }
