@@ -41,7 +41,8 @@ Counts
 The model
 - A function literal is followed if it's called on the spot, by `go`, `defer` or `WaitGroup.Go`, or through a `:=` variable that's only ever called. Any other is checked as a function of its own, named like `f.func1`, and the channels that it captures are unchecked.
 - A channel is also unchecked if its variable may change while a worker or a deferred call uses it.
-- Other functions are taken to return, and not to keep the address of a variable that they're passed.
+- Other functions are taken to return, and not to keep the address of a variable that they're passed. If it's passed by `go` or `defer`, nothing is known of that variable.
+- An interface that's given a nil channel, or a nil value whose type isn't known, is taken to be nil.
 - A loop that can't affect a checked channel is taken to end, if it has a way out.
 - `os.Exit`, `log.Panic`, any `Fatal` or `FailNow`, and a `panic` end the program, which strands nobody. `runtime.Goexit`, and a `panic` in a function that defers a `recover`, are returns.
 - Each round of a loop has its own variables, as in Go 1.22 and later.

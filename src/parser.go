@@ -29,12 +29,17 @@ type converter struct {
 	// needs no types.
 	info      *types.Info
 	variables map[*ast.Object]Int
-	helpers   map[*ast.Object]Int // The literals of variables that are only ever called.
-	otherUses map[*ast.Object]int // How often each name appears without being called.
+	helpers   map[*ast.Object]helper // The literals of variables that are only ever called.
+	otherUses map[*ast.Object]int    // How often each name appears without being called.
 	lastLabel Int
 	owner     string // The declaration that's being converted, after which literals are named.
 	literals  int
 	problem   error
+}
+
+type helper struct {
+	id      Int
+	literal *ast.FuncLit
 }
 
 func Parse(source []byte) (File, error) {
@@ -51,7 +56,7 @@ func Parse(source []byte) (File, error) {
 	}
 
 	c := &converter{source: source, positions: positions, tree: tree, info: inferTypes(files, tree)}
-	c.variables, c.helpers, c.otherUses = map[*ast.Object]Int{}, map[*ast.Object]Int{}, countOtherUses(tree)
+	c.variables, c.helpers, c.otherUses = map[*ast.Object]Int{}, map[*ast.Object]helper{}, countOtherUses(tree)
 	ast.Inspect(tree, func(node ast.Node) bool {
 		switch node := node.(type) {
 		case *ast.FuncDecl:
@@ -179,12 +184,12 @@ func (c *converter) text(node ast.Node) string {
 	return strings.Join(strings.Fields(text), " ")
 }
 
-// typeOf returns the underlying type, or nil.
+// typeOf returns the underlying type, or nil if it isn't known.
 func (c *converter) typeOf(e ast.Expr) types.Type {
 	if conversion, isCall := ast.Unparen(e).(*ast.CallExpr); isCall && c.info.Types[conversion.Fun].IsType() {
 		e = conversion.Fun // This is known even if what's converted isn't.
 	}
-	if known := c.info.TypeOf(e); known != nil {
+	if known := c.info.TypeOf(e); known != nil && known.Underlying() != types.Typ[types.Invalid] {
 		return known.Underlying()
 	}
 	return nil
@@ -272,6 +277,34 @@ func (c *converter) expressions(list []ast.Expr) (ids []Int) {
 	return ids
 }
 
+// assigned converts values that go to variables of these types. An interface that's given a nil
+// pointer isn't nil itself, so the model doesn't follow such a value into one.
+func (c *converter) assigned(values []ast.Expr, targets []types.Type) []Int {
+	ids := c.expressions(values)
+	for i, value := range values[:min(len(values), len(targets))] {
+		if targets[i] != nil && types.IsInterface(targets[i]) && hasOwnNil(c.typeOf(value)) {
+			ids[i] = c.made(value, FormOther{[]Int{ids[i]}})
+		}
+	}
+	return ids
+}
+
+// hasOwnNil leaves out channels, which have to be followed wherever they go.
+func hasOwnNil(kind types.Type) bool {
+	switch kind.(type) {
+	case *types.Pointer, *types.Slice, *types.Map, *types.Signature:
+		return true
+	}
+	return false
+}
+
+func typesOf[E ast.Expr](c *converter, list []E) (found []types.Type) {
+	for _, e := range list {
+		found = append(found, c.typeOf(e))
+	}
+	return found
+}
+
 func constantForm(value constant.Value) Form {
 	if value.Kind() == constant.Bool && constant.BoolVal(value) {
 		return FormNumber{1}
@@ -302,6 +335,9 @@ func (c *converter) form(e ast.Expr) Form {
 		}
 		return FormField{}
 	case *ast.SelectorExpr:
+		if c.changesReceiver(e) {
+			return FormOther{[]Int{c.changed(e.X)}}
+		}
 		return FormField{[]Int{c.expression(e.X)}}
 	case *ast.FuncLit:
 		return FormClosure{c.literal(e)}
@@ -410,8 +446,12 @@ func (c *converter) appended(e *ast.CallExpr) Form {
 // changed converts something that a call or an assignment may change the length of.
 func (c *converter) changed(e ast.Expr) Int { return c.made(e, FormAddress{c.expression(e)}) }
 
-// changesReceiver reports whether a call passes its receiver's address without an &.
+// changesReceiver reports whether a method may get its receiver's address without an &.
 func (c *converter) changesReceiver(method *ast.SelectorExpr) bool {
+	if c.info.Uses[method.Sel] == nil { // It's declared in another file.
+		_, isSlice := c.typeOf(method.X).(*types.Slice)
+		return isSlice || c.isBasic(method.X, types.IsInteger|types.IsBoolean)
+	}
 	function, isFunction := c.info.Uses[method.Sel].(*types.Func)
 	if _, isPointer := c.typeOf(method.X).(*types.Pointer); isPointer || !isFunction {
 		return false
@@ -484,16 +524,20 @@ func (c *converter) call(e *ast.CallExpr) Form {
 	}
 	if name, isName := ast.Unparen(e.Fun).(*ast.Ident); isName {
 		if helper, isHelper := c.helpers[name.Obj]; isHelper {
-			return FormCall{CalleeLiteral{helper}, c.expressions(e.Args)}
+			return c.callOf(helper.id, helper.literal, e.Args)
 		}
 	}
 	if literal, isLiteral := ast.Unparen(e.Fun).(*ast.FuncLit); isLiteral && !isVariadic(literal) {
-		return FormCall{CalleeLiteral{c.literal(literal)}, c.expressions(e.Args)}
+		return c.callOf(c.literal(literal), literal, e.Args)
 	}
 	if method, isMethod := ast.Unparen(e.Fun).(*ast.SelectorExpr); isMethod && c.changesReceiver(method) {
 		return FormCall{CalleeOther{c.made(method, FormOther{})}, append([]Int{c.changed(method.X)}, c.expressions(e.Args)...)}
 	}
 	return FormCall{CalleeOther{c.expression(e.Fun)}, c.expressions(e.Args)}
+}
+
+func (c *converter) callOf(id Int, literal *ast.FuncLit, arguments []ast.Expr) Form {
+	return FormCall{CalleeLiteral{id}, c.assigned(arguments, typesOf(c, names(literal.Type.Params)))}
 }
 
 // referTo converts a wait group that's used in place. In the model, its variable is a reference.
@@ -528,7 +572,7 @@ func (c *converter) function(name string, receiver *ast.FieldList, signature *as
 		function.Parameters = append(function.Parameters, c.variable(parameter))
 	}
 	b := &block{converter: c, scope: scope{labels: map[string]Int{}, ways: map[string]ways{}}}
-	b.recovers = defersRecover(body)
+	b.recovers, b.resultTypes = defersRecover(body), typesOf(c, names(signature.Results))
 	if signature.Results != nil {
 		for _, field := range signature.Results.List {
 			for _, result := range field.Names {
@@ -586,15 +630,16 @@ func (c *converter) zero(name *ast.Ident, declared ast.Expr) Int {
 
 // Statements
 
-// ways holds where a break and a continue go.
-type ways struct{ out, again Int }
+// ways holds where a break, a continue and a fallthrough go, or 0 for nowhere.
+type ways struct{ out, again, nextCase Int }
 
 type scope struct {
-	results   []Int          // The function's named results, as expressions.
-	labels    map[string]Int // Where a goto goes.
-	ways      map[string]ways
-	innermost ways
-	recovers  bool // If so, a panic is taken to be a return.
+	results     []Int // The function's named results, as expressions.
+	resultTypes []types.Type
+	labels      map[string]Int // Where a goto goes.
+	ways        map[string]ways
+	innermost   ways
+	recovers    bool // If so, a panic is taken to be a return.
 }
 
 // A block collects converted statements.
@@ -758,9 +803,9 @@ func (b *block) assignment(s *ast.AssignStmt) {
 	if len(s.Lhs) == 2 && len(s.Rhs) == 1 && received(s.Rhs[0]) != nil {
 		b.add(s, KindSelect{Clauses: []Clause{b.clause(s)}})
 	} else if name, literal := b.helper(s); literal != nil {
-		b.helpers[name.Obj] = b.literal(literal)
+		b.helpers[name.Obj] = helper{b.literal(literal), literal}
 	} else {
-		b.assignAll(s, b.targets(s.Lhs), s.Rhs)
+		b.assignAll(s, b.targets(s.Lhs), typesOf(b.converter, s.Lhs), s.Rhs)
 	}
 }
 
@@ -779,8 +824,8 @@ func (c *converter) helper(s *ast.AssignStmt) (*ast.Ident, *ast.FuncLit) {
 }
 
 // assignAll gives unknown values to targets that share one expression, as in `x, err := f()`.
-func (b *block) assignAll(node ast.Node, targets []Target, values []ast.Expr) {
-	ids := b.expressions(values)
+func (b *block) assignAll(node ast.Node, targets []Target, targetTypes []types.Type, values []ast.Expr) {
+	ids := b.assigned(values, targetTypes)
 	if len(ids) != len(targets) {
 		b.add(node, KindEvaluate{b.made(values[0], FormOther{ids})})
 		ids = slices.Repeat([]Int{b.made(values[0], FormOther{})}, len(targets))
@@ -818,7 +863,7 @@ func (b *block) finish(s *ast.ReturnStmt) {
 		for _, result := range b.results {
 			targets = append(targets, TargetExisting{result})
 		}
-		b.assignAll(s, targets, s.Results)
+		b.assignAll(s, targets, b.resultTypes, s.Results)
 	}
 	b.add(s, KindFinish{b.results})
 }
@@ -835,7 +880,9 @@ func (b *block) branch(s *ast.BranchStmt) {
 		b.add(s, KindJump{ways.again})
 	case s.Tok == token.GOTO && s.Label != nil && s.Label.Obj != nil:
 		b.add(s, KindJump{b.namedLabel(s.Label)})
-	case s.Tok != token.FALLTHROUGH:
+	case s.Tok == token.FALLTHROUGH && ways.nextCase != 0:
+		b.add(s, KindJump{ways.nextCase})
+	default:
 		b.reject(s, s.Tok.String()+" has nowhere to go")
 	}
 }
@@ -989,20 +1036,11 @@ func (b *block) cases(body *ast.BlockStmt, test func(ast.Expr) Int) {
 		}
 	}
 	b.add(body, KindJump{otherwise})
+	entries = append(entries, 0)
 	for i, each := range body.List {
-		list := each.(*ast.CaseClause).Body
+		b.innermost.nextCase = entries[i+1]
 		b.add(each, KindLabel{entries[i]})
-		b.statements(list)
-		if !fallsThrough(list) {
-			b.add(each, KindJump{b.innermost.out})
-		}
+		b.statements(each.(*ast.CaseClause).Body)
+		b.add(each, KindJump{b.innermost.out})
 	}
-}
-
-func fallsThrough(list []ast.Stmt) bool {
-	if len(list) == 0 {
-		return false
-	}
-	last, isBranch := list[len(list)-1].(*ast.BranchStmt)
-	return isBranch && last.Tok == token.FALLTHROUGH
 }

@@ -22,6 +22,7 @@ pub data Variable {
   captured: Time? = none,          // When another goroutine last read it.
   written: Time? = none,
   is_written_by_defer: Bool = false,
+  is_read_after_loop: Bool = false,  // By a call that a loop has deferred.
   is_untracked: Bool = false,
   escape: Escape? = none,
 }
@@ -129,8 +130,9 @@ pub fn Draft.read(edit self, slot: Slot) -> Operand {
     if variable.is_written_by_defer { variable.is_untracked = true }
   }
 
-  if @context.stale is some((from, to)) and from < variable.declared < to {
-    variable.is_untracked = true
+  if @context.stale is some((from, to)) and variable.declared < to {
+    variable.is_read_after_loop = true
+    if from < variable.declared { variable.is_untracked = true }
   }
 
   if @context.passed_on is some((start, escape)) and variable.declared < start {
@@ -159,6 +161,11 @@ pub fn Draft.note_write(edit self, line: Int, slot: Slot) {
   if variable.owner != @context.goroutine or variable.captured is not none {
     variable.is_untracked = true
   }
+}
+
+// Notes that a for statement gives its next round a new copy of this variable.
+pub fn Draft.note_renewal(edit self, slot: Slot) {
+  if @variables[slot].is_read_after_loop { @variables[slot].is_untracked = true }
 }
 
 pub fn Draft.escape(edit self, operand: Operand, line: Int, how: Str) {

@@ -74,7 +74,7 @@ fn Lowering.escape(edit self, id: ExpressionId, how: Str) {
 
 // Passes an argument to an unknown function. If that gets a variable's address, it's taken to set
 // the variable during the call, as json.Unmarshal does, and not to keep the address.
-fn Lowering.pass(edit self, id: ExpressionId, how: Str) {
+fn Lowering.pass(edit self, id: ExpressionId, how: Str, timing: Timing) {
   file = @file
   :address(inner) = file.expressions[id].form else return @escape(id, how)
   operand = @operand(inner)
@@ -82,6 +82,9 @@ fn Lowering.pass(edit self, id: ExpressionId, how: Str) {
   if operand is :slot(slot) and file.expressions[inner].form is (:variable(_) | :field(_)) {
     @draft.note_write(file.expressions[id].line, slot)
     @draft.forget(file.expressions[id].line, slot)
+
+    // After `go` or `defer`, the call comes at a time that the model doesn't have.
+    if timing is not :now { @draft.variables[slot].is_untracked = true }
   }
 }
 

@@ -111,7 +111,7 @@ fn Lowering.call(edit self, id: ExpressionId, timing: Timing) {
   if callee is :other(function) {
     @escape(function, "is used in `{file.expressions[function].text}`")
     how = "is passed to `{file.expressions[function].text}`"
-    for argument in argument_ids { @pass(argument, how) }
+    for argument in argument_ids { @pass(argument, how, timing) }
     return
   }
 

@@ -103,7 +103,11 @@ fn Lowering.store(edit self, line: Int, target: syntax.Target, formula: Formula)
       @slots[variable] = new
       new
     }
-    :renew(variable) => @slot_of(variable)
+    :renew(variable) => {
+      renewed = @slot_of(variable)
+      @draft.note_renewal(renewed)
+      renewed
+    }
     :existing(id) => {
       place = @place(id)
       if not (place is :value(:slot(local)) and not @draft.variables[local].is_outside) {
