@@ -81,6 +81,16 @@ test "a panic that's recovered only ends its function" {
   expect strands(`go func() { runtime.Goexit(); c <- 1 }(); <-c`)
 }
 
+test "a panic or a Goexit can end more than one call, and a named function can recover" {
+  worker = each(
+    `defer func() { recover() }(); must := func() { panic(1) }; must()`,
+    `rescue := func() { recover() }; defer rescue(); panic(1)`,
+    `quit := func() { runtime.Goexit() }; quit()`,
+  )
+
+  expect strands("go func() \{ {worker}; c <- 1 }(); <-c")
+}
+
 test "a channel that's set to nil drops out of a select" {
   body = `
     a, b := c, make(chan int)
