@@ -24,11 +24,14 @@ const parameters = `n, m int, xs []int, grid [][]int, s, t *Service, p *int, wor
 
 // The tool sees these.
 const declarations = `
+import "runtime"
 type Service struct { jobs []int; size int; inner *Service }
 func (s *Service) Size() int { return s.size }
 func (s *Service) Next() []int { if s.size == 0 { return nil }; s.size--; return s.jobs }
 type List []int
 func (list *List) Push() { *list = append(*list, 1) }
+func rescue() { recover() }
+func (*Service) Rescue() { recover() }
 func same[T any](value T) T { return value }
 `
 

@@ -8,7 +8,7 @@ import (
 )
 
 func allSamples() []sample {
-	return slices.Concat(changedCounts(), openLoops(), rounds(), conditions())
+	return slices.Concat(changedCounts(), openLoops(), rounds(), conditions(), unwinding())
 }
 
 // fill puts a piece of code in place of each $.
@@ -148,6 +148,26 @@ func conditions() (samples []sample) {
 	for _, body := range bodies {
 		for _, test := range []string{"if v == nil { SEND }", "if v != nil { SEND }"} {
 			samples = append(samples, sample{"var v List; " + strings.ReplaceAll(body, "TEST", test), false})
+		}
+	}
+	return samples
+}
+
+// Something stops a call inside two others, either of which may recover.
+func unwinding() (samples []sample) {
+	rescues := []string{
+		"", "defer func() { recover() }()", "defer rescue()", "defer s.Rescue()",
+		"local := func() { recover() }; defer local()", "defer func() { func() { recover() }() }()",
+	}
+	calls := []string{"{ $ }", "func() { $ }()", "inner := func() { $ }; inner()", "defer func() { $ }()", "func() { defer func() { $ }() }()"}
+	for _, stop := range []string{"panic(1)", "runtime.Goexit()", "return"} {
+		for _, rescue := range rescues {
+			for _, call := range calls {
+				for _, layout := range []string{"SEND; RESCUE; " + fill(call, "STOP"), "SEND; " + fill(call, "RESCUE; STOP")} {
+					body := strings.NewReplacer("RESCUE", rescue, "STOP", "if n > 1 { "+stop+" }").Replace(layout)
+					samples = append(samples, sample{body + "; RECEIVE", true}, sample{"defer func() { RECEIVE }(); " + body, true})
+				}
+			}
 		}
 	}
 	return samples
