@@ -10,6 +10,9 @@
 - Should integers wrap as their types do? They don't: all are signed and have 64 bits, so a loop that
   only goes wrong by wrapping, such as `for i := uint(2); i >= 0; i--`, is passed. Many types are in
   files that aren't read, so the other way is to guess at every test of such a counter.
+- Is a worker stranded if it can never move again, but the program may yet end? It isn't taken to be.
+  So a leak before `for { if serve() != nil { log.Fatal() } }` is passed, and so is a `defer
+  wg.Wait()` that hangs during a panic. The other way, most workers would be blamed for any exit.
 - Should an unchecked channel fail the run? It doesn't: it's reported, and the exit code can be 0.
 - Does a channel "leave the function" if it goes to another function in the same file, or into a
   literal that's passed to `errgroup.Group.Go`? It's taken to, so those are unchecked.
@@ -44,7 +47,8 @@ The model
 - Other functions are taken to return, and not to keep the address of a variable that they're passed. If it's passed by `go` or `defer`, nothing is known of that variable.
 - An interface that's given a nil channel, or a nil value whose type isn't known, is taken to be nil.
 - A loop that can't affect a checked channel is taken to end, if it has a way out.
-- `os.Exit`, `log.Panic`, any `Fatal` or `FailNow`, and a `panic` end the program, which strands nobody. `runtime.Goexit`, and a `panic` in a function that defers a `recover`, are returns.
+- `os.Exit`, `log.Panic`, any `Fatal` or `FailNow`, and a `panic` that isn't recovered end the program at once, which strands nobody.
+- `runtime.Goexit` returns from all of its goroutine's calls. A `panic` returns as far as one that defers a `recover`, whether in a literal or in a function of the same file.
 - Each round of a loop has its own variables, as in Go 1.22 and later.
 - A function that nests some 2,000 levels deep, or whose helpers expand past 200,000 instructions, is inconclusive.
 

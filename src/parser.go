@@ -572,13 +572,13 @@ func (c *converter) function(name string, receiver *ast.FieldList, signature *as
 		function.Parameters = append(function.Parameters, c.variable(parameter))
 	}
 	b := &block{converter: c, scope: scope{labels: map[string]Int{}, ways: map[string]ways{}}}
-	b.recovers, b.resultTypes = defersRecover(body), typesOf(c, names(signature.Results))
+	b.within, b.resultTypes = &function, typesOf(c, names(signature.Results))
 	if signature.Results != nil {
 		for _, field := range signature.Results.List {
 			for _, result := range field.Names {
 				id := c.variable(result)
 				b.assign(result, TargetDeclare{id}, c.zero(result, field.Type))
-				b.results = append(b.results, c.made(result, FormVariable{id}))
+				b.within.Results = append(b.within.Results, c.made(result, FormVariable{id}))
 			}
 		}
 	}
@@ -587,14 +587,37 @@ func (c *converter) function(name string, receiver *ast.FieldList, signature *as
 	return push(&c.out.Functions, function)
 }
 
-func defersRecover(body *ast.BlockStmt) (found bool) {
-	ast.Inspect(body, func(node ast.Node) bool {
-		if deferred, isDefer := node.(*ast.DeferStmt); isDefer {
-			found = found || hasCall(deferred, func(call *ast.CallExpr) bool { return builtin(call) == "recover" })
+// bodyOf returns the body of the function that's called, or nil if it isn't in this file.
+func (c *converter) bodyOf(callee ast.Expr) *ast.BlockStmt {
+	switch callee := ast.Unparen(callee).(type) {
+	case *ast.FuncLit:
+		return callee.Body
+	case *ast.SelectorExpr:
+		return c.bodyOf(callee.Sel)
+	case *ast.Ident:
+		if helper, isHelper := c.helpers[callee.Obj]; isHelper {
+			return helper.literal.Body
 		}
-		_, isLiteral := node.(*ast.FuncLit)
-		return !isLiteral
-	})
+		for _, each := range c.tree.Decls {
+			function, isFunction := each.(*ast.FuncDecl)
+			if used := c.info.Uses[callee]; isFunction && used != nil && used.Pos() == function.Name.Pos() {
+				return function.Body
+			}
+		}
+	}
+	return nil
+}
+
+// recovers reports whether a deferred call stops a panic, for which it has to call recover itself.
+func (c *converter) recovers(deferred *ast.CallExpr) (found bool) {
+	if body := c.bodyOf(deferred.Fun); body != nil {
+		ast.Inspect(body, func(node ast.Node) bool {
+			call, isCall := node.(*ast.CallExpr)
+			found = found || isCall && builtin(call) == "recover"
+			_, isLiteral := node.(*ast.FuncLit)
+			return !isLiteral
+		})
+	}
 	return found
 }
 
@@ -634,12 +657,11 @@ func (c *converter) zero(name *ast.Ident, declared ast.Expr) Int {
 type ways struct{ out, again, nextCase Int }
 
 type scope struct {
-	results     []Int // The function's named results, as expressions.
+	within      *Function
 	resultTypes []types.Type
 	labels      map[string]Int // Where a goto goes.
 	ways        map[string]ways
 	innermost   ways
-	recovers    bool // If so, a panic is taken to be a return.
 }
 
 // A block collects converted statements.
@@ -740,6 +762,7 @@ func (b *block) statement(statement ast.Stmt, label string) {
 		b.add(s, KindGo{b.expression(s.Call)})
 	case *ast.DeferStmt:
 		b.add(s, KindDefer{b.expression(s.Call)})
+		b.within.Recovers = b.within.Recovers || b.recovers(s.Call)
 	case *ast.ReturnStmt:
 		b.finish(s)
 	case *ast.BlockStmt:
@@ -770,10 +793,10 @@ func (b *block) evaluate(s *ast.ExprStmt) {
 	if !isCall {
 		return
 	}
-	name := types.ExprString(call.Fun)
-	if name == "runtime.Goexit" || builtin(call) == "panic" && b.recovers {
-		b.add(s, KindFinish{b.results})
-	} else if builtin(call) == "panic" || endsProgram.MatchString(name) {
+	name := types.ExprString(ast.Unparen(call.Fun))
+	if name == "runtime.Goexit" || builtin(call) == "panic" {
+		b.add(s, KindUnwind{name == "panic"})
+	} else if endsProgram.MatchString(name) {
 		b.add(s, KindExit{})
 	}
 }
@@ -854,18 +877,18 @@ func (b *block) declaration(declaration *ast.GenDecl) {
 
 // finish sets any named results first, since a deferred call may read them.
 func (b *block) finish(s *ast.ReturnStmt) {
-	if len(b.results) == 0 {
+	if len(b.within.Results) == 0 {
 		b.add(s, KindFinish{b.expressions(s.Results)})
 		return
 	}
 	if len(s.Results) > 0 {
 		var targets []Target
-		for _, result := range b.results {
+		for _, result := range b.within.Results {
 			targets = append(targets, TargetExisting{result})
 		}
 		b.assignAll(s, targets, b.resultTypes, s.Results)
 	}
-	b.add(s, KindFinish{b.results})
+	b.add(s, KindFinish{b.within.Results})
 }
 
 func (b *block) branch(s *ast.BranchStmt) {

@@ -22,6 +22,8 @@ pub data Function {
   line: Int,
   last_line: Int,
   parameters: List<VariableId>,
+  results: List<ExpressionId>,  // Those that have names.
+  recovers: Bool,               // Whether it defers a call that stops a panic.
   body: Block,
 }
 
@@ -90,4 +92,5 @@ pub type Kind =
   | label(Label)
   | jump(Label)
   | finish(results: List<ExpressionId>)
+  | unwind(is_panic: Bool)  // Or else it's runtime.Goexit.
   | exit

@@ -6,6 +6,7 @@
 import /src/code { Action, Address, Instruction, Operand, Slot }
 import /src/flow
 import /src/model { Escape, Origin }
+import /src/syntax { FunctionId }
 import ./identity { Identities, Identity }
 
 // The number of instructions that had been written when something happened.
@@ -33,9 +34,13 @@ pub data Input { at: Address, slot: Slot }
 // The instructions from a label up to a jump back to it.
 pub data Loop { start: Address, end: Address }
 
+// A call that's in progress. Setting its slot to 1 makes its caller return as soon as it has.
+pub data Frame { function: FunctionId, ends_caller: Slot? }
+
 // Where the code that's being written will run.
 pub data Context {
   goroutine: Int = 0,
+  frames: List<Frame> = [],  // That goroutine's, with the innermost last.
   is_repeated: Bool = false,
   loop_start: Time? = none,  // Of the outermost loop around it in the same call.
   is_deferred: Bool = false,

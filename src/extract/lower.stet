@@ -5,7 +5,7 @@ part expressions, outside, statements
 import /src/code { Action, Address, Branch, Case, Formula, Operand, Slot, Test }
 import /src/model { Escape, Origin }
 import /src/syntax { ExpressionId, File, FunctionId, Label, VariableId }
-import ./draft { Context, Draft, Input, Time }
+import ./draft { Context, Draft, Frame, Input, Time }
 import ./identity { Identity }
 
 // Each call of a helper gets its own copy, so helpers that call each other can grow exponentially.
@@ -46,7 +46,12 @@ pub fn lower(file: File, id: FunctionId) -> Lowered {
 }
 
 // A parameter that has no argument is unknown.
-fn Lowering.function_body(edit self, id: FunctionId, arguments: [Operand]) {
+fn Lowering.function_body(
+  edit self,
+  id: FunctionId,
+  arguments: [Operand],
+  ends_caller: Slot? = none,
+) {
   if @draft.code.size > most_instructions { fail TooLarge {} }
   file = @file
   function = file.functions[id]
@@ -58,7 +63,9 @@ fn Lowering.function_body(edit self, id: FunctionId, arguments: [Operand]) {
     @store(function.line, :declare(parameter), :value(argument))
   }
 
+  @draft.context.frames.push(Frame { function: id, ends_caller })
   @block(function.body)
+  _ = @draft.context.frames.pop()
   @draft.emit(function.last_line, :finish)
   @labels = outer_labels
   @deferred = outer_deferred
@@ -89,6 +96,7 @@ fn Lowering.context_for(edit self, timing: Timing) -> Context {
     :concurrent => {
       @goroutines += 1
       context.goroutine = @goroutines
+      context.frames.clear()
       context.is_deferred = false
     }
     :deferred => {
@@ -122,6 +130,7 @@ fn Lowering.call(edit self, id: ExpressionId, timing: Timing) {
   }
 
   for argument in argument_ids { arguments.push(@snapshot(argument)) }
+  ends_caller: Slot? = if timing is :now { @temporary(line, :value(:number(0))) } else { none }
   entry = @draft.label()
   @draft.emit(line, match timing {
     :now => :call(entry)
@@ -133,7 +142,7 @@ fn Lowering.call(edit self, id: ExpressionId, timing: Timing) {
   context = @context_for(timing)
   detour = @begin_detour(entry, context)
   if callee is :literal(function) {
-    @function_body(function, arguments)
+    @function_body(function, arguments, ends_caller)
   } else {
     for argument in arguments { _ = @reread(argument) }
     @operate(line, callee, arguments)
@@ -142,6 +151,36 @@ fn Lowering.call(edit self, id: ExpressionId, timing: Timing) {
 
   if timing is :deferred { @deferred.push((body_start, @draft.now())) }
   @end_detour(detour)
+  if ends_caller is some(slot) and @draft.variables[slot].written is not none {
+    @finish_if(line, slot)
+  }
+}
+
+fn Lowering.finish_if(edit self, line: Int, slot: Slot) {
+  otherwise = @draft.label()
+  @draft.emit(line, :branch(Branch { test: :is_true(:slot(slot)), otherwise }))
+  @draft.emit(line, :finish)
+  @draft.place(otherwise)
+}
+
+// A Goexit ends all of its goroutine's calls. A panic ends them as far as one that recovers, or
+// else it ends the program.
+fn Lowering.unwind(edit self, line: Int, is_panic: Bool) {
+  file = @file
+  var ended = copy @draft.context.frames
+  if is_panic {
+    rescuer = ended.find_last_where(frame => file.functions[frame.function].recovers)
+      else return @draft.emit(line, :exit)
+    for result in file.functions[ended[rescuer].function].results { @escape(result, "is returned") }
+    ended.remove_range(0, rescuer + 1)
+  }
+
+  for slot in ended.filter_map(frame => frame.ends_caller) {
+    @draft.note_write(line, slot)
+    @draft.emit(line, :assign(slot, :value(:number(1))))
+  }
+
+  @draft.emit(line, :finish)
 }
 
 fn Lowering.operate(edit self, line: Int, callee: syntax.Callee, arguments: [Operand]) {

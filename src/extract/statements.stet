@@ -47,6 +47,7 @@ fn Lowering.statement(edit self, statement: syntax.Statement) {
       for result in results { @escape(result, "is returned") }
       @draft.emit(line, :finish)
     }
+    :unwind(is_panic) => @unwind(line, is_panic)
     :exit => @draft.emit(line, :exit)
   }
 }
