@@ -97,6 +97,17 @@ test "a step isn't said to be at a line that doesn't exist" with scenarios {
   })
 }
 
+test "a channel isn't passed over for its type, or for never being made" with scenarios {
+  body = each(
+    `c := make(photos.Results); go func() { c <- 1 }()`,
+    `c := make(chan int); var done chan bool; go func() { c <- 1; done <- true }(); <-c`,
+  )
+
+  with_tool(() => {
+    expect run_on(body).stdout.starts_with("a.go:1: f: can strand a worker\n")
+  })
+}
+
 test "a panic is a fault too" with scenarios {
   stdout = """
     a.go:1: f: can panic
