@@ -110,3 +110,35 @@ test "a wait group that's copied isn't taken for the original" {
   body = `_ = make(chan int); var wg sync.WaitGroup; go func(g sync.WaitGroup) { g.Done() }(wg)`
   expect model_of(body).origin(1).escape is not none
 }
+
+test "a local channel that goes wrong never passes, however it's declared and used" {
+  declaration = each(
+    `c := make(chan int)`,
+    `type queue chan int; c := make(queue)`,
+    `c := make(Queue)`,
+    `k, c := 1, (make(other.Queue[int], 0))`,
+    `var c = make(other.Queue)`,
+    `var c other.Queue; c = make(other.Queue)`,
+    `var c chan int`,
+    `var forgotten chan int; c := forgotten`,
+  )
+
+  use = each(
+    `go func() { c <- 1 }()`,
+    `use(<-c)`,
+    `select { case <-(c): }`,
+    `close(c); close(c)`,
+    `for range c {}; close(c)`,
+  )
+
+  model = model_of("_ = make(chan int); {declaration}; {use}")
+  trials = check.trials(model, Bounds { workers: 1, limit: 10_000 })
+  expect check.worst(trials).verdict is (:stranded(_, _) | :panics(_, _, _))
+}
+
+test "a channel that may be set out of sight isn't taken for one that's never made" {
+  setting =
+    each(`c = other`, `open(&c)`, `once.Do(func() { c = other })`, `c = <-all`, `c, _ = open()`)
+  model = model_of("_ = make(chan int); var c chan int; {setting}; d := c; <-d")
+  expect check.passes(model, Bounds { workers: 1, limit: 10_000 })
+}
