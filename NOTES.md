@@ -43,6 +43,8 @@ Counts
 
 The model
 - A function literal is followed if it's called on the spot, by `go`, `defer` or `WaitGroup.Go`, or through a `:=` variable that's only ever called. Any other is checked as a function of its own, named like `f.func1`, and the channels that it captures are unchecked.
+- `make(T)`, for a T from another file, is taken for a channel only if its variable is sent on, received from or closed.
+- A channel that's never made is nil, and holds up whoever uses it. That's only seen in a function that has a checked channel too.
 - A channel is also unchecked if its variable may change while a worker or a deferred call uses it.
 - Other functions are taken to return, and not to keep the address of a variable that they're passed. If it's passed by `go` or `defer`, nothing is known of that variable.
 - An interface that's given a nil channel, or a nil value whose type isn't known, is taken to be nil.

@@ -29,8 +29,10 @@ type converter struct {
 	// needs no types.
 	info      *types.Info
 	variables map[*ast.Object]Int
-	helpers   map[*ast.Object]helper // The literals of variables that are only ever called.
-	otherUses map[*ast.Object]int    // How often each name appears without being called.
+	helpers   map[*ast.Object]helper   // The literals of variables that are only ever called.
+	otherUses map[*ast.Object]int      // How often each name appears without being called.
+	channels  map[*ast.Object]bool     // The variables that are sent on, received from or closed.
+	givenTo   map[ast.Expr]*ast.Object // The variable that each value is assigned to.
 	lastLabel Int
 	owner     string // The declaration that's being converted, after which literals are named.
 	literals  int
@@ -57,6 +59,7 @@ func Parse(source []byte) (File, error) {
 
 	c := &converter{source: source, positions: positions, tree: tree, info: inferTypes(files, tree)}
 	c.variables, c.helpers, c.otherUses = map[*ast.Object]Int{}, map[*ast.Object]helper{}, countOtherUses(tree)
+	c.findChannels()
 	ast.Inspect(tree, func(node ast.Node) bool {
 		switch node := node.(type) {
 		case *ast.FuncDecl:
@@ -136,6 +139,41 @@ func countOtherUses(tree *ast.File) map[*ast.Object]int {
 		return true
 	})
 	return uses
+}
+
+// objectOf returns what a name stands for, or nil for any other expression.
+func objectOf(e ast.Expr) *ast.Object {
+	if name, isName := ast.Unparen(e).(*ast.Ident); isName {
+		return name.Obj
+	}
+	return nil
+}
+
+// findChannels goes by how variables are used, since a channel's type may be in another file.
+func (c *converter) findChannels() {
+	c.channels, c.givenTo = map[*ast.Object]bool{}, map[ast.Expr]*ast.Object{}
+	ast.Inspect(c.tree, func(node ast.Node) bool {
+		switch node := node.(type) {
+		case *ast.SendStmt:
+			c.channels[objectOf(node.Chan)] = true
+		case *ast.UnaryExpr:
+			c.channels[objectOf(received(node))] = true
+		case *ast.CallExpr:
+			if builtin(node) == "close" && len(node.Args) == 1 {
+				c.channels[objectOf(node.Args[0])] = true
+			}
+		case *ast.AssignStmt:
+			for i := range min(len(node.Lhs), len(node.Rhs)) {
+				c.givenTo[ast.Unparen(node.Rhs[i])] = objectOf(node.Lhs[i])
+			}
+		case *ast.ValueSpec:
+			for i := range min(len(node.Names), len(node.Values)) {
+				c.givenTo[ast.Unparen(node.Values[i])] = node.Names[i].Obj
+			}
+		}
+		return true
+	})
+	delete(c.channels, nil)
 }
 
 func declarationName(declaration *ast.FuncDecl) string {
@@ -234,7 +272,7 @@ func (c *converter) makesChannel(call *ast.CallExpr) bool {
 	}
 	_, isWritten := ast.Unparen(call.Args[0]).(*ast.ChanType)
 	_, isNamed := c.typeOf(call.Args[0]).(*types.Chan)
-	return isWritten || isNamed
+	return isWritten || isNamed || c.channels[c.givenTo[call]]
 }
 
 // Expressions
@@ -970,7 +1008,9 @@ func (c *converter) rangeKind(e ast.Expr) RangeKind {
 	case *types.Slice, *types.Array:
 		return RangeKindList
 	}
-	if c.isBasic(e, types.IsInteger) {
+	if c.channels[objectOf(e)] {
+		return RangeKindChannel
+	} else if c.isBasic(e, types.IsInteger) {
 		return RangeKindInteger
 	} else if c.isBasic(e, types.IsString) {
 		return RangeKindText

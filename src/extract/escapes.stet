@@ -12,23 +12,42 @@ fn escape_through(variable: Variable, origin: Origin) -> Escape? {
   Escape { line: origin.line, how }
 }
 
+// Leads from each slot to those that it's copied into.
+fn copy_graph(draft: Draft) -> Graph {
+  var copies = List.filled(draft.variables.size, List<Int>())
+  for instruction in draft.code {
+    if instruction.action is :assign(to, :value(:slot(from))) { copies[from].push(to) }
+  }
+
+  Graph.of_lists(copies)
+}
+
+// For each slot, whether it ever holds anything but nil. A channel that doesn't was never made.
+fn ever_set(draft: Draft) -> List<Bool> {
+  var given = List<Int>()
+  for slot, variable in draft.variables {
+    if variable.is_untracked { given.push(slot) }
+  }
+
+  for instruction in draft.code {
+    if instruction.action is :assign(_, :value(:nil | :slot(_))) { continue }
+    for slot in flow.writes(instruction.action) { given.push(slot) }
+  }
+
+  copy_graph(draft).reached(given)
+}
+
 // For each site that can be reached, the slots that may ever hold what it makes.
 fn holders(draft: Draft) -> Map<Site, List<Slot>> {
   is_reached = flow.graph_of(draft.code).reached([0])
-  var copies = List.filled(draft.variables.size, List<Int>()), made = Map<Site, List<Int>>()
+  var made = Map<Site, List<Int>>()
   for at, instruction in draft.code {
-    match instruction.action {
-      :assign(to, :value(:slot(from))) => copies[from].push(to)
-      :make_channel(slot, site, _) | :make_group(slot, site) if is_reached[at] =>
-        made.get_or_insert(site, []).push(slot)
-      else => {}
-    }
+    (:make_channel(slot, site, _) | :make_group(slot, site)) = instruction.action else continue
+    if is_reached[at] { made.get_or_insert(site, []).push(slot) }
   }
 
-  copy_graph = Graph.of_lists(copies)
-  Map.of_pairs(
-    made.map((site, slots) => (site, copy_graph.reachable(slots).map(slot => Size(slot))))
-  )
+  copies = copy_graph(draft)
+  Map.of_pairs(made.map((site, slots) => (site, copies.reachable(slots).map(slot => Size(slot)))))
 }
 
 fn is_checked_site(origins: Map<Site, Origin>, site: Site) -> Bool {
@@ -63,12 +82,13 @@ pub fn remove_escaped(edit draft: Draft) -> Map<Site, Origin> {
     if escapes.is_empty() { holds_checked.extend(slots) }
   }
 
+  is_set = ever_set(draft)
   for edit instruction in draft.code {
     action = flow.with_operands(instruction.action, operand => {
       if operand is :slot(slot) and draft.variables[slot].is_untracked { :unknown } else { operand }
     })
 
-    is_checked = flow.reads(action).any(slot => holds_checked.has(slot))
+    is_checked = flow.reads(action).any(slot => holds_checked.has(slot) or not is_set[slot])
     instruction.action = match action {
       :make_channel(slot, site, _) | :make_group(slot, site)
         if not is_checked_site(origins, site) => :assign(slot, :value(:not_nil))
