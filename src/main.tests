@@ -71,6 +71,19 @@ test "buffers that were rechecked together are all printed" with scenarios {
   })
 }
 
+test "a size that can't be written as it stands comes with a note" with scenarios {
+  body =
+    "c := make(chan int)\nqueue := open()\nfor job := range queue \{ go func() \{ c <- job }() }"
+  with_tool(() => {
+    expect run_on(body).stdout.lines().last_items(5)[..4] == [
+      "  remedy: give `c`, made at line 1, a buffer of rounds(queue)",
+      "  rechecked: nobody is stranded then, with rounds(queue) from 1 to 3",
+      "  note: rounds(queue) gets its value at line 2, after `c` is made",
+      "  note: rounds(queue) isn't Go, but stands for how many rounds a range over it has",
+    ]
+  })
+}
+
 test "a size that can't be known is inconclusive" with scenarios {
   stdout = """
     a.go:1: f: inconclusive: the size at line 1 isn't known
