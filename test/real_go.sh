@@ -58,3 +58,53 @@ size=$("$PROGRAM" grid.go | sed -n 's/^  remedy: give `results`.* a buffer of //
 test "$size" = '2*(n>>1)*(n|2)'
 sed "s/make(chan int)/make(chan int, $size)/" grid.go > mended.go
 test "$(go run driver.go mended.go 20s)" = 0
+
+# However the workers are counted, a remedy that has no note can be pasted in, and works. One whose
+# count is plain and known from the start has no note.
+cat > elsewhere.go <<'GO'
+package main
+
+var settings = struct{ sizes []int }{make([]int, 20)}
+var later []int
+
+func many() int { return 20 }
+
+func queue() chan int {
+	jobs := make(chan int)
+	go func() { for range 20 { jobs <- 1 }; close(jobs) }()
+	return jobs
+}
+GO
+while IFS='|' read -r is_plain before loop; do
+  cat > pool.go <<GO
+package main
+
+func makeThumbnails(_ []byte, sizes []int) {
+	s, grid := &struct{ sizes []int }{}, [][]int{nil}
+	grid[0] = sizes[:5]
+	results := make(chan int)
+	_ = s; $before
+	for $loop { go func() { results <- 1 }() }
+}
+GO
+  "$PROGRAM" pool.go > out || test $? = 1
+  if [ "$is_plain" = no ] && grep -q '^  note: ' out; then continue; fi
+  size=$(sed -n 's/^  remedy: give `results`.* a buffer of //p' out)
+  sed "s/make(chan int)/make(chan int, $size)/" pool.go > mended.go
+  if grep '^  note: ' out || [ "$(go run driver.go elsewhere.go mended.go 20s)" != 0 ]; then
+    echo "a buffer of $size doesn't simply mend: $before; for $loop"
+    exit 1
+  fi
+done <<'LOOPS'
+yes||range sizes
+yes||range grid[0]
+yes|all := sizes|range all
+yes||_, _ = range settings.sizes
+yes||i := 0; i < many(); i++
+no||range many()
+no||range queue()
+no|later := func() []int { return sizes }()|range later
+no|s = &settings|range s.sizes
+no|s.sizes = sizes|range s.sizes
+no|grid[0] = sizes|range grid[0]
+LOOPS
