@@ -56,6 +56,7 @@ The model
 
 Remedies
 - The size that's recommended lets every send finish without waiting, so it may be more than the least that works. If the need grows over the counts that were tried, it's written with a count and not as a fixed number. If a sender would fill any buffer, only a size of 1 is tried.
+- A `note:` line says if a size has a count that only gets its value after the `make`, or one that's named like `rounds(x)`. That's for a range over what may be a number, a channel or a function.
 - Each recheck gets the whole limit again.
 
 Input

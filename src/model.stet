@@ -9,8 +9,14 @@ pub data Escape { line: Int, how: Text }
 // the code treats it like one from outside, which never holds anyone up.
 pub data Origin { name: Text, line: Int, is_channel: Bool, escape: Escape? = none }
 
-// A number that the function doesn't fix, such as `len(sizes)`. It's assigned at this address.
-pub data Count { name: Text, at: Address }
+// A number that the function doesn't fix, such as `len(sizes)`.
+pub data Count {
+  name: Text,
+  at: Address,  // Where it's assigned.
+  line: Int,
+  made_before: List<Site>,  // The channels that are made before it has its value.
+  is_go: Bool,  // Its name is made up if it counts the rounds of a range over an unknown type.
+}
 
 pub data Model {
   name: Text,

@@ -967,6 +967,9 @@ func (b *block) breakable(statement ast.Stmt, label string) {
 		b.add(s, KindRepeat{Loop{condition, b.loopBody(s.Body), b.post(s)}})
 	case *ast.RangeStmt:
 		kind, over := b.rangeOver(s.X)
+		if b.typeOf(s.X) == nil && kind == RangeKindOther && s.Value != nil {
+			kind = RangeKindCollection // Neither a number nor a channel gives two values.
+		}
 		b.add(s, KindRange{Range{kind, over, b.target(s.Key), b.target(s.Value), b.loopBody(s.Body)}})
 	case *ast.SelectStmt:
 		b.selection(s)
@@ -1007,6 +1010,8 @@ func (c *converter) rangeKind(e ast.Expr) RangeKind {
 		return RangeKindChannel
 	case *types.Slice, *types.Array:
 		return RangeKindList
+	case *types.Map:
+		return RangeKindCollection
 	}
 	if c.channels[objectOf(e)] {
 		return RangeKindChannel

@@ -2,7 +2,7 @@
 import ./check { Bounds, Trial }
 import ./extract/extract { Extracted }
 import ./machine { Panic }
-import ./model { Escape, Model, Origin }
+import ./model { Count, Escape, Model, Origin }
 import ./remedy { Advice }
 import ./schedule { Schedule }
 import ./search { Gap }
@@ -82,6 +82,29 @@ fn advice_lines(model: Model, bounds: Bounds, advice: Advice) -> List<Text> {
   }
 }
 
+// Says why a recommended size can't be written just as it's printed.
+fn note_lines(advice: Advice) -> List<Text> {
+  :enlarge(found) = advice else return []
+  var notes = List<Text>()
+  for site, size in found.buffers {
+    channel = found.model.origin(site).name
+    for position in size.counts() {
+      Count { name, line, made_before, is_go, .. } = found.model.counts[position]
+      if made_before.has(site) {
+        notes.push("note: {name} gets its value at line {line}, after `{channel}` is made")
+      }
+
+      if not is_go {
+        notes.push_unique(
+          "note: {name} isn't Go, but stands for how many rounds a range over it has"
+        )
+      }
+    }
+  }
+
+  notes
+}
+
 spec fn has_checked_channel(model: Model) -> Bool {
   any origin in model.origins.values() { origin.is_channel and origin.escape is none }
 }
@@ -137,7 +160,9 @@ fn findings(model: Model, bounds: Bounds) -> Report {
       var lines: List<Text> = ["{harm}{values_text(model, trial)}"]
       lines += schedule_lines(model, schedule)
       lines += story.waits(model, schedule, waiting).map(wait => "stranded: {wait}")
-      lines += advice_lines(model, bounds, remedy.advise(model, bounds, schedule, waiting))
+      advice = remedy.advise(model, bounds, schedule, waiting)
+      lines += advice_lines(model, bounds, advice)
+      lines += note_lines(advice)
       Report { outcome: :faulty, lines }
     }
   }

@@ -18,6 +18,14 @@ fn Term.value(self, counts: [Int]) -> Int {
 
 pub fn Sizing.value(self, counts: [Int]) -> Int { @factor * @term.value(counts) + @extra }
 
+// The counts that it's written with.
+pub fn Sizing.counts(self) -> Set<Size> {
+  match @term {
+    :sum(parts) => Set.of(parts)
+    :product(first, second) => Set.of([first, second])
+  }
+}
+
 const operators = ascii_set("+-*/%&|^<>")
 
 // A count may be named by an expression such as `n>>1`, and `2*n>>1` isn't twice that.

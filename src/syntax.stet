@@ -73,7 +73,8 @@ pub data Clause {
 
 pub data Loop { condition: ExpressionId, body: Block, post: Block }
 
-pub type RangeKind = channel | integer | list | text | other
+// A collection has a length, but its keys needn't be positions.
+pub type RangeKind = channel | integer | list | text | collection | other
 
 pub data Range { kind: RangeKind, over: ExpressionId, key: Target, value: Target, body: Block }
 

@@ -6,20 +6,23 @@ import /src/model { Count }
 import ./draft { Draft, Input }
 import ./slice { Slice }
 
-// A slot that's used as a number, either itself or by its length.
-data Use { slot: Slot, is_length: Bool }
+// How a slot is used as a number. A count is named by the first of these that applies.
+type Measure = itself | length | rounds
+
+data Use { slot: Slot, measure: Measure }
 
 fn direct_uses(instruction: Instruction) -> List<Use> {
-  flow.reads(instruction.action).map(slot => Use { slot, is_length: false })
+  flow.reads(instruction.action).map(slot => Use { slot, measure: :itself })
 }
 
 // The uses that this one comes from, if the instruction sets its slot.
-fn sources(instruction: Instruction, use: Use) -> List<Use> {
+fn sources(draft: Draft, instruction: Instruction, use: Use) -> List<Use> {
   :assign(slot, formula) = instruction.action else return []
   if slot != use.slot { return [] }
   match formula {
-    :value(:slot(from)) => [Use { slot: from, is_length: use.is_length }]
-    :length(:slot(from)) => [Use { slot: from, is_length: true }]
+    :value(:slot(from)) => [Use { slot: from, measure: use.measure }]
+    :length(:slot(from)) if draft.untyped_rounds.has(slot) => [Use { slot: from, measure: :rounds }]
+    :length(:slot(from)) => [Use { slot: from, measure: :length }]
     :arithmetic(_, _, _) => direct_uses(instruction)
     :value(_) | :length(_) | :capacity(_) => []
   }
@@ -34,23 +37,33 @@ pub fn find(draft: Draft, slice: Slice) -> List<Count> {
     if draft.loop_tests.has(at) or instruction.action is :make_channel(_, _, _) {
       starts.extend(direct_uses(instruction))
     } else if instruction.action is :add(_, :slot(slot)) {
-      starts.push(Use { slot, is_length: false })
+      starts.push(Use { slot, measure: :itself })
     }
   }
 
-  uses = graph.reachable(starts, use => kept.flat_map(instruction => sources(instruction, use)))
+  uses = graph.reachable(starts, use => kept.flat_map(each => sources(draft, each, use)))
   draft.inputs.filter_map(input => {
-    Input { at, slot } = input
-    is_direct = uses.has(Use { slot, is_length: false })
-    if not slice.is_kept[at] or not (is_direct or uses.has(Use { slot, is_length: true })) {
-      return none
-    }
-
-    variable = draft.variables[slot]
-    name = if is_direct { variable.name } else { "len({variable.name})" }
-    line = draft.code[at].line
-    Count { at, name: if is_ambiguous(draft, slot) { "{name} (as of line {line})" } else { name } }
+    if not slice.is_kept[input.at] { return none }
+    measure = try Measure.all.first_where(each => uses.has(Use { slot: input.slot, measure: each }))
+    count_of(draft, input, measure)
   })
+}
+
+fn count_of(draft: Draft, input: Input, measure: Measure) -> Count {
+  variable = draft.variables[input.slot]
+  line = draft.code[input.at].line
+  var name: Text = match measure {
+    :itself => variable.name
+    :length => "len({variable.name})"
+    :rounds => "rounds({variable.name})"
+  }
+
+  if is_ambiguous(draft, input.slot) { name += " (as of line {line})" }
+  made_before = draft.code[..input.known_from].filter_map(instruction => {
+    if instruction.action is :make_channel(_, site, _) { site } else { none }
+  })
+
+  Count { name, at: input.at, line, made_before, is_go: measure is not :rounds }
 }
 
 // Whether a variable's name may stand for another value where a recommended size is written.

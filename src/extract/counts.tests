@@ -11,7 +11,9 @@ expect counts_of(`k := len(s.jobs); for range s.jobs { <-c }; _ = make(chan int,
   == ["len(s.jobs)"]
 
 expect counts_of(`for i := 0; i < runtime.NumCPU(); i++ { <-c }`) == ["runtime.NumCPU()"]
-expect counts_of(`files, err := list(); for range files { <-c }`) == ["len(files)"]
+expect counts_of(`files, err := list(); for range files { <-c }`) == ["rounds(files)"]
+expect counts_of(`files, err := list(); for _, file := range files { <-c }`) == ["len(files)"]
+expect counts_of(`seen := map[int]bool{}; for range seen { <-c }`) == ["len(seen)"]
 
 expect counts_of(`var all []int; decode(&all); for range all { <-c }`)
   == ["len(all) (as of line 2)"]

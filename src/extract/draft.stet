@@ -12,12 +12,15 @@ import ./identity { Identities, Identity }
 // The number of instructions that had been written when something happened.
 pub type Time = Size
 
+// A place in the code and in the source.
+pub data Point { at: Address, line: Int }
+
 pub data Variable {
   name: Text,
   owner: Int,  // The goroutine that declares it.
   declared: Time,
-  identity: Identity,              // Of what it holds now.
-  line: Int = 0,                   // Where it was last set.
+  identity: Identity,  // Of what it holds now.
+  last_set: Point,
   deferred_uses: List<Slot> = [],  // Its fields and the like, if a deferred call reads them.
   is_outside: Bool = false,        // A field, say, which may change at any time.
   captured: Time? = none,          // When another goroutine last read it.
@@ -29,7 +32,8 @@ pub data Variable {
 }
 
 // An instruction that gives a variable an unknown value, which may turn out to be a count.
-pub data Input { at: Address, slot: Slot }
+// An outside value's is in the prologue, though in Go it may only be known from a later address.
+pub data Input { at: Address, slot: Slot, known_from: Address }
 
 // The instructions from a label up to a jump back to it.
 pub data Loop { start: Address, end: Address }
@@ -57,6 +61,7 @@ pub data Draft {
   origins: List<Origin> = [],
   inputs: List<Input> = [],
   loops: List<Loop> = [],
+  untyped_rounds: Set<Slot> = Set(),  // Each counts a range over what may have no `len`.
 
   // Branches that compare a loop's counter with its bound, each with the start of that loop.
   loop_tests: Map<Address, Address> = Map(),
@@ -115,15 +120,23 @@ pub fn Draft.note_repeated_defers(edit self, label: Address, spans: [(Time, Time
   }
 }
 
-pub fn Draft.declare(edit self, name: Str) -> Slot {
+pub fn Draft.declare(edit self, name: Str, line: Int = 0) -> Slot {
   identity = @identities.fresh()
-  @variables.push(Variable { name, owner: @context.goroutine, declared: @now(), identity })
+  last_set = Point { at: @current, line }
+  @variables.push(Variable {
+    name,
+    owner: @context.goroutine,
+    declared: @now(),
+    identity,
+    last_set,
+  })
+
   @variables.size - 1
 }
 
-pub fn Draft.declare_outside(edit self, name: Str, line: Int) -> Slot {
+pub fn Draft.declare_outside(edit self, name: Str, last_set: Point) -> Slot {
   identity = @identities.fresh()
-  @variables.push(Variable { name, owner: 0, declared: 0, identity, line, is_outside: true })
+  @variables.push(Variable { name, owner: 0, declared: 0, identity, last_set, is_outside: true })
   @variables.size - 1
 }
 
@@ -150,7 +163,7 @@ pub fn Draft.read(edit self, slot: Slot) -> Operand {
 // Notes that a variable's fields or items may no longer be what they were.
 pub fn Draft.note_change(edit self, line: Int, slot: Slot) {
   @variables[slot].identity = @identities.fresh()
-  @variables[slot].line = line
+  @variables[slot].last_set = Point { at: @current, line }
   for use in replace(edit @variables[slot].deferred_uses, []) {
     @variables[use].is_untracked = true
   }
@@ -179,8 +192,8 @@ pub fn Draft.escape(edit self, operand: Operand, line: Int, how: Str) {
   }
 }
 
-pub fn Draft.input(edit self, line: Int, slot: Slot) {
-  @inputs.push(Input { at: @current, slot })
+pub fn Draft.input(edit self, line: Int, slot: Slot, known_from: Address? = none) {
+  @inputs.push(Input { at: @current, slot, known_from: known_from else @current })
   @emit(line, :assign(slot, :value(:unknown)))
 }
 

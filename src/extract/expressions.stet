@@ -18,8 +18,7 @@ fn Lowering.reread(edit self, operand: Operand) -> Operand {
 
 // Declares a variable that's about to be given this value.
 fn Lowering.declare(edit self, name: Str, line: Int, formula: Formula) -> Slot {
-  slot = @draft.declare(name)
-  @draft.variables[slot].line = line
+  slot = @draft.declare(name, line)
   if formula is :value(:slot(from)) {
     @draft.variables[slot].identity = @draft.variables[from].identity
   }
@@ -140,7 +139,7 @@ fn Lowering.formula(edit self, id: ExpressionId) -> Formula {
       @receive(from, channel, ok: none)
 
       // Each receive gives another value, so `(<-c).jobs` is never the same count twice.
-      received = @declare("", line, :value(:unknown))
+      received = @draft.declare("", line)
       @mentions.push(received)
     }
     :address(of) => {

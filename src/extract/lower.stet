@@ -5,7 +5,7 @@ part expressions, outside, statements
 import /src/code { Action, Address, Branch, Case, Formula, Operand, Slot, Test }
 import /src/model { Escape, Origin }
 import /src/syntax { ExpressionId, File, FunctionId, Label, VariableId }
-import ./draft { Context, Draft, Frame, Input, Time }
+import ./draft { Context, Draft, Frame, Input, Point, Time }
 import ./identity { Identity }
 
 // Each call of a helper gets its own copy, so helpers that call each other can grow exponentially.
@@ -21,7 +21,7 @@ type Lowering {
   draft: Draft = Draft {},
   slots: Map<VariableId, Slot> = Map(),
   outside: Map<Identity, Slot> = Map(),
-  prologue: List<(Int, Slot)> = [],  // Each outside value, with the line that it dates from.
+  prologue: List<(Point, Slot)> = [],  // Each outside value, and where it dates from.
   mentions: List<Slot> = [],  // The variables that the innermost function has named, in order.
   sites: Map<ExpressionId, code.Site> = Map(),
   labels: Map<Label, Address> = Map(),  // Those of the innermost function.
@@ -40,7 +40,7 @@ pub fn lower(file: File, id: FunctionId) -> Lowered {
 
   // Only now is it known which outside values the body reads.
   lowering.draft.place(prologue)
-  for (line, slot) in lowering.prologue { lowering.draft.input(line, slot) }
+  for (since, slot) in lowering.prologue { lowering.draft.input(since.line, slot, since.at) }
   lowering.draft.emit_toward(0, :skip, body)
   Lowered { draft: lowering.draft, passed_on: lowering.passed_on }
 }

@@ -27,9 +27,10 @@ fn Lowering.outside_slot(edit self, text: Str, first: Size) -> Slot {
 
 // It has had its value since the last of its parts was set.
 fn Lowering.declare_outside(edit self, name: Str, parts: [Slot]) -> Slot {
-  line = parts.map(part => @draft.variables[part].line).max() else @first_line
-  slot = @draft.declare_outside(name, line)
-  @prologue.push((line, slot))
+  points = parts.map(part => @draft.variables[part].last_set)
+  since = points.max_by(point => point.at) else Point { at: 0, line: @first_line }
+  slot = @draft.declare_outside(name, since)
+  @prologue.push((since, slot))
   slot
 }
 

@@ -220,6 +220,7 @@ fn Lowering.count(edit self, line: Int, range: syntax.Range) {
   whole = @identify(text, first_mention)
   @draft.escape(over, line, "is ranged over in a way that isn't understood")
   var rounds = @temporary(line, if range.kind is :integer { :value(over) } else { :length(over) })
+  if range.kind is :other { @draft.untyped_rounds.put(rounds) }
 
   // A string has a round for each rune, which may be fewer than its length.
   if range.kind is :text {
