@@ -204,5 +204,6 @@ test "the command line is checked" with scenarios {
   with_tool(() => {
     expect run_on("") == CommandResult { stdout: "No function makes a channel.\n" }
     expect run_command(each("", "-w 0 a.go", "--limit 0 a.go")).exit_code == 2
+    expect run_command("--max-buffer {Int.max_value()} a.go").exit_code == 2
   })
 }

@@ -1,8 +1,8 @@
 import ./extract/sources { model_of }
 
-fn advice_for(body: Str, limit: Size = 1_000_000) -> Advice {
+fn advice_for(body: Str, limit: Size = 1_000_000, largest_buffer: Int = 50) -> Advice {
   model = model_of(body)
-  bounds = Bounds { workers: 3, limit, largest_buffer: 50 }
+  bounds = Bounds { workers: 3, limit, largest_buffer }
   trials = check.trials(model, bounds)
   :stranded(schedule, waiting) = check.worst(trials).verdict else panic("not stranded")
   advise(model, bounds, schedule, waiting)
@@ -61,6 +61,10 @@ test "no buffer helps an endless sender, or a receiver whose channel is never cl
 test "a buffer that would bring on a panic isn't recommended" {
   expect advice_for(`c := make(chan int); go func() { c <- 1; close(c); close(c) }()`)
     is :still_faulty([_])
+}
+
+test "the largest buffer that's allowed can be recommended" {
+  expect advice_for(first_wins, largest_buffer: 3) is :enlarge(_)
 }
 
 test "nothing is recommended if the recheck can't be finished" {
