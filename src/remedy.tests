@@ -67,6 +67,13 @@ test "the largest buffer that's allowed can be recommended" {
   expect advice_for(first_wins, largest_buffer: 3) is :enlarge(_)
 }
 
+test "senders with no receiver get a remedy just when one of the allowed buffers holds them all" {
+  (senders, largest_buffer) = (each(1..=5), each(1, 2, 3, 4, 5, 1 << 56))
+  body = "c := make(chan int); for range {senders} \{ go func() \{ c <- 1 }() }"
+  expect (advice_for(body, largest_buffer: largest_buffer) is :enlarge(_))
+    == (senders <= largest_buffer)
+}
+
 test "nothing is recommended if the recheck can't be finished" {
   expect advice_for(first_wins, limit: 300) is :unconfirmed
 }
