@@ -13,14 +13,15 @@ import ./report { Outcome }
 // Finds schedules in which a Go function leaves a worker waiting forever on a channel.
 // Exits with 1 for a fault, 2 for input that can't be read, and 3 if a search was inconclusive.
 data Options {
-  files: Files,                // Go files, or folders to search for them
-  workers: check.Workers = 3,  // try each unknown count from 1 to N
-  limit: Limit = 5_000_000,    // give up on a check after N units of work
-  max_buffer: Limit = 1000,    // try buffers of up to N as a remedy
+  files: Files,                   // Go files, or folders to search for them
+  workers: check.Workers = 3,     // try each unknown count from 1 to N
+  limit: Limit = 5_000_000,       // give up on a check after N units of work
+  max_buffer: BufferSize = 1000,  // try buffers of up to N as a remedy
 }
 
 type Files = List<cli.File> where it.size > 0
 type Limit = Int where it >= 1
+type BufferSize = Size where it >= 1
 
 Options is cli.Cli {
   files as "PATH", workers as "-w --workers N", limit as "--limit N", max_buffer as "--max-buffer N"

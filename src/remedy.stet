@@ -62,7 +62,7 @@ fn suggested_size(site: Site, safe_trials: [Trial], largest: Int) -> Sizing {
   })
 
   // A sender that fills any buffer says nothing about the size that's needed.
-  if needs.any(need => need.peak >= largest) { Sizing.fixed(1) } else { sizing.fit(needs) }
+  if needs.any(need => need.peak > largest) { Sizing.fixed(1) } else { sizing.fit(needs) }
 }
 
 // Leaves alone each channel that doesn't need to change.
