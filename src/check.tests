@@ -38,6 +38,14 @@ test "the limit covers all of the combinations together" {
     is :incomplete(:limit)
 }
 
+test "the limit covers the combinations that are lined up, too" {
+  (count_total, limit) = (each(10, 50, 100), 100_000)
+  model = model_of("\{ k := next(); _ = make(chan int, k) };".repeat(count_total))
+  done = trials(model, Bounds { workers: 3, limit })
+  lined_up = done[..done.size - 2].sum(trial => next_counts(trial.counts, 3).size * count_total)
+  expect lined_up <= limit
+}
+
 test "a panic with few workers doesn't hide a stranding with more" {
   body = `c := make(chan int, n-2); for range n { go func() { c <- 1 }() }`
   expect worst_of(body, workers: 1).verdict is :panics(_, :negative_buffer, _)
