@@ -79,6 +79,9 @@ pub fn trials(model: Model, bounds: Bounds) -> List<Trial> {
     done.push(Trial { counts, verdict })
     if is_last { break }
     waiting.extend(next_counts(counts, bounds.workers))
+
+    // Those take memory too. If this overspends, the next search says that the limit was reached.
+    budget.left -= counts.size * counts.size
   }
 
   done
