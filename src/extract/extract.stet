@@ -19,7 +19,8 @@ fn model_of(function: syntax.Function, take draft: Draft) -> Model? {
   if not origins.any((_, origin) => origin.is_channel) { return none }
   relevant = slice.of(draft.code)
   candidates = counts.find(draft, relevant)
-  loops.free_exits(edit draft, relevant, candidates)
+  unsteady = loops.unsteady_tests(draft, relevant, candidates)
+  loops.blur(edit draft.code, unsteady)
   counts.blur_comparisons(edit draft.code, candidates)
 
   // Blurring may have left less that matters.

@@ -4,7 +4,7 @@
 // is `queue.Len()`. A loop that waited for such a count to run out would never end, and the code
 // after it would never be explored.
 import graph
-import /src/code { Address, Slot }
+import /src/code { Address, Instruction, Slot }
 import /src/flow
 import /src/model { Count }
 import ./draft { Draft, Loop }
@@ -32,8 +32,8 @@ fn Sources.comes_from_itself(self, slot: Slot) -> Bool {
   @direct.get(slot) is some(direct) and @behind(direct).has(slot)
 }
 
-// Lets a test of such a count go either way, unless it's held against a counter, as in `i < n`.
-pub fn free_exits(edit draft: Draft, slice: Slice, counts: [Count]) {
+// The tests of such counts, apart from those against a counter, as in `i < n`.
+pub fn unsteady_tests(draft: Draft, slice: Slice, counts: [Count]) -> Set<Address> {
   var counting = Set<Address>(), rereading = Set<Address>()
   for span in draft.loops {
     sources = Sources.new(draft, span)
@@ -63,7 +63,16 @@ pub fn free_exits(edit draft: Draft, slice: Slice, counts: [Count]) {
     if not is_bounded { rereading.extend(tests) }
   }
 
-  for at in rereading.difference(counting) {
-    draft.code[at].action = flow.with_operands(draft.code[at].action, _ => :unknown)
+  rereading.difference(counting)
+}
+
+// Lets each of these tests go either way.
+pub fn blur(edit code: List<Instruction>, tests: Set<Address>) {
+  claim code.size == old code.size and every at, instruction in code {
+    flow.site_made(instruction.action) == flow.site_made((old code)[at].action)
+  }
+
+  for at in tests {
+    if edit code[at].action is :branch(branch) { branch.test = :is_true(:unknown) }
   }
 }
