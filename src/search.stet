@@ -79,6 +79,9 @@ pub fn search(code: [Instruction], edit budget: Budget) -> Verdict {
     are_stranded(Shortcuts.new(code), schedule.end, waiting)
   }
 
+  // A panic is only reported with a schedule that ends in it.
+  claim if result is :panics(schedule, reason, _) { schedule.end.status == :panicked(reason) }
+
   // A schedule is about the code that was searched.
   claim if result is (:stranded(schedule, _) | :panics(schedule, _, _)) { schedule.code == code }
 
@@ -105,8 +108,14 @@ pub fn search(code: [Instruction], edit budget: Budget) -> Verdict {
 
     match explored.states.key_at(position).status {
       :running | :exited => {}
-      :panicked(reason) =>
-        return :panics(explored.schedule_to(shortcuts, position), reason, gap == :limit)
+      :panicked(reason) => {
+        schedule = explored.schedule_to(shortcuts, position)
+        if schedule.end.status != :panicked(reason) {
+          panic("the schedule doesn't lead to the panic")
+        }
+
+        return :panics(schedule, reason, gap == :limit)
+      }
       :unknown_size(line) => gap = gap else :unknown_size(line)
     }
   }
