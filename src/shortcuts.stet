@@ -8,6 +8,8 @@ pub type Shortcuts {
   live: List<Set<Slot>>,
   is_private: List<Bool>,
 }
+  claim @is_private.size == @code.size
+  claim every at, instruction in @code { @is_private[at] == is_private_step(instruction, at) }
 
 pub fn Shortcuts.new(take code: List<Instruction>) -> Shortcuts {
   live = flow.live_slots(code)
@@ -45,8 +47,19 @@ fn is_twin(state: State, position: Size) -> Bool {
   position > 0 and state.goroutines[position] == state.goroutines[position - 1]
 }
 
+// Two identical goroutines may meet each other, but a third adds nothing.
+fn is_needed(state: State, position: Size) -> Bool {
+  not (is_twin(state, position) and is_twin(state, position - 1))
+}
+
 // Whether the move only repeats, for a twin, what an earlier move does.
 fn is_repeat(state: State, move: Move) -> Bool {
+  claim if result {
+    any position in 1..state.goroutines.size {
+      move.involves(position) and state.goroutines[position] == state.goroutines[position - 1]
+    }
+  }
+
   is_twin(state, move.mover)
     or (move.choice is :hand_over(_, receiver, _)
       and is_twin(state, receiver)
@@ -57,20 +70,39 @@ fn is_repeat(state: State, move: Move) -> Bool {
 pub fn Shortcuts.moves(self, state: State) -> List<Move> {
   claim every move in result { state.allows(@code, move) }
 
+  // **Nothing else is dropped.** A move is only left out for a twin's, or for a private step that
+  // another goroutine takes first.
+  claim every move: Move {
+    if state.allows(@code, move) and not is_repeat(state, move) and not result.has(move) {
+      not result.is_empty() and every kept in result {
+        kept.mover != move.mover and @is_private[state.goroutines[kept.mover].at]
+      }
+    }
+  }
+
   if state.goroutines.find_where(goroutine => @is_private[goroutine.at]) is some(mover) {
     choices: [Choice] = [:proceed, :decide(true), :decide(false)]
     moves = choices.map(choice => Move { mover, choice }).filter(move => state.allows(@code, move))
     if not moves.is_empty() { return moves }
   }
 
-  // Two identical goroutines may meet each other, but a third adds nothing.
   var positions = List<Size>()
   for each in 0..state.goroutines.size {
-    if not (is_twin(state, each) and is_twin(state, each - 1)) { positions.push(each) }
+    invariant every earlier in 0..each { is_needed(state, earlier) == positions.has(earlier) }
+    invariant every position in positions { position < each }
+
+    if is_needed(state, each) { positions.push(each) }
   }
 
   var moves = state.moves_among(@code, positions)
+  prove every move: Move {
+    if state.allows(@code, move) and not is_repeat(state, move) { moves.has(move) }
+  }
+
   moves.retain(move => not is_repeat(state, move))
+  prove every move: Move {
+    if state.allows(@code, move) and not is_repeat(state, move) { moves.has(move) }
+  }
 
   // Channel operations go last, so that a schedule tends to start all of its workers first.
   moves.sort_by(move => move.choice is not (:proceed | :decide(_)))
