@@ -42,6 +42,14 @@ func changedCounts() (samples []sample) {
 		}
 	}
 
+	// A struct's method is taken to leave its counts alone, whether or not it's held by a pointer.
+	for _, holder := range []string{"s", "*s"} {
+		for _, bound := range []string{"v.jobs", "v.Size()"} {
+			loops := fill("for range $ { SEND }; v.Size(); for range $ { RECEIVE }", bound)
+			samples = append(samples, sample{"v := " + holder + "; " + loops, true})
+		}
+	}
+
 	// Each walks through a list's items, which both loops call by the same name.
 	for _, walk := range []string{
 		"for _, item := range %[1]s { for range item.jobs { %[2]s } }",
