@@ -485,13 +485,15 @@ func (c *converter) appended(e *ast.CallExpr) Form {
 func (c *converter) changed(e ast.Expr) Int { return c.made(e, FormAddress{c.expression(e)}) }
 
 // changesReceiver reports whether a method may get its receiver's address without an &.
+// A struct's doesn't count, since methods are taken to leave fields alone, as they are for a pointer.
 func (c *converter) changesReceiver(method *ast.SelectorExpr) bool {
 	if c.info.Uses[method.Sel] == nil { // It's declared in another file.
 		_, isSlice := c.typeOf(method.X).(*types.Slice)
 		return isSlice || c.isBasic(method.X, types.IsInteger|types.IsBoolean)
 	}
 	function, isFunction := c.info.Uses[method.Sel].(*types.Func)
-	if _, isPointer := c.typeOf(method.X).(*types.Pointer); isPointer || !isFunction {
+	_, isStruct := c.typeOf(method.X).(*types.Struct)
+	if _, isPointer := c.typeOf(method.X).(*types.Pointer); isPointer || isStruct || !isFunction {
 		return false
 	}
 	receiver := function.Type().(*types.Signature).Recv()
