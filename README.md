@@ -34,7 +34,7 @@ Give it Go files, or folders to search for them. They needn't compile, and nothi
 | Option | Default | |
 |-|-|-|
 | `-w`, `--workers N` | 3 | Each unknown count, such as `len(sizes)`, is tried from 1 to N, in every combination. |
-| `--limit N` | 5000000 | The work that one check may do. The default is about a second and 300 MB. |
+| `--limit N` | 5000000 | The work that one check may do. The default is about a second and 300 MB. It doesn't cover reading the source or preparing a model, so thousands of channels in one function can take more. |
 | `--max-buffer N` | 1000 | The buffer that's tried to see whether any would help. |
 
 It exits with 2 if some input couldn't be read, or else 1 if it found a stranded goroutine or a
@@ -50,12 +50,16 @@ literals, counters and the lengths of slices. Every answer is about that model:
   that was received. So a schedule may need a choice that your code never makes. It shows each one.
 - A fault that needs more workers than were tried isn't found, such as a buffer of 4 for any number
   of senders. Raise `--workers` above any fixed buffer's size.
+- A count is never 0, and is taken not to change inside other functions. So a fault that needs an
+  empty list isn't found, and nor is one that needs `q.Pop()` to change `q.Len()` between two loops.
 
 NOTES.md has the finer rules.
 
 ## What's proved
 The proofs are about the model, and about calls that return. The search takes shortcuts, such as
 trying only one of several identical workers, and "every move" means every move that they keep.
+It's proved that they drop a move only if a goroutine in it has an identical twin, or if another
+goroutine takes a private step first.
 
 **Schedules**
 - No channel in the model ever holds more values than its buffer has room for.
@@ -67,6 +71,7 @@ trying only one of several identical workers, and "every move" means every move 
 - The search calls a goroutine stranded only if every move, in every future of the schedule's end,
   leaves it where it is. That it finds all such goroutines, and the lines that name them, are only
   tested.
+- A schedule that's shown for a panic ends in that panic. That's checked on every call.
 - When a deadlock is detected, no move that the rules allow has been overlooked.
 
 **"Nobody is stranded"**
@@ -87,7 +92,8 @@ trying only one of several identical workers, and "every move" means every move 
 - A buffer size is recommended only if the same model, with those sizes and the same bounds, has
   passed the whole check again.
 - All of the buffers that were rechecked together are printed, each with its channel and its size.
-  That the size's text, such as `2*a*b`, has the value that was rechecked is only tested.
+  That the size's text, such as `2*a*b`, has the value that was rechecked is only tested, and so is
+  the `note:` on a size that can't be written as it's printed.
 
 **Unchecked channels**
 - A channel is checked only if none of the variables that were found to hold it was seen to leave.
@@ -104,9 +110,10 @@ extracting the model from Go, and choosing a size.
   two channels, a wait group, two counts of up to 2, selects, loops, deferred calls, helpers, exits
   and workers that start workers.
 - src/reference.tests does the same for the verdict on programs that jump about with `goto`.
-- Other Go has only examples. That includes counters, the lengths of slices, `switch`, nil channels,
-  `recover` and a `defer` in a loop.
-- One script applies two remedies and runs them in real Go.
+- test/against_go.sh runs some 1,800 small functions in real Go, and compares the verdicts. They vary
+  how rounds are counted, when a count or a variable changes, how a loop ends, and `recover`.
+- Other Go has only examples. That includes nil channels and a `defer` in a loop.
+- test/real_go.sh applies remedies and runs them in real Go.
 
 ## The code
 src/parser.go turns go/ast's tree into the simpler one in src/syntax.stet, and src/extract/ makes
