@@ -171,8 +171,9 @@ func unwinding() (samples []sample) {
 	for _, stop := range []string{"panic(1)", "runtime.Goexit()", "return"} {
 		for _, rescue := range rescues {
 			for _, call := range calls {
-				for _, layout := range []string{"SEND; RESCUE; " + fill(call, "STOP"), "SEND; " + fill(call, "RESCUE; STOP")} {
-					body := strings.NewReplacer("RESCUE", rescue, "STOP", "if n > 1 { "+stop+" }").Replace(layout)
+				for _, layout := range []string{"RESCUE; " + fill(call, "STOP"), fill(call, "RESCUE; STOP"),
+					fill(call, "STOP") + "; RESCUE", fill(call, "recover(); STOP")} {
+					body := "SEND; " + strings.NewReplacer("RESCUE", rescue, "STOP", "if n > 1 { "+stop+" }").Replace(layout)
 					samples = append(samples, sample{body + "; RECEIVE", true}, sample{"defer func() { RECEIVE }(); " + body, true})
 				}
 			}
