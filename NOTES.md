@@ -50,7 +50,7 @@ The model
 - An interface that's given a nil channel, or a nil value whose type isn't known, is taken to be nil.
 - A loop that can't affect a checked channel is taken to end, if it has a way out.
 - `os.Exit`, `log.Panic`, any `Fatal` or `FailNow`, and a `panic` that isn't recovered end the program at once, which strands nobody.
-- `runtime.Goexit` returns from all of its goroutine's calls. A `panic` returns as far as one that defers a `recover`, whether in a literal or in a function of the same file.
+- `runtime.Goexit` returns from all of its goroutine's calls. A `panic` returns as far as one that has deferred a `recover` further up, whether in a literal or in a function of the same file.
 - Each round of a loop has its own variables, as in Go 1.22 and later.
 - A function that nests some 2,000 levels deep, or whose helpers expand past 200,000 instructions, is inconclusive.
 

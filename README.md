@@ -110,7 +110,7 @@ extracting the model from Go, and choosing a size.
   two channels, a wait group, two counts of up to 2, selects, loops, deferred calls, helpers, exits
   and workers that start workers.
 - src/reference.tests does the same for the verdict on programs that jump about with `goto`.
-- test/against_go.sh runs some 1,800 small functions in real Go, and compares the verdicts. They vary
+- test/against_go.sh runs some 2,200 small functions in real Go, and compares the verdicts. They vary
   how rounds are counted, when a count or a variable changes, how a loop ends, and `recover`.
 - Other Go has only examples. That includes nil channels and a `defer` in a loop.
 - test/real_go.sh applies remedies and runs them in real Go.

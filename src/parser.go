@@ -801,8 +801,7 @@ func (b *block) statement(statement ast.Stmt, label string) {
 	case *ast.GoStmt:
 		b.add(s, KindGo{b.expression(s.Call)})
 	case *ast.DeferStmt:
-		b.add(s, KindDefer{b.expression(s.Call)})
-		b.within.Recovers = b.within.Recovers || b.recovers(s.Call)
+		b.add(s, KindDefer{b.expression(s.Call), b.recovers(s.Call)})
 	case *ast.ReturnStmt:
 		b.finish(s)
 	case *ast.BlockStmt:
@@ -847,7 +846,7 @@ var endsProgram = regexp.MustCompile(`^os\.Exit$|^log\.Panic(f|ln)?$|\.(Fatal(f|
 // goInGroup writes `wg.Go(func() { ... })` as `wg.Add(1); go func() { defer wg.Done(); ... }()`.
 func (b *block) goInGroup(group ast.Expr, task *ast.FuncLit) {
 	b.add(group, KindEvaluate{b.made(group, b.addTo(group, 1))})
-	done := b.nested(func(inner *block) { inner.add(group, KindDefer{b.made(group, b.addTo(group, -1))}) })
+	done := b.nested(func(inner *block) { inner.add(group, KindDefer{Call: b.made(group, b.addTo(group, -1))}) })
 	id := b.literal(task)
 	b.out.Functions[id].Body = append(done, b.out.Functions[id].Body...)
 	b.add(group, KindGo{b.made(task, FormCall{Callee: CalleeLiteral{id}})})

@@ -23,7 +23,6 @@ pub data Function {
   last_line: Int,
   parameters: List<VariableId>,
   results: List<ExpressionId>,  // Those that have names.
-  recovers: Bool,               // Whether it defers a call that stops a panic.
   body: Block,
 }
 
@@ -86,7 +85,7 @@ pub type Kind =
   | assign(targets: List<Target>, values: List<ExpressionId>)  // There are as many of each.
   | select(clauses: List<Clause>, fallback: Block?)
   | go(call: ExpressionId)
-  | defer(call: ExpressionId)
+  | defer(call: ExpressionId, recovers: Bool)
   | choose(condition: ExpressionId, then: Block, otherwise: Block)
   | repeat(Loop)
   | range(Range)

@@ -38,8 +38,12 @@ pub data Input { at: Address, slot: Slot, known_from: Address }
 // The instructions from a label up to a jump back to it.
 pub data Loop { start: Address, end: Address }
 
-// A call that's in progress. Setting its slot to 1 makes its caller return as soon as it has.
-pub data Frame { function: FunctionId, ends_caller: Slot? }
+// A call that's in progress.
+pub data Frame {
+  function: FunctionId,
+  ends_caller: Slot?,      // Setting this to 1 makes its caller return as soon as it has.
+  recovers: Bool = false,  // Whether it has deferred a call that stops a panic, so far.
+}
 
 // Where the code that's being written will run.
 pub data Context {

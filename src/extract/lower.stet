@@ -169,8 +169,7 @@ fn Lowering.unwind(edit self, line: Int, is_panic: Bool) {
   file = @file
   var ended = copy @draft.context.frames
   if is_panic {
-    rescuer = ended.find_last_where(frame => file.functions[frame.function].recovers)
-      else return @draft.emit(line, :exit)
+    rescuer = ended.find_last_where(frame => frame.recovers) else return @draft.emit(line, :exit)
     for result in file.functions[ended[rescuer].function].results { @escape(result, "is returned") }
     ended.remove_range(0, rescuer + 1)
   }

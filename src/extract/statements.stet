@@ -21,7 +21,11 @@ fn Lowering.statement(edit self, statement: syntax.Statement) {
     :assign(targets, values) => @assign(line, targets, values)
     :select(clauses, fallback) => @select(line, clauses, fallback)
     :go(call) => @call(call, :concurrent)
-    :defer(call) => @call(call, :deferred)
+    :defer(call, recovers) => {
+      @call(call, :deferred)
+      edit frames = @draft.context.frames
+      if recovers { frames[frames.size - 1].recovers = true }
+    }
     :choose(condition, then, otherwise) => {
       (yes, no, end) = (@draft.label(), @draft.label(), @draft.label())
       @condition(condition, yes, no)
