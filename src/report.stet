@@ -163,6 +163,7 @@ fn findings(model: Model, bounds: Bounds) -> Report {
       advice = remedy.advise(model, bounds, schedule, waiting)
       lines += advice_lines(model, bounds, advice)
       lines += note_lines(advice)
+      prove lines[0].starts_with("can ")  // So it can't be taken for the headline of a pass.
       Report { outcome: :faulty, lines }
     }
   }
