@@ -207,3 +207,77 @@ test "the command line is checked" with scenarios {
     expect run_command("--max-buffer {Int.max_value()} a.go").exit_code == 2
   })
 }
+
+test "a list that's read in until a break has one length" with scenarios {
+  source = `
+    package p
+
+    func resizeAll(r Reader) {
+      var todo []int
+      for {
+        s, err := r.Read()
+        if err != nil {
+          break
+        }
+        todo = append(todo, s)
+      }
+      c := make(chan error)
+      for _, s := range todo {
+        go func() { c <- resize(s) }()
+      }
+      for range todo {
+        <-c
+      }
+    }
+    `
+  stdout = """
+    read.go:3: resizeAll: nobody is stranded on `c`, with len(todo) (as of line 5) from 1 to 3
+    1 function: 1 with no fault found.
+
+    """
+  with_tool(() => {
+    write_file("read.go", source)
+    expect run_command("read.go") == CommandResult { stdout }
+  })
+}
+
+test "a list that's read in until a break can size a buffer" with scenarios {
+  source = `
+    package p
+
+    import "io"
+
+    func resizeAll(r Reader) error {
+      var todo []int
+      for {
+        s, err := r.Read()
+        if err == io.EOF {
+          break
+        }
+        if err != nil {
+          return err
+        }
+        todo = append(todo, s)
+      }
+      c := make(chan error, len(todo))
+      for _, s := range todo {
+        go func() { c <- resize(s) }()
+      }
+      for range todo {
+        if err := <-c; err != nil {
+          return err
+        }
+      }
+      return nil
+    }
+    `
+  stdout = """
+    sized.go:5: resizeAll: nobody is stranded on `c`, with len(todo) (as of line 7) from 1 to 3
+    1 function: 1 with no fault found.
+
+    """
+  with_tool(() => {
+    write_file("sized.go", source)
+    expect run_command("sized.go") == CommandResult { stdout }
+  })
+}
