@@ -8,7 +8,7 @@ import (
 )
 
 func allSamples() []sample {
-	return slices.Concat(changedCounts(), openLoops(), rounds(), conditions(), unwinding())
+	return slices.Concat(changedCounts(), openLoops(), filledLists(), rounds(), conditions(), unwinding())
 }
 
 // fill puts a piece of code in place of each $.
@@ -89,6 +89,34 @@ func openLoops() (samples []sample) {
 		loop = strings.ReplaceAll(loop, "WORK", "for range len(b) + s.Size() + s.size { SEND; RECEIVE }")
 		for _, around := range []string{"$; SEND", "SEND; $; RECEIVE"} {
 			samples = append(samples, sample{fill(around, loop), true})
+		}
+	}
+	return samples
+}
+
+// A loop changes a list, and two other loops go over it, with or without a change between them.
+func filledLists() (samples []sample) {
+	loops := []string{
+		"for s.Next() != nil { $ }",
+		"for { if s.Next() == nil { break }; $ }",
+		"func() { for { $; if s.Next() == nil { return } } }()",
+		"out: for { for { if s.Next() == nil { break out }; $ } }",
+		"for range 2 { for { $; if s.Next() == nil { break } } }",
+		"for range m { $ }",
+	}
+	uses := []string{
+		"$; for range v { SEND }; for range v { RECEIVE }",
+		"for range 2 { $; for range v { SEND }; for range v { RECEIVE } }",
+		"for range v { SEND }; $; for range v { RECEIVE }",
+		"$; for range v { SEND }; RECEIVE",
+		"$; for range v { SEND }; v = v[1:]; for range v { RECEIVE }",
+		"$; for i := 0; i < len(v); i++ { SEND; v = same(v[1:]) }; for range v { RECEIVE }",
+	}
+	for _, add := range []string{"v = append(v, 1)", "v = same(append(v, 1))", "v.Push()"} {
+		for _, loop := range loops {
+			for _, use := range uses {
+				samples = append(samples, sample{"var v List; " + fill(use, fill(loop, add)), true})
+			}
 		}
 	}
 	return samples

@@ -1,0 +1,74 @@
+// A list that nothing has changed has the same length in each loop over it, wherever it came from.
+import /src/check { Bounds }
+import /src/report
+import ./sources { model_of }
+
+fn report_on(body: Str) -> List<Text> {
+  report.of("a.go", :modeled(model_of(body)), Bounds { workers: 2, limit: 100_000 }).lines
+}
+
+const workers = `c := make(chan int); for range LIST { go func() { c <- 1 }() }`
+const sound_pool = workers + `; for i := 0; i < len(LIST); i++ { <-c }`
+const leaky_pool = workers + `; for range LIST { if <-c > 0 { break } }`
+
+// Each is an open-ended loop that runs ADD, and what comes after it.
+const filling_loops: List<Text> = [
+  `for more() { ADD }; REST`,
+  `for { if done() { break }; ADD }; REST`,
+  `for { ADD; if done() { break } }; REST`,
+  `for more() { if done() { break }; if odd() { continue }; ADD; if full() { break } }; REST`,
+  `for i := 0; ; i++ { if i == n { break }; if odd() { ADD } else { ADD; ADD } }; REST`,
+  `read: for { switch { case done(): break read }; ADD }; REST`,
+  `out: switch { default: for { if done() { break out }; ADD } }; REST`,
+  `for { if done() { goto out }; ADD; if full() { break } }; log(); out: REST`,
+  `once: for range 1 { for { if done() { continue once }; ADD } }; REST`,
+  `for { if done() { break }; for range 2 { ADD } }; REST`,
+  "read: for more() \{\nfor \{ if done() \{ break read }; ADD; if full() \{ break } } }; REST",
+  `func() { for { if done() { return }; ADD } }(); REST`,
+  `func() { defer func() { recover() }(); for { if done() { panic(1) }; ADD } }(); REST`,
+  `defer func() { REST }(); for { func() { ADD }(); if done() { return } }`,
+]
+
+// The loop is on line 2. Its list has one count, which passes a sound pool and mends a leaky one.
+fn check_filled(body: Str, list: Str) {
+  count = "len({list}) (as of line 2)"
+  expect report_on(body.replace("REST", sound_pool).replace("LIST", list))
+    == ["a.go:1: f: nobody is stranded on `c`, with {count} from 1 to 2"]
+
+  line = body.cut_text("REST").0.count("\n") + 1
+  expect report_on(body.replace("REST", leaky_pool).replace("LIST", list))
+    .has("  remedy: give `c`, made at line {line}, a buffer of {count}")
+}
+
+test "a filled list's length is one count, however its loop is left and wherever that is" {
+  around = each(`$`, `for range 2 { $ }`, `for again() { $ }`)
+  filling = filling_loops[each(0..filling_loops.size)].replace("ADD", "\nxs = append(xs, next())")
+  check_filled("log()\n{around.replace("$", filling)}", "xs")
+}
+
+test "a filled list's length is one count, however its items are added" {
+  (list, add) = each(
+    ("todo", `todo = append(todo, batch()...)`),
+    ("todo", `todo, n = append(todo, 1), n+1`),
+    ("todo", `longer := append(todo, 1); todo = longer`),
+    ("todo", `todo = insert(todo, 1)`),
+    ("todo", `push(&todo)`),
+    ("s.todo", `s.todo = append(s.todo, 1)`),
+    ("seen", `seen[next()] = true`),
+  )
+
+  filling = filling_loops[each(0..4)].replace("ADD", "\n{add}")
+  check_filled("var todo []int; seen := map[int]bool\{}\n{filling}", list)
+}
+
+test "a list keeps its length between two changes" {
+  body = each(
+    `for more() { xs = next(); REST }`,
+    `for range 2 { decode(&xs); REST }`,
+    `for len(xs) > 0 { REST; xs = next() }`,
+    `for i := 0; i < len(xs); i++ { xs = grow(xs) }; REST`,
+  )
+
+  headline = report_on(body.replace("REST", sound_pool).replace("LIST", "xs"))[0]
+  expect headline.starts_with("a.go:1: f: nobody is stranded")
+}
