@@ -16,6 +16,21 @@ pub fn successors(instruction: Instruction) -> List<Address> {
   }
 }
 
+// Where the same call may go from here, passing over any function that it runs.
+pub fn own_successors(instruction: Instruction) -> List<Address> {
+  if instruction.action is (:start(_) | :call(_) | :defer(_)) { return [instruction.next] }
+  successors(instruction)
+}
+
+// Where a `finish` may go.
+pub fn resumes(code: [Instruction]) -> List<Address> {
+  code.filter_map(instruction => match instruction.action {
+    :call(_) => instruction.next
+    :defer(entry) => entry
+    else => none
+  })
+}
+
 pub spec fn site_made(action: Action) -> Site? {
   if action is (:make_channel(_, site, _) | :make_group(_, site)) { site } else { none }
 }

@@ -1,5 +1,5 @@
 // The model of one Go function.
-import ./code { Action, Address, Instruction, Site }
+import ./code { Action, Address, Instruction, Site, Slot }
 import ./sizing { Sizing }
 
 // How a channel got out of the model's sight, as in "is passed to `f`".
@@ -12,7 +12,8 @@ pub data Origin { name: Text, line: Int, is_channel: Bool, escape: Escape? = non
 // A number that the function doesn't fix, such as `len(sizes)`.
 pub data Count {
   name: Text,
-  at: Address,  // Where it's assigned.
+  slot: Slot,
+  at: List<Address>,  // Where it's assigned.
   line: Int,
   made_before: List<Site>,  // The channels that are made before it has its value.
   is_go: Bool,  // Its name is made up if it counts the rounds of a range over an unknown type.
@@ -58,15 +59,17 @@ pub fn Model.code_for(self, counts: [Int]) -> List<Instruction> {
 
   // Each count's variable is given its value, unless a later count has the same address.
   claim every i, count in @counts {
-    if @counts[i + 1..].all(later => later.at != count.at) {
-      @code[count.at].action is :assign(slot, _)
-        and result[count.at].action == :assign(slot, :value(:number(counts[i])))
+    every at in count.at {
+      if @counts[i + 1..].all(later => not later.at.has(at)) {
+        @code[at].action is :assign(slot, _)
+          and result[at].action == :assign(slot, :value(:number(counts[i])))
+      }
     }
   }
 
   // Every channel that has a new buffer is made with that size, and nothing else changes.
   claim every at, original in @code {
-    if @counts.all(count => count.at != at) {
+    if @counts.all(count => not count.at.has(at)) {
       @is_sized(result[at].action, original.action, counts)
     }
   }
@@ -74,11 +77,13 @@ pub fn Model.code_for(self, counts: [Int]) -> List<Instruction> {
   var code = copy @code
   for i, count in @counts {
     invariant every at, original in @code {
-      if @counts[..i].all(done => done.at != at) { code[at] == original }
+      if @counts[..i].all(done => not done.at.has(at)) { code[at] == original }
     }
 
-    :assign(slot, _) = code[count.at].action else panic("a count is always assigned")
-    code[count.at].action = :assign(slot, :value(:number(counts[i])))
+    for at in count.at {
+      :assign(slot, _) = code[at].action else panic("a count is always assigned")
+      code[at].action = :assign(slot, :value(:number(counts[i])))
+    }
   }
 
   for edit instruction in code {

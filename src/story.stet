@@ -131,13 +131,7 @@ fn Scene.event(self, move: Move) -> Event? {
 fn outermost_addresses(code: [Instruction]) -> Set<Address> {
   entries: List<Address> = [0]
   workers = code.filter_map(each => if each.action is :start(entry) { entry } else { none })
-  graph.reachable(entries + workers, at => {
-    if code[at].action is (:call(_) | :defer(_)) {
-      [code[at].next]
-    } else {
-      flow.successors(code[at])
-    }
-  })
+  graph.reachable(entries + workers, at => flow.own_successors(code[at]))
 }
 
 pub fn events(model: Model, schedule: Schedule) -> List<Event> {

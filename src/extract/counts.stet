@@ -1,6 +1,6 @@
 // Picks out the unknown numbers that decide how many workers there are, or how large a buffer is.
 import graph
-import /src/code { Instruction, Operand, Slot }
+import /src/code { Address, Instruction, Operand, Slot }
 import /src/flow
 import /src/model { Count }
 import ./draft { Draft, Input }
@@ -28,22 +28,25 @@ fn sources(draft: Draft, instruction: Instruction, use: Use) -> List<Use> {
   }
 }
 
+// The slots that an instruction takes for a loop's bound, a buffer's size or an amount to add.
+pub fn counted_slots(draft: Draft, at: Address) -> List<Slot> {
+  action = draft.code[at].action
+  if draft.loop_tests.has(at) or action is :make_channel(_, _, _) { return flow.reads(action) }
+  if action is :add(_, :slot(slot)) { [slot] } else { [] }
+}
+
 // The inputs that reach a kept loop's bound, a buffer's size or a wait group's counter.
 pub fn find(draft: Draft, slice: Slice) -> List<Count> {
   var kept = List<Instruction>(), starts = List<Use>()
   for at, instruction in draft.code {
     if not slice.is_kept[at] { continue }
     kept.push(instruction)
-    if draft.loop_tests.has(at) or instruction.action is :make_channel(_, _, _) {
-      starts.extend(direct_uses(instruction))
-    } else if instruction.action is :add(_, :slot(slot)) {
-      starts.push(Use { slot, measure: :itself })
-    }
+    starts.extend(counted_slots(draft, at).map(slot => Use { slot, measure: :itself }))
   }
 
   uses = graph.reachable(starts, use => kept.flat_map(each => sources(draft, each, use)))
   draft.inputs.filter_map(input => {
-    if not slice.is_kept[input.at] { return none }
+    if not input.is_tentative and not slice.is_kept[input.at[0]] { return none }
     measure = try Measure.all.first_where(each => uses.has(Use { slot: input.slot, measure: each }))
     count_of(draft, input, measure)
   })
@@ -51,7 +54,7 @@ pub fn find(draft: Draft, slice: Slice) -> List<Count> {
 
 fn count_of(draft: Draft, input: Input, measure: Measure) -> Count {
   variable = draft.variables[input.slot]
-  line = draft.code[input.at].line
+  line = draft.code[input.at[0]].line
   var name: Text = match measure {
     :itself => variable.name
     :length => "len({variable.name})"
@@ -63,7 +66,7 @@ fn count_of(draft: Draft, input: Input, measure: Measure) -> Count {
     if instruction.action is :make_channel(_, site, _) { site } else { none }
   })
 
-  Count { name, at: input.at, line, made_before, is_go: measure is not :rounds }
+  Count { name, slot: input.slot, at: input.at, line, made_before, is_go: measure is not :rounds }
 }
 
 // Whether a variable's name may stand for another value where a recommended size is written.
@@ -76,15 +79,10 @@ fn is_ambiguous(draft: Draft, slot: Slot) -> Bool {
 // Leaves out the counts that are always replaced before they're read.
 pub fn live_only(code: [Instruction], counts: [Count]) -> List<Count> {
   live = flow.live_slots(code)
-  resumes = code.filter_map(instruction => match instruction.action {
-    :call(_) => instruction.next
-    :defer(entry) => entry
-    else => none
-  })
-
+  resumes = flow.resumes(code)
   counts.filter(count => {
-    slot = flow.target(code[count.at].action) else panic("a count is always assigned")
-    live[code[count.at].next].has(slot) or resumes.any(at => live[at].has(slot))
+    count.at.any(at => live[code[at].next].has(count.slot))
+      or resumes.any(at => live[at].has(count.slot))
   })
 }
 
@@ -94,7 +92,7 @@ fn may_be_known(operand: Operand, known: Set<Slot>) -> Bool {
 
 // The slots that are sometimes given a known value.
 fn known_slots(code: [Instruction], counts: [Count]) -> Set<Slot> {
-  var known = Set.of(counts.filter_map(count => flow.target(code[count.at].action)))
+  var known = Set.of(counts.map(count => count.slot))
   loop {
     size_before = known.size
     for instruction in code {

@@ -31,12 +31,18 @@ pub data Variable {
   escape: Escape? = none,
 }
 
-// An instruction that gives a variable an unknown value, which may turn out to be a count.
-// An outside value's is in the prologue, though in Go it may only be known from a later address.
-pub data Input { at: Address, slot: Slot, known_from: Address }
+// An unknown value that a variable is given, which may turn out to be a count.
+pub data Input {
+  at: List<Address>,  // What a loop leaves behind is set on each way out of it.
+  slot: Slot,
+  known_from: Address,  // An outside value is set in the prologue, but Go may only know it later.
+  is_tentative: Bool = false,  // A loop changes the variable, so it's only a count if it has to be.
+}
 
 // The instructions from a label up to a jump back to it.
 pub data Loop { start: Address, end: Address }
+
+pub fn Loop.has(self, at: Address) -> Bool { @start <= at < @end }
 
 // A call that's in progress.
 pub data Frame {
@@ -197,14 +203,14 @@ pub fn Draft.escape(edit self, operand: Operand, line: Int, how: Str) {
 }
 
 pub fn Draft.input(edit self, line: Int, slot: Slot, known_from: Address? = none) {
-  @inputs.push(Input { at: @current, slot, known_from: known_from else @current })
+  @inputs.push(Input { at: [@current], slot, known_from: known_from else @current })
   @emit(line, :assign(slot, :value(:unknown)))
 }
 
-// Gives an existing variable an unknown value. In a loop that can't be a count, since a count is
-// the same in every round, and a loop that waited for it to change would never end.
+// Gives an existing variable an unknown value.
 pub fn Draft.forget(edit self, line: Int, slot: Slot) {
-  if not @context.is_repeated { return @input(line, slot) }
+  is_tentative = @context.is_repeated
+  @inputs.push(Input { at: [@current], slot, known_from: @current, is_tentative })
   @emit(line, :assign(slot, :value(:unknown)))
 }
 
@@ -222,23 +228,4 @@ pub fn Draft.note_loop_tests(edit self, test_start: Address, body_start: Address
   }
 
   @loop_tests.size > known_tests
-}
-
-fn is_concurrent(action: Action) -> Bool {
-  action is (:select(_, _) | :close(_) | :add(_, _) | :wait(_) | :start(_))
-}
-
-// A loop that reads lines into a slice could make it any length, and each length would be a state.
-// So if the code from `start` on does nothing concurrent, this forgets its arithmetic, and returns
-// the older variables that it was changing.
-pub fn Draft.blur_arithmetic(edit self, start: Address) -> List<Slot> {
-  var changed = List<Slot>()
-  if @code[start..].any(instruction => is_concurrent(instruction.action)) { return changed }
-  for edit instruction in @code[start..] {
-    :assign(slot, :arithmetic(_, _, _)) = instruction.action else continue
-    instruction.action = :assign(slot, :value(:unknown))
-    if @variables[slot].declared <= start { changed.push_unique(slot) }
-  }
-
-  changed
 }

@@ -4,6 +4,7 @@ import /src/syntax { File, FunctionId }
 import ./counts
 import ./draft { Draft }
 import ./escapes
+import ./lists
 import ./loops
 import ./lower
 import ./slice
@@ -18,6 +19,7 @@ fn model_of(function: syntax.Function, take draft: Draft) -> Model? {
   origins = escapes.remove_escaped(edit draft)
   if not origins.any((_, origin) => origin.is_channel) { return none }
   relevant = slice.of(draft.code)
+  lists.settle_inputs(edit draft, relevant)
   candidates = counts.find(draft, relevant)
   unsteady = loops.unsteady_tests(draft, relevant, candidates)
   loops.blur(edit draft.code, unsteady)
@@ -27,7 +29,11 @@ fn model_of(function: syntax.Function, take draft: Draft) -> Model? {
   kept = slice.of(draft.code)
   moved = kept.new_addresses()
   code = kept.apply(draft.code)
-  remaining = candidates.filter_map(count => Count { ..count, at: try moved.get(count.at) })
+  remaining = candidates.filter_map(count => {
+    at = count.at.filter_map(each => moved.get(each))
+    if at.is_empty() { none } else { Count { ..count, at } }
+  })
+
   Model {
     name: function.name,
     line: function.line,

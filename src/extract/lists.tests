@@ -7,9 +7,12 @@ fn report_on(body: Str) -> List<Text> {
   report.of("a.go", :modeled(model_of(body)), Bounds { workers: 2, limit: 100_000 }).lines
 }
 
-const workers = `c := make(chan int); for range LIST { go func() { c <- 1 }() }`
-const sound_pool = workers + `; for i := 0; i < len(LIST); i++ { <-c }`
-const leaky_pool = workers + `; for range LIST { if <-c > 0 { break } }`
+// They wait for their workers, or an open-ended loop around them would pile those up without end.
+const workers = `c := make(chan int); var wg sync.WaitGroup; `
+  + `for _, x := range LIST { wg.Go(func() { c <- x }) }`
+
+const sound_pool = workers + `; for i := 0; i < len(LIST); i++ { <-c }; wg.Wait()`
+const leaky_pool = workers + `; for range len(LIST) { if <-c > 0 { break } }; wg.Wait()`
 
 // Each is an open-ended loop that runs ADD, and what comes after it.
 const filling_loops: List<Text> = [
@@ -42,8 +45,8 @@ fn check_filled(body: Str, list: Str) {
 
 test "a filled list's length is one count, however its loop is left and wherever that is" {
   around = each(`$`, `for range 2 { $ }`, `for again() { $ }`)
-  filling = filling_loops[each(0..filling_loops.size)].replace("ADD", "\nxs = append(xs, next())")
-  check_filled("log()\n{around.replace("$", filling)}", "xs")
+  filling = filling_loops[each(0..filling_loops.size)].replace("ADD", "\ntodo = append(todo, 1)")
+  check_filled("var todo []int\n{around.replace("$", filling)}", "todo")
 }
 
 test "a filled list's length is one count, however its items are added" {
@@ -71,4 +74,19 @@ test "a list keeps its length between two changes" {
 
   headline = report_on(body.replace("REST", sound_pool).replace("LIST", "xs"))[0]
   expect headline.starts_with("a.go:1: f: nobody is stranded")
+}
+
+test "what a loop sets isn't made a count just because the variable once sized something" {
+  body = `c := make(chan int, n); for range 2 { n = next(); if n == 0 { <-c } }`
+  expect report_on(body)[0].starts_with("a.go:1: f: can wait forever")
+}
+
+test "what's known of a variable at a break is still known after it" {
+  body = `
+    c := make(chan int)
+    var err error
+    for { if err = try(); err == nil { break } }
+    if err != nil { <-c }
+    `
+  expect report_on(body) == ["a.go:1: f: nobody is stranded on `c`"]
 }

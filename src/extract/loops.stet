@@ -32,29 +32,32 @@ fn Sources.comes_from_itself(self, slot: Slot) -> Bool {
   @direct.get(slot) is some(direct) and @behind(direct).has(slot)
 }
 
-// The tests of such counts, apart from those against a counter, as in `i < n`.
+// The tests of such counts, apart from those against a counter, as in `i < n`. Even that is
+// unsteady if its loop gives `n` new values.
 pub fn unsteady_tests(draft: Draft, slice: Slice, counts: [Count]) -> Set<Address> {
-  var counting = Set<Address>(), rereading = Set<Address>()
+  var counting = Set<Address>(), rereading = Set<Address>(), moving = Set<Address>()
   for span in draft.loops {
     sources = Sources.new(draft, span)
     reread = counts.filter_map(count => {
-      slot = flow.target(draft.code[count.at].action) else panic("a count is always assigned")
-      if draft.variables[slot].is_outside or span.start <= count.at < span.end {
-        slot
-      } else {
-        none
-      }
+      is_reread = draft.variables[count.slot].is_outside or span.has(count.at[0])
+      if is_reread { count.slot } else { none }
     })
 
+    reassigned = reread.filter(
+      slot => not draft.variables[slot].is_outside and draft.variables[slot].declared <= span.start
+    )
     var is_bounded = false, tests = List<Address>()
     for at in span.start..span.end {
       if not slice.is_kept[at] or draft.code[at].action is not :branch(_) { continue }
       slots = sources.behind(flow.reads(draft.code[at].action))
-      if slots.any(
+      is_own_test = draft.loop_tests.get(at) == span.start
+      if is_own_test and reassigned.any(slot => slots.has(slot)) {
+        moving.put(at)
+      } else if slots.any(
         slot => draft.variables[slot].declared <= span.start and sources.comes_from_itself(slot)
       ) {
         counting.put(at)
-        if draft.loop_tests.get(at) == span.start { is_bounded = true }
+        if is_own_test { is_bounded = true }
       } else if reread.any(slot => slots.has(slot)) {
         tests.push(at)
       }
@@ -63,7 +66,7 @@ pub fn unsteady_tests(draft: Draft, slice: Slice, counts: [Count]) -> Set<Addres
     if not is_bounded { rereading.extend(tests) }
   }
 
-  rereading.difference(counting)
+  rereading.difference(counting).union(moving)
 }
 
 // Lets each of these tests go either way.

@@ -7,6 +7,7 @@ import /src/model { Escape, Origin }
 import /src/syntax { ExpressionId, File, FunctionId, Label, VariableId }
 import ./draft { Context, Draft, Frame, Input, Point, Time }
 import ./identity { Identity }
+import ./lists
 
 // Each call of a helper gets its own copy, so helpers that call each other can grow exponentially.
 const most_instructions = 200_000

@@ -189,9 +189,9 @@ fn Lowering.repeat(edit self, line: Int, repeat: syntax.Loop) {
   @block(repeat.body)
   @block(repeat.post)
   is_counted = @draft.note_loop_tests(test_start, body_start)
+  head = open.head
   @end_loop(open)
-  if is_counted { return }
-  for slot in @draft.blur_arithmetic(test_start) { @draft.forget(line, slot) }
+  if not is_counted { lists.sum_up(edit @draft, line, head) }
 }
 
 // Branches on whether a range has another item.

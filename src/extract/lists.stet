@@ -1,0 +1,123 @@
+// Gives a list that a loop changes one length, which the loops over it then share. A number that a
+// loop changes is treated alike.
+//
+// A loop that reads lines into a list could make it any length, and each length would be a state.
+// So the model forgets such a loop's arithmetic, and has a count for what it leaves behind.
+import graph
+import /src/code { Action, Address, Instruction, Slot }
+import /src/flow
+import ./counts
+import ./draft { Draft, Input }
+import ./readers { Readers }
+import ./slice { Slice }
+
+fn is_concurrent(action: Action) -> Bool {
+  action is (:select(_, _) | :close(_) | :add(_, _) | :wait(_) | :start(_))
+}
+
+// Sums up an open-ended loop that has just been written, from its label `head` on, unless it does
+// something concurrent.
+pub fn sum_up(edit draft: Draft, line: Int, head: Address) {
+  start = draft.code[head].next
+  if draft.code[start..].any(instruction => is_concurrent(instruction.action)) { return }
+  blurred = blur_arithmetic(edit draft, start)
+  for slot in blurred {
+    if draft.variables[slot].declared <= start { draft.emit(line, :assign(slot, :value(:unknown))) }
+  }
+
+  // This loop's counts take the place of any inside it.
+  inner = draft.inputs.filter(input => input.is_tentative and input.at[0] >= start)
+  draft.inputs.retain(input => not input.is_tentative or input.at[0] < start)
+  lost = with_copies(draft.code[start..], blurred.keys() + inner.map(input => input.slot))
+  filled = lost.keys().filter(slot => draft.variables[slot].declared <= start)
+  if not filled.is_empty() { add_inputs(edit draft, line, head, filled) }
+}
+
+// Returns the slots whose arithmetic it forgot.
+fn blur_arithmetic(edit draft: Draft, start: Address) -> Set<Slot> {
+  var blurred = Set<Slot>()
+  for edit instruction in draft.code[start..] {
+    :assign(slot, :arithmetic(_, _, _)) = instruction.action else continue
+    instruction.action = :assign(slot, :value(:unknown))
+    blurred.put(slot)
+  }
+
+  blurred
+}
+
+// These slots, and those that the code copies them into.
+fn with_copies(code: [Instruction], slots: [Slot]) -> Set<Slot> {
+  var copies = Map<Slot, List<Slot>>()
+  for instruction in code {
+    :assign(to, :value(:slot(from))) = instruction.action else continue
+    copies.get_or_insert(from, []).push(to)
+  }
+
+  graph.reachable(slots, slot => copy (copies.get(slot) else []))
+}
+
+// Whether this is a return, or a jump to a label that's before `head` or has yet to be placed.
+fn leaves(code: [Instruction], head: Address, at: Address) -> Bool {
+  Instruction { action, next, .. } = code[at]
+  is_unplaced = code[next].action is :skip and code[next].next == 0
+  action is :finish or (action is :skip and (next < head or is_unplaced))
+}
+
+fn ways_out(code: [Instruction], head: Address) -> List<Address> {
+  inside = graph.reachable([head], at => {
+    if leaves(code, head, at) { [] } else { flow.own_successors(code[at]) }
+  })
+
+  inside.keys().filter(at => leaves(code, head, at))
+}
+
+// Makes room to set each of these slots on every way out of the loop.
+fn add_inputs(edit draft: Draft, line: Int, head: Address, slots: [Slot]) {
+  after = draft.label()
+  draft.jump(after)
+  ways = ways_out(draft.code, head)
+  var inputs = slots.map(slot => Input { at: [], slot, known_from: after, is_tentative: true })
+  for way in ways {
+    detour = Instruction { line: 0, action: :skip, next: draft.current }
+    leaving = replace(edit draft.code[way], detour)
+    for edit input in inputs {
+      input.at.push(draft.current)
+      draft.emit(line, :skip)
+    }
+
+    draft.emit_toward(leaving.line, leaving.action, leaving.next)
+  }
+
+  if not ways.is_empty() { draft.inputs.append(inputs) }
+  draft.place(after)
+}
+
+// Whether an input's value goes on to size something, or to bound a loop that it's not set in.
+fn is_needed(draft: Draft, slice: Slice, readers: Readers, input: Input) -> Bool {
+  readers.of(input.slot, input.at.map(at => draft.code[at].next)).any(each => {
+    slice.is_kept[each.at]
+      and counts.counted_slots(draft, each.at).has(each.slot)
+      and not draft.loops.any(
+        span => draft.loop_tests.get(each.at) == span.start and span.has(input.at[0])
+      )
+  })
+}
+
+// Sets the tentative inputs that are needed as counts, and drops the others.
+pub fn settle_inputs(edit draft: Draft, slice: Slice) {
+  claim draft.code.size == old draft.code.size and every at, instruction in draft.code {
+    instruction.action is :assign(_, _) or instruction == (old draft.code)[at]
+  }
+
+  if not draft.inputs.any(input => input.is_tentative) { return }
+  readers = Readers.new(draft.code)
+  inputs =
+    draft.inputs.filter(input => not input.is_tentative or is_needed(draft, slice, readers, input))
+  for input in inputs {
+    for at in input.at {
+      draft.code[at].action = :assign(input.slot, :value(:unknown))
+    }
+  }
+
+  draft.inputs = inputs
+}
