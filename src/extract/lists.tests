@@ -90,3 +90,30 @@ test "what's known of a variable at a break is still known after it" {
     `
   expect report_on(body) == ["a.go:1: f: nobody is stranded on `c`"]
 }
+
+test "a list keeps its length though workers read it, if only the function itself changes it" {
+  body = each(
+    `REST; xs = nil`,
+    `go func() { use(xs) }(); for { if done() { break }; xs = append(xs, next()) }; REST`,
+    `for more() { xs = next(); REST }`,
+    `sort.Slice(xs, func(i, j int) bool { return less(xs, i, j) }); xs = unique(xs); REST`,
+  )
+
+  pool = sound_pool.replace("LIST", "xs").replace("c <- x", "c <- xs[0]")
+  expect report_on(body.replace("REST", pool))[0].starts_with("a.go:1: f: nobody is stranded")
+}
+
+test "a list that may change between two loops has no one length" {
+  body = each(
+    `go func() { xs = xs[1:] }(); SENDS; RECEIVES`,
+    `p := &xs; SENDS; *p = nil; RECEIVES`,
+    `drop := keep(func() { xs = nil }); SENDS; drop(); RECEIVES`,
+    `go func() { SENDS; RECEIVES }(); xs = nil`,
+  )
+
+  loops = body
+    .replace("SENDS", `for range xs { go func() { c <- 1 }() }`)
+    .replace("RECEIVES", `for range xs { <-c }`)
+
+  expect report_on("c := make(chan int); {loops}")[0].starts_with("a.go:1: f: can ")
+}
