@@ -48,6 +48,7 @@ The model
 - `make(T)`, for a T from another file, is taken for a channel only if its variable is sent on, received from or closed.
 - A channel that's never made is nil, and holds up whoever uses it. That's only seen in a function that has a checked channel too.
 - A channel is also unchecked if its variable may change while a worker or a deferred call uses it.
+- A list's length isn't known, and may differ in each loop over it, if a worker or a function value assigns it, or its address is kept. If only its own goroutine does, that goroutine still knows the length.
 - Other functions are taken to return, and not to keep the address of a variable that they're passed. If it's passed by `go` or `defer`, nothing is known of that variable.
 - An interface that's given a nil channel, or a nil value whose type isn't known, is taken to be nil.
 - A loop that can't affect a checked channel is taken to end, if it has a way out.

@@ -26,10 +26,13 @@ pub data Variable {
   captured: Time? = none,          // When another goroutine last read it.
   written: Time? = none,
   is_written_by_defer: Bool = false,
-  is_read_after_loop: Bool = false,  // By a call that a loop has deferred.
+  is_read_after_loop: Bool = false,   // By a call that a loop has deferred.
+  is_stale_in_workers: Bool = false,  // Their copies may be out of date, but not its owner's.
   is_untracked: Bool = false,
   escape: Escape? = none,
 }
+
+pub fn Variable.may_be_stale(self) -> Bool { @is_stale_in_workers or @is_untracked }
 
 // An unknown value that a variable is given, which may turn out to be a count.
 pub data Input {
@@ -114,7 +117,7 @@ fn Draft.end_loop(edit self, start: Time) {
   // A loop's later rounds put all of its writes after all of its captures.
   for edit variable in @variables {
     (some(captured), some(written)) = (variable.captured, variable.written) else continue
-    if variable.declared <= start < min(captured, written) { variable.is_untracked = true }
+    if variable.declared <= start < min(captured, written) { variable.is_stale_in_workers = true }
   }
 }
 
@@ -186,9 +189,8 @@ pub fn Draft.note_write(edit self, line: Int, slot: Slot) {
   edit variable = @variables[slot]
   variable.written = now
   if @context.is_deferred { variable.is_written_by_defer = true }
-  if variable.owner != @context.goroutine or variable.captured is not none {
-    variable.is_untracked = true
-  }
+  if variable.owner != @context.goroutine { variable.is_untracked = true }
+  if variable.captured is not none { variable.is_stale_in_workers = true }
 }
 
 // Notes that a for statement gives its next round a new copy of this variable.

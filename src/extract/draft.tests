@@ -9,9 +9,9 @@ test "a variable is lost if it's written after a worker has captured it, but not
   slot = draft.declare("x")
   draft.note_write(1, slot)
   read_in_worker(edit draft, slot)
-  expect not draft.variables[slot].is_untracked
+  expect not draft.variables[slot].may_be_stale()
   draft.note_write(1, slot)
-  expect draft.variables[slot].is_untracked
+  expect draft.variables[slot].may_be_stale()
 }
 
 test "a loop puts a write after a capture, unless each round has its own variable" {
@@ -26,5 +26,5 @@ test "a loop puts a write after a capture, unless each round has its own variabl
   }
 
   draft.jump(head)
-  expect draft.variables.map(variable => variable.is_untracked) == [true, false]
+  expect draft.variables.map(variable => variable.may_be_stale()) == [true, false]
 }

@@ -7,7 +7,7 @@ import ./draft { Draft, Variable }
 
 fn escape_through(variable: Variable, origin: Origin) -> Escape? {
   if variable.escape is some(escape) { return escape }
-  if not variable.is_untracked { return none }
+  if not variable.may_be_stale() { return none }
   how = "is in a variable that changes while a worker or a deferred call may use it"
   Escape { line: origin.line, how }
 }
@@ -26,7 +26,7 @@ fn copy_graph(draft: Draft) -> Graph {
 fn ever_set(draft: Draft) -> List<Bool> {
   var given = List<Int>()
   for slot, variable in draft.variables {
-    if variable.is_untracked { given.push(slot) }
+    if variable.may_be_stale() { given.push(slot) }
   }
 
   for instruction in draft.code {
@@ -50,6 +50,12 @@ fn holders(draft: Draft) -> Map<Site, List<Slot>> {
   Map.of_pairs(made.map((site, slots) => (site, copies.reachable(slots).map(slot => Size(slot)))))
 }
 
+// A goroutine knows the length of a list that only it changes, whoever else reads it.
+fn is_owners_length(variables: [Variable], action: Action) -> Bool {
+  :assign(length, :length(:slot(list))) = action else return false
+  not variables[list].is_untracked and variables[list].owner == variables[length].owner
+}
+
 fn is_checked_site(origins: Map<Site, Origin>, site: Site) -> Bool {
   origins.get(site) is some(origin) and origin.escape is none
 }
@@ -70,7 +76,8 @@ pub fn remove_escaped(edit draft: Draft) -> Map<Site, Origin> {
   claim every site, slots in holders(old draft) {
     result.get(site) is some(origin)
       and (origin.escape is none) == slots.all(slot => {
-        (old draft).variables[slot].escape is none and not (old draft).variables[slot].is_untracked
+        (old draft).variables[slot].escape is none
+          and not (old draft).variables[slot].may_be_stale()
       })
   }
 
@@ -84,8 +91,13 @@ pub fn remove_escaped(edit draft: Draft) -> Map<Site, Origin> {
 
   is_set = ever_set(draft)
   for edit instruction in draft.code {
+    if is_owners_length(draft.variables, instruction.action) { continue }
     action = flow.with_operands(instruction.action, operand => {
-      if operand is :slot(slot) and draft.variables[slot].is_untracked { :unknown } else { operand }
+      if operand is :slot(slot) and draft.variables[slot].may_be_stale() {
+        :unknown
+      } else {
+        operand
+      }
     })
 
     is_checked = flow.reads(action).any(slot => holds_checked.has(slot) or not is_set[slot])
