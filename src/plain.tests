@@ -1,6 +1,6 @@
 // Runs a made-up program in every order, straight from its statements. It has its own statement of
 // Go's rules, and shares no code with the extraction, the machine or the search.
-import ./programs { Block, Clause, Function, Pipe, Program }
+import ./programs { Block, Clause, Function, Pipe, Program, Question }
 
 // A program with a value for each count and each buffer.
 pub data Setup { program: Program, counts: List<Int>, capacities: List<Int> }
@@ -35,7 +35,7 @@ pub type Deed =
   | add(Int)
   | wait
   | start
-  | choose(Bool)
+  | choose(Question, Bool)
   | finish
   | exit
 
@@ -170,6 +170,15 @@ fn Setup.select_steps(self, world: World, who: Int) -> List<Step> {
   steps
 }
 
+fn Setup.answers(self, world: World, question: Question) -> List<Bool> {
+  match question {
+    :coin => [true, false]
+    :holds_any(pipe) => [world.queued[pipe] > 0]
+    :is_empty(pipe) => [world.queued[pipe] == 0]
+    :has_room(pipe) => [world.queued[pipe] < @capacities[pipe]]
+  }
+}
+
 fn Setup.steps_of(self, world: World, who: Int) -> List<Step> {
   task = world.goroutines[who].last() else return []
   line = @line(world, who)
@@ -177,12 +186,11 @@ fn Setup.steps_of(self, world: World, who: Int) -> List<Step> {
   :statement(id) = task else return [Step { who, line, deed: :finish, next }]
   deed: Deed = match @program.statements[id].kind {
     :select(_, _) | :drain(_) => return @select_steps(world, who)
-    :maybe(body, is_loop) => {
+    :maybe(question, body, is_loop) => {
       entered = @advanced(world, who, if is_loop { body + [id] } else { body })
-      return [
-        Step { who, line, deed: :choose(true), next: entered },
-        Step { who, line, deed: :choose(false), next },
-      ]
+      return @answers(world, question).map(holds => {
+        Step { who, line, deed: :choose(question, holds), next: if holds { entered } else { next } }
+      })
     }
     :make(pipe) => :make(pipe)
     :close(pipe) => {

@@ -84,7 +84,7 @@ fn in_words(setup: Setup, world: World, step: Step) -> Text {
     :add(amount) => "adds {amount} to `wg`"
     :wait => "finishes waiting for `wg`"
     :start => "starts worker {world.goroutines.size}"
-    :choose(holds) => "finds that `coin()` is {holds}"
+    :choose(question, holds) => "finds that `{question.in_go()}` is {holds}"
     :finish if world.goroutines[step.who].size > 1 => "returns, running its deferred calls"
     :finish => "returns"
     :exit => "ends the program"
@@ -96,7 +96,7 @@ fn in_words(setup: Setup, world: World, step: Step) -> Text {
 // The tool leaves out a step that can't affect a checked channel.
 fn may_be_left_out(setup: Setup, world: World, step: Step) -> Bool {
   match step.deed {
-    :choose(_) => not setup.program.leaks.is_empty()
+    :choose(_, _) => not setup.program.leaks.is_empty()
     :send(_) | :receive(_) | :take_default =>
       setup.offers(world, step.who).0.all(clause => setup.program.is_unchecked(clause.pipe))
     else => false

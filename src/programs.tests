@@ -16,6 +16,17 @@ pub type Block = List<Size>
 pub data Clause { line: Int, direction: Direction, pipe: Pipe, body: Block = [] }
 pub data Function { body: Block, last_line: Int }
 
+pub type Question = coin | holds_any(Pipe) | is_empty(Pipe) | has_room(Pipe)
+
+pub fn Question.in_go(self) -> Text {
+  match self {
+    :coin => "coin()"
+    :holds_any(pipe) => "len({pipe_names[pipe]}) > 0"
+    :is_empty(pipe) => "2*len({pipe_names[pipe]}) == 0"
+    :has_room(pipe) => "len({pipe_names[pipe]}) < cap({pipe_names[pipe]})"
+  }
+}
+
 pub type Kind =
   | make(Pipe)
   | select(List<Clause>, fallback: Block?)  // A plain send or receive has just one clause.
@@ -25,7 +36,7 @@ pub type Kind =
   | wait
   | run(Timing, Function)
   | repeat(Amount, Block)
-  | maybe(Block, is_loop: Bool)
+  | maybe(Question, Block, is_loop: Bool)
   | endless(Block)
   | leave
   | exit
@@ -239,6 +250,8 @@ table Idea        | weight: F64 {
   repeat          | 6.0
   maybe           | 2.0
   open_loop       | 1.0
+  length_test     | 6.0
+  length_loop     | 3.0
   endless_loop    | 2.0
   early_return    | 3.0
   exit            | 3.0
@@ -255,7 +268,7 @@ fn Writer.has_room_for(self, idea: Idea, place: Place) -> Bool {
     :leak => not @to_leak.is_empty()
 
     // The plain explorer has no rule for these on an unchecked channel.
-    :drain | :endless_loop => @to_leak.is_empty() and @leaks.is_empty()
+    :drain | :endless_loop | :length_test | :length_loop => @to_leak.is_empty() and @leaks.is_empty()
     else => true
   }
 }
@@ -295,11 +308,21 @@ fn Writer.carry_out(edit self, idea: Idea, place: Place) -> Block {
     :repeat => @repeat(place, is_pool: false)
     :maybe => {
       (line, body) = @braced("if coin()", (edit writer) => writer.block(place, 1))
-      @add(line, :maybe(body, false))
+      @add(line, :maybe(:coin, body, false))
     }
     :open_loop => {
       (line, body) = @braced("for coin()", (edit writer) => writer.send_or_receive())
-      @add(line, :maybe(body, true))
+      @add(line, :maybe(:coin, body, true))
+    }
+    :length_test | :length_loop => {
+      question = @pick([Question.holds_any(pipe), :is_empty(pipe), :has_room(pipe)])
+      is_loop = idea is :length_loop
+      heading = "{if is_loop { "for" } else { "if" }} {question.in_go()}"
+      (line, body) = @braced(heading, (edit writer) => {
+        if is_loop and writer.rng.below(3) == 0 { [] } else { writer.send_or_receive() }
+      })
+
+      @add(line, :maybe(question, body, is_loop))
     }
     :endless_loop => {
       (line, body) = @braced("for", (edit writer) => writer.send_or_receive())
@@ -307,7 +330,7 @@ fn Writer.carry_out(edit self, idea: Idea, place: Place) -> Block {
     }
     :early_return => {
       (line, body) = @braced("if coin()", (edit writer) => writer.simple("return", :leave))
-      @add(line, :maybe(body, false))
+      @add(line, :maybe(:coin, body, false))
     }
     :exit => @simple("os.Exit(1)", :exit)
     :leak => @leak()

@@ -30,6 +30,14 @@ fn is_private_step(instruction: Instruction, at: Int) -> Bool {
   is_local and flow.successors(instruction).all(next => next > at)
 }
 
+spec fn capacity_of(object: Object) -> Size? {
+  if object is :channel(_, channel) { channel.capacity } else { none }
+}
+
+spec fn have_same_capacities(first: [Object], second: [Object]) -> Bool {
+  first.size == second.size and every id, object in first { capacity_of(object) == capacity_of(second[id]) }
+}
+
 // A private step doesn't depend on any channel or wait group, changes none, and isn't an exit.
 pub proof fn private_step_is_unseen(code: [Instruction], state: State, move: Move) {
   require move.mover < state.goroutines.size and state.goroutines[move.mover].at < code.size
@@ -37,6 +45,16 @@ pub proof fn private_step_is_unseen(code: [Instruction], state: State, move: Mov
   require state.allows(code, move)
 
   claim every objects: List<Object> { State { ..state, objects }.allows(code, move) }
+
+  // What it works out doesn't depend on what the channels hold, either.
+  claim every objects: List<Object> {
+    if have_same_capacities(objects, state.objects)
+        and state.after(code, move) returns next
+        and State { ..state, objects }.after(code, move) returns other {
+      other.goroutines == next.goroutines
+    }
+  }
+
   claim if state.after(code, move) returns next {
     state.objects.is_prefix_of(next.objects) and next.status is not :exited
   }
