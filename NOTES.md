@@ -24,18 +24,20 @@
 4. I'm told that nobody is stranded only if every ordering was explored. A search that hit its limit says so.
 5. A buffer size is recommended only after the whole model has been checked again with it, and nothing went wrong.
 6. A channel that leaves its function is reported as unchecked, and is never blamed or passed as safe.
+7. What a schedule says of a checked channel's length agrees with the sends and receives before it.
+8. A list that nothing has changed has the same length in each loop over it.
 
 ## Other rules
 Findings
 - The function's own goroutine can be stranded too, and so can one that waits for a wait group.
 - A goroutine that could always still get its turn isn't stranded.
 - Each function gets one finding: a stranding if there is one, or else a panic, such as a send on a closed channel. It has the smallest counts that show it. If the limit was reached too, a panic is followed by an `unfinished:` line.
-- A schedule leaves out steps that only compute, and conditions whose answer was known. A step into an endless loop that uses no checked channel has no line.
+- A schedule leaves out steps that only compute, and conditions whose answer was known. A test that depends on a checked channel's length is shown, even through a variable, unless it decides nothing. A step into an endless loop that uses no checked channel has no line.
 - `main` is treated like any other function, though the program ends when it returns.
 
 Counts
 - A count is an unknown number or length that bounds a loop, sizes a buffer or is added to a wait group. It's the same in every round of an enclosing loop, and in every worker.
-- In a loop that no counter bounds, a test such as `len(batch) == 0` or `q.Len() > 0` may go either way, though it's of a count, since each round reads it afresh.
+- In a loop that no counter bounds, a test such as `len(batch) == 0` or `q.Len() > 0` may go either way, though it's of a count, since each round reads it afresh. A test against a checked channel's length takes the count as it is.
 - After an open-ended loop that fills a list or keeps a tally, however it's left, the length or the tally is one count, named with the loop's line. It isn't tied to any other count. If the loop also uses a channel or a wait group, or starts a worker, each length is followed, so the search may be inconclusive.
 - An unknown value that a loop gives to an older variable is a count too, if that very value goes on to bound another loop or to be a size.
 - A range over a string has the count `len([]rune(s))`, which is cut down to `len(s)`. Sums and comparisons of strings and floats aren't worked out.
@@ -47,11 +49,12 @@ The model
 - A function literal is followed if it's called on the spot, by `go`, `defer` or `WaitGroup.Go`, or through a `:=` variable that's only ever called. Any other is checked as a function of its own, named like `f.func1`, and the channels that it captures are unchecked.
 - `make(T)`, for a T from another file, is taken for a channel only if its variable is sent on, received from or closed.
 - A channel that's never made is nil, and holds up whoever uses it. That's only seen in a function that has a checked channel too.
+- `len` of a checked channel is what its buffer holds at that moment, and others may move just before and after it's read. `len` and `cap` of nil are 0. An unchecked channel's are unknown.
 - A channel is also unchecked if its variable may change while a worker or a deferred call uses it.
 - A list's length isn't known, and may differ in each loop over it, if a worker or a function value assigns it, or its address is kept. If only its own goroutine does, that goroutine still knows the length.
 - Other functions are taken to return, and not to keep the address of a variable that they're passed. If it's passed by `go` or `defer`, nothing is known of that variable.
 - An interface that's given a nil channel, or a nil value whose type isn't known, is taken to be nil.
-- A loop that can't affect a checked channel is taken to end, if it has a way out.
+- A loop that can't affect a checked channel is taken to end, if it has a way out. One that waits for a checked channel's length only ends when that's reached.
 - `os.Exit`, `log.Panic`, any `Fatal` or `FailNow`, and a `panic` that isn't recovered end the program at once, which strands nobody.
 - `runtime.Goexit` returns from all of its goroutine's calls. A `panic` returns as far as one that has deferred a `recover` further up, whether in a literal or in a function of the same file.
 - Each round of a loop has its own variables, as in Go 1.22 and later.

@@ -19,6 +19,7 @@ pub type Formula =
   | value(Operand)
   | length(Operand)
   | capacity(Operand)
+  | queued(Operand)  // The length of what may be a checked channel, which others can change.
   | arithmetic(Operator, Operand, Operand)
 
 pub type Test =
@@ -33,6 +34,7 @@ pub data Branch {
   otherwise: Address,
   if_holds: Text = "",  // How a schedule describes each way.
   if_fails: Text = "",
+  is_length_test: Bool = false,  // It depends on how much a checked channel holds.
 }
 
 pub type Direction = send | receive

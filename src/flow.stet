@@ -59,7 +59,7 @@ pub fn graph_of(code: [Instruction]) -> Graph { Graph.of_lists(code.map(successo
 
 pub fn operands(action: Action) -> List<Operand> {
   match action {
-    :assign(_, :value(only) | :length(only) | :capacity(only)) => [only]
+    :assign(_, :value(only) | :length(only) | :capacity(only) | :queued(only)) => [only]
     :assign(_, :arithmetic(_, left, right)) | :add(left, right) => [left, right]
     :branch(branch) => match branch.test {
       :is_true(only) | :is_nil(only) => [only]
@@ -81,6 +81,7 @@ pub fn with_operands(action: Action, change: fn(Operand) -> Operand) -> Action {
       :value(only) => :value(change(only))
       :length(only) => :length(change(only))
       :capacity(only) => :capacity(change(only))
+      :queued(only) => :queued(change(only))
       :arithmetic(operator, left, right) => :arithmetic(operator, change(left), change(right))
     })
     :branch(branch) => {

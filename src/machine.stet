@@ -281,6 +281,18 @@ pub fn State.after(take self, code: [Instruction], move: Move) -> State {
   self
 }
 
+// **A length is what the buffer holds** at the moment when it's read.
+pub proof fn length_is_exact(code: [Instruction], state: State, move: Move) {
+  require move.mover < state.goroutines.size and state.goroutines[move.mover].at < code.size
+  require state.allows(code, move)
+
+  claim if state.instruction(code, move.mover).action is :assign(slot, :queued(operand))
+      and state.channel(state.value(move.mover, operand)) is some(channel)
+      and state.after(code, move) returns next {
+    next.value(move.mover, :slot(slot)) == :number(channel.queued)
+  }
+}
+
 fn Goroutine.enter(edit self, case: Case, ok: Value) {
   if case.ok is some(slot) { @values.set(slot, ok) }
   @at = case.next
@@ -305,7 +317,7 @@ fn State.proceed(edit self, mover: Size, instruction: Instruction) {
   match instruction.action {
     :skip | :wait(_) => {}
     :assign(slot, formula) => {
-      value = @goroutines[mover].values.evaluate(formula, id => @capacity_of(id))
+      value = @goroutines[mover].values.evaluate(formula, held => @channel(held))
       @goroutines[mover].values.set(slot, value)
     }
     :make_channel(slot, site, capacity) => {
@@ -351,10 +363,6 @@ fn State.add(edit self, group: Value, amount: Value, line: Int) {
   if change < -unfinished { return @stop(:panicked(:negative_counter)) }
   total = unfinished.checked_add(change) else return @stop(:unknown_size(line))
   @objects[id] = :group(site, Size.of(total) else return @stop(:unknown_size(line)))
-}
-
-fn State.capacity_of(self, id: Size) -> Value {
-  if @channel(:object(id)) is some(channel) { :number(channel.capacity) } else { :unknown }
 }
 
 fn State.close(edit self, value: Value) {

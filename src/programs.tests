@@ -268,7 +268,8 @@ fn Writer.has_room_for(self, idea: Idea, place: Place) -> Bool {
     :leak => not @to_leak.is_empty()
 
     // The plain explorer has no rule for these on an unchecked channel.
-    :drain | :endless_loop | :length_test | :length_loop => @to_leak.is_empty() and @leaks.is_empty()
+    :drain | :endless_loop | :length_test | :length_loop =>
+      @to_leak.is_empty() and @leaks.is_empty()
     else => true
   }
 }

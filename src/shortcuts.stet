@@ -22,6 +22,7 @@ pub fn Shortcuts.new(take code: List<Instruction>) -> Shortcuts {
 // others.
 fn is_private_step(instruction: Instruction, at: Int) -> Bool {
   is_local = match instruction.action {
+    :assign(_, :queued(_)) => false
     :skip | :assign(_, _) | :branch(_) | :make_channel(_, _, _) | :make_group(_, _) => true
     :start(_) | :call(_) | :defer(_) | :finish | :idle => true
     :select(_, _) | :close(_) | :add(_, _) | :wait(_) | :exit => false
@@ -35,7 +36,8 @@ spec fn capacity_of(object: Object) -> Size? {
 }
 
 spec fn have_same_capacities(first: [Object], second: [Object]) -> Bool {
-  first.size == second.size and every id, object in first { capacity_of(object) == capacity_of(second[id]) }
+  first.size == second.size
+    and every id, object in first { capacity_of(object) == capacity_of(second[id]) }
 }
 
 // A private step doesn't depend on any channel or wait group, changes none, and isn't an exit.

@@ -92,6 +92,12 @@ fn Scene.event(self, move: Move) -> Event? {
     result is some(event) and event.line == @case(move.mover, index).line
   }
 
+  // Nor does a test of a channel's length.
+  claim if @state.instruction(@code, move.mover).action is :branch(branch)
+      and branch.is_length_test {
+    result is not none
+  }
+
   // **Never shown overfilled.** "Holds 1 of 2" is what the channel holds after the move.
   claim if move.choice is :take_case(index) and @uses_buffer(move.mover, @case(move.mover, index)) {
     value = @state.value(move.mover, @case(move.mover, index).channel)
@@ -109,7 +115,8 @@ fn Scene.event(self, move: Move) -> Event? {
     :proceed => (instruction.line, try @describe_action(mover))
     :decide(holds) => {
       :branch(branch) = instruction.action else panic("only a branch is decided")
-      if @state.goroutines[mover].values.answer(branch.test) is not none { return none }
+      is_known = @state.goroutines[mover].values.answer(branch.test) is not none
+      if is_known and not branch.is_length_test { return none }
       (instruction.line, if holds { branch.if_holds } else { branch.if_fails })
     }
     :take_case(index) => {

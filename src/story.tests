@@ -78,3 +78,14 @@ test "workers that wait for the same thing share a line" {
   story = story_of("c := make(chan int); for range {workers} \{ go func() \{ <-c }() }")
   expect story.last() == "{names} wait forever at line 1 to receive from `c`"
 }
+
+test "a test is shown if it depends on a channel's length, even through a variable" {
+  body = `
+    c, k := make(chan int, 2), 0
+    if k == 0 { c <- 1 }
+    k = len(c)
+    if k+1 == 2 { <-c; <-c }
+    `
+  expect story_of(body)[1..3]
+    == ["2: f sends on `c`, which now holds 1 of 2", "4: f finds that `k+1 == 2` is true"]
+}

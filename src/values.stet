@@ -1,4 +1,5 @@
 // What a goroutine knows about its variables.
+import ./channel { Channel }
 import ./code { Formula, Operand, Operator, Slot, Test }
 
 pub type Value =
@@ -75,7 +76,7 @@ fn calculate(operator: Operator, left: Int, right: Int) -> Int? {
   }
 }
 
-pub fn Values.evaluate(self, formula: Formula, capacity_of: fn(Size) -> Value) -> Value {
+pub fn Values.evaluate(self, formula: Formula, channel_of: fn(Value) -> Channel?) -> Value {
   match formula {
     :value(operand) => @get(operand)
     :length(operand) => match @get(operand) {
@@ -83,7 +84,11 @@ pub fn Values.evaluate(self, formula: Formula, capacity_of: fn(Size) -> Value) -
       :nil => :number(0)
       :unknown | :not_nil | :object(_) => :unknown
     }
-    :capacity(operand) => if @get(operand) is :object(id) { capacity_of(id) } else { :unknown }
+    :capacity(operand) | :queued(operand) => {
+      if @get(operand) is :nil { return :number(0) }
+      channel = channel_of(@get(operand)) else return :unknown
+      :number(if formula is :queued(_) { channel.queued } else { channel.capacity })
+    }
     :arithmetic(operator, left, right) => {
       (:number(a), :number(b)) = (@get(left), @get(right)) else return :unknown
       :number(calculate(operator, a, b) else return :unknown)

@@ -1,4 +1,4 @@
-fn result_of(formula: Formula) -> Value { Values.new().evaluate(formula, _ => :unknown) }
+fn result_of(formula: Formula) -> Value { Values.new().evaluate(formula, _ => none) }
 
 expect result_of(:arithmetic(:remainder, :number(-7), :number(2))) == :number(-1)
 expect result_of(:arithmetic(:divide, :number(1), :number(0))) == :unknown

@@ -24,7 +24,7 @@ fn sources(draft: Draft, instruction: Instruction, use: Use) -> List<Use> {
     :length(:slot(from)) if draft.untyped_rounds.has(slot) => [Use { slot: from, measure: :rounds }]
     :length(:slot(from)) => [Use { slot: from, measure: :length }]
     :arithmetic(_, _, _) => direct_uses(instruction)
-    :value(_) | :length(_) | :capacity(_) => []
+    :value(_) | :length(_) | :capacity(_) | :queued(_) => []
   }
 }
 

@@ -74,6 +74,7 @@ pub data Draft {
   origins: List<Origin> = [],
   inputs: List<Input> = [],
   loops: List<Loop> = [],
+  channels: Set<Slot> = Set(),  // Those that have been given a channel that the function made.
   untyped_rounds: Set<Slot> = Set(),  // Each counts a range over what may have no `len`.
 
   // Branches that compare a loop's counter with its bound, each with the start of that loop.
@@ -89,6 +90,12 @@ pub fn Draft.label(edit self) -> Address {
 }
 
 pub fn Draft.emit(edit self, line: Int, action: Action) {
+  match action {
+    :make_channel(slot, _, _) => @channels.put(slot)
+    :assign(slot, :value(:slot(from))) if @channels.has(from) => @channels.put(slot)
+    else => {}
+  }
+
   next = @label()
   @code[@current] = Instruction { line, action, next }
   @current = next

@@ -91,19 +91,18 @@ pub fn remove_escaped(edit draft: Draft) -> Map<Site, Origin> {
 
   is_set = ever_set(draft)
   for edit instruction in draft.code {
-    if is_owners_length(draft.variables, instruction.action) { continue }
+    is_current = is_owners_length(draft.variables, instruction.action)
     action = flow.with_operands(instruction.action, operand => {
-      if operand is :slot(slot) and draft.variables[slot].may_be_stale() {
-        :unknown
-      } else {
-        operand
-      }
+      is_stale = operand is :slot(slot) and draft.variables[slot].may_be_stale()
+      if is_stale and not is_current { :unknown } else { operand }
     })
 
     is_checked = flow.reads(action).any(slot => holds_checked.has(slot) or not is_set[slot])
     instruction.action = match action {
       :make_channel(slot, site, _) | :make_group(slot, site)
         if not is_checked_site(origins, site) => :assign(slot, :value(:not_nil))
+      :assign(length, :length(:slot(slot))) if holds_checked.has(slot) =>
+        :assign(length, :queued(:slot(slot)))
       :select(_, _) if not is_checked => flow.with_operands(action, _ => :unknown)
       :close(_) | :add(_, _) | :wait(_) if not is_checked => :skip
       else => action

@@ -4,6 +4,7 @@ import /src/syntax { File, FunctionId }
 import ./counts
 import ./draft { Draft }
 import ./escapes
+import ./lengths
 import ./lists
 import ./loops
 import ./lower
@@ -18,6 +19,7 @@ fn model_of(function: syntax.Function, take draft: Draft) -> Model? {
 
   origins = escapes.remove_escaped(edit draft)
   if not origins.any((_, origin) => origin.is_channel) { return none }
+  lengths.mark_tests(edit draft.code)
   relevant = slice.of(draft.code)
   lists.settle_inputs(edit draft, relevant)
   candidates = counts.find(draft, relevant)

@@ -7,7 +7,8 @@ import graph
 import /src/code { Action, Address, Instruction, Slot }
 import /src/flow
 import ./counts
-import ./draft { Draft, Input }
+import ./draft { Draft, Input, Loop }
+import ./loops { Sources }
 import ./readers { Readers }
 import ./slice { Slice }
 
@@ -33,12 +34,19 @@ pub fn sum_up(edit draft: Draft, line: Int, head: Address) {
   if not filled.is_empty() { add_inputs(edit draft, line, head, filled) }
 }
 
-// Returns the slots whose arithmetic it forgot.
+// Returns the slots whose arithmetic it forgot. A loop that asks for a channel's length only loses
+// its counters, so that a test such as `cap(c)-len(c) > 0` is still worked out.
 fn blur_arithmetic(edit draft: Draft, start: Address) -> Set<Slot> {
+  asks_length = draft.code[start..].any(instruction => {
+    instruction.action is :assign(_, :length(:slot(slot))) and draft.channels.has(slot)
+  })
+
+  sources = Sources.new(draft, Loop { start, end: draft.now() })
   var blurred = Set<Slot>()
-  for edit instruction in draft.code[start..] {
-    :assign(slot, :arithmetic(_, _, _)) = instruction.action else continue
-    instruction.action = :assign(slot, :value(:unknown))
+  for at in start..draft.now() {
+    :assign(slot, :arithmetic(_, _, _)) = draft.code[at].action else continue
+    if asks_length and not sources.has_counter(draft, sources.behind([slot])) { continue }
+    draft.code[at].action = :assign(slot, :value(:unknown))
     blurred.put(slot)
   }
 

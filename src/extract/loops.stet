@@ -11,20 +11,20 @@ import ./draft { Draft, Loop }
 import ./slice { Slice }
 
 // What each slot is worked out from, within one loop.
-type Sources { direct: Map<Slot, List<Slot>> }
+pub type Sources { direct: Map<Slot, List<Slot>>, start: Address }
 
-fn Sources.new(draft: Draft, span: Loop) -> Sources {
+pub fn Sources.new(draft: Draft, span: Loop) -> Sources {
   var direct = Map<Slot, List<Slot>>()
   for instruction in draft.code[span.start..span.end] {
     slot = flow.target(instruction.action) else continue
     direct.get_or_insert(slot, []).extend(flow.reads(instruction.action))
   }
 
-  Sources { direct }
+  Sources { direct, start: span.start }
 }
 
 // These slots, and all that they come from.
-fn Sources.behind(self, slots: [Slot]) -> Set<Slot> {
+pub fn Sources.behind(self, slots: [Slot]) -> Set<Slot> {
   graph.reachable(slots, slot => copy (@direct.get(slot) else []))
 }
 
@@ -32,8 +32,13 @@ fn Sources.comes_from_itself(self, slot: Slot) -> Bool {
   @direct.get(slot) is some(direct) and @behind(direct).has(slot)
 }
 
-// The tests of such counts, apart from those against a counter, as in `i < n`. Even that is
-// unsteady if its loop gives `n` new values.
+// Whether one of these slots is carried from round to round, as `i` is by `i++`.
+pub fn Sources.has_counter(self, draft: Draft, slots: Set<Slot>) -> Bool {
+  slots.any(slot => draft.variables[slot].declared <= @start and @comes_from_itself(slot))
+}
+
+// The tests of such counts, apart from those against a channel's length, or against a counter, as
+// in `i < n`. Even that is unsteady if its loop gives `n` new values.
 pub fn unsteady_tests(draft: Draft, slice: Slice, counts: [Count]) -> Set<Address> {
   var counting = Set<Address>(), rereading = Set<Address>(), moving = Set<Address>()
   for span in draft.loops {
@@ -48,17 +53,16 @@ pub fn unsteady_tests(draft: Draft, slice: Slice, counts: [Count]) -> Set<Addres
     )
     var is_bounded = false, tests = List<Address>()
     for at in span.start..span.end {
-      if not slice.is_kept[at] or draft.code[at].action is not :branch(_) { continue }
+      :branch(branch) = draft.code[at].action else continue
+      if not slice.is_kept[at] { continue }
       slots = sources.behind(flow.reads(draft.code[at].action))
       is_own_test = draft.loop_tests.get(at) == span.start
-      if is_own_test and reassigned.any(slot => slots.has(slot)) {
+      if is_own_test and not branch.is_length_test and reassigned.any(slot => slots.has(slot)) {
         moving.put(at)
-      } else if slots.any(
-        slot => draft.variables[slot].declared <= span.start and sources.comes_from_itself(slot)
-      ) {
+      } else if sources.has_counter(draft, slots) {
         counting.put(at)
         if is_own_test { is_bounded = true }
-      } else if reread.any(slot => slots.has(slot)) {
+      } else if not branch.is_length_test and reread.any(slot => slots.has(slot)) {
         tests.push(at)
       }
     }

@@ -56,6 +56,23 @@ fn nearest_kept(backward: Graph, is_kept: [Bool]) -> List<Address?> {
   nearest
 }
 
+// The tests of a channel's length that would be cut out along with a loop, which may be waiting for
+// that length.
+fn polling_tests(code: [Instruction], forward: Graph, slice: Slice) -> List<Address> {
+  var tests = List<Address>()
+  for at, instruction in code {
+    :branch(branch) = instruction.action else continue
+    if branch.is_length_test and not slice.is_kept[at] and slice.leads_to[at] is not none {
+      tests.push(at)
+    }
+  }
+
+  if tests.is_empty() { return tests }
+  is_reached = forward.reached([0])
+  cycles = forward.filter_edges((from, _) => is_reached[from] and not slice.is_kept[from]).cycles()
+  tests.filter(at => cycles[at] is not none)
+}
+
 // A choice is kept if its ways lead to different kept instructions. A loop that has nothing kept in
 // it is taken to end, if it has any way out.
 pub fn of(code: [Instruction]) -> Slice {
@@ -81,7 +98,11 @@ pub fn of(code: [Instruction]) -> Slice {
       }
     }
 
-    if not changed { return Slice { is_kept, leads_to } }
+    if changed { continue }
+    slice = Slice { is_kept, leads_to }
+    polling = polling_tests(code, forward, slice)
+    if polling.is_empty() { return slice }
+    for at in polling { is_kept[at] = true }
   }
 }
 
