@@ -89,3 +89,31 @@ test "a test is shown if it depends on a channel's length, even through a variab
   expect story_of(body)[1..3]
     == ["2: f sends on `c`, which now holds 1 of 2", "4: f finds that `k+1 == 2` is true"]
 }
+
+test "a length that changes in the middle of its test is shown where it was read" {
+  body = `
+    c := make(chan int, 1)
+    c <- 1
+    if len(c) > <-c { <-c }
+    `
+  expect story_of(body)[2..5] == [
+    "3: f finds that `c` holds 1 of 1",
+    "3: f receives from `c`, which now holds 0 of 1",
+    "3: f finds that `len(c) > <-c` is true",
+  ]
+}
+
+test "a worker may move between the two lengths in a test" {
+  body = `
+    a, b := make(chan int, 1), make(chan int, 1)
+    b <- 1
+    go func() { a <- 1; <-b }()
+    if len(a)+len(b) == 0 { <-b }
+    `
+  expect story_of(body).filter(step => step.contains("finds") or step.contains("worker 1 sends"))
+    == [
+      "4: f finds that `a` holds 0 of 1",
+      "3: worker 1 sends on `a`, which now holds 1 of 1",
+      "4: f finds that `len(a)+len(b) == 0` is true",
+    ]
+}
