@@ -32,7 +32,7 @@ Findings
 - The function's own goroutine can be stranded too, and so can one that waits for a wait group.
 - A goroutine that could always still get its turn isn't stranded.
 - Each function gets one finding: a stranding if there is one, or else a panic, such as a send on a closed channel. It has the smallest counts that show it. If the limit was reached too, a panic is followed by an `unfinished:` line.
-- A schedule leaves out steps that only compute, and conditions whose answer was known. A test that depends on a checked channel's length is shown, even through a variable, unless it decides nothing. A step into an endless loop that uses no checked channel has no line.
+- A schedule leaves out steps that only compute, and conditions whose answer was known. A test that depends on a checked channel's length is shown, even through a variable, unless it decides nothing. If the length changes in the middle of that test, reading it is a step too. A step into an endless loop that uses no checked channel has no line.
 - `main` is treated like any other function, though the program ends when it returns.
 
 Counts

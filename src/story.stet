@@ -2,7 +2,7 @@
 import graph
 import ./code { Address, Case, Instruction }
 import ./flow
-import ./machine { Move, State }
+import ./machine { Goroutine, Move, State }
 import ./model { Model }
 import ./schedule { Schedule }
 import ./values { Value }
@@ -141,17 +141,46 @@ fn outermost_addresses(code: [Instruction]) -> Set<Address> {
   graph.reachable(entries + workers, at => flow.own_successors(code[at]))
 }
 
+// A channel's length that a goroutine has read. It's only a step of its own if it changes in the
+// middle of the test that asks for it, as that of `a` can in `len(a)+len(b) == 0`.
+data Reading { step: Size, reader: Int, channel: Value, queued: Size, event: Event }
+
+fn Scene.reading(self, mover: Size, step: Size) -> Reading? {
+  Instruction { line, action, .. } = @state.instruction(@code, mover)
+  :assign(_, :queued(operand)) = action else return none
+  channel = @state.value(mover, operand)
+  held = try @state.channel(channel)
+  name = try @object_name(channel)
+  text = "{@who(mover)} finds that {name} holds {held.queued} of {held.capacity}"
+  reader = @state.goroutines[mover].number
+  Reading { step, reader, channel, queued: held.queued, event: Event { line, text } }
+}
+
+fn Reading.is_outdated(self, state: State, test_line: Int) -> Bool {
+  @event.line >= test_line and state.channel(@channel)?.queued != @queued
+}
+
 pub fn events(model: Model, schedule: Schedule) -> List<Event> {
   outermost = outermost_addresses(schedule.code)
-  var found = List<Event>()
+  var steps = List<Event?>(), untested = List<Reading>()
   schedule.replay((state, move) => {
-    at = state.goroutines[move.mover].at
-    is_inner_return = schedule.code[at].action is :finish and not outermost.has(at)
+    Goroutine { number, at, .. } = state.goroutines[move.mover]
+    Instruction { line, action, .. } = schedule.code[at]
     scene = Scene { model, code: schedule.code, state }
-    if not is_inner_return and scene.event(move) is some(event) { found.push(event) }
+    if scene.reading(move.mover, steps.size) is some(reading) { untested.push(reading) }
+    if action is :branch(branch) and branch.is_length_test {
+      for each in untested {
+        if each.reader == number and each.is_outdated(state, line) { steps[each.step] = each.event }
+      }
+
+      untested.retain(each => each.reader != number)
+    }
+
+    is_inner_return = action is :finish and not outermost.has(at)
+    steps.push(if is_inner_return { none } else { scene.event(move) })
   })
 
-  found
+  steps.filter_map(step => step)
 }
 
 fn Scene.wish(self, position: Size) -> Text {

@@ -94,12 +94,12 @@ test "a length that changes in the middle of its test is shown where it was read
   body = `
     c := make(chan int, 1)
     c <- 1
-    if len(c) > <-c { <-c }
+    if len(c) == len([]int{<-c}) { <-c }
     `
   expect story_of(body)[2..5] == [
     "3: f finds that `c` holds 1 of 1",
     "3: f receives from `c`, which now holds 0 of 1",
-    "3: f finds that `len(c) > <-c` is true",
+    "3: f finds that `len(c) == len([]int\{<-c})` is true",
   ]
 }
 
