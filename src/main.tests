@@ -376,3 +376,77 @@ test "a schedule shows a test of a channel's length" with scenarios {
     expect run_command("twice.go") == CommandResult { exit_code: 1, stdout }
   })
 }
+
+test "a worker is stranded in a service that might exit" with scenarios {
+  source = `
+    package p
+
+    import "log"
+
+    func run() {
+      warmed := make(chan error)
+      go func() { warmed <- warmCache() }()
+      for {
+        if err := serve(); err != nil {
+          log.Fatal(err)
+        }
+      }
+    }
+    `
+  stdout = """
+    serve.go:5: run: can strand a worker
+        1. line 6: run makes `warmed` with no buffer
+        2. line 7: run starts worker 1
+        3. run goes on forever without using a checked channel
+      stranded: worker 1 waits forever at line 7 to send on `warmed`
+      remedy: give `warmed`, made at line 6, a buffer of 1
+      rechecked: nobody is stranded then
+    1 function: 1 with a fault.
+
+    """
+  with_tool(() => {
+    write_file("serve.go", source)
+    expect run_command("serve.go") == CommandResult { exit_code: 1, stdout }
+  })
+}
+
+test "an exit strands nobody, and a loop with an ordinary way out ends" with scenarios {
+  source = `
+    package p
+
+    import "log"
+
+    func once() {
+      c := make(chan error)
+      go func() { c <- warmCache() }()
+      if err := serve(); err != nil {
+        log.Fatal(err)
+      }
+      <-c
+    }
+
+    func retry() {
+      c := make(chan error)
+      go func() { c <- warmCache() }()
+      for {
+        if connected() {
+          break
+        }
+        if late() {
+          log.Fatal("no database")
+        }
+      }
+      <-c
+    }
+    `
+  stdout = """
+    ends.go:5: once: nobody is stranded on `c`
+    ends.go:14: retry: nobody is stranded on `c`
+    2 functions: 2 with no fault found.
+
+    """
+  with_tool(() => {
+    write_file("ends.go", source)
+    expect run_command("ends.go") == CommandResult { stdout }
+  })
+}
