@@ -1,5 +1,6 @@
 // Runs a made-up program in every order, straight from its statements. It has its own statement of
 // Go's rules, and shares no code with the extraction, the machine or the search.
+import ./futures { Edge, Node }
 import ./programs { Block, Clause, Function, Pipe, Program, Question }
 
 // A program with a value for each count and each buffer.
@@ -172,7 +173,7 @@ fn Setup.select_steps(self, world: World, who: Int) -> List<Step> {
 
 fn Setup.answers(self, world: World, question: Question) -> List<Bool> {
   match question {
-    :coin => [true, false]
+    :coin | :failed => [true, false]
     :holds_any(pipe) => [world.queued[pipe] > 0]
     :is_empty(pipe) => [world.queued[pipe] == 0]
     :has_room(pipe) => [world.queued[pipe] < @capacities[pipe]]
@@ -225,42 +226,44 @@ pub fn Setup.steps(self, world: World) -> List<Step> {
   steps
 }
 
-data Edge { from: Int, to: Int, movers: List<Int> }
-
-// Every world that can be reached, with the goroutines that are stranded in it. One is stranded if
-// it has work left, and no future has it move or ends the program.
-pub fn Setup.explore(self) -> Map<World, List<Int>> {
-  var worlds = Set.of([@start()]), edges = List<Edge>(), from = 0
-  while from < worlds.size {
-    for step in @steps(worlds.key_at(from)) {
-      to = worlds.position(step.next) else worlds.size
-      if to == worlds.size { worlds.put(step.next) }
-      edges.push(Edge { from, to, movers: step.movers() })
-    }
-
-    from += 1
-  }
-
-  var stranded = List.filled(worlds.size, List<Int>())
-  for who in 0..(worlds.map(world => world.goroutines.size).max() else 0) {
-    var has_hope = worlds.map(world => {
-      world.ending is not :running or world.goroutines.get(who)?.is_empty() != false
+// The statements of the loops that have a way out, and can't affect a checked channel.
+fn Setup.passing_statements(self) -> Set<Size> {
+  var found = Set<Size>()
+  for id, statement in @program.statements {
+    :maybe(_, body, true) = statement.kind else continue
+    is_quiet = body.all(inner => {
+      @program.statements[inner].kind is :select([only], _) and @program.is_unchecked(only.pipe)
     })
 
-    loop {
-      known = has_hope.count(hope => hope)
-      for edge in reverse edges {
-        if has_hope[edge.to] or edge.movers.has(who) { has_hope[edge.from] = true }
-      }
-
-      if has_hope.count(hope => hope) == known { break }
-    }
-
-    for i, hope in has_hope {
-      if not hope { stranded[i].push(who) }
-    }
+    if is_quiet { found.extend(body + [id]) }
   }
 
+  found
+}
+
+// Every world that can be reached, with the goroutines that are stranded in it.
+pub fn Setup.explore(self) -> Map<World, List<Int>> {
+  in_passing = @passing_statements()
+  var worlds = Set.of([@start()]), nodes = List<Node>()
+  while nodes.size < worlds.size {
+    world = copy worlds.key_at(nodes.size)
+    var edges = List<Edge>()
+    for step in @steps(world) {
+      to = worlds.position(step.next) else worlds.size
+      if to == worlds.size { worlds.put(step.next) }
+      edges.push(Edge { to, movers: step.movers() })
+    }
+
+    everyone = List.filled_by(world.goroutines.size, who => Int(who))
+    working = everyone.filter(who => not world.goroutines[who].is_empty())
+    passing = working.filter(who => {
+      world.goroutines[who].last() is some(:statement(id)) and in_passing.has(id)
+    })
+
+    nodes.push(Node { is_over: world.ending is not :running, working, passing, edges })
+  }
+
+  stranded = futures.stranded_in_each(nodes)
   Map.of_pairs(List.filled_by(worlds.size, i => (copy worlds.key_at(i), stranded[i])))
 }
 

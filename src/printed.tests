@@ -96,7 +96,7 @@ fn in_words(setup: Setup, world: World, step: Step) -> Text {
 // The tool leaves out a step that can't affect a checked channel.
 fn may_be_left_out(setup: Setup, world: World, step: Step) -> Bool {
   match step.deed {
-    :choose(_, _) => not setup.program.leaks.is_empty()
+    :choose(question, _) => question is :failed or not setup.program.leaks.is_empty()
     :send(_) | :receive(_) | :take_default =>
       setup.offers(world, step.who).0.all(clause => setup.program.is_unchecked(clause.pipe))
     else => false
@@ -111,17 +111,33 @@ fn after_hidden_steps(setup: Setup, worlds: [World]) -> List<World> {
     .keys()
 }
 
+// Whether a goroutine can keep coming back to where it is, and nothing that it does uses a channel.
+fn can_idle(setup: Setup, world: World, who: Int) -> Bool {
+  own = graph.reachable([world], from => {
+    setup.steps(from).filter(step => step.who == who).map(step => step.next)
+  })
+
+  own.all(each => setup.offers(each, who).0.is_empty())
+    and setup.steps(world).any(step => step.who == who and step.next == world)
+}
+
+fn after_line(setup: Setup, world: World, words: Str) -> List<World> {
+  for who in 0..world.goroutines.size {
+    if words == "{name_of(who)} goes on forever without using a checked channel" {
+      return if can_idle(setup, world, who) { [world] } else { [] }
+    }
+  }
+
+  setup.steps(world).filter(step => words == in_words(setup, world, step)).map(step => step.next)
+}
+
 // Makes each printed step by the plain rules, and returns the worlds that they may lead to.
 fn replay(setup: Setup, found: Report) -> List<World> {
   var worlds = after_hidden_steps(setup, [setup.start()])
   printed = found.lines.filter(line => line.trim().get(0)?.is_digit() == true)
   for i, line in printed {
-    worlds = worlds.flat_map(world => {
-      setup.steps(world)
-        .filter(step => line.trim() == "{i + 1}. {in_words(setup, world, step)}")
-        .map(step => step.next)
-    })
-
+    words = line.trim().strip_prefix("{i + 1}. ") else panic("this step is misnumbered: {line}")
+    worlds = worlds.flat_map(world => after_line(setup, world, words))
     if worlds.is_empty() { panic("this step can't happen: {line}") }
     worlds = after_hidden_steps(setup, worlds)
   }

@@ -16,11 +16,13 @@ pub type Block = List<Size>
 pub data Clause { line: Int, direction: Direction, pipe: Pipe, body: Block = [] }
 pub data Function { body: Block, last_line: Int }
 
-pub type Question = coin | holds_any(Pipe) | is_empty(Pipe) | has_room(Pipe)
+// `failed` is a coin too, but the tool may cut it out along with its loop.
+pub type Question = coin | failed | holds_any(Pipe) | is_empty(Pipe) | has_room(Pipe)
 
 pub fn Question.in_go(self) -> Text {
   match self {
     :coin => "coin()"
+    :failed => "failed()"
     :holds_any(pipe) => "len({pipe_names[pipe]}) > 0"
     :is_empty(pipe) => "2*len({pipe_names[pipe]}) == 0"
     :has_room(pipe) => "len({pipe_names[pipe]}) < cap({pipe_names[pipe]})"
@@ -253,6 +255,8 @@ table Idea        | weight: F64 {
   length_test     | 6.0
   length_loop     | 3.0
   endless_loop    | 2.0
+  service         | 6.0
+  retry           | 2.0
   early_return    | 3.0
   exit            | 3.0
   leak            | 15.0
@@ -268,7 +272,7 @@ fn Writer.has_room_for(self, idea: Idea, place: Place) -> Bool {
     :leak => not @to_leak.is_empty()
 
     // The plain explorer has no rule for these on an unchecked channel.
-    :drain | :endless_loop | :length_test | :length_loop =>
+    :drain | :endless_loop | :service | :length_test | :length_loop =>
       @to_leak.is_empty() and @leaks.is_empty()
     else => true
   }
@@ -287,6 +291,23 @@ fn Writer.start_worker(edit self, place: Place, is_in_group: Bool) -> Block {
   block = if is_in_group { @worker_in_group(place) } else { @run(place, :concurrent) }
   @is_in_worker = was_in_worker
   block
+}
+
+fn Writer.on_failure(edit self, ideas: [Idea]) -> Block {
+  (line, body) = @braced("if failed()", (edit writer) => {
+    var block = Block()
+    for idea in ideas { block += writer.carry_out(idea, Place {}) }
+    block
+  })
+
+  @add(line, :maybe(:failed, body, false))
+}
+
+fn Writer.round_of_service(edit self) -> Block {
+  reactions: List<List<Idea>> = [[:exit], [:send_or_receive, :exit], [:send_or_receive]]
+  reaction = @pick(reactions)
+  check = @on_failure(reaction)
+  if @rng.below(2) == 0 { check } else { check + @send_or_receive() }
 }
 
 fn Writer.carry_out(edit self, idea: Idea, place: Place) -> Block {
@@ -328,6 +349,16 @@ fn Writer.carry_out(edit self, idea: Idea, place: Place) -> Block {
     :endless_loop => {
       (line, body) = @braced("for", (edit writer) => writer.send_or_receive())
       @add(line, :endless(body))
+    }
+    :service => {
+      (line, body) = @braced("for", (edit writer) => writer.round_of_service())
+      @add(line, :endless(body))
+    }
+
+    // It's taken to end, and more rounds can do nothing that one can't.
+    :retry => {
+      (line, body) = @braced("for coin()", (edit writer) => writer.on_failure([:exit]))
+      @add(line, :maybe(:coin, body, false))
     }
     :early_return => {
       (line, body) = @braced("if coin()", (edit writer) => writer.simple("return", :leave))

@@ -2,6 +2,7 @@
 // statement of Go's rules, and takes no shortcuts.
 import ./code { Action, Branch, Case, Direction, Instruction }
 import ./extract/sources { model_of }
+import ./futures { Edge, Node, stranded_in_each }
 import ./machine
 import ./samples { case, in_order, make }
 import ./search
@@ -83,7 +84,7 @@ fn moved(sample: Sample, take world: World, who: Int, to: Size) -> World {
 }
 
 // Each world that can come next, with the goroutines that moved.
-fn futures(sample: Sample, world: World) -> List<(World, List<Int>)> {
+fn next_worlds(sample: Sample, world: World) -> List<(World, List<Int>)> {
   var found = List<(World, List<Int>)>()
   if world.has_panicked { return found }
   for who in 0..4 {
@@ -140,34 +141,26 @@ type Outcome = safe | stranded | panics
 
 data Facts { stranded: Set<(World, Int)>, can_panic: Bool }
 
-// A goroutine is stranded in a world if no future has it move, or ends the program.
+// A loop of nothing but jumps is taken to end, if it can.
 fn plain_facts(sample: Sample) -> Facts {
   first = World { at: [0; 4], queued: [0; 2], closed: [false; 2], has_panicked: false }
-  var worlds = Set.of([first]), edges = List<(Int, Int, List<Int>)>(), at = 0
-  while at < worlds.size {
-    for (future, movers) in futures(sample, worlds.key_at(at)) {
-      worlds.add(future)
-      edges.push((at, worlds.position(future) else panic("it was just added"), movers))
+  var worlds = Set.of([first]), nodes = List<Node>()
+  while nodes.size < worlds.size {
+    world = copy worlds.key_at(nodes.size)
+    var edges = List<Edge>()
+    for (next, movers) in next_worlds(sample, world) {
+      worlds.add(next)
+      edges.push(Edge { to: worlds.position(next) else panic("it was just added"), movers })
     }
 
-    at += 1
+    working = [0, 1, 2, 3].filter(who => step_of(sample, world, who) is not none)
+    passing = working.filter(who => step_of(sample, world, who) is some(:jump(_) | :maybe_jump(_)))
+    nodes.push(Node { is_over: world.has_panicked, working, passing, edges })
   }
 
   var stranded = Set<(World, Int)>()
-  for who in 0..4 {
-    var has_hope = worlds.map(world => world.has_panicked or step_of(sample, world, who) is none)
-    loop {
-      known = has_hope.count(hope => hope)
-      for (from, to, movers) in reverse edges {
-        if has_hope[to] or movers.has(who) { has_hope[from] = true }
-      }
-
-      if has_hope.count(hope => hope) == known { break }
-    }
-
-    for i, hope in has_hope {
-      if not hope { stranded.add((worlds.key_at(i), who)) }
-    }
+  for i, everyone in stranded_in_each(nodes) {
+    for who in everyone { stranded.add((worlds.key_at(i), who)) }
   }
 
   Facts { stranded, can_panic: worlds.any(world => world.has_panicked) }
