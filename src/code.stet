@@ -66,4 +66,9 @@ pub type Action =
   | idle    // Runs for ever without touching a channel, so its deferred calls never run.
   | exit    // Ends the whole program.
 
-pub data Instruction { line: Int, action: Action, next: Address = 0 }
+pub data Instruction {
+  line: Int,
+  action: Action,
+  next: Address = 0,
+  is_brief: Bool = false,  // The innermost loop around it is one that's taken to end.
+}

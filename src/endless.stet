@@ -1,26 +1,26 @@
 // Finds a goroutine that waits for ever while others keep running, which is never a deadlock.
+import ./lasting
 import ./machine { State }
-import ./shortcuts { Shortcuts, watched }
+import ./shortcuts { Shortcuts, watched_position, watching }
 import ./space { Budget, Space }
 
 pub type Finding = nobody | stranded(position: Size) | out_of_budget
 
-fn watching(take state: State, goroutine: Size) -> State {
-  require goroutine < state.goroutines.size
-
-  state.goroutines[goroutine].number = watched
-  state
+// A negative buffer's panic doesn't count, since it's taken ahead of moves that could come first.
+// Nor does an unknown size, after which anyone may move.
+fn has_ended(state: State) -> Bool {
+  state.status is :exited or (state.status is :panicked(reason) and reason is not :negative_buffer)
 }
 
-// The watched goroutine is still there. Every move that's worth trying leaves it out, and leads to
-// one of `states`.
+// Unless the program has ended, the watched goroutine is still there. Every move that's worth
+// trying leaves it out, and leads to one of `states`.
 spec fn is_passed_over(shortcuts: Shortcuts, state: State, states: Set<State>) -> Bool {
-  state.goroutines.find_where(each => each.number == watched) is some(position)
-    and every move in shortcuts.moves(state) {
-      move.mover != position
-        and (if move.choice is :hand_over(_, receiver, _) { receiver != position })
-        and states.has(shortcuts.step(state, move))
-    }
+  if has_ended(state) { return true }
+  watched_position(state) is some(position) and every move in shortcuts.moves(state) {
+    move.mover != position
+      and (if move.choice is :hand_over(_, receiver, _) { receiver != position })
+      and states.has(shortcuts.step(state, move))
+  }
 }
 
 spec fn are_all_passed_over(shortcuts: Shortcuts, first: State, states: Set<State>) -> Bool {
@@ -49,7 +49,12 @@ pub fn can_move_again(
     invariant every done in 0..at { is_passed_over(shortcuts, states.key_at(done), states) }
 
     state = copy states.key_at(at)
-    position = state.goroutines.find_where(each => each.number == watched) else return true
+    if has_ended(state) {
+      at += 1
+      continue
+    }
+
+    position = watched_position(state) else return true
     moves = shortcuts.moves(state)
     for tried, move in moves {
       invariant at < states.size and states.key_at(at) == state and states.has(first)
@@ -71,34 +76,54 @@ pub fn can_move_again(
   false
 }
 
-// The nearest state of each cycle that can't be left. Any run that can't end leads into one of
-// these, and a goroutine that was stranded on the way is still stranded there.
-fn final_cycles(explored: Space) -> List<Size> {
-  components = explored.edges.strongly_connected_components()
-  var nearest = List<Size>()
-  for component in 0..components.count {
-    members = components.members(component)
-    is_final = members.all(member => {
-      targets = explored.edges.successors(Size(member))
-      not targets.is_empty() and targets.all(target => Int(components.labels[target]) == component)
-    })
-
-    if is_final and members.min() is some(first) { nearest.push(Size(first)) }
+// Whether one of this state's goroutines can never move again.
+fn has_stuck(shortcuts: Shortcuts, state: State, edit budget: Budget) -> Bool {
+  for goroutine in 0..state.goroutines.size {
+    can_move = can_move_again(shortcuts, state, goroutine, edit budget)
+      else fail lasting.OutOfBudget {}
+    if not can_move { return true }
   }
 
-  nearest.sorted()
+  false
+}
+
+fn can_be_left(explored: Space, cycle: [Size]) -> Bool {
+  members = Set.of(cycle)
+  cycle.any(from => explored.edges.successors(from).any(to => not members.has(Size(to))))
+}
+
+// Any run that never ends comes to stay in a cycle, and a goroutine that was stranded on the way is
+// stuck in every state of that cycle.
+fn first_stranding(shortcuts: Shortcuts, explored: Space, edit budget: Budget) -> Size? {
+  var is_clear =
+    explored.states.map(state => state.status is :running and state.goroutines.is_empty())
+  var open = List<List<Size>>()
+  for cycle in lasting.cycles_in(explored.edges) {
+    if can_be_left(explored, cycle) {
+      open.push(cycle)
+    } else if has_stuck(shortcuts, explored.states.key_at(cycle[0]), edit budget) {
+      return cycle[0]
+    } else {
+      is_clear[cycle[0]] = true
+    }
+  }
+
+  // Nobody is stuck on the way to a state in which nobody is.
+  if not open.is_empty() { is_clear = explored.edges.ancestors(is_clear) }
+  for cycle in open {
+    if not is_clear[cycle[0]]
+        and has_stuck(shortcuts, explored.states.key_at(cycle[0]), edit budget)
+        and lasting.find(shortcuts, explored, cycle, edit budget) is some(position) {
+      return position
+    }
+  }
+
+  none
 }
 
 pub fn find_stranded(shortcuts: Shortcuts, explored: Space, edit budget: Budget) -> Finding {
   require explored.ending is :complete
 
-  for position in final_cycles(explored) {
-    state = explored.states.key_at(position)
-    for goroutine in 0..state.goroutines.size {
-      can_move = can_move_again(shortcuts, state, goroutine, edit budget) else return :out_of_budget
-      if not can_move { return :stranded(position) }
-    }
-  }
-
-  :nobody
+  found = first_stranding(shortcuts, explored, edit budget) catch _ { return :out_of_budget }
+  if found is some(position) { :stranded(position) } else { :nobody }
 }

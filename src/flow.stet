@@ -35,6 +35,12 @@ pub spec fn site_made(action: Action) -> Site? {
   if action is (:make_channel(_, site, _) | :make_group(_, site)) { site } else { none }
 }
 
+pub spec fn make_the_same(code: [Instruction], original: [Instruction]) -> Bool {
+  code.size == original.size and every at, instruction in code {
+    site_made(instruction.action) == site_made(original[at].action)
+  }
+}
+
 pub fn with_successors(instruction: Instruction, change: fn(Address) -> Address) -> Instruction {
   claim site_made(result.action) == site_made(instruction.action)
 
@@ -42,7 +48,7 @@ pub fn with_successors(instruction: Instruction, change: fn(Address) -> Address)
     :branch(branch) => :branch(Branch { ..branch, otherwise: change(branch.otherwise) })
     :select(cases, fallback) => {
       moved = cases.map(case => Case { ..case, next: change(case.next) })
-      return Instruction { line: instruction.line, action: :select(moved, fallback.map(change)) }
+      return Instruction { ..instruction, action: :select(moved, fallback.map(change)), next: 0 }
     }
     :finish | :idle | :exit => return Instruction { ..instruction, next: 0 }
     :start(entry) => :start(change(entry))
@@ -52,7 +58,7 @@ pub fn with_successors(instruction: Instruction, change: fn(Address) -> Address)
     :make_group(_, _) | :add(_, _) | :wait(_) => instruction.action
   }
 
-  Instruction { line: instruction.line, action, next: change(instruction.next) }
+  Instruction { ..instruction, action, next: change(instruction.next) }
 }
 
 pub fn graph_of(code: [Instruction]) -> Graph { Graph.of_lists(code.map(successors)) }

@@ -58,7 +58,7 @@ fn code_of(sample: Sample) -> List<Instruction> {
   var actions: List<Action> = [make(0, sample.capacities[0]), make(1, sample.capacities[1])]
   actions.extend([:start(twin), :start(other), :start(twin)])
   for routine in [sample.own, sample.twin, sample.other] { add_routine(edit actions, routine) }
-  in_order(actions)
+  in_order(actions).map(each => Instruction { ..each, is_brief: each.action is :branch(_) })
 }
 
 data World { at: [Size; 4], queued: [Int; 2], closed: [Bool; 2], has_panicked: Bool }

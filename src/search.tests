@@ -97,3 +97,23 @@ test "a worker may panic before the program exits" {
   expect verdict_of(in_order([:start(2), :exit, :close(:nil), :finish]))
     is :panics(_, :close_of_nil, _)
 }
+
+// Two talk until one of them chooses to exit, while a third waits to send.
+const two_talk_or_exit: List<Instruction> = in_order([
+  make(0, 0),
+  make(1, 0),
+  :start(7),
+  :start(8),
+  send(0, 5),
+  :branch(Branch { test: :is_true(:unknown), otherwise: 4 }),
+  :exit,
+  receive(0, 7),
+  send(1, 9),
+  :finish,
+])
+
+test "a worker is stranded though the others may exit, and no limit makes that look safe" {
+  verdicts = List.filled_by(300, limit => verdict_of(two_talk_or_exit, Size(limit)))
+  expect verdicts.all(verdict => verdict is (:incomplete(:limit) | :stranded(_, _)))
+  expect verdicts.last() is some(:stranded(_, [2]))
+}

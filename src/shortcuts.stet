@@ -172,6 +172,17 @@ fn drop_unused_objects(edit state: State) {
 // The number of a goroutine that `step` keeps track of.
 pub const watched = -1
 
+pub fn watching(take state: State, goroutine: Size) -> State {
+  require goroutine < state.goroutines.size
+
+  state.goroutines[goroutine].number = watched
+  state
+}
+
+pub fn watched_position(state: State) -> Size? {
+  state.goroutines.find_where(each => each.number == watched)
+}
+
 // Makes a move, and forgets which goroutine is which, apart from one that's watched.
 pub fn Shortcuts.step(self, take state: State, move: Move) -> State {
   proved require state.allows(@code, move)

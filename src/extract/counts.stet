@@ -109,9 +109,7 @@ fn known_slots(code: [Instruction], counts: [Count]) -> Set<Slot> {
 // A comparison with something that's never known can always go either way. Saying so frees its
 // other side, which may be a counter that would otherwise make a new state in every round.
 pub fn blur_comparisons(edit code: List<Instruction>, counts: [Count]) {
-  claim code.size == old code.size and every at, instruction in code {
-    flow.site_made(instruction.action) == flow.site_made((old code)[at].action)
-  }
+  claim flow.make_the_same(code, old code)
 
   known = known_slots(code, counts)
   for edit instruction in code {

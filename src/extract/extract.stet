@@ -8,6 +8,7 @@ import ./lengths
 import ./lists
 import ./loops
 import ./lower
+import ./services
 import ./slice
 
 pub type Extracted = modeled(Model) | too_large(name: Text, line: Int)
@@ -20,6 +21,7 @@ fn model_of(function: syntax.Function, take draft: Draft) -> Model? {
   origins = escapes.remove_escaped(edit draft)
   if not origins.any((_, origin) => origin.is_channel) { return none }
   lengths.mark_tests(edit draft.code)
+  services.mark_brief_loops(edit draft)
   relevant = slice.of(draft.code)
   lists.settle_inputs(edit draft, relevant)
   candidates = counts.find(draft, relevant)

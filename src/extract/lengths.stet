@@ -16,9 +16,7 @@ fn dependents(code: [Instruction]) -> List<Address> {
 }
 
 pub fn mark_tests(edit code: List<Instruction>) {
-  claim code.size == old code.size and every at, instruction in code {
-    flow.site_made(instruction.action) == flow.site_made((old code)[at].action)
-  }
+  claim flow.make_the_same(code, old code)
 
   for at in dependents(code) {
     if edit code[at].action is :branch(branch) { branch.is_length_test = true }

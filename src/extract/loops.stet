@@ -75,9 +75,7 @@ pub fn unsteady_tests(draft: Draft, slice: Slice, counts: [Count]) -> Set<Addres
 
 // Lets each of these tests go either way.
 pub fn blur(edit code: List<Instruction>, tests: Set<Address>) {
-  claim code.size == old code.size and every at, instruction in code {
-    flow.site_made(instruction.action) == flow.site_made((old code)[at].action)
-  }
+  claim flow.make_the_same(code, old code)
 
   for at in tests {
     if edit code[at].action is :branch(branch) { branch.test = :is_true(:unknown) }
