@@ -10,9 +10,6 @@
 - Should integers wrap as their types do? They don't: all are signed and have 64 bits, so a loop that
   only goes wrong by wrapping, such as `for i := uint(2); i >= 0; i--`, is passed. Many types are in
   files that aren't read, so the other way is to guess at every test of such a counter.
-- Is a worker stranded if it can never move again, but the program may yet end? It isn't taken to be.
-  So a leak before `for { if serve() != nil { log.Fatal() } }` is passed, and so is a `defer
-  wg.Wait()` that hangs during a panic. The other way, most workers would be blamed for any exit.
 - Should an unchecked channel fail the run? It doesn't: it's reported, and the exit code can be 0.
 - Does a channel "leave the function" if it goes to another function in the same file, or into a
   literal that's passed to `errgroup.Group.Go`? It's taken to, so those are unchecked.
@@ -26,11 +23,13 @@
 6. A channel that leaves its function is reported as unchecked, and is never blamed or passed as safe.
 7. What a schedule says of a checked channel's length agrees with the sends and receives before it.
 8. A list that nothing has changed has the same length in each loop over it.
+9. I'm never told that nobody is stranded if, in the model, a worker is stuck for good on a checked channel while the program can run forever.
 
 ## Other rules
 Findings
 - The function's own goroutine can be stranded too, and so can one that waits for a wait group.
 - A goroutine that could always still get its turn isn't stranded.
+- One that can never move again is stranded if the program can go on forever meanwhile, even though it might also exit or panic. A run doesn't count as going on forever if it keeps passing over a goroutine that could move, such as one that's about to exit.
 - Each function gets one finding: a stranding if there is one, or else a panic, such as a send on a closed channel. It has the smallest counts that show it. If the limit was reached too, a panic is followed by an `unfinished:` line.
 - A schedule leaves out steps that only compute, and conditions whose answer was known. A test that depends on a checked channel's length is shown, even through a variable, unless it decides nothing. If the length changes in the middle of that test, reading it is a step too. A step into an endless loop that uses no checked channel has no line.
 - `main` is treated like any other function, though the program ends when it returns.
@@ -54,7 +53,9 @@ The model
 - A list's length isn't known, and may differ in each loop over it, if a worker or a function value assigns it, or its address is kept. If only its own goroutine does, that goroutine still knows the length.
 - Other functions are taken to return, and not to keep the address of a variable that they're passed. If it's passed by `go` or `defer`, nothing is known of that variable.
 - An interface that's given a nil channel, or a nil value whose type isn't known, is taken to be nil.
-- A loop that can't affect a checked channel is taken to end, if it has a way out. One that waits for a checked channel's length only ends when that's reached.
+- A loop that can't affect a checked channel is taken to end, if it has an ordinary way out. One that waits for a checked channel's length only ends when that's reached.
+- Ending the program isn't a loop's way out, even if a tally of its rounds decides that, as in `for i := 0; ; i++ { if i == 3 { os.Exit(0) } }`. But an exit that the model knows to be certain does end it.
+- A loop that uses a checked channel or wait group may go on forever, even if it only does so on its way out. In a function with no exit, a round that uses one may be taken to come sooner or later.
 - `os.Exit`, `log.Panic`, any `Fatal` or `FailNow`, and a `panic` that isn't recovered end the program at once, which strands nobody.
 - `runtime.Goexit` returns from all of its goroutine's calls. A `panic` returns as far as one that has deferred a `recover` further up, whether in a literal or in a function of the same file.
 - Each round of a loop has its own variables, as in Go 1.22 and later.

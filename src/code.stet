@@ -28,13 +28,20 @@ pub type Test =
   | equal(Operand, Operand)
   | less(Operand, Operand)
 
+// Only a plain branch may be cut out along with its loop.
+pub type Role =
+  | plain
+  | length_test  // It depends on how much a checked channel holds.
+  | exit_test    // It may force an endless loop to end the program.
+  | idle_round   // It stands for any number of rounds in which a loop does nothing that matters.
+
 // Goes on to the instruction's `next` if the test holds. If that isn't known, it may go either way.
 pub data Branch {
   test: Test,
   otherwise: Address,
   if_holds: Text = "",  // How a schedule describes each way.
   if_fails: Text = "",
-  is_length_test: Bool = false,  // It depends on how much a checked channel holds.
+  role: Role = :plain,
 }
 
 pub type Direction = send | receive

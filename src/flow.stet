@@ -63,6 +63,17 @@ pub fn with_successors(instruction: Instruction, change: fn(Address) -> Address)
 
 pub fn graph_of(code: [Instruction]) -> Graph { Graph.of_lists(code.map(successors)) }
 
+// Whether an action does more than compute, or choose a way on.
+pub fn always_matters(action: Action) -> Bool {
+  match action {
+    :skip | :assign(_, _) | :branch(_) => false
+    :select(cases, _) => cases.any(case => case.channel is not :unknown)
+    :make_channel(_, _, _) | :close(_) | :start(_) | :call(_) | :defer(_) => true
+    :make_group(_, _) | :add(_, _) | :wait(_) => true
+    :finish | :idle | :exit => true
+  }
+}
+
 pub fn operands(action: Action) -> List<Operand> {
   match action {
     :assign(_, :value(only) | :length(only) | :capacity(only) | :queued(only)) => [only]

@@ -9,6 +9,8 @@ import ./values { Value }
 
 pub data Event { line: Int, text: Text }
 
+const idling = "goes on forever without using a checked channel"
+
 // One state of a run, with what's needed to name things in it.
 data Scene { model: read Model, code: [Instruction], state: read State }
 
@@ -70,7 +72,7 @@ fn Scene.describe_action(self, position: Size) -> Text? {
     } else {
       "returns, running its deferred calls"
     }
-    :idle => "goes on forever without using a checked channel"
+    :idle => idling
     :exit => "ends the program"
     :make_group(_, _) => none
     :skip | :assign(_, _) | :call(_) | :defer(_) | :branch(_) | :select(_, _) => none
@@ -94,7 +96,7 @@ fn Scene.event(self, move: Move) -> Event? {
 
   // Nor does a test of a channel's length.
   claim if @state.instruction(@code, move.mover).action is :branch(branch)
-      and branch.is_length_test {
+      and branch.role is :length_test {
     result is not none
   }
 
@@ -115,8 +117,9 @@ fn Scene.event(self, move: Move) -> Event? {
     :proceed => (instruction.line, try @describe_action(mover))
     :decide(holds) => {
       :branch(branch) = instruction.action else panic("only a branch is decided")
+      if branch.role is :idle_round { return none }
       is_known = @state.goroutines[mover].values.answer(branch.test) is not none
-      if is_known and not branch.is_length_test { return none }
+      if is_known and branch.role is not :length_test { return none }
       (instruction.line, if holds { branch.if_holds } else { branch.if_fails })
     }
     :take_case(index) => {
@@ -160,6 +163,14 @@ fn Reading.is_outdated(self, state: State, test_line: Int) -> Bool {
   @event.line >= test_line and state.channel(@channel)?.queued != @queued
 }
 
+// Whether all that's left to do from here is to compute, and perhaps to end the program. A
+// stranding's schedule only leaves a goroutine there in an endless loop, which was kept for its
+// exit.
+fn can_only_exit(code: [Instruction], from: Address) -> Bool {
+  ahead = graph.reachable([from], at => flow.successors(code[at])).map(at => copy code[at].action)
+  ahead.has(:exit) and ahead.all(action => action is :exit or not flow.always_matters(action))
+}
+
 pub fn events(model: Model, schedule: Schedule) -> List<Event> {
   outermost = outermost_addresses(schedule.code)
   var steps = List<Event?>(), untested = List<Reading>()
@@ -168,7 +179,7 @@ pub fn events(model: Model, schedule: Schedule) -> List<Event> {
     Instruction { line, action, .. } = schedule.code[at]
     scene = Scene { model, code: schedule.code, state }
     if scene.reading(move.mover, steps.size) is some(reading) { untested.push(reading) }
-    if action is :branch(branch) and branch.is_length_test {
+    if action is :branch(branch) and branch.role is :length_test {
       for each in untested {
         if each.reader == number and each.is_outdated(state, line) { steps[each.step] = each.event }
       }
@@ -179,6 +190,13 @@ pub fn events(model: Model, schedule: Schedule) -> List<Event> {
     is_inner_return = action is :finish and not outermost.has(at)
     steps.push(if is_inner_return { none } else { scene.event(move) })
   })
+
+  end = Scene { model, code: schedule.code, state: schedule.end }
+  for position, goroutine in schedule.end.goroutines {
+    if schedule.end.status is :running and can_only_exit(schedule.code, goroutine.at) {
+      steps.push(Event { line: 0, text: "{end.who(position)} {idling}" })
+    }
+  }
 
   steps.filter_map(step => step)
 }

@@ -86,13 +86,12 @@ pub fn live_only(code: [Instruction], counts: [Count]) -> List<Count> {
   })
 }
 
-fn may_be_known(operand: Operand, known: Set<Slot>) -> Bool {
+pub fn may_be_known(operand: Operand, known: Set<Slot>) -> Bool {
   if operand is :slot(slot) { known.has(slot) } else { operand is not (:unknown | :not_nil) }
 }
 
-// The slots that are sometimes given a known value.
-fn known_slots(code: [Instruction], counts: [Count]) -> Set<Slot> {
-  var known = Set.of(counts.map(count => count.slot))
+// These slots, and those that are sometimes given a known value.
+pub fn known_slots(code: [Instruction], take known: Set<Slot>) -> Set<Slot> {
   loop {
     size_before = known.size
     for instruction in code {
@@ -111,7 +110,7 @@ fn known_slots(code: [Instruction], counts: [Count]) -> Set<Slot> {
 pub fn blur_comparisons(edit code: List<Instruction>, counts: [Count]) {
   claim flow.make_the_same(code, old code)
 
-  known = known_slots(code, counts)
+  known = known_slots(code, Set.of(counts.map(count => count.slot)))
   for edit instruction in code {
     :branch(branch) = instruction.action else continue
     (:less(left, right) | :equal(left, right)) = branch.test else continue

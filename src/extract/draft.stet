@@ -25,6 +25,7 @@ pub data Variable {
   is_outside: Bool = false,        // A field, say, which may change at any time.
   captured: Time? = none,          // When another goroutine last read it.
   written: Time? = none,
+  is_tally: Bool = false,  // An open-ended loop does arithmetic on it, which the model forgets.
   is_written_by_defer: Bool = false,
   is_read_after_loop: Bool = false,   // By a call that a loop has deferred.
   is_stale_in_workers: Bool = false,  // Their copies may be out of date, but not its owner's.
@@ -42,8 +43,8 @@ pub data Input {
   is_tentative: Bool = false,  // A loop changes the variable, so it's only a count if it has to be.
 }
 
-// The instructions from a label up to a jump back to it.
-pub data Loop { start: Address, end: Address }
+// The instructions from a label, `head`, up to a jump back to it.
+pub data Loop { head: Address, start: Address, end: Address }
 
 pub fn Loop.has(self, at: Address) -> Bool { @start <= at < @end }
 
@@ -109,7 +110,7 @@ pub fn Draft.emit_toward(edit self, line: Int, action: Action, next: Address) {
 
 pub fn Draft.jump(edit self, label: Address) {
   is_backward = @code[label].next != 0
-  if is_backward { @end_loop(@code[label].next) }
+  if is_backward { @end_loop(label) }
   @emit_toward(0, :skip, label)
 }
 
@@ -118,8 +119,9 @@ pub fn Draft.place(edit self, label: Address) {
   @code[label].next = @current
 }
 
-fn Draft.end_loop(edit self, start: Time) {
-  @loops.push(Loop { start, end: @now() })
+fn Draft.end_loop(edit self, head: Address) {
+  start = @code[head].next
+  @loops.push(Loop { head, start, end: @now() })
 
   // A loop's later rounds put all of its writes after all of its captures.
   for edit variable in @variables {

@@ -22,6 +22,7 @@ fn model_of(function: syntax.Function, take draft: Draft) -> Model? {
   if not origins.any((_, origin) => origin.is_channel) { return none }
   lengths.mark_tests(edit draft.code)
   services.mark_brief_loops(edit draft)
+  services.drop_optional_exits(edit draft)
   relevant = slice.of(draft.code)
   lists.settle_inputs(edit draft, relevant)
   candidates = counts.find(draft, relevant)
@@ -30,7 +31,8 @@ fn model_of(function: syntax.Function, take draft: Draft) -> Model? {
   counts.blur_comparisons(edit draft.code, candidates)
 
   // Blurring may have left less that matters.
-  kept = slice.of(draft.code)
+  var kept = slice.of(draft.code)
+  if services.restore_idle_rounds(edit draft, kept) { kept = slice.of(draft.code) }
   moved = kept.new_addresses()
   code = kept.apply(draft.code)
   remaining = candidates.filter_map(count => {

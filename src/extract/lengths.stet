@@ -19,6 +19,6 @@ pub fn mark_tests(edit code: List<Instruction>) {
   claim flow.make_the_same(code, old code)
 
   for at in dependents(code) {
-    if edit code[at].action is :branch(branch) { branch.is_length_test = true }
+    if edit code[at].action is :branch(branch) { branch.role = :length_test }
   }
 }

@@ -16,14 +16,16 @@ fn is_concurrent(action: Action) -> Bool {
   action is (:select(_, _) | :close(_) | :add(_, _) | :wait(_) | :start(_))
 }
 
-// Sums up an open-ended loop that has just been written, from its label `head` on, unless it does
-// something concurrent.
-pub fn sum_up(edit draft: Draft, line: Int, head: Address) {
-  start = draft.code[head].next
+// Sums up the open-ended loop that has just been written, unless it does something concurrent.
+pub fn sum_up(edit draft: Draft, line: Int) {
+  span = draft.loops.last() else panic("a loop has just been written")
+  start = span.start
   if draft.code[start..].any(instruction => is_concurrent(instruction.action)) { return }
-  blurred = blur_arithmetic(edit draft, start)
+  blurred = blur_arithmetic(edit draft, span)
   for slot in blurred {
-    if draft.variables[slot].declared <= start { draft.emit(line, :assign(slot, :value(:unknown))) }
+    if draft.variables[slot].declared > start { continue }
+    draft.variables[slot].is_tally = true
+    draft.emit(line, :assign(slot, :value(:unknown)))
   }
 
   // This loop's counts take the place of any inside it.
@@ -31,19 +33,19 @@ pub fn sum_up(edit draft: Draft, line: Int, head: Address) {
   draft.inputs.retain(input => not input.is_tentative or input.at[0] < start)
   lost = with_copies(draft.code[start..], blurred.keys() + inner.map(input => input.slot))
   filled = lost.keys().filter(slot => draft.variables[slot].declared <= start)
-  if not filled.is_empty() { add_inputs(edit draft, line, head, filled) }
+  if not filled.is_empty() { add_inputs(edit draft, line, span.head, filled) }
 }
 
 // Returns the slots whose arithmetic it forgot. A loop that asks for a channel's length only loses
 // its counters, so that a test such as `cap(c)-len(c) > 0` is still worked out.
-fn blur_arithmetic(edit draft: Draft, start: Address) -> Set<Slot> {
-  asks_length = draft.code[start..].any(instruction => {
+fn blur_arithmetic(edit draft: Draft, span: Loop) -> Set<Slot> {
+  asks_length = draft.code[span.start..span.end].any(instruction => {
     instruction.action is :assign(_, :length(:slot(slot))) and draft.channels.has(slot)
   })
 
-  sources = Sources.new(draft, Loop { start, end: draft.now() })
+  sources = Sources.new(draft, span)
   var blurred = Set<Slot>()
-  for at in start..draft.now() {
+  for at in span.start..span.end {
     :assign(slot, :arithmetic(_, _, _)) = draft.code[at].action else continue
     if asks_length and not sources.has_counter(draft, sources.behind([slot])) { continue }
     draft.code[at].action = :assign(slot, :value(:unknown))

@@ -57,12 +57,14 @@ pub fn unsteady_tests(draft: Draft, slice: Slice, counts: [Count]) -> Set<Addres
       if not slice.is_kept[at] { continue }
       slots = sources.behind(flow.reads(draft.code[at].action))
       is_own_test = draft.loop_tests.get(at) == span.start
-      if is_own_test and not branch.is_length_test and reassigned.any(slot => slots.has(slot)) {
+      if is_own_test
+          and branch.role is not :length_test
+          and reassigned.any(slot => slots.has(slot)) {
         moving.put(at)
       } else if sources.has_counter(draft, slots) {
         counting.put(at)
         if is_own_test { is_bounded = true }
-      } else if not branch.is_length_test and reread.any(slot => slots.has(slot)) {
+      } else if branch.role is not :length_test and reread.any(slot => slots.has(slot)) {
         tests.push(at)
       }
     }

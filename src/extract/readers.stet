@@ -22,7 +22,7 @@ pub fn Readers.new(code: [Instruction]) -> Readers {
 }
 
 // The reads of what a slot holds at these addresses, before it's set again.
-fn Readers.direct(self, slot: Slot, from: [Address]) -> List<Read> {
+pub fn Readers.direct(self, slot: Slot, from: [Address]) -> List<Read> {
   readers = @by_slot.get(slot) else return []
   is_held = @paths.reached_along(from, (at, _) => {
     at == @code.size or flow.target(@code[at].action) != slot

@@ -1,9 +1,12 @@
 // Tells the loops that are taken to end from those that may go on for ever, as a service's does.
 // Ending the program isn't a way out of a loop.
 import graph
-import /src/code { Action, Address, Instruction }
+import /src/code { Action, Address, Branch, Instruction, Slot }
 import /src/flow
+import ./counts
 import ./draft { Draft, Loop }
+import ./readers { Readers }
+import ./slice { Slice }
 
 type Kind =
   | busy     // It can affect a checked channel, directly or through a wait group.
@@ -52,4 +55,98 @@ pub fn mark_brief_loops(edit draft: Draft) {
   for (span, kind) in reverse spans {
     for at in span.start..span.end { draft.code[at].is_brief = kind is :brief }
   }
+}
+
+// The slots that may have a known value somewhere in a loop, going by what it starts with.
+fn known_in(draft: Draft, readers: Readers, span: Loop) -> Set<Slot> {
+  body = draft.code[span.start..span.end]
+  carried = Set.of(body.flat_map(instruction => flow.reads(instruction.action))).filter(slot => {
+    variable = draft.variables[slot]
+    not variable.is_outside
+      and variable.declared <= span.start
+      and not readers.direct(slot, [span.start]).is_empty()
+  })
+
+  counts.known_slots(body, carried).filter(slot => not draft.variables[slot].is_tally)
+}
+
+// The parts of a loop from which an exit may be certain. Every way on from them leads to one, or
+// else one way does, at a test whose answer may be known.
+fn bound_to_exit(code: [Instruction], body: Set<Address>, known: Set<Slot>) -> Set<Address> {
+  var earlier = Map<Address, List<Address>>()
+  for at in body {
+    for next in flow.own_successors(code[at]) { earlier.get_or_insert(next, []).push(at) }
+  }
+
+  var found = body.filter(at => code[at].action is :exit), done = 0
+  while done < found.size {
+    later = found.key_at(done)
+    done += 1
+    for at in earlier.get(later) else continue {
+      action = code[at].action
+      may_be_forced = action is :branch(_)
+        and flow.operands(action).all(operand => counts.may_be_known(operand, known))
+
+      if may_be_forced or flow.own_successors(code[at]).all(next => found.has(next)) {
+        found.put(at)
+      }
+    }
+  }
+
+  found
+}
+
+// Takes out the exits that an endless loop is free to pass by, since they strand nobody. The loop
+// is then cut down just as it would be without them. Where an exit may be forced, the search
+// decides.
+pub fn drop_optional_exits(edit draft: Draft) {
+  claim flow.make_the_same(draft.code, old draft.code)
+
+  for (span, kind) in loops_in(draft) {
+    if kind is not :endless { continue }
+    body = walk(draft.code, span)
+    if not body.any(at => draft.code[at].action is :exit) { continue }
+    doomed = bound_to_exit(draft.code, body, known_in(draft, Readers.new(draft.code), span))
+    for at in body { avoid(edit draft.code[at], at, doomed) }
+  }
+}
+
+// Turns each way that leads to `doomed` into one that doesn't, if the instruction has a free
+// choice.
+fn avoid(edit instruction: Instruction, at: Address, doomed: Set<Address>) {
+  claim flow.site_made(instruction.action) == flow.site_made((old instruction).action)
+
+  if doomed.has(at) {
+    if edit instruction.action is :branch(branch) and branch.role is :plain {
+      branch.role = :exit_test
+    }
+
+    return
+  }
+
+  safe = flow.own_successors(instruction).filter(next => not doomed.has(next))
+  instruction =
+    flow.with_successors(copy instruction, next => if doomed.has(next) { safe[0] } else { next })
+}
+
+// Slicing leaves out the rounds of a loop in which nothing happens, as if a round in which
+// something does had to come. That only matters if it may lead to an exit. So then a loop that
+// isn't taken to end gets a choice of such rounds back. Returns whether any did.
+pub fn restore_idle_rounds(edit draft: Draft, slice: Slice) -> Bool {
+  claim flow.make_the_same(draft.code, old draft.code)
+
+  if not slice.new_addresses().any((at, _) => draft.code[at].action is :exit) { return false }
+  is_cut = slice.cut_cycles(flow.graph_of(draft.code))
+  heads = loops_in(draft).filter_map(((span, kind)) => {
+    if kind is not :brief and is_cut[span.head] { span.head } else { none }
+  })
+
+  for head in heads {
+    if draft.code[head].action is not :skip { continue }  // Two gotos may share a label.
+    branch = Branch { test: :is_true(:unknown), otherwise: head, role: :idle_round }
+    next = slice.leads_to[head] else panic("a cut cycle leads somewhere")
+    draft.code[head] = Instruction { line: 0, action: :branch(branch), next }
+  }
+
+  not heads.is_empty()
 }

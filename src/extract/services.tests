@@ -21,7 +21,6 @@ test "a loop that may exit is reported just as it is without the exit" {
     `k := 0; for { if bad() { k++ }; if k > 3 { EXIT } }`,
     `for { if n > 0 && bad() { EXIT } }`,
     `for { if bad() { EXIT }; go func() { work() }() }`,
-    `for { if bad() { EXIT }; d <- 1; <-d }`,
     `must := func() { if bad() { EXIT } }; for { must() }`,
     `again: if bad() { EXIT }; goto again`,
   )
@@ -35,6 +34,7 @@ test "a loop that may exit is reported just as it is without the exit" {
 test "a program can go on for ever, whatever it does on its way to an exit" {
   body = each(
     `for { if bad() { close(d); os.Exit(1) } }`,
+    `for { if bad() { os.Exit(1) }; d <- 1; <-d }`,
     `for { if ok() { continue }; os.Exit(1) }`,
     `die := func() { os.Exit(1) }; for { if bad() { die() } }`,
     `go func() { log.Fatal(<-d) }(); for { if bad() { d <- 1 } }`,

@@ -1,22 +1,12 @@
 // Cuts a function down to the instructions that can affect its channels. Most of a real function's
 // variables and branches can't, and each would multiply the states to explore.
 import graph { Graph }
-import /src/code { Action, Address, Instruction, Slot }
+import /src/code { Address, Instruction, Slot }
 import /src/flow
 
 pub type Slice {
   pub readonly is_kept: List<Bool>,
-  leads_to: List<Address?>,  // The next kept instruction, or none if it never comes to one.
-}
-
-fn always_matters(action: Action) -> Bool {
-  match action {
-    :skip | :assign(_, _) | :branch(_) => false
-    :select(cases, _) => cases.any(case => case.channel is not :unknown)
-    :make_channel(_, _, _) | :close(_) | :start(_) | :call(_) | :defer(_) => true
-    :make_group(_, _) | :add(_, _) | :wait(_) => true
-    :finish | :idle | :exit => true
-  }
+  pub readonly leads_to: List<Address?>,  // The next kept instruction, if it ever comes to one.
 }
 
 // Keeps whatever sets a slot that a kept instruction reads.
@@ -56,21 +46,26 @@ fn nearest_kept(backward: Graph, is_kept: [Bool]) -> List<Address?> {
   nearest
 }
 
-// The tests of a channel's length that would be cut out along with a loop, which may be waiting for
-// that length.
-fn polling_tests(code: [Instruction], forward: Graph, slice: Slice) -> List<Address> {
-  var tests = List<Address>()
-  for at, instruction in code {
-    :branch(branch) = instruction.action else continue
-    if branch.is_length_test and not slice.is_kept[at] and slice.leads_to[at] is not none {
-      tests.push(at)
+// For each instruction, whether it's on a cycle that's cut out as if it ended.
+pub fn Slice.cut_cycles(self, forward: Graph) -> List<Bool> {
+  is_reached = forward.reached([0])
+  cut = forward.filter_edges((from, _) => {
+    is_reached[from] and not @is_kept[from] and @leads_to[from] is not none
+  })
+
+  cut.cycles().map(cycle => cycle is not none)
+}
+
+// The branches that would be cut out along with a loop, though they may keep it from ending.
+fn Slice.wrongly_cut(self, code: [Instruction], forward: Graph) -> List<Address> {
+  var found = List<Address>()
+  for at, is_cut in @cut_cycles(forward) {
+    if is_cut and code[at].action is :branch(branch) and branch.role is not :plain {
+      found.push(at)
     }
   }
 
-  if tests.is_empty() { return tests }
-  is_reached = forward.reached([0])
-  cycles = forward.filter_edges((from, _) => is_reached[from] and not slice.is_kept[from]).cycles()
-  tests.filter(at => cycles[at] is not none)
+  found
 }
 
 // A choice is kept if its ways lead to different kept instructions. A loop that has nothing kept in
@@ -81,7 +76,7 @@ pub fn of(code: [Instruction]) -> Slice {
   is_reached = forward.reached([0])
   var writers = Map<Slot, List<Address>>(), is_kept = List<Bool>()
   for at, instruction in code {
-    is_kept.push(at == 0 or (is_reached[at] and always_matters(instruction.action)))
+    is_kept.push(at == 0 or (is_reached[at] and flow.always_matters(instruction.action)))
     if not is_reached[at] { continue }
     for slot in flow.writes(instruction.action) { writers.get_or_insert(slot, []).push(at) }
   }
@@ -100,9 +95,9 @@ pub fn of(code: [Instruction]) -> Slice {
 
     if changed { continue }
     slice = Slice { is_kept, leads_to }
-    polling = polling_tests(code, forward, slice)
-    if polling.is_empty() { return slice }
-    for at in polling { is_kept[at] = true }
+    missing = slice.wrongly_cut(code, forward)
+    if missing.is_empty() { return slice }
+    for at in missing { is_kept[at] = true }
   }
 }
 

@@ -189,9 +189,8 @@ fn Lowering.repeat(edit self, line: Int, repeat: syntax.Loop) {
   @block(repeat.body)
   @block(repeat.post)
   is_counted = @draft.note_loop_tests(test_start, body_start)
-  head = open.head
   @end_loop(open)
-  if not is_counted { lists.sum_up(edit @draft, line, head) }
+  if not is_counted { lists.sum_up(edit @draft, line) }
 }
 
 // Branches on whether a range has another item.
