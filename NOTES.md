@@ -55,7 +55,7 @@ The model
 - An interface that's given a nil channel, or a nil value whose type isn't known, is taken to be nil.
 - A loop that can't affect a checked channel is taken to end, if it has an ordinary way out. One that waits for a checked channel's length only ends when that's reached.
 - Ending the program isn't a loop's way out, even if a tally of its rounds decides that, as in `for i := 0; ; i++ { if i == 3 { os.Exit(0) } }`. But an exit that the model knows to be certain does end it.
-- A loop that uses a checked channel or wait group may go on forever, even if it only does so on its way out. In a function with no exit, a round that uses one may be taken to come sooner or later.
+- A loop that uses a checked channel or wait group may go on forever, even if it only does so on its way out.
 - `os.Exit`, `log.Panic`, any `Fatal` or `FailNow`, and a `panic` that isn't recovered end the program at once, which strands nobody.
 - `runtime.Goexit` returns from all of its goroutine's calls. A `panic` returns as far as one that has deferred a `recover` further up, whether in a literal or in a function of the same file.
 - Each round of a loop has its own variables, as in Go 1.22 and later.

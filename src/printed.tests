@@ -246,3 +246,5 @@ fn check_report(seed: u64) {
 test "the report on each of 600 programs is true" { check_report(u64(each(0..600))) }
 
 test "the report on any other program is true" (seed: u64) { check_report(seed) }
+
+test "the report is true of a service that can only end by a panic" { check_report(261993005068) }

@@ -129,13 +129,19 @@ fn avoid(edit instruction: Instruction, at: Address, doomed: Set<Address>) {
     flow.with_successors(copy instruction, next => if doomed.has(next) { safe[0] } else { next })
 }
 
+// Closing a channel or changing a wait group may lead to a panic.
+fn may_end_program(action: Action) -> Bool { action is (:exit | :close(_) | :add(_, _)) }
+
 // Slicing leaves out the rounds of a loop in which nothing happens, as if a round in which
-// something does had to come. That only matters if it may lead to an exit. So then a loop that
+// something does had to come. That only matters if it may end the program. So then a loop that
 // isn't taken to end gets a choice of such rounds back. Returns whether any did.
 pub fn restore_idle_rounds(edit draft: Draft, slice: Slice) -> Bool {
   claim flow.make_the_same(draft.code, old draft.code)
 
-  if not slice.new_addresses().any((at, _) => draft.code[at].action is :exit) { return false }
+  if not slice.new_addresses().any((at, _) => may_end_program(draft.code[at].action)) {
+    return false
+  }
+
   is_cut = slice.cut_cycles(flow.graph_of(draft.code))
   heads = loops_in(draft).filter_map(((span, kind)) => {
     if kind is not :brief and is_cut[span.head] { span.head } else { none }

@@ -42,6 +42,7 @@ test "a program can go on for ever, whatever it does on its way to an exit" {
     `for { if bad() { d <- 1 }; if len(d) > 0 { os.Exit(1) } }`,
     `for more() { d <- 1; <-d }; os.Exit(0)`,
     `for more() { d <- 1; <-d }; close(d); close(d)`,
+    `close(d); for { if bad() { d <- 1 } }`,
     `for len(d) == 0 { sleep() }; os.Exit(0)`,
     `running := true; for running { if bad() { os.Exit(1) } }`,
     `for more() { if serving() { for { if bad() { close(d); os.Exit(1) } } } }; os.Exit(0)`,
