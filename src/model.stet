@@ -49,6 +49,23 @@ spec fn Model.is_sized(self, action: Action, original: Action, counts: [Int]) ->
   }
 }
 
+fn set_count(edit code: List<Instruction>, count: Count, value: Int) {
+  claim code.size == old code.size and every at in count.at { at < code.size }
+  claim every at, original in old code {
+    if count.at.has(at) {
+      original.action is :assign(slot, _)
+        and code[at] == Instruction { ..original, action: :assign(slot, :value(:number(value))) }
+    } else {
+      code[at] == original
+    }
+  }
+
+  for at in count.at {
+    :assign(slot, _) = code[at].action else panic("a count is always assigned")
+    code[at].action = :assign(slot, :value(:number(value)))
+  }
+}
+
 // The code with a value for each count.
 pub fn Model.code_for(self, counts: [Int]) -> List<Instruction> {
   require counts.size == @counts.size
@@ -80,10 +97,7 @@ pub fn Model.code_for(self, counts: [Int]) -> List<Instruction> {
       if @counts[..i].all(done => not done.at.has(at)) { code[at] == original }
     }
 
-    for at in count.at {
-      :assign(slot, _) = code[at].action else panic("a count is always assigned")
-      code[at].action = :assign(slot, :value(:number(counts[i])))
-    }
+    set_count(edit code, count, counts[i])
   }
 
   for edit instruction in code {

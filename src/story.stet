@@ -159,8 +159,22 @@ fn Scene.reading(self, mover: Size, step: Size) -> Reading? {
   Reading { step, reader, channel, queued: held.queued, event: Event { line, text } }
 }
 
-fn Reading.is_outdated(self, state: State, test_line: Int) -> Bool {
-  @event.line >= test_line and state.channel(@channel)?.queued != @queued
+// The steps so far, with a place for each move, and the lengths that are yet to be tested.
+data Telling { steps: List<Event?> = [], untested: List<Reading> = [] }
+
+fn Telling.add(edit self, scene: Scene, mover: Size, take event: Event?) {
+  if scene.reading(mover, @steps.size) is some(reading) { @untested.push(reading) }
+  @steps.push(event)
+  Instruction { line, action, .. } = scene.state.instruction(scene.code, mover)
+  if not (action is :branch(branch) and branch.role is :length_test) { return }
+  tester = scene.state.goroutines[mover].number
+  for reading in @untested {
+    is_in_test = reading.reader == tester and reading.event.line >= line
+    has_changed = scene.state.channel(reading.channel)?.queued != reading.queued
+    if is_in_test and has_changed { @steps[reading.step] = reading.event }
+  }
+
+  @untested.retain(reading => reading.reader != tester)
 }
 
 // Whether all that's left to do from here is to compute, and perhaps to end the program. A
@@ -173,32 +187,23 @@ fn can_only_exit(code: [Instruction], from: Address) -> Bool {
 
 pub fn events(model: Model, schedule: Schedule) -> List<Event> {
   outermost = outermost_addresses(schedule.code)
-  var steps = List<Event?>(), untested = List<Reading>()
+  var telling = Telling {}
   schedule.replay((state, move) => {
-    Goroutine { number, at, .. } = state.goroutines[move.mover]
-    Instruction { line, action, .. } = schedule.code[at]
+    at = state.goroutines[move.mover].at
+    is_inner_return = schedule.code[at].action is :finish and not outermost.has(at)
     scene = Scene { model, code: schedule.code, state }
-    if scene.reading(move.mover, steps.size) is some(reading) { untested.push(reading) }
-    if action is :branch(branch) and branch.role is :length_test {
-      for each in untested {
-        if each.reader == number and each.is_outdated(state, line) { steps[each.step] = each.event }
-      }
-
-      untested.retain(each => each.reader != number)
-    }
-
-    is_inner_return = action is :finish and not outermost.has(at)
-    steps.push(if is_inner_return { none } else { scene.event(move) })
+    if not is_inner_return { telling.add(scene, move.mover, scene.event(move)) }
   })
 
+  var found = telling.steps.filter_map(step => step)
   end = Scene { model, code: schedule.code, state: schedule.end }
   for position, goroutine in schedule.end.goroutines {
     if schedule.end.status is :running and can_only_exit(schedule.code, goroutine.at) {
-      steps.push(Event { line: 0, text: "{end.who(position)} {idling}" })
+      found.push(Event { line: 0, text: "{end.who(position)} {idling}" })
     }
   }
 
-  steps.filter_map(step => step)
+  found
 }
 
 fn Scene.wish(self, position: Size) -> Text {
