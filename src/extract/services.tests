@@ -43,6 +43,7 @@ test "a program can go on for ever, whatever it does on its way to an exit" {
     `for more() { d <- 1; <-d }; os.Exit(0)`,
     `for more() { d <- 1; <-d }; close(d); close(d)`,
     `close(d); for { if bad() { d <- 1 } }`,
+    `go func() { log.Fatal(<-d) }(); for { for range 3 { if bad() { d <- 1 } } }`,
     `for len(d) == 0 { sleep() }; os.Exit(0)`,
     `running := true; for running { if bad() { os.Exit(1) } }`,
     `for more() { if serving() { for { if bad() { close(d); os.Exit(1) } } } }; os.Exit(0)`,
@@ -63,6 +64,7 @@ test "nobody is stranded in a program that's bound to end" {
     `for more() { func() { work() }(); go func() { work() }() }; os.Exit(0)`,
     `defer func() { os.Exit(0) }(); for { if ok() { return }; if late() { os.Exit(1) } }`,
     `d <- 1; for { full := len(d) > 0; if full { os.Exit(0) } }`,
+    `e := make(chan int); go func() { log.Fatal(<-e) }(); for { for range 3 { e <- 1 } }`,
     `for range n { d <- 1; <-d }; os.Exit(0)`,
   )
 
