@@ -28,3 +28,10 @@ echo 'for range 20000 { d := make(chan int); go func() { d <- 1 }(); <-d }; <-c'
   expect 1 'f waits forever'
 { echo 'use('; repeat 5000 '<-c +'; echo '1)'; } |
   expect 3 'too large to model'
+{ echo 'go func() { c <- 1 }(); for {'; repeat 20000 'if a() { log.Fatal() }'; echo '}'; } |
+  expect 1 'f goes on forever'
+{ echo 'go func() { c <- 1 }()'; repeat 3000 'if len(c) > 0 { return }'; echo '<-c'; } |
+  expect 0 'nobody is stranded'
+{ echo 'var xs []int; for {'; repeat 3000 'if a() { break }; xs = append(xs, 1)'; echo '}'
+  echo 'for range xs { go func() { c <- 1 }() }; for range xs { <-c }'; } |
+  expect 0 'nobody is stranded'

@@ -102,11 +102,14 @@ fn bound_to_exit(code: [Instruction], body: Set<Address>, known: Set<Slot>) -> S
 pub fn drop_optional_exits(edit draft: Draft) {
   claim flow.make_the_same(draft.code, old draft.code)
 
-  for (span, kind) in loops_in(draft) {
-    if kind is not :endless { continue }
+  readers = Readers.new(draft.code)
+  endless = loops_in(draft).filter_map(((span, kind)) => {
+    if kind is :endless { (span, known_in(draft, readers, span)) } else { none }
+  })
+
+  for (span, known) in endless {
     body = walk(draft.code, span)
-    if not body.any(at => draft.code[at].action is :exit) { continue }
-    doomed = bound_to_exit(draft.code, body, known_in(draft, Readers.new(draft.code), span))
+    doomed = bound_to_exit(draft.code, body, known)
     for at in body { avoid(edit draft.code[at], at, doomed) }
   }
 }
@@ -132,6 +135,27 @@ fn avoid(edit instruction: Instruction, at: Address, doomed: Set<Address>) {
 // Closing a channel or changing a wait group may lead to a panic.
 fn may_end_program(action: Action) -> Bool { action is (:exit | :close(_) | :add(_, _)) }
 
+// The heads of the loops that aren't brief, and have a whole round that's cut out.
+fn idling_heads(draft: Draft, slice: Slice) -> Set<Address> {
+  counted = Set.of(draft.loop_tests.values())
+  var found = Set<Address>(), never_idle = Set<Address>()
+  for (span, kind) in loops_in(draft) {
+    if kind is :brief or slice.leads_to[span.head] is none { continue }
+    round = graph.reachable([span.start], at => {
+      goes_on = is_inside(draft.code, span, at) and not slice.is_kept[at] and not never_idle.has(at)
+      if goes_on { flow.successors(draft.code[at]) } else { [] }
+    })
+
+    if round.has(span.head) {
+      found.put(span.head)
+    } else if counted.has(span.start) {
+      never_idle.put(span.head)  // A count is never 0, so an outer loop can't skip this one.
+    }
+  }
+
+  found
+}
+
 // Slicing leaves out the rounds of a loop in which nothing happens, as if a round in which
 // something does had to come. That only matters if it may end the program. So then a loop that
 // isn't taken to end gets a choice of such rounds back. Returns whether any did.
@@ -142,15 +166,10 @@ pub fn restore_idle_rounds(edit draft: Draft, slice: Slice) -> Bool {
     return false
   }
 
-  is_cut = slice.cut_cycles(flow.graph_of(draft.code))
-  heads = loops_in(draft).filter_map(((span, kind)) => {
-    if kind is not :brief and is_cut[span.head] { span.head } else { none }
-  })
-
+  heads = idling_heads(draft, slice)
   for head in heads {
-    if draft.code[head].action is not :skip { continue }  // Two gotos may share a label.
     branch = Branch { test: :is_true(:unknown), otherwise: head, role: :idle_round }
-    next = slice.leads_to[head] else panic("a cut cycle leads somewhere")
+    next = slice.leads_to[head] else panic("an idling loop leads somewhere")
     draft.code[head] = Instruction { line: 0, action: :branch(branch), next }
   }
 

@@ -46,23 +46,21 @@ fn nearest_kept(backward: Graph, is_kept: [Bool]) -> List<Address?> {
   nearest
 }
 
-// For each instruction, whether it's on a cycle that's cut out as if it ended.
-pub fn Slice.cut_cycles(self, forward: Graph) -> List<Bool> {
-  is_reached = forward.reached([0])
+// The branches that would be cut out along with a loop, though they may keep it from ending.
+fn Slice.wrongly_cut(
+  self,
+  code: [Instruction],
+  forward: Graph,
+  is_reached: [Bool],
+) -> List<Address> {
   cut = forward.filter_edges((from, _) => {
     is_reached[from] and not @is_kept[from] and @leads_to[from] is not none
   })
 
-  cut.cycles().map(cycle => cycle is not none)
-}
-
-// The branches that would be cut out along with a loop, though they may keep it from ending.
-fn Slice.wrongly_cut(self, code: [Instruction], forward: Graph) -> List<Address> {
   var found = List<Address>()
-  for at, is_cut in @cut_cycles(forward) {
-    if is_cut and code[at].action is :branch(branch) and branch.role is not :plain {
-      found.push(at)
-    }
+  for at, cycle in cut.cycles() {
+    :branch(branch) = code[at].action else continue
+    if cycle is not none and branch.role is not :plain { found.push(at) }
   }
 
   found
@@ -95,7 +93,7 @@ pub fn of(code: [Instruction]) -> Slice {
 
     if changed { continue }
     slice = Slice { is_kept, leads_to }
-    missing = slice.wrongly_cut(code, forward)
+    missing = slice.wrongly_cut(code, forward, is_reached)
     if missing.is_empty() { return slice }
     for at in missing { is_kept[at] = true }
   }
