@@ -21,6 +21,8 @@ const filling_loops: List<Text> = [
   `for { ADD; if done() { break } }; REST`,
   `for more() { if done() { break }; if odd() { continue }; ADD; if full() { break } }; REST`,
   `for i := 0; ; i++ { if i == n { break }; if odd() { ADD } else { ADD; ADD } }; REST`,
+  `for { _, ok := <-input; if !ok { break }; ADD }; REST`,
+  `read: for { select { case <-ctx.Done(): break read; default: }; ADD }; REST`,
   `read: for { switch { case done(): break read }; ADD }; REST`,
   `out: switch { default: for { if done() { break out }; ADD } }; REST`,
   `for { if done() { goto out }; ADD; if full() { break } }; log(); out: REST`,
@@ -116,4 +118,15 @@ test "a list that may change between two loops has no one length" {
     .replace("RECEIVES", `for range xs { <-c }`)
 
   expect report_on("c := make(chan int); {loops}")[0].starts_with("a.go:1: f: can ")
+}
+
+test "a loop that waits for a channel still has its rounds counted" {
+  counting = each(
+    `for { <-tick; k++; xs = append(xs, 1); if k == 2 { break } }`,
+    `var got []int; for { if _, ok := <-d; !ok { break }; got = append(got, 1) }; k = len(got)`,
+  )
+
+  setup = `k, d := 0, make(chan int, 2); d <- 1; d <- 1; close(d)`
+  expect report_on("{setup}; {counting}; if k != 2 \{ d <- 1 }")
+    == ["a.go:1: f: nobody is stranded on `d`"]
 }
