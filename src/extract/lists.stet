@@ -12,16 +12,42 @@ import ./loops { Sources }
 import ./readers { Readers }
 import ./slice { Slice }
 
-fn is_concurrent(action: Action) -> Bool {
-  action is (:select(_, _) | :close(_) | :add(_, _) | :wait(_) | :start(_))
+// Using a channel from outside doesn't count.
+fn is_concurrent(draft: Draft, action: Action) -> Bool {
+  if action is :select(_, _) {
+    return flow.reads(action).any(slot => draft.channels.has(slot))
+  }
+
+  action is (:close(_) | :add(_, _) | :wait(_) | :start(_))
+}
+
+// What the model forgets of a loop's arithmetic.
+type Loss =
+  | appends   // It waits for a channel, so its rounds are worth counting.
+  | counters  // It asks for a channel's length, so a test like `cap(c)-len(c) > 0` has to hold.
+  | everything
+
+fn loss_in(draft: Draft, span: Loop) -> Loss {
+  body = draft.code[span.start..span.end]
+  if body.any(instruction => instruction.action is :select(_, _)) { return :appends }
+  if draft.channels.has_any(measured(body)) { :counters } else { :everything }
+}
+
+// The slots whose lengths this code takes.
+fn measured(code: [Instruction]) -> Set<Slot> {
+  Set.of(code.filter_map(instruction => {
+    if instruction.action is :assign(_, :length(:slot(slot))) { slot } else { none }
+  }))
 }
 
 // Sums up the open-ended loop that has just been written, unless it does something concurrent.
 pub fn sum_up(edit draft: Draft, line: Int) {
   span = draft.loops.last() else panic("a loop has just been written")
   start = span.start
-  if draft.code[start..].any(instruction => is_concurrent(instruction.action)) { return }
-  blurred = blur_arithmetic(edit draft, span)
+  if draft.code[start..].any(instruction => is_concurrent(draft, instruction.action)) { return }
+  loss = loss_in(draft, span)
+  blurred = blur_arithmetic(edit draft, span, loss)
+  if loss is :appends and blurred.is_empty() { return }
   for slot in blurred {
     if draft.variables[slot].declared > start { continue }
     draft.variables[slot].is_tally = true
@@ -31,23 +57,26 @@ pub fn sum_up(edit draft: Draft, line: Int) {
   // This loop's counts take the place of any inside it.
   inner = draft.inputs.filter(input => input.is_tentative and input.at[0] >= start)
   draft.inputs.retain(input => not input.is_tentative or input.at[0] < start)
-  lost = with_copies(draft.code[start..], blurred.keys() + inner.map(input => input.slot))
+  lost = with_results(draft.code[start..], blurred.keys() + inner.map(input => input.slot))
   filled = lost.keys().filter(slot => draft.variables[slot].declared <= start)
   if not filled.is_empty() { add_inputs(edit draft, line, span.head, filled) }
 }
 
-// Returns the slots whose arithmetic it forgot. A loop that asks for a channel's length only loses
-// its counters, so that a test such as `cap(c)-len(c) > 0` is still worked out.
-fn blur_arithmetic(edit draft: Draft, span: Loop) -> Set<Slot> {
-  asks_length = draft.code[span.start..span.end].any(instruction => {
-    instruction.action is :assign(_, :length(:slot(slot))) and draft.channels.has(slot)
-  })
-
+// Returns the slots whose arithmetic it forgot.
+fn blur_arithmetic(edit draft: Draft, span: Loop, loss: Loss) -> Set<Slot> {
   sources = Sources.new(draft, span)
+  lists = measured(draft.code[span.start..span.end])
   var blurred = Set<Slot>()
   for at in span.start..span.end {
-    :assign(slot, :arithmetic(_, _, _)) = draft.code[at].action else continue
-    if asks_length and not sources.has_counter(draft, sources.behind([slot])) { continue }
+    :assign(slot, :arithmetic(operator, _, _)) = draft.code[at].action else continue
+    is_lost = match loss {
+      :appends =>
+        operator is :add and sources.has_counter(draft, sources.behind([slot]).intersection(lists))
+      :counters => sources.has_counter(draft, sources.behind([slot]))
+      :everything => true
+    }
+
+    if not is_lost { continue }
     draft.code[at].action = :assign(slot, :value(:unknown))
     blurred.put(slot)
   }
@@ -55,15 +84,15 @@ fn blur_arithmetic(edit draft: Draft, span: Loop) -> Set<Slot> {
   blurred
 }
 
-// These slots, and those that the code copies them into.
-fn with_copies(code: [Instruction], slots: [Slot]) -> Set<Slot> {
-  var copies = Map<Slot, List<Slot>>()
+// These slots, and those that the code works out from them.
+fn with_results(code: [Instruction], slots: [Slot]) -> Set<Slot> {
+  var results = Map<Slot, List<Slot>>()
   for instruction in code {
-    :assign(to, :value(:slot(from))) = instruction.action else continue
-    copies.get_or_insert(from, []).push(to)
+    :assign(to, _) = instruction.action else continue
+    for from in flow.reads(instruction.action) { results.get_or_insert(from, []).push(to) }
   }
 
-  graph.reachable(slots, slot => copy (copies.get(slot) else []))
+  graph.reachable(slots, slot => copy (results.get(slot) else []))
 }
 
 // Whether this is a return, or a jump to a label that's before `head` or has yet to be placed.
