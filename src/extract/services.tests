@@ -44,6 +44,8 @@ test "a program can go on for ever, whatever it does on its way to an exit" {
     `for more() { d <- 1; <-d }; close(d); close(d)`,
     `close(d); for { if bad() { d <- 1 } }`,
     `go func() { log.Fatal(<-d) }(); for { for range 3 { if bad() { d <- 1 } } }`,
+    `die := func() { os.Exit(1) }; for { if bad() { die(); return } }`,
+    `next: for { for more() { func() {}(); if ok() { continue next } }; close(d); os.Exit(1) }`,
     `for len(d) == 0 { sleep() }; os.Exit(0)`,
     `running := true; for running { if bad() { os.Exit(1) } }`,
     `for more() { if serving() { for { if bad() { close(d); os.Exit(1) } } } }; os.Exit(0)`,
