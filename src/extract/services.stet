@@ -23,10 +23,21 @@ fn is_inside(code: [Instruction], span: Loop, at: Address) -> Bool {
   span.has(at) or code[at].action is :skip
 }
 
+// Whether this is a call of a helper that can't return.
+fn never_returns(code: [Instruction], action: Action) -> Bool {
+  :call(entry) = action else return false
+  body = graph.reachable([entry], at => onward(code, at))
+  body.all(at => code[at].action is not :finish)
+}
+
+fn onward(code: [Instruction], at: Address) -> List<Address> {
+  if never_returns(code, code[at].action) { [] } else { flow.own_successors(code[at]) }
+}
+
 // What a loop's own call can come to, as far as the first instructions outside of it.
 fn walk(code: [Instruction], span: Loop) -> Set<Address> {
   graph.reachable([span.start], at => {
-    if is_inside(code, span, at) { flow.own_successors(code[at]) } else { [] }
+    if is_inside(code, span, at) { onward(code, at) } else { [] }
   })
 }
 
@@ -135,18 +146,27 @@ fn avoid(edit instruction: Instruction, at: Address, doomed: Set<Address>) {
 // Closing a channel or changing a wait group may lead to a panic.
 fn may_end_program(action: Action) -> Bool { action is (:exit | :close(_) | :add(_, _)) }
 
-// The heads of the loops that aren't brief, and have a whole round that's cut out.
+// Whether a loop can make a whole round by way of the instructions that `may_pass` allows.
+fn has_round(code: [Instruction], span: Loop, may_pass: fn(Address) -> Bool) -> Bool {
+  round = graph.reachable([span.start], at => {
+    if is_inside(code, span, at) and may_pass(at) { flow.own_successors(code[at]) } else { [] }
+  })
+
+  round.has(span.head)
+}
+
+// The heads of the loops that aren't brief, and have a round of which nothing is kept but brief
+// loops.
 fn idling_heads(draft: Draft, slice: Slice) -> Set<Address> {
   counted = Set.of(draft.loop_tests.values())
   var found = Set<Address>(), never_idle = Set<Address>()
   for (span, kind) in loops_in(draft) {
     if kind is :brief or slice.leads_to[span.head] is none { continue }
-    round = graph.reachable([span.start], at => {
-      goes_on = is_inside(draft.code, span, at) and not slice.is_kept[at] and not never_idle.has(at)
-      if goes_on { flow.successors(draft.code[at]) } else { [] }
+    can_idle = has_round(draft.code, span, at => {
+      (not slice.is_kept[at] or draft.code[at].is_brief) and not never_idle.has(at)
     })
 
-    if round.has(span.head) {
+    if can_idle {
       found.put(span.head)
     } else if counted.has(span.start) {
       never_idle.put(span.head)  // A count is never 0, so an outer loop can't skip this one.
