@@ -59,6 +59,7 @@ test "nobody is stranded in a program that's bound to end" {
     `os.Exit(0)`,
     `for { log.Fatal(serve()) }`,
     `for { if a() { os.Exit(0) } else { os.Exit(1) } }`,
+    `for { for more() { work() }; os.Exit(0) }`,
     `quit := true; for { if quit { os.Exit(0) } }`,
     `err := start(); if err == nil { <-c }; for { if err != nil { os.Exit(1) }; err = serve() }`,
     `for i := 0; ; i++ { <-tick; if i == 3 { os.Exit(0) } }`,
