@@ -81,15 +81,19 @@ fn known_in(draft: Draft, readers: Readers, span: Loop) -> Set<Slot> {
   counts.known_slots(body, carried).filter(slot => not draft.variables[slot].is_tally)
 }
 
-// The parts of a loop from which an exit may be certain. Every way on from them leads to one, or
-// else one way does, at a test whose answer may be known.
-fn bound_to_exit(code: [Instruction], body: Set<Address>, known: Set<Slot>) -> Set<Address> {
+// The parts of a loop from which an exit may be certain. They lead to one and not to another round,
+// or a test whose answer may be known can send them that way.
+fn bound_to_exit(code: [Instruction], span: Loop, known: Set<Slot>) -> Set<Address> {
+  body = walk(code, span)
   var earlier = Map<Address, List<Address>>()
   for at in body {
     for next in flow.own_successors(code[at]) { earlier.get_or_insert(next, []).push(at) }
   }
 
-  var found = body.filter(at => code[at].action is :exit), done = 0
+  exits = body.keys().filter(at => code[at].action is :exit)
+  before_exit = graph.reachable(exits, at => copy (earlier.get(at) else []))
+  before_round = graph.reachable([span.head], at => copy (earlier.get(at) else []))
+  var found = before_exit.difference(before_round), done = 0
   while done < found.size {
     later = found.key_at(done)
     done += 1
@@ -119,8 +123,8 @@ pub fn drop_optional_exits(edit draft: Draft) {
   })
 
   for (span, known) in endless {
+    doomed = bound_to_exit(draft.code, span, known)
     body = walk(draft.code, span)
-    doomed = bound_to_exit(draft.code, body, known)
     for at in body { avoid(edit draft.code[at], at, doomed) }
   }
 }
