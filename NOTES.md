@@ -1,18 +1,12 @@
 # Notes
 
 ## Open questions
-- Should a count of 0 be tried? It isn't, because nearly every pool hangs with no workers, and that
-  would bury the real findings. So a hang that needs an empty list is missed.
-- May a count be taken to stay the same while other functions run? It is, so a change inside a call,
-  or through a second pointer, is missed: `q.Len()` is one count on both sides of `q.Pop()`, and so
-  is a map's length around `prune(m)`. That can give a false "nobody is stranded". The other way,
-  any call of a method of `s` between two loops over `s.jobs` would give a false alarm.
-- Should integers wrap as their types do? They don't: all are signed and have 64 bits, so a loop that
-  only goes wrong by wrapping, such as `for i := uint(2); i >= 0; i--`, is passed. Many types are in
-  files that aren't read, so the other way is to guess at every test of such a counter.
-- Should an unchecked channel fail the run? It doesn't: it's reported, and the exit code can be 0.
-- Does a channel "leave the function" if it goes to another function in the same file, or into a
-  literal that's passed to `errgroup.Group.Go`? It's taken to, so those are unchecked.
+- May a goroutine wait forever on an unchecked channel before it exits? It's taken not to, since such
+  a channel holds nobody up. So a service with `go func() { <-signals; os.Exit(0) }()` is taken to
+  end, and a leak in it is passed. The other way, any exit after a timer could blame a worker.
+- Does a list keep its length between two loops if a worker or a function value assigns it, as a
+  callback of `filepath.Walk` may? It isn't taken to, since the model can't tell when that runs, and
+  so correct code can get a false alarm. The other way, a real change would be missed.
 
 ## Rules that must always hold
 1. Every schedule that I'm shown can really happen in the model, one step after another.
@@ -36,6 +30,9 @@ Findings
 
 Counts
 - A count is an unknown number or length that bounds a loop, sizes a buffer or is added to a wait group. It's the same in every round of an enclosing loop, and in every worker.
+- A count of 0 isn't tried.
+- A count doesn't change inside other functions, or through a second pointer: `q.Len()` is one count on both sides of `q.Pop()`.
+- Integers don't wrap. All are signed, and have 64 bits.
 - In a loop that no counter bounds, a test such as `len(batch) == 0` or `q.Len() > 0` may go either way, though it's of a count, since each round reads it afresh. A test against a checked channel's length takes the count as it is.
 - After an open-ended loop that fills a list or keeps a tally, however it's left, the length or the tally is one count, named with the loop's line. It isn't tied to any other count. If the loop also uses a local channel or a wait group, or starts a worker, each length is followed, so the search may be inconclusive.
 - An unknown value that a loop gives to an older variable is a count too, if that very value goes on to bound another loop or to be a size.
@@ -46,6 +43,7 @@ Counts
 
 The model
 - A function literal is followed if it's called on the spot, by `go`, `defer` or `WaitGroup.Go`, or through a `:=` variable that's only ever called. Any other is checked as a function of its own, named like `f.func1`, and the channels that it captures are unchecked.
+- A channel that's passed to another function is unchecked, even one in the same file or a literal that's given to `errgroup.Group.Go`. An unchecked channel doesn't fail the run.
 - `make(T)`, for a T from another file, is taken for a channel only if its variable is sent on, received from or closed.
 - A channel that's never made is nil, and holds up whoever uses it. That's only seen in a function that has a checked channel too.
 - `len` of a checked channel is what its buffer holds at that moment, and others may move just before and after it's read. `len` and `cap` of nil are 0. An unchecked channel's are unknown.
@@ -56,10 +54,10 @@ The model
 - A loop that can't affect a checked channel is taken to end, if it has an ordinary way out. One that waits for a checked channel's length only ends when that's reached.
 - Ending the program isn't a loop's way out, even if a tally of its rounds decides that, as in `for i := 0; ; i++ { if i == 3 { os.Exit(0) } }`. But an exit that the model knows to be certain does end it.
 - A loop that uses a checked channel or wait group may go on forever, even if it only does so on its way out.
-- `os.Exit`, `log.Panic`, any `Fatal` or `FailNow`, and a `panic` that isn't recovered end the program at once, which strands nobody.
+- `os.Exit`, `log.Panic`, any `Fatal` or `FailNow`, and a `panic` that isn't recovered end the program at once, with no deferred calls. That itself strands nobody.
 - `runtime.Goexit` returns from all of its goroutine's calls. A `panic` returns as far as one that has deferred a `recover` further up, whether in a literal or in a function of the same file.
 - Each round of a loop has its own variables, as in Go 1.22 and later.
-- A function that nests some 2,000 levels deep, or whose helpers expand past 200,000 instructions, is inconclusive.
+- A function that nests some 2,000 levels deep, or whose helpers expand past 200,000 instructions, is inconclusive. The limit doesn't cover preparing a model.
 
 Remedies
 - The size that's recommended lets every send finish without waiting, so it may be more than the least that works. If the need grows over the counts that were tried, it's written with a count and not as a fixed number. If a sender would fill any buffer, only a size of 1 is tried.

@@ -42,16 +42,29 @@ panic, or else 3 if a search was inconclusive, or else 0.
 
 ## What the model covers
 It follows local channels, `sync.WaitGroup`, `go`, `select`, `defer`, control flow, local function
-literals, counters and the lengths of slices. Every answer is about that model:
+literals, counters and the lengths of slices and channels. Every answer is about that model:
 
 - A channel that leaves its function is listed as unchecked, and is taken never to hold anyone up.
-  So are timers, `ctx.Done()` and locks.
+  So are timers, `ctx.Done()` and locks. Passing a channel to any other function counts as leaving.
+  That doesn't fail the run, so the exit code can be 0 though a worker is stranded on it.
 - A condition that the model can't work out may go either way, and that includes any about a value
   that was received. So a schedule may need a choice that your code never makes. It shows each one.
 - A fault that needs more workers than were tried isn't found, such as a buffer of 4 for any number
   of senders. Raise `--workers` above any fixed buffer's size.
 - A count is never 0, and is taken not to change inside other functions. So a fault that needs an
   empty list isn't found, and nor is one that needs `q.Pop()` to change `q.Len()` between two loops.
+  A count is also the same in every round of an enclosing loop.
+- Two variables that are given results of the same call have separate counts. So does a list that
+  an open-ended loop has filled, whatever ended the loop. A list that a worker or a function value
+  assigns has no one length. Each of these can give a false alarm.
+- Integers don't wrap, so a loop such as `for i := uint(2); i >= 0; i--` is taken to end.
+- A goroutine that can never move again is stranded if the program can go on forever, even though it
+  might also exit. But other functions are taken to return, and a loop that has an ordinary way out
+  and can't affect a checked channel is taken to end. So a leak is passed if an exit is then certain,
+  as in `log.Fatal(serve())`. An exit isn't a way out, so a loop that only stops by counting its
+  rounds up to an exit can give a false alarm.
+- A panic that isn't recovered ends the program at once, so a deferred call that would hang during
+  one isn't found.
 
 NOTES.md has the finer rules.
 
@@ -68,9 +81,12 @@ goroutine takes a private step first.
 - A step's words begin with the goroutine that moves, a send or a receive is shown at its case's
   line, and "now holds 1 of 2" is what the buffer holds afterwards. Numbering the workers, the
   receiver's half of a handover, and listing the steps in order are only tested.
+- Reading a checked channel's length gives what its buffer holds at that moment, and a test that's
+  marked as depending on it has words in a schedule. Finding those reads and tests in Go, and that
+  the words agree with the steps before them, are only tested.
 - The search calls a goroutine stranded only if every move, in every future of the schedule's end,
-  leaves it where it is. That it finds all such goroutines, and the lines that name them, are only
-  tested.
+  leaves it where it is for as long as the program runs. That the program needn't end, that the
+  search finds all such goroutines, and the lines that name them, are only tested.
 - A schedule that's shown for a panic ends in that panic. That's checked on every call.
 - When a deadlock is detected, no move that the rules allow has been overlooked.
 
@@ -83,7 +99,7 @@ goroutine takes a private step first.
 - The code that's searched is the model's, with those counts and any new buffers put in, and nothing
   else changed. That no two counts share an instruction is only tested.
 - The search may take a private step ahead of other goroutines' steps. No step that counts as
-  private waits for a channel or a wait group, changes one, or is an exit.
+  private waits for a channel or a wait group, changes one, sees what a buffer holds, or is an exit.
 - The exit code is 0 only if every file that was tried was read and parsed, and each function that
   was extracted from it has passed its check or has no channel to check. Reading the options and
   finding the files in a folder are only tested.
@@ -107,11 +123,14 @@ extracting the model from Go, and choosing a size.
 - src/printed.tests reads the reports on made-up Go functions, and holds them against a plain
   explorer that shares no code with the tool. It checks each verdict, replays each printed step,
   tries each printed remedy, and compares who is stranded and what's unchecked. The functions have
-  two channels, a wait group, two counts of up to 2, selects, loops, deferred calls, helpers, exits
-  and workers that start workers.
+  two channels, a wait group, two counts of up to 2, selects, loops, deferred calls, helpers, exits,
+  tests of `len` and `cap`, services that may exit, and workers that start workers.
 - src/reference.tests does the same for the verdict on programs that jump about with `goto`.
-- test/against_go.sh runs some 2,200 small functions in real Go, and compares the verdicts. They vary
-  how rounds are counted, when a count or a variable changes, how a loop ends, and `recover`.
+- test/against_go.sh runs some 2,300 small functions in real Go, and compares the verdicts. They vary
+  how rounds are counted, when a count or a variable changes, how a loop ends, how a list is
+  filled, and `recover`.
+- src/extract/lists.tests crosses ways to fill a list with ways to leave its loop. services.tests,
+  beside it, compares the report on a loop that may exit with the report on one that can't.
 - Other Go has only examples. That includes nil channels and a `defer` in a loop.
 - test/real_go.sh applies remedies and runs them in real Go.
 
