@@ -27,6 +27,23 @@ type Routine = List<Step> where it.size <= 3
 // The function starts two copies of `twin` and one of `other`, and then runs `own`.
 data Sample { capacities: [Capacity; 2], own: Routine, twin: Routine, other: Routine }
 
+fn jumps_to(step: Step, label: Int) -> Bool {
+  step is (:either(_, _, to) | :poll(_, to) | :maybe_jump(to) | :jump(to)) and to == label
+}
+
+// Whether the innermost loop around a step has nothing but jumps, and so is taken to end if it can.
+// A loop runs from its label to the last jump back.
+fn is_passing(routine: Routine, at: Int) -> Bool {
+  for label in reverse 0..=at {
+    last = routine.find_last_where(step => jumps_to(step, label)) else continue
+    if last >= at {
+      return routine[label..last + 1].all(step => step is (:jump(_) | :maybe_jump(_)))
+    }
+  }
+
+  false
+}
+
 fn add_routine(edit actions: List<Action>, routine: Routine) {
   base = actions.size
   for step in routine {
@@ -58,7 +75,12 @@ fn code_of(sample: Sample) -> List<Instruction> {
   var actions: List<Action> = [make(0, sample.capacities[0]), make(1, sample.capacities[1])]
   actions.extend([:start(twin), :start(other), :start(twin)])
   for routine in [sample.own, sample.twin, sample.other] { add_routine(edit actions, routine) }
-  in_order(actions).map(each => Instruction { ..each, is_brief: each.action is :branch(_) })
+  var code = in_order(actions)
+  for (base, routine) in [(5, sample.own), (twin, sample.twin), (other, sample.other)] {
+    for at in 0..routine.size { code[base + at].is_brief = is_passing(routine, at) }
+  }
+
+  code
 }
 
 data World { at: [Size; 4], queued: [Int; 2], closed: [Bool; 2], has_panicked: Bool }
@@ -141,7 +163,6 @@ type Outcome = safe | stranded | panics
 
 data Facts { stranded: Set<(World, Int)>, can_panic: Bool }
 
-// A loop of nothing but jumps is taken to end, if it can.
 fn plain_facts(sample: Sample) -> Facts {
   first = World { at: [0; 4], queued: [0; 2], closed: [false; 2], has_panicked: false }
   var worlds = Set.of([first]), nodes = List<Node>()
@@ -154,7 +175,7 @@ fn plain_facts(sample: Sample) -> Facts {
     }
 
     working = [0, 1, 2, 3].filter(who => step_of(sample, world, who) is not none)
-    passing = working.filter(who => step_of(sample, world, who) is some(:jump(_) | :maybe_jump(_)))
+    passing = working.filter(who => is_passing(routines(sample)[who], world.at[who]))
     nodes.push(Node { is_over: world.has_panicked, working, passing, edges })
   }
 
@@ -233,7 +254,7 @@ fn in_go(routine: Routine) -> Text {
   "func() \{\n{body}L{routine.size}: return }"
 }
 
-test "a model that's extracted from the same program in Go gets the same verdict" (sample: Sample) {
+fn check_extracted(sample: Sample) {
   source = """
     c0, c1 := make(chan int, {sample.capacities[0]}), make(chan int, {sample.capacities[1]})
     for range 2 \{ go {in_go(sample.twin)}() }
@@ -241,4 +262,16 @@ test "a model that's extracted from the same program in Go gets the same verdict
     {in_go(sample.own)}()
     """
   expect outcome(model_of(source).code) == plain_outcome(sample)
+}
+
+test "a model that's extracted from the same program in Go gets the same verdict" (sample: Sample) {
+  check_extracted(sample)
+}
+
+test "a goto can put off a loop's second close for ever" {
+  twin: Routine = [:plain(Use { direction: :receive, pipe: 0 })]
+  other: Routine = [:maybe_jump(each(0, 2)), :close(1), :jump(0)]
+  sample = Sample { capacities: [0, 0], own: [], twin, other }
+  expect plain_outcome(sample) is :stranded
+  check_extracted(sample)
 }
