@@ -192,6 +192,7 @@ pub fn restore_idle_rounds(edit draft: Draft, slice: Slice) -> Bool {
 
   heads = idling_heads(draft, slice)
   for head in heads {
+    if draft.code[head].action is not :skip { panic("a loop's head is a label") }
     branch = Branch { test: :is_true(:unknown), otherwise: head, role: :idle_round }
     next = slice.leads_to[head] else panic("an idling loop leads somewhere")
     draft.code[head] = Instruction { line: 0, action: :branch(branch), next }
