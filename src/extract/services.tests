@@ -47,6 +47,7 @@ test "a program can go on for ever, whatever it does on its way to an exit" {
     `die := func() { os.Exit(1) }; for { if bad() { die(); return } }`,
     `next: for { for more() { func() {}(); if ok() { continue next } }; close(d); os.Exit(1) }`,
     `for len(d) == 0 { sleep() }; os.Exit(0)`,
+    `on := true; for on { for more() { if late() { os.Exit(1) } }; if bad() { os.Exit(1) } }`,
     `running := true; for running { if bad() { os.Exit(1) } }`,
     `for more() { if serving() { for { if bad() { close(d); os.Exit(1) } } } }; os.Exit(0)`,
   )
@@ -60,6 +61,7 @@ test "nobody is stranded in a program that's bound to end" {
     `for { log.Fatal(serve()) }`,
     `for { if a() { os.Exit(0) } else { os.Exit(1) } }`,
     `for { for more() { work() }; os.Exit(0) }`,
+    `for range n { go func() { for more() { if late() { os.Exit(1) } }; os.Exit(0) }() }`,
     `quit := true; for { if quit { os.Exit(0) } }`,
     `err := start(); if err == nil { <-c }; for { if err != nil { os.Exit(1) }; err = serve() }`,
     `for i := 0; ; i++ { <-tick; if i == 3 { os.Exit(0) } }`,
