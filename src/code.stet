@@ -77,5 +77,5 @@ pub data Instruction {
   line: Int,
   action: Action,
   next: Address = 0,
-  is_brief: Bool = false,  // The innermost loop around it is one that's taken to end.
+  brief_depth: Size = 0,  // How many of the loops around it, from the innermost, are taken to end.
 }

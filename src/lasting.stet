@@ -24,8 +24,9 @@ fn cycles_among(explored: Space, positions: Set<Size>) -> List<List<Size>> {
   cycles_in(edges).map(cycle => cycle.map(node => positions.key_at(node)))
 }
 
-fn is_in_brief_loop(shortcuts: Shortcuts, state: State) -> Bool {
-  watched_position(state) is some(position) and state.instruction(shortcuts.code, position).is_brief
+fn watched_depth(shortcuts: Shortcuts, state: State) -> Size {
+  position = watched_position(state) else return 0  // It has returned.
+  state.instruction(shortcuts.code, position).brief_depth
 }
 
 fn can_move(shortcuts: Shortcuts, state: State) -> Bool {
@@ -33,8 +34,8 @@ fn can_move(shortcuts: Shortcuts, state: State) -> Bool {
     and shortcuts.moves(state).any(move => move.involves(position))
 }
 
-// Whether the watched goroutine can get out of its brief loop, with no other's help and no exit.
-fn can_leave(shortcuts: Shortcuts, from: State, edit budget: Budget) -> Bool {
+// Whether the watched goroutine can get out of its brief loop at this depth, by itself.
+fn can_leave(shortcuts: Shortcuts, from: State, depth: Size, edit budget: Budget) -> Bool {
   var states = Set.of([from]), at = 0
   while at < states.size {
     var alone = copy states.key_at(at)
@@ -43,7 +44,7 @@ fn can_leave(shortcuts: Shortcuts, from: State, edit budget: Budget) -> Bool {
     for move in shortcuts.moves(alone) {
       next = shortcuts.step(alone, move)
       if not budget.spend(space.cost_of(next)) { fail OutOfBudget {} }
-      if next.status is :running and not is_in_brief_loop(shortcuts, next) { return true }
+      if next.status is :running and watched_depth(shortcuts, next) < depth { return true }
       states.put(next)
     }
   }
@@ -66,7 +67,8 @@ fn holding_back(
   edit budget: Budget,
 ) -> Set<Size> {
   var states = Set.of([watching(explored.states.key_at(cycle.key_at(0)), goroutine)])
-  var at = 0, has_moved = false, found = Set<Size>()
+  var at = 0, found = Set<Size>()
+  var stays_in: Size? = none  // The depth of the outermost brief loop that it moves in.
   while at < states.size {
     state = copy states.key_at(at)
     at += 1
@@ -76,8 +78,9 @@ fn holding_back(
       if not budget.spend(space.cost_of(next)) { fail OutOfBudget {} }
       if not cycle.has(position_of(explored, next)) { continue }
       if move.involves(position) {
-        if not is_in_brief_loop(shortcuts, state) { return found }
-        has_moved = true
+        depth = watched_depth(shortcuts, state)
+        if depth == 0 { return found }
+        stays_in = min(depth, stays_in else depth)
       }
 
       states.put(next)
@@ -85,8 +88,8 @@ fn holding_back(
   }
 
   for state in states {
-    is_held = if has_moved {
-      can_leave(shortcuts, state, edit budget)
+    is_held = if stays_in is some(depth) {
+      can_leave(shortcuts, state, depth, edit budget)
     } else {
       can_move(shortcuts, state)
     }

@@ -77,7 +77,9 @@ fn code_of(sample: Sample) -> List<Instruction> {
   for routine in [sample.own, sample.twin, sample.other] { add_routine(edit actions, routine) }
   var code = in_order(actions)
   for (base, routine) in [(5, sample.own), (twin, sample.twin), (other, sample.other)] {
-    for at in 0..routine.size { code[base + at].is_brief = is_passing(routine, at) }
+    for at in 0..routine.size {
+      if is_passing(routine, at) { code[base + at].brief_depth = 1 }
+    }
   }
 
   code

@@ -64,7 +64,10 @@ pub fn mark_brief_loops(edit draft: Draft) {
 
   spans = loops_in(draft)
   for (span, kind) in reverse spans {
-    for at in span.start..span.end { draft.code[at].is_brief = kind is :brief }
+    for at in span.start..span.end {
+      edit depth = draft.code[at].brief_depth
+      depth = if kind is :brief { depth + 1 } else { 0 }
+    }
   }
 }
 
@@ -167,7 +170,7 @@ fn idling_heads(draft: Draft, slice: Slice) -> Set<Address> {
   for (span, kind) in loops_in(draft) {
     if kind is :brief or slice.leads_to[span.head] is none { continue }
     can_idle = has_round(draft.code, span, at => {
-      (not slice.is_kept[at] or draft.code[at].is_brief) and not never_idle.has(at)
+      (not slice.is_kept[at] or draft.code[at].brief_depth > 0) and not never_idle.has(at)
     })
 
     if can_idle {
