@@ -180,7 +180,8 @@ fn Setup.answers(self, world: World, question: Question) -> List<Bool> {
   }
 }
 
-fn Setup.steps_of(self, world: World, who: Int) -> List<Step> {
+pub fn Setup.steps_of(self, world: World, who: Int) -> List<Step> {
+  if world.ending is not :running { return [] }
   task = world.goroutines[who].last() else return []
   line = @line(world, who)
   var next = @advanced(world, who)
@@ -221,7 +222,6 @@ fn Setup.steps_of(self, world: World, who: Int) -> List<Step> {
 
 pub fn Setup.steps(self, world: World) -> List<Step> {
   var steps = List<Step>()
-  if world.ending is not :running { return steps }
   for who in 0..world.goroutines.size { steps += @steps_of(world, who) }
   steps
 }

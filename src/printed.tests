@@ -111,20 +111,23 @@ fn after_hidden_steps(setup: Setup, worlds: [World]) -> List<World> {
     .keys()
 }
 
-// Whether a goroutine can keep coming back to where it is, and nothing that it does uses a channel.
-fn can_idle(setup: Setup, world: World, who: Int) -> Bool {
-  own = graph.reachable([world], from => {
-    setup.steps(from).filter(step => step.who == who).map(step => step.next)
+// The worlds in which a goroutine goes round and round, if it has nothing left to do but to choose
+// and to exit. The choices on the way there decide nothing, so they needn't be shown.
+fn idling(setup: Setup, world: World, who: Int) -> List<World> {
+  own = graph.reachable([world], from => setup.steps_of(from, who).map(step => step.next)).keys()
+  running = own.filter(each => each.ending is :running)
+  is_idle = running.all(each => {
+    steps = setup.steps_of(each, who)
+    not steps.is_empty() and steps.all(step => step.deed is (:choose(_, _) | :exit))
   })
 
-  own.all(each => setup.offers(each, who).0.is_empty())
-    and setup.steps(world).any(step => step.who == who and step.next == world)
+  running.filter(each => is_idle and setup.steps_of(each, who).any(step => step.next == each))
 }
 
 fn after_line(setup: Setup, world: World, words: Str) -> List<World> {
   for who in 0..world.goroutines.size {
     if words == "{name_of(who)} goes on forever without using a checked channel" {
-      return if can_idle(setup, world, who) { [world] } else { [] }
+      return idling(setup, world, who)
     }
   }
 
@@ -248,3 +251,7 @@ test "the report on each of 600 programs is true" { check_report(u64(each(0..600
 test "the report on any other program is true" (seed: u64) { check_report(seed) }
 
 test "the report is true of a service that can only end by a panic" { check_report(261993005068) }
+
+test "a schedule may leave out the choices on the way to an idle loop" {
+  check_report(2034005425349633573)
+}
