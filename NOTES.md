@@ -1,12 +1,9 @@
 # Notes
 
 ## Open questions
-- May a goroutine wait forever on an unchecked channel before it exits? It's taken not to, since such
-  a channel holds nobody up. So a service with `go func() { <-signals; os.Exit(0) }()` is taken to
-  end, and a leak in it is passed. The other way, any exit after a timer could blame a worker.
-- Does a list keep its length between two loops if a worker or a function value assigns it, as a
-  callback of `filepath.Walk` may? It isn't taken to, since the model can't tell when that runs, and
-  so correct code can get a false alarm. The other way, a real change would be missed.
+- If a `make` runs in two calls, and only one call's channel leaves, is the other's still checked? It's
+  taken to be, as it would be with a literal at each call. So the same name can be both in the
+  headline and on an `unchecked:` line. The other way, a leak on the channel that stays would be missed.
 
 ## Rules that must always hold
 1. Every schedule that I'm shown can really happen in the model, one step after another.
@@ -18,6 +15,9 @@
 7. What a schedule says of a checked channel's length agrees with the sends and receives before it.
 8. A list that nothing has changed has the same length in each loop over it.
 9. I'm never told that nobody is stranded if, in the model, a worker is stuck for good on a checked channel while the program can run forever.
+10. A followed function gives the same verdict and buffer sizes as its body would, written as a literal at the call.
+11. A channel that gets out through a helper, at any depth, is reported as unchecked, and is never blamed or passed as safe.
+12. No schedule has a caller find a known result to be other than what that call returned.
 
 ## Other rules
 Findings
@@ -27,6 +27,18 @@ Findings
 - Each function gets one finding: a stranding if there is one, or else a panic, such as a send on a closed channel. It has the smallest counts that show it. If the limit was reached too, a panic is followed by an `unfinished:` line.
 - A schedule leaves out steps that only compute, and conditions whose answer was known. A test that depends on a checked channel's length is shown, even through a variable, unless it decides nothing. If the length changes in the middle of that test, reading it is a step too. A step into an endless loop that uses no checked channel has no line.
 - `main` is treated like any other function, though the program ends when it returns.
+- Nobody waits forever on an unchecked channel, even before an exit.
+
+Helpers
+- A helper is a function with a body in the same file, generic or not, that's called by its name, or such a method called on the enclosing method's own receiver. A method of an embedded field isn't one, since that field is its receiver.
+- A call of one, whether plain, `go` or `defer`, is followed if it's given a local channel or a pointer to a local wait group, or if the helper declares a channel result. So are its own calls, to any depth. A channel variable that's never made counts as local.
+- A channel or a wait group "is passed to" any other call, to a `...` parameter, or to a helper that the call is already inside, even by `go` or in a function value. One that a helper lets out is unchecked at that line, and so is one that the reported function returns.
+- Each call has its own variables and channels, and runs its own deferred calls when it returns. Exits, panics and `recover` work as in a literal.
+- A number or a list that's passed to a helper or a literal is the caller's count, under the caller's name. So is a field of an argument or of the receiver, until it's assigned. Assigning it through a pointer changes the caller's too. A type from another file isn't taken for a pointer unless it's written with `*`.
+- The caller of a helper or a literal knows each result that's a channel, `nil`, or a number or truth value that the model knows. It knows that an error isn't nil if it's `errors.New(…)`, `fmt.Errorf(…)`, a composite literal or its address, a package-level name beginning with `Err`, or a variable that was tested not to be nil and hasn't changed since. A nil error is never equal to one of those.
+- Other results are unknown. A list that's returned is a new count, and a wait group that's returned is unchecked.
+- Steps have the helper's lines and the goroutine's name. Entering or leaving a plain call is no step, and a channel keeps the name that it was made with.
+- A helper that makes a channel keeps its own report. A function that makes none itself gets one only if its helpers make one that's checked there, or if it's too large to tell.
 
 Counts
 - A count is an unknown number or length that bounds a loop, sizes a buffer or is added to a wait group. It's the same in every round of an enclosing loop, and in every worker.
@@ -43,7 +55,7 @@ Counts
 
 The model
 - A function literal is followed if it's called on the spot, by `go`, `defer` or `WaitGroup.Go`, or through a `:=` variable that's only ever called. Any other is checked as a function of its own, named like `f.func1`, and the channels that it captures are unchecked.
-- A channel that's passed to another function is unchecked, even one in the same file or a literal that's given to `errgroup.Group.Go`. An unchecked channel doesn't fail the run.
+- A channel that's used by a literal that's given to `errgroup.Group.Go` is unchecked. An unchecked channel doesn't fail the run.
 - `make(T)`, for a T from another file, is taken for a channel only if its variable is sent on, received from or closed.
 - A channel that's never made is nil, and holds up whoever uses it. That's only seen in a function that has a checked channel too.
 - `len` of a checked channel is what its buffer holds at that moment, and others may move just before and after it's read. `len` and `cap` of nil are 0. An unchecked channel's are unknown.
@@ -57,11 +69,13 @@ The model
 - `os.Exit`, `log.Panic`, any `Fatal` or `FailNow`, and a `panic` that isn't recovered end the program at once, with no deferred calls. That itself strands nobody.
 - `runtime.Goexit` returns from all of its goroutine's calls. A `panic` returns as far as one that has deferred a `recover` further up, whether in a literal or in a function of the same file.
 - Each round of a loop has its own variables, as in Go 1.22 and later.
-- A function that nests some 2,000 levels deep, or whose helpers expand past 200,000 instructions, is inconclusive. The limit doesn't cover preparing a model.
+- A function that nests some 2,000 levels deep, or whose helpers expand past 200,000 instructions, is inconclusive. Those limits, and the one on work, are for the whole model with its helpers. The limit doesn't cover preparing a model.
 
 Remedies
 - The size that's recommended lets every send finish without waiting, so it may be more than the least that works. If the need grows over the counts that were tried, it's written with a count and not as a fixed number. If a sender would fill any buffer, only a size of 1 is tried.
 - A `note:` line says if a size has a count that only gets its value after the `make`, or one that's named like `rounds(x)`. That's for a range over what may be a number, a channel or a function.
+- A `make` that runs in several calls gets one remedy line, with one size that's rechecked for all of them together. That size has every count that the need changes with.
+- If a size uses a count from outside the helper that makes the channel, a last `note:` says so. A package-level name or a call that the helper itself reads gets none.
 - Each recheck gets the whole limit again.
 
 Input
