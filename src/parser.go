@@ -315,16 +315,39 @@ func (c *converter) expressions(list []ast.Expr) (ids []Int) {
 	return ids
 }
 
-// assigned converts values that go to variables of these types. An interface that's given a nil
-// pointer isn't nil itself, so the model doesn't follow such a value into one.
+// assigned converts values that go to variables of these types, which may be the results of one
+// call. An interface that's given a nil pointer isn't nil itself, so the model doesn't follow such a
+// value into one.
 func (c *converter) assigned(values []ast.Expr, targets []types.Type) []Int {
-	ids := c.expressions(values)
+	ids, kinds := c.expressions(values), typesOf(c, values)
+	if len(values) == 1 {
+		if results := c.resultsOf(values[0]); len(results) > 1 {
+			call := ids[0]
+			ids, kinds, values = nil, typesOf(c, results), slices.Repeat(values, len(results))
+			for i, value := range values {
+				ids = append(ids, c.made(value, FormResult{call, i}))
+			}
+		}
+	}
 	for i, value := range values[:min(len(values), len(targets))] {
-		if targets[i] != nil && types.IsInterface(targets[i]) && hasOwnNil(c.typeOf(value)) {
+		if targets[i] != nil && types.IsInterface(targets[i]) && hasOwnNil(kinds[i]) {
 			ids[i] = c.made(value, FormOther{[]Int{ids[i]}})
 		}
 	}
 	return ids
+}
+
+// resultsOf returns the types of a call's results, if it's a call that may be followed.
+func (c *converter) resultsOf(e ast.Expr) []ast.Expr {
+	call, isCall := ast.Unparen(e).(*ast.CallExpr)
+	if !isCall {
+		return nil
+	} else if literal, isLiteral := ast.Unparen(call.Fun).(*ast.FuncLit); isLiteral {
+		return fieldTypes(literal.Type.Results)
+	} else if helper, isHelper := c.helpers[objectOf(call.Fun)]; isHelper {
+		return fieldTypes(helper.literal.Type.Results)
+	}
+	return nil
 }
 
 // hasOwnNil leaves out channels, which have to be followed wherever they go.
@@ -612,19 +635,31 @@ func (c *converter) function(name string, receiver *ast.FieldList, signature *as
 		function.Parameters = append(function.Parameters, c.variable(parameter))
 	}
 	b := &block{converter: c, scope: scope{labels: map[string]Int{}, ways: map[string]ways{}}}
-	b.within, b.resultTypes = &function, typesOf(c, names(signature.Results))
-	if signature.Results != nil {
-		for _, field := range signature.Results.List {
-			for _, result := range field.Names {
-				id := c.variable(result)
-				b.assign(result, TargetDeclare{id}, c.zero(result, field.Type))
-				b.within.Results = append(b.within.Results, c.made(result, FormVariable{id}))
-			}
+	b.within, b.resultTypes = &function, typesOf(c, fieldTypes(signature.Results))
+	resultNames := names(signature.Results)
+	for i, declared := range fieldTypes(signature.Results) {
+		result := Result{Zero: c.zero(declared, declared), IsOpaque: c.isOpaqueResult(declared)}
+		if name := resultNames[i]; name.Pos().IsValid() {
+			id := c.variable(name)
+			b.assign(name, TargetDeclare{id}, c.zero(name, declared))
+			variable := c.made(name, FormVariable{id})
+			result.Variable = &variable
 		}
+		function.Results = append(function.Results, result)
 	}
 	b.statements(body.List)
 	function.Body = b.ids
 	return push(&c.out.Functions, function)
+}
+
+func (c *converter) isOpaqueResult(declared ast.Expr) bool {
+	switch kind := c.typeOf(declared).(type) {
+	case *types.Slice, *types.Map:
+		return true
+	case *types.Pointer:
+		return isGroup(kind.Elem())
+	}
+	return c.isOpaque(declared) || isGroup(c.info.TypeOf(declared))
 }
 
 // bodyOf returns the body of the function that's called, or nil if it isn't in this file.
@@ -675,7 +710,18 @@ func names(fields *ast.FieldList) (list []*ast.Ident) {
 	return list
 }
 
-func (c *converter) zero(name *ast.Ident, declared ast.Expr) Int {
+// fieldTypes has a type for each of names(fields).
+func fieldTypes(fields *ast.FieldList) (list []ast.Expr) {
+	if fields == nil {
+		return nil
+	}
+	for _, field := range fields.List {
+		list = append(list, slices.Repeat([]ast.Expr{field.Type}, max(len(field.Names), 1))...)
+	}
+	return list
+}
+
+func (c *converter) zero(name ast.Expr, declared ast.Expr) Int {
 	if isGroup(c.info.TypeOf(declared)) {
 		return c.made(name, FormMakeGroup{})
 	}
@@ -867,7 +913,7 @@ func (b *block) assignment(s *ast.AssignStmt) {
 	} else if name, literal := b.helper(s); literal != nil {
 		b.helpers[name.Obj] = helper{b.literal(literal), literal}
 	} else {
-		b.assignAll(s, b.targets(s.Lhs), typesOf(b.converter, s.Lhs), s.Rhs)
+		b.add(s, KindAssign{b.targets(s.Lhs), b.valuesFor(s, typesOf(b.converter, s.Lhs), s.Rhs)})
 	}
 }
 
@@ -885,14 +931,14 @@ func (c *converter) helper(s *ast.AssignStmt) (*ast.Ident, *ast.FuncLit) {
 	return name, literal
 }
 
-// assignAll gives unknown values to targets that share one expression, as in `x, err := f()`.
-func (b *block) assignAll(node ast.Node, targets []Target, targetTypes []types.Type, values []ast.Expr) {
-	ids := b.assigned(values, targetTypes)
+// valuesFor has unknown values for targets that share one expression, as in `x, ok := m[k]`.
+func (b *block) valuesFor(node ast.Node, targets []types.Type, values []ast.Expr) []Int {
+	ids := b.assigned(values, targets)
 	if len(ids) != len(targets) {
 		b.add(node, KindEvaluate{b.made(values[0], FormOther{ids})})
 		ids = slices.Repeat([]Int{b.made(values[0], FormOther{})}, len(targets))
 	}
-	b.add(node, KindAssign{targets, ids})
+	return ids
 }
 
 func (b *block) declaration(declaration *ast.GenDecl) {
@@ -916,18 +962,32 @@ func (b *block) declaration(declaration *ast.GenDecl) {
 
 // finish sets any named results first, since a deferred call may read them.
 func (b *block) finish(s *ast.ReturnStmt) {
-	if len(b.within.Results) == 0 {
-		b.add(s, KindFinish{b.expressions(s.Results)})
+	results := b.within.Results
+	if len(results) == 0 || slices.ContainsFunc(results, func(each Result) bool { return each.Variable == nil }) {
+		b.add(s, KindFinish{b.assigned(s.Results, b.resultTypes)})
 		return
+	}
+	var returned []Int
+	for _, result := range results {
+		returned = append(returned, *result.Variable)
 	}
 	if len(s.Results) > 0 {
 		var targets []Target
-		for _, result := range b.within.Results {
-			targets = append(targets, TargetExisting{result})
+		values := b.valuesFor(s, b.resultTypes, s.Results)
+		for i, value := range values {
+			targets = append(targets, TargetExisting{returned[i]})
+			switch form := b.out.Expressions[value].Form.(type) {
+			case FormNil, FormNumber:
+				returned[i] = value
+			case FormVariable:
+				if b.out.Expressions[returned[i]].Form == form {
+					targets[i] = TargetBlank{} // `return out` doesn't change `out` under a worker.
+				}
+			}
 		}
-		b.assignAll(s, targets, b.resultTypes, s.Results)
+		b.add(s, KindAssign{targets, values})
 	}
-	b.add(s, KindFinish{b.within.Results})
+	b.add(s, KindFinish{returned})
 }
 
 func (b *block) branch(s *ast.BranchStmt) {

@@ -22,8 +22,14 @@ pub data Function {
   line: Int,
   last_line: Int,
   parameters: List<VariableId>,
-  results: List<ExpressionId>,  // Those that have names.
+  results: List<Result>,
   body: Block,
+}
+
+pub data Result {
+  variable: ExpressionId?,  // If it has a name.
+  zero: ExpressionId,
+  is_opaque: Bool,  // It has a length, or is a wait group, so a caller only knows it if it's `nil`.
 }
 
 // The text is the source, on one line, and shortened if it's long.
@@ -50,6 +56,7 @@ pub type Form =
   | receive(ExpressionId)
   | closure(FunctionId)
   | call(callee: Callee, arguments: List<ExpressionId>)
+  | result(call: ExpressionId, position: Size)  // One of several. The first makes the call.
   | other(parts: List<ExpressionId>)  // Anything else, with every expression that's inside it.
 
 // A wait group is the first argument of `add` and `wait`.

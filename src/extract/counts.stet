@@ -46,7 +46,7 @@ pub fn find(draft: Draft, slice: Slice) -> List<Count> {
 
   uses = graph.reachable(starts, use => kept.flat_map(each => sources(draft, each, use)))
   draft.inputs.filter_map(input => {
-    if not input.is_tentative and not slice.is_kept[input.at[0]] { return none }
+    if not input.is_tentative and not input.at.any(at => slice.is_kept[at]) { return none }
     measure = try Measure.all.first_where(each => uses.has(Use { slot: input.slot, measure: each }))
     count_of(draft, input, measure)
   })

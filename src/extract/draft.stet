@@ -25,7 +25,8 @@ pub data Variable {
   is_outside: Bool = false,        // A field, say, which may change at any time.
   captured: Time? = none,          // When another goroutine last read it.
   written: Time? = none,
-  is_tally: Bool = false,  // An open-ended loop does arithmetic on it, which the model forgets.
+  is_tally: Bool = false,   // An open-ended loop does arithmetic on it, which the model forgets.
+  is_result: Bool = false,  // It carries what a followed call returns.
   is_written_by_defer: Bool = false,
   is_read_after_loop: Bool = false,   // By a call that a loop has deferred.
   is_stale_in_workers: Bool = false,  // Their copies may be out of date, but not its owner's.
@@ -52,6 +53,7 @@ pub fn Loop.has(self, at: Address) -> Bool { @start <= at < @end }
 pub data Frame {
   function: FunctionId,
   ends_caller: Slot?,      // Setting this to 1 makes its caller return as soon as it has.
+  is_followed: Bool,       // Or else its results go to a caller that's out of sight.
   recovers: Bool = false,  // Whether it has deferred a call that stops a panic, so far.
 }
 

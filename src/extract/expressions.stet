@@ -41,7 +41,10 @@ fn Lowering.operand(edit self, id: ExpressionId) -> Operand {
 // An operand that later assignments can't change.
 fn Lowering.snapshot(edit self, id: ExpressionId) -> Operand {
   formula = @formula(id)
-  if formula is :value(operand) and operand is not :slot(_) { return operand }
+  if formula is :value(operand) and (operand is not :slot(_) or @is_result(operand)) {
+    return operand
+  }
+
   :slot(@temporary(@file.expressions[id].line, formula))
 }
 
@@ -150,7 +153,16 @@ fn Lowering.formula(edit self, id: ExpressionId) -> Formula {
       }
     }
     :closure(function) => @pass_on(function)
-    :call(_, _) => @call(id, :now)
+    :call(_, _) => return :value(@call(id, :now).first() else :unknown)
+    :result(call, position) => {
+      if position == 0 {
+        results = @call(call, :now)
+        @results[call] = results
+      }
+
+      results = @results.get(call) else panic("the first result has made the call")
+      return :value(results.get(position) else :unknown)
+    }
     :other(parts) => for part in parts { @escape(part, "is used in `{expression.text}`") }
   }
 

@@ -1,8 +1,9 @@
 // Turns a function's syntax into instructions. A function literal that's called on the spot, or by
 // `go` or `defer`, becomes part of the same code. One that's passed on is a function of its own.
-part expressions, outside, statements
+part expressions, outside, results, statements
 
 import /src/code { Action, Address, Branch, Case, Formula, Operand, Slot, Test }
+import /src/flow
 import /src/model { Escape, Origin }
 import /src/syntax { ExpressionId, File, FunctionId, Label, VariableId }
 import ./draft { Context, Draft, Frame, Input, Point, Time }
@@ -26,7 +27,10 @@ type Lowering {
   mentions: List<Slot> = [],  // The variables that the innermost function has named, in order.
   sites: Map<ExpressionId, code.Site> = Map(),
   labels: Map<Label, Address> = Map(),  // Those of the innermost function.
-  deferred: List<(Time, Time)> = [],    // The bodies of the calls that it has deferred.
+  deferred: List<(Time, Time)> = [],  // The bodies of the calls that it has deferred.
+  returns: List<Return> = [],  // Its return statements, if its caller is to know of them.
+  rescuers: Set<FunctionId> = Set(),  // Those that have recovered from a panic.
+  results: Map<ExpressionId, List<Operand>> = Map(),  // Of each call that has several, last time.
   goroutines: Int = 0,
   passed_on: List<FunctionId> = [],
 }
@@ -37,7 +41,7 @@ pub fn lower(file: File, id: FunctionId) -> Lowered {
   prologue = lowering.draft.label()
   lowering.draft.jump(prologue)
   lowering.draft.place(body)
-  lowering.function_body(id, [])
+  _ = lowering.function_body(id, none)
 
   // Only now is it known which outside values the body reads.
   lowering.draft.place(prologue)
@@ -46,31 +50,36 @@ pub fn lower(file: File, id: FunctionId) -> Lowered {
   Lowered { draft: lowering.draft, passed_on: lowering.passed_on }
 }
 
+// What a followed call's body gets from its caller. After `go` or `defer`, results are dropped.
+data Caller { arguments: List<Operand>, ends_caller: Slot? = none, results: List<Slot> = [] }
+
 // A parameter that has no argument is unknown.
-fn Lowering.function_body(
-  edit self,
-  id: FunctionId,
-  arguments: [Operand],
-  ends_caller: Slot? = none,
-) {
+fn Lowering.function_body(edit self, id: FunctionId, caller: Caller?) -> List<Return> {
   if @draft.code.size > most_instructions { fail TooLarge {} }
   file = @file
   function = file.functions[id]
   outer_labels = replace(edit @labels, Map())
   outer_deferred = replace(edit @deferred, [])
   outer_mentions = replace(edit @mentions, [])
+  outer_returns = replace(edit @returns, [])
   for i, parameter in function.parameters {
-    argument = @reread(arguments.get(i) else :unknown)
+    argument = @reread(caller?.arguments.get(i) else :unknown)
     @store(function.line, :declare(parameter), :value(argument))
   }
 
-  @draft.context.frames.push(Frame { function: id, ends_caller })
+  @draft.context.frames.push(Frame {
+    function: id,
+    ends_caller: caller?.ends_caller,
+    is_followed: caller is not none,
+  })
+
   @block(function.body)
   _ = @draft.context.frames.pop()
   @draft.emit(function.last_line, :finish)
   @labels = outer_labels
   @deferred = outer_deferred
   @mentions = outer_mentions
+  replace(edit @returns, outer_returns)
 }
 
 // What's needed to get back from writing a piece of code that runs elsewhere.
@@ -113,25 +122,48 @@ fn Lowering.context_for(edit self, timing: Timing) -> Context {
   context
 }
 
-fn Lowering.call(edit self, id: ExpressionId, timing: Timing) {
+// Returns the results of a call that's followed, and none of any other.
+fn Lowering.call(edit self, id: ExpressionId, timing: Timing) -> List<Operand> {
   file = @file
   line = file.expressions[id].line
-  :call(callee, argument_ids) = file.expressions[id].form else return @discard(id)
+  :call(callee, argument_ids) = file.expressions[id].form else {
+    @discard(id)
+    return []
+  }
+
   if callee is :other(function) {
     @escape(function, "is used in `{file.expressions[function].text}`")
     how = "is passed to `{file.expressions[function].text}`"
     for argument in argument_ids { @pass(argument, how, timing) }
-    return
+    return []
   }
 
   var arguments = List<Operand>()
   if timing is :now and callee is not :literal(_) {
     for argument in argument_ids { arguments.push(@amount(argument)) }
-    return @operate(line, callee, arguments)
+    @operate(line, callee, arguments)
+    return []
   }
 
   for argument in argument_ids { arguments.push(@snapshot(argument)) }
-  ends_caller: Slot? = if timing is :now { @temporary(line, :value(:number(0))) } else { none }
+  @enter(id, callee, arguments, timing)
+}
+
+// Writes a call whose arguments have been worked out, with its own copy of the body.
+fn Lowering.enter(
+  edit self,
+  id: ExpressionId,
+  callee: syntax.Callee,
+  arguments: [Operand],
+  timing: Timing,
+) -> List<Operand> {
+  line = @file.expressions[id].line
+  var caller = Caller { arguments }, returns = List<Return>()
+  if timing is :now and callee is :literal(function) {
+    caller.ends_caller = @temporary(line, :value(:number(0)))
+    caller.results = @declare_results(id, function)
+  }
+
   entry = @draft.label()
   @draft.emit(line, match timing {
     :now => :call(entry)
@@ -143,7 +175,8 @@ fn Lowering.call(edit self, id: ExpressionId, timing: Timing) {
   context = @context_for(timing)
   detour = @begin_detour(entry, context)
   if callee is :literal(function) {
-    @function_body(function, arguments, ends_caller)
+    returns = @function_body(function, caller)
+    @end_returns(line, returns, caller.results)
   } else {
     for argument in arguments { _ = @reread(argument) }
     @operate(line, callee, arguments)
@@ -152,9 +185,12 @@ fn Lowering.call(edit self, id: ExpressionId, timing: Timing) {
 
   if timing is :deferred { @deferred.push((body_start, @draft.now())) }
   @end_detour(detour)
-  if ends_caller is some(slot) and @draft.variables[slot].written is not none {
+  if caller.ends_caller is some(slot) and @draft.variables[slot].written is not none {
     @finish_if(line, slot)
   }
+
+  :literal(function) = callee else return []
+  @known_results(function, returns, caller.results)
 }
 
 fn Lowering.finish_if(edit self, line: Int, slot: Slot) {
@@ -167,11 +203,10 @@ fn Lowering.finish_if(edit self, line: Int, slot: Slot) {
 // A Goexit ends all of its goroutine's calls. A panic ends them as far as one that recovers, or
 // else it ends the program.
 fn Lowering.unwind(edit self, line: Int, is_panic: Bool) {
-  file = @file
   var ended = copy @draft.context.frames
   if is_panic {
     rescuer = ended.find_last_where(frame => frame.recovers) else return @draft.emit(line, :exit)
-    for result in file.functions[ended[rescuer].function].results { @escape(result, "is returned") }
+    @recover(ended[rescuer])
     ended.remove_range(0, rescuer + 1)
   }
 
@@ -201,6 +236,6 @@ fn Lowering.pass_on(edit self, id: FunctionId) {
   escape = Escape { line: @file.functions[id].line, how: "is used by a function value" }
   context.passed_on = (@draft.now(), escape)
   detour = @begin_detour(entry, context)
-  @function_body(id, [])
+  _ = @function_body(id, none)
   @end_detour(detour)
 }

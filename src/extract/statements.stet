@@ -20,9 +20,9 @@ fn Lowering.statement(edit self, statement: syntax.Statement) {
     :evaluate(id) => @discard(id)
     :assign(targets, values) => @assign(line, targets, values)
     :select(clauses, fallback) => @select(line, clauses, fallback)
-    :go(call) => @call(call, :concurrent)
+    :go(call) => _ = @call(call, :concurrent)
     :defer(call, recovers) => {
-      @call(call, :deferred)
+      _ = @call(call, :deferred)
       edit frames = @draft.context.frames
       if recovers { frames[frames.size - 1].recovers = true }
     }
@@ -47,10 +47,7 @@ fn Lowering.statement(edit self, statement: syntax.Statement) {
       @draft.note_repeated_defers(address, @deferred)
       @draft.jump(address)
     }
-    :finish(results) => {
-      for result in results { @escape(result, "is returned") }
-      @draft.emit(line, :finish)
-    }
+    :finish(results) => @finish(line, results)
     :unwind(is_panic) => @unwind(line, is_panic)
     :exit => @draft.emit(line, :exit)
   }
@@ -70,6 +67,7 @@ fn Lowering.assign(edit self, line: Int, targets: [syntax.Target], values: [Expr
       @draft.origins[site].name = name
     }
 
+    @name_result(formulas[i], target)
     @store(line, target, formulas[i])
     if file.expressions[values[i]].form is (:number(_) | :address(_) | :other([_, ..])) {
       @declared_as(target, identities[i])

@@ -1,0 +1,80 @@
+// What a caller knows of the results of a call that's followed.
+import ./sources { is_sure, model_of, report_on }
+
+expect is_sure(`func() bool { return true }()`)
+expect not is_sure(`func() bool { return ready() }()`)
+expect not is_sure(`func() bool { if busy() { return false }; return true }()`)
+expect is_sure(`func(k int) int { return k + 1 }(1) == 2`)
+expect is_sure(`func() []int { return nil }() == nil`)
+expect is_sure(`func() (all []int) { return nil }() == nil`)
+expect is_sure(`func() chan int { return c }() == c`)
+expect is_sure(`a, b := func() (int, int) { return 1, 2 }(); a < b`)
+expect is_sure(`a, b := func() (x, y int) { x, y = 2, 1; return y, x }(); a < b`)
+expect is_sure(`a, b := func() (int, int) { return func() (int, int) { return 1, 2 }() }(); a < b`)
+expect is_sure(`func(a, b int) bool { return a < b }(func() (int, int) { return 1, 2 }())`)
+expect not is_sure(`_, err := func() (int, error) { return open() }(); err == nil`)
+
+// A deferred call can change a result only if it has a name.
+expect is_sure(`func() (k int) { defer func() { k++ }(); return 1 }() == 2`)
+expect is_sure(`func() int { k := 1; defer func() { k++ }(); return k }() == 1`)
+expect not is_sure(`func() (err error) { defer wrap(&err); return nil }() == nil`)
+
+// A recovered panic leaves each result as it stands.
+expect is_sure(`func() int { defer func() { recover() }(); panic(1) }() == 0`)
+expect is_sure(`func() (k int) { defer func() { recover() }(); k = 3; panic(1) }() == 3`)
+
+expect is_sure(
+  `func() int { defer func() { recover() }(); defer func() { panic(1) }(); return 4 }() == 4`
+)
+
+// An interface that holds a nil pointer isn't nil.
+expect not is_sure(`func() any { var p *int; return p }() == nil`)
+
+expect not is_sure(
+  `_, v := func() (int, any) { return func() (int, *int) { return 0, nil }() }(); v == nil`
+)
+
+test "a channel that comes back, or is dropped, hasn't left" {
+  body = each(
+    `_ = func() chan int { return c }()`,
+    `go func() chan int { return c }()`,
+    `defer func() chan int { return c }()`,
+    `func() (d chan int) { d = c; go func() { <-d }(); return d }()`,
+  )
+
+  expect model_of("c := make(chan int); {body}").origin(0).escape is none
+}
+
+test "a wait group that's returned is unchecked" {
+  body = `var wg sync.WaitGroup; _ = make(chan int); func() *sync.WaitGroup { return &wg }().Wait()`
+  expect model_of(body).origin(0).escape?.how == "is returned"
+}
+
+fn counts_of(call: Str) -> List<Text> {
+  model_of("c := make(chan int); k := {call}; for range k \{ <-c }").counts.map(count => count.name)
+}
+
+expect counts_of(`func() int { return len(xs) }()`) == ["len(xs)"]
+expect counts_of(`func() []Item { return xs }()`) == ["len(k)"]
+expect counts_of(`func() int { return size() }()`) == ["k"]
+expect counts_of(`func() int { if busy() { return 0 }; return size() }()`) == ["k"]
+
+expect counts_of(`func() int { if false { return a() }; if b() { return 0 }; return a() }()`)
+  == ["k"]
+
+expect counts_of(`func() int { i := 0; walk(func() { i++ }); return i }()`) == ["k"]
+
+expect counts_of(
+  `func() int { var all []int; for { if done() { return len(all) }; all = append(all, 1) } }()`
+) == ["len(all) (as of line 1)"]
+
+test "a tally's count doesn't take the place of a number that's returned from its loop" {
+  opening = each(`func() int { k := 0`, `func() (k int) { k = 0`)
+  expect is_sure(opening + `; for { k++; if a() { return -1 }; if false { return k } } }() == -1`)
+}
+
+test "results are worked out in order" {
+  body = `k, _ := func() (int, int) { return len(c), <-c }(); if k == 0 { <-c }`
+  expect report_on("func f() \{ c := make(chan int, 1); c <- 1; {body} }")
+    == ["nobody is stranded on `c`"]
+}
