@@ -450,3 +450,149 @@ test "an exit strands nobody, and a loop with an ordinary way out ends" with sce
     expect run_command("ends.go") == CommandResult { stdout }
   })
 }
+
+test "a named worker is followed" with scenarios {
+  source = `
+    package p
+
+    func resizeInto(s int, out chan<- error) {
+      out <- resize(s)
+    }
+
+    func thumbnails(sizes []int) error {
+      results := make(chan error)
+      for _, s := range sizes {
+        go resizeInto(s, results)
+      }
+      for range sizes {
+        if err := <-results; err != nil {
+          return err
+        }
+      }
+      return nil
+    }
+    `
+  stdout = """
+    named.go:7: thumbnails: can strand a worker, with len(sizes) = 2
+        1. line 8: thumbnails makes `results` with no buffer
+        2. line 10: thumbnails starts worker 1
+        3. line 10: thumbnails starts worker 2
+        4. line 4: worker 1 sends on `results`, and thumbnails receives it at line 13
+        5. line 5: worker 1 returns
+        6. line 13: thumbnails finds that `err != nil` is true
+        7. line 14: thumbnails returns
+      stranded: worker 2 waits forever at line 4 to send on `results`
+      remedy: give `results`, made at line 8, a buffer of len(sizes)
+      rechecked: nobody is stranded then, with len(sizes) from 1 to 3
+    1 function: 1 with a fault.
+
+    """
+  with_tool(() => {
+    write_file("named.go", source)
+    expect run_command("named.go") == CommandResult { exit_code: 1, stdout }
+  })
+}
+
+test "a channel that gets out through a helper is unchecked" with scenarios {
+  source = `
+    package p
+
+    func keep(c chan int) {
+      registry.pending = c
+    }
+
+    func enroll(c chan int, done chan int) {
+      keep(c)
+      done <- 1
+    }
+
+    func walk(t *Tree, out chan int) {
+      if t != nil {
+        walk(t.Left, out)
+        out <- t.Size
+      }
+    }
+
+    func closeAll(cs ...chan int) {
+      for _, c := range cs {
+        close(c)
+      }
+    }
+
+    func run(t *Tree, keep func(chan int)) {
+      a := make(chan int)
+      b := make(chan int)
+      c := make(chan int)
+      d := make(chan int)
+      e := make(chan int)
+      ready := make(chan int)
+      go enroll(a, ready)
+      go walk(t, b)
+      defer closeAll(c)
+      keep(d)
+      go elsewhere(e)
+      <-ready
+      <-a
+    }
+    `
+  other = `
+    package p
+
+    func elsewhere(c chan int) {
+      c <- 1
+    }
+    `
+  stdout = """
+    leave.go:25: run: nobody is stranded on `ready`
+      unchecked: `a`, made at line 26, is stored in `registry.pending` at line 4
+      unchecked: `b`, made at line 27, is passed to `walk` at line 14
+      unchecked: `c`, made at line 28, is passed to `closeAll` at line 34
+      unchecked: `d`, made at line 29, is passed to `keep` at line 35
+      unchecked: `e`, made at line 30, is passed to `elsewhere` at line 36
+    1 function: 1 with no fault found.
+
+    """
+  with_tool(() => {
+    write_file("leave.go", source)
+    write_file("other.go", other)
+    expect run_command("leave.go other.go") == CommandResult { stdout }
+  })
+}
+
+test "a helper that fails after it starts its worker strands it" with scenarios {
+  source = `
+    package p
+
+    func start(out chan<- error) error {
+      go func() { out <- warm() }()
+      if err := open(); err != nil {
+        return err
+      }
+      return nil
+    }
+
+    func upload() error {
+      done := make(chan error)
+      if failure := start(done); failure != nil {
+        return failure
+      }
+      return <-done
+    }
+    `
+  stdout = """
+    early.go:11: upload: can strand a worker
+        1. line 12: upload makes `done` with no buffer
+        2. line 4: upload starts worker 1
+        3. line 5: upload finds that `err != nil` is true
+        4. line 14: upload returns
+      stranded: worker 1 waits forever at line 4 to send on `done`
+      remedy: give `done`, made at line 12, a buffer of 1
+      rechecked: nobody is stranded then
+    1 function: 1 with a fault.
+
+    """
+  with_tool(() => {
+    write_file("early.go", source)
+    expect run_command("early.go") == CommandResult { exit_code: 1, stdout }
+  })
+}

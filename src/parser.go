@@ -29,12 +29,15 @@ type converter struct {
 	// needs no types.
 	info      *types.Info
 	variables map[*ast.Object]Int
-	helpers   map[*ast.Object]helper   // The literals of variables that are only ever called.
-	otherUses map[*ast.Object]int      // How often each name appears without being called.
-	channels  map[*ast.Object]bool     // The variables that are sent on, received from or closed.
-	givenTo   map[ast.Expr]*ast.Object // The variable that each value is assigned to.
+	helpers   map[*ast.Object]helper        // The literals of variables that are only ever called.
+	otherUses map[*ast.Object]int           // How often each name appears without being called.
+	channels  map[*ast.Object]bool          // The variables that are sent on, received from or closed.
+	givenTo   map[ast.Expr]*ast.Object      // The variable that each value is assigned to.
+	declared  map[string]declared           // The functions and methods that have a body, by their names in a report.
+	receivers map[*ast.Object]*ast.FuncDecl // The method that each receiver belongs to.
 	lastLabel Int
-	owner     string // The declaration that's being converted, after which literals are named.
+	owner     Int        // The declaration that's being converted, after which literals are named.
+	waiting   []declared // Those to convert: the ones that may get a report, and then their helpers.
 	literals  int
 	problem   error
 }
@@ -42,6 +45,11 @@ type converter struct {
 type helper struct {
 	id      Int
 	literal *ast.FuncLit
+}
+
+type declared struct {
+	id Int
+	*ast.FuncDecl
 }
 
 func Parse(source []byte) (File, error) {
@@ -60,18 +68,64 @@ func Parse(source []byte) (File, error) {
 	c := &converter{source: source, positions: positions, tree: tree, info: inferTypes(files, tree)}
 	c.variables, c.helpers, c.otherUses = map[*ast.Object]Int{}, map[*ast.Object]helper{}, countOtherUses(tree)
 	c.findChannels()
-	ast.Inspect(tree, func(node ast.Node) bool {
-		switch node := node.(type) {
-		case *ast.FuncDecl:
-			c.topLevel(declarationName(node), node.Recv, node.Type, node.Body)
-		case *ast.FuncLit:
-			c.topLevel("func", nil, node.Type, node.Body)
-		default:
+	for _, function := range c.findDeclarations() {
+		if hasCall(function.Body, c.makesChannel) {
+			c.out.TopLevel = append(c.out.TopLevel, function.id)
+			c.waiting = append(c.waiting, function)
+		}
+	}
+	isDone := map[Int]bool{}
+	for i := 0; i < len(c.waiting); i++ {
+		if next := c.waiting[i]; !isDone[next.id] {
+			isDone[next.id], c.owner, c.literals = true, next.id, 0
+			function := c.function(declarationName(next.FuncDecl), next.Recv, next.Type, next.Body)
+			c.out.Functions[next.id] = function
+		}
+	}
+	return c.out, c.problem
+}
+
+// findDeclarations gives an id to each function that has a body, and isn't inside another.
+func (c *converter) findDeclarations() (all []declared) {
+	c.declared, c.receivers = map[string]declared{}, map[*ast.Object]*ast.FuncDecl{}
+	ast.Inspect(c.tree, func(node ast.Node) bool {
+		function, isNamed := node.(*ast.FuncDecl)
+		if literal, isLiteral := node.(*ast.FuncLit); isLiteral {
+			function = &ast.FuncDecl{Name: ast.NewIdent("func"), Type: literal.Type, Body: literal.Body}
+		} else if !isNamed {
 			return true
+		}
+		if name := declarationName(function); function.Body != nil {
+			c.declared[name] = declared{push(&c.out.Functions, Function{Name: name}), function}
+			all = append(all, c.declared[name])
+			for _, receiver := range names(function.Recv) {
+				c.receivers[receiver.Obj] = function
+			}
 		}
 		return false
 	})
-	return c.out, c.problem
+	delete(c.receivers, nil)
+	return all
+}
+
+// helperOf finds a function that's called by its name, or a method that's called on a receiver. It
+// goes by names, since the receiver's type may be in another file.
+func (c *converter) helperOf(callee ast.Expr) (found declared, isHelper bool) {
+	switch callee := ast.Unparen(callee).(type) {
+	case *ast.IndexExpr:
+		return c.helperOf(callee.X)
+	case *ast.IndexListExpr:
+		return c.helperOf(callee.X)
+	case *ast.Ident:
+		if callee.Obj != nil && callee.Obj.Kind == ast.Fun {
+			found, isHelper = c.declared[callee.Name]
+		}
+	case *ast.SelectorExpr:
+		if method := c.receivers[objectOf(callee.X)]; method != nil {
+			found, isHelper = c.declared[receiverName(method)+"."+callee.Sel.Name]
+		}
+	}
+	return found, isHelper
 }
 
 // reject reports a mistake that go/parser leaves to the compiler.
@@ -180,16 +234,12 @@ func declarationName(declaration *ast.FuncDecl) string {
 	if declaration.Recv == nil || len(declaration.Recv.List) == 0 {
 		return declaration.Name.Name
 	}
-	receiver := strings.TrimPrefix(types.ExprString(declaration.Recv.List[0].Type), "*")
-	receiver, _, _ = strings.Cut(receiver, "[")
-	return receiver + "." + declaration.Name.Name
+	return receiverName(declaration) + "." + declaration.Name.Name
 }
 
-func (c *converter) topLevel(name string, receiver *ast.FieldList, signature *ast.FuncType, body *ast.BlockStmt) {
-	if body != nil && hasCall(body, c.makesChannel) {
-		c.owner, c.literals = name, 0
-		c.out.TopLevel = append(c.out.TopLevel, c.function(name, receiver, signature, body))
-	}
+func receiverName(method *ast.FuncDecl) string {
+	name, _, _ := strings.Cut(strings.TrimPrefix(types.ExprString(method.Recv.List[0].Type), "*"), "[")
+	return name
 }
 
 func hasCall(root ast.Node, matches func(*ast.CallExpr) bool) (found bool) {
@@ -330,7 +380,7 @@ func (c *converter) assigned(values []ast.Expr, targets []types.Type) []Int {
 		}
 	}
 	for i, value := range values[:min(len(values), len(targets))] {
-		if targets[i] != nil && types.IsInterface(targets[i]) && hasOwnNil(kinds[i]) {
+		if targets[i] != nil && types.IsInterface(targets[i]) && hasOwnNil(kinds[i]) && !isAddress(value) {
 			ids[i] = c.made(value, FormOther{[]Int{ids[i]}})
 		}
 	}
@@ -342,6 +392,8 @@ func (c *converter) resultsOf(e ast.Expr) []ast.Expr {
 	call, isCall := ast.Unparen(e).(*ast.CallExpr)
 	if !isCall {
 		return nil
+	} else if helper, isHelper := c.helperOf(call.Fun); isHelper {
+		return fieldTypes(helper.Type.Results)
 	} else if literal, isLiteral := ast.Unparen(call.Fun).(*ast.FuncLit); isLiteral {
 		return fieldTypes(literal.Type.Results)
 	} else if helper, isHelper := c.helpers[objectOf(call.Fun)]; isHelper {
@@ -350,10 +402,17 @@ func (c *converter) resultsOf(e ast.Expr) []ast.Expr {
 	return nil
 }
 
-// hasOwnNil leaves out channels, which have to be followed wherever they go.
+func isAddress(e ast.Expr) bool {
+	unary, isUnary := ast.Unparen(e).(*ast.UnaryExpr)
+	return isUnary && unary.Op == token.AND
+}
+
+// hasOwnNil leaves out channels and wait groups, which have to be followed wherever they go.
 func hasOwnNil(kind types.Type) bool {
-	switch kind.(type) {
-	case *types.Pointer, *types.Slice, *types.Map, *types.Signature:
+	switch kind := kind.(type) {
+	case *types.Pointer:
+		return !isGroup(kind.Elem())
+	case *types.Slice, *types.Map, *types.Signature:
 		return true
 	}
 	return false
@@ -590,8 +649,11 @@ func (c *converter) call(e *ast.CallExpr) Form {
 			return c.callOf(helper.id, helper.literal, e.Args)
 		}
 	}
-	if literal, isLiteral := ast.Unparen(e.Fun).(*ast.FuncLit); isLiteral && !isVariadic(literal) {
+	if literal, isLiteral := ast.Unparen(e.Fun).(*ast.FuncLit); isLiteral && !isVariadic(literal.Type) {
 		return c.callOf(c.literal(literal), literal, e.Args)
+	}
+	if helper, isHelper := c.helperOf(e.Fun); isHelper {
+		return c.helperCall(helper, e)
 	}
 	if method, isMethod := ast.Unparen(e.Fun).(*ast.SelectorExpr); isMethod && c.changesReceiver(method) {
 		return FormCall{CalleeOther{c.made(method, FormOther{})}, append([]Int{c.changed(method.X)}, c.expressions(e.Args)...)}
@@ -601,6 +663,25 @@ func (c *converter) call(e *ast.CallExpr) Form {
 
 func (c *converter) callOf(id Int, literal *ast.FuncLit, arguments []ast.Expr) Form {
 	return FormCall{CalleeLiteral{id}, c.assigned(arguments, typesOf(c, names(literal.Type.Params)))}
+}
+
+func (c *converter) helperCall(function declared, call *ast.CallExpr) Form {
+	c.waiting = append(c.waiting, function)
+	helper, parameters := Helper{Function: function.id}, fieldTypes(function.Type.Params)
+	var arguments []Int
+	if method, isMethod := ast.Unparen(call.Fun).(*ast.SelectorExpr); !isMethod {
+		helper.Name = c.expression(call.Fun)
+	} else if c.changesReceiver(method) {
+		helper.Name, arguments = c.made(method, FormOther{}), []Int{c.changed(method.X)}
+	} else {
+		receiver := c.expression(method.X)
+		helper.Name, helper.Receiver = c.expression(method), &receiver
+	}
+	if isVariadic(function.Type) && !call.Ellipsis.IsValid() {
+		firstExtra := len(arguments) + len(parameters) - 1
+		helper.FirstExtra = &firstExtra
+	}
+	return FormCall{CalleeHelper{helper}, append(arguments, c.assigned(call.Args, typesOf(c, parameters))...)}
 }
 
 // referTo converts a wait group that's used in place. In the model, its variable is a reference.
@@ -615,8 +696,8 @@ func (c *converter) addTo(group ast.Expr, amount Int) Form {
 	return FormCall{CalleeAdd{}, []Int{c.made(group, c.referTo(group)), c.made(group, FormNumber{amount})}}
 }
 
-func isVariadic(literal *ast.FuncLit) bool {
-	for _, field := range literal.Type.Params.List {
+func isVariadic(signature *ast.FuncType) bool {
+	for _, field := range signature.Params.List {
 		if _, hasDots := field.Type.(*ast.Ellipsis); hasDots {
 			return true
 		}
@@ -626,11 +707,12 @@ func isVariadic(literal *ast.FuncLit) bool {
 
 func (c *converter) literal(e *ast.FuncLit) Int {
 	c.literals++
-	return c.function(fmt.Sprintf("%s.func%d", c.owner, c.literals), nil, e.Type, e.Body)
+	name := fmt.Sprintf("%s.func%d", c.out.Functions[c.owner].Name, c.literals)
+	return push(&c.out.Functions, c.function(name, nil, e.Type, e.Body))
 }
 
-func (c *converter) function(name string, receiver *ast.FieldList, signature *ast.FuncType, body *ast.BlockStmt) Int {
-	function := Function{Name: name, Line: c.line(signature), LastLine: c.lineAt(body.Rbrace)}
+func (c *converter) function(name string, receiver *ast.FieldList, signature *ast.FuncType, body *ast.BlockStmt) Function {
+	function := Function{Name: name, Declaration: c.owner, Line: c.line(signature), LastLine: c.lineAt(body.Rbrace)}
 	for _, parameter := range append(names(receiver), names(signature.Params)...) {
 		function.Parameters = append(function.Parameters, c.variable(parameter))
 	}
@@ -649,7 +731,7 @@ func (c *converter) function(name string, receiver *ast.FieldList, signature *as
 	}
 	b.statements(body.List)
 	function.Body = b.ids
-	return push(&c.out.Functions, function)
+	return function
 }
 
 func (c *converter) isOpaqueResult(declared ast.Expr) bool {
@@ -664,6 +746,9 @@ func (c *converter) isOpaqueResult(declared ast.Expr) bool {
 
 // bodyOf returns the body of the function that's called, or nil if it isn't in this file.
 func (c *converter) bodyOf(callee ast.Expr) *ast.BlockStmt {
+	if helper, isHelper := c.helperOf(callee); isHelper {
+		return helper.Body
+	}
 	switch callee := ast.Unparen(callee).(type) {
 	case *ast.FuncLit:
 		return callee.Body
@@ -922,7 +1007,7 @@ func (b *block) assignment(s *ast.AssignStmt) {
 func (c *converter) helper(s *ast.AssignStmt) (*ast.Ident, *ast.FuncLit) {
 	name, isName := s.Lhs[0].(*ast.Ident)
 	literal, isLiteral := s.Rhs[0].(*ast.FuncLit)
-	if len(s.Lhs) != 1 || !isName || !isLiteral || isVariadic(literal) {
+	if len(s.Lhs) != 1 || !isName || !isLiteral || isVariadic(literal.Type) {
 		return nil, nil
 	}
 	if !c.isLocal(name) || name.Obj.Pos() != name.Pos() || c.otherUses[name.Obj] != 1 {

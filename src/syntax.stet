@@ -12,16 +12,17 @@ pub type Block = List<StatementId>
 pub data File {
   expressions: List<Expression>,
   statements: List<Statement>,
-  functions: List<Function>,
+  functions: List<Function>,  // One that no report needs has only its name.
   variable_names: List<Text>,
   top_level: List<FunctionId>,  // Only those that make a channel somewhere inside.
 }
 
 pub data Function {
   name: Text,
+  declaration: FunctionId,  // The function itself, or the one that a literal is written in.
   line: Int,
   last_line: Int,
-  parameters: List<VariableId>,
+  parameters: List<VariableId>,  // A method's receiver is the first.
   results: List<Result>,
   body: Block,
 }
@@ -59,8 +60,16 @@ pub type Form =
   | result(call: ExpressionId, position: Size)  // One of several. The first makes the call.
   | other(parts: List<ExpressionId>)  // Anything else, with every expression that's inside it.
 
+// A function of the same file, whose call may be followed.
+pub data Helper {
+  function: FunctionId,
+  name: ExpressionId,  // As the call has it.
+  receiver: ExpressionId?,
+  first_extra: Size?,  // The arguments from here on go to a `...` parameter.
+}
+
 // A wait group is the first argument of `add` and `wait`.
-pub type Callee = literal(FunctionId) | close | add | wait | other(ExpressionId)
+pub type Callee = literal(FunctionId) | helper(Helper) | close | add | wait | other(ExpressionId)
 
 pub type Target =
   | blank

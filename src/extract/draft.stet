@@ -78,6 +78,7 @@ pub data Draft {
   inputs: List<Input> = [],
   loops: List<Loop> = [],
   channels: Set<Slot> = Set(),  // Those that have been given a channel that the function made.
+  groups: Set<Slot> = Set(),  // The same, for wait groups.
   untyped_rounds: Set<Slot> = Set(),  // Each counts a range over what may have no `len`.
 
   // Branches that compare a loop's counter with its bound, each with the start of that loop.
@@ -95,7 +96,11 @@ pub fn Draft.label(edit self) -> Address {
 pub fn Draft.emit(edit self, line: Int, action: Action) {
   match action {
     :make_channel(slot, _, _) => @channels.put(slot)
-    :assign(slot, :value(:slot(from))) if @channels.has(from) => @channels.put(slot)
+    :make_group(slot, _) => @groups.put(slot)
+    :assign(slot, :value(:slot(from))) => {
+      if @channels.has(from) { @channels.put(slot) }
+      if @groups.has(from) { @groups.put(slot) }
+    }
     else => {}
   }
 

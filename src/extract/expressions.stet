@@ -74,19 +74,34 @@ fn Lowering.escape(edit self, id: ExpressionId, how: Str) {
   @draft.escape(operand, @file.expressions[id].line, how)
 }
 
+// An argument that has been evaluated. For `&x`, the operand is x's.
+data Argument { id: ExpressionId, operand: Operand }
+
+fn Lowering.argument(edit self, id: ExpressionId) -> Argument {
+  evaluated = if @file.expressions[id].form is :address(inner) { inner } else { id }
+  Argument { id, operand: @operand(evaluated) }
+}
+
 // Passes an argument to an unknown function. If that gets a variable's address, it's taken to set
 // the variable during the call, as json.Unmarshal does, and not to keep the address.
-fn Lowering.pass(edit self, id: ExpressionId, how: Str, timing: Timing) {
+fn Lowering.pass(edit self, argument: Argument, to: ExpressionId, timing: Timing) {
   file = @file
-  :address(inner) = file.expressions[id].form else return @escape(id, how)
-  operand = @operand(inner)
-  @draft.escape(operand, file.expressions[id].line, how)
+  Argument { id, operand } = argument
+  @draft.escape(operand, file.expressions[id].line, "is passed to `{file.expressions[to].text}`")
+  :address(inner) = file.expressions[id].form else return
   if operand is :slot(slot) and file.expressions[inner].form is (:variable(_) | :field(_)) {
     @draft.note_write(file.expressions[id].line, slot)
     @draft.forget(file.expressions[id].line, slot)
 
     // After `go` or `defer`, the call comes at a time that the model doesn't have.
     if timing is not :now { @draft.variables[slot].is_untracked = true }
+  }
+}
+
+fn Lowering.keep_address(edit self, line: Int, of: ExpressionId, operand: Operand) {
+  @draft.escape(operand, line, "has its address taken")
+  if operand is :slot(slot) and @file.expressions[of].form is :variable(_) {
+    @draft.variables[slot].is_untracked = true
   }
 }
 
@@ -147,10 +162,7 @@ fn Lowering.formula(edit self, id: ExpressionId) -> Formula {
     }
     :address(of) => {
       operand = @operand(of)
-      @draft.escape(operand, line, "has its address taken")
-      if operand is :slot(slot) and file.expressions[of].form is :variable(_) {
-        @draft.variables[slot].is_untracked = true
-      }
+      @keep_address(line, of, operand)
     }
     :closure(function) => @pass_on(function)
     :call(_, _) => return :value(@call(id, :now).first() else :unknown)

@@ -1,6 +1,7 @@
 // Turns a function's syntax into instructions. A function literal that's called on the spot, or by
-// `go` or `defer`, becomes part of the same code. One that's passed on is a function of its own.
-part expressions, outside, results, statements
+// `go` or `defer`, becomes part of the same code, and so does a helper that's followed. A literal
+// that's passed on is a function of its own.
+part expressions, helpers, outside, results, statements
 
 import /src/code { Action, Address, Branch, Case, Formula, Operand, Slot, Test }
 import /src/flow
@@ -20,6 +21,7 @@ pub data Lowered { draft: Draft, passed_on: List<FunctionId> }
 type Lowering {
   file: read File,
   first_line: Int,
+  inside: List<FunctionId>,  // The declaration, and then each helper whose body is being written.
   draft: Draft = Draft {},
   slots: Map<VariableId, Slot> = Map(),
   outside: Map<Identity, Slot> = Map(),
@@ -36,7 +38,8 @@ type Lowering {
 }
 
 pub fn lower(file: File, id: FunctionId) -> Lowered {
-  var lowering = Lowering { file, first_line: file.functions[id].line }
+  syntax.Function { line, declaration, .. } = file.functions[id]
+  var lowering = Lowering { file, first_line: line, inside: [declaration] }
   body = lowering.draft.label()
   prologue = lowering.draft.label()
   lowering.draft.jump(prologue)
@@ -131,10 +134,14 @@ fn Lowering.call(edit self, id: ExpressionId, timing: Timing) -> List<Operand> {
     return []
   }
 
+  if callee is :helper(helper) { return @call_helper(id, helper, argument_ids, timing) }
   if callee is :other(function) {
     @escape(function, "is used in `{file.expressions[function].text}`")
-    how = "is passed to `{file.expressions[function].text}`"
-    for argument in argument_ids { @pass(argument, how, timing) }
+    for argument_id in argument_ids {
+      argument = @argument(argument_id)
+      @pass(argument, function, timing)
+    }
+
     return []
   }
 
@@ -223,7 +230,7 @@ fn Lowering.operate(edit self, line: Int, callee: syntax.Callee, arguments: [Ope
     :close => :close(arguments[0])
     :add => :add(arguments[0], arguments[1])
     :wait => :wait(arguments[0])
-    :literal(_) | :other(_) => panic("not a built-in operation")
+    :literal(_) | :helper(_) | :other(_) => panic("not a built-in operation")
   })
 }
 

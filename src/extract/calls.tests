@@ -1,0 +1,101 @@
+// Which calls of helpers are followed, and what happens inside them.
+import ./sources { is_sure, report_on }
+
+const helpers = `
+  func send(out chan int) { out <- 1 }
+  func put[T any, U any](out chan T, v U) { out <- v }
+  func (*S) send(out chan int) { out <- 1 }
+  func (*T) other(out chan int) { out <- 1 }
+  func relay(out chan int, rest ...any) { send(out) }
+  func ping(out chan int) { go pong(out) }
+  func pong(out chan int) { go ping(out) }
+  func bodiless(out chan int)
+  `
+
+fn report_with(body: Str, more: Str = "") -> List<Text> {
+  report_on("func (s *S) f(t *S) \{ c := make(chan int); {body} }; {more}\n{helpers}")
+}
+
+test "a helper that's given a local channel is followed" {
+  timing = each("", "go ", "defer ")
+  call = each(
+    "send(c)",
+    "(send)(c)",
+    "put(c, 1)",
+    "put[int](c, 1)",
+    "put[int, int](c, 1)",
+    "s.send(c)",
+    "relay(c)",
+    "relay(c, 1, 2)",
+    "relay(c, all...)",
+    "send(make(chan int))",
+    `func() { s.send(c) }()`,
+  )
+
+  expect report_with("{timing}{call}").any(line => line.contains(" to send on "))
+}
+
+test "a channel is still passed to any other call" {
+  (call, name): (Str, Str) = each(
+    ("t.send(c)", "t.send"),
+    ("s.inner.send(c)", "s.inner.send"),
+    ("s.other(c)", "s.other"),
+    (`{ s := t; s.send(c) }`, "s.send"),
+    ("send := other(); send(c)", "send"),
+    ("bodiless(c)", "bodiless"),
+    ("relay(outside, c)", "relay"),
+    ("relay(outside, &c)", "relay"),
+    ("ping(c)", "ping"),
+    ("go s.f(c)", "s.f"),
+  )
+
+  ["not checked", line] = report_with(call) else panic("it was checked")
+  expect line.contains("is passed to `{name}` at line")
+}
+
+test "a channel that a helper lets out is unchecked at that line, at any depth" {
+  (way, how): (Str, Str) = each(
+    ("s.out = d", "is stored in `s.out`"),
+    ("all <- d", "is sent over a channel"),
+    ("use(d)", "is passed to `use`"),
+    (`use(func() { send(d) })`, "is used by a function value"),
+  )
+
+  chain = "func a(d chan int) \{ go b(d) }; func b(d any) \{ defer z(d) }\nfunc z(d any) \{ {way} }"
+  expect report_with("a(c); <-c", chain)
+    == ["not checked", "unchecked: `c`, made at line 1, {how} at line 2"]
+}
+
+test "a pointer to a local wait group is enough" {
+  body = "var wg sync.WaitGroup; wg.Add(1); go work({each("&wg", "p")}); wg.Wait()"
+  work = `func work(g *sync.WaitGroup) { if ok() { g.Done() } }`
+  expect report_with(body.replace("go ", "p := &wg; go "), work)[0] == "can wait forever"
+}
+
+test "a helper that's given nothing local isn't followed" {
+  expect report_with("stop(outside); <-c", `func stop(chan int) { os.Exit(1) }`)[0]
+    == "can wait forever"
+  expect report_with("stop(c); <-c", `func stop(chan int) { os.Exit(1) }`)
+    == ["nobody is stranded on `c`"]
+}
+
+// Each call has its own variables, and runs its own deferred calls.
+expect is_sure(`next(c, next(c, 1)) == 3`, `func next(_ chan int, k int) int { k++; return k }`)
+expect is_sure(`h(c) == 2`, `func h(chan int) (k int) { defer func() { k++ }(); return 1 }`)
+
+expect is_sure(
+  `h(c, 7, 8) == 2 && h(c) == 0`,
+  `func h(_ chan int, all ...int) int { return len(all) }`,
+)
+
+test "a panic in a helper goes as far as a call that recovers" {
+  more = `func fall(chan int) { panic(1) }; func (*S) rescue(chan int) { recover() }`
+  expect report_with("go send(c); fall(c); <-c", more) == ["nobody is stranded on `c`"]
+  expect report_with("defer s.rescue(c); go send(c); fall(c); <-c", more)[0]
+    == "can strand a worker"
+}
+
+test "the limit on size is for the whole model" {
+  chain = List.filled_by(40, i => "func h{i}(d chan int) \{ h{i + 1}(d); h{i + 1}(d) }")
+  expect report_with("h0(c)", chain.join("; ")) == ["inconclusive: it's too large to model"]
+}

@@ -1,0 +1,58 @@
+// Follows calls into the functions of the same file.
+part of lower
+
+fn Lowering.is_local(self, argument: Argument) -> Bool {
+  @file.expressions[argument.id].form is not :address(_)
+    and argument.operand is :slot(slot)
+    and (@draft.channels.has(slot) or @draft.groups.has(slot))
+}
+
+// A function value's calls are followed in its own model, where it has no local channel of ours.
+fn Lowering.should_follow(self, helper: syntax.Helper, arguments: [Argument]) -> Bool {
+  if @inside.has(helper.function) or @draft.context.passed_on is not none { return false }
+  arguments.any(argument => @is_local(argument))
+}
+
+// What a followed call's parameter gets. Later assignments can't change it.
+fn Lowering.hand_over(edit self, argument: Argument) -> Operand {
+  file = @file
+  syntax.Expression { line, form, .. } = file.expressions[argument.id]
+  if form is :address(inner) {
+    @keep_address(line, inner, argument.operand)
+    return :unknown
+  }
+
+  if argument.operand is not :slot(_) { return argument.operand }
+  :slot(@temporary(line, :value(argument.operand)))
+}
+
+fn Lowering.call_helper(
+  edit self,
+  call: ExpressionId,
+  helper: syntax.Helper,
+  argument_ids: [ExpressionId],
+  timing: Timing,
+) -> List<Operand> {
+  var receiver = List<Argument>(), arguments = List<Argument>()
+  if helper.receiver is some(id) { receiver.push(@argument(id)) }
+  for id in argument_ids { arguments.push(@argument(id)) }
+  if not @should_follow(helper, receiver + arguments) {
+    @escape(helper.name, "is used in `{@file.expressions[helper.name].text}`")
+    for argument in arguments { @pass(argument, helper.name, timing) }
+    return []
+  }
+
+  // A call that wouldn't compile may have too few arguments.
+  extras = arguments.split_off(min(helper.first_extra else arguments.size, arguments.size))
+  var given = List<Operand>()
+  for argument in receiver + arguments { given.push(@hand_over(argument)) }
+  for extra in extras { @pass(extra, helper.name, timing) }
+  if helper.first_extra == arguments.size {
+    given.push(if extras.is_empty() { :nil } else { :number(extras.size) })
+  }
+
+  @inside.push(helper.function)
+  results = @enter(call, :literal(helper.function), given, timing)
+  _ = @inside.pop()
+  results
+}
