@@ -596,3 +596,93 @@ test "a helper that fails after it starts its worker strands it" with scenarios 
     expect run_command("early.go") == CommandResult { exit_code: 1, stdout }
   })
 }
+
+test "a pipeline's stages are followed" with scenarios {
+  source = `
+    package p
+
+    func gen(xs []int) <-chan int {
+      out := make(chan int)
+      go func() {
+        for _, x := range xs {
+          out <- x
+        }
+        close(out)
+      }()
+      return out
+    }
+
+    func shrink(in <-chan int) <-chan int {
+      small := make(chan int)
+      go func() {
+        defer close(small)
+        for x := range in {
+          small <- x / 2
+        }
+      }()
+      return small
+    }
+
+    func saveAll(sizes []int) {
+      for x := range shrink(gen(sizes)) {
+        save(x)
+      }
+    }
+
+    func later(sizes []int) <-chan int {
+      return gen(sizes)
+    }
+    `
+  stdout = """
+    pipeline.go:3: gen: not checked
+      unchecked: `out`, made at line 4, is returned at line 11
+    pipeline.go:14: shrink: not checked
+      unchecked: `small`, made at line 15, is returned at line 22
+    pipeline.go:25: saveAll: nobody is stranded on `out`, `small`, with len(sizes) from 1 to 3
+    3 functions: 1 with no fault found, 2 not checked.
+
+    """
+  with_tool(() => {
+    write_file("pipeline.go", source)
+    expect run_command("pipeline.go") == CommandResult { stdout }
+  })
+}
+
+test "a make that runs in two calls gets one remedy" with scenarios {
+  source = `
+    package p
+
+    func fetch() chan int {
+      reply := make(chan int)
+      go func() { reply <- load() }()
+      return reply
+    }
+
+    func both() int {
+      a := fetch()
+      fetch()
+      return <-a
+    }
+    `
+  stdout = """
+    both.go:3: fetch: not checked
+      unchecked: `reply`, made at line 4, is returned at line 6
+    both.go:9: both: can strand a worker
+        1. line 4: both makes `reply` with no buffer
+        2. line 5: both starts worker 1
+        3. line 4: both makes `reply` with no buffer
+        4. line 5: both starts worker 2
+        5. line 5: worker 1 sends on `reply`, and both receives it at line 12
+        6. line 5: worker 1 returns
+        7. line 12: both returns
+      stranded: worker 2 waits forever at line 5 to send on `reply`
+      remedy: give `reply`, made at line 4, a buffer of 1
+      rechecked: nobody is stranded then
+    2 functions: 1 with a fault, 1 not checked.
+
+    """
+  with_tool(() => {
+    write_file("both.go", source)
+    expect run_command("both.go") == CommandResult { exit_code: 1, stdout }
+  })
+}

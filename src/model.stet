@@ -7,7 +7,13 @@ pub data Escape { line: Int, how: Text }
 
 // A place in the source that makes a channel or a wait group. One that has an escape is unchecked:
 // the code treats it like one from outside, which never holds anyone up.
-pub data Origin { name: Text, line: Int, is_channel: Bool, escape: Escape? = none }
+pub data Origin {
+  name: Text,
+  line: Int,
+  is_channel: Bool,
+  helper: Text? = none,  // The one that it's in, unless it's in the function itself.
+  escape: Escape? = none,
+}
 
 // A number that the function doesn't fix, such as `len(sizes)`.
 pub data Count {

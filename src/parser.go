@@ -35,6 +35,7 @@ type converter struct {
 	givenTo   map[ast.Expr]*ast.Object      // The variable that each value is assigned to.
 	declared  map[string]declared           // The functions and methods that have a body, by their names in a report.
 	receivers map[*ast.Object]*ast.FuncDecl // The method that each receiver belongs to.
+	written   map[*ast.Object]ast.Expr      // The type that each `:=` variable's value was declared with.
 	lastLabel Int
 	owner     Int        // The declaration that's being converted, after which literals are named.
 	waiting   []declared // Those to convert: the ones that may get a report, and then their helpers.
@@ -68,8 +69,12 @@ func Parse(source []byte) (File, error) {
 	c := &converter{source: source, positions: positions, tree: tree, info: inferTypes(files, tree)}
 	c.variables, c.helpers, c.otherUses = map[*ast.Object]Int{}, map[*ast.Object]helper{}, countOtherUses(tree)
 	c.findChannels()
+	if !hasCall(tree, c.makesChannel) {
+		return c.out, nil
+	}
+	c.written = map[*ast.Object]ast.Expr{}
 	for _, function := range c.findDeclarations() {
-		if hasCall(function.Body, c.makesChannel) {
+		if hasCall(function.Body, c.makesChannel) || hasCall(function.Body, c.needsNoChannel) {
 			c.out.TopLevel = append(c.out.TopLevel, function.id)
 			c.waiting = append(c.waiting, function)
 		}
@@ -128,6 +133,13 @@ func (c *converter) helperOf(callee ast.Expr) (found declared, isHelper bool) {
 	return found, isHelper
 }
 
+// needsNoChannel reports whether a call may be followed though its caller makes no channel.
+func (c *converter) needsNoChannel(call *ast.CallExpr) bool {
+	_, isHelper := c.helperOf(call.Fun)
+	return isHelper && (slices.ContainsFunc(c.resultsOf(call), c.isChannelType) ||
+		slices.ContainsFunc(typesOf(c, call.Args), isGroupPointer))
+}
+
 // reject reports a mistake that go/parser leaves to the compiler.
 func (c *converter) reject(node ast.Node, message string) {
 	if c.problem == nil {
@@ -163,6 +175,11 @@ func (importer syncOnly) Import(path string) (*types.Package, error) {
 
 func isGroup(t types.Type) bool {
 	return t != nil && types.TypeString(types.Unalias(t), nil) == "sync.WaitGroup"
+}
+
+func isGroupPointer(t types.Type) bool {
+	pointer, isPointer := t.(*types.Pointer)
+	return isPointer && isGroup(pointer.Elem())
 }
 
 // groupMethod returns the receiver and the name of a wait group's method, or nil and "".
@@ -278,9 +295,63 @@ func (c *converter) typeOf(e ast.Expr) types.Type {
 		e = conversion.Fun // This is known even if what's converted isn't.
 	}
 	if known := c.info.TypeOf(e); known != nil && known.Underlying() != types.Typ[types.Invalid] {
+		if parameter, isParameter := known.(*types.TypeParam); isParameter {
+			return onlyType(parameter)
+		}
 		return known.Underlying()
+	} else if written := c.writtenType(e); written != nil && c.info.Types[written].IsType() {
+		return c.typeOf(written)
 	}
 	return nil
+}
+
+// onlyType returns the underlying type that a constraint such as `~[]E` allows, if there's just one.
+func onlyType(constraint types.Type) types.Type {
+	switch kind := constraint.Underlying().(type) {
+	case *types.Interface:
+		if kind.NumEmbeddeds() == 1 {
+			return onlyType(kind.EmbeddedType(0))
+		}
+	case *types.Union:
+		if kind.Len() == 1 {
+			return onlyType(kind.Term(0).Type())
+		}
+	default:
+		if kind != types.Typ[types.Invalid] {
+			return kind
+		}
+	}
+	return nil
+}
+
+// writtenType returns the type that a local variable or a helper's result was declared with, or nil.
+// go/types gives up on a call if the type of its receiver or of an argument is in another file.
+func (c *converter) writtenType(e ast.Expr) ast.Expr {
+	if results := c.resultsOf(e); len(results) == 1 {
+		return results[0]
+	} else if name, isName := ast.Unparen(e).(*ast.Ident); !isName || !c.isLocal(name) {
+		return nil
+	}
+	switch declaration := objectOf(e).Decl.(type) {
+	case *ast.Field:
+		return declaration.Type
+	case *ast.ValueSpec:
+		if declaration.Type != nil {
+			return declaration.Type
+		}
+	}
+	return c.written[objectOf(e)]
+}
+
+// writtenTypes has one for each value, or for each result of the only one.
+func (c *converter) writtenTypes(values []ast.Expr) (found []ast.Expr) {
+	if len(values) == 1 && len(c.resultsOf(values[0])) > 1 {
+		return c.resultsOf(values[0])
+	}
+	for _, value := range values {
+		found = append(found, c.writtenType(value))
+	}
+	return found
 }
 
 func (c *converter) isBasic(e ast.Expr, kinds types.BasicInfo) bool {
@@ -320,9 +391,13 @@ func (c *converter) makesChannel(call *ast.CallExpr) bool {
 	if builtin(call) != "make" || len(call.Args) == 0 {
 		return false
 	}
-	_, isWritten := ast.Unparen(call.Args[0]).(*ast.ChanType)
-	_, isNamed := c.typeOf(call.Args[0]).(*types.Chan)
-	return isWritten || isNamed || c.channels[c.givenTo[call]]
+	return c.isChannelType(call.Args[0]) || c.channels[c.givenTo[call]]
+}
+
+func (c *converter) isChannelType(t ast.Expr) bool {
+	_, isWritten := ast.Unparen(t).(*ast.ChanType)
+	_, isNamed := c.typeOf(t).(*types.Chan)
+	return isWritten || isNamed
 }
 
 // Expressions
@@ -369,18 +444,18 @@ func (c *converter) expressions(list []ast.Expr) (ids []Int) {
 // call. An interface that's given a nil pointer isn't nil itself, so the model doesn't follow such a
 // value into one.
 func (c *converter) assigned(values []ast.Expr, targets []types.Type) []Int {
-	ids, kinds := c.expressions(values), typesOf(c, values)
-	if len(values) == 1 {
-		if results := c.resultsOf(values[0]); len(results) > 1 {
-			call := ids[0]
-			ids, kinds, values = nil, typesOf(c, results), slices.Repeat(values, len(results))
-			for i, value := range values {
-				ids = append(ids, c.made(value, FormResult{call, i}))
-			}
+	ids, kinds, written := c.expressions(values), typesOf(c, values), c.writtenTypes(values)
+	if len(written) > len(values) {
+		call := ids[0]
+		ids, kinds, values = nil, typesOf(c, written), slices.Repeat(values, len(written))
+		for i, value := range values {
+			ids = append(ids, c.made(value, FormResult{call, i}))
 		}
 	}
 	for i, value := range values[:min(len(values), len(targets))] {
-		if targets[i] != nil && types.IsInterface(targets[i]) && hasOwnNil(kinds[i]) && !isAddress(value) {
+		_, hasStar := written[i].(*ast.StarExpr)
+		mayBeNil := hasOwnNil(kinds[i]) || kinds[i] == nil && hasStar
+		if targets[i] != nil && types.IsInterface(targets[i]) && mayBeNil && !isAddress(value) {
 			ids[i] = c.made(value, FormOther{[]Int{ids[i]}})
 		}
 	}
@@ -409,11 +484,9 @@ func isAddress(e ast.Expr) bool {
 
 // hasOwnNil leaves out channels and wait groups, which have to be followed wherever they go.
 func hasOwnNil(kind types.Type) bool {
-	switch kind := kind.(type) {
-	case *types.Pointer:
-		return !isGroup(kind.Elem())
-	case *types.Slice, *types.Map, *types.Signature:
-		return true
+	switch kind.(type) {
+	case *types.Pointer, *types.Slice, *types.Map, *types.Signature:
+		return !isGroupPointer(kind)
 	}
 	return false
 }
@@ -720,7 +793,7 @@ func (c *converter) function(name string, receiver *ast.FieldList, signature *as
 	b.within, b.resultTypes = &function, typesOf(c, fieldTypes(signature.Results))
 	resultNames := names(signature.Results)
 	for i, declared := range fieldTypes(signature.Results) {
-		result := Result{Zero: c.zero(declared, declared), IsOpaque: c.isOpaqueResult(declared)}
+		result := Result{Zero: c.zero(declared, declared), IsChannel: c.isChannelType(declared), IsOpaque: c.isOpaqueResult(declared)}
 		if name := resultNames[i]; name.Pos().IsValid() {
 			id := c.variable(name)
 			b.assign(name, TargetDeclare{id}, c.zero(name, declared))
@@ -998,7 +1071,13 @@ func (b *block) assignment(s *ast.AssignStmt) {
 	} else if name, literal := b.helper(s); literal != nil {
 		b.helpers[name.Obj] = helper{b.literal(literal), literal}
 	} else {
-		b.add(s, KindAssign{b.targets(s.Lhs), b.valuesFor(s, typesOf(b.converter, s.Lhs), s.Rhs)})
+		targets, written := b.targets(s.Lhs), b.writtenTypes(s.Rhs)
+		for i := range min(len(targets), len(written)) {
+			if _, isNew := targets[i].(TargetDeclare); isNew {
+				b.written[objectOf(s.Lhs[i])] = written[i]
+			}
+		}
+		b.add(s, KindAssign{targets, b.valuesFor(s, typesOf(b.converter, s.Lhs), s.Rhs)})
 	}
 }
 

@@ -14,7 +14,7 @@ pub data File {
   statements: List<Statement>,
   functions: List<Function>,  // One that no report needs has only its name.
   variable_names: List<Text>,
-  top_level: List<FunctionId>,  // Only those that make a channel somewhere inside.
+  top_level: List<FunctionId>,  // Only those that make a channel, or whose helpers may.
 }
 
 pub data Function {
@@ -30,6 +30,7 @@ pub data Function {
 pub data Result {
   variable: ExpressionId?,  // If it has a name.
   zero: ExpressionId,
+  is_channel: Bool,
   is_opaque: Bool,  // It has a length, or is a wait group, so a caller only knows it if it's `nil`.
 }
 

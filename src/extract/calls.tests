@@ -99,3 +99,55 @@ test "the limit on size is for the whole model" {
   chain = List.filled_by(40, i => "func h{i}(d chan int) \{ h{i + 1}(d); h{i + 1}(d) }")
   expect report_with("h0(c)", chain.join("; ")) == ["inconclusive: it's too large to model"]
 }
+
+const stages = `
+  func gen() <-chan img.Image { out := make(chan img.Image); go func() { out <- load(); close(out) }(); return out }
+  func (s *S) gen() <-chan img.Image { return gen() }
+  func (s *S) open() (out <-chan img.Image, err error) { return s.gen(), nil }
+  func of[T any](v T) chan T { return gen() }
+  func same[C ~<-chan E, E any](in C) C { return in }
+  type Stream <-chan img.Image
+  func stream() Stream { return gen() }
+  `
+
+test "a channel that a helper returns is checked, though the types around it aren't known" {
+  source = each(
+    "c := gen()",
+    "c := s.gen()",
+    "var c, _ = s.open()",
+    "d := of(other()); c := d",
+    "c := same(gen())",
+    "c := stream()",
+  )
+
+  expect report_on("func (s *S) f() \{ {source}; for range c \{} }\n{stages}")
+    == ["nobody is stranded on `out`"]
+  expect report_on("func (s *S) f() \{ {source}; _ = c }\n{stages}")[0] == "can strand a worker"
+}
+
+test "a result that `go` or `defer` drops is never received from" {
+  expect report_on("func f() \{ {each("go", "defer")} gen() }\n{stages}")[0]
+    == "can strand a worker"
+}
+
+test "a helper's channel that leaves is only listed if there's a report anyway" {
+  expect report_on("func f() \{ use(gen()) }\n{stages}").is_empty()
+  expect report_on("func f() any \{ _ = make(chan int); return gen() }\n{stages}")[1]
+    == "unchecked: `out`, made at line 2, is returned at line 1"
+}
+
+test "a function gets a report for a helper that's only given its wait group" {
+  source = `
+    func f() { var wg sync.WaitGroup; wg.Add(1); go work(&wg); wg.Wait() }
+    func work(g *sync.WaitGroup) { defer g.Done(); c := make(chan int, 1); c <- 1 }
+    `
+  expect report_on(source) == ["nobody is stranded on `c`"]
+}
+
+// Neither the zero value of a type parameter nor an error that holds a nil pointer need be nil.
+expect not is_sure(`zero[int](c) == nil`, `func zero[T any](chan int) any { var v T; return v }`)
+
+expect not is_sure(
+  `wrap(c) == nil`,
+  `func find(chan int) *Fault { return nil }; func wrap(d chan int) error { p := find(d); return p }`,
+)

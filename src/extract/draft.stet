@@ -59,6 +59,7 @@ pub data Frame {
 
 // Where the code that's being written will run.
 pub data Context {
+  helper: Text? = none,  // The one that it's in, unless it's in the function itself.
   goroutine: Int = 0,
   frames: List<Frame> = [],  // That goroutine's, with the innermost last.
   is_repeated: Bool = false,

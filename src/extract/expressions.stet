@@ -194,7 +194,8 @@ fn Lowering.site_of(edit self, id: ExpressionId) -> code.Site {
   site = @draft.origins.size
   file = @file
   syntax.Expression { line, text, form } = file.expressions[id]
-  @draft.origins.push(Origin { name: text, line, is_channel: form is :make_channel(_) })
+  is_channel = form is :make_channel(_)
+  @draft.origins.push(Origin { name: text, line, is_channel, helper: @draft.context.helper })
   @sites[id] = site
   site
 }

@@ -1,5 +1,5 @@
-// Builds a model of each function that makes a channel.
-import /src/model { Count, Model }
+// Builds a model of each function that makes a channel, itself or through its helpers.
+import /src/model { Count, Model, Origin }
 import /src/syntax { File, FunctionId }
 import ./counts
 import ./draft { Draft }
@@ -13,13 +13,17 @@ import ./slice
 
 pub type Extracted = modeled(Model) | too_large(name: Text, line: Int)
 
-// Returns none if the function makes no channel itself.
+fn calls_for_report(origin: Origin) -> Bool {
+  origin.is_channel and (origin.helper is none or origin.escape is none)
+}
+
+// Returns none if the function makes no channel itself, and its helpers make no checked one.
 fn model_of(function: syntax.Function, take draft: Draft) -> Model? {
   // **Never blamed.** The model doesn't make what it lists as unchecked, so nobody can wait on it.
   claim if result is some(model) { escapes.makes_only_checked(model.code, model.origins) }
 
   origins = escapes.remove_escaped(edit draft)
-  if not origins.any((_, origin) => origin.is_channel) { return none }
+  if not origins.any((_, origin) => calls_for_report(origin)) { return none }
   lengths.mark_tests(edit draft.code)
   services.mark_brief_loops(edit draft)
   services.drop_optional_exits(edit draft)

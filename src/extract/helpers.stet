@@ -11,6 +11,7 @@ fn Lowering.is_local(self, argument: Argument) -> Bool {
 fn Lowering.should_follow(self, helper: syntax.Helper, arguments: [Argument]) -> Bool {
   if @inside.has(helper.function) or @draft.context.passed_on is not none { return false }
   arguments.any(argument => @is_local(argument))
+    or @file.functions[helper.function].results.any(result => result.is_channel)
 }
 
 // What a followed call's parameter gets. Later assignments can't change it.
@@ -52,7 +53,9 @@ fn Lowering.call_helper(
   }
 
   @inside.push(helper.function)
+  outer = replace(edit @draft.context.helper, copy @file.functions[helper.function].name)
   results = @enter(call, :literal(helper.function), given, timing)
+  @draft.context.helper = outer
   _ = @inside.pop()
   results
 }
