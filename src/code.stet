@@ -17,6 +17,7 @@ pub type Operator = add | subtract | multiply | divide | remainder | least | gre
 
 pub type Formula =
   | value(Operand)
+  | boxed(Operand)  // An interface that holds it, and so isn't nil just because it is.
   | length(Operand)
   | capacity(Operand)
   | queued(Operand)  // The length of what may be a checked channel, which others can change.

@@ -76,7 +76,9 @@ pub fn always_matters(action: Action) -> Bool {
 
 pub fn operands(action: Action) -> List<Operand> {
   match action {
-    :assign(_, :value(only) | :length(only) | :capacity(only) | :queued(only)) => [only]
+    :assign(_, :value(only) | :boxed(only) | :length(only) | :capacity(only) | :queued(only)) => [
+      only,
+    ]
     :assign(_, :arithmetic(_, left, right)) | :add(left, right) => [left, right]
     :branch(branch) => match branch.test {
       :is_true(only) | :is_nil(only) => [only]
@@ -96,6 +98,7 @@ pub fn with_operands(action: Action, change: fn(Operand) -> Operand) -> Action {
   match action {
     :assign(slot, formula) => :assign(slot, match formula {
       :value(only) => :value(change(only))
+      :boxed(only) => :boxed(change(only))
       :length(only) => :length(change(only))
       :capacity(only) => :capacity(change(only))
       :queued(only) => :queued(change(only))

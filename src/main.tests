@@ -686,3 +686,57 @@ test "a make that runs in two calls gets one remedy" with scenarios {
     expect run_command("both.go") == CommandResult { exit_code: 1, stdout }
   })
 }
+
+test "a caller knows whether its helper or its literal failed" with scenarios {
+  source = `
+    package p
+
+    import "fmt"
+
+    func start(out chan<- error) error {
+      if busy() {
+        return ErrBusy
+      }
+      if err := open(); err != nil {
+        return err
+      }
+      if late() {
+        return fmt.Errorf("too late")
+      }
+      go func() { out <- warm() }()
+      return nil
+    }
+
+    func upload() error {
+      done := make(chan error)
+      if err := start(done); err != nil {
+        return err
+      }
+      return <-done
+    }
+
+    func offer() {
+      try := func(out chan int) bool {
+        if busy() {
+          return false
+        }
+        out <- 1
+        return true
+      }
+      c := make(chan int, 1)
+      if try(c) {
+        <-c
+      }
+    }
+    `
+  stdout = """
+    results.go:19: upload: nobody is stranded on `done`
+    results.go:27: offer: nobody is stranded on `c`
+    2 functions: 2 with no fault found.
+
+    """
+  with_tool(() => {
+    write_file("results.go", source)
+    expect run_command("results.go") == CommandResult { stdout }
+  })
+}

@@ -27,20 +27,21 @@ type converter struct {
 	tree      *ast.File
 	// Imports aren't read, so types are only hints. Names are resolved by the parser, which
 	// needs no types.
-	info      *types.Info
-	variables map[*ast.Object]Int
-	helpers   map[*ast.Object]helper        // The literals of variables that are only ever called.
-	otherUses map[*ast.Object]int           // How often each name appears without being called.
-	channels  map[*ast.Object]bool          // The variables that are sent on, received from or closed.
-	givenTo   map[ast.Expr]*ast.Object      // The variable that each value is assigned to.
-	declared  map[string]declared           // The functions and methods that have a body, by their names in a report.
-	receivers map[*ast.Object]*ast.FuncDecl // The method that each receiver belongs to.
-	written   map[*ast.Object]ast.Expr      // The type that each `:=` variable's value was declared with.
-	lastLabel Int
-	owner     Int        // The declaration that's being converted, after which literals are named.
-	waiting   []declared // Those to convert: the ones that may get a report, and then their helpers.
-	literals  int
-	problem   error
+	info           *types.Info
+	variables      map[*ast.Object]Int
+	helpers        map[*ast.Object]helper        // The literals of variables that are only ever called.
+	otherUses      map[*ast.Object]int           // How often each name appears without being called.
+	channels       map[*ast.Object]bool          // The variables that are sent on, received from or closed.
+	givenTo        map[ast.Expr]*ast.Object      // The variable that each value is assigned to.
+	declared       map[string]declared           // The functions and methods that have a body, by their names in a report.
+	receivers      map[*ast.Object]*ast.FuncDecl // The method that each receiver belongs to.
+	written        map[*ast.Object]ast.Expr      // The type that each `:=` variable's value was declared with.
+	returnedErrors map[*ast.Object]bool          // The variables that are returned as errors.
+	lastLabel      Int
+	owner          Int        // The declaration that's being converted, after which literals are named.
+	waiting        []declared // Those to convert: the ones that may get a report, and then their helpers.
+	literals       int
+	problem        error
 }
 
 type helper struct {
@@ -72,7 +73,7 @@ func Parse(source []byte) (File, error) {
 	if !hasCall(tree, c.makesChannel) {
 		return c.out, nil
 	}
-	c.written = map[*ast.Object]ast.Expr{}
+	c.written, c.returnedErrors = map[*ast.Object]ast.Expr{}, map[*ast.Object]bool{}
 	for _, function := range c.findDeclarations() {
 		if hasCall(function.Body, c.makesChannel) || hasCall(function.Body, c.needsNoChannel) {
 			c.out.TopLevel = append(c.out.TopLevel, function.id)
@@ -423,6 +424,9 @@ func (c *converter) expression(e ast.Expr) Int {
 	if call, isCall := e.(*ast.CallExpr); isCall && c.info.Types[e].Value == nil && c.convertsInteger(call) {
 		return c.expression(call.Args[0])
 	}
+	if c.returnedErrors[c.givenTo[e]] {
+		return c.asError(e, c.made(e, c.form(e)))
+	}
 	return c.made(e, c.form(e))
 }
 
@@ -562,7 +566,7 @@ func (c *converter) form(e ast.Expr) Form {
 		}
 	case *ast.BinaryExpr:
 		if !c.isOpaque(e.X) && !c.isOpaque(e.Y) {
-			return binary(e.Op, c.expression(e.X), c.expression(e.Y))
+			return binary(e.Op, c.beside(e.Y, e.X), c.beside(e.X, e.Y))
 		}
 	case *ast.KeyValueExpr:
 		// The parser takes a field's name for a variable that's spelled the same.
@@ -790,9 +794,10 @@ func (c *converter) function(name string, receiver *ast.FieldList, signature *as
 		function.Parameters = append(function.Parameters, c.variable(parameter))
 	}
 	b := &block{converter: c, scope: scope{labels: map[string]Int{}, ways: map[string]ways{}}}
-	b.within, b.resultTypes = &function, typesOf(c, fieldTypes(signature.Results))
+	b.within, b.resultTypes = &function, fieldTypes(signature.Results)
+	c.findReturnedErrors(signature, body)
 	resultNames := names(signature.Results)
-	for i, declared := range fieldTypes(signature.Results) {
+	for i, declared := range b.resultTypes {
 		result := Result{Zero: c.zero(declared, declared), IsChannel: c.isChannelType(declared), IsOpaque: c.isOpaqueResult(declared)}
 		if name := resultNames[i]; name.Pos().IsValid() {
 			id := c.variable(name)
@@ -895,6 +900,76 @@ func (c *converter) zero(name ast.Expr, declared ast.Expr) Int {
 	return c.made(name, form)
 }
 
+// Errors
+
+var errorType = types.Universe.Lookup("error").Type().Underlying().(*types.Interface)
+
+// isErrorType goes by the name too, since a type or its methods may be in another file.
+func (c *converter) isErrorType(t ast.Expr) bool {
+	return c.typeOf(t) != nil && types.Implements(c.info.TypeOf(t), errorType) || strings.HasSuffix(c.text(t), "Error")
+}
+
+func (c *converter) findReturnedErrors(signature *ast.FuncType, body *ast.BlockStmt) {
+	results := fieldTypes(signature.Results)
+	for i, name := range names(signature.Results) {
+		if !c.isErrorType(results[i]) {
+			continue
+		}
+		c.returnedErrors[name.Obj] = true
+		ast.Inspect(body, func(node ast.Node) bool {
+			if s, isReturn := node.(*ast.ReturnStmt); isReturn && len(s.Results) == len(results) {
+				c.returnedErrors[objectOf(s.Results[i])] = true
+			}
+			_, isLiteral := node.(*ast.FuncLit)
+			return !isLiteral
+		})
+	}
+	delete(c.returnedErrors, nil)
+}
+
+// asError marks a value that's used as an error, if it can't be nil.
+func (c *converter) asError(e ast.Expr, converted Int) Int {
+	if c.isFailure(e) {
+		return c.made(e, FormFailure{converted})
+	}
+	return converted
+}
+
+func (c *converter) isFailure(e ast.Expr) bool {
+	switch e := ast.Unparen(e).(type) {
+	case *ast.CompositeLit:
+		return true
+	case *ast.UnaryExpr:
+		_, isLiteral := ast.Unparen(e.X).(*ast.CompositeLit)
+		return e.Op == token.AND && isLiteral
+	case *ast.CallExpr:
+		function, isQualified := ast.Unparen(e.Fun).(*ast.SelectorExpr)
+		return isQualified && objectOf(function.X) == nil && (c.text(function) == "errors.New" || c.text(function) == "fmt.Errorf")
+	case *ast.Ident:
+		return strings.HasPrefix(e.Name, "Err") && !c.isLocal(e)
+	case *ast.SelectorExpr:
+		return strings.HasPrefix(e.Sel.Name, "Err") && c.isPackage(e.X)
+	}
+	return false
+}
+
+// isPackage takes any word of an import's path for its name, as in "gopkg.in/yaml.v3".
+func (c *converter) isPackage(e ast.Expr) bool {
+	name, isName := e.(*ast.Ident)
+	return isName && name.Obj == nil && slices.ContainsFunc(c.tree.Imports, func(each *ast.ImportSpec) bool {
+		words := strings.FieldsFunc(c.text(each), func(r rune) bool { return strings.ContainsRune(` "/.-`, r) })
+		return slices.Contains(words, name.Name)
+	})
+}
+
+// beside converts one side of an operator. It's an error if the other side is one.
+func (c *converter) beside(other, e ast.Expr) Int {
+	if c.isFailure(e) && c.typeOf(other) == errorType {
+		return c.asError(e, c.expression(e))
+	}
+	return c.expression(e)
+}
+
 // Statements
 
 // ways holds where a break, a continue and a fallthrough go, or 0 for nowhere.
@@ -902,7 +977,7 @@ type ways struct{ out, again, nextCase Int }
 
 type scope struct {
 	within      *Function
-	resultTypes []types.Type
+	resultTypes []ast.Expr
 	labels      map[string]Int // Where a goto goes.
 	ways        map[string]ways
 	innermost   ways
@@ -1126,9 +1201,9 @@ func (b *block) declaration(declaration *ast.GenDecl) {
 
 // finish sets any named results first, since a deferred call may read them.
 func (b *block) finish(s *ast.ReturnStmt) {
-	results := b.within.Results
+	results, kinds := b.within.Results, typesOf(b.converter, b.resultTypes)
 	if len(results) == 0 || slices.ContainsFunc(results, func(each Result) bool { return each.Variable == nil }) {
-		b.add(s, KindFinish{b.assigned(s.Results, b.resultTypes)})
+		b.add(s, KindFinish{b.markErrors(s, b.assigned(s.Results, kinds))})
 		return
 	}
 	var returned []Int
@@ -1137,7 +1212,7 @@ func (b *block) finish(s *ast.ReturnStmt) {
 	}
 	if len(s.Results) > 0 {
 		var targets []Target
-		values := b.valuesFor(s, b.resultTypes, s.Results)
+		values := b.markErrors(s, b.valuesFor(s, kinds, s.Results))
 		for i, value := range values {
 			targets = append(targets, TargetExisting{returned[i]})
 			switch form := b.out.Expressions[value].Form.(type) {
@@ -1152,6 +1227,19 @@ func (b *block) finish(s *ast.ReturnStmt) {
 		b.add(s, KindAssign{targets, values})
 	}
 	b.add(s, KindFinish{returned})
+}
+
+func (b *block) markErrors(s *ast.ReturnStmt, values []Int) []Int {
+	for i, declared := range b.resultTypes {
+		if len(s.Results) == len(b.resultTypes) && b.isErrorType(declared) {
+			value := s.Results[i]
+			if wrapped, isOther := b.out.Expressions[values[i]].Form.(FormOther); isOther && len(wrapped.Parts) == 1 && objectOf(value) != nil {
+				values[i] = b.made(value, FormBoxed{wrapped.Parts[0]})
+			}
+			values[i] = b.asError(value, values[i])
+		}
+	}
+	return values
 }
 
 func (b *block) branch(s *ast.BranchStmt) {
@@ -1300,7 +1388,10 @@ func (b *block) caseTest(tag ast.Expr) func(ast.Expr) Int {
 	saved := push(&b.out.VariableNames, b.text(tag))
 	b.assign(tag, TargetDeclare{saved}, b.expression(tag))
 	return func(e ast.Expr) Int {
-		form := FormCompare{ComparisonEqual, b.made(tag, FormVariable{saved}), b.expression(e)}
+		form := FormCompare{ComparisonEqual, b.made(tag, FormVariable{saved}), b.beside(tag, e)}
+		if b.returnedErrors[objectOf(tag)] {
+			form.Left = b.expression(tag) // What `case nil` finds out is about the variable itself.
+		}
 		return push(&b.out.Expressions, Expression{b.line(e), b.text(tag) + " == " + b.text(e), form})
 	}
 }

@@ -42,6 +42,8 @@ pub type Comparison = equal | not_equal | less | less_or_equal | greater | great
 pub type Form =
   | number(Int)  // Any integer or Bool constant.
   | nil
+  | failure(ExpressionId)  // An error that can't be nil, and may be returned or is compared.
+  | boxed(ExpressionId)    // A pointer variable, or the like, that's returned as an error.
   | variable(VariableId)
   | field(parts: List<ExpressionId>)  // A field or a package-level name, known by its text.
   | length(ExpressionId)

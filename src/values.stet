@@ -79,6 +79,7 @@ fn calculate(operator: Operator, left: Int, right: Int) -> Int? {
 pub fn Values.evaluate(self, formula: Formula, channel_of: fn(Value) -> Channel?) -> Value {
   match formula {
     :value(operand) => @get(operand)
+    :boxed(operand) => if @get(operand) is :not_nil { :not_nil } else { :unknown }
     :length(operand) => match @get(operand) {
       :number(length) => :number(length)
       :nil => :number(0)
@@ -109,6 +110,8 @@ pub fn Values.answer(self, test: Test) -> Bool? {
     :equal(left, right) => match (@get(left), @get(right)) {
       (:number(a), :number(b)) => a == b
       (:object(a), :object(b)) => a == b
+      (:nil, :nil) => true
+      (:nil, :not_nil | :object(_)) | (:not_nil | :object(_), :nil) => false
       else => none
     }
     :less(left, right) => match (@get(left), @get(right)) {

@@ -24,7 +24,7 @@ fn sources(draft: Draft, instruction: Instruction, use: Use) -> List<Use> {
     :length(:slot(from)) if draft.untyped_rounds.has(slot) => [Use { slot: from, measure: :rounds }]
     :length(:slot(from)) => [Use { slot: from, measure: :length }]
     :arithmetic(_, _, _) => direct_uses(instruction)
-    :value(_) | :length(_) | :capacity(_) | :queued(_) => []
+    :value(_) | :boxed(_) | :length(_) | :capacity(_) | :queued(_) => []
   }
 }
 
@@ -87,7 +87,7 @@ pub fn live_only(code: [Instruction], counts: [Count]) -> List<Count> {
 }
 
 pub fn may_be_known(operand: Operand, known: Set<Slot>) -> Bool {
-  if operand is :slot(slot) { known.has(slot) } else { operand is not (:unknown | :not_nil) }
+  if operand is :slot(slot) { known.has(slot) } else { operand is not :unknown }
 }
 
 // These slots, and those that are sometimes given a known value.

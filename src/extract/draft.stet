@@ -54,6 +54,7 @@ pub data Frame {
   function: FunctionId,
   ends_caller: Slot?,      // Setting this to 1 makes its caller return as soon as it has.
   is_followed: Bool,       // Or else its results go to a caller that's out of sight.
+  has_results: Bool,       // Whether its caller is to know any.
   recovers: Bool = false,  // Whether it has deferred a call that stops a panic, so far.
 }
 

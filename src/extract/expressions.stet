@@ -116,6 +116,11 @@ fn Lowering.formula(edit self, id: ExpressionId) -> Formula {
   match expression.form {
     :number(number) => return :value(:number(number))
     :nil => return :value(:nil)
+    :failure(inner) => {
+      if not @draft.context.frames.any(frame => frame.has_results) { return @formula(inner) }
+      @discard(inner)
+      return :value(:not_nil)
+    }
     :variable(variable) => {
       slot = @slot_of(variable)
       return @mention(slot)
@@ -125,6 +130,7 @@ fn Lowering.formula(edit self, id: ExpressionId) -> Formula {
       slot = @outside_slot(expression.text, first_mention)
       return @mention(slot)
     }
+    :boxed(inner) => return :boxed(@operand(inner))
     :length(of) => return :length(@amount(of))
     :capacity(of) => return :capacity(@operand(of))
     :arithmetic(operator, left, right) => {
@@ -235,8 +241,8 @@ fn Lowering.condition(edit self, id: ExpressionId, yes: Address, no: Address) {
       return @condition(right, yes, no)
     }
     :compare(comparison, left, right) => {
-      first = @amount(left)
-      second = @amount(right)
+      first = @compared(left)
+      second = @compared(right)
       @comparison(comparison, first, second)
     }
     else => {
@@ -249,6 +255,12 @@ fn Lowering.condition(edit self, id: ExpressionId, yes: Address, no: Address) {
   if_holds = "finds that `{expression.text}` is {not is_negated}"
   if_fails = "finds that `{expression.text}` is {is_negated}"
   @draft.emit_toward(expression.line, :branch(Branch { test, otherwise, if_holds, if_fails }), next)
+}
+
+fn Lowering.compared(edit self, id: ExpressionId) -> Operand {
+  :failure(inner) = @file.expressions[id].form else return @amount(id)
+  @discard(inner)
+  :not_nil
 }
 
 // Returns a test, and whether the comparison is its opposite.

@@ -74,6 +74,7 @@ fn Lowering.function_body(edit self, id: FunctionId, caller: Caller?) -> List<Re
     function: id,
     ends_caller: caller?.ends_caller,
     is_followed: caller is not none,
+    has_results: caller?.results.is_empty() == false,
   })
 
   @block(function.body)

@@ -78,3 +78,54 @@ test "results are worked out in order" {
   expect report_on("func f() \{ c := make(chan int, 1); c <- 1; {body} }")
     == ["nobody is stranded on `c`"]
 }
+
+fn surely_fails(body: Str) -> Bool {
+  is_sure("h(c) != nil", "func h(chan int) error \{ var err error; {body} }")
+    and is_sure("h(c) != nil", "func h(chan int) (err error) \{ {body} }")
+    and is_sure(
+      "_, e := func() (int, error) \{ var err error; {body.replace("return ", "return 0, ")} }(); e != nil"
+    )
+}
+
+test "these errors are known not to be nil" {
+  failure = each(
+    `errors.New("x")`,
+    `fmt.Errorf("%d", 1)`,
+    `Fault{1}`,
+    `(&Fault{})`,
+    "ErrBusy",
+    "io.ErrShortWrite",
+  )
+  expect surely_fails("return {failure}")
+  expect surely_fails("err = {failure}; return err")
+  expect surely_fails("e := {failure}; return e")
+}
+
+expect surely_fails(`if err = open(); err != nil { return err }; return ErrLate`)
+expect surely_fails(`err = open(); if err == nil { return ErrLate }; log(err); return err`)
+expect surely_fails(`var p *Fault = check(); if p != nil { return p }; return ErrLate`)
+expect surely_fails(`switch err = open(); err { case nil: return ErrLate; default: return err }`)
+
+test "any other error may be nil" {
+  body = each(
+    `return io.EOF`,
+    `return wrap(ErrBusy)`,
+    `return state.Err`,
+    `return ErrFor(1)`,
+    `ErrLocal := open(); return ErrLocal`,
+    `errors := other(); return errors.New("x")`,
+    `if err := open(); err != nil { err = retry(); return err }; return ErrLate`,
+    `if err := open(); err != nil { retry(&err); return err }; return ErrLate`,
+    `if err := open(); err != nil { run(func() { err = nil }); return err }; return ErrLate`,
+    `if s.err != nil { return s.err }; return ErrLate`,
+    `defer func() { named = tidy() }(); return ErrLate`,
+  )
+
+  for test in ["h(c) != nil", "h(c) == nil"] {
+    expect not is_sure(test, "func h(chan int) (named error) \{ {body} }")
+  }
+}
+
+// What's known to be nil isn't found to be anything else.
+expect is_sure(`h(c) != ErrBusy`, `func h(chan int) error { return nil }`)
+expect is_sure(`h(c) != c && h(c) == h(c)`, `func h(chan int) chan int { return nil }`)
