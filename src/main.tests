@@ -740,3 +740,39 @@ test "a caller knows whether its helper or its literal failed" with scenarios {
     expect run_command("results.go") == CommandResult { stdout }
   })
 }
+
+test "a method's field is its caller's count" with scenarios {
+  source = `
+    package p
+
+    import "sync"
+
+    func (s *Service) all() {
+      results := make(chan error, len(s.sizes))
+      var wg sync.WaitGroup
+      s.start(&wg, results)
+      wg.Wait()
+    }
+
+    func (svc *Service) start(g *sync.WaitGroup, out chan<- error) {
+      for i := 0; i < len(svc.sizes); i++ {
+        g.Add(1)
+        go deliver(g, out, resize(i))
+      }
+    }
+
+    func deliver[T any](group *sync.WaitGroup, to chan<- T, v T) {
+      defer group.Done()
+      to <- v
+    }
+    `
+  stdout = """
+    method.go:5: Service.all: nobody is stranded on `results`, with len(s.sizes) from 1 to 3
+    1 function: 1 with no fault found.
+
+    """
+  with_tool(() => {
+    write_file("method.go", source)
+    expect run_command("method.go") == CommandResult { stdout }
+  })
+}

@@ -749,9 +749,12 @@ func (c *converter) helperCall(function declared, call *ast.CallExpr) Form {
 	if method, isMethod := ast.Unparen(call.Fun).(*ast.SelectorExpr); !isMethod {
 		helper.Name = c.expression(call.Fun)
 	} else if c.changesReceiver(method) {
-		helper.Name, arguments = c.made(method, FormOther{}), []Int{c.changed(method.X)}
+		helper.Name, arguments = c.made(method, FormOther{}), []Int{c.implied("&", method.X, FormAddress{c.expression(method.X)})}
 	} else {
 		receiver := c.expression(method.X)
+		if c.isPointer(method.X) && !c.isPointer(function.Recv.List[0].Type) {
+			receiver = c.implied("*", method.X, FormOther{[]Int{receiver}})
+		}
 		helper.Name, helper.Receiver = c.expression(method), &receiver
 	}
 	if isVariadic(function.Type) && !call.Ellipsis.IsValid() {
@@ -759,6 +762,23 @@ func (c *converter) helperCall(function declared, call *ast.CallExpr) Form {
 		helper.FirstExtra = &firstExtra
 	}
 	return FormCall{CalleeHelper{helper}, append(arguments, c.assigned(call.Args, typesOf(c, parameters))...)}
+}
+
+// implied adds an expression with the & or the * that a method's call leaves out.
+func (c *converter) implied(operator string, receiver ast.Expr, form Form) Int {
+	return push(&c.out.Expressions, Expression{c.line(receiver), operator + c.text(receiver), form})
+}
+
+// isPointer takes a value or a type.
+func (c *converter) isPointer(e ast.Expr) bool {
+	if kind := c.typeOf(e); kind != nil {
+		_, isPointer := kind.(*types.Pointer)
+		return isPointer
+	} else if written := c.writtenType(e); written != nil {
+		e = written
+	}
+	_, hasStar := e.(*ast.StarExpr)
+	return hasStar
 }
 
 // referTo converts a wait group that's used in place. In the model, its variable is a reference.

@@ -77,5 +77,6 @@ test "an array's length is a constant" {
 }
 
 test "a string may have fewer runes than bytes" {
-  expect counts_of(`func(s string) { for range s { <-c } }(name())`) == ["len(s)", "len([]rune(s))"]
+  expect counts_of(`func(s string) { for range s { <-c } }(name())`)
+    == ["len(name())", "len([]rune(name()))"]
 }

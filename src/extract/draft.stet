@@ -15,12 +15,20 @@ pub type Time = Size
 // A place in the code and in the source.
 pub data Point { at: Address, line: Int }
 
+// An expression, in the words of the outermost caller that could have written it.
+pub data Spelling {
+  text: Text,
+  parts: List<Identity>,
+  since: Point,  // When the last of its parts was set.
+}
+
 pub data Variable {
   name: Text,
   owner: Int,  // The goroutine that declares it.
   declared: Time,
   identity: Identity,  // Of what it holds now.
   last_set: Point,
+  argument: Spelling? = none,      // What a parameter was given, until it changes.
   deferred_uses: List<Slot> = [],  // Its fields and the like, if a deferred call reads them.
   is_outside: Bool = false,        // A field, say, which may change at any time.
   captured: Time? = none,          // When another goroutine last read it.
@@ -194,6 +202,7 @@ pub fn Draft.read(edit self, slot: Slot) -> Operand {
 // Notes that a variable's fields or items may no longer be what they were.
 pub fn Draft.note_change(edit self, line: Int, slot: Slot) {
   @variables[slot].identity = @identities.fresh()
+  @variables[slot].argument = none
   @variables[slot].last_set = Point { at: @current, line }
   for use in replace(edit @variables[slot].deferred_uses, []) {
     @variables[use].is_untracked = true

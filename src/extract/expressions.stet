@@ -6,7 +6,7 @@ const deepest_nesting = 2000
 fn Lowering.slot_of(edit self, variable: VariableId) -> Slot {
   if @slots.get(variable) is some(slot) { return slot }
   file = @file
-  slot = @declare_outside(file.variable_names[variable], [])
+  slot = @declare_outside(@as_written(file.variable_names[variable], []))
   @slots[variable] = slot
   slot
 }
@@ -21,6 +21,9 @@ fn Lowering.declare(edit self, name: Str, line: Int, formula: Formula) -> Slot {
   slot = @draft.declare(name, line)
   if formula is :value(:slot(from)) {
     @draft.variables[slot].identity = @draft.variables[from].identity
+    if @draft.variables[from].name == name {
+      @draft.variables[slot].argument = @draft.variables[from].argument  // As in `job := job`.
+    }
   }
 
   slot
@@ -62,7 +65,7 @@ fn Lowering.amount(edit self, id: ExpressionId) -> Operand {
     return :slot(received)
   }
 
-  slot = @outside_slot(text, first_mention)
+  slot = @outside_slot(text, copy @mentions[first_mention..])
   @draft.read(slot)
 }
 
@@ -75,18 +78,20 @@ fn Lowering.escape(edit self, id: ExpressionId, how: Str) {
 }
 
 // An argument that has been evaluated. For `&x`, the operand is x's.
-data Argument { id: ExpressionId, operand: Operand }
+data Argument { id: ExpressionId, operand: Operand, mentions: List<Slot> }
 
 fn Lowering.argument(edit self, id: ExpressionId) -> Argument {
   evaluated = if @file.expressions[id].form is :address(inner) { inner } else { id }
-  Argument { id, operand: @operand(evaluated) }
+  first_mention = @mentions.size
+  operand = @operand(evaluated)
+  Argument { id, operand, mentions: @mentions[first_mention..] }
 }
 
 // Passes an argument to an unknown function. If that gets a variable's address, it's taken to set
 // the variable during the call, as json.Unmarshal does, and not to keep the address.
 fn Lowering.pass(edit self, argument: Argument, to: ExpressionId, timing: Timing) {
   file = @file
-  Argument { id, operand } = argument
+  Argument { id, operand, .. } = argument
   @draft.escape(operand, file.expressions[id].line, "is passed to `{file.expressions[to].text}`")
   :address(inner) = file.expressions[id].form else return
   if operand is :slot(slot) and file.expressions[inner].form is (:variable(_) | :field(_)) {
@@ -127,7 +132,7 @@ fn Lowering.formula(edit self, id: ExpressionId) -> Formula {
     }
     :field(parts) => {
       for part in parts { @escape(part, "is used in `{expression.text}`") }
-      slot = @outside_slot(expression.text, first_mention)
+      slot = @outside_slot(expression.text, copy @mentions[first_mention..])
       return @mention(slot)
     }
     :boxed(inner) => return :boxed(@operand(inner))

@@ -15,16 +15,31 @@ fn Lowering.should_follow(self, helper: syntax.Helper, arguments: [Argument]) ->
 }
 
 // What a followed call's parameter gets. Later assignments can't change it.
-fn Lowering.hand_over(edit self, argument: Argument) -> Operand {
+data Given { operand: Operand, spelling: Spelling? = none }
+
+fn Lowering.hand_over(edit self, argument: Argument) -> Given {
   file = @file
-  syntax.Expression { line, form, .. } = file.expressions[argument.id]
+  syntax.Expression { line, text, form } = file.expressions[argument.id]
+  has_name = form is not (:receive(_) | :result(_, _) | :closure(_)) and not text.ends_with("...")
+  spelling: Spelling? = if has_name { @spell(text, argument.mentions) } else { none }
+  var operand = argument.operand
   if form is :address(inner) {
-    @keep_address(line, inner, argument.operand)
-    return :unknown
+    @keep_address(line, inner, operand)
+    operand = :unknown
+  } else if operand is :unknown and has_name {
+    slot = @outside_slot(text, argument.mentions)
+    operand = @draft.read(slot)
   }
 
-  if argument.operand is not :slot(_) { return argument.operand }
-  :slot(@temporary(line, :value(argument.operand)))
+  if operand is :slot(_) { operand = :slot(@temporary(line, :value(operand))) }
+  Given { operand, spelling }
+}
+
+fn Lowering.declare_parameter(edit self, line: Int, parameter: VariableId, given: Given) {
+  operand = @reread(given.operand)
+  @store(line, :declare(parameter), :value(operand))
+  slot = @slot_of(parameter)
+  @draft.variables[slot].argument = given.spelling
 }
 
 fn Lowering.call_helper(
@@ -45,11 +60,11 @@ fn Lowering.call_helper(
 
   // A call that wouldn't compile may have too few arguments.
   extras = arguments.split_off(min(helper.first_extra else arguments.size, arguments.size))
-  var given = List<Operand>()
+  var given = List<Given>()
   for argument in receiver + arguments { given.push(@hand_over(argument)) }
   for extra in extras { @pass(extra, helper.name, timing) }
   if helper.first_extra == arguments.size {
-    given.push(if extras.is_empty() { :nil } else { :number(extras.size) })
+    given.push(Given { operand: if extras.is_empty() { :nil } else { :number(extras.size) } })
   }
 
   @inside.push(helper.function)

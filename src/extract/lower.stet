@@ -7,9 +7,10 @@ import /src/code { Action, Address, Branch, Case, Formula, Operand, Slot, Test }
 import /src/flow
 import /src/model { Escape, Origin }
 import /src/syntax { ExpressionId, File, FunctionId, Label, VariableId }
-import ./draft { Context, Draft, Frame, Input, Point, Time }
+import ./draft { Context, Draft, Frame, Input, Point, Spelling, Time }
 import ./identity { Identity }
 import ./lists
+import ./rename
 
 // Each call of a helper gets its own copy, so helpers that call each other can grow exponentially.
 const most_instructions = 200_000
@@ -54,7 +55,7 @@ pub fn lower(file: File, id: FunctionId) -> Lowered {
 }
 
 // What a followed call's body gets from its caller. After `go` or `defer`, results are dropped.
-data Caller { arguments: List<Operand>, ends_caller: Slot? = none, results: List<Slot> = [] }
+data Caller { arguments: List<Given>, ends_caller: Slot? = none, results: List<Slot> = [] }
 
 // A parameter that has no argument is unknown.
 fn Lowering.function_body(edit self, id: FunctionId, caller: Caller?) -> List<Return> {
@@ -66,8 +67,8 @@ fn Lowering.function_body(edit self, id: FunctionId, caller: Caller?) -> List<Re
   outer_mentions = replace(edit @mentions, [])
   outer_returns = replace(edit @returns, [])
   for i, parameter in function.parameters {
-    argument = @reread(caller?.arguments.get(i) else :unknown)
-    @store(function.line, :declare(parameter), :value(argument))
+    given = caller?.arguments.get(i) else Given { operand: :unknown }
+    @declare_parameter(function.line, parameter, given)
   }
 
   @draft.context.frames.push(Frame {
@@ -146,15 +147,24 @@ fn Lowering.call(edit self, id: ExpressionId, timing: Timing) -> List<Operand> {
     return []
   }
 
-  var arguments = List<Operand>()
   if timing is :now and callee is not :literal(_) {
+    var arguments = List<Operand>()
     for argument in argument_ids { arguments.push(@amount(argument)) }
     @operate(line, callee, arguments)
     return []
   }
 
-  for argument in argument_ids { arguments.push(@snapshot(argument)) }
-  @enter(id, callee, arguments, timing)
+  var given = List<Given>()
+  for argument_id in argument_ids {
+    if callee is :literal(_) {
+      argument = @argument(argument_id)
+      given.push(@hand_over(argument))
+    } else {
+      given.push(Given { operand: @snapshot(argument_id) })
+    }
+  }
+
+  @enter(id, callee, given, timing)
 }
 
 // Writes a call whose arguments have been worked out, with its own copy of the body.
@@ -162,7 +172,7 @@ fn Lowering.enter(
   edit self,
   id: ExpressionId,
   callee: syntax.Callee,
-  arguments: [Operand],
+  arguments: [Given],
   timing: Timing,
 ) -> List<Operand> {
   line = @file.expressions[id].line
@@ -186,8 +196,8 @@ fn Lowering.enter(
     returns = @function_body(function, caller)
     @end_returns(line, returns, caller.results)
   } else {
-    for argument in arguments { _ = @reread(argument) }
-    @operate(line, callee, arguments)
+    for argument in arguments { _ = @reread(argument.operand) }
+    @operate(line, callee, arguments.map(argument => argument.operand))
     @draft.emit(line, :finish)
   }
 

@@ -7,30 +7,62 @@ fn Lowering.mention(edit self, slot: Slot) -> Formula {
   :value(@draft.read(slot))
 }
 
-// The identity of an expression that has just been written, whose mentions begin at `first`.
-fn Lowering.identify(edit self, text: Str, first: Size) -> Identity {
-  parts = @mentions[first..].map(slot => @draft.variables[slot].identity)
-  @draft.identities.of(text, parts)
+const longest_text = 100  // As in the parser.
+
+fn Lowering.as_written(self, text: Str, mentions: [Slot]) -> Spelling {
+  points = mentions.map(slot => @draft.variables[slot].last_set)
+  Spelling {
+    text,
+    parts: mentions.map(slot => @draft.variables[slot].identity),
+    since: points.max_by(point => point.at) else Point { at: 0, line: @first_line },
+  }
 }
 
-fn Lowering.outside_slot(edit self, text: Str, first: Size) -> Slot {
-  identity = @identify(text, first)
-  parts = copy @mentions[first..]
-  slot = @outside.get(identity) else @declare_outside(text, parts)
+// Puts what each parameter was given in its place, unless that would make the text too long.
+fn Lowering.spell(self, text: Str, mentions: [Slot]) -> Spelling {
+  var arguments = Map<Text, Text>(), parts = List<Identity>(), points = List<Point>()
+  for slot in mentions {
+    variable = @draft.variables[slot]
+    points.push(variable.argument?.since else variable.last_set)
+    if variable.argument is some(argument) {
+      arguments[variable.name] = argument.text
+      parts += argument.parts
+    } else {
+      parts.push(variable.identity)
+    }
+  }
+
+  if arguments.is_empty() { return @as_written(text, mentions) }
+  renamed = rename.with_arguments(text, arguments)
+  if renamed.size > longest_text { return @as_written(text, mentions) }
+  since = points.max_by(point => point.at) else panic("a parameter is mentioned")
+  Spelling { text: renamed, parts, since }
+}
+
+fn Lowering.identity_of(edit self, spelling: Spelling) -> Identity {
+  @draft.identities.of(spelling.text, spelling.parts)
+}
+
+// The identity of an expression that has just been written, whose mentions begin at `first`.
+fn Lowering.identify(edit self, text: Str, first: Size) -> Identity {
+  @identity_of(@spell(text, @mentions[first..]))
+}
+
+fn Lowering.outside_slot(edit self, text: Str, mentions: [Slot]) -> Slot {
+  spelling = @spell(text, mentions)
+  identity = @identity_of(spelling)
+  slot = @outside.get(identity) else @declare_outside(spelling)
   @outside[identity] = slot
   if @draft.context.is_deferred {
-    for part in parts { @draft.variables[part].deferred_uses.push_unique(slot) }
+    for part in mentions { @draft.variables[part].deferred_uses.push_unique(slot) }
   }
 
   slot
 }
 
-// It has had its value since the last of its parts was set.
-fn Lowering.declare_outside(edit self, name: Str, parts: [Slot]) -> Slot {
-  points = parts.map(part => @draft.variables[part].last_set)
-  since = points.max_by(point => point.at) else Point { at: 0, line: @first_line }
-  slot = @draft.declare_outside(name, since)
-  @prologue.push((since, slot))
+fn Lowering.declare_outside(edit self, spelling: Spelling) -> Slot {
+  slot = @draft.declare_outside(spelling.text, spelling.since)
+  @prologue.push((spelling.since, slot))
   slot
 }
 

@@ -225,7 +225,7 @@ fn Lowering.count(edit self, line: Int, range: syntax.Range) {
 
   // A string has a round for each rune, which may be fewer than its length.
   if range.kind is :text {
-    runes = @outside_slot("[]rune({text})", first_mention)
+    runes = @outside_slot("[]rune({text})", copy @mentions[first_mention..])
     operand = @draft.read(runes)
     rune_count = @temporary(line, :length(operand))
     rounds = @temporary(line, :arithmetic(:least, :slot(rounds), :slot(rune_count)))

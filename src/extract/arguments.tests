@@ -1,0 +1,79 @@
+// What's passed to a helper is its caller's count.
+import ./sources { report_on }
+
+// The headline, if h starts a worker for each of `inside`, and its caller waits for each of
+// `outside`.
+fn headline(argument: Str, parameter: Str, inside: Str, outside: Str, change: Str = "") -> Text {
+  start = "for i := 0; i < {inside}; i++ \{ go func() \{ d <- 1 }() }"
+  wait = "for i := 0; i < {outside}; i++ \{ <-c }"
+  signature = "(d chan int, {parameter})"
+  opening = "func f(s *Pool, cfg Config, xs []int, n int) \{ c := make(chan int)"
+  named =
+    report_on("{opening}; h(c, {argument}); {wait} }; func h{signature} \{ {change}; {start} }")
+  literal = report_on("{opening}; func{signature} \{ {change}; {start} }(c, {argument}); {wait} }")
+  expect named == literal
+  named[0]
+}
+
+test "a number, a list or a field has its caller's name" {
+  (argument, parameter, inside, outside): (Str, Str, Str, Str) = each(
+    ("n", "k int", "k", "n"),
+    ("n", "k int", "k>>1", "n>>1"),
+    ("xs", "all []int", "len(all)", "len(xs)"),
+    ("s.Size()", "k int", "k", "s.Size()"),
+    ("s.rows[n]", "row []int", "len(row)", "len(s.rows[n])"),
+    ("s", "p *Pool", "len(p.jobs)", "len(s.jobs)"),
+    ("s", "p *Pool", "p.inner.Size()", "s.inner.Size()"),
+    ("s.inner", "s *Pool", "s.size", "s.inner.size"),
+    ("&cfg", "p *Config", "p.size", "cfg.size"),
+    ("cfg", "v Config", "v.size", "cfg.size"),
+    ("*s", "v Pool", "v.size", "s.size"),
+    ("settings", "v Config", "v.size", "settings.size"),
+  )
+
+  expect headline(argument, parameter, inside, outside)
+    == "nobody is stranded on `c`, with {outside} from 1 to 3"
+}
+
+// The same name doesn't make it the same count.
+expect headline("s.inner", "s *Pool", "s.size", "s.size").starts_with("can ")
+
+// It's the caller's until it's assigned. Through a pointer, that changes the caller's too.
+expect headline("s", "p *Pool", "p.size", "s.size", change: "p = other()").starts_with("can ")
+expect headline("n", "k int", "k", "n", change: "k++").starts_with("can ")
+
+expect headline("s", "p *Pool", "p.size", "s.size", change: "p.size = other()")
+  .starts_with("nobody")
+
+test "a count keeps its name through generic helpers, and `...`" {
+  source = `
+    func f(s *Pool) { c := make(chan int); go a(c, s); for _, _ = range s.jobs { <-c } }
+    func a[P ~*Pool](d chan int, p P) { b(d, p.jobs...) }
+    func b(d chan int, some ...int) { z(d, some) }
+    func z[S ~[]E, E any](d chan int, all S) { for range all { d <- 1 } }
+    `
+  expect report_on(source) == ["nobody is stranded on `c`, with len(s.jobs) from 1 to 3"]
+}
+
+test "a receiver that's a list is the same list, with or without a pointer" {
+  (theirs, ours): (Str, Str) = (each("", "*"), each("", "*"))
+  source = "type S []int; func (q {theirs}S) h(d chan int) \{ for range {theirs}q \{ d <- 1 } }; "
+    + "func (s {ours}S) f() \{ c := make(chan int); go s.h(c); for range {ours}s \{ <-c } }"
+
+  // A worker may change a list through its address.
+  expect report_on(source)[0].starts_with("nobody") == ((theirs, ours) != ("*", ""))
+}
+
+test "a name that doubles in each call doesn't grow without end" {
+  chain = List.filled_by(60, i => "func h{i}(d chan int, k int) \{ h{i + 1}(d, k|k) }")
+  source = "func f(n int) \{ c := make(chan int); h0(c, n) }; func h60(chan int, int) \{}; "
+  expect report_on(source + chain.join("; ")) == ["nobody is stranded on `c`"]
+}
+
+test "a parameter that's copied under its own name is still its caller's" {
+  source = `
+    func f(s *Pool) { c := make(chan int); go h(c, s); for i := 0; i < s.size; i++ { <-c } }
+    func h(d chan int, p *Pool) { { p := p; for i := 0; i < p.size; i++ { d <- 1 } } }
+    `
+  expect report_on(source) == ["nobody is stranded on `c`, with s.size from 1 to 3"]
+}
