@@ -810,9 +810,11 @@ func (c *converter) literal(e *ast.FuncLit) Int {
 
 func (c *converter) function(name string, receiver *ast.FieldList, signature *ast.FuncType, body *ast.BlockStmt) Function {
 	function := Function{Name: name, Declaration: c.owner, Line: c.line(signature), LastLine: c.lineAt(body.Rbrace)}
-	for _, parameter := range append(names(receiver), names(signature.Params)...) {
+	parameters := append(names(receiver), names(signature.Params)...)
+	for _, parameter := range parameters {
 		function.Parameters = append(function.Parameters, c.variable(parameter))
 	}
+	function.Copied = c.copiedFields(parameters, body)
 	b := &block{converter: c, scope: scope{labels: map[string]Int{}, ways: map[string]ways{}}}
 	b.within, b.resultTypes = &function, fieldTypes(signature.Results)
 	c.findReturnedErrors(signature, body)
@@ -830,6 +832,32 @@ func (c *converter) function(name string, receiver *ast.FieldList, signature *as
 	b.statements(body.List)
 	function.Body = b.ids
 	return function
+}
+
+func (c *converter) copiedFields(parameters []*ast.Ident, body *ast.BlockStmt) (found []Copied) {
+	isSeen := map[string]bool{}
+	ast.Inspect(body, func(node ast.Node) bool {
+		if field, isField := node.(*ast.SelectorExpr); isField && !isSeen[c.text(field)] {
+			holder := c.holderOf(field)
+			position := slices.IndexFunc(parameters, func(each *ast.Ident) bool { return each.Obj == holder })
+			if holder != nil && position >= 0 && !c.changesReceiver(field) {
+				isSeen[c.text(field)] = true
+				found = append(found, Copied{position, c.expression(field)})
+			}
+		}
+		return true
+	})
+	return found
+}
+
+// holderOf returns the variable that a field is part of, or nil if there's a pointer on the way.
+func (c *converter) holderOf(field *ast.SelectorExpr) *ast.Object {
+	if c.isPointer(field.X) {
+		return nil
+	} else if outer, isField := ast.Unparen(field.X).(*ast.SelectorExpr); isField {
+		return c.holderOf(outer)
+	}
+	return objectOf(field.X)
 }
 
 func (c *converter) isOpaqueResult(declared ast.Expr) bool {

@@ -23,9 +23,13 @@ pub data Function {
   line: Int,
   last_line: Int,
   parameters: List<VariableId>,  // A method's receiver is the first.
+  copied: List<Copied>,
   results: List<Result>,
   body: Block,
 }
+
+// A field that the body names, of a parameter that isn't a pointer. Each call has its own copy.
+pub data Copied { parameter: Size, field: ExpressionId }
 
 pub data Result {
   variable: ExpressionId?,  // If it has a name.

@@ -77,3 +77,29 @@ test "a parameter that's copied under its own name is still its caller's" {
     `
   expect report_on(source) == ["nobody is stranded on `c`, with s.size from 1 to 3"]
 }
+
+// A struct that's passed by value is a copy.
+expect headline("cfg", "v Config", "v.size", "cfg.size", change: "v.size = 5").starts_with("can ")
+
+expect headline("cfg", "v Config", "k", "cfg.size", change: "k := v.size; v.size = 5")
+  .starts_with("nobody")
+
+expect headline("cfg", "v Config", "v.size", "cfg.size", change: "if v.size == 0 \{ v.size = 5 }")
+  .starts_with("nobody")
+
+test "a call has a struct's fields as they were when it was passed" {
+  timing = each("go", "defer")
+  source =
+    "func f(cfg Config) \{ c := make(chan int, cfg.size); {timing} h(c, cfg); cfg.size = 9 }; "
+      + `func h(d chan int, v Config) { for i := 0; i < v.size; i++ { d <- 1 } }`
+  expect report_on(source)
+    == ["nobody is stranded on `c`, with cfg.size (as of line 1) from 1 to 3"]
+}
+
+test "a loop that waits for a copied field to run out can end" {
+  source = `
+    func f(cfg Config) { h(make(chan int, 1), cfg) }
+    func h(d chan int, v Config) { for v.size > 0 { d <- 1; <-d; v.shrink() }; <-d }
+    `
+  expect report_on(source)[0].starts_with("can wait forever")
+}

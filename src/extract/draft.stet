@@ -89,6 +89,7 @@ pub data Draft {
   loops: List<Loop> = [],
   channels: Set<Slot> = Set(),  // Those that have been given a channel that the function made.
   groups: Set<Slot> = Set(),  // The same, for wait groups.
+  copied_from: Map<Slot, Slot> = Map(),  // For each field that a call has its own copy of.
   untyped_rounds: Set<Slot> = Set(),  // Each counts a range over what may have no `len`.
 
   // Branches that compare a loop's counter with its bound, each with the start of that loop.

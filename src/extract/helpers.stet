@@ -42,6 +42,41 @@ fn Lowering.declare_parameter(edit self, line: Int, parameter: VariableId, given
   @draft.variables[slot].argument = given.spelling
 }
 
+// A field of a struct that's passed by value, and what it held when the call was made.
+data FieldCopy { field: Slot, value: Slot }
+
+fn Lowering.copy_fields(edit self, id: FunctionId, arguments: [Given]) -> List<FieldCopy> {
+  file = @file
+  function = file.functions[id]
+  var copies = List<FieldCopy>()
+  for copied in function.copied {
+    spelling = arguments.get(copied.parameter)?.spelling else continue
+
+    // The fields are read by the caller, so the parameter needs a stand-in.
+    parameter = function.parameters[copied.parameter]
+    stand_in = @draft.declare(file.variable_names[parameter])
+    @draft.variables[stand_in].argument = spelling
+    @slots[parameter] = stand_in
+    first_mention = @mentions.size
+    operand = @operand(copied.field)
+    @mentions.truncate(first_mention)
+    :slot(field) = operand else continue
+    copies.push(FieldCopy { field, value: @temporary(function.line, :value(operand)) })
+  }
+
+  copies
+}
+
+fn Lowering.declare_copy(edit self, line: Int, copied: FieldCopy) {
+  value: Formula = :value(@draft.read(copied.value))
+  own = @declare(copy @draft.variables[copied.field].name, line, value)
+  @draft.variables[own].is_outside = true
+  @draft.variables[own].last_set = @draft.variables[copied.field].last_set
+  @draft.emit(line, :assign(own, value))
+  @draft.copied_from[own] = copied.field
+  @copies[copied.field] = own
+}
+
 fn Lowering.call_helper(
   edit self,
   call: ExpressionId,

@@ -20,6 +20,8 @@ pub fn Sources.new(draft: Draft, span: Loop) -> Sources {
     direct.get_or_insert(slot, []).extend(flow.reads(instruction.action))
   }
 
+  // A call's copy of a field is read afresh in each round, as the field itself is.
+  for own, field in draft.copied_from { direct.get_or_insert(own, []).push(field) }
   Sources { direct, start: span.start }
 }
 

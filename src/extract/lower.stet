@@ -26,6 +26,7 @@ type Lowering {
   draft: Draft = Draft {},
   slots: Map<VariableId, Slot> = Map(),
   outside: Map<Identity, Slot> = Map(),
+  copies: Map<Slot, Slot> = Map(),  // Of fields, by the calls that are in progress.
   prologue: List<(Point, Slot)> = [],  // Each outside value, and where it dates from.
   mentions: List<Slot> = [],  // The variables that the innermost function has named, in order.
   sites: Map<ExpressionId, code.Site> = Map(),
@@ -55,7 +56,12 @@ pub fn lower(file: File, id: FunctionId) -> Lowered {
 }
 
 // What a followed call's body gets from its caller. After `go` or `defer`, results are dropped.
-data Caller { arguments: List<Given>, ends_caller: Slot? = none, results: List<Slot> = [] }
+data Caller {
+  arguments: List<Given>,
+  fields: List<FieldCopy> = [],
+  ends_caller: Slot? = none,
+  results: List<Slot> = [],
+}
 
 // A parameter that has no argument is unknown.
 fn Lowering.function_body(edit self, id: FunctionId, caller: Caller?) -> List<Return> {
@@ -71,6 +77,8 @@ fn Lowering.function_body(edit self, id: FunctionId, caller: Caller?) -> List<Re
     @declare_parameter(function.line, parameter, given)
   }
 
+  outer_copies = copy @copies
+  for field in caller?.fields else [] { @declare_copy(function.line, field) }
   @draft.context.frames.push(Frame {
     function: id,
     ends_caller: caller?.ends_caller,
@@ -81,6 +89,7 @@ fn Lowering.function_body(edit self, id: FunctionId, caller: Caller?) -> List<Re
   @block(function.body)
   _ = @draft.context.frames.pop()
   @draft.emit(function.last_line, :finish)
+  @copies = outer_copies
   @labels = outer_labels
   @deferred = outer_deferred
   @mentions = outer_mentions
@@ -177,6 +186,7 @@ fn Lowering.enter(
 ) -> List<Operand> {
   line = @file.expressions[id].line
   var caller = Caller { arguments }, returns = List<Return>()
+  if callee is :literal(function) { caller.fields = @copy_fields(function, arguments) }
   if timing is :now and callee is :literal(function) {
     caller.ends_caller = @temporary(line, :value(:number(0)))
     caller.results = @declare_results(id, function)

@@ -51,8 +51,12 @@ fn Lowering.identify(edit self, text: Str, first: Size) -> Identity {
 fn Lowering.outside_slot(edit self, text: Str, mentions: [Slot]) -> Slot {
   spelling = @spell(text, mentions)
   identity = @identity_of(spelling)
-  slot = @outside.get(identity) else @declare_outside(spelling)
+  var slot = @outside.get(identity) else @declare_outside(spelling)
   @outside[identity] = slot
+  if mentions.any(part => @draft.variables[part].argument is not none) {
+    while @copies.get(slot) is some(own) { slot = own }
+  }
+
   if @draft.context.is_deferred {
     for part in mentions { @draft.variables[part].deferred_uses.push_unique(slot) }
   }
