@@ -776,3 +776,44 @@ test "a method's field is its caller's count" with scenarios {
     expect run_command("method.go") == CommandResult { stdout }
   })
 }
+
+test "a remedy says if its count comes from outside the helper" with scenarios {
+  source = `
+    package p
+
+    func gen(xs []int) <-chan int {
+      out := make(chan int)
+      go func() {
+        for _, x := range xs {
+          out <- x
+        }
+        close(out)
+      }()
+      return out
+    }
+
+    func first(sizes []int) int {
+      c := gen(sizes)
+      return <-c
+    }
+    `
+  stdout = """
+    stage.go:3: gen: not checked
+      unchecked: `out`, made at line 4, is returned at line 11
+    stage.go:14: first: can strand a worker, with len(sizes) = 2
+        1. line 4: first makes `out` with no buffer
+        2. line 5: first starts worker 1
+        3. line 7: worker 1 sends on `out`, and first receives it at line 16
+        4. line 16: first returns
+      stranded: worker 1 waits forever at line 7 to send on `out`
+      remedy: give `out`, made at line 4, a buffer of len(sizes)
+      rechecked: nobody is stranded then, with len(sizes) from 1 to 3
+      note: len(sizes) comes from outside gen, where `out` is made
+    2 functions: 1 with a fault, 1 not checked.
+
+    """
+  with_tool(() => {
+    write_file("stage.go", source)
+    expect run_command("stage.go") == CommandResult { exit_code: 1, stdout }
+  })
+}

@@ -22,6 +22,7 @@ pub data Count {
   at: List<Address>,  // Where it's assigned.
   line: Int,
   made_before: List<Site>,  // The channels that are made before it has its value.
+  helpers: List<Text>,  // Those in which it goes by its name.
   is_go: Bool,  // Its name is made up if it counts the rounds of a range over an unknown type.
 }
 

@@ -105,6 +105,23 @@ fn note_lines(advice: Advice) -> List<Text> {
   notes
 }
 
+// Says which counts would have to be passed to the helper that makes a channel.
+fn helper_notes(advice: Advice) -> List<Text> {
+  :enlarge(found) = advice else return []
+  var notes = List<Text>()
+  for site, size in found.buffers {
+    origin = found.model.origin(site)
+    helper = origin.helper else continue
+    for position in size.counts() {
+      count = found.model.counts[position]
+      if count.helpers.has(helper) { continue }
+      notes.push("note: {count.name} comes from outside {helper}, where `{origin.name}` is made")
+    }
+  }
+
+  notes
+}
+
 spec fn has_checked_channel(model: Model) -> Bool {
   any origin in model.origins.values() { origin.is_channel and origin.escape is none }
 }
@@ -162,7 +179,7 @@ fn findings(model: Model, bounds: Bounds) -> Report {
       lines += story.waits(model, schedule, waiting).map(wait => "stranded: {wait}")
       advice = remedy.advise(model, bounds, schedule, waiting)
       lines += advice_lines(model, bounds, advice)
-      lines += note_lines(advice)
+      lines += note_lines(advice) + helper_notes(advice)
       prove lines[0].starts_with("can ")  // So it can't be taken for the headline of a pass.
       Report { outcome: :faulty, lines }
     }

@@ -103,3 +103,33 @@ test "a loop that waits for a copied field to run out can end" {
     `
   expect report_on(source)[0].starts_with("can wait forever")
 }
+
+// The notes, if gen makes a channel on which this loop sends, and nobody receives.
+fn notes(before: Str, sending: Str) -> List<Text> {
+  source = `func f(s *Pool) { log(limit); gen(s, s.size) }; func fill(d chan int, q *Pool) { for i := 0; i < q.size; i++ { d <- 1 } }; `
+    + `func some(chan int) int { if few() { return 1 }; return many() }; `
+    + "func gen(p *Pool, k int) chan int \{ {before}; out := make(chan int); go {sending}; return out }"
+
+  report_on(source).filter(line => line.starts_with("note: "))
+}
+
+fn sending(bound: Str) -> Text { "func() \{ for i := 0; i < {bound}; i++ \{ out <- 1 } }()" }
+
+test "a count from outside the helper has a note" {
+  expect notes("", each(sending("k"), sending("p.size"), "fill(out, p)"))
+    == ["note: s.size comes from outside gen, where `out` is made"]
+}
+
+test "a count that the helper can name has none" {
+  worker = each(sending("own.size"), sending("limit"), sending("cpus()"), "fill(out, own)")
+  expect notes("own := open()", worker).is_empty()
+  expect notes("m := some(make(chan int))", sending("m")).is_empty()
+}
+
+test "a helper's variable doesn't take a name from its caller's count" {
+  source = `
+    func f() { c := make(chan int, 9); h(c, 1); var n int = size(); h(c, n) }
+    func h(d chan int, n int) { for range n { d <- 1 } }
+    `
+  expect report_on(source) == ["nobody is stranded on `c`, with n from 1 to 3"]
+}

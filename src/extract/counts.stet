@@ -45,14 +45,17 @@ pub fn find(draft: Draft, slice: Slice) -> List<Count> {
   }
 
   uses = graph.reachable(starts, use => kept.flat_map(each => sources(draft, each, use)))
-  draft.inputs.filter_map(input => {
+  measured = draft.inputs.filter_map(input => {
     if not input.is_tentative and not input.at.any(at => slice.is_kept[at]) { return none }
     measure = try Measure.all.first_where(each => uses.has(Use { slot: input.slot, measure: each }))
-    count_of(draft, input, measure)
+    (copy input, measure)
   })
+
+  slots = Set.of(measured.map(((input, _)) => input.slot))
+  measured.map(((input, measure)) => count_of(draft, input, measure, slots))
 }
 
-fn count_of(draft: Draft, input: Input, measure: Measure) -> Count {
+fn count_of(draft: Draft, input: Input, measure: Measure, counts: Set<Slot>) -> Count {
   variable = draft.variables[input.slot]
   line = draft.code[input.at[0]].line
   var name: Text = match measure {
@@ -61,19 +64,32 @@ fn count_of(draft: Draft, input: Input, measure: Measure) -> Count {
     :rounds => "rounds({variable.name})"
   }
 
-  if is_ambiguous(draft, input.slot) { name += " (as of line {line})" }
+  if is_ambiguous(draft, input.slot, counts) { name += " (as of line {line})" }
   made_before = draft.code[..input.known_from].filter_map(instruction => {
     if instruction.action is :make_channel(_, site, _) { site } else { none }
   })
 
-  Count { name, slot: input.slot, at: input.at, line, made_before, is_go: measure is not :rounds }
+  Count {
+    name,
+    slot: input.slot,
+    at: input.at,
+    line,
+    made_before,
+    helpers: variable.helpers,
+    is_go: measure is not :rounds,
+  }
 }
 
 // Whether a variable's name may stand for another value where a recommended size is written.
-fn is_ambiguous(draft: Draft, slot: Slot) -> Bool {
+// Another helper's variable is out of sight there, so it only matters if it's a count too.
+fn is_ambiguous(draft: Draft, slot: Slot, counts: Set<Slot>) -> Bool {
   variable = draft.variables[slot]
   variable.written is not none
-    or draft.variables[..slot].any(earlier => earlier.name == variable.name)
+    or counts.any(other => other < slot and draft.variables[other].name == variable.name)
+    or draft.variables[..slot].any(earlier => {
+      earlier.name == variable.name
+        and (earlier.helpers.is_empty() or earlier.helpers == variable.helpers)
+    })
 }
 
 // Leaves out the counts that are always replaced before they're read.

@@ -19,12 +19,14 @@ pub data Point { at: Address, line: Int }
 pub data Spelling {
   text: Text,
   parts: List<Identity>,
-  since: Point,  // When the last of its parts was set.
+  since: Point,   // When the last of its parts was set.
+  helper: Text?,  // That caller, if it's a helper.
 }
 
 pub data Variable {
   name: Text,
-  owner: Int,  // The goroutine that declares it.
+  helpers: List<Text> = [],  // Those in which it goes by that name.
+  owner: Int,                // The goroutine that declares it.
   declared: Time,
   identity: Identity,  // Of what it holds now.
   last_set: Point,
@@ -165,6 +167,7 @@ pub fn Draft.declare(edit self, name: Str, line: Int = 0) -> Slot {
   last_set = Point { at: @current, line }
   @variables.push(Variable {
     name,
+    helpers: if @context.helper is some(helper) { [helper] } else { [] },
     owner: @context.goroutine,
     declared: @now(),
     identity,

@@ -103,9 +103,7 @@ fn Lowering.call_helper(
   }
 
   @inside.push(helper.function)
-  outer = replace(edit @draft.context.helper, copy @file.functions[helper.function].name)
   results = @enter(call, :literal(helper.function), given, timing)
-  @draft.context.helper = outer
   _ = @inside.pop()
   results
 }

@@ -200,7 +200,8 @@ fn Lowering.enter(
   })
 
   body_start = @draft.now()
-  context = @context_for(timing)
+  var context = @context_for(timing)
+  if @inside is [_, .., helper] { context.helper = @file.functions[helper].name }
   detour = @begin_detour(entry, context)
   if callee is :literal(function) {
     returns = @function_body(function, caller)

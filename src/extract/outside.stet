@@ -15,20 +15,24 @@ fn Lowering.as_written(self, text: Str, mentions: [Slot]) -> Spelling {
     text,
     parts: mentions.map(slot => @draft.variables[slot].identity),
     since: points.max_by(point => point.at) else Point { at: 0, line: @first_line },
+    helper: @draft.context.helper,
   }
 }
 
 // Puts what each parameter was given in its place, unless that would make the text too long.
 fn Lowering.spell(self, text: Str, mentions: [Slot]) -> Spelling {
   var arguments = Map<Text, Text>(), parts = List<Identity>(), points = List<Point>()
+  var helpers = List<Text?>()
   for slot in mentions {
     variable = @draft.variables[slot]
     points.push(variable.argument?.since else variable.last_set)
     if variable.argument is some(argument) {
       arguments[variable.name] = argument.text
       parts += argument.parts
+      helpers.push_unique(argument.helper)
     } else {
       parts.push(variable.identity)
+      if not variable.is_outside { helpers.push_unique(@draft.context.helper) }
     }
   }
 
@@ -36,7 +40,7 @@ fn Lowering.spell(self, text: Str, mentions: [Slot]) -> Spelling {
   renamed = rename.with_arguments(text, arguments)
   if renamed.size > longest_text { return @as_written(text, mentions) }
   since = points.max_by(point => point.at) else panic("a parameter is mentioned")
-  Spelling { text: renamed, parts, since }
+  Spelling { text: renamed, parts, since, helper: if helpers is [only] { only } else { none } }
 }
 
 fn Lowering.identity_of(edit self, spelling: Spelling) -> Identity {
@@ -53,6 +57,7 @@ fn Lowering.outside_slot(edit self, text: Str, mentions: [Slot]) -> Slot {
   identity = @identity_of(spelling)
   var slot = @outside.get(identity) else @declare_outside(spelling)
   @outside[identity] = slot
+  if spelling.helper is some(helper) { @draft.variables[slot].helpers.push_unique(helper) }
   if mentions.any(part => @draft.variables[part].argument is not none) {
     while @copies.get(slot) is some(own) { slot = own }
   }
