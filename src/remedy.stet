@@ -53,7 +53,7 @@ fn suspects(schedule: Schedule, waiting: [Size], tried: Buffers) -> List<Site> {
   awaited(schedule, waiting, :receive).filter(site => not tried.has(site))
 }
 
-fn suggested_size(site: Site, safe_trials: [Trial], largest: Int) -> Sizing {
+fn suggested_size(model: Model, site: Site, safe_trials: [Trial], largest: Int) -> Sizing {
   needs = safe_trials.map(trial => {
     :safe(peaks) = trial.verdict else panic("every trial was safe")
 
@@ -62,7 +62,9 @@ fn suggested_size(site: Site, safe_trials: [Trial], largest: Int) -> Sizing {
   })
 
   // A sender that fills any buffer says nothing about the size that's needed.
-  if needs.any(need => need.peak > largest) { Sizing.fixed(1) } else { sizing.fit(needs) }
+  if needs.any(need => need.peak > largest) { return Sizing.fixed(1) }
+  calls = model.code.count(each => each.action is :make_channel(_, made, _) and made == site)
+  sizing.fit(needs, is_shared: calls > 1)
 }
 
 // Leaves alone each channel that doesn't need to change.
@@ -93,7 +95,8 @@ pub fn advise(model: Model, bounds: Bounds, schedule: Schedule, waiting: [Size])
       :panics(_, _, _) => break
       :incomplete(_) => return :unconfirmed
       :safe(_) => {
-        sizes = large.map((site, _) => (site, suggested_size(site, trials, bounds.largest_buffer)))
+        sizes =
+          large.map((site, _) => (site, suggested_size(model, site, trials, bounds.largest_buffer)))
         remedy = Remedy.confirm(model, bounds, Map.of_pairs(sizes)) else return :unconfirmed
         return :enlarge(trimmed(remedy))
       }

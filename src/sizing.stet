@@ -76,12 +76,29 @@ fn line_through(take term: Term, needs: [Need]) -> Sizing? {
   Sizing { factor, term, extra: max(shortfall, 0) }
 }
 
-// The tightest size that covers every need. It's only a guess about other counts.
-pub fn fit(needs: [Need]) -> Sizing {
+// The counts that can change the need, while the others stay as they are.
+fn deciding_counts(needs: [Need]) -> Set<Size> {
+  var found = Set<Size>(), peaks = Map<(Size, List<Int>), Int>()
+  for need in needs {
+    for i in 0..need.counts.size {
+      others = need.counts[..i] + need.counts[i + 1..]
+      if peaks.get_or_insert((i, others), need.peak) != need.peak { found.put(i) }
+    }
+  }
+
+  found
+}
+
+// The tightest size that covers every need. It's only a guess about other counts. One that several
+// calls share has the counts of them all, since `a + 2` only covers a call that needs `b` up to 3.
+pub fn fit(needs: [Need], is_shared: Bool = false) -> Sizing {
   require not needs.is_empty()
 
   if needs.all(need => need.peak == needs[0].peak) { return Sizing.fixed(needs[0].peak) }
-  lines = terms(needs[0].counts.size).filter_map(term => line_through(term, needs))
+  required = if is_shared { deciding_counts(needs) } else { Set<Size>() }
+  lines = terms(needs[0].counts.size)
+    .filter_map(term => line_through(term, needs))
+    .filter(line => line.counts().has_all(required))
   lines.min_by(line => needs.sum(need => line.value(need.counts)))
     else panic("needs that differ have different counts")
 }

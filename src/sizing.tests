@@ -17,9 +17,13 @@ expect fitted((a, _) => a * a) == "a*a"
 // A fixed size would do for these counts, but not for larger ones.
 expect fitted((a, _) => a - 1) == "a"
 
-test "a size covers every need" (peaks: [u8; 9]) {
+// One call needs `a`, and another needs `b`.
+expect fit(needs_for((a, b) => max(a, b)), is_shared: true).source(["a", "b"]) == "a + b"
+expect fit(needs_for((_, b) => b), is_shared: true).source(["a", "b"]) == "b"
+
+test "a size covers every need" (peaks: [u8; 9], is_shared: Bool) {
   needs = needs_for((a, b) => peaks[3 * (a - 1) + b - 1])
-  size = fit(needs)
+  size = fit(needs, is_shared)
   expect needs.all(need => size.value(need.counts) >= need.peak)
 }
 

@@ -133,3 +133,16 @@ test "a helper's variable doesn't take a name from its caller's count" {
     `
   expect report_on(source) == ["nobody is stranded on `c`, with n from 1 to 3"]
 }
+
+test "a make that runs in two calls gets a size for both" {
+  source = `
+    func f(a, b []int) { gen(a); gen(b) }
+    func gen(xs []int) chan int { out := make(chan int); go func() { for range xs { out <- 1 } }(); return out }
+    `
+  expect report_on(source).last_items(4) == [
+    "remedy: give `out`, made at line 2, a buffer of len(a) + len(b)",
+    "rechecked: nobody is stranded then, with len(a) and len(b) from 1 to 3",
+    "note: len(a) comes from outside gen, where `out` is made",
+    "note: len(b) comes from outside gen, where `out` is made",
+  ]
+}
