@@ -151,3 +151,13 @@ expect not is_sure(
   `wrap(c) == nil`,
   `func find(chan int) *Fault { return nil }; func wrap(d chan int) error { p := find(d); return p }`,
 )
+
+test "one call's channel is checked though another's leaves" {
+  unchecked = "unchecked: `out`, made at line 2, is passed to `use` at line 1"
+  expect report_on("func f() \{ use(gen()); for range gen() \{}; use(gen()) }\n{stages}")
+    == ["nobody is stranded on `out`", unchecked]
+
+  found = report_on("func f() \{ gen(); use(gen()) }\n{stages}")
+  expect found.has("stranded: worker 1 waits forever at line 2 to send on `out`")
+  expect found.last() == unchecked
+}

@@ -1,6 +1,6 @@
 // Finds the channels and wait groups that leave the function, and takes them out of the model.
 import graph { Graph }
-import /src/code { Action, Instruction, Site, Slot }
+import /src/code { Action, Address, Instruction, Site, Slot }
 import /src/flow
 import /src/model { Escape, Origin }
 import ./draft { Draft, Variable }
@@ -48,6 +48,33 @@ fn holders(draft: Draft) -> Map<Site, List<Slot>> {
 
   copies = copy_graph(draft)
   Map.of_pairs(made.map((site, slots) => (site, copies.reachable(slots).map(slot => Size(slot)))))
+}
+
+// Each call makes its own channels. If only some of a site's calls let theirs out, those get a site
+// of their own, so that the others are still checked.
+pub fn split_sites(edit draft: Draft) {
+  is_reached = flow.graph_of(draft.code).reached([0])
+  var leaky = List<Int>(), staying = Set<Site>(), leaving = Map<Site, List<Address>>()
+  for slot, variable in draft.variables {
+    if variable.escape is not none or variable.may_be_stale() { leaky.push(slot) }
+  }
+
+  does_leave = copy_graph(draft).reversed().reached(leaky)
+  for at, instruction in draft.code {
+    (:make_channel(slot, site, _) | :make_group(slot, site)) = instruction.action else continue
+    if not is_reached[at] { continue }
+    if does_leave[slot] { leaving.get_or_insert(site, []).push(at) } else { staying.put(site) }
+  }
+
+  for site, addresses in leaving.filter((site, _) => staying.has(site)) {
+    for at in addresses {
+      if edit draft.code[at].action is (:make_channel(_, made, _) | :make_group(_, made)) {
+        made = draft.origins.size
+      }
+    }
+
+    draft.origins.push(draft.origins[site])
+  }
 }
 
 // A goroutine knows the length of a list that only it changes, whoever else reads it.

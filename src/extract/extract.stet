@@ -22,6 +22,7 @@ fn model_of(function: syntax.Function, take draft: Draft) -> Model? {
   // **Never blamed.** The model doesn't make what it lists as unchecked, so nobody can wait on it.
   claim if result is some(model) { escapes.makes_only_checked(model.code, model.origins) }
 
+  escapes.split_sites(edit draft)
   origins = escapes.remove_escaped(edit draft)
   if not origins.any((_, origin) => calls_for_report(origin)) { return none }
   lengths.mark_tests(edit draft.code)
