@@ -811,8 +811,11 @@ func (c *converter) literal(e *ast.FuncLit) Int {
 func (c *converter) function(name string, receiver *ast.FieldList, signature *ast.FuncType, body *ast.BlockStmt) Function {
 	function := Function{Name: name, Declaration: c.owner, Line: c.line(signature), LastLine: c.lineAt(body.Rbrace)}
 	parameters := append(names(receiver), names(signature.Params)...)
-	for _, parameter := range parameters {
-		function.Parameters = append(function.Parameters, c.variable(parameter))
+	for i, declared := range append(fieldTypes(receiver), fieldTypes(signature.Params)...) {
+		function.Parameters = append(function.Parameters, c.variable(parameters[i]))
+		if c.isChannelType(declared) {
+			function.ChannelParameters = append(function.ChannelParameters, i)
+		}
 	}
 	function.Copied = c.copiedFields(parameters, body)
 	b := &block{converter: c, scope: scope{labels: map[string]Int{}, ways: map[string]ways{}}}

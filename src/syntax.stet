@@ -22,7 +22,8 @@ pub data Function {
   declaration: FunctionId,  // The function itself, or the one that a literal is written in.
   line: Int,
   last_line: Int,
-  parameters: List<VariableId>,  // A method's receiver is the first.
+  parameters: List<VariableId>,    // A method's receiver is the first.
+  channel_parameters: List<Size>,  // By their positions.
   copied: List<Copied>,
   results: List<Result>,
   body: Block,

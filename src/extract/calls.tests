@@ -161,3 +161,13 @@ test "one call's channel is checked though another's leaves" {
   expect found.has("stranded: worker 1 waits forever at line 2 to send on `out`")
   expect found.last() == unchecked
 }
+
+test "a channel is local though it's only made later, or never" {
+  body = each(
+    `d := outside; for range 2 { go send(d); d = c }`,
+    `d := outside; defer func() { relay(d) }(); d = c`,
+    `var d chan int; go relay(d)`,
+  )
+
+  expect report_with(body).any(line => line.contains(" to send on "))
+}

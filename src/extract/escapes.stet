@@ -23,7 +23,7 @@ fn copy_graph(draft: Draft) -> Graph {
 }
 
 // For each slot, whether it ever holds anything but nil. A channel that doesn't was never made.
-fn ever_set(draft: Draft) -> List<Bool> {
+pub fn ever_set(draft: Draft) -> List<Bool> {
   var given = List<Int>()
   for slot, variable in draft.variables {
     if variable.may_be_stale() { given.push(slot) }
@@ -35,6 +35,11 @@ fn ever_set(draft: Draft) -> List<Bool> {
   }
 
   copy_graph(draft).reached(given)
+}
+
+// For each slot, whether it may ever hold a channel or a wait group that the function made.
+pub fn ever_local(draft: Draft) -> List<Bool> {
+  copy_graph(draft).reached(draft.channels.union(draft.groups).keys().map(slot => Int(slot)))
 }
 
 // For each site that can be reached, the slots that may ever hold what it makes.

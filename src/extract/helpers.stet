@@ -1,17 +1,38 @@
 // Follows calls into the functions of the same file.
 part of lower
 
-fn Lowering.is_local(self, argument: Argument) -> Bool {
-  @file.expressions[argument.id].form is not :address(_)
-    and argument.operand is :slot(slot)
-    and (@draft.channels.has(slot) or @draft.groups.has(slot))
-}
+// An argument of a call that wasn't followed, since it didn't seem to be given anything local.
+data PassedOver { call: ExpressionId, slot: Slot, is_channel: Bool }
 
 // A function value's calls are followed in its own model, where it has no local channel of ours.
-fn Lowering.should_follow(self, helper: syntax.Helper, arguments: [Argument]) -> Bool {
+fn Lowering.should_follow(
+  edit self,
+  call: ExpressionId,
+  helper: syntax.Helper,
+  arguments: [Argument],
+) -> Bool {
   if @inside.has(helper.function) or @draft.context.passed_on is not none { return false }
-  arguments.any(argument => @is_local(argument))
-    or @file.functions[helper.function].results.any(result => result.is_channel)
+  file = @file
+  function = file.functions[helper.function]
+  if @to_follow.has(call) or function.results.any(result => result.is_channel) { return true }
+  var doubtful = List<PassedOver>()
+  for i, argument in arguments {
+    :slot(slot) = argument.operand else continue
+    if file.expressions[argument.id].form is :address(_) { continue }
+    if @draft.channels.has(slot) or @draft.groups.has(slot) { return true }
+    doubtful.push(PassedOver { call, slot, is_channel: function.channel_parameters.has(i) })
+  }
+
+  @passed_over.append(doubtful)
+  false
+}
+
+fn Lowering.missed_calls(self) -> List<ExpressionId> {
+  if @passed_over.is_empty() { return [] }
+  (is_local, is_set) = (escapes.ever_local(@draft), escapes.ever_set(@draft))
+  @passed_over
+    .filter(each => is_local[each.slot] or (each.is_channel and not is_set[each.slot]))
+    .map(each => each.call)
 }
 
 // What a followed call's parameter gets. Later assignments can't change it.
@@ -87,7 +108,7 @@ fn Lowering.call_helper(
   var receiver = List<Argument>(), arguments = List<Argument>()
   if helper.receiver is some(id) { receiver.push(@argument(id)) }
   for id in argument_ids { arguments.push(@argument(id)) }
-  if not @should_follow(helper, receiver + arguments) {
+  if not @should_follow(call, helper, receiver + arguments) {
     @escape(helper.name, "is used in `{@file.expressions[helper.name].text}`")
     for argument in arguments { @pass(argument, helper.name, timing) }
     return []

@@ -8,6 +8,7 @@ import /src/flow
 import /src/model { Escape, Origin }
 import /src/syntax { ExpressionId, File, FunctionId, Label, VariableId }
 import ./draft { Context, Draft, Frame, Input, Point, Spelling, Time }
+import ./escapes
 import ./identity { Identity }
 import ./lists
 import ./rename
@@ -23,6 +24,8 @@ type Lowering {
   file: read File,
   first_line: Int,
   inside: List<FunctionId>,  // The declaration, and then each helper whose body is being written.
+  to_follow: Set<ExpressionId>,  // Calls that an earlier attempt should have followed.
+  passed_over: List<PassedOver> = [],
   draft: Draft = Draft {},
   slots: Map<VariableId, Slot> = Map(),
   outside: Map<Identity, Slot> = Map(),
@@ -39,9 +42,24 @@ type Lowering {
   passed_on: List<FunctionId> = [],
 }
 
+// A variable may only get its channel further down a loop, or never get one. That isn't known when
+// it's passed to a helper, so this starts again if it turns out to have missed a call.
 pub fn lower(file: File, id: FunctionId) -> Lowered {
+  var to_follow = Set<ExpressionId>()
+  loop {
+    lowering = attempt(file, id, to_follow)
+    missed = lowering.missed_calls()
+    if missed.is_empty() {
+      return Lowered { draft: lowering.draft, passed_on: lowering.passed_on }
+    }
+
+    to_follow.extend(missed)
+  }
+}
+
+fn attempt(file: File, id: FunctionId, take to_follow: Set<ExpressionId>) -> Lowering {
   syntax.Function { line, declaration, .. } = file.functions[id]
-  var lowering = Lowering { file, first_line: line, inside: [declaration] }
+  var lowering = Lowering { file, first_line: line, inside: [declaration], to_follow }
   body = lowering.draft.label()
   prologue = lowering.draft.label()
   lowering.draft.jump(prologue)
@@ -52,7 +70,7 @@ pub fn lower(file: File, id: FunctionId) -> Lowered {
   lowering.draft.place(prologue)
   for (since, slot) in lowering.prologue { lowering.draft.input(since.line, slot, since.at) }
   lowering.draft.emit_toward(0, :skip, body)
-  Lowered { draft: lowering.draft, passed_on: lowering.passed_on }
+  lowering
 }
 
 // What a followed call's body gets from its caller. After `go` or `defer`, results are dropped.
