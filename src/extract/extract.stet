@@ -9,6 +9,7 @@ import ./lists
 import ./loops
 import ./lower
 import ./services
+import ./shadows
 import ./slice
 
 pub type Extracted = modeled(Model) | too_large(name: Text, line: Int)
@@ -32,14 +33,16 @@ fn model_of(function: syntax.Function, take draft: Draft) -> Model? {
   lists.settle_inputs(edit draft, relevant)
   candidates = counts.find(draft, relevant)
   unsteady = loops.unsteady_tests(draft, relevant, candidates)
-  loops.blur(edit draft.code, unsteady)
+  of_results = shadows.tests_of_results(draft, unsteady)
+  loops.blur(edit draft.code, unsteady.difference(of_results))
   counts.blur_comparisons(edit draft.code, candidates)
 
   // Blurring may have left less that matters.
   var kept = slice.of(draft.code)
   if services.restore_idle_rounds(edit draft, kept) { kept = slice.of(draft.code) }
   moved = kept.new_addresses()
-  code = kept.apply(draft.code)
+  var code = kept.apply(draft.code)
+  shadows.add(edit code, of_results.filter_map(at => moved.get(at)), draft, candidates)
   remaining = candidates.filter_map(count => {
     at = count.at.filter_map(each => moved.get(each))
     if at.is_empty() { none } else { Count { ..count, at } }

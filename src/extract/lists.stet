@@ -85,7 +85,7 @@ fn blur_arithmetic(edit draft: Draft, span: Loop, loss: Loss) -> Set<Slot> {
 }
 
 // These slots, and those that the code works out from them.
-fn with_results(code: [Instruction], slots: [Slot]) -> Set<Slot> {
+pub fn with_results(code: [Instruction], slots: [Slot]) -> Set<Slot> {
   var results = Map<Slot, List<Slot>>()
   for instruction in code {
     :assign(to, _) = instruction.action else continue

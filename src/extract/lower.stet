@@ -47,7 +47,7 @@ type Lowering {
 pub fn lower(file: File, id: FunctionId) -> Lowered {
   var to_follow = Set<ExpressionId>()
   loop {
-    lowering = attempt(file, id, to_follow)
+    lowering = attempt(file, id, copy to_follow)
     missed = lowering.missed_calls()
     if missed.is_empty() {
       return Lowered { draft: lowering.draft, passed_on: lowering.passed_on }

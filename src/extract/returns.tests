@@ -129,3 +129,22 @@ test "any other error may be nil" {
 // What's known to be nil isn't found to be anything else.
 expect is_sure(`h(c) != ErrBusy`, `func h(chan int) error { return nil }`)
 expect is_sure(`h(c) != c && h(c) == h(c)`, `func h(chan int) chan int { return nil }`)
+
+test "a known result is found as it is, though the call may give a count in another round" {
+  (kind, nothing, test): (Str, Str, Str) =
+    each(("int", "0", "v == 0"), ("[]int", "nil", "v == nil"), ("[]int", "nil", "len(v) == 0"))
+
+  // Only a call that has sent may return something.
+  next = "func next(d chan int) {kind} \{ if empty() \{ return {nothing} }; d <- 1; return load() }"
+  round = "{each("v :=", "v =")} next(c); if {test} \{ break }; <-c; for range v \{ c <- 1; <-c }"
+  found = report_on("func f() \{ c := make(chan int, 1); var v {kind}; for \{ {round} } }; {next}")
+  expect found[0].starts_with("nobody is stranded")
+}
+
+test "a loop that waits for a result to run out can end" {
+  source = `
+    func f() { c := make(chan int, 1); for { k := next(c); if k == 0 { break }; for range k { c <- 1; <-c } }; <-c }
+    func next(chan int) int { if few() { return 1 }; return load() }
+    `
+  expect report_on(source)[0].starts_with("can wait forever")
+}
