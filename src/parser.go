@@ -29,14 +29,15 @@ type converter struct {
 	// needs no types.
 	info           *types.Info
 	variables      map[*ast.Object]Int
-	helpers        map[*ast.Object]helper        // The literals of variables that are only ever called.
-	otherUses      map[*ast.Object]int           // How often each name appears without being called.
-	channels       map[*ast.Object]bool          // The variables that are sent on, received from or closed.
-	givenTo        map[ast.Expr]*ast.Object      // The variable that each value is assigned to.
-	declared       map[string]declared           // The functions and methods that have a body, by their names in a report.
-	receivers      map[*ast.Object]*ast.FuncDecl // The method that each receiver belongs to.
-	written        map[*ast.Object]ast.Expr      // The type that each `:=` variable's value was declared with.
-	returnedErrors map[*ast.Object]bool          // The variables that are returned as errors.
+	helpers        map[*ast.Object]helper          // The literals of variables that are only ever called.
+	otherUses      map[*ast.Object]int             // How often each name appears without being called.
+	channels       map[*ast.Object]bool            // The variables that are sent on, received from or closed.
+	givenTo        map[ast.Expr]*ast.Object        // The variable that each value is assigned to.
+	declared       map[string]declared             // The functions and methods that have a body, by their names in a report.
+	receivers      map[*ast.Object]*ast.FuncDecl   // The method that each receiver belongs to.
+	written        map[*ast.Object]ast.Expr        // The type that each `:=` variable's value was declared with.
+	returnedErrors map[*ast.Object]bool            // The variables that are returned as errors.
+	justTested     map[*ast.ReturnStmt]*ast.Object // The variable that each knows not to be nil.
 	lastLabel      Int
 	owner          Int        // The declaration that's being converted, after which literals are named.
 	waiting        []declared // Those to convert: the ones that may get a report, and then their helpers.
@@ -74,6 +75,7 @@ func Parse(source []byte) (File, error) {
 		return c.out, nil
 	}
 	c.written, c.returnedErrors = map[*ast.Object]ast.Expr{}, map[*ast.Object]bool{}
+	c.justTested = map[*ast.ReturnStmt]*ast.Object{}
 	for _, function := range c.findDeclarations() {
 		if hasCall(function.Body, c.makesChannel) || hasCall(function.Body, c.needsNoChannel) {
 			c.out.TopLevel = append(c.out.TopLevel, function.id)
@@ -978,6 +980,39 @@ func (c *converter) findReturnedErrors(signature *ast.FuncType, body *ast.BlockS
 	delete(c.returnedErrors, nil)
 }
 
+// noteTest recognizes `if err != nil { return err }`. The model remembers most tests by itself, but
+// not of a variable that a worker or a function value may set. Logging may come before the return.
+func (c *converter) noteTest(s *ast.IfStmt) {
+	test, isBinary := ast.Unparen(s.Cond).(*ast.BinaryExpr)
+	if !isBinary || test.Op != token.NEQ || c.text(test.Y) != "nil" || !c.returnedErrors[objectOf(test.X)] {
+		return
+	}
+	for _, statement := range s.Body.List {
+		if finish, isReturn := statement.(*ast.ReturnStmt); isReturn && !hasCall(finish, func(*ast.CallExpr) bool { return true }) {
+			c.justTested[finish] = objectOf(test.X)
+		} else if !c.onlyCallsPackage(statement) {
+			return
+		}
+	}
+}
+
+// onlyCallsPackage reports whether a statement just hands errors and constants to another package.
+func (c *converter) onlyCallsPackage(statement ast.Stmt) bool {
+	evaluated, isExpression := statement.(*ast.ExprStmt)
+	if !isExpression {
+		return false
+	}
+	call, isCall := evaluated.X.(*ast.CallExpr)
+	if !isCall {
+		return false
+	}
+	function, isQualified := call.Fun.(*ast.SelectorExpr)
+	return isQualified && c.isPackage(function.X) && !slices.ContainsFunc(call.Args, func(argument ast.Expr) bool {
+		_, isConstant := argument.(*ast.BasicLit)
+		return !isConstant && !c.returnedErrors[objectOf(argument)]
+	})
+}
+
 // asError marks a value that's used as an error, if it can't be nil.
 func (c *converter) asError(e ast.Expr, converted Int) Int {
 	if c.isFailure(e) {
@@ -1138,6 +1173,7 @@ func (b *block) statement(statement ast.Stmt, label string) {
 		b.statements(s.List)
 	case *ast.IfStmt:
 		b.statement(s.Init, "")
+		b.noteTest(s)
 		b.add(s, KindChoose{b.expression(s.Cond), b.body(s.Body), b.body(s.Else)})
 	case *ast.LabeledStmt:
 		b.add(s, KindLabel{b.namedLabel(s.Label)})
@@ -1258,8 +1294,11 @@ func (b *block) finish(s *ast.ReturnStmt) {
 		return
 	}
 	var returned []Int
-	for _, result := range results {
+	for i, result := range results {
 		returned = append(returned, *result.Variable)
+		if tested := b.justTested[s]; len(s.Results) == 0 && tested != nil && tested.Name == b.out.Expressions[returned[i]].Text {
+			returned[i] = b.made(s, FormFailure{returned[i]})
+		}
 	}
 	if len(s.Results) > 0 {
 		var targets []Target
@@ -1269,6 +1308,8 @@ func (b *block) finish(s *ast.ReturnStmt) {
 			switch form := b.out.Expressions[value].Form.(type) {
 			case FormNil, FormNumber:
 				returned[i] = value
+			case FormFailure:
+				returned[i] = b.made(s, FormFailure{returned[i]})
 			case FormVariable:
 				if b.out.Expressions[returned[i]].Form == form {
 					targets[i] = TargetBlank{} // `return out` doesn't change `out` under a worker.
@@ -1287,7 +1328,9 @@ func (b *block) markErrors(s *ast.ReturnStmt, values []Int) []Int {
 			if wrapped, isOther := b.out.Expressions[values[i]].Form.(FormOther); isOther && len(wrapped.Parts) == 1 && objectOf(value) != nil {
 				values[i] = b.made(value, FormBoxed{wrapped.Parts[0]})
 			}
-			values[i] = b.asError(value, values[i])
+			if tested := b.justTested[s]; b.isFailure(value) || tested != nil && tested == objectOf(value) {
+				values[i] = b.made(value, FormFailure{values[i]})
+			}
 		}
 	}
 	return values

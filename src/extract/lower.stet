@@ -38,6 +38,7 @@ type Lowering {
   returns: List<Return> = [],  // Its return statements, if its caller is to know of them.
   rescuers: Set<FunctionId> = Set(),  // Those that have recovered from a panic.
   results: Map<ExpressionId, List<Operand>> = Map(),  // Of each call that has several, last time.
+  deferring: Set<FunctionId> = Set(),  // Those that have deferred any call.
   goroutines: Int = 0,
   passed_on: List<FunctionId> = [],
 }

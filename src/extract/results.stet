@@ -121,10 +121,11 @@ fn Lowering.known_results(
 
 // The variable of a named result, if a return statement may not have the last word on it.
 fn Lowering.set_late(self, function: FunctionId, result: syntax.Result) -> Slot? {
+  if not @deferring.has(function) { return none }
   :variable(id) = @file.expressions[try result.variable].form else panic("a name is a variable")
   slot = @slots.get(id) else panic("a body begins by declaring its results")
   variable = @draft.variables[slot]
-  if variable.is_written_by_defer or variable.may_be_stale() or @rescuers.has(function) {
+  if variable.is_written_by_defer or variable.is_untracked or @rescuers.has(function) {
     slot
   } else {
     none

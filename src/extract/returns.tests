@@ -148,3 +148,17 @@ test "a loop that waits for a result to run out can end" {
     `
   expect report_on(source)[0].starts_with("can wait forever")
 }
+
+test "an error that's returned straight after its test isn't nil, whoever else may set it" {
+  expect surely_fails(
+    each(
+      `once.Do(func() { err = open() }); if err != nil { return err }; return ErrLate`,
+      `if err = open(); err != nil { io.Log(err); return err }; go func() { err = nil }(); return ErrLate`,
+    )
+  )
+}
+
+expect is_sure(
+  `h(c) != nil`,
+  `func h(chan int) (err error) { load(&err); if err != nil { return }; return ErrLate }`,
+)

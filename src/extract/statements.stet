@@ -24,6 +24,7 @@ fn Lowering.statement(edit self, statement: syntax.Statement) {
     :defer(call, recovers) => {
       _ = @call(call, :deferred)
       edit frames = @draft.context.frames
+      @deferring.put(frames[frames.size - 1].function)
       if recovers { frames[frames.size - 1].recovers = true }
     }
     :choose(condition, then, otherwise) => {
