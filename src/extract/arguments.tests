@@ -146,3 +146,12 @@ test "a make that runs in two calls gets a size for both" {
     "note: len(b) comes from outside gen, where `out` is made",
   ]
 }
+
+test "a method's result is one count, whether or not it's called on a receiver" {
+  source = `
+    func (s *S) f() { c := make(chan int); go h(c, s); for i := 0; i < s.Size(1); i++ { <-c } }
+    func h(d chan int, p *S) { for i := 0; i < p.Size(1); i++ { d <- 1 } }
+    func (s *S) Size(k int) int { return s.size * k }
+    `
+  expect report_on(source) == ["nobody is stranded on `c`, with s.Size(1) from 1 to 3"]
+}

@@ -106,10 +106,14 @@ fn Lowering.call_helper(
   timing: Timing,
 ) -> List<Operand> {
   var receiver = List<Argument>(), arguments = List<Argument>()
+  first_mention = @mentions.size
   if helper.receiver is some(id) { receiver.push(@argument(id)) }
   for id in argument_ids { arguments.push(@argument(id)) }
   if not @should_follow(call, helper, receiver + arguments) {
+    // It has to mention just what any other call would, to be the same count.
+    @mentions.truncate(first_mention)
     @escape(helper.name, "is used in `{@file.expressions[helper.name].text}`")
+    @mentions += arguments.flat_map(argument => argument.mentions)
     for argument in arguments { @pass(argument, helper.name, timing) }
     return []
   }
