@@ -146,7 +146,14 @@ fn outermost_addresses(code: [Instruction]) -> Set<Address> {
 
 // A channel's length that a goroutine has read. It's only a step of its own if it changes in the
 // middle of the test that asks for it, as that of `a` can in `len(a)+len(b) == 0`.
-data Reading { step: Size, reader: Int, channel: Value, queued: Size, event: Event }
+data Reading {
+  step: Size,
+  reader: Int,
+  line: Int,  // Its own, or that of the call that it was read in, once that has returned.
+  channel: Value,
+  queued: Size,
+  event: Event,
+}
 
 fn Scene.reading(self, mover: Size, step: Size) -> Reading? {
   Instruction { line, action, .. } = @state.instruction(@code, mover)
@@ -156,20 +163,34 @@ fn Scene.reading(self, mover: Size, step: Size) -> Reading? {
   name = try @object_name(channel)
   text = "{@who(mover)} finds that {name} holds {held.queued} of {held.capacity}"
   reader = @state.goroutines[mover].number
-  Reading { step, reader, channel, queued: held.queued, event: Event { line, text } }
+  Reading { step, reader, line, channel, queued: held.queued, event: Event { line, text } }
 }
 
 // The steps so far, with a place for each move, and the lengths that are yet to be tested.
-data Telling { steps: List<Event?> = [], untested: List<Reading> = [] }
+data Telling {
+  steps: List<Event?> = [],
+  untested: List<Reading> = [],
+  calls: Map<(Int, Address), Call> = Map(),  // By goroutine, and by where each one returns to.
+}
+
+data Call { step: Size, line: Int }
+
+fn Telling.note_return(edit self, goroutine: Goroutine) {
+  call = @calls.get((goroutine.number, goroutine.pending.last() else return)) else return
+  for edit reading in @untested {
+    if reading.reader == goroutine.number and reading.step >= call.step { reading.line = call.line }
+  }
+}
 
 fn Telling.add(edit self, scene: Scene, mover: Size, take event: Event?) {
   if scene.reading(mover, @steps.size) is some(reading) { @untested.push(reading) }
   @steps.push(event)
-  Instruction { line, action, .. } = scene.state.instruction(scene.code, mover)
-  if not (action is :branch(branch) and branch.role is :length_test) { return }
+  Instruction { line, action, next, .. } = scene.state.instruction(scene.code, mover)
   tester = scene.state.goroutines[mover].number
+  if action is :call(_) { @calls[(tester, next)] = Call { step: @steps.size, line } }
+  if not (action is :branch(branch) and branch.role is :length_test) { return }
   for reading in @untested {
-    is_in_test = reading.reader == tester and reading.event.line >= line
+    is_in_test = reading.reader == tester and reading.line >= line
     has_changed = scene.state.channel(reading.channel)?.queued != reading.queued
     if is_in_test and has_changed { @steps[reading.step] = reading.event }
   }
@@ -192,7 +213,11 @@ pub fn events(model: Model, schedule: Schedule) -> List<Event> {
     at = state.goroutines[move.mover].at
     is_inner_return = schedule.code[at].action is :finish and not outermost.has(at)
     scene = Scene { model, code: schedule.code, state }
-    if not is_inner_return { telling.add(scene, move.mover, scene.event(move)) }
+    if is_inner_return {
+      telling.note_return(state.goroutines[move.mover])
+    } else {
+      telling.add(scene, move.mover, scene.event(move))
+    }
   })
 
   var found = telling.steps.filter_map(step => step)

@@ -171,3 +171,14 @@ test "a channel is local though it's only made later, or never" {
 
   expect report_with(body).any(line => line.contains(" to send on "))
 }
+
+test "a length that a helper reads is a step, if it changes in the middle of the caller's test" {
+  source = `
+    func size(d chan int) int { return len(d) }
+    func f() {
+      c := make(chan int, 1); go func() { c <- 1 }()
+      if size(c) < size(c) { c <- 1 }
+    }
+    `
+  expect report_on(source).has("3. line 1: f finds that `c` holds 0 of 1")
+}

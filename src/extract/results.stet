@@ -77,13 +77,14 @@ fn Lowering.is_unknown(self, value: Formula) -> Bool {
 }
 
 // Where a result is unknown, it may turn out to be a count, as any other call's may.
-fn Lowering.end_returns(edit self, line: Int, returns: [Return], results: [Slot]) {
+fn Lowering.end_returns(edit self, call_line: Int, returns: [Return], results: [Slot]) {
   var inputs = results.map(slot => Input { at: [], slot, known_from: @draft.current })
   for each in returns {
     @draft.place(each.label)
     for i, slot in results {
-      if @is_unknown(each.value(i)) { inputs[i].at.push(@draft.current) }
-      @draft.emit(line, :assign(slot, each.value(i)))
+      is_unknown = @is_unknown(each.value(i))
+      if is_unknown { inputs[i].at.push(@draft.current) }
+      @draft.emit(if is_unknown { call_line } else { each.line }, :assign(slot, each.value(i)))
     }
 
     @draft.emit(each.line, :finish)
