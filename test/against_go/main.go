@@ -3,6 +3,7 @@
 // Each sample is the body of a function, in which SEND starts a worker that sends once on an
 // unbuffered channel, and RECEIVE receives once. Somebody is stranded unless the two happen equally
 // often. So a copy that only counts them is run in real Go, on small inputs.
+// After WHERE, a sample may declare functions, whose names begin with HELPER.
 package main
 
 import (
@@ -24,7 +25,11 @@ const parameters = `n, m int, xs []int, grid [][]int, s, t *Service, p *int, wor
 
 // The tool sees these.
 const declarations = `
+import "errors"
 import "runtime"
+var ErrBusy = errors.New("busy")
+type Fault struct{}
+func (*Fault) Error() string { return "" }
 type Service struct { jobs []int; size int; inner *Service }
 func (s *Service) Size() int { return s.size }
 func (s *Service) Next() []int { if s.size == 0 { return nil }; s.size--; return s.jobs }
@@ -40,6 +45,8 @@ const judge = `
 var balance int
 
 func (list *List) PushElsewhere() { list.Push() }
+
+func check(n int) error { if n > 1 { return ErrBusy }; return nil }
 
 func service(n int) *Service {
 	return &Service{make([]int, n), n, &Service{jobs: make([]int, n)}}
@@ -72,7 +79,9 @@ func write(name string, samples []sample, opening, send, receive, ending string)
 	source.WriteString("package main" + declarations)
 	words := strings.NewReplacer("SEND", send, "RECEIVE", receive)
 	for i, each := range samples {
-		fmt.Fprintf(&source, "func f%d(%s) { %s; %s }\n", i, parameters, opening, words.Replace(each.body))
+		text := strings.ReplaceAll(words.Replace(each.body), "HELPER", fmt.Sprint("h", i))
+		body, helpers, _ := strings.Cut(text, "WHERE")
+		fmt.Fprintf(&source, "func f%d(%s) { %s; %s }\n%s\n", i, parameters, opening, body, helpers)
 		fmt.Fprintf(&names, "f%d, ", i)
 	}
 	fmt.Fprintf(&source, "var all = []func(%s){%s}\n%s", parameters, &names, ending)
@@ -93,7 +102,7 @@ func answers(count int, pattern string, command ...string) [][]string {
 
 func main() {
 	samples := allSamples()
-	write("counted.go", samples, "", "balance++", "balance--", judge)
+	write("counted.go", samples, "var c chan int; _ = c", "balance++", "balance--", judge)
 	write("checked.go", samples, "c := make(chan int)", "go func() { c <- 1 }()", "<-c", "")
 	truths := answers(len(samples), `(?m)^(true|false)$`, "go", "run", "counted.go")
 	verdicts := answers(len(samples), `(?m)^checked.go:\d+: f\d+: (.*)`, os.Getenv("PROGRAM"), "checked.go")

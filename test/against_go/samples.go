@@ -8,7 +8,7 @@ import (
 )
 
 func allSamples() []sample {
-	return slices.Concat(changedCounts(), openLoops(), filledLists(), rounds(), conditions(), unwinding())
+	return slices.Concat(changedCounts(), openLoops(), filledLists(), rounds(), conditions(), unwinding(), arguments(), results())
 }
 
 // fill puts a piece of code in place of each $.
@@ -203,6 +203,72 @@ func unwinding() (samples []sample) {
 					fill(call, "STOP") + "; RESCUE", fill(call, "recover(); STOP")} {
 					body := "SEND; " + strings.NewReplacer("RESCUE", rescue, "STOP", "if n > 1 { "+stop+" }").Replace(layout)
 					samples = append(samples, sample{body + "; RECEIVE", true}, sample{"defer func() { RECEIVE }(); " + body, true})
+				}
+			}
+		}
+	}
+	return samples
+}
+
+// A helper and its caller each have a loop, and one of them may change what bounds it.
+func arguments() (samples []sample) {
+	for _, each := range []struct{ argument, parameter, theirs, ours string }{
+		{"n", "v int", "v", "n"},
+		{"xs", "v []int", "v", "xs"},
+		{"xs...", "v ...int", "v", "xs"},
+		{"grid[0]", "v []int", "v", "grid[0]"},
+		{"s", "v *Service", "v.size", "s.size"},
+		{"s", "v *Service", "v.inner.jobs", "s.inner.jobs"},
+		{"s.inner", "s *Service", "s.jobs", "s.inner.jobs"},
+		{"*s", "v Service", "v.size", "s.size"},
+		{"*s", "v Service", "v.inner.jobs", "s.inner.jobs"},
+		{"own", "own Service", "own.jobs", "own.jobs"},
+		{"&own", "v *Service", "v.jobs", "own.jobs"},
+	} {
+		other := "make([]int, m)"
+		if each.ours == "n" || each.ours == "s.size" {
+			other = "m"
+		}
+		for _, helper := range []string{"LOOP", "CHANGE; LOOP", "LOOP; CHANGE", "if m > 1 { CHANGE }; LOOP"} {
+			for _, caller := range []string{"CALL; LOOP", "CHANGE; CALL; LOOP", "CALL; CHANGE; LOOP",
+				"func() { defer CALL; CHANGE }(); LOOP"} {
+				// Each assignment makes a field or an item a new count, even if two give it the same value.
+				isSetTwice := strings.ContainsAny(each.ours, ".[") && strings.Count(helper+caller, "CHANGE") == 2
+				inside := strings.NewReplacer("CHANGE", each.theirs+" = "+other, "LOOP", "for range "+each.theirs+" { SEND }")
+				outside := strings.NewReplacer("CHANGE", each.ours+" = "+other, "LOOP", "for range "+each.ours+" { RECEIVE }",
+					"CALL", "HELPER(c, m, "+each.argument+")")
+				samples = append(samples, sample{fmt.Sprintf("own := *s; _ = own; %s WHERE func HELPER(c chan int, m int, %s) { %s }",
+					outside.Replace(caller), each.parameter, inside.Replace(helper)), !isSetTwice})
+			}
+		}
+	}
+	return samples
+}
+
+// A helper returns one thing if it has started a worker, and another if it hasn't.
+func results() (samples []sample) {
+	for _, each := range []struct {
+		kind, use      string
+		known, unknown []string
+	}{
+		{"bool", "if v { RECEIVE }", []string{"true", "false"}, []string{"same(true)"}},
+		{"int", "for range v { RECEIVE }", []string{"0", "1", "n - n", "n"}, nil},
+		{"chan int", "if v != nil { RECEIVE }", []string{"nil", "make(chan int)"}, nil},
+		{"error", "if v == nil { RECEIVE }", []string{"nil", "ErrBusy", "&Fault{}"}, []string{"check(m)", "none"}},
+	} {
+		values := slices.Concat(each.known, each.unknown)
+		for _, shape := range []string{
+			"(int, KIND) { var none *Fault; _ = none; if n > 1 { return 7, IDLE }; SEND; return 7, BUSY }",
+			"(k int, v KIND) { var none *Fault; _ = none; v = IDLE; if n > 1 { return }; SEND; return k, BUSY }",
+			"(_ int, v KIND) { var none *Fault; _ = none; if n > 1 { SEND; defer func() { v = BUSY }() }; return 7, IDLE }",
+			"(_ int, v KIND) { var none *Fault; _ = none; defer rescue(); v = IDLE; if n > 1 { panic(1) }; SEND; return 7, BUSY }",
+		} {
+			for _, idle := range values {
+				for _, busy := range values {
+					body := "_, v := HELPER(c, n, m); " + each.use + " WHERE func HELPERinner(c chan int, n, m int) " + shape +
+						"; func HELPER(c chan int, n, m int) (int, KIND) { return HELPERinner(c, n, m) }"
+					body = strings.NewReplacer("KIND", each.kind, "IDLE", idle, "BUSY", busy).Replace(body)
+					samples = append(samples, sample{body, slices.Contains(each.known, idle) && slices.Contains(each.known, busy)})
 				}
 			}
 		}
