@@ -71,13 +71,12 @@ func Parse(source []byte) (File, error) {
 	c := &converter{source: source, positions: positions, tree: tree, info: inferTypes(files, tree)}
 	c.variables, c.helpers, c.otherUses = map[*ast.Object]Int{}, map[*ast.Object]helper{}, countOtherUses(tree)
 	c.findChannels()
-	if !hasCall(tree, c.makesChannel) {
-		return c.out, nil
-	}
 	c.written, c.returnedErrors = map[*ast.Object]ast.Expr{}, map[*ast.Object]bool{}
 	c.justTested = map[*ast.ReturnStmt]*ast.Object{}
-	for _, function := range c.findDeclarations() {
-		if hasCall(function.Body, c.makesChannel) || hasCall(function.Body, c.needsNoChannel) {
+	all := c.findDeclarations()
+	leadsToMake := c.leadingToMake(all)
+	for _, function := range all {
+		if hasCall(function.Body, c.makesChannel) || leadsToMake[function.id] && hasCall(function.Body, c.needsNoChannel) {
 			c.out.TopLevel = append(c.out.TopLevel, function.id)
 			c.waiting = append(c.waiting, function)
 		}
@@ -134,6 +133,30 @@ func (c *converter) helperOf(callee ast.Expr) (found declared, isHelper bool) {
 		}
 	}
 	return found, isHelper
+}
+
+// leadingToMake finds the functions that make a channel, or call a helper that leads to one.
+func (c *converter) leadingToMake(all []declared) map[Int]bool {
+	var waiting []Int
+	found, callers := map[Int]bool{}, map[Int][]Int{}
+	for _, function := range all {
+		ast.Inspect(function.Body, func(node ast.Node) bool {
+			if call, isCall := node.(*ast.CallExpr); !isCall {
+				return true
+			} else if c.makesChannel(call) {
+				waiting = append(waiting, function.id)
+			} else if helper, isHelper := c.helperOf(call.Fun); isHelper {
+				callers[helper.id] = append(callers[helper.id], function.id)
+			}
+			return true
+		})
+	}
+	for i := 0; i < len(waiting); i++ {
+		if id := waiting[i]; !found[id] {
+			found[id], waiting = true, append(waiting, callers[id]...)
+		}
+	}
+	return found
 }
 
 // needsNoChannel reports whether a call may be followed though its caller makes no channel.

@@ -19,6 +19,20 @@ test "only functions that make a channel are kept" {
   expect file.top_level.map(id => file.functions[id].name) == ["S.b"]
 }
 
+test "a function that makes no channel is kept only if its helpers may" {
+  source = `
+    package p
+    func gen() chan int { return make(chan int) }
+    func relay() chan int { return gen() }
+    func outside() chan int { return events }
+    func a() { <-relay() }
+    func b() { <-outside() }
+    func z() { a() }
+    `
+  file = Parser.parse(source)
+  expect file.top_level.map(id => file.functions[id].name) == ["gen", "relay", "a"]
+}
+
 test "constants are worked out" {
   expect form_of(parsed("use(make(chan int, two*3))"), "two*3") == :number(6)
 }

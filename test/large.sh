@@ -35,3 +35,22 @@ echo 'for range 20000 { d := make(chan int); go func() { d <- 1 }(); <-d }; <-c'
 { echo 'var xs []int; for {'; repeat 3000 'if a() { break }; xs = append(xs, 1)'; echo '}'
   echo 'for range xs { go func() { c <- 1 }() }; for range xs { <-c }'; } |
   expect 0 'nobody is stranded'
+
+# Ends f with a call of h0, and declares helpers whose bodies have NEXT for the one after.
+helpers() {
+  echo 'h0(c)'
+  awk -v last="$1" -v body="$2" 'BEGIN {
+    for (i = 0; i < last; i++) {
+      text = body
+      gsub(/NEXT/, "h" (i + 1), text)
+      print "}\nfunc h" i "(c chan int) chan int {", text
+    }
+    print "}\nfunc h" last "(c chan int) chan int { go func() { c <- 1 }(); <-c; return c"
+  }'
+}
+
+helpers 500 'return NEXT(c)' | expect 0 'nobody is stranded'
+helpers 1900 'return NEXT(c)' | expect 3 'the search reached its limit'
+helpers 5000 'return NEXT(c)' | expect 3 'too large to model'
+helpers 10 'return NEXT(NEXT(c))' | expect 0 'nobody is stranded'
+helpers 40 'return NEXT(NEXT(c))' | expect 3 'too large to model'
