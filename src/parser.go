@@ -741,6 +741,9 @@ func (c *converter) call(e *ast.CallExpr) Form {
 		return FormLength{c.measured(e.Args[0])}
 	case name == "cap" && count == 1:
 		return FormCapacity{c.expression(e.Args[0])}
+	case c.text(e.Fun) == "errors.Is" && count == 2 && c.isErrorResult(e.Args[0]) && c.isFailure(e.Args[1]):
+		// Like `==`, it's false for a nil error, and may go either way for any other.
+		return FormCompare{ComparisonEqual, c.expression(e.Args[0]), c.asError(e.Args[1], c.expression(e.Args[1]))}
 	case name == "min" && count == 2:
 		return FormArithmetic{OperatorLeast, c.expression(e.Args[0]), c.expression(e.Args[1])}
 	case name == "max" && count == 2:
@@ -1069,6 +1072,11 @@ func (c *converter) isPackage(e ast.Expr) bool {
 		words := strings.FieldsFunc(c.text(each), func(r rune) bool { return strings.ContainsRune(` "/.-`, r) })
 		return slices.Contains(words, name.Name)
 	})
+}
+
+// isErrorResult reports whether an error comes from a call that may be followed.
+func (c *converter) isErrorResult(e ast.Expr) bool {
+	return c.typeOf(e) == errorType && (len(c.resultsOf(e)) == 1 || c.written[objectOf(e)] != nil)
 }
 
 // beside converts one side of an operator. It's an error if the other side is one.

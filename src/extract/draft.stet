@@ -255,7 +255,9 @@ pub fn Draft.note_loop_tests(edit self, test_start: Address, body_start: Address
   if not reads.any(slot => changed.has(slot)) { return false }
   known_tests = @loop_tests.size
   for at in test_start..body_start {
-    if @code[at].action is :branch(branch) and branch.test is (:less(_, _) | :equal(_, _)) {
+    :branch(branch) = @code[at].action else continue
+    is_of_error = flow.operands(@code[at].action).has(:not_nil)
+    if branch.test is (:less(_, _) | :equal(_, _)) and not is_of_error {
       @loop_tests[at] = test_start
     }
   }

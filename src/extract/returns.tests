@@ -128,6 +128,7 @@ test "any other error may be nil" {
 
 // What's known to be nil isn't found to be anything else.
 expect is_sure(`h(c) != ErrBusy`, `func h(chan int) error { return nil }`)
+expect is_sure(`err := h(c); !errors.Is(err, ErrBusy)`, `func h(chan int) error { return nil }`)
 expect is_sure(`h(c) != c && h(c) == h(c)`, `func h(chan int) chan int { return nil }`)
 
 test "a known result is found as it is, though the call may give a count in another round" {
@@ -162,3 +163,11 @@ expect is_sure(
   `h(c) != nil`,
   `func h(chan int) (err error) { load(&err); if err != nil { return }; return ErrLate }`,
 )
+
+test "an error that a loop compares isn't a count" {
+  source = `
+    func f() { c := make(chan int, 1); for err := h(c); errors.Is(err, ErrBusy); err = h(c) {} }
+    func h(d chan int) error { d <- 1; <-d; if ok() { return nil }; return open() }
+    `
+  expect report_on(source) == ["nobody is stranded on `c`"]
+}
