@@ -19,6 +19,20 @@ const source = `
   }
   `
 
+const with_helpers = `
+  package p
+  import "sync"
+  func ( s *Store ) open( wg *sync.WaitGroup , cfg Config , rest ...int ) ( c chan int , err error ) {
+    c = make(chan int, cfg.size )
+    if err = send( c , len( rest ) ) ; err != nil { return nil , err }
+    defer send( c , 1 )
+    return c , ErrBusy
+  }
+  func send[T any]( c chan T , v T ) error { c <- v ; return nil }
+  func ( s *Store ) pair() ( chan int , error ) { return s.open( new(sync.WaitGroup) , s.cfg , 1 ) }
+  func ( s Store ) save() { c , done := s.pair() ; go send( s.pair() ) ; if done == nil { <-c } }
+  `
+
 // Pieces of Go that are likely to parse where a word was.
 table Piece | text: Str {
   nothing   | ""
@@ -40,7 +54,7 @@ table Piece | text: Str {
 test "a damaged file is refused or reported on, and never crashes the tool" (
   edits: [(u8, Piece); 2],
 ) {
-  var words = source.split(' ').map(word => copy word)
+  var words = each(source, with_helpers).split(' ').map(word => copy word)
   for (position, piece) in edits { words[Int(position) % words.size] = piece.text }
   file = Parser.parse(words.join(" ")) catch _ { return }
   for function in extract.extract(file) {

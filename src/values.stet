@@ -99,6 +99,25 @@ pub fn Values.evaluate(self, formula: Formula, channel_of: fn(Value) -> Channel?
 
 // Returns none if the test could go either way.
 pub fn Values.answer(self, test: Test) -> Bool? {
+  // **What's known is found as it is,** whether a call returned it or not.
+  claim if test is :is_true(operand) and @get(operand) is :number(number) {
+    result == (number != 0)
+  }
+
+  claim if test is :is_nil(operand) and @get(operand) is (:nil | :not_nil | :object(_)) {
+    result == (@get(operand) is :nil)
+  }
+
+  claim if test is :equal(left, right)
+      and (@get(left), @get(right)) is ((:number(_), :number(_))
+        | (:nil | :object(_), :nil | :object(_))) {
+    result == (@get(left) == @get(right))
+  }
+
+  claim if test is :less(left, right) and (@get(left), @get(right)) is (:number(a), :number(b)) {
+    result == (a < b)
+  }
+
   match test {
     :is_true(operand) => if @get(operand) is :number(number) { number != 0 } else { none }
     :is_nil(operand) => match @get(operand) {

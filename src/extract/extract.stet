@@ -23,6 +23,13 @@ fn model_of(function: syntax.Function, take draft: Draft) -> Model? {
   // **Never blamed.** The model doesn't make what it lists as unchecked, so nobody can wait on it.
   claim if result is some(model) { escapes.makes_only_checked(model.code, model.origins) }
 
+  // A report is about a channel of the function's own, or a helper's that's checked there.
+  claim if result is some(model) {
+    any origin in model.origins.values() {
+      origin.is_channel and (origin.helper is none or origin.escape is none)
+    }
+  }
+
   escapes.split_sites(edit draft)
   origins = escapes.remove_escaped(edit draft)
   if not origins.any((_, origin) => calls_for_report(origin)) { return none }
