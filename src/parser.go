@@ -761,9 +761,9 @@ func (c *converter) call(e *ast.CallExpr) Form {
 		return c.helperCall(helper, e)
 	}
 	if method, isMethod := ast.Unparen(e.Fun).(*ast.SelectorExpr); isMethod && c.changesReceiver(method) {
-		return FormCall{CalleeOther{c.made(method, FormOther{})}, append([]Int{c.changed(method.X)}, c.expressions(e.Args)...)}
+		return FormCall{CalleeOther{c.made(method, FormOther{})}, append([]Int{c.changed(method.X)}, c.assigned(e.Args, nil)...)}
 	}
-	return FormCall{CalleeOther{c.expression(e.Fun)}, c.expressions(e.Args)}
+	return FormCall{CalleeOther{c.expression(e.Fun)}, c.assigned(e.Args, nil)}
 }
 
 func (c *converter) callOf(id Int, literal *ast.FuncLit, arguments []ast.Expr) Form {

@@ -182,3 +182,24 @@ test "a length that a helper reads is a step, if it changes in the middle of the
     `
   expect report_on(source).has("3. line 1: f finds that `c` holds 0 of 1")
 }
+
+test "a channel leaves whichever of a call's results it is" {
+  (use, how): (Str, Str) = each(
+    ("use(pair(c))", "is passed to `use`"),
+    ("go relay(pair(c))", "is passed to `relay`"),
+    ("return pair(c)", "is returned"),
+    ("all = append(pair(c))", "is used in `pair(c)`"),
+  )
+
+  expect report_with(use, `func pair(d chan int) (any, any) { return nil, d }`)
+    == ["not checked", "unchecked: `c`, made at line 1, {how} at line 1"]
+}
+
+test "what a deferred call puts in a named result is returned, whatever the return says" {
+  source = each(
+    `func f() (d chan int) { c := make(chan int); defer func() { d = c }(); return nil }`,
+    `func f() { h(make(chan int)) }; func h(chan int) (g *sync.WaitGroup) { defer func() { g = new(sync.WaitGroup) }(); return nil }`,
+  )
+
+  expect report_on(source).any(line => line.ends_with("is returned at line 1"))
+}

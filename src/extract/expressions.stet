@@ -123,7 +123,7 @@ fn Lowering.formula(edit self, id: ExpressionId) -> Formula {
     :nil => return :value(:nil)
     :failure(inner) => {
       if not @draft.context.frames.any(frame => frame.has_results) { return @formula(inner) }
-      @discard(inner)
+      @escape(inner, "is returned")
       return :value(:not_nil)
     }
     :variable(variable) => {
@@ -176,7 +176,12 @@ fn Lowering.formula(edit self, id: ExpressionId) -> Formula {
       @keep_address(line, of, operand)
     }
     :closure(function) => @pass_on(function)
-    :call(_, _) => return :value(@call(id, :now).first() else :unknown)
+    :call(_, _) => {
+      results = @call(id, :now)
+      first = results.first() else return :value(:unknown)
+      for lost in results[1..] { @draft.escape(lost, line, "is used in `{expression.text}`") }
+      return :value(first)
+    }
     :result(call, position) => {
       if position == 0 {
         results = @call(call, :now)

@@ -254,7 +254,8 @@ fn Lowering.unwind(edit self, line: Int, is_panic: Bool) {
   var ended = copy @draft.context.frames
   if is_panic {
     rescuer = ended.find_last_where(frame => frame.recovers) else return @draft.emit(line, :exit)
-    @recover(ended[rescuer])
+    @rescuers.put(ended[rescuer].function)
+    @let_out_named(ended[rescuer])
     ended.remove_range(0, rescuer + 1)
   }
 

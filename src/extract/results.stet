@@ -40,6 +40,7 @@ fn Lowering.finish(edit self, line: Int, ids: [ExpressionId]) {
   file = @file
   frame = @draft.context.frames.last() else panic("a statement is in a function")
   results = file.functions[frame.function].results
+  @let_out_named(frame)
   if not frame.is_followed or not 1 <= ids.size <= results.size {
     for id in ids { @escape(id, "is returned") }
     return @draft.emit(line, :finish)
@@ -60,12 +61,11 @@ fn Lowering.finish(edit self, line: Int, ids: [ExpressionId]) {
   @returns.push(Return { label, line, values })
 }
 
-// A call that recovers returns its named results as they stand.
-fn Lowering.recover(edit self, rescuer: Frame) {
+// A named result that the caller won't know lets out all that it's given, even by a deferred call.
+fn Lowering.let_out_named(edit self, frame: Frame) {
   file = @file
-  @rescuers.put(rescuer.function)
-  for result in file.functions[rescuer.function].results {
-    if result.variable is some(variable) and (result.is_opaque or not rescuer.is_followed) {
+  for result in file.functions[frame.function].results {
+    if result.variable is some(variable) and (result.is_opaque or not frame.is_followed) {
       @escape(variable, "is returned")
     }
   }

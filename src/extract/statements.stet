@@ -17,7 +17,7 @@ fn Lowering.address_of(edit self, label: Label) -> Address {
 fn Lowering.statement(edit self, statement: syntax.Statement) {
   line = statement.line
   match statement.kind {
-    :evaluate(id) => @discard(id)
+    :evaluate(id) => _ = @call(id, :now)
     :assign(targets, values) => @assign(line, targets, values)
     :select(clauses, fallback) => @select(line, clauses, fallback)
     :go(call) => _ = @call(call, :concurrent)
