@@ -868,7 +868,8 @@ func (c *converter) function(name string, receiver *ast.FieldList, signature *as
 func (c *converter) copiedFields(parameters []*ast.Ident, body *ast.BlockStmt) (found []Copied) {
 	isSeen := map[string]bool{}
 	ast.Inspect(body, func(node ast.Node) bool {
-		if field, isField := node.(*ast.SelectorExpr); isField && !isSeen[c.text(field)] {
+		// A shortened text is never the caller's count.
+		if field, isField := node.(*ast.SelectorExpr); isField && field.End()-field.Pos() <= maxTextBytes && !isSeen[c.text(field)] {
 			holder := c.holderOf(field)
 			position := slices.IndexFunc(parameters, func(each *ast.Ident) bool { return each.Obj == holder })
 			if holder != nil && position >= 0 && !c.changesReceiver(field) {
