@@ -35,8 +35,8 @@ Helpers
 - A channel or a wait group "is passed to" any other call, to a `...` parameter, or to a helper that the call is already inside, even by `go` or in a function value. One that a helper lets out is unchecked at that line, and so is one that the reported function returns.
 - Each call has its own variables and channels, and runs its own deferred calls when it returns. Exits, panics and `recover` work as in a literal.
 - A number or a list that's passed to a helper or a literal is the caller's count, under the caller's name. So is a field of an argument or of the receiver, until it's assigned. Assigning it through a pointer changes the caller's too. A type from another file isn't taken for a pointer unless it's written with `*`.
-- The caller of a helper or a literal knows each result that's a channel, `nil`, or a number or truth value that the model knows. It knows that an error isn't nil if it's `errors.New(…)`, `fmt.Errorf(…)`, a composite literal or its address, a package-level name beginning with `Err`, or a variable that was tested not to be nil and hasn't changed since. A nil error is never equal to one of those.
-- Other results are unknown. A list that's returned is a new count, and a wait group that's returned is unchecked.
+- The caller of a helper or a literal knows each result that's a channel, `nil`, or a number or truth value that the model knows. It knows that an error isn't nil if it's `errors.New(…)`, `fmt.Errorf(…)`, a composite literal or its address, a package-level name beginning with `Err`, or a variable that was tested not to be nil and hasn't changed since. A nil error never matches one of those, by `==` or `errors.Is`.
+- Other results are unknown. A list that's returned is a new count, unless it's written `nil`, and a wait group that's returned is unchecked.
 - Steps have the helper's lines and the goroutine's name. Entering or leaving a plain call is no step, and a channel keeps the name that it was made with.
 - A helper that makes a channel keeps its own report. A function that makes none itself gets one only if its helpers make one that's checked there, or if it's too large to tell.
 
@@ -45,7 +45,7 @@ Counts
 - A count of 0 isn't tried.
 - A count doesn't change inside other functions, or through a second pointer: `q.Len()` is one count on both sides of `q.Pop()`.
 - Integers don't wrap. All are signed, and have 64 bits.
-- In a loop that no counter bounds, a test such as `len(batch) == 0` or `q.Len() > 0` may go either way, though it's of a count, since each round reads it afresh. A test against a checked channel's length takes the count as it is.
+- In a loop that no counter bounds, a test such as `len(batch) == 0` or `q.Len() > 0` may go either way, though it's of a count, since each round reads it afresh. A test against a checked channel's length takes the count as it is, and a call's known result is found as it is.
 - After an open-ended loop that fills a list or keeps a tally, however it's left, the length or the tally is one count, named with the loop's line. It isn't tied to any other count. If the loop also uses a local channel or a wait group, or starts a worker, each length is followed, so the search may be inconclusive.
 - An unknown value that a loop gives to an older variable is a count too, if that very value goes on to bound another loop or to be a size.
 - A range over a string has the count `len([]rune(s))`, which is cut down to `len(s)`. Sums and comparisons of strings and floats aren't worked out.
@@ -56,7 +56,8 @@ Counts
 The model
 - A function literal is followed if it's called on the spot, by `go`, `defer` or `WaitGroup.Go`, or through a `:=` variable that's only ever called. Any other is checked as a function of its own, named like `f.func1`, and the channels that it captures are unchecked.
 - A channel that's used by a literal that's given to `errgroup.Group.Go` is unchecked. An unchecked channel doesn't fail the run.
-- `make(T)`, for a T from another file, is taken for a channel only if its variable is sent on, received from or closed.
+- A type parameter that allows one underlying type, as `~[]E` does, is taken for that type. Any other's zero value is unknown.
+- `make(T)`, for a T from another file, is taken for a channel only if its variable is sent on, received from or closed. A result of type T isn't a channel result.
 - A channel that's never made is nil, and holds up whoever uses it. That's only seen in a function that has a checked channel too.
 - `len` of a checked channel is what its buffer holds at that moment, and others may move just before and after it's read. `len` and `cap` of nil are 0. An unchecked channel's are unknown.
 - A channel is also unchecked if its variable may change while a worker or a deferred call uses it.

@@ -1,9 +1,9 @@
 # Stranded Worker Finder
 
 Finds schedules in which a Go function leaves a worker waiting forever on a channel. It reads the
-source with Go's own parser, builds a small model of each function that makes a channel, and
-explores its orderings for small worker counts. If a worker can be stranded, it prints a schedule
-that does it, and tries larger buffers as a remedy.
+source with Go's own parser, builds a small model of each function that makes a channel, itself or
+through helpers in the same file, and explores its orderings for small worker counts. If a worker
+can be stranded, it prints a schedule that does it, and tries larger buffers as a remedy.
 
 ## Running it
 Building needs Stet, Go 1.23 or later, and a C compiler. Keep the folder tmp/main.foreign beside the
@@ -42,11 +42,22 @@ panic, or else 3 if a search was inconclusive, or else 0.
 
 ## What the model covers
 It follows local channels, `sync.WaitGroup`, `go`, `select`, `defer`, control flow, local function
-literals, counters and the lengths of slices and channels. Every answer is about that model:
+literals, counters and the lengths of slices and channels. It also follows a call of a helper that's
+given a local channel or a pointer to a local wait group, or that declares a channel result. A helper
+is a function of the same file that's called by its name, or such a method that's called on the
+caller's own receiver. Every answer is about that model:
 
 - A channel that leaves its function is listed as unchecked, and is taken never to hold anyone up.
-  So are timers, `ctx.Done()` and locks. Passing a channel to any other function counts as leaving.
-  That doesn't fail the run, so the exit code can be 0 though a worker is stranded on it.
+  So are timers, `ctx.Done()` and locks. Passing a channel to a call that isn't followed, to a `...`
+  parameter or to a helper that the call is already inside counts as leaving. That doesn't fail the
+  run, so the exit code can be 0 though a worker is stranded on it. A function that makes no channel
+  itself has no report if all of its helpers' channels leave.
+- Nobody waits forever on an unchecked channel, even before an exit. So a service with a signal
+  handler, as in `go func() { <-signals; os.Exit(0) }()`, is taken to end, and a leak in it is passed.
+- A caller only knows a result that's a channel, `nil`, a number or truth value that the model knows,
+  or an error that plainly isn't nil, such as `errors.New(…)`, `ErrBusy` or one that was just tested.
+  Other results are unknown, such as `io.EOF`, `wrap(err)` or the length of a list, and that can give
+  a false alarm. Testing a returned tally of an endless stream makes the search inconclusive.
 - A condition that the model can't work out may go either way, and that includes any about a value
   that was received. So a schedule may need a choice that your code never makes. It shows each one.
 - A fault that needs more workers than were tried isn't found, such as a buffer of 4 for any number
@@ -88,6 +99,8 @@ goroutine takes a private step first.
   leaves it where it is for as long as the program runs. That the program needn't end, that the
   search finds all such goroutines, and the lines that name them, are only tested.
 - A schedule that's shown for a panic ends in that panic. That's checked on every call.
+- A test of a number, a truth value or a channel that a goroutine knows, or of whether something is
+  nil, gets the right answer. That a call's results reach its caller is only tested.
 - When a deadlock is detected, no move that the rules allow has been overlooked.
 
 **"Nobody is stranded"**
@@ -109,26 +122,28 @@ goroutine takes a private step first.
   passed the whole check again.
 - All of the buffers that were rechecked together are printed, each with its channel and its size.
   That the size's text, such as `2*a*b`, has the value that was rechecked is only tested, and so is
-  the `note:` on a size that can't be written as it's printed.
+  each `note:` on a size that can't be written as it's printed.
 
 **Unchecked channels**
 - A channel is checked only if none of the variables that were found to hold it was seen to leave.
-  Finding those variables, and seeing them leave, are only tested.
+  Finding those variables, in helpers too, and seeing them leave, are only tested.
 - Each channel that's found to leave has an `unchecked:` line, and the model never makes it.
 
 ## What's only tested
 Besides the jobs that are named above: that the rules are Go's, that the shortcuts lose nothing,
-extracting the model from Go, and choosing a size.
+extracting the model from Go, following helpers, and choosing a size.
 
 - src/printed.tests reads the reports on made-up Go functions, and holds them against a plain
   explorer that shares no code with the tool. It checks each verdict, replays each printed step,
   tries each printed remedy, and compares who is stranded and what's unchecked. The functions have
-  two channels, a wait group, two counts of up to 2, selects, loops, deferred calls, helpers, exits,
+  two channels, a wait group, two counts of up to 2, selects, loops, deferred calls, literals, exits,
   tests of `len` and `cap`, services that may exit, and workers that start workers.
 - src/reference.tests does the same for the verdict on programs that jump about with `goto`.
-- test/against_go.sh runs some 2,300 small functions in real Go, and compares the verdicts. They vary
+- src/named.tests moves the made-up functions' literals out to named helpers, and compares the whole
+  reports.
+- test/against_go.sh runs some 2,700 small functions in real Go, and compares the verdicts. They vary
   how rounds are counted, when a count or a variable changes, how a loop ends, how a list is
-  filled, and `recover`.
+  filled, `recover`, and what helpers are given and return.
 - src/extract/lists.tests crosses ways to fill a list with ways to leave its loop. services.tests,
   beside it, compares the report on a loop that may exit with the report on one that can't.
 - Other Go has only examples. That includes nil channels and a `defer` in a loop.
