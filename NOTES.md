@@ -1,9 +1,10 @@
 # Notes
 
 ## Open questions
-- If a `make` runs in two calls, and only one call's channel leaves, is the other's still checked? It's
-  taken to be, as it would be with a literal at each call. So the same name can be both in the
-  headline and on an `unchecked:` line. The other way, a leak on the channel that stays would be missed.
+- Should an accepted fault also lose its channels' `unchecked:` lines, and a panic's `unfinished:` line?
+  It's meant to shrink to its headline, but rules 4, 6 and 11 call for those lines, so they stay.
+- Should a mark above `var f = func() {…}` count? It's taken not to, since that's a variable. So a fault
+  in a literal that's outside any function can't be accepted.
 
 ## Rules that must always hold
 1. Every schedule that I'm shown can really happen in the model, one step after another.
@@ -18,6 +19,8 @@
 10. A followed function gives the same verdict and buffer sizes as its body would, written as a literal at the call.
 11. A channel that gets out through a helper, at any depth, is reported as unchecked, and is never blamed or passed as safe.
 12. No schedule has a caller find a known result to be other than what that call returned.
+13. A fault that no mark covers is reported in full, and fails the run.
+14. A function with an accepted fault is never said to strand nobody, or counted as having no fault found.
 
 ## Other rules
 Findings
@@ -29,10 +32,18 @@ Findings
 - `main` is treated like any other function, though the program ends when it returns.
 - Nobody waits forever on an unchecked channel, even before an exit.
 
+Marks
+- A mark is a `//stranded:accept REASON` comment among the comment lines directly above a declared function or method. Any white space may come before the reason. It isn't one if it has no reason, follows code on its line or is inside `/* */`. Of several, the first counts.
+- It covers the function's report and those of the literals that are written in it. It covers neither its callers' reports nor its helpers' own, though a fault in its report may be at a helper's line.
+- It accepts whichever fault a covered report has, even one that's newer than the mark, and changes no other report.
+- An accepted fault is its headline and `(accepted: REASON)`. Below that, it keeps only an `unfinished:` line and the `unchecked:` lines of channels, and not those of wait groups.
+- The summary counts it as "accepted", after those "with a fault". It doesn't change the exit code, even if it's unfinished, since the mark would cover whatever was missed.
+
 Helpers
 - A helper is a function with a body in the same file, generic or not, that's called by its name, or such a method called on the enclosing method's own receiver. A method of an embedded field isn't one, since that field is its receiver.
 - A call of one, whether plain, `go` or `defer`, is followed if it's given a local channel or a pointer to a local wait group, or if the helper declares a channel result. So are its own calls, to any depth. A channel variable that's never made counts as local.
 - A channel or a wait group "is passed to" any other call, to a `...` parameter, or to a helper that the call is already inside, even by `go` or in a function value. One that a helper lets out is unchecked at that line, and so is one that the reported function returns.
+- If a `make` runs in two calls and only one call's channel leaves, the other's is still checked. So the same name can be both in the headline and on an `unchecked:` line.
 - Each call has its own variables and channels, and runs its own deferred calls when it returns. Exits, panics and `recover` work as in a literal.
 - A number or a list that's passed to a helper or a literal is the caller's count, under the caller's name. So is a field of an argument or of the receiver, until it's assigned. Assigning it through a pointer changes the caller's too. A type from another file isn't taken for a pointer unless it's written with `*`.
 - The caller of a helper or a literal knows each result that's a channel, `nil`, or a number or truth value that the model knows. It knows that an error isn't nil if it's `errors.New(…)`, `fmt.Errorf(…)`, a composite literal or its address, a package-level name beginning with `Err`, or a variable that was tested not to be nil and hasn't changed since. A nil error never matches one of those, by `==` or `errors.Is`.
