@@ -19,6 +19,7 @@ import (
 )
 
 const maxTextBytes = 100
+const markWord = "//stranded:accept"
 
 type converter struct {
 	out       File
@@ -57,7 +58,7 @@ type declared struct {
 
 func Parse(source []byte) (File, error) {
 	files := token.NewFileSet()
-	tree, err := parser.ParseFile(files, "", source, 0)
+	tree, err := parser.ParseFile(files, "", source, parser.ParseComments)
 	var positions *token.File
 	files.Iterate(func(file *token.File) bool { positions = file; return false })
 	var problems scanner.ErrorList
@@ -86,10 +87,25 @@ func Parse(source []byte) (File, error) {
 		if next := c.waiting[i]; !isDone[next.id] {
 			isDone[next.id], c.owner, c.literals = true, next.id, 0
 			function := c.function(declarationName(next.FuncDecl), next.Recv, next.Type, next.Body)
+			function.Mark = firstMark(next.Doc)
 			c.out.Functions[next.id] = function
 		}
 	}
 	return c.out, c.problem
+}
+
+// firstMark returns the reason in the first `//stranded:accept REASON`, or nil if there's none.
+func firstMark(above *ast.CommentGroup) *string {
+	if above == nil {
+		return nil
+	}
+	for _, comment := range above.List {
+		if words := strings.Fields(comment.Text); len(words) > 1 && words[0] == markWord {
+			reason := strings.TrimSpace(strings.TrimPrefix(comment.Text, markWord))
+			return &reason
+		}
+	}
+	return nil
 }
 
 // findDeclarations gives an id to each function that has a body, and isn't inside another.

@@ -77,3 +77,59 @@ test "a method that takes a pointer gets its receiver's address" {
   :call(_, [receiver]) = form_of(file, "q.Pop()") else panic("no receiver")
   expect file.expressions[receiver].form is :address(_)
 }
+
+// The mark of the function that comes straight after this text.
+fn mark_after(above: Str) -> Text? {
+  file = Parser.parse("package p\n{above}func f() \{ _ = make(chan int) }")
+  file.functions[file.top_level[0]].mark
+}
+
+test "a mark's reason is the rest of its line, trimmed" {
+  line = each(
+    "//stranded:accept it's  meant // déjà vu\n",
+    "//stranded:accept\tit's  meant // déjà vu \t\r\n",
+    "  //stranded:accept   it's  meant // déjà vu\n",
+  )
+
+  expect mark_after(line) == "it's  meant // déjà vu"
+}
+
+test "the first mark counts, wherever it is among the comment lines above" {
+  others = [
+    "",
+    "// Words.\n//\n",
+    "/* Two\n\nparagraphs. */\n",
+    "//go:noinline\n",
+    "//line b.go:90\n",
+    "//stranded:accept \n",
+  ]
+
+  above = each("", "var x int // Beside.\n") + others[each(0..others.size)]
+  below = others[each(0..others.size)] + each("", "//stranded:accept second\n")
+  expect mark_after("{above}//stranded:accept first\n{below}") == "first"
+}
+
+test "nothing else is a mark" {
+  above = each(
+    "",
+    "//stranded:accept\n",
+    "//stranded:accept \t\r\n// The reason is on the next line.\n",
+    "// stranded:accept why\n",
+    "///stranded:accept why\n",
+    "//stranded:accepted why\n",
+    "//stranded:accept: why\n",
+    "//Stranded:Accept why\n",
+    "// Write //stranded:accept why\n",
+    "/*stranded:accept why*/\n",
+    "/*\n//stranded:accept why\n*/\n",
+    "//stranded:accept why\n\n",
+    "//stranded:accept why\n\n// Words.\n",
+    "var x int //stranded:accept why\n",
+    "var x = `\n//stranded:accept why`\n",
+    "//stranded:accept why\nfunc g() \{}\n",
+    "//stranded:accept why\nfunc g() \{}; ",
+    "func g() \{\n//stranded:accept why\n}\n",
+  )
+
+  expect mark_after(above) is none
+}

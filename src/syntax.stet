@@ -20,6 +20,7 @@ pub data File {
 pub data Function {
   name: Text,
   declaration: FunctionId,  // The function itself, or the one that a literal is written in.
+  mark: Text?,  // The reason in a `//stranded:accept` above it. A literal has none of its own.
   line: Int,
   last_line: Int,
   parameters: List<VariableId>,    // A method's receiver is the first.
