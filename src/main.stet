@@ -34,11 +34,14 @@ spec fn Run.is_clean(self) -> Bool {
 }
 
 // Every file that was tried so far has been read and parsed, and every function that was reported
-// on has passed its check, or has no channel to check.
+// on has passed its check, or has no channel to check, or has a fault that a mark covers.
 spec fn is_all_well() -> Bool {
   io.read never failed
     and Parser.parse never failed
-    and every report.of(_, _, _) returned found { found.outcome is (:safe | :unchecked) }
+    and every report.of(_, function, _) returned found {
+      found.outcome is (:safe | :unchecked)
+        or (found.outcome is :accepted and function is :modeled(_, some(_)))
+    }
 }
 
 // Names and source text come from other people's files, so they mustn't control the terminal.

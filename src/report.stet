@@ -8,7 +8,7 @@ import ./schedule { Schedule }
 import ./search { Gap }
 import ./story
 
-pub type Outcome = safe | unchecked | incomplete | faulty
+pub type Outcome = safe | unchecked | incomplete | accepted | faulty
 
 pub data Report { outcome: Outcome, lines: List<Text> }
 
@@ -26,6 +26,8 @@ fn gap_text(gap: Gap) -> Text {
     :unknown_size(line) => "the size at line {line} isn't known"
   }
 }
+
+const unfinished_line = "unfinished: {gap_text(:limit)}, so it may have missed a stranded worker"
 
 // As in ", with len(sizes) = 2".
 fn values_text(model: Model, trial: Trial) -> Text {
@@ -165,9 +167,7 @@ fn findings(model: Model, bounds: Bounds) -> Report {
       var lines: List<Text> = ["can panic{values_text(model, trial)}"]
       lines += schedule_lines(model, schedule)
       lines.push("panic: {panic_text(reason)}")
-      if trials.any(each => each.verdict.has_reached_limit()) {
-        lines.push("unfinished: {gap_text(:limit)}, so it may have missed a stranded worker")
-      }
+      if trials.any(each => each.verdict.has_reached_limit()) { lines.push(unfinished_line) }
 
       Report { outcome: :faulty, lines }
     }
@@ -195,31 +195,43 @@ fn unchecked_line(origin: Origin, escape: Escape) -> Text {
   "unchecked: {name}, made at line {origin.line}, {escape.how} at line {escape.line}"
 }
 
-fn unchecked_lines(model: Model) -> List<Text> {
-  model.origins.values().filter_map(origin => unchecked_line(origin, try origin.escape))
+fn unchecked_lines(origins: [Origin]) -> List<Text> {
+  origins.filter_map(origin => unchecked_line(origin, try origin.escape))
+}
+
+// What's left below the headline of an accepted fault. A mark doesn't hide that the search was cut
+// short, or that a channel wasn't checked.
+fn caveats(model: Model, found: Report) -> List<Text> {
+  channels = model.origins.values().filter(origin => origin.is_channel)
+  found.lines.filter(line => line == unfinished_line) + unchecked_lines(channels)
 }
 
 pub fn of(file_name: Str, function: Extracted, bounds: Bounds) -> Report {
   // **Safe means checked.** The outcome and the headline say so only of a model that has passed.
   claim (result.outcome is :safe)
-    == (function is :modeled(model) and has_checked_channel(model) and check.passes(model, bounds))
+    == (function is :modeled(model, _)
+      and has_checked_channel(model)
+      and check.passes(model, bounds))
 
   claim (result.outcome is :unchecked)
-    == (function is :modeled(model) and not has_checked_channel(model))
+    == (function is :modeled(model, _) and not has_checked_channel(model))
 
-  claim if function is :modeled(model) {
+  claim if function is :modeled(model, _) {
     result.lines[0].starts_with("{file_name}:{model.line}: {model.name}: nobody is stranded")
       == (result.outcome is :safe)
   }
 
-  // **Nothing is left out.** Every line that was found is kept, and so is each channel that leaves.
-  claim if function is :modeled(model) {
+  // **Nothing is left out,** unless a fault is accepted. Even then, each channel that leaves is
+  // kept.
+  claim if function is :modeled(model, _) and result.outcome is not :accepted {
     every line in findings(model, bounds).lines[1..] { result.lines.has("  {line}") }
   }
 
-  claim if function is :modeled(model) {
+  claim if function is :modeled(model, _) {
     every origin in model.origins.values() {
-      if origin.escape is some(escape) { result.lines.has("  {unchecked_line(origin, escape)}") }
+      if origin.escape is some(escape) and (origin.is_channel or result.outcome is not :accepted) {
+        result.lines.has("  {unchecked_line(origin, escape)}")
+      }
     }
   }
 
@@ -228,10 +240,15 @@ pub fn of(file_name: Str, function: Extracted, bounds: Bounds) -> Report {
       headline = "{file_name}:{line}: {name}: inconclusive: it's too large to model"
       Report { outcome: :incomplete, lines: [headline] }
     }
-    :modeled(model) => {
+    :modeled(model, mark) => {
       found = findings(model, bounds)
       headline = "{file_name}:{model.line}: {model.name}: {found.lines[0]}"
-      details = (found.lines[1..] + unchecked_lines(model)).map(line => "  {line}")
+      if found.outcome is :faulty and mark is some(reason) {
+        kept = caveats(model, found).map(line => "  {line}")
+        return Report { outcome: :accepted, lines: ["{headline} (accepted: {reason})"] + kept }
+      }
+
+      details = (found.lines[1..] + unchecked_lines(model.origins.values())).map(line => "  {line}")
       Report { outcome: found.outcome, lines: [headline] + details }
     }
   }
@@ -241,6 +258,7 @@ pub fn summary(outcomes: [Outcome]) -> Text {
   if outcomes.is_empty() { return "No function makes a channel." }
   words: [(Outcome, Str)] = [
     (:faulty, "with a fault"),
+    (:accepted, "accepted"),
     (:incomplete, "inconclusive"),
     (:safe, "with no fault found"),
     (:unchecked, "not checked"),

@@ -12,7 +12,8 @@ import ./services
 import ./shadows
 import ./slice
 
-pub type Extracted = modeled(Model) | too_large(name: Text, line: Int)
+// The mark is the reason for accepting a fault. A literal has that of the function it's written in.
+pub type Extracted = modeled(Model, mark: Text?) | too_large(name: Text, line: Int)
 
 fn calls_for_report(origin: Origin) -> Bool {
   origin.is_channel and (origin.helper is none or origin.escape is none)
@@ -77,11 +78,12 @@ pub fn extract(file: File) -> List<Extracted> {
     }
 
     waiting.extend(lowered.passed_on)
-    if model_of(function, lowered.draft) is some(model) { found.push(:modeled(model)) }
+    model = model_of(function, lowered.draft) else continue
+    found.push(:modeled(model, file.functions[function.declaration].mark))
   }
 
   found.sorted_by(each => match each {
-    :modeled(model) => model.line
+    :modeled(model, _) => model.line
     :too_large(_, line) => line
   })
 }

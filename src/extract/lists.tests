@@ -4,7 +4,7 @@ import /src/report
 import ./sources { model_of }
 
 fn report_on(body: Str) -> List<Text> {
-  report.of("a.go", :modeled(model_of(body)), Bounds { workers: 2, limit: 100_000 }).lines
+  report.of("a.go", :modeled(model_of(body), none), Bounds { workers: 2, limit: 100_000 }).lines
 }
 
 // They wait for their workers, or an open-ended loop around them would pile those up without end.

@@ -6,7 +6,7 @@ import ./sources { model_of }
 // Nobody receives from `c`.
 fn report_on(body: Str) -> List<Text> {
   model = model_of("c, d := make(chan int), make(chan int, 1); go func() \{ c <- 1 }(); {body}")
-  report.of("a.go", :modeled(model), Bounds { workers: 2, limit: 100_000 }).lines
+  report.of("a.go", :modeled(model, none), Bounds { workers: 2, limit: 100_000 }).lines
 }
 
 test "a loop that may exit is reported just as it is without the exit" {

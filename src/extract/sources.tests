@@ -11,7 +11,7 @@ const opening = `package p; import "sync"; func f(xs []Item, ys other.List, n in
 pub fn models_of(body: Str) -> List<Model> {
   source = "{opening} {body}\n}"
   extract.extract(Parser.parse(source)).map(each => match each {
-    :modeled(model) => model
+    :modeled(model, _) => model
     :too_large(_, _) => panic("too large")
   })
 }
