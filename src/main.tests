@@ -180,6 +180,20 @@ test "the exit code is that of the most serious result, in either order" with sc
   })
 }
 
+test "a mark only takes its own function's fault out of the exit code" with scenarios {
+  (body, exit_code) = each(
+    (`_ = make(chan int)`, 0),
+    (`c := make(chan int); for { go func() { c <- 1 }() }`, 3),
+    (`<-make(chan int)`, 1),
+    (`)`, 2),
+  )
+
+  with_tool(() => {
+    write_file("b.go", "package p\n//stranded:accept why\nfunc f() \{ <-make(chan int) }")
+    expect run_on(body, "--limit 1000 b.go").exit_code == exit_code
+  })
+}
+
 test "a folder is searched for Go files" with scenarios {
   with_tool(() => {
     for name in [

@@ -36,6 +36,20 @@ echo 'for range 20000 { d := make(chan int); go func() { d <- 1 }(); <-d }; <-c'
   echo 'for range xs { go func() { c <- 1 }() }; for range xs { <-c }'; } |
   expect 0 'nobody is stranded'
 
+# Ends f, and declares a function with this body below 100,000 comment lines and a mark.
+marked() {
+  echo '}'
+  repeat 100000 '//stranded:accept'
+  echo '//stranded:accept why'
+  echo 'func g() { c := make(chan int)'
+  cat
+}
+
+{ echo 'go func() { c <- 1 }()'; repeat 3000 'if a() { <-c; return }'; } | marked |
+  expect 0 'g: can strand a worker (accepted: why)'
+{ echo 'use('; repeat 5000 '<-c +'; echo '1)'; } | marked |
+  expect 3 'too large to model'
+
 # Ends f with a call of h0, and declares helpers whose bodies have NEXT for the one after.
 helpers() {
   echo 'h0(c)'
