@@ -135,6 +135,10 @@ fn findings(model: Model, bounds: Bounds) -> Report {
   claim result.lines.size > 0
     and result.lines[0].starts_with("nobody is stranded") == (result.outcome is :safe)
 
+  // A headline that says what can go wrong is always a fault here, where marks aren't known.
+  claim result.outcome is not :accepted
+  claim result.lines[0].starts_with("can ") == (result.outcome is :faulty)
+
   // A fault is never passed off as an inconclusive search.
   claim if result.outcome is :incomplete {
     every trial in check.trials(model, bounds) { trial.verdict is (:safe(_) | :incomplete(_)) }
@@ -221,10 +225,27 @@ pub fn of(file_name: Str, function: Extracted, bounds: Bounds) -> Report {
       == (result.outcome is :safe)
   }
 
-  // **Nothing is left out,** unless a fault is accepted. Even then, each channel that leaves is
-  // kept.
+  // **Only a marked fault is accepted,** and it keeps its headline.
+  claim (result.outcome is :accepted)
+    == (function is :modeled(model, some(_)) and findings(model, bounds).outcome is :faulty)
+
+  claim if function is :modeled(model, some(reason)) and result.outcome is :accepted {
+    fault = findings(model, bounds).lines[0]
+    result.lines[0] == "{file_name}:{model.line}: {model.name}: {fault} (accepted: {reason})"
+  }
+
+  // **Nothing else is left out.** Any other report has the outcome and every line that was found.
   claim if function is :modeled(model, _) and result.outcome is not :accepted {
-    every line in findings(model, bounds).lines[1..] { result.lines.has("  {line}") }
+    found = findings(model, bounds)
+    result.outcome == found.outcome
+      and result.lines[0] == "{file_name}:{model.line}: {model.name}: {found.lines[0]}"
+      and every line in found.lines[1..] { result.lines.has("  {line}") }
+  }
+
+  // No mark hides that a search reached its limit, or that a channel leaves.
+  claim if function is :modeled(model, _)
+      and findings(model, bounds).lines[1..].has(unfinished_line) {
+    result.lines.has("  {unfinished_line}")
   }
 
   claim if function is :modeled(model, _) {
