@@ -38,7 +38,28 @@ Give it Go files, or folders to search for them. They needn't compile, and nothi
 | `--max-buffer N` | 1000 | The buffer that's tried to see whether any would help. |
 
 It exits with 2 if some input couldn't be read, or else 1 if it found a stranded goroutine or a
-panic, or else 3 if a search was inconclusive, or else 0.
+panic that isn't accepted, or else 3 if a function was inconclusive, or else 0.
+
+## Accepting a fault
+Once you've looked into a fault, put a mark anywhere among the comment lines directly above its
+function or method. It has no space after the slashes, and it needs a reason.
+
+    //stranded:accept runs until it's killed
+    func park() {
+        c := make(chan int)
+        <-c
+    }
+
+The fault then shrinks to its headline, and no longer fails the run:
+
+    park.go:4: park: can wait forever (accepted: runs until it's killed)
+    1 function: 1 accepted.
+
+- A mark covers the function and the literals inside it, such as `park.func1`, but not its callers.
+  It accepts any fault there, so it also hides a new leak in the same function.
+- It changes no other report, so a marked function that's inconclusive still gives exit code 3.
+- An accepted fault still has an `unchecked:` line for each channel that leaves, and an `unfinished:`
+  line if it's a panic whose search reached the limit. Neither changes the exit code.
 
 ## What the model covers
 It follows local channels, `sync.WaitGroup`, `go`, `select`, `defer`, control flow, local function
@@ -114,15 +135,22 @@ goroutine takes a private step first.
 - The search may take a private step ahead of other goroutines' steps. No step that counts as
   private waits for a channel or a wait group, changes one, sees what a buffer holds, or is an exit.
 - The exit code is 0 only if every file that was tried was read and parsed, and each function that
-  was extracted from it has passed its check or has no channel to check. Reading the options and
-  finding the files in a folder are only tested.
+  was extracted from it has passed its check, has no channel to check, or has a fault and a
+  mark. Reading the options and finding the files in a folder are only tested.
+
+**Accepted faults**
+- A report is accepted just when its function has a fault and a mark. It then has the fault's headline
+  and the mark's reason, so it never says that nobody is stranded, and it keeps any `unfinished:` line.
+- Any other report has the outcome, the headline and every line that the check found without the mark.
+- Reading a mark, finding the reports that it covers, leaving out an accepted fault's details, and
+  the summary's numbers are only tested.
 
 **Remedies**
 - A buffer size is recommended only if the same model, with those sizes and the same bounds, has
   passed the whole check again.
-- All of the buffers that were rechecked together are printed, each with its channel and its size.
-  That the size's text, such as `2*a*b`, has the value that was rechecked is only tested, and so is
-  each `note:` on a size that can't be written as it's printed.
+- Unless the fault is accepted, all of the buffers that were rechecked together are printed, each with
+  its channel and its size. That the size's text, such as `2*a*b`, has the value that was rechecked is
+  only tested, and so is each `note:` on a size that can't be written as it's printed.
 
 **Unchecked channels**
 - A channel is checked only if none of the variables that were found to hold it was seen to leave.
@@ -141,6 +169,7 @@ extracting the model from Go, following helpers, and choosing a size.
 - src/reference.tests does the same for the verdict on programs that jump about with `goto`.
 - src/named.tests moves the made-up functions' literals out to named helpers, and compares the whole
   reports.
+- src/marks.tests compares the reports on made-up functions with and without a mark.
 - test/against_go.sh runs some 2,700 small functions in real Go, and compares the verdicts. They vary
   how rounds are counted, when a count or a variable changes, how a loop ends, how a list is
   filled, `recover`, and what helpers are given and return.

@@ -12,6 +12,8 @@ import ./report { Outcome }
 
 // Finds schedules in which a Go function leaves a worker waiting forever on a channel.
 // Exits with 1 for a fault, 2 for input that can't be read, and 3 if a search was inconclusive.
+// To accept a function's fault, write the line `//stranded:accept REASON` directly above it.
+// That fault is then shown by its headline, and doesn't fail the run.
 data Options {
   files: Files,                   // Go files, or folders to search for them
   workers: check.Workers = 3,     // try each unknown count from 1 to N

@@ -222,6 +222,12 @@ test "the command line is checked" with scenarios {
   })
 }
 
+test "the help says how to write a mark" with scenarios {
+  with_tool(() => {
+    expect run_command("--help").stdout.contains("`//stranded:accept REASON`")
+  })
+}
+
 test "a list that's read in until a break has one length" with scenarios {
   source = `
     package p
