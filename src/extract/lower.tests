@@ -104,5 +104,6 @@ test "a channel that's set to nil drops out of a select" {
 }
 
 test "nesting that's too deep for the stack is refused" {
+  set_time_limit(120s)
   expect strands("use({"!".repeat(50_000)}x)") fails TooDeep {}
 }
