@@ -101,10 +101,17 @@ caller's own receiver. Every answer is about that model:
 NOTES.md has the finer rules.
 
 ## What's proved
-The proofs are about the model, and about calls that return. The search takes shortcuts, such as
-trying only one of several identical workers, and "every move" means every move that they keep.
-It's proved that they drop a move only if a goroutine in it has an identical twin, or if another
-goroutine takes a private step first.
+The proofs are about the model, with each count from 1 to `--workers`, and they hold whenever the tool
+gives an answer. They say nothing of larger counts. That the model matches your Go, and that each
+function that should have a report gets one, are only tested.
+
+**Shortcuts**
+- The search skips a move only if a goroutine that makes it has an identical twin, or if another
+  goroutine takes a private step first. Below, "every move" means every move that isn't skipped.
+- A private step never waits for a channel or a wait group, changes one, sees what a buffer holds, or
+  exits the program.
+- The search also forgets variables that won't be read again, and merges states that then look alike.
+  That none of these shortcuts loses a fault is only tested.
 
 **Schedules**
 - No channel in the model ever holds more values than its buffer has room for.
@@ -113,41 +120,41 @@ goroutine takes a private step first.
 - A step's words begin with the goroutine that moves, a send or a receive is shown at its case's
   line, and "now holds 1 of 2" is what the buffer holds afterwards. Numbering the workers, the
   receiver's half of a handover, and listing the steps in order are only tested.
-- Reading a checked channel's length gives what its buffer holds at that moment, and a test that's
-  marked as depending on it has words in a schedule. Finding those reads and tests in Go, and that
-  the words agree with the steps before them, are only tested.
-- The search calls a goroutine stranded only if every move, in every future of the schedule's end,
-  leaves it where it is for as long as the program runs. That the program needn't end, that the
-  search finds all such goroutines, and the lines that name them, are only tested.
+- Reading a checked channel's length gives what its buffer holds at that moment, and a condition that's
+  found to depend on it is put into words. Finding those reads and conditions in Go, and that the
+  words agree with the steps before them, are only tested.
+- A goroutine is called stranded only if, once the schedule has ended, every move from then on leaves
+  it where it is. That the program needn't exit meanwhile, that the search finds all such goroutines,
+  and the lines that name them, are only tested.
 - A schedule that's shown for a panic ends in that panic. That's checked on every call.
-- A test of a number, a truth value or a channel that a goroutine knows, or of whether something is
-  nil, gets the right answer. That a call's results reach its caller is only tested.
-- When a deadlock is detected, no move that the rules allow has been overlooked.
+- A condition on numbers, truth values or channels that the model knows gets the right answer. So does
+  `x == nil`, if it knows whether x is nil. What it knows, such as a call's results, is only tested.
+- A state counts as a deadlock only if the rules allow no move at all, skipped or not.
 
 **"Nobody is stranded"**
 - That headline is given just when the function has a checked channel and its check has passed.
-- A check passes only if, for every combination of counts from 1 to `--workers`, every move was tried
-  in every state that was reached, and none of those states is a deadlock, a panic or an unknown
-  size. The search for a goroutine that waits while others run on has also finished, and found
-  nobody. That this search looks in the right states is only tested.
-- The code that's searched is the model's, with those counts and any new buffers put in, and nothing
-  else changed. That no two counts share an instruction is only tested.
-- The search may take a private step ahead of other goroutines' steps. No step that counts as
-  private waits for a channel or a wait group, changes one, sees what a buffer holds, or is an exit.
+- A check passes only if, for every combination of counts, every move was tried in every state that
+  was reached, and none led to a deadlock, a panic or a size that the model doesn't know. Code that
+  those counts never reach, as after `if len(jobs) < 10 { return }`, passes untried.
+- The search for a goroutine that waits while others run on must also have finished, and found nobody.
+  That this search looks in the right states is only tested.
+- What's searched is the model, with those counts and any new buffers put in, and nothing else
+  changed. That one count never overwrites another is only tested.
 - The exit code is 0 only if every file that was tried was read and parsed, and each function that
-  was extracted from it has passed its check, has no channel to check, or has a fault and a
-  mark. Reading the options and finding the files in a folder are only tested.
+  has a report has passed its check, has only unchecked channels, or has a fault and a mark. Reading
+  the options and finding the files in a folder are only tested.
 
 **Accepted faults**
-- A report is accepted just when its function has a fault and a mark. It then has the fault's headline
+- A report is accepted just when a fault is found in a marked function. It then has the fault's headline
   and the mark's reason, so it never says that nobody is stranded, and it keeps any `unfinished:` line.
-- Any other report has the outcome, the headline and every line that the check found without the mark.
+- Any other report, marked or not, keeps its verdict, its headline and all of its lines.
 - Reading a mark, finding the reports that it covers, leaving out an accepted fault's details, and
   the summary's numbers are only tested.
 
 **Remedies**
-- A buffer size is recommended only if the same model, with those sizes and the same bounds, has
-  passed the whole check again.
+- A buffer size is recommended only if the same model, with that size and the same options, has passed
+  the whole check again. So it's enough for counts up to `--workers`. It may be too small beyond them,
+  even if it's written with a count, as `len(a) + 2` is.
 - Unless the fault is accepted, all of the buffers that were rechecked together are printed, each with
   its channel and its size. That the size's text, such as `2*a*b`, has the value that was rechecked is
   only tested, and so is each `note:` on a size that can't be written as it's printed.
@@ -155,11 +162,11 @@ goroutine takes a private step first.
 **Unchecked channels**
 - A channel is checked only if none of the variables that were found to hold it was seen to leave.
   Finding those variables, in helpers too, and seeing them leave, are only tested.
-- Each channel that's found to leave has an `unchecked:` line, and the model never makes it.
+- A report has an `unchecked:` line for each channel that's found to leave. The model leaves such a
+  channel out, so nobody is stranded on it.
 
 ## What's only tested
-Besides the jobs that are named above: that the rules are Go's, that the shortcuts lose nothing,
-extracting the model from Go, following helpers, and choosing a size.
+Besides the jobs that are named above: that the rules are Go's, following helpers, and choosing a size.
 
 - src/printed.tests reads the reports on made-up Go functions, and holds them against a plain
   explorer that shares no code with the tool. It checks each verdict, replays each printed step,
