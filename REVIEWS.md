@@ -105,3 +105,134 @@ README.md or NOTES.md names each of these gaps. I saw each one, and each could h
   channels. A 66-line parser with one channel took 102 s to say "not checked" of its three entry
   points. It has ten levels, `p0` to `p9`, that each pass the channel to the next level twice and
   return `(int, error)`, and an eleventh that calls `p0`. A like file with eight levels took 2 s for one.
+
+## 2027-01-08, second review, at 4d96a25
+I looked where the first review didn't: types and constants from other files, one literal in 66
+surroundings, lengths that change with no assignment, and 22 large or extreme functions (each under
+2 s and 250 MB). I also ran some 130 handwritten functions, and held 9,600 generated ones against real
+Go. Those had no unknown values, and mixed switches, labels, `goto`, `defer`, workers and helpers. They
+gave no crash and no missed leak, and seven false alarms, each with a `defer` in a loop as in bug 11.
+False alarms were only looked for in those that start no worker.
+
+Each bug below was confirmed in real Go, and all options are the defaults. The numbers go on from the
+first review's, whose bugs are still open.
+
+### Bugs, worst first
+**5. A local wait group is ignored in a map's entry whose key is from another file, so a certain
+deadlock is passed.**
+
+    var routes = map[string]func([]int){
+        http.MethodPost: func(jobs []int) {
+            var wg sync.WaitGroup
+            out := make(chan int)
+            for _, j := range jobs { wg.Add(1); go func() { defer wg.Done(); out <- j }() }
+            wg.Wait()
+            for range jobs { <-out }
+        },
+    }
+
+- Right: "can strand a worker, with len(jobs) = 1", which is what it gets with the key `"PUT"`. It
+  hangs on every run, and README.md says that the model follows `sync.WaitGroup`.
+- Seen: ``nobody is stranded on `out`, with len(jobs) from 1 to 3``, with no `unchecked:` line. The
+  sound version, with `go func() { wg.Wait(); close(out) }()` and a range over `out`, "can panic".
+
+**6. A leak is passed when a map loses entries during a range over it.**
+
+    func collect(pending map[int]bool) {
+        done := make(chan int)
+        for id := range pending { go func() { done <- id }() }
+        for range pending { delete(pending, <-done) }
+    }
+
+- Right: "can strand a worker". In Go, an entry that's deleted before it's reached gets no round, and
+  with three entries 17 of 20 runs leaked. The `delete` is in the function itself, on a flat map, and
+  during the loop, so this isn't bug 2.
+- Seen: ``nobody is stranded on `done`, with len(pending) (as of line …) from 1 to 3``.
+
+**7. A channel parameter's length is taken never to change, though the function receives from it.**
+
+    func flush(in chan int) {
+        done := make(chan int)
+        for range len(in) { j := <-in; go func() { done <- j }() }
+        for range len(in) { <-done }
+    }
+
+- Right: "can strand a worker", as when `in` is made in the function. The first loop empties `in`, so
+  every worker is stuck. NOTES.md says that an unchecked channel's `len` is unknown.
+- Seen: ``nobody is stranded on `done`, with len(in) from 1 to 3``.
+
+**8. Two cuts of strings are taken to be equal if they're equally long, when their types come from
+another file.**
+
+    func same(a, b Photo) {  // Another file has `type Photo struct{ Hash string }`.
+        c := make(chan int)
+        go func() { c <- 1 }()
+        if a.Hash[:8] != b.Hash[:8] { return }
+        <-c
+    }
+
+- Right: "can strand a worker", as when `Photo` is in the same file. NOTES.md says that comparisons of
+  strings aren't worked out, so this one may go either way.
+- Seen: ``nobody is stranded on `c` ``. So too with `strings.ToLower(a)[:1] != strings.ToLower(b)[:1]`.
+
+**9. A list whose type is from another file is still taken for nil after its method has added to it.**
+
+    func validate(errs scanner.ErrorList, bad bool) {  // From go/scanner.
+        if errs != nil { return }
+        c := make(chan int)
+        go func() { c <- 1 }()
+        if bad { errs.Add(token.Position{}, "bad") }
+        if errs != nil { return }
+        <-c
+    }
+
+- Right: "can strand a worker", as with a like type and method in the same file. `Add` gets the
+  variable's address, and `validate(nil, true)` leaks. No count is involved.
+- Seen: ``nobody is stranded on `c` ``.
+
+**10. A channel is said to leave because a field has the same name, so its leak doesn't fail the run.**
+
+    func first(jobs []int) Summary {  // Another file has `type Summary struct{ results []int }`.
+        results := make(chan int)
+        for _, j := range jobs { go func() { results <- j }() }
+        r := <-results
+        return Summary{results: []int{r}}
+    }
+
+- Right: "can strand a worker, with len(jobs) = 2", as when `Summary` is in the same file. The channel
+  never leaves.
+- Seen: "not checked", since `` `results` … is used in `results: []int{r}` ``.
+
+**11. A loop's counter is lost if a deferred literal reads it, so a sound function fails the run.**
+
+    func two() {
+        c := make(chan int)
+        for i := 0; i < 2; i++ {
+            defer func() { cleanup(i) }()
+            go func() { c <- 1 }()
+        }
+        <-c; <-c
+    }
+
+- Right: nobody is stranded, as with `for i := range 2`. README.md says that the model follows `defer`
+  and counters, and nothing but `i++` changes `i`.
+- Seen: "can wait forever", in which `two` ``finds that `i < 2` is false`` before the first round.
+
+### For the owner to decide
+README.md or NOTES.md names or implies each of these gaps. I saw each one, and each could hurt a user.
+
+- **A buffer that's sized by the first page passes for all pages.** With
+  `c := make(chan int, len(page.Items))` before a loop that sends every item, receives them all and then
+  sets `page = fetch(page.Next)`, both lengths are one count. Real Go hangs if a later page is longer.
+- **A worker that recovers and never answers is passed,** if its `defer rescue()` is from another file,
+  or if it panics by `log.Panic` or in a `must(err)` of the same file. Its receiver waits forever.
+- **A followed helper's `delete` doesn't change its caller's map.** If `launch(m, c)` starts a worker for
+  each entry and deletes some, the caller's `for range m { <-c }` passes, though it leaks.
+- **`ctx.Done()` rescues a worker even if `ctx := context.Background()` is in the same function.**
+- **More known sizes become counts from 1 to 3,** so each passes with a buffer of 4 and no receiver:
+  `cfg.workers` after `cfg := Cfg{workers: 8}`, `1 << k` after `k := 3`, and a list of five that an
+  open-ended loop then adds to.
+- **A flag that a worker and its starter both test gives a false alarm,** as in
+  `go func() { if v { c <- 1 } }(); if v { <-c }`, where `v` is a parameter that never changes.
+- **`--max-buffer` is tried even if it's smaller than the buffer that's there.** 1,100 sends on a
+  buffer of 1024 get "no remedy: even a buffer of 1000", which reads as if no buffer could help.
