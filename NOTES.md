@@ -1,10 +1,7 @@
 # Notes
 
 ## Open questions
-- Should an accepted fault also lose its channels' `unchecked:` lines, and a panic's `unfinished:` line?
-  It's meant to shrink to its headline, but rules 4, 6 and 11 call for those lines, so they stay.
-- Should a mark above `var f = func() {…}` count? It's taken not to, since that's a variable. So a fault
-  in a literal that's outside any function can't be accepted.
+None.
 
 ## Rules that must always hold
 1. Every schedule that I'm shown can really happen in the model, one step after another.
@@ -34,9 +31,10 @@ Findings
 
 Marks
 - A mark is a `//stranded:accept REASON` comment among the comment lines directly above a declared function or method. Any white space may come before the reason. It isn't one if it has no reason, follows code on its line or is inside `/* */`. Of several, the first counts.
+- A mark above a variable, as in `var f = func() {…}`, doesn't count. So a fault in a literal that's outside any function can't be accepted.
 - It covers the function's report and those of the literals that are written in it. It covers neither its callers' reports nor its helpers' own, though a fault in its report may be at a helper's line.
 - It accepts whichever fault a covered report has, even one that's newer than the mark, and changes no other report.
-- An accepted fault is its headline and `(accepted: REASON)`. Below that, it keeps only an `unfinished:` line and the `unchecked:` lines of channels, and not those of wait groups.
+- An accepted fault is its headline and `(accepted: REASON)`. Below that, it keeps its `unfinished:` line and its channels' `unchecked:` lines, and nothing else. A wait group's `unchecked:` line goes.
 - The summary counts it as "accepted", after those "with a fault". It doesn't change the exit code, even if it's unfinished, since the mark would cover whatever was missed.
 
 Helpers
