@@ -228,6 +228,16 @@ test "the help says how to write a mark" with scenarios {
   })
 }
 
+test "the help gives each number one lower bound, which is the real one" with scenarios {
+  option = each("--workers", "--limit", "--max-buffer")
+  with_tool(() => {
+    help = run_command("--help").stdout
+    [line] = help.lines().filter(each => each.contains("{option} N")) else panic("it has one line")
+    expect line.count("(at least ") == 1 and line.contains("(at least 1)")
+    expect (run_on("", "{option} 0").exit_code, run_on("", "{option} 1").exit_code) == (2, 0)
+  })
+}
+
 test "a list that's read in until a break has one length" with scenarios {
   source = `
     package p
