@@ -23,7 +23,7 @@ data Options {
 
 type Files = List<cli.File> where it.size > 0
 type Limit = Int where it >= 1
-type BufferSize = Size where it >= 1
+type BufferSize = Int where 1 <= it <= 1 << 56  // With Size, the help would also say "at least 0".
 
 Options is cli.Cli {
   files as "PATH", workers as "-w --workers N", limit as "--limit N", max_buffer as "--max-buffer N"
