@@ -1114,3 +1114,97 @@ test "an accepted panic still says that its search reached the limit" with scena
     expect run_command("--limit 1000 a.go") == CommandResult { stdout }
   })
 }
+
+test "a worker for each item of either list needs room for both" with scenarios {
+  source = `
+    package p
+
+    func thumbs(small, all []int, quick bool) error {
+      sizes := all
+      if quick {
+        sizes = small
+      }
+      errs := make(chan error)
+      for _, s := range sizes {
+        go func() { errs <- resize(s) }()
+      }
+      for range sizes {
+        if err := <-errs; err != nil {
+          return err
+        }
+      }
+      return nil
+    }
+    `
+  stdout = """
+    either.go:3: thumbs: can strand a worker, with len(small) = 2, len(all) = 1
+        1. line 5: thumbs finds that `quick` is true
+        2. line 8: thumbs makes `errs` with no buffer
+        3. line 10: thumbs starts worker 1
+        4. line 10: thumbs starts worker 2
+        5. line 10: worker 1 sends on `errs`, and thumbs receives it at line 13
+        6. line 10: worker 1 returns
+        7. line 13: thumbs finds that `err != nil` is true
+        8. line 14: thumbs returns
+      stranded: worker 2 waits forever at line 10 to send on `errs`
+      remedy: give `errs`, made at line 8, a buffer of len(small) + len(all)
+      rechecked: nobody is stranded then, with len(small) and len(all) from 1 to 3
+    1 function: 1 with a fault.
+
+    """
+  with_tool(() => {
+    write_file("either.go", source)
+    expect run_command("either.go") == CommandResult { exit_code: 1, stdout }
+  })
+}
+
+test "a need that's a sum or a product of counts is given as just that" with scenarios {
+  source = `
+    package p
+
+    func mixed(photos, videos []int) {
+      c := make(chan int)
+      for range photos {
+        go func() { c <- 1 }()
+      }
+      for range videos {
+        go func() { c <- 2; c <- 3 }()
+      }
+    }
+
+    func nested(photos, sizes, formats []int) {
+      c := make(chan int)
+      for range photos {
+        for range sizes {
+          for range formats {
+            go func() { c <- 1 }()
+          }
+        }
+      }
+    }
+    `
+  stdout = """
+    sizes.go:3: mixed: can strand a worker, with len(photos) = 1, len(videos) = 1
+        1. line 4: mixed makes `c` with no buffer
+        2. line 6: mixed starts worker 1
+        3. line 9: mixed starts worker 2
+        4. line 11: mixed returns
+      stranded: worker 1 waits forever at line 6 to send on `c`
+      stranded: worker 2 waits forever at line 9 to send on `c`
+      remedy: give `c`, made at line 4, a buffer of len(photos) + 2*len(videos)
+      rechecked: nobody is stranded then, with len(photos) and len(videos) from 1 to 3
+    sizes.go:13: nested: can strand a worker, with len(photos) = 1, len(sizes) = 1, len(formats) = 1
+        1. line 14: nested makes `c` with no buffer
+        2. line 18: nested starts worker 1
+        3. line 22: nested returns
+      stranded: worker 1 waits forever at line 18 to send on `c`
+      remedy: give `c`, made at line 14, a buffer of len(photos)*len(sizes)*len(formats)
+      rechecked: nobody is stranded then, with len(photos) and len(sizes) and len(formats) from 1 to 3
+    2 functions: 2 with a fault.
+
+    """
+  with_tool(() => {
+    write_file("sizes.go", source)
+    expect run_command("sizes.go") == CommandResult { exit_code: 1, stdout }
+  })
+}
