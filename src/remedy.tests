@@ -84,3 +84,9 @@ test "a size that only suits fewer workers isn't confirmed" {
   expect Remedy.confirm(model, Bounds { workers: 2, limit: 100_000 }, buffers) is not none
   expect Remedy.confirm(model, Bounds { workers: 3, limit: 100_000 }, buffers) is none
 }
+
+test "a need that outgrows the largest buffer isn't met by a fixed size" {
+  body = `c := make(chan int); for range n { go func() { c <- 1 }() }; for range n - 1 { <-c }`
+  expect sizes_for(body) == ["c: n"]
+  expect advice_for(body, largest_buffer: 2) is :unconfirmed
+}

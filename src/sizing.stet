@@ -76,6 +76,19 @@ fn line_through(take term: Term, needs: [Need]) -> Sizing? {
   Sizing { factor, term, extra: max(shortfall, 0) }
 }
 
+// Whether two needs differ though all of their other counts are the same.
+pub spec fn changes_with(needs: [Need], position: Size) -> Bool {
+  any one in needs {
+    any other in needs {
+      position < one.counts.size
+        and position < other.counts.size
+        and one.peak != other.peak
+        and other.counts[..position] == one.counts[..position]
+        and other.counts[position + 1..] == one.counts[position + 1..]
+    }
+  }
+}
+
 // The counts that can change the need, while the others stay as they are.
 fn deciding_counts(needs: [Need]) -> Set<Size> {
   var found = Set<Size>(), peaks = Map<(Size, List<Int>), Int>()
@@ -92,7 +105,12 @@ fn deciding_counts(needs: [Need]) -> Set<Size> {
 // The tightest size that covers every need. It's only a guess about other counts. One that several
 // calls share has the counts of them all, since `a + 2` only covers a call that needs `b` up to 3.
 pub fn fit(needs: [Need], is_shared: Bool = false) -> Sizing {
-  require not needs.is_empty()
+  require not needs.is_empty() and needs.all(need => need.counts.size == needs[0].counts.size)
+
+  // **No count is left out,** since a fixed number can't stand in for one beyond those tried.
+  claim every position: Size {
+    if changes_with(needs, position) { result.counts().has(position) }
+  }
 
   if needs.all(need => need.peak == needs[0].peak) { return Sizing.fixed(needs[0].peak) }
   required = if is_shared { deciding_counts(needs) } else { Set<Size>() }
