@@ -18,6 +18,7 @@ None.
 12. No schedule has a caller find a known result to be other than what that call returned.
 13. A fault that no mark covers is reported in full, and fails the run.
 14. A function with an accepted fault is never said to strand nobody, or counted as having no fault found.
+15. A recommended size names every count that the need changed with.
 
 ## Other rules
 Findings
@@ -82,9 +83,10 @@ The model
 - A function that nests some 2,000 levels deep, or whose helpers expand past 200,000 instructions, is inconclusive. Those limits, and the one on work, are for the whole model with its helpers. The limit doesn't cover preparing a model.
 
 Remedies
-- The size that's recommended lets every send finish without waiting, so it may be more than the least that works. If the need grows over the counts that were tried, it's written with a count and not as a fixed number. If a sender would fill any buffer, only a size of 1 is tried.
+- The size that's recommended lets every send finish without waiting, so it may be more than the least that works. If a sender would fill the largest buffer with all of the counts that were tried, only a size of 1 is tried. If it would with just some of them, there's no remedy.
+- A need that's a sum of multiples of counts, or a product of counts, is given as just that. For the larger or the smaller of two counts, their sum is given. Otherwise, counts that multiply each other share one term, so `a*b + a` gets `2*a*b`. Counts go in the headline's order.
 - A `note:` line says if a size has a count that only gets its value after the `make`, or one that's named like `rounds(x)`. That's for a range over what may be a number, a channel or a function.
-- A `make` that runs in several calls gets one remedy line, with one size that's rechecked for all of them together. That size has every count that the need changes with.
+- A `make` that runs in several calls gets one remedy line, with one size that's rechecked for all of them together.
 - If a size uses a count from outside the helper that makes the channel, a last `note:` says so. A package-level name or a call that the helper itself reads gets none.
 - Each recheck gets the whole limit again.
 

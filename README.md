@@ -154,7 +154,9 @@ function that should have a report gets one, are only tested.
 **Remedies**
 - A buffer size is recommended only if the same model, with that size and the same options, has passed
   the whole check again. So it's enough for counts up to `--workers`. It may be too small beyond them,
-  even if it's written with a count, as `len(a) + 2` is.
+  if the need only starts to grow there.
+- A size that's fitted to the needs names every count that they change with. Measuring those needs,
+  and giving no fixed size to one that outgrows `--max-buffer`, are only tested.
 - Unless the fault is accepted, all of the buffers that were rechecked together are printed, each with
   its channel and its size. That the size's text, such as `2*a*b`, has the value that was rechecked is
   only tested, and so is each `note:` on a size that can't be written as it's printed.

@@ -53,7 +53,8 @@ fn suspects(schedule: Schedule, waiting: [Size], tried: Buffers) -> List<Site> {
   awaited(schedule, waiting, :receive).filter(site => not tried.has(site))
 }
 
-fn suggested_size(model: Model, site: Site, safe_trials: [Trial], largest: Int) -> Sizing {
+// Returns none if the need outgrows the largest buffer with some of the counts.
+fn suggested_size(site: Site, safe_trials: [Trial], largest: Int) -> Sizing? {
   needs = safe_trials.map(trial => {
     :safe(peaks) = trial.verdict else panic("every trial was safe")
 
@@ -62,9 +63,9 @@ fn suggested_size(model: Model, site: Site, safe_trials: [Trial], largest: Int) 
   })
 
   // A sender that fills any buffer says nothing about the size that's needed.
-  if needs.any(need => need.peak > largest) { return Sizing.fixed(1) }
-  calls = model.code.count(each => each.action is :make_channel(_, made, _) and made == site)
-  sizing.fit(needs, is_shared: calls > 1)
+  if needs.all(need => need.peak > largest) { return Sizing.fixed(1) }
+  if needs.any(need => need.peak > largest) { return none }
+  sizing.fit(needs)
 }
 
 // Leaves alone each channel that doesn't need to change.
@@ -95,9 +96,12 @@ pub fn advise(model: Model, bounds: Bounds, schedule: Schedule, waiting: [Size])
       :panics(_, _, _) => break
       :incomplete(_) => return :unconfirmed
       :safe(_) => {
-        sizes =
-          large.map((site, _) => (site, suggested_size(model, site, trials, bounds.largest_buffer)))
-        remedy = Remedy.confirm(model, bounds, Map.of_pairs(sizes)) else return :unconfirmed
+        var sizes = Buffers()
+        for site, _ in large {
+          sizes[site] = suggested_size(site, trials, bounds.largest_buffer) else return :unconfirmed
+        }
+
+        remedy = Remedy.confirm(model, bounds, sizes) else return :unconfirmed
         return :enlarge(trimmed(remedy))
       }
     }

@@ -18,30 +18,30 @@ expect fitted((a, _) => a * a) == "a*a"
 expect fitted((a, _) => a - 1) == "a"
 
 // One call needs `a`, and another needs `b`.
-expect fit(needs_for((a, b) => max(a, b)), is_shared: true).source(["a", "b"]) == "a + b"
-expect fit(needs_for((_, b) => b), is_shared: true).source(["a", "b"]) == "b"
+expect fitted((a, b) => max(a, b)) == "a + b"
+expect fitted((a, b) => max(a, 2 * b)) == "a + 2*b"
+expect fitted((a, b) => min(a, b)) == "a + b"
 
-test "a size covers every need" (peaks: [u8; 9], is_shared: Bool) {
+// Counts that multiply each other share one term.
+expect fitted((a, b) => a * b + a) == "2*a*b"
+expect fitted_up_to(3, counts => counts[0] * counts[2] + 2 * counts[1]) == "a*c + 2*b"
+
+test "a size covers every need" (peaks: [u8; 9]) {
   needs = needs_for((a, b) => peaks[3 * (a - 1) + b - 1])
-  size = fit(needs, is_shared)
+  size = fit(needs)
   expect needs.all(need => size.value(need.counts) >= need.peak)
 }
 
 type Position = Size where it <= 2
-type Shape = sum(List<Position>) | product(Position, Position)
+type Product = List<Position> where 1 <= it.size <= 4
 
 test "a size that's printed has the value that's rechecked" (
-  factor: u8,
-  shape: Shape,
+  shape: List<(u8, Product)>,
   extra: u8,
   values: [u8; 3],
 ) {
-  term: Term = match shape {
-    :sum(parts) => :sum(parts.map(part => Size(part)))
-    :product(first, second) => :product(first, second)
-  }
-
-  size = Sizing { factor, term, extra }
+  terms = shape.map(((factor, parts)) => Term { factor, counts: parts.map(part => Size(part)) })
+  size = Sizing { terms, extra }
   names: List<Text> = ["a", "len(b)", "c.Size()"]
   counts = values.map(value => Int(value))
   expect value_in_go(size.source(names), names, counts) == size.value(counts)
@@ -49,10 +49,10 @@ test "a size that's printed has the value that's rechecked" (
 
 test "a count that's an expression keeps its meaning inside a size" {
   names: List<Text> = ["n>>1", "a | b"]
-  expect Sizing { term: :sum([0]) }.source(names) == "n>>1"
-  expect Sizing { term: :sum([0]), factor: 2 }.source(names) == "2*(n>>1)"
-  expect Sizing { term: :sum([1]), extra: 1 }.source(names) == "(a | b) + 1"
-  expect Sizing { term: :product(0, 1) }.source(names) == "(n>>1)*(a | b)"
+  expect Sizing { terms: [Term { counts: [0] }] }.source(names) == "n>>1"
+  expect Sizing { terms: [Term { factor: 2, counts: [0] }] }.source(names) == "2*(n>>1)"
+  expect Sizing { terms: [Term { counts: [1] }], extra: 1 }.source(names) == "(a | b) + 1"
+  expect Sizing { terms: [Term { counts: [0, 1] }] }.source(names) == "(n>>1)*(a | b)"
 }
 
 test "a need that grows with all three counts is their sum" {
