@@ -1208,3 +1208,57 @@ test "a need that's a sum or a product of counts is given as just that" with sce
     expect run_command("sizes.go") == CommandResult { exit_code: 1, stdout }
   })
 }
+
+test "a channel that no tried count makes is inconclusive" with scenarios {
+  source = `
+    package p
+
+    import "time"
+
+    func retry() int {
+      for d := 100 * time.Millisecond; d < time.Second; d *= 2 {
+        c := make(chan int)
+        go func() { c <- fetch() }()
+        select {
+        case v := <-c:
+          return v
+        case <-time.After(d):
+        }
+      }
+      return 0
+    }
+
+    func batch(xs []int) {
+      ready := make(chan int, 1)
+      ready <- 1
+      if len(xs) < 4 {
+        return
+      }
+      c := make(chan int)
+      for range xs {
+        go func() { c <- 1 }()
+      }
+    }
+
+    func three(xs []int) {
+      if len(xs) < 3 {
+        return
+      }
+      c := make(chan int, len(xs))
+      for range xs {
+        go func() { c <- 1 }()
+      }
+    }
+    `
+  stdout = """
+    retry.go:5: retry: inconclusive: no count that was tried makes `c`, at line 7
+    retry.go:18: batch: inconclusive: no count that was tried makes `c`, at line 24
+    retry.go:30: three: nobody is stranded on `c`, with len(xs) from 1 to 3
+    3 functions: 2 inconclusive, 1 with no fault found.
+
+    """
+  with_tool(() => {
+    write_file("retry.go", source)
+    expect run_command("retry.go") == CommandResult { exit_code: 3, stdout }
+  })
+}
