@@ -61,3 +61,54 @@ test "a damaged file is refused or reported on, and never crashes the tool" (
     expect of("a.go", function, Bounds { workers: 2, limit: 20_000 }).lines[0].starts_with("a.go:")
   }
 }
+
+fn report_with(declarations: Str, workers: check.Workers = 3) -> Report {
+  functions = extract.extract(Parser.parse("package p; {declarations}"))
+  of("a.go", functions[0], Bounds { workers, limit: 100_000 })
+}
+
+// Each only runs BODY if n is at least LEAST.
+const guards: List<Text> = [
+  `if n >= LEAST { BODY }`,
+  `if n < LEAST { return }; BODY`,
+  `for i := LEAST; i <= n; i++ { BODY }`,
+  `for i := range n { if i+1 == LEAST { BODY } }`,
+  `switch n { case LEAST: BODY }`,
+  `if n < LEAST { os.Exit(0) }; BODY`,
+]
+
+test "a channel is only passed if some count that was tried makes it" {
+  (least, workers) = (each(1..=4), each(1..=4))
+  making = `c := make(chan int, 1); c <- 1`
+  body = each("$", "go func() \{ $ }()", "func() \{ defer func() \{ $ }() }()", "helper(first)")
+  guarded = guards[each(0..guards.size)].replace("LEAST", "{least}").replace("BODY", body)
+  text = "func f(n int) \{ first := make(chan int, n); {guarded} }; func helper(chan int) \{ $ }"
+  found = report_with(text.replace("$", making), workers)
+  if least <= workers {
+    expect found.outcome is :safe and found.lines[0].contains("stranded on `first`, `c`, with n ")
+  } else {
+    lines: List<Text> = ["a.go:1: f: inconclusive: no count that was tried makes `c`, at line 1"]
+    expect found == Report { outcome: :incomplete, lines }
+  }
+}
+
+fn headline_for(body: Str) -> Text {
+  helper = `func fresh() chan int { return make(chan int) }`
+  found = report_with("func f(n int) \{ a := make(chan int, n); {body} }; {helper}")
+  found.lines[0].trim_prefix("a.go:1: f: ")
+}
+
+test "only a checked channel that no call makes keeps a function from passing" {
+  body =
+    each(`fresh(); if n > 9 { fresh() }`, `if n > 9 { use(make(chan int)) }`, `if n > 9 { <-a }`)
+  expect headline_for(body).starts_with("nobody is stranded")
+}
+
+expect headline_for(`if n > 9 { b, c := make(chan int), make(chan int); close(c); close(b) }`)
+  == "inconclusive: no count that was tried makes `b`, at line 1"
+
+expect headline_for(`if n > 9 { fresh() }; <-a`) == "can wait forever, with n = 1"
+
+test "a function with no counts passes though it never reaches a make" {
+  expect report_with(`func f() { if k := 0; k > 0 { <-make(chan int) } }`).outcome is :safe
+}
