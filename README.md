@@ -83,6 +83,8 @@ caller's own receiver. Every answer is about that model:
   that was received. So a schedule may need a choice that your code never makes. It shows each one.
 - A fault that needs more workers than were tried isn't found, such as a buffer of 4 for any number
   of senders. Raise `--workers` above any fixed buffer's size.
+- A function with counts is inconclusive if none that was tried reaches a checked channel's `make`.
+  Other code that they never reach still passes, as a send after `if len(jobs) < 10 { return }` does.
 - A count is never 0, and is taken not to change inside other functions. So a fault that needs an
   empty list isn't found, and nor is one that needs `q.Pop()` to change `q.Len()` between two loops.
   A count is also the same in every round of an enclosing loop.
@@ -132,10 +134,12 @@ function that should have a report gets one, are only tested.
 - A state counts as a deadlock only if the rules allow no move at all, skipped or not.
 
 **"Nobody is stranded"**
-- That headline is given just when the function has a checked channel and its check has passed.
+- That headline is given just when the function has a checked channel, its check has passed, and, if
+  it has counts, each checked channel was found to be made with some of them. Finding that a `make`
+  was reached is only tested.
 - A check passes only if, for every combination of counts, every move was tried in every state that
-  was reached, and none led to a deadlock, a panic or a size that the model doesn't know. Code that
-  those counts never reach, as after `if len(jobs) < 10 { return }`, passes untried.
+  was reached, and none led to a deadlock, a panic or a size that the model doesn't know. Other code that
+  those counts never reach passes untried.
 - The search for a goroutine that waits while others run on must also have finished, and found nobody.
   That this search looks in the right states is only tested.
 - What's searched is the model, with those counts and any new buffers put in, and nothing else

@@ -1,4 +1,5 @@
 // Searches a model once for each combination of small counts.
+import ./code { Site }
 import ./model { Model }
 import ./search { Verdict }
 import ./space { Budget }
@@ -13,6 +14,8 @@ pub data Bounds {
 
 // One search, with a value for each of the model's counts.
 pub data Trial { counts: List<Int>, verdict: Verdict }
+
+pub fn Trial.has_made(self, site: Site) -> Bool { @verdict is :safe(peaks) and peaks.has(site) }
 
 spec fn has_raised(found: [List<Int>], counts: [Int], raised: Int) -> Bool {
   any next in found {

@@ -58,7 +58,7 @@ fn suggested_size(site: Site, safe_trials: [Trial], largest: Int) -> Sizing? {
   needs = safe_trials.map(trial => {
     :safe(peaks) = trial.verdict else panic("every trial was safe")
 
-    // Nothing was sent if it's missing.
+    // It wasn't made if it's missing.
     Need { counts: trial.counts, peak: peaks.get(site) else 0 }
   })
 

@@ -128,10 +128,33 @@ spec fn has_checked_channel(model: Model) -> Bool {
   any origin in model.origins.values() { origin.is_channel and origin.escape is none }
 }
 
+// With counts, the code that makes a channel may need larger ones than were tried.
+spec fn makes_every_channel(model: Model, bounds: Bounds) -> Bool {
+  model.counts.is_empty() or every site, origin in model.origins {
+    if origin.is_channel and origin.escape is none {
+      any trial in check.trials(model, bounds) { trial.has_made(site) }
+    }
+  }
+}
+
+spec fn is_cleared(model: Model, bounds: Bounds) -> Bool {
+  has_checked_channel(model) and check.passes(model, bounds) and makes_every_channel(model, bounds)
+}
+
+fn first_unmade(model: Model, trials: [Trial]) -> Origin? {
+  for site, origin in model.origins {
+    if origin.is_channel and origin.escape is none and not trials.any(each => each.has_made(site)) {
+      return origin
+    }
+  }
+
+  none
+}
+
 // The first line is the headline.
 fn findings(model: Model, bounds: Bounds) -> Report {
   claim (result.outcome is :unchecked) == not has_checked_channel(model)
-  claim (result.outcome is :safe) == (has_checked_channel(model) and check.passes(model, bounds))
+  claim (result.outcome is :safe) == is_cleared(model, bounds)
   claim result.lines.size > 0
     and result.lines[0].starts_with("nobody is stranded") == (result.outcome is :safe)
 
@@ -160,6 +183,11 @@ fn findings(model: Model, bounds: Bounds) -> Report {
   trial = check.worst(trials)
   match trial.verdict {
     :safe(_) => {
+      if not model.counts.is_empty() and first_unmade(model, trials) is some(origin) {
+        gap = "no count that was tried makes `{origin.name}`, at line {origin.line}"
+        return Report { outcome: :incomplete, lines: ["inconclusive: {gap}"] }
+      }
+
       names = checked.map(origin => "`{origin.name}`").join(", ")
       Report { outcome: :safe, lines: ["nobody is stranded on {names}{range_text(model, bounds)}"] }
     }
@@ -211,11 +239,9 @@ fn caveats(model: Model, found: Report) -> List<Text> {
 }
 
 pub fn of(file_name: Str, function: Extracted, bounds: Bounds) -> Report {
-  // **Safe means checked.** The outcome and the headline say so only of a model that has passed.
-  claim (result.outcome is :safe)
-    == (function is :modeled(model, _)
-      and has_checked_channel(model)
-      and check.passes(model, bounds))
+  // **Safe means checked.** The outcome and the headline say so only of a model that has passed,
+  // with counts that make each of its channels.
+  claim (result.outcome is :safe) == (function is :modeled(model, _) and is_cleared(model, bounds))
 
   claim (result.outcome is :unchecked)
     == (function is :modeled(model, _) and not has_checked_channel(model))

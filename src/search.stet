@@ -10,7 +10,7 @@ import ./space { Budget, Space }
 pub type Gap = limit | unknown_size(line: Int)
 
 pub type Verdict =
-  | safe(peaks: Map<Site, Int>)
+  | safe(peaks: Map<Site, Int>)              // Every site that made a channel has one.
   | stranded(Schedule, waiting: List<Size>)  // Positions among the goroutines at its end.
   | panics(Schedule, Panic, is_cut_short: Bool)
   | incomplete(Gap)

@@ -94,13 +94,20 @@ pub fn explore(shortcuts: Shortcuts, edit budget: Budget) -> Space {
   Space { states, arrivals, edges }
 }
 
-// The most values that a send ever asked each site's channels to hold. It looks at senders and not
-// at buffers, because a state forgets a channel as soon as its last sender is done with it.
+// For each site that made a channel, the most values that a send ever asked one to hold. It looks
+// at goroutines and not at buffers, because a state forgets a channel once nobody will use it.
 pub fn Space.peaks(self, code: [Instruction]) -> Map<Site, Int> {
   var peaks = Map<Site, Int>()
   for state in @states {
     for goroutine in state.goroutines {
-      :select(cases, _) = code[goroutine.at].action else continue
+      action = code[goroutine.at].action
+      if action is :make_channel(_, site, capacity)
+          and goroutine.values.get(capacity) is :number(size)
+          and size >= 0 {
+        _ = peaks.get_or_insert(site, 0)
+      }
+
+      :select(cases, _) = action else continue
       for case in cases {
         :object(id) = goroutine.values.get(case.channel) else continue
         if case.direction is :send and state.objects[id] is :channel(site, channel) {
