@@ -1262,3 +1262,58 @@ test "a channel that no tried count makes is inconclusive" with scenarios {
     expect run_command("retry.go") == CommandResult { exit_code: 3, stdout }
   })
 }
+
+test "a recovered panic is no fault, and doesn't hide a leak" with scenarios {
+  source = `
+    package p
+
+    func safeClose(c chan int) {
+      defer func() { recover() }()
+      close(c)
+    }
+
+    func twice() {
+      c := make(chan int)
+      safeClose(c)
+      safeClose(c)
+    }
+
+    func leak() {
+      c := make(chan int)
+      d := make(chan int)
+      safeClose(c)
+      safeClose(c)
+      go func() { d <- 1 }()
+    }
+
+    func bare() {
+      c := make(chan int)
+      safeClose(c)
+      close(c)
+    }
+    `
+  stdout = """
+    recover.go:8: twice: nobody is stranded on `c`
+    recover.go:14: leak: can strand a worker
+        1. line 15: leak makes `c` with no buffer
+        2. line 16: leak makes `d` with no buffer
+        3. line 5: leak closes `c`
+        4. line 5: leak closes `c`, and panics
+        5. line 19: leak starts worker 1
+        6. line 20: leak returns
+      stranded: worker 1 waits forever at line 19 to send on `d`
+      remedy: give `d`, made at line 16, a buffer of 1
+      rechecked: nobody is stranded then
+    recover.go:22: bare: can panic
+        1. line 23: bare makes `c` with no buffer
+        2. line 5: bare closes `c`
+        3. line 25: bare closes `c`
+      panic: close of closed channel
+    3 functions: 2 with a fault, 1 with no fault found.
+
+    """
+  with_tool(() => {
+    write_file("recover.go", source)
+    expect run_command("recover.go") == CommandResult { exit_code: 1, stdout }
+  })
+}
