@@ -64,8 +64,8 @@ fn on_first_page(line: Str, page_size: Size) -> Text {
   "{before}line {(number - 1) % page_size + 1}{on_first_page(after[end..], page_size)}"
 }
 
-fn compare(seed: u64) {
-  source = programs.program(seed).source
+fn compare(seed: u64, recovers: Bool = false) {
+  source = programs.program(seed, recovers).source
   lines = source.lines().map(line => with_parameters(line))
   named = report_on(with_helpers(lines)).map(line => on_first_page(line, lines.size))
   expect named == report_on(lines.join("\n"))
@@ -76,3 +76,7 @@ fn compare(seed: u64) {
 test "each of 600 programs has the same report with helpers" { compare(u64(each(0..600))) }
 
 test "any other program has the same report with helpers" (seed: u64) { compare(seed) }
+
+test "each of 200 programs that recover has the same report with helpers" {
+  compare(u64(each(0..200)), recovers: true)
+}

@@ -11,7 +11,12 @@ pub fn Setup.of(program: Program, counts: [Int]) -> Setup {
 }
 
 // A function's deferred calls lie just under its `end`.
-pub type Task = statement(Size) | end(line: Int, is_outermost: Bool)
+pub type Task =
+  | statement(Size)
+  | end(line: Int, is_outermost: Bool)
+  | called(line: Int)  // It lies under all that a plain call has to do.
+  | deferred(Size)     // The statement that deferred a call which has yet to begin.
+  | rescuer            // A deferred call that recovers.
 
 // What a goroutine still has to do. The last task is next.
 type Tasks = List<Task>
@@ -40,7 +45,7 @@ pub type Deed =
   | finish
   | exit
 
-pub data Step { who: Int, line: Int, deed: Deed, next: World }
+pub data Step { who: Int, line: Int, deed: Deed, next: World, is_recovered: Bool = false }
 
 fn Step.movers(self) -> List<Int> {
   if @deed is :hand_over(_, receiver, _) { [@who, receiver] } else { [@who] }
@@ -51,6 +56,7 @@ pub fn Setup.line(self, world: World, who: Int) -> Int {
   match world.goroutines[who].last() else panic("it has finished") {
     :statement(id) => @program.statements[id].line
     :end(line, _) => line
+    :called(_) | :deferred(_) | :rescuer => panic("it has been settled")
   }
 }
 
@@ -68,7 +74,12 @@ fn nearest_end(tasks: [Task]) -> Size {
 // Unrolls loops, enters calls and passes over what's unchecked, until the next task is a step.
 fn Setup.settled(self, take tasks: Tasks) -> Tasks {
   while tasks.pop() is some(task) {
-    if task is :end(_, false) { continue }
+    if task is (:end(_, false) | :called(_) | :rescuer) { continue }
+    if task is :deferred(id) and @program.statements[id].kind is :run(_, function) {
+      tasks += call_of(function, false)
+      continue
+    }
+
     :statement(id) = task else return tasks + [task]
     statement = @program.statements[id]
     match statement.kind {
@@ -76,11 +87,9 @@ fn Setup.settled(self, take tasks: Tasks) -> Tasks {
       :add(_) | :wait if @program.leaks.has("wg") => {}
       :repeat(amount, body) => for _ in 0..amount.value(@counts) { tasks += tasks_of(body) }
       :endless(body) => tasks += [task] + tasks_of(body)
-      :run(:now, function) => tasks += call_of(function, false)
-      :run(:deferred, function) => {
-        end = nearest_end(tasks)
-        tasks = tasks[..end] + call_of(function, false) + tasks[end..]
-      }
+      :run(:now, function) => tasks += [Task.called(statement.line)] + call_of(function, false)
+      :run(:deferred, _) => tasks.insert(nearest_end(tasks), :deferred(id))
+      :rescue => tasks.insert(nearest_end(tasks), :rescuer)
       :leave => {
         end = nearest_end(tasks)
         is_outermost = tasks[end] is :end(_, true)
@@ -180,7 +189,29 @@ fn Setup.answers(self, world: World, question: Question) -> List<Bool> {
   }
 }
 
+// A panic leaves only the deferred calls, as far as the nearest one that recovers.
+fn Setup.recovering(self, world: World, take step: Step) -> Step {
+  if step.next.ending is not :panicked(_) { return step }
+  tasks = world.goroutines[step.who]
+  rescuer = tasks.find_last(:rescuer) else return step
+  calls = tasks.filter_map(task => if task is :called(line) { line } else { none })
+  left = tasks[rescuer..].filter_map(task => match task {
+    :deferred(_) => task
+    :end(_, true) => Task.end(calls.first() else @line(world, step.who), true)
+    else => none
+  })
+
+  step.next.goroutines[step.who] = @settled(tasks[..rescuer] + left)
+  step.next.ending = :running
+  step.is_recovered = true
+  step
+}
+
 pub fn Setup.steps_of(self, world: World, who: Int) -> List<Step> {
+  @attempts(world, who).map(step => @recovering(world, step))
+}
+
+fn Setup.attempts(self, world: World, who: Int) -> List<Step> {
   if world.ending is not :running { return [] }
   task = world.goroutines[who].last() else return []
   line = @line(world, who)
@@ -205,7 +236,7 @@ pub fn Setup.steps_of(self, world: World, who: Int) -> List<Step> {
       if next.unfinished < 0 { next.ending = :panicked("negative WaitGroup counter") }
       :add(amount.value(@counts))
     }
-    :wait => if world.unfinished > 0 { return [] } else { :wait }
+    :wait => if world.unfinished != 0 { return [] } else { :wait }
     :run(_, worker) => {
       next.goroutines.push(@settled(call_of(worker, true)))
       :start
@@ -214,7 +245,7 @@ pub fn Setup.steps_of(self, world: World, who: Int) -> List<Step> {
       next.ending = :exited
       :exit
     }
-    :repeat(_, _) | :endless(_) | :leave => panic("it has been settled")
+    :repeat(_, _) | :endless(_) | :rescue | :leave => panic("it has been settled")
   }
 
   [Step { who, line, deed, next }]

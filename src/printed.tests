@@ -90,7 +90,7 @@ fn in_words(setup: Setup, world: World, step: Step) -> Text {
     :exit => "ends the program"
   }
 
-  "line {step.line}: {name_of(step.who)} {deed}"
+  "line {step.line}: {name_of(step.who)} {deed}{if step.is_recovered { ", and panics" } else { "" }}"
 }
 
 // The tool leaves out a step that can't affect a checked channel.
@@ -234,8 +234,8 @@ fn check_unchecked(program: Program, found: Report) {
   }
 }
 
-fn check_report(seed: u64) {
-  program = programs.program(seed)
+fn check_report(seed: u64, recovers: Bool = false) {
+  program = programs.program(seed, recovers)
   for line in program.source.lines() { Log.line("{line}") }  // A test that fails shows its log.
   found = report_on(program)
   for line in found.lines { Log.line("{line}") }
@@ -249,6 +249,14 @@ fn check_report(seed: u64) {
 test "the report on each of 600 programs is true" { check_report(u64(each(0..600))) }
 
 test "the report on any other program is true" (seed: u64) { check_report(seed) }
+
+test "the report on each of 600 programs that recover is true" {
+  check_report(u64(each(0..600)), recovers: true)
+}
+
+test "the report on any other program that recovers is true" (seed: u64) {
+  check_report(seed, recovers: true)
+}
 
 test "the report is true of a service that can only end by a panic" { check_report(261993005068) }
 

@@ -40,6 +40,7 @@ pub type Kind =
   | repeat(Amount, Block)
   | maybe(Question, Block, is_loop: Bool)
   | endless(Block)
+  | rescue  // Defers a call that recovers.
   | leave
   | exit
 
@@ -80,6 +81,7 @@ type Writer {
   room: Int = 16,
   workers_left: Int = 4,
   is_in_worker: Bool = false,
+  recovers: Bool,
   to_leak: List<Text> = [],
   leaks: Map<Text, Leak> = Map(),
 }
@@ -144,9 +146,14 @@ fn Writer.select(edit self, place: Place) -> Block {
   @add(line, :select(clauses, fallback))
 }
 
+fn Writer.maybe_rescue(edit self) -> Block {
+  if @recovers and @rng.below(2) == 0 { @carry_out(:rescue, Place {}) } else { [] }
+}
+
 // Writes the body of a function literal, and the line that ends it.
 fn Writer.literal(edit self, times: Int, ending: Str) -> Function {
-  body = @block(Place { times }, @rng.between(1, 3))
+  opening = @maybe_rescue()
+  body = opening + @block(Place { times }, @rng.between(1, 3))
   Function { body, last_line: @write(ending) }
 }
 
@@ -260,6 +267,8 @@ table Idea        | weight: F64 {
   early_return    | 3.0
   exit            | 3.0
   leak            | 15.0
+  rescue          | 6.0
+  misuse          | 20.0
 }
 
 // The tool doesn't follow every `defer` in a loop, so there are none.
@@ -270,6 +279,8 @@ fn Writer.has_room_for(self, idea: Idea, place: Place) -> Bool {
     :deferred_call => @room > 0 and not place.is_in_loop
     :select | :call | :repeat | :maybe => @room > 0 and place.times <= largest_count
     :leak => not @to_leak.is_empty()
+    :rescue => @recovers and not place.is_in_loop
+    :misuse => @recovers
 
     // The plain explorer has no rule for these on an unchecked channel.
     :drain | :endless_loop | :service | :length_test | :length_loop =>
@@ -366,6 +377,11 @@ fn Writer.carry_out(edit self, idea: Idea, place: Place) -> Block {
     }
     :exit => @simple("os.Exit(1)", :exit)
     :leak => @leak()
+    :rescue => @simple("defer func() \{ recover() }()", :rescue)
+    :misuse => {
+      likely_to_panic = @pick([Idea.close, :close, :done])
+      @carry_out(likely_to_panic, place)
+    }
   }
 }
 
@@ -375,8 +391,10 @@ fn Writer.block(edit self, place: Place, size: Int) -> Block {
   block
 }
 
-pub fn program(seed: u64) -> Program {
-  var writer = Writer { rng: random.new(seed) }, capacities = List<Amount>(), body = Block()
+pub fn program(seed: u64, recovers: Bool = false) -> Program {
+  var writer = Writer { rng: random.new(seed), recovers }
+  var capacities = List<Amount>()
+  var body = Block()
   _ = writer.write(`package p; import "sync"; func f(n int, xs []int) { var wg sync.WaitGroup`)
   for pipe, name in pipe_names {
     capacity = writer.pick([Amount.fixed(0), :fixed(0), :fixed(1), :fixed(2), :count(0)])
@@ -390,6 +408,7 @@ pub fn program(seed: u64) -> Program {
     writer.to_leak = writer.rng.sample(names, how_many)
   }
 
+  body += writer.maybe_rescue()
   first = writer.pick([Idea.worker, :worker_in_group, :pool])
   body += writer.carry_out(first, Place {})
   size = writer.rng.between(1, 3)

@@ -27,6 +27,7 @@ const parameters = `n, m int, xs []int, grid [][]int, s, t *Service, p *int, wor
 const declarations = `
 import "errors"
 import "runtime"
+import "sync"
 var ErrBusy = errors.New("busy")
 type Fault struct{}
 func (*Fault) Error() string { return "" }

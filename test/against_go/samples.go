@@ -196,13 +196,20 @@ func unwinding() (samples []sample) {
 		"local := func() { recover() }; defer local()", "defer func() { func() { recover() }() }()",
 	}
 	calls := []string{"{ $ }", "func() { $ }()", "inner := func() { $ }; inner()", "defer func() { $ }()", "func() { defer func() { $ }() }()"}
-	for _, stop := range []string{"panic(1)", "runtime.Goexit()", "return"} {
+	stops := []string{
+		"panic(1)", "runtime.Goexit()", "return",
+		"d := make(chan int); close(d); close(d)", "d := make(chan int); close(d); d <- 1",
+		"var d chan int; close(d)", "_ = make(chan int, 2-n)", "var wg sync.WaitGroup; wg.Done()",
+	}
+	for i, stop := range stops {
 		for _, rescue := range rescues {
 			for _, call := range calls {
 				for _, layout := range []string{"RESCUE; " + fill(call, "STOP"), fill(call, "RESCUE; STOP"),
 					fill(call, "STOP") + "; RESCUE", fill(call, "recover(); STOP")} {
 					body := "SEND; " + strings.NewReplacer("RESCUE", rescue, "STOP", "if n > 1 { "+stop+" }").Replace(layout)
-					samples = append(samples, sample{body + "; RECEIVE", true}, sample{"defer func() { RECEIVE }(); " + body, true})
+					// A step's panic that isn't recovered is a fault, which the judge doesn't look for.
+					isFollowed := i < 3 || rescue != "" && !strings.Contains(rescue, "{ func()") && strings.Contains(layout, "RESCUE; ")
+					samples = append(samples, sample{body + "; RECEIVE", isFollowed}, sample{"defer func() { RECEIVE }(); " + body, isFollowed})
 				}
 			}
 		}
