@@ -81,6 +81,7 @@ The model
 - A loop that uses a checked channel or wait group may go on forever, even if it only does so on its way out.
 - `os.Exit`, `log.Panic`, any `Fatal` or `FailNow`, and a `panic` that isn't recovered end the program at once, with no deferred calls. That itself strands nobody.
 - `runtime.Goexit` returns from all of its goroutine's calls. A `panic` returns as far as one that has deferred a `recover` further up, whether in a literal or in a function of the same file.
+- So does a step that panics, if that `defer` has run and is written before it. The step's line then ends with `, and panics`, and it's no fault. As in Go, a wait group's counter stays below 0 after that, and holds up its waits.
 - Each round of a loop has its own variables, as in Go 1.22 and later.
 - A function that nests some 2,000 levels deep, or whose helpers expand past 200,000 instructions, is inconclusive. Those limits, and the one on work, are for the whole model with its helpers. The limit doesn't cover preparing a model.
 

@@ -98,7 +98,8 @@ caller's own receiver. Every answer is about that model:
   as in `log.Fatal(serve())`. An exit isn't a way out, so a loop that only stops by counting its
   rounds up to an exit can give a false alarm.
 - A panic that isn't recovered ends the program at once, so a deferred call that would hang during
-  one isn't found.
+  one isn't found. A step whose panic is recovered, such as a second `close`, is no fault, and the
+  search goes on from there. A deferred function from another file is taken not to recover.
 
 NOTES.md has the finer rules.
 
@@ -178,12 +179,13 @@ Besides the jobs that are named above: that the rules are Go's, following helper
   explorer that shares no code with the tool. It checks each verdict, replays each printed step,
   tries each printed remedy, and compares who is stranded and what's unchecked. The functions have
   two channels, a wait group, two counts of up to 2, selects, loops, deferred calls, literals, exits,
-  tests of `len` and `cap`, services that may exit, and workers that start workers.
+  tests of `len` and `cap`, services that may exit, workers that start workers, and panics that
+  are recovered.
 - src/reference.tests does the same for the verdict on programs that jump about with `goto`.
 - src/named.tests moves the made-up functions' literals out to named helpers, and compares the whole
   reports.
 - src/marks.tests compares the reports on made-up functions with and without a mark.
-- test/against_go.sh runs some 2,700 small functions in real Go, and compares the verdicts. They vary
+- test/against_go.sh runs some 3,900 small functions in real Go, and compares the verdicts. They vary
   how rounds are counted, when a count or a variable changes, how a loop ends, how a list is
   filled, `recover`, and what helpers are given and return.
 - src/extract/lists.tests crosses ways to fill a list with ways to leave its loop. services.tests,

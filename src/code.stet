@@ -74,9 +74,14 @@ pub type Action =
   | idle    // Runs for ever without touching a channel, so its deferred calls never run.
   | exit    // Ends the whole program.
 
+// If an action panics, the goroutine goes on from `next`, so long as a call that recovers has been
+// deferred. That sets the flag to 1.
+pub data Rescue { flag: Slot, next: Address }
+
 pub data Instruction {
   line: Int,
   action: Action,
   next: Address = 0,
   brief_depth: Size = 0,  // How many of the loops around it, from the innermost, are taken to end.
+  rescues: List<Rescue> = [],  // The first that applies is taken.
 }

@@ -1,11 +1,13 @@
 // How control and data move through a list of instructions.
 import graph { Graph }
-import ./code { Action, Address, Branch, Case, Formula, Instruction, Operand, Site, Slot, Test }
+import ./code {
+  Action, Address, Branch, Case, Formula, Instruction, Operand, Rescue, Site, Slot, Test,
+}
 
 // Where the same goroutine, or one that it starts, may go from here.
 pub fn successors(instruction: Instruction) -> List<Address> {
   next = instruction.next
-  match instruction.action {
+  var found: List<Address> = match instruction.action {
     :skip | :assign(_, _) | :make_channel(_, _, _) | :close(_) => [next]
     :make_group(_, _) | :add(_, _) | :wait(_) => [next]
     :branch(branch) => [next, branch.otherwise]
@@ -14,6 +16,9 @@ pub fn successors(instruction: Instruction) -> List<Address> {
     :start(entry) | :call(entry) | :defer(entry) => [next, entry]
     :finish | :idle | :exit => []
   }
+
+  for rescue in instruction.rescues { found.push(rescue.next) }
+  found
 }
 
 // Where the same call may go from here, passing over any function that it runs.
@@ -44,11 +49,17 @@ pub spec fn make_the_same(code: [Instruction], original: [Instruction]) -> Bool 
 pub fn with_successors(instruction: Instruction, change: fn(Address) -> Address) -> Instruction {
   claim site_made(result.action) == site_made(instruction.action)
 
+  rescues = instruction.rescues.map(each => Rescue { ..each, next: change(each.next) })
   action: Action = match instruction.action {
     :branch(branch) => :branch(Branch { ..branch, otherwise: change(branch.otherwise) })
     :select(cases, fallback) => {
       moved = cases.map(case => Case { ..case, next: change(case.next) })
-      return Instruction { ..instruction, action: :select(moved, fallback.map(change)), next: 0 }
+      return Instruction {
+        ..instruction,
+        action: :select(moved, fallback.map(change)),
+        next: 0,
+        rescues,
+      }
     }
     :finish | :idle | :exit => return Instruction { ..instruction, next: 0 }
     :start(entry) => :start(change(entry))
@@ -58,7 +69,7 @@ pub fn with_successors(instruction: Instruction, change: fn(Address) -> Address)
     :make_group(_, _) | :add(_, _) | :wait(_) => instruction.action
   }
 
-  Instruction { ..instruction, action, next: change(instruction.next) }
+  Instruction { ..instruction, action, next: change(instruction.next), rescues }
 }
 
 pub fn graph_of(code: [Instruction]) -> Graph { Graph.of_lists(code.map(successors)) }
@@ -71,6 +82,16 @@ pub fn always_matters(action: Action) -> Bool {
     :make_channel(_, _, _) | :close(_) | :start(_) | :call(_) | :defer(_) => true
     :make_group(_, _) | :add(_, _) | :wait(_) => true
     :finish | :idle | :exit => true
+  }
+}
+
+pub fn may_panic(action: Action) -> Bool {
+  match action {
+    :select(cases, _) => cases.any(case => case.direction is :send and case.channel is not :unknown)
+    :make_channel(_, _, capacity) => not (capacity is :number(size) and size >= 0)
+    :close(_) | :add(_, _) => true
+    :skip | :assign(_, _) | :branch(_) | :make_group(_, _) | :wait(_) => false
+    :start(_) | :call(_) | :defer(_) | :finish | :idle | :exit => false
   }
 }
 
@@ -92,6 +113,11 @@ pub fn operands(action: Action) -> List<Operand> {
 
 pub fn reads(action: Action) -> List<Slot> {
   operands(action).filter_map(operand => if operand is :slot(slot) { slot } else { none })
+}
+
+// What an instruction's action reads, and what it would read if that panicked.
+pub fn needs(instruction: Instruction) -> List<Slot> {
+  reads(instruction.action) + instruction.rescues.map(rescue => rescue.flag)
 }
 
 pub fn with_operands(action: Action, change: fn(Operand) -> Operand) -> Action {
@@ -142,7 +168,7 @@ pub fn writes(action: Action) -> List<Slot> {
 // For each address, the slots that may be read from there on, before they're set again. It stops at
 // a `finish`, so a goroutine also needs those of its pending addresses.
 pub fn live_slots(code: [Instruction]) -> List<Set<Slot>> {
-  var live = code.map(instruction => Set.of(reads(instruction.action))), changed = true
+  var live = code.map(instruction => Set.of(needs(instruction))), changed = true
   while changed {
     changed = false
     for at, instruction in reverse code {

@@ -10,7 +10,8 @@ pub data Goroutine {
   values: Values = Values.new(),
 }
 
-pub type Object = channel(Site, Channel) | group(Site, unfinished: Size)
+// As in Go, a wait group's counter stays below 0 if that panic is recovered.
+pub type Object = channel(Site, Channel) | group(Site, unfinished: Int)
 
 pub fn Object.site(self) -> Site {
   match self {
@@ -70,7 +71,7 @@ pub fn State.channel(self, value: Value) -> Channel? {
 
 // An unchecked wait group never holds anyone up.
 fn State.is_busy(self, group: Value) -> Bool {
-  group is :object(id) and @objects[id] is :group(_, unfinished) and unfinished > 0
+  group is :object(id) and @objects[id] is :group(_, unfinished) and unfinished != 0
 }
 
 // Whether a case can finish with no other goroutine's help. It's none for an unknown channel.
@@ -253,7 +254,34 @@ pub fn Move.involves(self, position: Size) -> Bool {
   @mover == position or (@choice is :hand_over(_, receiver, _) and receiver == position)
 }
 
+// Where a goroutine goes on from if its next step panics. It's none if nothing would recover.
+fn State.rescue(self, code: [Instruction], mover: Size) -> Address? {
+  rescues = @instruction(code, mover).rescues
+  rescues.first_where(rescue => @value(mover, :slot(rescue.flag)) == :number(1))?.next
+}
+
+// Whether a move panics, and the panic is recovered.
+pub fn State.is_recovered(self, code: [Instruction], move: Move) -> Bool {
+  proved require @allows(code, move)
+
+  @rescue(code, move.mover) is not none and @attempt(code, move).status is :panicked(_)
+}
+
 pub fn State.after(take self, code: [Instruction], move: Move) -> State {
+  proved require @allows(code, move)
+
+  rescue = @rescue(code, move.mover)
+  var next = @attempt(code, move)
+  if next.status is :panicked(_) and rescue is some(address) {
+    next.status = :running
+    next.goroutines[move.mover].at = address
+  }
+
+  next
+}
+
+// Makes a move as if nothing recovered.
+fn State.attempt(take self, code: [Instruction], move: Move) -> State {
   proved require @allows(code, move)
 
   Move { mover, choice } = move
@@ -360,9 +388,10 @@ fn State.add(edit self, group: Value, amount: Value, line: Int) {
   :object(id) = group else return
   :group(site, unfinished) = @objects[id] else return
   :number(change) = amount else return @stop(:unknown_size(line))
-  if change < -unfinished { return @stop(:panicked(:negative_counter)) }
   total = unfinished.checked_add(change) else return @stop(:unknown_size(line))
-  @objects[id] = :group(site, Size.of(total) else return @stop(:unknown_size(line)))
+  if total > 0 and Size.of(total) is none { return @stop(:unknown_size(line)) }
+  @objects[id] = :group(site, total)
+  if total < 0 { @stop(:panicked(:negative_counter)) }
 }
 
 fn State.close(edit self, value: Value) {

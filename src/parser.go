@@ -1214,7 +1214,11 @@ func (b *block) statement(statement ast.Stmt, label string) {
 	case *ast.GoStmt:
 		b.add(s, KindGo{b.expression(s.Call)})
 	case *ast.DeferStmt:
-		b.add(s, KindDefer{b.expression(s.Call), b.recovers(s.Call)})
+		deferral := KindDefer{b.expression(s.Call), b.recovers(s.Call)}
+		if deferral.Recovers {
+			b.within.Recoveries++
+		}
+		b.add(s, deferral)
 	case *ast.ReturnStmt:
 		b.finish(s)
 	case *ast.BlockStmt:

@@ -196,7 +196,7 @@ fn Setup.recovering(self, world: World, take step: Step) -> Step {
   rescuer = tasks.find_last(:rescuer) else return step
   calls = tasks.filter_map(task => if task is :called(line) { line } else { none })
   left = tasks[rescuer..].filter_map(task => match task {
-    :deferred(_) => task
+    :deferred(_) | :rescuer => task
     :end(_, true) => Task.end(calls.first() else @line(world, step.who), true)
     else => none
   })

@@ -112,3 +112,6 @@ expect headline_for(`if n > 9 { fresh() }; <-a`) == "can wait forever, with n = 
 test "a function with no counts passes though it never reaches a make" {
   expect report_with(`func f() { if k := 0; k > 0 { <-make(chan int) } }`).outcome is :safe
 }
+
+expect headline_for(`defer func() { recover() }(); b := make(chan int, -n); close(b)`)
+  == "inconclusive: no count that was tried makes `b`, at line 1"

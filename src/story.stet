@@ -134,7 +134,8 @@ fn Scene.event(self, move: Move) -> Event? {
     }
   }
 
-  Event { line, text: "{@who(mover)} {deed}" }
+  ending = if @state.is_recovered(@code, move) { ", and panics" } else { "" }
+  Event { line, text: "{@who(mover)} {deed}{ending}" }
 }
 
 // The addresses in the bodies of goroutines, as opposed to the functions that they call or defer.

@@ -117,3 +117,15 @@ test "a worker may move between the two lengths in a test" {
       "4: f finds that `len(a)+len(b) == 0` is true",
     ]
 }
+
+test "each kind of step says that it panics, if that's recovered" {
+  (step, words) = each(
+    (`var d chan int; close(d)`, "closes a channel"),
+    (`d := make(chan int, -n)`, "makes `d` with a buffer of -1"),
+    (`var wg sync.WaitGroup; wg.Add(-2)`, "adds -2 to `wg`"),
+    (`close(c); select { case c <- 1: default: }`, "sends on `c`, which is closed"),
+  )
+
+  body = "c, e := make(chan int), make(chan int); func() \{ defer func() \{ recover() }(); {step} }(); <-e"
+  expect story_of(body).has("1: f {words}, and panics")
+}

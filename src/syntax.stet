@@ -27,6 +27,7 @@ pub data Function {
   channel_parameters: List<Size>,  // By their positions.
   copied: List<Copied>,
   results: List<Result>,
+  recoveries: Size,  // How many of its `defer` statements recover.
   body: Block,
 }
 

@@ -62,10 +62,11 @@ pub fn Loop.has(self, at: Address) -> Bool { @start <= at < @end }
 // A call that's in progress.
 pub data Frame {
   function: FunctionId,
-  ends_caller: Slot?,      // Setting this to 1 makes its caller return as soon as it has.
-  is_followed: Bool,       // Or else its results go to a caller that's out of sight.
-  has_results: Bool,       // Whether its caller is to know any.
-  recovers: Bool = false,  // Whether it has deferred a call that stops a panic, so far.
+  ends_caller: Slot?,    // Setting this to 1 makes its caller return as soon as it has.
+  is_followed: Bool,     // Or else its results go to a caller that's out of sight.
+  has_results: Bool,     // Whether its caller is to know any.
+  flags: List<Slot>,     // One for each `defer` of a call that recovers, which sets it to 1.
+  recoveries: Size = 0,  // How many of those have been written so far.
 }
 
 // Where the code that's being written will run.

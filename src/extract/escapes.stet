@@ -139,6 +139,8 @@ pub fn remove_escaped(edit draft: Draft) -> Map<Site, Origin> {
       :close(_) | :add(_, _) | :wait(_) if not is_checked => :skip
       else => action
     }
+
+    if not flow.may_panic(instruction.action) { instruction.rescues.clear() }
   }
 
   origins

@@ -154,7 +154,7 @@ fn Lowering.formula(edit self, id: ExpressionId) -> Formula {
       size = @amount(capacity)
       slot = @draft.declare("")
       site = @site_of(id)
-      @draft.emit(line, :make_channel(slot, site, size))
+      @step(line, :make_channel(slot, site, size))
       return :value(:slot(slot))
     }
     :make_group => {

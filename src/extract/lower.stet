@@ -3,7 +3,7 @@
 // that's passed on is a function of its own.
 part expressions, helpers, outside, results, statements
 
-import /src/code { Action, Address, Branch, Case, Formula, Operand, Slot, Test }
+import /src/code { Action, Address, Branch, Case, Formula, Operand, Rescue, Slot, Test }
 import /src/flow
 import /src/model { Escape, Origin }
 import /src/syntax { ExpressionId, File, FunctionId, Label, VariableId }
@@ -98,11 +98,13 @@ fn Lowering.function_body(edit self, id: FunctionId, caller: Caller?) -> List<Re
 
   outer_copies = copy @copies
   for field in caller?.fields else [] { @declare_copy(function.line, field) }
+  flags = List.filled_by(function.recoveries, _ => @temporary(function.line, :value(:number(0))))
   @draft.context.frames.push(Frame {
     function: id,
     ends_caller: caller?.ends_caller,
     is_followed: caller is not none,
     has_results: caller?.results.is_empty() == false,
+    flags,
   })
 
   @block(function.body)
@@ -251,15 +253,22 @@ fn Lowering.finish_if(edit self, line: Int, slot: Slot) {
 // A Goexit ends all of its goroutine's calls. A panic ends them as far as one that recovers, or
 // else it ends the program.
 fn Lowering.unwind(edit self, line: Int, is_panic: Bool) {
-  var ended = copy @draft.context.frames
-  if is_panic {
-    rescuer = ended.find_last_where(frame => frame.recovers) else return @draft.emit(line, :exit)
-    @rescuers.put(ended[rescuer].function)
-    @let_out_named(ended[rescuer])
-    ended.remove_range(0, rescuer + 1)
-  }
+  if not is_panic { return @end_calls(line, 0) }
+  rescuer = @draft.context.frames.find_last_where(frame => frame.recoveries > 0)
+    else return @draft.emit(line, :exit)
+  @recover(line, rescuer)
+}
 
-  for slot in ended.filter_map(frame => frame.ends_caller) {
+fn Lowering.recover(edit self, line: Int, rescuer: Size) {
+  frame = copy @draft.context.frames[rescuer]
+  @rescuers.put(frame.function)
+  @let_out_named(frame)
+  @end_calls(line, rescuer + 1)
+}
+
+// Ends the innermost call, and the caller of each from this depth on.
+fn Lowering.end_calls(edit self, line: Int, depth: Size) {
+  for slot in @draft.context.frames[depth..].filter_map(frame => frame.ends_caller) {
     @draft.note_write(line, slot)
     @draft.emit(line, :assign(slot, :value(:number(1))))
   }
@@ -267,8 +276,25 @@ fn Lowering.unwind(edit self, line: Int, is_panic: Bool) {
   @draft.emit(line, :finish)
 }
 
+// Emits an action, with a way on for each call that could recover if it panics.
+fn Lowering.step(edit self, line: Int, action: Action) {
+  at = @draft.current
+  @draft.emit(line, action)
+  if not flow.may_panic(action) { return }
+  for depth in reverse 0..@draft.context.frames.size {
+    Frame { flags, recoveries, .. } = copy @draft.context.frames[depth]
+    if recoveries == 0 { continue }
+    next = @draft.label()
+    rescues = flags[..recoveries].map(flag => Rescue { flag, next })
+    @draft.code[at].rescues.append(rescues)
+    detour = @begin_detour(next, @draft.context)
+    @recover(line, Size(depth))
+    @end_detour(detour)
+  }
+}
+
 fn Lowering.operate(edit self, line: Int, callee: syntax.Callee, arguments: [Operand]) {
-  @draft.emit(line, match callee {
+  @step(line, match callee {
     :close => :close(arguments[0])
     :add => :add(arguments[0], arguments[1])
     :wait => :wait(arguments[0])

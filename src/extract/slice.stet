@@ -13,7 +13,7 @@ pub type Slice {
 fn keep_writers(code: [Instruction], writers: Map<Slot, List<Address>>, edit is_kept: List<Bool>) {
   var needed = Set<Slot>(), done = 0
   for at, instruction in code {
-    if is_kept[at] { needed.extend(flow.reads(instruction.action)) }
+    if is_kept[at] { needed.extend(flow.needs(instruction)) }
   }
 
   while done < needed.size {

@@ -23,9 +23,13 @@ fn Lowering.statement(edit self, statement: syntax.Statement) {
     :go(call) => _ = @call(call, :concurrent)
     :defer(call, recovers) => {
       _ = @call(call, :deferred)
-      edit frames = @draft.context.frames
-      @deferring.put(frames[frames.size - 1].function)
-      if recovers { frames[frames.size - 1].recovers = true }
+      innermost = @draft.context.frames.size - 1
+      frame = copy @draft.context.frames[innermost]
+      @deferring.put(frame.function)
+      if recovers {
+        @draft.emit(line, :assign(frame.flags[frame.recoveries], :value(:number(1))))
+        @draft.context.frames[innermost].recoveries += 1
+      }
     }
     :choose(condition, then, otherwise) => {
       (yes, no, end) = (@draft.label(), @draft.label(), @draft.label())
@@ -148,7 +152,7 @@ fn Lowering.select(edit self, line: Int, clauses: [syntax.Clause], fallback: syn
   }
 
   (otherwise, end) = (@draft.label(), @draft.label())
-  @draft.emit(line, :select(cases, if fallback is none { none } else { otherwise }))
+  @step(line, :select(cases, if fallback is none { none } else { otherwise }))
   for i, clause in clauses {
     @draft.place(cases[i].next)
     if clause.targets.first() is some(target) { @store(clause.line, target, :value(:unknown)) }
