@@ -1317,3 +1317,49 @@ test "a recovered panic is no fault, and doesn't hide a leak" with scenarios {
     expect run_command("recover.go") == CommandResult { exit_code: 1, stdout }
   })
 }
+
+test "a change to an inner map gives it a new count, and filling an inner list doesn't"
+    with scenarios {
+  source = `
+    package p
+
+    func notify(subs map[string]map[int]bool, topic string, gone int) {
+      done := make(chan int)
+      for id := range subs[topic] {
+        go func() { done <- id }()
+      }
+      delete(subs[topic], gone)
+      for range subs[topic] {
+        <-done
+      }
+    }
+
+    func fillRow(grid [][]int, x int) {
+      done := make(chan int)
+      for y := range grid[x] {
+        go func() { grid[x][y] = load(); done <- 1 }()
+      }
+      for range grid[x] {
+        <-done
+      }
+    }
+    `
+  stdout = """
+    inner.go:3: notify: can strand a worker, with len(subs[topic]) = 2, len(subs[topic]) (as of line 8) = 1
+        1. line 4: notify makes `done` with no buffer
+        2. line 6: notify starts worker 1
+        3. line 6: notify starts worker 2
+        4. line 6: worker 1 sends on `done`, and notify receives it at line 10
+        5. line 6: worker 1 returns
+        6. line 12: notify returns
+      stranded: worker 2 waits forever at line 6 to send on `done`
+      no remedy: even a buffer of 1000 on `done` leaves a fault
+    inner.go:14: fillRow: nobody is stranded on `done`, with len(grid[x]) from 1 to 3
+    2 functions: 1 with a fault, 1 with no fault found.
+
+    """
+  with_tool(() => {
+    write_file("inner.go", source)
+    expect run_command("inner.go") == CommandResult { exit_code: 1, stdout }
+  })
+}
