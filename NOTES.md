@@ -63,6 +63,8 @@ Counts
 - A range over a string has the count `len([]rune(s))`, which is cut down to `len(s)`. Sums and comparisons of strings and floats aren't worked out.
 - Constants and the lengths of arrays keep their values, so a function with hundreds of workers may be inconclusive. So is one that starts workers in an open-ended loop, unless a fault turns up.
 - Files are read one at a time, so a constant from another file is a count. Fields and calls with the same text are the same count, unless it's over 100 bytes long, or a variable in it holds something else by then. A variable does once it or an item of it is assigned, or `&` passes its address, and two that were each given a call's result differ. Each receive is a count of its own.
+- A map or a list inside another, or behind a `*`, gets a new count wherever a flat one would. That's for all code that's written after the change, unless the function returns straight after it. Any two indexes may be the same, unless they're different literals.
+- Assigning an item of a list keeps its length, and assigning one of a map doesn't. If the file doesn't show which it is, it's taken for a list.
 - A count whose variable is reassigned, or has the name of an earlier one, is named with a line, as in `n (as of line 4)`.
 
 The model

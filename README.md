@@ -91,6 +91,9 @@ caller's own receiver. Every answer is about that model:
 - Two variables that are given results of the same call have separate counts. So does a list that
   an open-ended loop has filled, whatever ended the loop. A list that a worker or a function value
   assigns has no one length. Each of these can give a false alarm.
+- Assigning an item, as in `m[k] = v`, gives a map a new count and leaves a list's alone. If the file
+  doesn't show which it is, as when its type is declared in another file, it's taken for a list. So a
+  leak that needs such a map to grow is passed.
 - Integers don't wrap, so a loop such as `for i := uint(2); i >= 0; i--` is taken to end.
 - A goroutine that can never move again is stranded if the program can go on forever, even though it
   might also exit. But other functions are taken to return, and a loop that has an ordinary way out
@@ -190,6 +193,8 @@ Besides the jobs that are named above: that the rules are Go's, following helper
   filled, `recover`, and what helpers are given and return.
 - src/extract/lists.tests crosses ways to fill a list with ways to leave its loop. services.tests,
   beside it, compares the report on a loop that may exit with the report on one that can't.
+- src/extract/items.tests holds the verdicts on a map or a list inside another against those on a
+  flat one.
 - Other Go has only examples. That includes nil channels and a `defer` in a loop.
 - test/real_go.sh applies remedies and runs them in real Go.
 

@@ -347,6 +347,16 @@ func (c *converter) typeOf(e ast.Expr) types.Type {
 	return nil
 }
 
+// containerType also knows an item's type from that of what it's in, where go/types gave up.
+func (c *converter) containerType(e ast.Expr) types.Type {
+	if item, isItem := ast.Unparen(e).(*ast.IndexExpr); isItem && c.typeOf(e) == nil {
+		if outer, hasItems := c.containerType(item.X).(interface{ Elem() types.Type }); hasItems {
+			return outer.Elem().Underlying()
+		}
+	}
+	return c.typeOf(e)
+}
+
 // onlyType returns the underlying type that a constraint such as `~[]E` allows, if there's just one.
 func onlyType(constraint types.Type) types.Type {
 	switch kind := constraint.Underlying().(type) {
@@ -585,6 +595,8 @@ func (c *converter) form(e ast.Expr) Form {
 		} else if c.isSlice(e.Type) && !slices.ContainsFunc(e.Elts, isKeyed) {
 			return FormList{c.made(e, FormNumber{len(e.Elts)}), c.expressions(e.Elts)}
 		}
+	case *ast.IndexExpr, *ast.StarExpr:
+		return FormItem{c.parts(e)}
 	case *ast.SliceExpr:
 		return c.subslice(e)
 	case *ast.CallExpr:
@@ -1175,7 +1187,7 @@ func (b *block) target(e ast.Expr) Target {
 		return TargetExisting{b.made(name, FormVariable{b.variable(name)})}
 	}
 	if entry, isIndex := ast.Unparen(e).(*ast.IndexExpr); isIndex {
-		if _, isMap := b.typeOf(entry.X).(*types.Map); isMap {
+		if _, isMap := b.containerType(entry.X).(*types.Map); isMap {
 			insertion := FormCall{CalleeOther{b.made(e, FormOther{})}, []Int{b.changed(entry.X), b.expression(entry.Index)}}
 			return TargetExisting{b.made(e, insertion)}
 		}

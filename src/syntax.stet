@@ -53,6 +53,7 @@ pub type Form =
   | boxed(ExpressionId)    // A pointer variable, or the like, that's returned as an error.
   | variable(VariableId)
   | field(parts: List<ExpressionId>)  // A field or a package-level name, known by its text.
+  | item(parts: List<ExpressionId>)   // `xs[i]` or `*p`. What it's in comes first.
   | length(ExpressionId)
   | capacity(ExpressionId)
   | arithmetic(operator: Operator, left: ExpressionId, right: ExpressionId)

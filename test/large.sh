@@ -35,6 +35,9 @@ echo 'for range 20000 { d := make(chan int); go func() { d <- 1 }(); <-d }; <-c'
 { echo 'var xs []int; for {'; repeat 3000 'if a() { break }; xs = append(xs, 1)'; echo '}'
   echo 'for range xs { go func() { c <- 1 }() }; for range xs { <-c }'; } |
   expect 0 'nobody is stranded'
+{ echo 'var g [][]map[int]int; for range g[i][j] { go func() { c <- 1 }() }'
+  repeat 3000 'if len(g[j]) > 0 { delete(g[j][i], 1) }'; echo 'for range g[i][j] { <-c }'; } |
+  expect 1 'len(g[i][j]) (as of line 3002)'
 
 # Ends f, and declares a function with this body below 100,000 comment lines and a mark.
 marked() {

@@ -19,8 +19,9 @@ pub data Point { at: Address, line: Int }
 pub data Spelling {
   text: Text,
   parts: List<Identity>,
-  since: Point,   // When the last of its parts was set.
-  helper: Text?,  // That caller, if it's a helper.
+  variables: List<Slot>,  // Those that it names, in order.
+  since: Point,           // When the last of its parts was set.
+  helper: Text?,          // That caller, if it's a helper.
 }
 
 pub data Variable {

@@ -91,23 +91,38 @@ fn Lowering.argument(edit self, id: ExpressionId) -> Argument {
 // the variable during the call, as json.Unmarshal does, and not to keep the address.
 fn Lowering.pass(edit self, argument: Argument, to: ExpressionId, timing: Timing) {
   file = @file
-  Argument { id, operand, .. } = argument
-  @draft.escape(operand, file.expressions[id].line, "is passed to `{file.expressions[to].text}`")
+  Argument { id, operand, mentions } = argument
+  line = file.expressions[id].line
+  @draft.escape(operand, line, "is passed to `{file.expressions[to].text}`")
   :address(inner) = file.expressions[id].form else return
-  if operand is :slot(slot) and file.expressions[inner].form is (:variable(_) | :field(_)) {
-    @draft.note_write(file.expressions[id].line, slot)
-    @draft.forget(file.expressions[id].line, slot)
+  syntax.Expression { text, form, .. } = file.expressions[inner]
+  if form is :item(_) { @change_item(line, text, mentions, timing) }
+  if operand is :slot(slot) and form is (:variable(_) | :field(_)) {
+    @change_item(line, "{text}[]", mentions, timing)
+    @draft.note_write(line, slot)
+    @draft.forget(line, slot)
 
     // After `go` or `defer`, the call comes at a time that the model doesn't have.
     if timing is not :now { @draft.variables[slot].is_untracked = true }
   }
 }
 
-fn Lowering.keep_address(edit self, line: Int, of: ExpressionId, operand: Operand) {
+fn Lowering.keep_address(
+  edit self,
+  line: Int,
+  of: ExpressionId,
+  operand: Operand,
+  mentions: [Slot],
+) {
   @draft.escape(operand, line, "has its address taken")
-  if operand is :slot(slot) and @file.expressions[of].form is :variable(_) {
-    @draft.variables[slot].is_untracked = true
+  file = @file
+  slot = match (file.expressions[of].form, operand) {
+    (:variable(_), :slot(variable)) => variable
+    (:item(_), _) => @outside_slot(file.expressions[of].text, mentions)
+    else => return
   }
+
+  @draft.variables[slot].is_untracked = true
 }
 
 // Emits whatever the expression does, and returns its value.
@@ -173,7 +188,7 @@ fn Lowering.formula(edit self, id: ExpressionId) -> Formula {
     }
     :address(of) => {
       operand = @operand(of)
-      @keep_address(line, of, operand)
+      @keep_address(line, of, operand, copy @mentions[first_mention..])
     }
     :closure(function) => @pass_on(function)
     :call(_, _) => {
@@ -191,7 +206,9 @@ fn Lowering.formula(edit self, id: ExpressionId) -> Formula {
       results = @results.get(call) else panic("the first result has made the call")
       return :value(results.get(position) else :unknown)
     }
-    :other(parts) => for part in parts { @escape(part, "is used in `{expression.text}`") }
+    :item(parts) | :other(parts) => for part in parts {
+      @escape(part, "is used in `{expression.text}`")
+    }
   }
 
   :value(:unknown)

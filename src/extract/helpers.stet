@@ -45,7 +45,7 @@ fn Lowering.hand_over(edit self, argument: Argument) -> Given {
   spelling: Spelling? = if has_name { @spell(text, argument.mentions) } else { none }
   var operand = argument.operand
   if form is :address(inner) {
-    @keep_address(line, inner, operand)
+    @keep_address(line, inner, operand, argument.mentions)
     operand = :unknown
   } else if operand is :unknown and has_name {
     slot = @outside_slot(text, argument.mentions)

@@ -98,3 +98,16 @@ test "the items of an inner list are new once one is assigned" {
   change = each("", "deep[i][j] = other()")
   expect passes("Job", "", "{first}; {change}; {second}") == change.is_empty()
 }
+
+test "an inner map is known for one by the result that it's in" {
+  source = `
+    func (s *S) f(k ID) {
+      c, m := make(chan int), s.all(k)
+      for range m[k] { go func() { c <- 1 }() }
+      m[k][k] = true
+      for range m[k] { <-c }
+    }
+    func (s *S) all(ID) map[ID]map[ID]bool { return nil }
+    `
+  expect report_on(source)[0].starts_with("can strand a worker")
+}

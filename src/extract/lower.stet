@@ -1,7 +1,7 @@
 // Turns a function's syntax into instructions. A function literal that's called on the spot, or by
 // `go` or `defer`, becomes part of the same code, and so does a helper that's followed. A literal
 // that's passed on is a function of its own.
-part expressions, helpers, outside, results, statements
+part expressions, helpers, items, outside, results, statements
 
 import /src/code { Action, Address, Branch, Case, Formula, Operand, Rescue, Slot, Test }
 import /src/flow
@@ -11,6 +11,7 @@ import ./draft { Context, Draft, Frame, Input, Point, Spelling, Time }
 import ./escapes
 import ./identity { Identity }
 import ./lists
+import ./paths { Path }
 import ./rename
 
 // Each call of a helper gets its own copy, so helpers that call each other can grow exponentially.
@@ -29,8 +30,13 @@ type Lowering {
   draft: Draft = Draft {},
   slots: Map<VariableId, Slot> = Map(),
   outside: Map<Identity, Slot> = Map(),
-  copies: Map<Slot, Slot> = Map(),  // Of fields, by the calls that are in progress.
+  copies: Map<Slot, Slot> = Map(),     // Of fields, by the calls that are in progress.
   prologue: List<(Point, Slot)> = [],  // Each outside value, and where it dates from.
+  changes: Changes = Map(),
+  deferred_changes: List<Change> = [],  // Those of the calls that are in progress.
+  uses: Map<Slot, Set<Use>> = Map(),  // By the variable that each item is in.
+  first_uses: Map<Slot, Time> = Map(),  // Of each item's value.
+  open_loops: List<Time> = [],  // When each loop around this code began, in any call.
   mentions: List<Slot> = [],  // The variables that the innermost function has named, in order.
   sites: Map<ExpressionId, code.Site> = Map(),
   labels: Map<Label, Address> = Map(),  // Those of the innermost function.
@@ -107,7 +113,9 @@ fn Lowering.function_body(edit self, id: FunctionId, caller: Caller?) -> List<Re
     flags,
   })
 
+  first_change = @deferred_changes.size
   @block(function.body)
+  @repeat_deferred_changes(first_change)
   _ = @draft.context.frames.pop()
   @draft.emit(function.last_line, :finish)
   @copies = outer_copies
@@ -128,6 +136,7 @@ fn Lowering.begin_detour(edit self, entry: Address, take context: Context) -> De
 }
 
 fn Lowering.end_detour(edit self, take detour: Detour) {
+  if @draft.context.goroutine != detour.context.goroutine { @race_with(@draft.context.goroutine) }
   @draft.context = detour.context
   @draft.place(detour.resume)
 }

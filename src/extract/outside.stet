@@ -14,6 +14,7 @@ fn Lowering.as_written(self, text: Str, mentions: [Slot]) -> Spelling {
   Spelling {
     text,
     parts: mentions.map(slot => @draft.variables[slot].identity),
+    variables: mentions,
     since: points.max_by(point => point.at) else Point { at: 0, line: @first_line },
     helper: @draft.context.helper,
   }
@@ -22,16 +23,18 @@ fn Lowering.as_written(self, text: Str, mentions: [Slot]) -> Spelling {
 // Puts what each parameter was given in its place, unless that would make the text too long.
 fn Lowering.spell(self, text: Str, mentions: [Slot]) -> Spelling {
   var arguments = Map<Text, Text>(), parts = List<Identity>(), points = List<Point>()
-  var helpers = List<Text?>()
+  var helpers = List<Text?>(), variables = List<Slot>()
   for slot in mentions {
     variable = @draft.variables[slot]
     points.push(variable.argument?.since else variable.last_set)
     if variable.argument is some(argument) {
       arguments[variable.name] = argument.text
       parts += argument.parts
+      variables += argument.variables
       helpers.push_unique(argument.helper)
     } else {
       parts.push(variable.identity)
+      variables.push(slot)
       if not variable.is_outside { helpers.push_unique(@draft.context.helper) }
     }
   }
@@ -40,7 +43,8 @@ fn Lowering.spell(self, text: Str, mentions: [Slot]) -> Spelling {
   renamed = rename.with_arguments(text, arguments)
   if renamed.size > longest_text { return @as_written(text, mentions) }
   since = points.max_by(point => point.at) else panic("a parameter is mentioned")
-  Spelling { text: renamed, parts, since, helper: if helpers is [only] { only } else { none } }
+  helper = if helpers is [only] { only } else { none }
+  Spelling { text: renamed, parts, variables, since, helper }
 }
 
 fn Lowering.identity_of(edit self, spelling: Spelling) -> Identity {
@@ -49,11 +53,11 @@ fn Lowering.identity_of(edit self, spelling: Spelling) -> Identity {
 
 // The identity of an expression that has just been written, whose mentions begin at `first`.
 fn Lowering.identify(edit self, text: Str, first: Size) -> Identity {
-  @identity_of(@spell(text, @mentions[first..]))
+  @identity_of(@as_changed(@spell(text, @mentions[first..])))
 }
 
 fn Lowering.outside_slot(edit self, text: Str, mentions: [Slot]) -> Slot {
-  spelling = @spell(text, mentions)
+  spelling = @as_changed(@spell(text, mentions))
   identity = @identity_of(spelling)
   var slot = @outside.get(identity) else @declare_outside(spelling)
   @outside[identity] = slot
@@ -66,6 +70,7 @@ fn Lowering.outside_slot(edit self, text: Str, mentions: [Slot]) -> Slot {
     for part in mentions { @draft.variables[part].deferred_uses.push_unique(slot) }
   }
 
+  @note_use(slot, spelling)
   slot
 }
 

@@ -20,7 +20,7 @@ fn token_end(text: Str, start: Size) -> Size {
   at
 }
 
-fn tokens_of(text: Str) -> List<Str> {
+pub fn tokens_of(text: Str) -> List<Str> {
   var tokens = List<Str>(), at: Size = 0
   while at < text.size {
     end = token_end(text, at)

@@ -4,7 +4,15 @@ fn Lowering.block(edit self, block: [syntax.StatementId]) {
   max_depth deepest_nesting
 
   file = @file
-  for id in block { @statement(file.statements[id]) }
+  var earlier: Changes? = none
+  for at, id in block {
+    begins_run = at == 0 or not is_straight(file.statements[block[at - 1]])
+    if begins_run and @leads_to_end(block[at..]) { earlier = @changes }
+    @statement(file.statements[id])
+    if not is_straight(file.statements[id]) and earlier.take() is some(changes) {
+      @changes = changes
+    }
+  }
 }
 
 fn Lowering.address_of(edit self, label: Label) -> Address {
@@ -74,7 +82,7 @@ fn Lowering.assign(edit self, line: Int, targets: [syntax.Target], values: [Expr
 
     @name_result(formulas[i], target)
     @store(line, target, formulas[i])
-    if file.expressions[values[i]].form is (:number(_) | :address(_) | :other([_, ..])) {
+    if file.expressions[values[i]].form is (:number(_) | :address(_) | :item(_) | :other([_, ..])) {
       @declared_as(target, identities[i])
     }
   }
@@ -92,13 +100,13 @@ fn Lowering.name_of(self, target: syntax.Target) -> Text? {
 fn Lowering.place(edit self, id: ExpressionId) -> Formula {
   file = @file
   syntax.Expression { line, text, form } = file.expressions[id]
-  :other(parts) = form else return @formula(id)
-  for i, part in parts {
-    operand = @operand(part)
-    @draft.escape(operand, line, "is used in `{text}`")
-    if i == 0 and operand is :slot(whole) { @draft.note_change(line, whole) }
-  }
-
+  :item(parts) = form else return @formula(id)
+  first_mention = @mentions.size
+  var operands = List<Operand>()
+  for part in parts { operands.push(@operand(part)) }
+  for operand in operands { @draft.escape(operand, line, "is used in `{text}`") }
+  @change_item(line, text, copy @mentions[first_mention..])
+  if operands[0] is :slot(whole) { @draft.note_change(line, whole) }
   :value(:unknown)
 }
 
@@ -173,6 +181,7 @@ fn Lowering.begin_loop(edit self) -> OpenLoop {
   outer = @draft.context
   @draft.context.is_repeated = true
   @draft.context.loop_start = outer.loop_start else @draft.now()
+  @open_loops.push(@draft.now())
   @draft.place(head)
   OpenLoop { head, body, end, outer }
 }
@@ -181,6 +190,7 @@ fn Lowering.end_loop(edit self, take open: OpenLoop) {
   @draft.jump(open.head)
   @draft.place(open.end)
   @draft.context = open.outer
+  _ = @open_loops.pop()
 }
 
 fn Lowering.repeat(edit self, line: Int, repeat: syntax.Loop) {
@@ -224,6 +234,7 @@ fn Lowering.count(edit self, line: Int, range: syntax.Range) {
   first_mention = @mentions.size
   over = @amount(range.over)
   whole = @identify(text, first_mention)
+  changes = @changes_to(@spell("{text}[]", @mentions[first_mention..]))
   @draft.escape(over, line, "is ranged over in a way that isn't understood")
   var rounds = @temporary(line, if range.kind is :integer { :value(over) } else { :length(over) })
   if range.kind is :other { @draft.untyped_rounds.put(rounds) }
@@ -244,12 +255,12 @@ fn Lowering.count(edit self, line: Int, range: syntax.Range) {
   @store(line, range.key, :value(key))
   @store(line, range.value, :value(:unknown))
 
-  // Two ranges over the same thing meet the same items.
-  for (target, role) in [(range.key, "a key of"), (range.value, "an item of")] {
-    identity = @draft.identities.of(role, [whole])
-    @declared_as(target, identity)
-  }
-
+  // Two ranges over the same thing meet the same items, unless one has changed.
+  key_identity = @draft.identities.of("a key of", [whole])
+  item_identity =
+    @draft.identities.of("an item of", [whole] + changes.map(change => change.identity))
+  @declared_as(range.key, key_identity)
+  @declared_as(range.value, item_identity)
   @block(range.body)
   @draft.emit(line, :assign(index, :arithmetic(:add, :slot(index), :number(1))))
   @end_loop(open)
