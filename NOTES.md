@@ -20,6 +20,7 @@ None.
 14. A function with an accepted fault is never said to strand nobody, or counted as having no fault found.
 15. A recommended size names every count that the need changed with.
 16. In a function with counts, I'm never told that nobody is stranded on a channel that no tried count made.
+17. A known wait group that a function waits for is followed, or named as unchecked, unless its fault is accepted.
 
 ## Other rules
 Findings

@@ -15,6 +15,9 @@ pub data Origin {
   escape: Escape? = none,
 }
 
+// A wait group from outside that isn't followed, with the line of its first wait.
+pub data SharedGroup { name: Text, line: Int }
+
 // A number that the function doesn't fix, such as `len(sizes)`.
 pub data Count {
   name: Text,
@@ -32,6 +35,7 @@ pub data Model {
   code: List<Instruction>,
   origins: Map<Site, Origin>,
   counts: List<Count>,
+  shared_groups: List<SharedGroup> = [],
   buffers: Map<Site, Sizing> = Map(),  // These replace the sizes in the source.
 }
 

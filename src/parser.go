@@ -29,6 +29,7 @@ type converter struct {
 	// Imports aren't read, so types are only hints. Names are resolved by the parser, which
 	// needs no types.
 	info           *types.Info
+	checked        *types.Package
 	variables      map[*ast.Object]Int
 	helpers        map[*ast.Object]helper          // The literals of variables that are only ever called.
 	otherUses      map[*ast.Object]int             // How often each name appears without being called.
@@ -69,7 +70,8 @@ func Parse(source []byte) (File, error) {
 		return File{}, err
 	}
 
-	c := &converter{source: source, positions: positions, tree: tree, info: inferTypes(files, tree)}
+	c := &converter{source: source, positions: positions, tree: tree}
+	c.checked, c.info = inferTypes(files, tree)
 	c.variables, c.helpers, c.otherUses = map[*ast.Object]Int{}, map[*ast.Object]helper{}, countOtherUses(tree)
 	c.findChannels()
 	c.written, c.returnedErrors = map[*ast.Object]ast.Expr{}, map[*ast.Object]bool{}
@@ -177,9 +179,10 @@ func (c *converter) leadingToMake(all []declared) map[Int]bool {
 
 // needsNoChannel reports whether a call may be followed though its caller makes no channel.
 func (c *converter) needsNoChannel(call *ast.CallExpr) bool {
-	_, isHelper := c.helperOf(call.Fun)
+	helper, isHelper := c.helperOf(call.Fun)
 	return isHelper && (slices.ContainsFunc(c.resultsOf(call), c.isChannelType) ||
-		slices.ContainsFunc(typesOf(c, call.Args), isGroupPointer))
+		slices.ContainsFunc(typesOf(c, call.Args), isGroupPointer) ||
+		slices.ContainsFunc(names(helper.Type.Params), func(name *ast.Ident) bool { return c.holdsGroup(name) }))
 }
 
 // reject reports a mistake that go/parser leaves to the compiler.
@@ -189,7 +192,7 @@ func (c *converter) reject(node ast.Node, message string) {
 	}
 }
 
-func inferTypes(files *token.FileSet, tree *ast.File) *types.Info {
+func inferTypes(files *token.FileSet, tree *ast.File) (*types.Package, *types.Info) {
 	info := &types.Info{
 		Types: map[ast.Expr]types.TypeAndValue{},
 		Defs:  map[*ast.Ident]types.Object{},
@@ -197,8 +200,8 @@ func inferTypes(files *token.FileSet, tree *ast.File) *types.Info {
 	}
 	// Errors are expected, since the rest of the package and its imports are missing.
 	config := types.Config{Importer: syncOnly{files}, Error: func(error) {}}
-	_, _ = config.Check("", files, []*ast.File{tree}, info)
-	return info
+	checked, _ := config.Check("", files, []*ast.File{tree}, info)
+	return checked, info
 }
 
 // syncOnly supplies just enough of package sync for a wait group to be recognized.
@@ -222,20 +225,6 @@ func isGroup(t types.Type) bool {
 func isGroupPointer(t types.Type) bool {
 	pointer, isPointer := t.(*types.Pointer)
 	return isPointer && isGroup(pointer.Elem())
-}
-
-// groupMethod returns the receiver and the name of a wait group's method, or nil and "".
-func (c *converter) groupMethod(call *ast.CallExpr) (ast.Expr, string) {
-	if method, isMethod := ast.Unparen(call.Fun).(*ast.SelectorExpr); isMethod {
-		receiver := c.info.TypeOf(method.X)
-		if pointer, isPointer := receiver.(*types.Pointer); isPointer {
-			receiver = pointer.Elem()
-		}
-		if isGroup(receiver) {
-			return method.X, method.Sel.Name
-		}
-	}
-	return nil, ""
 }
 
 func countOtherUses(tree *ast.File) map[*ast.Object]int {
@@ -570,13 +559,19 @@ func (c *converter) form(e ast.Expr) Form {
 	if value := c.info.Types[e].Value; value != nil {
 		return constantForm(value)
 	}
+	switch e.(type) {
+	case *ast.Ident, *ast.SelectorExpr:
+		if isGroup(c.declaredType(e)) {
+			return FormOther{[]Int{c.made(e, c.referTo(e))}} // The model can't follow a copy.
+		} else if c.holdsGroup(e) {
+			return c.referTo(e)
+		}
+	}
 	switch e := e.(type) {
 	case *ast.BasicLit:
 		return constantForm(constant.MakeFromLiteral(e.Value, e.Kind, 0))
 	case *ast.Ident:
-		if c.isLocal(e) && isGroup(c.info.TypeOf(e)) {
-			return FormOther{[]Int{c.made(e, c.referTo(e))}} // The model can't follow a copy.
-		} else if c.isLocal(e) {
+		if c.isLocal(e) {
 			return FormVariable{c.variable(e)}
 		} else if e.Obj == nil && e.Name == "nil" {
 			return FormNil{}
@@ -612,7 +607,7 @@ func (c *converter) form(e ast.Expr) Form {
 				return binary(e.Op, c.made(e, FormNumber{0}), c.expression(e.X))
 			}
 		case token.AND:
-			if isGroup(c.info.TypeOf(e.X)) {
+			if isGroup(c.declaredType(e.X)) {
 				return c.referTo(e.X)
 			}
 			return FormAddress{c.expression(e.X)}
@@ -748,11 +743,9 @@ func (c *converter) call(e *ast.CallExpr) Form {
 	case name == "new" && count == 1 && isGroup(c.info.TypeOf(e.Args[0])):
 		return FormMakeGroup{}
 	case method == "Add" && count == 1:
-		return FormCall{CalleeAdd{}, []Int{c.made(group, c.referTo(group)), c.expression(e.Args[0])}}
-	case method == "Done":
-		return c.addTo(group, -1)
-	case method == "Wait":
-		return FormCall{CalleeWait{}, []Int{c.made(group, c.referTo(group))}}
+		return c.groupCall(group, GroupMethodAdd, c.expression(e.Args[0]))
+	case method == "Done" || method == "Wait":
+		return c.groupCall(group, groupMethods[method])
 	case c.makesChannel(e) && count == 1:
 		return FormMakeChannel{c.made(e, FormNumber{0})}
 	case c.makesChannel(e):
@@ -837,18 +830,6 @@ func (c *converter) isPointer(e ast.Expr) bool {
 	return hasStar
 }
 
-// referTo converts a wait group that's used in place. In the model, its variable is a reference.
-func (c *converter) referTo(group ast.Expr) Form {
-	if name, isName := ast.Unparen(group).(*ast.Ident); isName && c.isLocal(name) {
-		return FormVariable{c.variable(name)}
-	}
-	return c.form(ast.Unparen(group))
-}
-
-func (c *converter) addTo(group ast.Expr, amount Int) Form {
-	return FormCall{CalleeAdd{}, []Int{c.made(group, c.referTo(group)), c.made(group, FormNumber{amount})}}
-}
-
 func isVariadic(signature *ast.FuncType) bool {
 	for _, field := range signature.Params.List {
 		if _, hasDots := field.Type.(*ast.Ellipsis); hasDots {
@@ -871,6 +852,8 @@ func (c *converter) function(name string, receiver *ast.FieldList, signature *as
 		function.Parameters = append(function.Parameters, c.variable(parameters[i]))
 		if c.isChannelType(declared) {
 			function.ChannelParameters = append(function.ChannelParameters, i)
+		} else if c.holdsGroup(parameters[i]) && !isGroup(c.info.TypeOf(declared)) {
+			function.GroupParameters = append(function.GroupParameters, i)
 		}
 	}
 	function.Copied = c.copiedFields(parameters, body)
@@ -1006,6 +989,83 @@ func (c *converter) zero(name ast.Expr, declared ast.Expr) Int {
 		form = FormNil{}
 	}
 	return c.made(name, form)
+}
+
+// Wait groups
+
+var groupMethods = map[string]GroupMethod{"Add": GroupMethodAdd, "Done": GroupMethodDone, "Wait": GroupMethodWait}
+
+// member finds a field or a method of what an expression holds, or returns nil.
+func (c *converter) member(holder ast.Expr, name string) (found types.Object) {
+	if kind := c.typeOf(holder); kind != nil {
+		found, _, _ = types.LookupFieldOrMethod(kind, true, c.checked, name)
+	}
+	return found
+}
+
+// declaredType is like typeOf, but it keeps a type's name. It's nil if that isn't known.
+func (c *converter) declaredType(e ast.Expr) types.Type {
+	if known := c.info.TypeOf(e); known != nil && known != types.Typ[types.Invalid] {
+		return known
+	} else if written := c.writtenType(e); written != nil {
+		return c.info.TypeOf(written)
+	} else if field, isField := ast.Unparen(e).(*ast.SelectorExpr); isField {
+		if found := c.member(field.X, field.Sel.Name); found != nil {
+			return found.Type()
+		}
+	}
+	return nil
+}
+
+// holdsGroup reports whether a value is a wait group, or points to one.
+func (c *converter) holdsGroup(e ast.Expr) bool {
+	kind := c.declaredType(e)
+	return isGroup(kind) || isGroupPointer(kind)
+}
+
+func (c *converter) embedsGroup(holder ast.Expr) bool {
+	field, isField := c.member(holder, "WaitGroup").(*types.Var)
+	return isField && field.Embedded() && (isGroup(field.Type()) || isGroupPointer(field.Type()))
+}
+
+// groupMethod returns the receiver and the name of a wait group's method, or nil and "".
+func (c *converter) groupMethod(call *ast.CallExpr) (ast.Expr, string) {
+	if method, isMethod := ast.Unparen(call.Fun).(*ast.SelectorExpr); isMethod {
+		_, isHelper := c.helperOf(method)
+		isPromoted := c.embedsGroup(method.X) && c.info.Uses[method.Sel] == nil && c.member(method.X, method.Sel.Name) == nil
+		if !isHelper && (isPromoted || c.holdsGroup(method.X)) {
+			return method.X, method.Sel.Name
+		}
+	}
+	return nil, ""
+}
+
+// referTo converts a wait group that's used in place. In the model, its variable is a reference.
+func (c *converter) referTo(group ast.Expr) Form {
+	switch group := ast.Unparen(group).(type) {
+	case *ast.Ident:
+		if c.isLocal(group) {
+			return FormVariable{c.variable(group)}
+		}
+		return FormGroupField{Name: group.Name}
+	case *ast.SelectorExpr:
+		return FormGroupField{c.text(group), []Int{c.expression(group.X)}}
+	case *ast.StarExpr:
+		if c.holdsGroup(group.X) {
+			return c.referTo(group.X)
+		}
+	}
+	return c.form(ast.Unparen(group))
+}
+
+func (c *converter) groupCall(receiver ast.Expr, method GroupMethod, arguments ...Int) Form {
+	var group Form
+	if c.embedsGroup(receiver) {
+		group = FormGroupField{c.text(receiver) + ".WaitGroup", []Int{c.expression(receiver)}}
+	} else {
+		group = c.referTo(receiver)
+	}
+	return FormCall{CalleeGroup{method, true}, append([]Int{c.made(ast.Unparen(receiver), group)}, arguments...)}
 }
 
 // Errors
@@ -1186,6 +1246,9 @@ func (b *block) target(e ast.Expr) Target {
 		}
 		return TargetExisting{b.made(name, FormVariable{b.variable(name)})}
 	}
+	if _, isField := ast.Unparen(e).(*ast.SelectorExpr); (isName || isField) && b.holdsGroup(e) {
+		return TargetExisting{b.made(e, b.referTo(e))}
+	}
 	if entry, isIndex := ast.Unparen(e).(*ast.IndexExpr); isIndex {
 		if _, isMap := b.containerType(entry.X).(*types.Map); isMap {
 			insertion := FormCall{CalleeOther{b.made(e, FormOther{})}, []Int{b.changed(entry.X), b.expression(entry.Index)}}
@@ -1275,8 +1338,8 @@ var endsProgram = regexp.MustCompile(`^os\.Exit$|^log\.Panic(f|ln)?$|\.(Fatal(f|
 
 // goInGroup writes `wg.Go(func() { ... })` as `wg.Add(1); go func() { defer wg.Done(); ... }()`.
 func (b *block) goInGroup(group ast.Expr, task *ast.FuncLit) {
-	b.add(group, KindEvaluate{b.made(group, b.addTo(group, 1))})
-	done := b.nested(func(inner *block) { inner.add(group, KindDefer{Call: b.made(group, b.addTo(group, -1))}) })
+	b.add(group, KindEvaluate{b.made(group, b.groupCall(group, GroupMethodAdd, b.made(group, FormNumber{1})))})
+	done := b.nested(func(inner *block) { inner.add(group, KindDefer{Call: b.made(group, b.groupCall(group, GroupMethodDone))}) })
 	id := b.literal(task)
 	b.out.Functions[id].Body = append(done, b.out.Functions[id].Body...)
 	b.add(group, KindGo{b.made(task, FormCall{Callee: CalleeLiteral{id}})})

@@ -2,7 +2,7 @@
 import ./check { Bounds, Trial }
 import ./extract/extract { Extracted }
 import ./machine { Panic }
-import ./model { Count, Escape, Model, Origin }
+import ./model { Count, Escape, Model, Origin, SharedGroup }
 import ./remedy { Advice }
 import ./schedule { Schedule }
 import ./search { Gap }
@@ -231,6 +231,10 @@ fn unchecked_lines(origins: [Origin]) -> List<Text> {
   origins.filter_map(origin => unchecked_line(origin, try origin.escape))
 }
 
+fn shared_line(group: SharedGroup) -> Text {
+  "unchecked: wait group `{group.name}`, waited for at line {group.line}, is shared"
+}
+
 // What's left below the headline of an accepted fault. A mark doesn't hide that the search was cut
 // short, or that a channel wasn't checked.
 fn caveats(model: Model, found: Report) -> List<Text> {
@@ -282,6 +286,10 @@ pub fn of(file_name: Str, function: Extracted, bounds: Bounds) -> Report {
     }
   }
 
+  claim if function is :modeled(model, _) and result.outcome is not :accepted {
+    every group in model.shared_groups { result.lines.has("  {shared_line(group)}") }
+  }
+
   match function {
     :too_large(name, line) => {
       headline = "{file_name}:{line}: {name}: inconclusive: it's too large to model"
@@ -295,7 +303,8 @@ pub fn of(file_name: Str, function: Extracted, bounds: Bounds) -> Report {
         return Report { outcome: :accepted, lines: ["{headline} (accepted: {reason})"] + kept }
       }
 
-      details = (found.lines[1..] + unchecked_lines(model.origins.values())).map(line => "  {line}")
+      unchecked = unchecked_lines(model.origins.values()) + model.shared_groups.map(shared_line)
+      details = (found.lines[1..] + unchecked).map(line => "  {line}")
       Report { outcome: found.outcome, lines: [headline] + details }
     }
   }

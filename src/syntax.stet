@@ -25,6 +25,7 @@ pub data Function {
   last_line: Int,
   parameters: List<VariableId>,    // A method's receiver is the first.
   channel_parameters: List<Size>,  // By their positions.
+  group_parameters: List<Size>,    // Those that point to a wait group.
   copied: List<Copied>,
   results: List<Result>,
   recoveries: Size,  // How many of its `defer` statements recover.
@@ -65,6 +66,7 @@ pub type Form =
   | list(length: ExpressionId, parts: List<ExpressionId>)  // A new slice, and what goes in it.
   | make_channel(capacity: ExpressionId)
   | make_group
+  | group_field(name: Text, parts: List<ExpressionId>)  // A `field` that holds a wait group.
   | receive(ExpressionId)
   | closure(FunctionId)
   | call(callee: Callee, arguments: List<ExpressionId>)
@@ -79,8 +81,14 @@ pub data Helper {
   first_extra: Size?,  // The arguments from here on go to a `...` parameter.
 }
 
-// A wait group is the first argument of `add` and `wait`.
-pub type Callee = literal(FunctionId) | helper(Helper) | close | add | wait | other(ExpressionId)
+pub type GroupMethod = add | done | wait
+
+pub type Callee =
+  | literal(FunctionId)
+  | helper(Helper)
+  | close
+  | group(method: GroupMethod, is_known: Bool)  // The wait group is the first argument.
+  | other(ExpressionId)
 
 pub type Target =
   | blank

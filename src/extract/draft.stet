@@ -6,7 +6,7 @@
 import /src/code { Action, Address, Instruction, Operand, Slot }
 import /src/flow
 import /src/model { Escape, Origin }
-import /src/syntax { FunctionId }
+import /src/syntax { FunctionId, GroupMethod }
 import ./identity { Identities, Identity }
 
 // The number of instructions that had been written when something happened.
@@ -21,6 +21,7 @@ pub data Spelling {
   parts: List<Identity>,
   variables: List<Slot>,  // Those that it names, in order.
   since: Point,           // When the last of its parts was set.
+  assigned: Address,      // The same, leaving out changes to what they hold.
   helper: Text?,          // That caller, if it's a helper.
 }
 
@@ -31,10 +32,14 @@ pub data Variable {
   declared: Time,
   identity: Identity,  // Of what it holds now.
   last_set: Point,
+  assigned: Address = 0,           // Where it was last given a whole new value.
   argument: Spelling? = none,      // What a parameter was given, until it changes.
   deferred_uses: List<Slot> = [],  // Its fields and the like, if a deferred call reads them.
   is_outside: Bool = false,        // A field, say, which may change at any time.
-  captured: Time? = none,          // When another goroutine last read it.
+  // A wait group in it may be followed: it's a parameter, a field or the like.
+  is_shared: Bool = false,
+  is_group_field: Bool = false,
+  captured: Time? = none,  // When another goroutine last read it.
   written: Time? = none,
   is_tally: Bool = false,   // An open-ended loop does arithmetic on it, which the model forgets.
   is_result: Bool = false,  // It carries what a followed call returns.
@@ -53,6 +58,16 @@ pub data Input {
   slot: Slot,
   known_from: Address,  // An outside value is set in the prologue, but Go may only know it later.
   is_tentative: Bool = false,  // A loop changes the variable, so it's only a count if it has to be.
+}
+
+// A call of a wait group's method, on whatever this slot holds.
+pub data GroupCall {
+  slot: Slot,
+  method: GroupMethod,
+  is_known: Bool,      // Or else its type is from another file.
+  is_passed_on: Bool,  // It's in a function value.
+  at: Address,
+  line: Int,
 }
 
 // The instructions from a label, `head`, up to a jump back to it.
@@ -92,9 +107,10 @@ pub data Draft {
   inputs: List<Input> = [],
   loops: List<Loop> = [],
   channels: Set<Slot> = Set(),  // Those that have been given a channel that the function made.
-  groups: Set<Slot> = Set(),  // The same, for wait groups.
+  groups: Set<Slot> = Set(),    // The same, for wait groups.
+  group_calls: List<GroupCall> = [],
   copied_from: Map<Slot, Slot> = Map(),  // For each field that a call has its own copy of.
-  untyped_rounds: Set<Slot> = Set(),  // Each counts a range over what may have no `len`.
+  untyped_rounds: Set<Slot> = Set(),     // Each counts a range over what may have no `len`.
 
   // Branches that compare a loop's counter with its bound, each with the start of that loop.
   loop_tests: Map<Address, Address> = Map(),
@@ -174,6 +190,7 @@ pub fn Draft.declare(edit self, name: Str, line: Int = 0) -> Slot {
     declared: @now(),
     identity,
     last_set,
+    assigned: @current,
   })
 
   @variables.size - 1

@@ -13,7 +13,7 @@ fn escape_through(variable: Variable, origin: Origin) -> Escape? {
 }
 
 // Leads from each slot to those that it's copied into.
-fn copy_graph(draft: Draft) -> Graph {
+pub fn copy_graph(draft: Draft) -> Graph {
   var copies = List.filled(draft.variables.size, List<Int>())
   for instruction in draft.code {
     if instruction.action is :assign(to, :value(:slot(from))) { copies[from].push(to) }

@@ -7,6 +7,7 @@ fn Lowering.slot_of(edit self, variable: VariableId) -> Slot {
   if @slots.get(variable) is some(slot) { return slot }
   file = @file
   slot = @declare_outside(@as_written(file.variable_names[variable], []))
+  @draft.variables[slot].is_shared = true
   @slots[variable] = slot
   slot
 }
@@ -23,6 +24,7 @@ fn Lowering.declare(edit self, name: Str, line: Int, formula: Formula) -> Slot {
     @draft.variables[slot].identity = @draft.variables[from].identity
     if @draft.variables[from].name == name {
       @draft.variables[slot].argument = @draft.variables[from].argument  // As in `job := job`.
+      @draft.variables[slot].assigned = @draft.variables[from].assigned
     }
   }
 
@@ -148,6 +150,11 @@ fn Lowering.formula(edit self, id: ExpressionId) -> Formula {
     :field(parts) => {
       for part in parts { @escape(part, "is used in `{expression.text}`") }
       slot = @outside_slot(expression.text, copy @mentions[first_mention..])
+      return @mention(slot)
+    }
+    :group_field(name, parts) => {
+      for part in parts { @escape(part, "is used in `{name}`") }
+      slot = @group_slot(name, copy @mentions[first_mention..])
       return @mention(slot)
     }
     :boxed(inner) => return :boxed(@operand(inner))
@@ -315,5 +322,7 @@ fn Lowering.comparison(
 
 // The machine remembers how a test of a slot went, which would be wrong for one that may change.
 fn Lowering.steady(self, operand: Operand) -> Operand {
-  if operand is :slot(slot) and @draft.variables[slot].is_outside { :unknown } else { operand }
+  :slot(slot) = operand else return operand
+  variable = @draft.variables[slot]
+  if variable.is_outside and not variable.is_group_field { :unknown } else { operand }
 }

@@ -4,6 +4,7 @@ import /src/syntax { File, FunctionId }
 import ./counts
 import ./draft { Draft }
 import ./escapes
+import ./groups
 import ./lengths
 import ./lists
 import ./loops
@@ -31,6 +32,7 @@ fn model_of(function: syntax.Function, take draft: Draft) -> Model? {
     }
   }
 
+  shared_groups = groups.follow_shared(edit draft)
   escapes.split_sites(edit draft)
   origins = escapes.remove_escaped(edit draft)
   if not origins.any((_, origin) => calls_for_report(origin)) { return none }
@@ -62,6 +64,7 @@ fn model_of(function: syntax.Function, take draft: Draft) -> Model? {
     code,
     origins,
     counts: counts.live_only(code, remaining),
+    shared_groups,
   }
 }
 

@@ -15,12 +15,19 @@ fn Lowering.should_follow(
   file = @file
   function = file.functions[helper.function]
   if @to_follow.has(call) or function.results.any(result => result.is_channel) { return true }
-  var doubtful = List<PassedOver>()
+  var doubtful = List<PassedOver>(), given_groups = List<Slot>()
   for i, argument in arguments {
     :slot(slot) = argument.operand else continue
     if file.expressions[argument.id].form is :address(_) { continue }
     if @draft.channels.has(slot) or @draft.groups.has(slot) { return true }
     doubtful.push(PassedOver { call, slot, is_channel: function.channel_parameters.has(i) })
+    if function.group_parameters.has(i) { given_groups.push(slot) }
+  }
+
+  // Only the helper's own calls can show whether a wait group from outside counts as a local one.
+  if not given_groups.is_empty() and not @not_to_follow.has(call) {
+    @on_trial.get_or_insert(call, []).append(given_groups)
+    return true
   }
 
   @passed_over.append(doubtful)
@@ -33,6 +40,13 @@ fn Lowering.missed_calls(self) -> List<ExpressionId> {
   @passed_over
     .filter(each => is_local[each.slot] or (each.is_channel and not is_set[each.slot]))
     .map(each => each.call)
+}
+
+// The calls that were followed for a wait group that doesn't count as a local one after all.
+fn Lowering.needless_calls(self) -> List<ExpressionId> {
+  if @on_trial.is_empty() { return [] }
+  (is_local, holders) = (escapes.ever_local(@draft), groups.holders_of_complete(@draft))
+  @on_trial.filter((_, slots) => not slots.any(slot => is_local[slot] or holders.has(slot))).keys()
 }
 
 // What a followed call's parameter gets. Later assignments can't change it.
@@ -92,6 +106,7 @@ fn Lowering.declare_copy(edit self, line: Int, copied: FieldCopy) {
   value: Formula = :value(@draft.read(copied.value))
   own = @declare(copy @draft.variables[copied.field].name, line, value)
   @draft.variables[own].is_outside = true
+  @draft.variables[own].assigned = @draft.variables[copied.field].assigned
   @draft.variables[own].last_set = @draft.variables[copied.field].last_set
   @draft.emit(line, :assign(own, value))
   @draft.copied_from[own] = copied.field

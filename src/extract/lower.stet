@@ -7,8 +7,9 @@ import /src/code { Action, Address, Branch, Case, Formula, Operand, Rescue, Slot
 import /src/flow
 import /src/model { Escape, Origin }
 import /src/syntax { ExpressionId, File, FunctionId, Label, VariableId }
-import ./draft { Context, Draft, Frame, Input, Point, Spelling, Time }
+import ./draft { Context, Draft, Frame, GroupCall, Input, Point, Spelling, Time }
 import ./escapes
+import ./groups
 import ./identity { Identity }
 import ./lists
 import ./paths { Path }
@@ -26,10 +27,13 @@ type Lowering {
   first_line: Int,
   inside: List<FunctionId>,  // The declaration, and then each helper whose body is being written.
   to_follow: Set<ExpressionId>,  // Calls that an earlier attempt should have followed.
+  not_to_follow: Set<ExpressionId>,  // Those that it shouldn't have.
+  on_trial: Map<ExpressionId, List<Slot>> = Map(),  // Each is only followed for these wait groups.
   passed_over: List<PassedOver> = [],
   draft: Draft = Draft {},
   slots: Map<VariableId, Slot> = Map(),
   outside: Map<Identity, Slot> = Map(),
+  group_fields: Map<(Identity, Address), Slot> = Map(),
   copies: Map<Slot, Slot> = Map(),     // Of fields, by the calls that are in progress.
   prologue: List<(Point, Slot)> = [],  // Each outside value, and where it dates from.
   changes: Changes = Map(),
@@ -50,23 +54,38 @@ type Lowering {
 }
 
 // A variable may only get its channel further down a loop, or never get one. That isn't known when
-// it's passed to a helper, so this starts again if it turns out to have missed a call.
+// it's passed to a helper, so this starts again if it turns out to have missed a call, or to have
+// followed one for nothing.
 pub fn lower(file: File, id: FunctionId) -> Lowered {
-  var to_follow = Set<ExpressionId>()
+  var to_follow = Set<ExpressionId>(), not_to_follow = Set<ExpressionId>()
   loop {
-    lowering = attempt(file, id, copy to_follow)
+    lowering = attempt(file, id, copy to_follow, copy not_to_follow)
     missed = lowering.missed_calls()
-    if missed.is_empty() {
+    needless = if missed.is_empty() { lowering.needless_calls() } else { [] }
+    if missed.is_empty() and needless.is_empty() {
       return Lowered { draft: lowering.draft, passed_on: lowering.passed_on }
     }
 
     to_follow.extend(missed)
+    not_to_follow.extend(needless)
   }
 }
 
-fn attempt(file: File, id: FunctionId, take to_follow: Set<ExpressionId>) -> Lowering {
+fn attempt(
+  file: File,
+  id: FunctionId,
+  take to_follow: Set<ExpressionId>,
+  take not_to_follow: Set<ExpressionId>,
+) -> Lowering {
   syntax.Function { line, declaration, .. } = file.functions[id]
-  var lowering = Lowering { file, first_line: line, inside: [declaration], to_follow }
+  var lowering = Lowering {
+    file,
+    first_line: line,
+    inside: [declaration],
+    to_follow,
+    not_to_follow,
+  }
+
   body = lowering.draft.label()
   prologue = lowering.draft.label()
   lowering.draft.jump(prologue)
@@ -100,6 +119,7 @@ fn Lowering.function_body(edit self, id: FunctionId, caller: Caller?) -> List<Re
   for i, parameter in function.parameters {
     given = caller?.arguments.get(i) else Given { operand: :unknown }
     @declare_parameter(function.line, parameter, given)
+    if caller is none { @draft.variables[@slots[parameter]].is_shared = true }
   }
 
   outer_copies = copy @copies
@@ -194,10 +214,13 @@ fn Lowering.call(edit self, id: ExpressionId, timing: Timing) -> List<Operand> {
   }
 
   var given = List<Given>()
-  for argument_id in argument_ids {
+  for i, argument_id in argument_ids {
     if callee is :literal(_) {
       argument = @argument(argument_id)
       given.push(@hand_over(argument))
+    } else if callee is :group(_, _) and i == 0 {
+      group = @amount(argument_id)
+      given.push(Given { operand: :slot(@temporary(line, :value(group))) })
     } else {
       given.push(Given { operand: @snapshot(argument_id) })
     }
@@ -303,10 +326,17 @@ fn Lowering.step(edit self, line: Int, action: Action) {
 }
 
 fn Lowering.operate(edit self, line: Int, callee: syntax.Callee, arguments: [Operand]) {
+  if callee is :group(method, is_known) and arguments[0] is :slot(slot) {
+    is_passed_on = @draft.context.passed_on is not none
+    at = @draft.current
+    @draft.group_calls.push(GroupCall { slot, method, is_known, is_passed_on, at, line })
+  }
+
   @step(line, match callee {
     :close => :close(arguments[0])
-    :add => :add(arguments[0], arguments[1])
-    :wait => :wait(arguments[0])
+    :group(:add, _) => :add(arguments[0], arguments[1])
+    :group(:done, _) => :add(arguments[0], :number(-1))
+    :group(:wait, _) => :wait(arguments[0])
     :literal(_) | :helper(_) | :other(_) => panic("not a built-in operation")
   })
 }

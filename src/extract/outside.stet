@@ -16,8 +16,16 @@ fn Lowering.as_written(self, text: Str, mentions: [Slot]) -> Spelling {
     parts: mentions.map(slot => @draft.variables[slot].identity),
     variables: mentions,
     since: points.max_by(point => point.at) else Point { at: 0, line: @first_line },
+    assigned: @last_assigned(mentions),
     helper: @draft.context.helper,
   }
+}
+
+fn Lowering.last_assigned(self, mentions: [Slot]) -> Address {
+  mentions
+      .map(slot => @draft.variables[slot].argument?.assigned else @draft.variables[slot].assigned)
+      .max()
+    else 0
 }
 
 // Puts what each parameter was given in its place, unless that would make the text too long.
@@ -44,7 +52,7 @@ fn Lowering.spell(self, text: Str, mentions: [Slot]) -> Spelling {
   if renamed.size > longest_text { return @as_written(text, mentions) }
   since = points.max_by(point => point.at) else panic("a parameter is mentioned")
   helper = if helpers is [only] { only } else { none }
-  Spelling { text: renamed, parts, variables, since, helper }
+  Spelling { text: renamed, parts, variables, since, assigned: @last_assigned(mentions), helper }
 }
 
 fn Lowering.identity_of(edit self, spelling: Spelling) -> Identity {
@@ -71,6 +79,21 @@ fn Lowering.outside_slot(edit self, text: Str, mentions: [Slot]) -> Slot {
   }
 
   @note_use(slot, spelling)
+  slot
+}
+
+// A wait group stays the same one until a variable in its text is assigned. Passing on the struct
+// that holds it, even by its address, doesn't change that.
+fn Lowering.group_slot(edit self, text: Str, mentions: [Slot]) -> Slot {
+  spelling = @spell(text, mentions)
+  key = (@draft.identities.of(spelling.text, []), spelling.assigned)
+  if @group_fields.get(key) is some(slot) { return slot }
+  slot = @declare_outside(spelling)
+  @group_fields[key] = slot
+  edit variable = @draft.variables[slot]
+  variable.declared = spelling.assigned
+  variable.is_shared = true
+  variable.is_group_field = true
   slot
 }
 

@@ -33,7 +33,10 @@ fn Lowering.returned(edit self, result: syntax.Result, id: ExpressionId) -> Form
   if not result.is_opaque { return @formula(id) }
   operand = @operand(id)
   @draft.escape(operand, @file.expressions[id].line, "is returned")
-  :value(if operand is :nil or @is_result(operand) { operand } else { :unknown })
+
+  // A local wait group has just been reported, so a wait for it mustn't look like another's.
+  is_group = operand is :slot(slot) and @draft.groups.has(slot)
+  :value(if operand is :nil or @is_result(operand) or is_group { operand } else { :unknown })
 }
 
 fn Lowering.finish(edit self, line: Int, ids: [ExpressionId]) {

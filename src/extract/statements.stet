@@ -134,6 +134,7 @@ fn Lowering.store(edit self, line: Int, target: syntax.Target, formula: Formula)
 
       :value(:slot(existing)) = place else return
       @draft.note_write(line, existing)
+      @draft.variables[existing].assigned = @draft.current
       existing
     }
   }
