@@ -12,6 +12,7 @@ import (
 	"go/scanner"
 	"go/token"
 	"go/types"
+	"maps"
 	"regexp"
 	"slices"
 	"strings"
@@ -34,6 +35,7 @@ type converter struct {
 	helpers        map[*ast.Object]helper          // The literals of variables that are only ever called.
 	otherUses      map[*ast.Object]int             // How often each name appears without being called.
 	channels       map[*ast.Object]bool            // The variables that are sent on, received from or closed.
+	groups         map[any]bool                    // The names that are used as wait groups, by their groupKey.
 	givenTo        map[ast.Expr]*ast.Object        // The variable that each value is assigned to.
 	declared       map[string]declared             // The functions and methods that have a body, by their names in a report.
 	receivers      map[*ast.Object]*ast.FuncDecl   // The method that each receiver belongs to.
@@ -77,6 +79,7 @@ func Parse(source []byte) (File, error) {
 	c.written, c.returnedErrors = map[*ast.Object]ast.Expr{}, map[*ast.Object]bool{}
 	c.justTested = map[*ast.ReturnStmt]*ast.Object{}
 	all := c.findDeclarations()
+	c.findGroups()
 	leadsToMake := c.leadingToMake(all)
 	for _, function := range all {
 		if hasCall(function.Body, c.makesChannel) || leadsToMake[function.id] && hasCall(function.Body, c.needsNoChannel) {
@@ -156,7 +159,7 @@ func (c *converter) helperOf(callee ast.Expr) (found declared, isHelper bool) {
 // leadingToMake finds the functions that make a channel, or call a helper that leads to one.
 func (c *converter) leadingToMake(all []declared) map[Int]bool {
 	var waiting []Int
-	found, callers := map[Int]bool{}, map[Int][]Int{}
+	callers := map[Int][]Int{}
 	for _, function := range all {
 		ast.Inspect(function.Body, func(node ast.Node) bool {
 			if call, isCall := node.(*ast.CallExpr); !isCall {
@@ -169,9 +172,14 @@ func (c *converter) leadingToMake(all []declared) map[Int]bool {
 			return true
 		})
 	}
+	return reachable(waiting, callers)
+}
+
+func reachable[T comparable](waiting []T, next map[T][]T) map[T]bool {
+	found := map[T]bool{}
 	for i := 0; i < len(waiting); i++ {
-		if id := waiting[i]; !found[id] {
-			found[id], waiting = true, append(waiting, callers[id]...)
+		if each := waiting[i]; !found[each] {
+			found[each], waiting = true, append(waiting, next[each]...)
 		}
 	}
 	return found
@@ -607,7 +615,7 @@ func (c *converter) form(e ast.Expr) Form {
 				return binary(e.Op, c.made(e, FormNumber{0}), c.expression(e.X))
 			}
 		case token.AND:
-			if isGroup(c.declaredType(e.X)) {
+			if c.holdsGroup(e.X) && !isGroupPointer(c.declaredType(e.X)) {
 				return c.referTo(e.X)
 			}
 			return FormAddress{c.expression(e.X)}
@@ -738,14 +746,16 @@ func (c *converter) parts(whole ast.Expr) (ids []Int) {
 
 func (c *converter) call(e *ast.CallExpr) Form {
 	name, count := builtin(e), len(e.Args)
-	group, method := c.groupMethod(e)
+	group, method := c.groupMethod(e, c.holdsGroup)
 	switch {
 	case name == "new" && count == 1 && isGroup(c.info.TypeOf(e.Args[0])):
 		return FormMakeGroup{}
-	case method == "Add" && count == 1:
+	case method == "Add":
 		return c.groupCall(group, GroupMethodAdd, c.expression(e.Args[0]))
-	case method == "Done" || method == "Wait":
-		return c.groupCall(group, groupMethods[method])
+	case method == "Done":
+		return c.groupCall(group, GroupMethodDone)
+	case method == "Wait":
+		return c.groupCall(group, GroupMethodWait)
 	case c.makesChannel(e) && count == 1:
 		return FormMakeChannel{c.made(e, FormNumber{0})}
 	case c.makesChannel(e):
@@ -993,8 +1003,6 @@ func (c *converter) zero(name ast.Expr, declared ast.Expr) Int {
 
 // Wait groups
 
-var groupMethods = map[string]GroupMethod{"Add": GroupMethodAdd, "Done": GroupMethodDone, "Wait": GroupMethodWait}
-
 // member finds a field or a method of what an expression holds, or returns nil.
 func (c *converter) member(holder ast.Expr, name string) (found types.Object) {
 	if kind := c.typeOf(holder); kind != nil {
@@ -1017,10 +1025,115 @@ func (c *converter) declaredType(e ast.Expr) types.Type {
 	return nil
 }
 
-// holdsGroup reports whether a value is a wait group, or points to one.
-func (c *converter) holdsGroup(e ast.Expr) bool {
+// isKnownGroup reports whether a value's type says that it's a wait group, or points to one.
+func (c *converter) isKnownGroup(e ast.Expr) bool {
 	kind := c.declaredType(e)
 	return isGroup(kind) || isGroupPointer(kind)
+}
+
+// holdsGroup also goes by how the value is used.
+func (c *converter) holdsGroup(e ast.Expr) bool {
+	return c.isKnownGroup(e) || c.groups[groupKey(e)] && c.mayBeGroup(e)
+}
+
+// mayBeGroup reports whether the file leaves it open that a value is a wait group.
+func (c *converter) mayBeGroup(e ast.Expr) bool {
+	kind := c.typeOf(e)
+	if pointer, isPointer := kind.(*types.Pointer); isPointer {
+		kind = pointer.Elem().Underlying()
+	}
+	methods, isInterface := kind.(*types.Interface)
+	_, isGeneric := c.info.TypeOf(e).(*types.TypeParam)
+	isOpen := kind == nil || kind == types.Typ[types.Invalid] || isInterface && methods.NumMethods() > 0
+	return isOpen && !isGeneric && !c.isPackage(e) || c.isKnownGroup(e)
+}
+
+// groupKey stands for a variable, or for every field with some name. It's nil for anything else.
+func groupKey(e ast.Expr) any {
+	switch e := ast.Unparen(e).(type) {
+	case *ast.Ident:
+		if e.Obj != nil {
+			return e.Obj
+		} else if e.Name != "_" && e.Name != "nil" {
+			return e.Name
+		}
+	case *ast.SelectorExpr:
+		return "." + e.Sel.Name
+	case *ast.StarExpr:
+		return groupKey(e.X)
+	case *ast.UnaryExpr:
+		if e.Op == token.AND {
+			return groupKey(e.X)
+		}
+	}
+	return nil
+}
+
+// findGroups takes a name for a wait group if the file calls all three methods on it, or on the names
+// that it's passed or assigned to or from. Whether one function makes those calls is decided later.
+func (c *converter) findGroups() {
+	linked, callers := map[any][]any{}, map[string][]any{}
+	link := func(targets, values []ast.Expr) {
+		for i := range min(len(targets), len(values)) {
+			to, from := groupKey(targets[i]), groupKey(values[i])
+			if to != nil && from != nil && c.mayBeGroup(targets[i]) && c.mayBeGroup(values[i]) {
+				linked[to], linked[from] = append(linked[to], from), append(linked[from], to)
+			}
+		}
+	}
+	// A wait group's methods return nothing, so each call of one is a statement.
+	note := func(e ast.Expr) {
+		if call, isCall := ast.Unparen(e).(*ast.CallExpr); isCall {
+			if receiver, name := c.groupMethod(call, c.mayBeGroup); name == "Go" {
+				callers["Add"] = append(callers["Add"], groupKey(receiver))
+				callers["Done"] = append(callers["Done"], groupKey(receiver))
+			} else {
+				callers[name] = append(callers[name], groupKey(receiver))
+			}
+		}
+	}
+	ast.Inspect(c.tree, func(node ast.Node) bool {
+		switch node := node.(type) {
+		case *ast.ExprStmt:
+			note(node.X)
+		case *ast.GoStmt:
+			note(node.Call)
+		case *ast.DeferStmt:
+			note(node.Call)
+		case *ast.AssignStmt:
+			link(node.Lhs, node.Rhs)
+		case *ast.ValueSpec:
+			link(asExpressions(node.Names), node.Values)
+		case *ast.CallExpr:
+			link(asExpressions(c.parametersOf(node.Fun)), node.Args)
+		}
+		return true
+	})
+	adding, finishing := reachable(callers["Add"], linked), reachable(callers["Done"], linked)
+	c.groups = reachable(callers["Wait"], linked)
+	maps.DeleteFunc(c.groups, func(key any, _ bool) bool { return key == nil || !adding[key] || !finishing[key] })
+}
+
+func asExpressions(list []*ast.Ident) (found []ast.Expr) {
+	for _, name := range list {
+		found = append(found, name)
+	}
+	return found
+}
+
+// parametersOf returns those of a helper, a literal, or a variable that's declared as a literal.
+func (c *converter) parametersOf(callee ast.Expr) []*ast.Ident {
+	if helper, isHelper := c.helperOf(callee); isHelper {
+		return names(helper.Type.Params)
+	} else if variable := objectOf(callee); variable != nil {
+		if declaration, isShort := variable.Decl.(*ast.AssignStmt); isShort {
+			callee = declaration.Rhs[0]
+		}
+	}
+	if literal, isLiteral := ast.Unparen(callee).(*ast.FuncLit); isLiteral {
+		return names(literal.Type.Params)
+	}
+	return nil
 }
 
 func (c *converter) embedsGroup(holder ast.Expr) bool {
@@ -1028,14 +1141,22 @@ func (c *converter) embedsGroup(holder ast.Expr) bool {
 	return isField && field.Embedded() && (isGroup(field.Type()) || isGroupPointer(field.Type()))
 }
 
-// groupMethod returns the receiver and the name of a wait group's method, or nil and "".
-func (c *converter) groupMethod(call *ast.CallExpr) (ast.Expr, string) {
-	if method, isMethod := ast.Unparen(call.Fun).(*ast.SelectorExpr); isMethod {
-		_, isHelper := c.helperOf(method)
-		isPromoted := c.embedsGroup(method.X) && c.info.Uses[method.Sel] == nil && c.member(method.X, method.Sel.Name) == nil
-		if !isHelper && (isPromoted || c.holdsGroup(method.X)) {
-			return method.X, method.Sel.Name
-		}
+// groupMethod returns the receiver and the name of a wait group's method, or nil and "". If the
+// receiver isn't known to be one, `counts` decides.
+func (c *converter) groupMethod(call *ast.CallExpr, counts func(receiver ast.Expr) bool) (ast.Expr, string) {
+	method, isMethod := ast.Unparen(call.Fun).(*ast.SelectorExpr)
+	if _, isHelper := c.helperOf(call.Fun); !isMethod || isHelper {
+		return nil, ""
+	}
+	name, count := method.Sel.Name, len(call.Args)
+	fits := (name == "Done" || name == "Wait") && count == 0 ||
+		name == "Add" && count == 1 && (c.typeOf(call.Args[0]) == nil || c.isBasic(call.Args[0], types.IsNumeric))
+	if !fits && name != "Go" {
+		return nil, ""
+	}
+	isPromoted := c.embedsGroup(method.X) && c.info.Uses[method.Sel] == nil && c.member(method.X, name) == nil
+	if isPromoted || c.isKnownGroup(method.X) || fits && counts(method.X) {
+		return method.X, name
 	}
 	return nil, ""
 }
@@ -1065,7 +1186,8 @@ func (c *converter) groupCall(receiver ast.Expr, method GroupMethod, arguments .
 	} else {
 		group = c.referTo(receiver)
 	}
-	return FormCall{CalleeGroup{method, true}, append([]Int{c.made(ast.Unparen(receiver), group)}, arguments...)}
+	isKnown := c.isKnownGroup(receiver) || c.embedsGroup(receiver)
+	return FormCall{CalleeGroup{method, isKnown}, append([]Int{c.made(ast.Unparen(receiver), group)}, arguments...)}
 }
 
 // Errors
@@ -1315,7 +1437,7 @@ func (b *block) statement(statement ast.Stmt, label string) {
 func (b *block) evaluate(s *ast.ExprStmt) {
 	call, isCall := ast.Unparen(s.X).(*ast.CallExpr)
 	if isCall && len(call.Args) == 1 {
-		group, method := b.groupMethod(call)
+		group, method := b.groupMethod(call, b.holdsGroup)
 		if task, isLiteral := ast.Unparen(call.Args[0]).(*ast.FuncLit); isLiteral && method == "Go" {
 			b.goInGroup(group, task)
 			return
@@ -1339,7 +1461,9 @@ var endsProgram = regexp.MustCompile(`^os\.Exit$|^log\.Panic(f|ln)?$|\.(Fatal(f|
 // goInGroup writes `wg.Go(func() { ... })` as `wg.Add(1); go func() { defer wg.Done(); ... }()`.
 func (b *block) goInGroup(group ast.Expr, task *ast.FuncLit) {
 	b.add(group, KindEvaluate{b.made(group, b.groupCall(group, GroupMethodAdd, b.made(group, FormNumber{1})))})
-	done := b.nested(func(inner *block) { inner.add(group, KindDefer{Call: b.made(group, b.groupCall(group, GroupMethodDone))}) })
+	done := b.nested(func(inner *block) {
+		inner.add(group, KindDefer{Call: b.made(group, b.groupCall(group, GroupMethodDone))})
+	})
 	id := b.literal(task)
 	b.out.Functions[id].Body = append(done, b.out.Functions[id].Body...)
 	b.add(group, KindGo{b.made(task, FormCall{Callee: CalleeLiteral{id}})})
