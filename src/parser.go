@@ -200,7 +200,37 @@ func (c *converter) reject(node ast.Node, message string) {
 	}
 }
 
+// go/types skips a map's entry if its key is from another file. If a function is lost that way, the
+// entry's value stands in for its key while the file is checked again.
 func inferTypes(files *token.FileSet, tree *ast.File) (*types.Package, *types.Info) {
+	checked, info := checkTypes(files, tree)
+	keys := map[*ast.KeyValueExpr]ast.Expr{}
+	ast.Inspect(tree, func(node ast.Node) bool {
+		if entry, isEntry := node.(*ast.KeyValueExpr); isEntry && hasSkippedLiteral(entry.Value, info) {
+			keys[entry] = entry.Key
+		}
+		return true
+	})
+	if len(keys) == 0 {
+		return checked, info
+	}
+	for entry, key := range keys {
+		entry.Key = entry.Value
+		defer func() { entry.Key = key }()
+	}
+	return checkTypes(files, tree)
+}
+
+func hasSkippedLiteral(value ast.Expr, info *types.Info) (found bool) {
+	ast.Inspect(value, func(node ast.Node) bool {
+		literal, isLiteral := node.(*ast.FuncLit)
+		found = found || isLiteral && info.TypeOf(literal.Type) == nil
+		return !isLiteral
+	})
+	return found
+}
+
+func checkTypes(files *token.FileSet, tree *ast.File) (*types.Package, *types.Info) {
 	info := &types.Info{
 		Types: map[ast.Expr]types.TypeAndValue{},
 		Defs:  map[*ast.Ident]types.Object{},

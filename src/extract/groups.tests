@@ -166,6 +166,12 @@ test "a local wait group that's returned is only named once" {
 test "a wait group is known in a map's entry whose key is from another file" {
   entry =
     `func() { var g sync.WaitGroup; d := make(chan int); g.Go(func() { d <- 1 }); g.Wait(); <-d }`
-  model = model_of("use(map[string]func()\{http.MethodPost: {entry}})")
+  routes = each(
+    `map[string]func(){http.MethodPost: $}`,
+    `map[Op]Route{opAdd: {run: $}}`,
+    `Server{routes: map[string]map[string]func(){a.B: {a.C: wrap($)}}}`,
+  )
+
+  model = model_of("use({routes.replace("$", entry)})")
   expect model.code.any(instruction => instruction.action is :wait(_))
 }
