@@ -53,6 +53,13 @@ Helpers
 - Steps have the helper's lines and the goroutine's name. Entering or leaving a plain call is no step, and a channel keeps the name that it was made with.
 - A helper that makes a channel keeps its own report. A function that makes none itself gets one only if its helpers make one that's checked there, or if it's too large to tell.
 
+Wait groups from outside
+- One in a field, a parameter, a package-level variable or a variable that a function value captures counts as a local one that starts at 0, if the function calls `Add`, `Done` and `Wait` on it, with its literals and followed helpers. So a helper that's given a pointer to it is followed, and it isn't nil. Passing on the struct that holds it doesn't let it out.
+- It's known if the file shows that its type is `sync.WaitGroup` or a pointer to one, or if it's embedded, when it's named like `p.WaitGroup`. On a known one, `Go` counts as `Add` and `Done`.
+- If its type is from another file, or is an interface, each of those calls has to be a statement with the arguments that a wait group's would have.
+- If it leaves, it isn't followed. Nor is any other known one that's waited for, even in a list or a call's result. Each gets ``unchecked: wait group `p.wg`, waited for at line 9, is shared``, with the lowest line that waits for it, after the other `unchecked:` lines. One that only function values use gets none.
+- It's known by its text in the caller's words, and is another wait group once a variable in that text is assigned. If that's in a loop that has all of its calls, each round has its own.
+
 Counts
 - A count is an unknown number or length that bounds a loop, sizes a buffer or is added to a wait group. It's the same in every round of an enclosing loop, and in every worker.
 - A count of 0 isn't tried.

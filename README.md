@@ -64,7 +64,7 @@ The fault then shrinks to its headline, and no longer fails the run:
 ## What the model covers
 It follows local channels, `sync.WaitGroup`, `go`, `select`, `defer`, control flow, local function
 literals, counters and the lengths of slices and channels. It also follows a call of a helper that's
-given a local channel or a pointer to a local wait group, or that declares a channel result. A helper
+given a local channel or a pointer to a wait group that's followed, or that declares a channel result. A helper
 is a function of the same file that's called by its name, or such a method that's called on the
 caller's own receiver. Every answer is about that model:
 
@@ -73,6 +73,11 @@ caller's own receiver. Every answer is about that model:
   parameter or to a helper that the call is already inside counts as leaving. That doesn't fail the
   run, so the exit code can be 0 though a worker is stranded on it. A function that makes no channel
   itself has no report if all of its helpers' channels leave.
+- A wait group in a field, a parameter or a package-level variable is followed if the function calls
+  `Add`, `Done` and `Wait` on it, with its literals and followed helpers. It's taken to start at 0, and
+  other code's uses of it aren't seen, even in a method that's given the struct that holds it. That
+  can give a false alarm, or hide a leak. If it leaves, or if it's only waited for, it's listed as
+  shared and holds nobody up. One whose type is from another file is only recognized by all three calls.
 - Nobody waits forever on an unchecked channel, even before an exit. So a service with a signal
   handler, as in `go func() { <-signals; os.Exit(0) }()`, is taken to end, and a leak in it is passed.
 - A caller only knows a result that's a channel, `nil`, a number or truth value that the model knows,
@@ -174,6 +179,8 @@ function that should have a report gets one, are only tested.
   Finding those variables, in helpers too, and seeing them leave, are only tested.
 - A report has an `unchecked:` line for each channel that's found to leave. The model leaves such a
   channel out, so nobody is stranded on it.
+- Unless its fault is accepted, a report has a line for each wait group that's found to be shared. That
+  every known wait group that's waited for is followed, or found to be shared, is only tested.
 
 ## What's only tested
 Besides the jobs that are named above: that the rules are Go's, following helpers, and choosing a size.
@@ -187,6 +194,8 @@ Besides the jobs that are named above: that the rules are Go's, following helper
 - src/reference.tests does the same for the verdict on programs that jump about with `goto`.
 - src/named.tests moves the made-up functions' literals out to named helpers, and compares the whole
   reports.
+- src/shared.tests moves their wait group to a field, a parameter or a package-level variable, and
+  compares the whole reports.
 - src/marks.tests compares the reports on made-up functions with and without a mark.
 - test/against_go.sh runs some 3,900 small functions in real Go, and compares the verdicts. They vary
   how rounds are counted, when a count or a variable changes, how a loop ends, how a list is

@@ -618,6 +618,9 @@ func (c *converter) form(e ast.Expr) Form {
 	case *ast.SelectorExpr:
 		if c.changesReceiver(e) {
 			return FormOther{[]Int{c.changed(e.X)}}
+		} else if e.Sel.Name == "Wait" && c.isKnownGroup(e.X) {
+			// A method value lets the wait group out, and is its wait in a report.
+			return FormOther{[]Int{c.expression(e.X), c.made(e, c.groupCall(e.X, GroupMethodWait))}}
 		}
 		return FormField{[]Int{c.expression(e.X)}}
 	case *ast.FuncLit:
@@ -923,7 +926,7 @@ func (c *converter) copiedFields(parameters []*ast.Ident, body *ast.BlockStmt) (
 		if field, isField := node.(*ast.SelectorExpr); isField && field.End()-field.Pos() <= maxTextBytes && !isSeen[c.text(field)] {
 			holder := c.holderOf(field)
 			position := slices.IndexFunc(parameters, func(each *ast.Ident) bool { return each.Obj == holder })
-			if holder != nil && position >= 0 && !c.changesReceiver(field) {
+			if holder != nil && position >= 0 && !c.changesReceiver(field) && !c.holdsGroup(field.X) {
 				isSeen[c.text(field)] = true
 				found = append(found, Copied{position, c.expression(field)})
 			}

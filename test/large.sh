@@ -38,6 +38,13 @@ echo 'for range 20000 { d := make(chan int); go func() { d <- 1 }(); <-d }; <-c'
 { echo 'var g [][]map[int]int; for range g[i][j] { go func() { c <- 1 }() }'
   repeat 3000 'if len(g[j]) > 0 { delete(g[j][i], 1) }'; echo 'for range g[i][j] { <-c }'; } |
   expect 1 'len(g[i][j]) (as of line 3002)'
+{ repeat 1000 's.wg.Add(1); go func() { s.wg.Done() }(); s.wg.Wait()'; echo '<-c'; } |
+  expect 1 'f finishes waiting for `s.wg`'
+repeat 3000 '{ g := s.next(); g.wg.Add(1); use(&g.wg); g.wg.Done(); g.wg.Wait() }' |
+  expect 0 'waited for at line 3001, is shared'
+{ echo 'defer func() { recover() }(); go func() { <-c; <-make(chan int) }()'
+  repeat 3000 'if a() { close(c) }'; } |
+  expect 1 'can strand a worker'
 
 # Ends f, and declares a function with this body below 100,000 comment lines and a mark.
 marked() {

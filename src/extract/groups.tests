@@ -12,6 +12,7 @@ const declarations = `
   func send(g *sync.WaitGroup, c chan int) { c <- 1; g.Done() }
   func sendFar(g *Group, c chan int) { c <- 1; g.Done() }
   func sendIn(q *Pool, c chan int) { c <- 1; q.wg.Done() }
+  func sendCopy(t Far, c chan int) { c <- 1; t.wg.Done() }
   var global sync.WaitGroup
   `
 
@@ -88,6 +89,7 @@ test "the calls may be in helpers and literals, under other names" {
       `p.wg.Add(1); go send(&p.wg, c); p.wg.Wait()`,
       `s.wg.Add(1); go send(&s.wg, c); s.wg.Wait()`,
       `s.wg.Add(1); go sendFar(s.wg, c); s.wg.Wait()`,
+      `s.wg.Add(1); go sendCopy(*s, c); s.wg.Wait()`,
       `p.in.wg.Add(1); go sendIn(p.in, c); p.in.wg.Wait()`,
       `var q Pool; q.wg.Add(1); go sendIn(&q, c); q.wg.Wait()`,
       `wg.Add(1); go func() { c <- 1; finish(wg) }(); await(wg)`,
@@ -118,6 +120,10 @@ test "a wait group that leaves is named by its first wait, and holds nobody up" 
     "nobody is stranded on `c`",
     "unchecked: wait group `{group}`, waited for at line 2, is shared",
   ]
+}
+
+test "a wait group whose Wait is passed on is named" {
+  expect is_named(lines_for(each(`wait := p.wg.Wait; wait()`, `once.Do(wg.Wait)`)))
 }
 
 test "what may not be a wait group is neither followed nor named" {
