@@ -260,11 +260,11 @@ fn State.rescue(self, code: [Instruction], mover: Size) -> Address? {
   rescues.first_where(rescue => @value(mover, :slot(rescue.flag)) == :number(1))?.next
 }
 
-// Whether a move panics, and the panic is recovered.
+// Whether a move is allowed and panics, and the panic is recovered.
 pub fn State.is_recovered(self, code: [Instruction], move: Move) -> Bool {
-  proved require @allows(code, move)
-
-  @rescue(code, move.mover) is not none and @attempt(code, move).status is :panicked(_)
+  @allows(code, move)
+    and @rescue(code, move.mover) is not none
+    and @attempt(code, move).status is :panicked(_)
 }
 
 pub fn State.after(take self, code: [Instruction], move: Move) -> State {
