@@ -193,10 +193,6 @@ pub fn fit(needs: [Need]) -> Sizing {
   }
 
   deciding = deciding_counts(needs)
-  prove every position: Size {
-    if changes_with(needs, position) { deciding.has(position) }
-  }
-
   terms = groups_of(needs, deciding).map(group => term_for(needs, group))
   prove every count in deciding { terms.any(term => term.counts.has(count)) }
   covering(needs, terms)
