@@ -1,7 +1,9 @@
 # Notes
 
 ## Open questions
-None.
+- Should a remedy be withheld if another of the function's channels is never made with the counts that
+  were tried? It's taken not to be, since the buffer does mend the fault. So "rechecked: nobody is
+  stranded then" says nothing of that channel, and the mended function is inconclusive.
 
 ## Rules that must always hold
 1. Every schedule that I'm shown can really happen in the model, one step after another.
@@ -29,7 +31,7 @@ Findings
 - One that can never move again is stranded if the program can go on forever meanwhile, even though it might also exit or panic. A run doesn't count as going on forever if it keeps passing over a goroutine that could move, such as one that's about to exit.
 - Each function gets one finding: a stranding if there is one, or else a panic, such as a send on a closed channel. It has the smallest counts that show it. If the limit was reached too, a panic is followed by an `unfinished:` line.
 - A schedule leaves out steps that only compute, and conditions whose answer was known. A test that depends on a checked channel's length is shown, even through a variable, unless it decides nothing. If the length changes in the middle of that test, reading it is a step too. A step into an endless loop that uses no checked channel has no line.
-- A function with counts that would pass is inconclusive if no count that was tried reaches some checked channel's `make`, in any call where that channel is checked. The first such channel is named, in the order that a pass would list them. A remedy's recheck doesn't ask for that, so the mended function may then be inconclusive.
+- A function with counts that would pass is inconclusive if no count that was tried reaches some checked channel's `make`, in any call where that channel is checked. The first such channel is named, in the order that a pass would list them.
 - `main` is treated like any other function, though the program ends when it returns.
 - Nobody waits forever on an unchecked channel, even before an exit.
 

@@ -64,20 +64,21 @@ The fault then shrinks to its headline, and no longer fails the run:
 ## What the model covers
 It follows local channels, `sync.WaitGroup`, `go`, `select`, `defer`, control flow, local function
 literals, counters and the lengths of slices and channels. It also follows a call of a helper that's
-given a local channel or a pointer to a wait group that's followed, or that declares a channel result. A helper
-is a function of the same file that's called by its name, or such a method that's called on the
-caller's own receiver. Every answer is about that model:
+given a local channel or a pointer to a wait group that counts as local, or that declares a channel
+result. A helper is a function of the same file that's called by its name, or such a method that's
+called on the caller's own receiver. Every answer is about that model:
 
 - A channel that leaves its function is listed as unchecked, and is taken never to hold anyone up.
   So are timers, `ctx.Done()` and locks. Passing a channel to a call that isn't followed, to a `...`
   parameter or to a helper that the call is already inside counts as leaving. That doesn't fail the
   run, so the exit code can be 0 though a worker is stranded on it. A function that makes no channel
   itself has no report if all of its helpers' channels leave.
-- A wait group in a field, a parameter or a package-level variable is followed if the function calls
+- A wait group in a field, a parameter or a package-level variable counts as local if the function calls
   `Add`, `Done` and `Wait` on it, with its literals and followed helpers. It's taken to start at 0, and
   other code's uses of it aren't seen, even in a method that's given the struct that holds it. That
   can give a false alarm, or hide a leak. If it leaves, or if it's only waited for, it's listed as
-  shared and holds nobody up. One whose type is from another file is only recognized by all three calls.
+  shared and holds nobody up. If its type is from another file, only all three calls show what it
+  is, so one that's just waited for isn't listed.
 - Nobody waits forever on an unchecked channel, even before an exit. So a service with a signal
   handler, as in `go func() { <-signals; os.Exit(0) }()`, is taken to end, and a leak in it is passed.
 - A caller only knows a result that's a channel, `nil`, a number or truth value that the model knows,
