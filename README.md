@@ -148,8 +148,8 @@ function that should have a report gets one, are only tested.
   it has counts, each checked channel was found to be made with some of them. Finding that a `make`
   was reached is only tested.
 - A check passes only if, for every combination of counts, every move was tried in every state that
-  was reached, and none led to a deadlock, a panic or a size that the model doesn't know. Other code that
-  those counts never reach passes untried.
+  was reached, and none led to a deadlock, a panic that isn't recovered, or a size that the model
+  doesn't know. Other code that those counts never reach passes untried.
 - The search for a goroutine that waits while others run on must also have finished, and found nobody.
   That this search looks in the right states is only tested.
 - What's searched is the model, with those counts and any new buffers put in, and nothing else
@@ -168,7 +168,7 @@ function that should have a report gets one, are only tested.
 **Remedies**
 - A buffer size is recommended only if the same model, with that size and the same options, has passed
   the whole check again. So it's enough for counts up to `--workers`. It may be too small beyond them,
-  if the need only starts to grow there.
+  as when the need only starts to grow there.
 - A size that's fitted to the needs names every count that they change with. Measuring those needs,
   and giving no fixed size to one that outgrows `--max-buffer`, are only tested.
 - Unless the fault is accepted, all of the buffers that were rechecked together are printed, each with
