@@ -1,10 +1,5 @@
 # Notes
 
-## Open questions
-- Should a remedy be withheld if another of the function's channels is never made with the counts that
-  were tried? It's taken not to be, since the buffer does mend the fault. So "rechecked: nobody is
-  stranded then" says nothing of that channel, and the mended function is inconclusive.
-
 ## Rules that must always hold
 1. Every schedule that I'm shown can really happen in the model, one step after another.
 2. No schedule puts more values in a channel than its buffer holds.
@@ -104,6 +99,7 @@ Remedies
 - A `make` that runs in several calls gets one remedy line, with one size that's rechecked for all of them together.
 - If a size uses a count from outside the helper that makes the channel, a last `note:` says so. A package-level name or a call that the helper itself reads gets none.
 - Each recheck gets the whole limit again.
+- A remedy is given even if another of the function's channels is never made with the counts that were tried. "rechecked: nobody is stranded then" says nothing of that channel, and the mended function is inconclusive.
 
 Input
 - In a folder, links, vendor, testdata and names that begin with `.` or `_` are passed over.
