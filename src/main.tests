@@ -1480,3 +1480,275 @@ test "a wait group that's only waited for is named as shared" with scenarios {
     expect run_command("shared.go") == CommandResult { stdout }
   })
 }
+
+test "a folder's report leaves out what the go command does" with scenarios {
+  sound = "package p\n\nfunc NAME() \{\n\tc := make(chan int, 1)\n\tc <- 1\n}\n"
+  stuck = "package p\n\nfunc park() \{\n\tc := make(chan int)\n\t<-c\n}\n"
+  stdout = """
+    app/a.go:3: one: nobody is stranded on `c`
+    app/sub/b.go:3: two: nobody is stranded on `c`
+    2 functions: 2 with no fault found.
+
+    """
+  with_tool(() => {
+    write_file("app/a.go", sound.replace("NAME", "one"))
+    write_file("app/sub/b.go", sound.replace("NAME", "two"))
+    for name in ["vendor/v.go", "testdata/t.go", "_old.go", ".cache/c.go", "notes.txt"] {
+      write_file("app/{name}", stuck)
+    }
+
+    expect run_command("app") == CommandResult { stdout }
+  })
+}
+
+test "a file that can't be parsed isn't in the summary" with scenarios {
+  source = `
+    package p
+
+    func park() {
+      c := make(chan int)
+      <-c
+    }
+    `
+  stdout = """
+    park.go:3: park: can wait forever
+        1. line 4: park makes `c` with no buffer
+      stranded: park waits forever at line 5 to receive from `c`
+      no remedy: even a buffer of 1000 on `c` leaves a fault
+    1 function: 1 with a fault.
+
+    """
+  with_tool(() => {
+    write_file("broken.go", "package p\n\nfunc f( \{\n")
+    write_file("park.go", source)
+    result = run_command("broken.go park.go")
+    expect result.exit_code == 2 and result.stdout == stdout and result.stderr.contains("broken.go")
+  })
+}
+
+test "a function that only uses its parameters' channels has no report" with scenarios {
+  source = `
+    package p
+
+    func forward(in, out chan int) {
+      for x := range in {
+        out <- x
+      }
+    }
+    `
+  stdout = """
+    No function makes a channel.
+
+    """
+  with_tool(() => {
+    write_file("plain.go", source)
+    expect run_command("plain.go") == CommandResult { stdout }
+  })
+}
+
+test "more workers show that a fixed buffer is too small" with scenarios {
+  source = `
+    package p
+
+    func notify(users []int) {
+      done := make(chan int, 3)
+      for range users {
+        go func() { done <- 1 }()
+      }
+    }
+    `
+  stdout = """
+    fixed.go:3: notify: can strand a worker, with len(users) = 4
+         1. line 4: notify makes `done` with a buffer of 3
+         2. line 6: notify starts worker 1
+         3. line 6: notify starts worker 2
+         4. line 6: notify starts worker 3
+         5. line 6: notify starts worker 4
+         6. line 8: notify returns
+         7. line 6: worker 1 sends on `done`, which now holds 1 of 3
+         8. line 6: worker 1 returns
+         9. line 6: worker 2 sends on `done`, which now holds 2 of 3
+        10. line 6: worker 2 returns
+        11. line 6: worker 3 sends on `done`, which now holds 3 of 3
+        12. line 6: worker 3 returns
+      stranded: worker 4 waits forever at line 6 to send on `done`
+      remedy: give `done`, made at line 4, a buffer of len(users)
+      rechecked: nobody is stranded then, with len(users) from 1 to 4
+    1 function: 1 with a fault.
+
+    """
+  with_tool(() => {
+    write_file("fixed.go", source)
+    expect run_command("--workers 4 fixed.go") == CommandResult { exit_code: 1, stdout }
+  })
+}
+
+test "a size can have all three notes, with the helper's last" with scenarios {
+  source = `
+    package p
+
+    func open() chan int {
+      c := make(chan int); return c
+    }
+
+    func all() {
+      c := open()
+      queue := load()
+      for job := range queue {
+        go func() { c <- job }()
+      }
+    }
+    `
+  stdout = """
+    notes.go:3: open: not checked
+      unchecked: `c`, made at line 4, is returned at line 4
+    notes.go:7: all: can strand a worker, with rounds(queue) = 1
+        1. line 4: all makes `c` with no buffer
+        2. line 11: all starts worker 1
+        3. line 13: all returns
+      stranded: worker 1 waits forever at line 11 to send on `c`
+      remedy: give `c`, made at line 4, a buffer of rounds(queue)
+      rechecked: nobody is stranded then, with rounds(queue) from 1 to 3
+      note: rounds(queue) gets its value at line 9, after `c` is made
+      note: rounds(queue) isn't Go, but stands for how many rounds a range over it has
+      note: rounds(queue) comes from outside open, where `c` is made
+    2 functions: 1 with a fault, 1 not checked.
+
+    """
+  with_tool(() => {
+    write_file("notes.go", source)
+    expect run_command("notes.go") == CommandResult { exit_code: 1, stdout }
+  })
+}
+
+test "unchecked lines go by where each is made, with shared wait groups last" with scenarios {
+  source = `
+    package p
+
+    import "sync"
+
+    type Pool struct{ wg sync.WaitGroup }
+
+    func (p *Pool) both() {
+      var wg sync.WaitGroup
+      c, d := make(chan int, 1), make(chan int)
+      register(&wg, d)
+      p.wg.Wait()
+      wg.Wait()
+      c <- 1
+    }
+
+    func twice() {
+      var wg sync.WaitGroup
+      c := make(chan int, 1)
+      wg.Add(1)
+      wg.Done()
+      wg.Done()
+      c <- 1
+    }
+    `
+  stdout = """
+    groups.go:7: Pool.both: nobody is stranded on `c`
+      unchecked: wait group `wg`, made at line 8, is passed to `register` at line 10
+      unchecked: `d`, made at line 9, is passed to `register` at line 10
+      unchecked: wait group `p.wg`, waited for at line 11, is shared
+    groups.go:16: twice: can panic
+        1. line 18: twice makes `c` with a buffer of 1
+        2. line 19: twice adds 1 to `wg`
+        3. line 20: twice is done with `wg`
+        4. line 21: twice is done with `wg`
+      panic: negative WaitGroup counter
+    2 functions: 1 with a fault, 1 with no fault found.
+
+    """
+  with_tool(() => {
+    write_file("groups.go", source)
+    expect run_command("groups.go") == CommandResult { exit_code: 1, stdout }
+  })
+}
+
+test "each lack of a remedy has its reason" with scenarios {
+  source = `
+    package p
+
+    func forgot() {
+      var done chan bool
+      c := make(chan int, 1)
+      go func() { c <- 1; done <- true }()
+    }
+
+    func stream() {
+      c := make(chan int)
+      go func() {
+        for {
+          c <- 1
+        }
+      }()
+    }
+    `
+  stdout = """
+    none.go:3: forgot: can strand a worker
+        1. line 5: forgot makes `c` with a buffer of 1
+        2. line 6: forgot starts worker 1
+        3. line 7: forgot returns
+        4. line 6: worker 1 sends on `c`, which now holds 1 of 1
+      stranded: worker 1 waits forever at line 6 to send on `done` (nil)
+      no remedy: no buffer is being waited for
+    none.go:9: stream: can strand a worker
+        1. line 10: stream makes `c` with no buffer
+        2. line 11: stream starts worker 1
+        3. line 16: stream returns
+      stranded: worker 1 waits forever at line 13 to send on `c`
+      no remedy: even a buffer of 9 on `c` leaves a fault
+    2 functions: 2 with a fault.
+
+    """
+  with_tool(() => {
+    write_file("none.go", source)
+    expect run_command("--max-buffer 9 none.go") == CommandResult { exit_code: 1, stdout }
+  })
+}
+
+test "a remedy is given though no tried count makes another channel" with scenarios {
+  source = `
+    package p
+
+    func leaky(xs []int) {
+      c := make(chan int)
+      for range xs {
+        go func() { c <- 1 }()
+      }
+      if len(xs) > 9 {
+        d := make(chan int, 1)
+        d <- 1
+      }
+    }
+
+    func mended(xs []int) {
+      c := make(chan int, len(xs))
+      for range xs {
+        go func() { c <- 1 }()
+      }
+      if len(xs) > 9 {
+        d := make(chan int, 1)
+        d <- 1
+      }
+    }
+    `
+  stdout = """
+    untried.go:3: leaky: can strand a worker, with len(xs) = 1
+        1. line 4: leaky makes `c` with no buffer
+        2. line 6: leaky starts worker 1
+        3. line 12: leaky returns
+      stranded: worker 1 waits forever at line 6 to send on `c`
+      remedy: give `c`, made at line 4, a buffer of len(xs)
+      rechecked: nobody is stranded then, with len(xs) from 1 to 3
+    untried.go:14: mended: inconclusive: no count that was tried makes `d`, at line 20
+    2 functions: 1 with a fault, 1 inconclusive.
+
+    """
+  with_tool(() => {
+    write_file("untried.go", source)
+    expect run_command("untried.go") == CommandResult { exit_code: 1, stdout }
+  })
+}
