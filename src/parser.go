@@ -17,147 +17,75 @@ import (
 	"slices"
 	"strings"
 	"unicode/utf8"
+
+	"glue/src/facts"
 )
 
-const maxTextBytes = 100
-const markWord = "//stranded:accept"
-
 type converter struct {
-	out       File
-	source    []byte
-	positions *token.File
-	tree      *ast.File
-	// Imports aren't read, so types are only hints. Names are resolved by the parser, which
-	// needs no types.
+	*facts.Facts
+	out File
+	// Imports aren't read, so types are only hints.
 	info           *types.Info
 	checked        *types.Package
 	variables      map[*ast.Object]Int
-	helpers        map[*ast.Object]helper          // The literals of variables that are only ever called.
-	otherUses      map[*ast.Object]int             // How often each name appears without being called.
+	boundIds       map[*ast.Object]Int             // The function that each bound literal's variable stands for.
 	channels       map[*ast.Object]bool            // The variables that are sent on, received from or closed.
 	groups         map[any]bool                    // The names that are used as wait groups, by their groupKey.
-	givenTo        map[ast.Expr]*ast.Object        // The variable that each value is assigned to.
-	declared       map[string]declared             // The functions and methods that have a body, by their names in a report.
-	receivers      map[*ast.Object]*ast.FuncDecl   // The method that each receiver belongs to.
 	written        map[*ast.Object]ast.Expr        // The type that each `:=` variable's value was declared with.
 	returnedErrors map[*ast.Object]bool            // The variables that are returned as errors.
 	justTested     map[*ast.ReturnStmt]*ast.Object // The variable that each knows not to be nil.
 	lastLabel      Int
-	owner          Int        // The declaration that's being converted, after which literals are named.
-	waiting        []declared // Those to convert: the ones that may get a report, and then their helpers.
+	owner          Int              // The declaration that's being converted, after which literals are named.
+	waiting        []facts.Declared // Those to convert: the ones that may get a report, and then their helpers.
 	literals       int
 	problem        error
-}
-
-type helper struct {
-	id      Int
-	literal *ast.FuncLit
-}
-
-type declared struct {
-	id Int
-	*ast.FuncDecl
 }
 
 func Parse(source []byte) (File, error) {
 	files := token.NewFileSet()
 	tree, err := parser.ParseFile(files, "", source, parser.ParseComments)
-	var positions *token.File
-	files.Iterate(func(file *token.File) bool { positions = file; return false })
 	var problems scanner.ErrorList
 	if errors.As(err, &problems) {
+		var positions *token.File
+		files.Iterate(func(file *token.File) bool { positions = file; return false })
 		line := positions.PositionFor(positions.Pos(problems[0].Pos.Offset), false).Line
 		return File{}, SyntaxError{line, strings.ToValidUTF8(problems[0].Msg, "?")}
 	} else if err != nil {
 		return File{}, err
 	}
 
-	c := &converter{source: source, positions: positions, tree: tree}
+	c := &converter{Facts: facts.Of(files, tree, source)}
 	c.checked, c.info = inferTypes(files, tree)
-	c.variables, c.helpers, c.otherUses = map[*ast.Object]Int{}, map[*ast.Object]helper{}, countOtherUses(tree)
+	c.variables, c.boundIds = map[*ast.Object]Int{}, map[*ast.Object]Int{}
 	c.findChannels()
 	c.written, c.returnedErrors = map[*ast.Object]ast.Expr{}, map[*ast.Object]bool{}
 	c.justTested = map[*ast.ReturnStmt]*ast.Object{}
-	all := c.findDeclarations()
+	all := c.Functions.All
+	for _, function := range all {
+		c.out.Functions = append(c.out.Functions, Function{Name: function.FullName})
+	}
 	c.findGroups()
 	leadsToMake := c.leadingToMake(all)
 	for _, function := range all {
-		if hasCall(function.Body, c.makesChannel) || leadsToMake[function.id] && hasCall(function.Body, c.needsNoChannel) {
-			c.out.TopLevel = append(c.out.TopLevel, function.id)
+		if facts.HasCall(function.Body, c.makesChannel) || leadsToMake[function.Id] && facts.HasCall(function.Body, c.needsNoChannel) {
+			c.out.TopLevel = append(c.out.TopLevel, function.Id)
 			c.waiting = append(c.waiting, function)
 		}
 	}
 	isDone := map[Int]bool{}
 	for i := 0; i < len(c.waiting); i++ {
-		if next := c.waiting[i]; !isDone[next.id] {
-			isDone[next.id], c.owner, c.literals = true, next.id, 0
-			function := c.function(declarationName(next.FuncDecl), next.Recv, next.Type, next.Body)
-			function.Mark = firstMark(next.Doc)
-			c.out.Functions[next.id] = function
+		if next := c.waiting[i]; !isDone[next.Id] {
+			isDone[next.Id], c.owner, c.literals = true, next.Id, 0
+			function := c.function(next.FullName, next.Recv, next.Type, next.Body)
+			function.Mark = next.Mark()
+			c.out.Functions[next.Id] = function
 		}
 	}
 	return c.out, c.problem
 }
 
-// firstMark returns the reason in the first `//stranded:accept REASON`, or nil if there's none.
-func firstMark(above *ast.CommentGroup) *string {
-	if above == nil {
-		return nil
-	}
-	for _, comment := range above.List {
-		if words := strings.Fields(comment.Text); len(words) > 1 && words[0] == markWord {
-			reason := strings.TrimSpace(strings.TrimPrefix(comment.Text, markWord))
-			return &reason
-		}
-	}
-	return nil
-}
-
-// findDeclarations gives an id to each function that has a body, and isn't inside another.
-func (c *converter) findDeclarations() (all []declared) {
-	c.declared, c.receivers = map[string]declared{}, map[*ast.Object]*ast.FuncDecl{}
-	ast.Inspect(c.tree, func(node ast.Node) bool {
-		function, isNamed := node.(*ast.FuncDecl)
-		if literal, isLiteral := node.(*ast.FuncLit); isLiteral {
-			function = &ast.FuncDecl{Name: ast.NewIdent("func"), Type: literal.Type, Body: literal.Body}
-		} else if !isNamed {
-			return true
-		}
-		if name := declarationName(function); function.Body != nil {
-			c.declared[name] = declared{push(&c.out.Functions, Function{Name: name}), function}
-			all = append(all, c.declared[name])
-			for _, receiver := range names(function.Recv) {
-				c.receivers[receiver.Obj] = function
-			}
-		}
-		return false
-	})
-	delete(c.receivers, nil)
-	return all
-}
-
-// helperOf finds a function that's called by its name, or a method that's called on a receiver. It
-// goes by names, since the receiver's type may be in another file.
-func (c *converter) helperOf(callee ast.Expr) (found declared, isHelper bool) {
-	switch callee := ast.Unparen(callee).(type) {
-	case *ast.IndexExpr:
-		return c.helperOf(callee.X)
-	case *ast.IndexListExpr:
-		return c.helperOf(callee.X)
-	case *ast.Ident:
-		if callee.Obj != nil && callee.Obj.Kind == ast.Fun {
-			found, isHelper = c.declared[callee.Name]
-		}
-	case *ast.SelectorExpr:
-		if method := c.receivers[objectOf(callee.X)]; method != nil {
-			found, isHelper = c.declared[receiverName(method)+"."+callee.Sel.Name]
-		}
-	}
-	return found, isHelper
-}
-
 // leadingToMake finds the functions that make a channel, or call a helper that leads to one.
-func (c *converter) leadingToMake(all []declared) map[Int]bool {
+func (c *converter) leadingToMake(all []facts.Declared) map[Int]bool {
 	var waiting []Int
 	callers := map[Int][]Int{}
 	for _, function := range all {
@@ -165,38 +93,28 @@ func (c *converter) leadingToMake(all []declared) map[Int]bool {
 			if call, isCall := node.(*ast.CallExpr); !isCall {
 				return true
 			} else if c.makesChannel(call) {
-				waiting = append(waiting, function.id)
-			} else if helper, isHelper := c.helperOf(call.Fun); isHelper {
-				callers[helper.id] = append(callers[helper.id], function.id)
+				waiting = append(waiting, function.Id)
+			} else if helper, isHelper := c.Functions.HelperOf(call.Fun); isHelper {
+				callers[helper.Id] = append(callers[helper.Id], function.Id)
 			}
 			return true
 		})
 	}
-	return reachable(waiting, callers)
-}
-
-func reachable[T comparable](waiting []T, next map[T][]T) map[T]bool {
-	found := map[T]bool{}
-	for i := 0; i < len(waiting); i++ {
-		if each := waiting[i]; !found[each] {
-			found[each], waiting = true, append(waiting, next[each]...)
-		}
-	}
-	return found
+	return facts.Reachable(waiting, callers)
 }
 
 // needsNoChannel reports whether a call may be followed though its caller makes no channel.
 func (c *converter) needsNoChannel(call *ast.CallExpr) bool {
-	helper, isHelper := c.helperOf(call.Fun)
-	return isHelper && (slices.ContainsFunc(c.resultsOf(call), c.isChannelType) ||
+	helper, isHelper := c.Functions.HelperOf(call.Fun)
+	return isHelper && (slices.ContainsFunc(c.Functions.ResultsOf(call), c.isChannelType) ||
 		slices.ContainsFunc(typesOf(c, call.Args), isGroupPointer) ||
-		slices.ContainsFunc(names(helper.Type.Params), func(name *ast.Ident) bool { return c.holdsGroup(name) }))
+		slices.ContainsFunc(facts.Names(helper.Type.Params), func(name *ast.Ident) bool { return c.holdsGroup(name) }))
 }
 
 // reject reports a mistake that go/parser leaves to the compiler.
 func (c *converter) reject(node ast.Node, message string) {
 	if c.problem == nil {
-		c.problem = SyntaxError{c.line(node), message}
+		c.problem = SyntaxError{c.Line(node), message}
 	}
 }
 
@@ -265,50 +183,18 @@ func isGroupPointer(t types.Type) bool {
 	return isPointer && isGroup(pointer.Elem())
 }
 
-func countOtherUses(tree *ast.File) map[*ast.Object]int {
-	uses := map[*ast.Object]int{}
-	ast.Inspect(tree, func(node ast.Node) bool {
-		switch node := node.(type) {
-		case *ast.Ident:
-			uses[node.Obj]++
-		case *ast.CallExpr:
-			if name, isName := ast.Unparen(node.Fun).(*ast.Ident); isName {
-				uses[name.Obj]--
-			}
-		}
-		return true
-	})
-	return uses
-}
-
-// objectOf returns what a name stands for, or nil for any other expression.
-func objectOf(e ast.Expr) *ast.Object {
-	if name, isName := ast.Unparen(e).(*ast.Ident); isName {
-		return name.Obj
-	}
-	return nil
-}
-
 // findChannels goes by how variables are used, since a channel's type may be in another file.
 func (c *converter) findChannels() {
-	c.channels, c.givenTo = map[*ast.Object]bool{}, map[ast.Expr]*ast.Object{}
-	ast.Inspect(c.tree, func(node ast.Node) bool {
+	c.channels = map[*ast.Object]bool{}
+	ast.Inspect(c.Tree, func(node ast.Node) bool {
 		switch node := node.(type) {
 		case *ast.SendStmt:
-			c.channels[objectOf(node.Chan)] = true
+			c.channels[facts.ObjectOf(node.Chan)] = true
 		case *ast.UnaryExpr:
-			c.channels[objectOf(received(node))] = true
+			c.channels[facts.ObjectOf(facts.Received(node))] = true
 		case *ast.CallExpr:
-			if builtin(node) == "close" && len(node.Args) == 1 {
-				c.channels[objectOf(node.Args[0])] = true
-			}
-		case *ast.AssignStmt:
-			for i := range min(len(node.Lhs), len(node.Rhs)) {
-				c.givenTo[ast.Unparen(node.Rhs[i])] = objectOf(node.Lhs[i])
-			}
-		case *ast.ValueSpec:
-			for i := range min(len(node.Names), len(node.Values)) {
-				c.givenTo[ast.Unparen(node.Values[i])] = node.Names[i].Obj
+			if facts.Builtin(node) == "close" && len(node.Args) == 1 {
+				c.channels[facts.ObjectOf(node.Args[0])] = true
 			}
 		}
 		return true
@@ -316,46 +202,9 @@ func (c *converter) findChannels() {
 	delete(c.channels, nil)
 }
 
-func declarationName(declaration *ast.FuncDecl) string {
-	if declaration.Recv == nil || len(declaration.Recv.List) == 0 {
-		return declaration.Name.Name
-	}
-	return receiverName(declaration) + "." + declaration.Name.Name
-}
-
-func receiverName(method *ast.FuncDecl) string {
-	name, _, _ := strings.Cut(strings.TrimPrefix(types.ExprString(method.Recv.List[0].Type), "*"), "[")
-	return name
-}
-
-func hasCall(root ast.Node, matches func(*ast.CallExpr) bool) (found bool) {
-	ast.Inspect(root, func(node ast.Node) bool {
-		call, isCall := node.(*ast.CallExpr)
-		found = found || isCall && matches(call)
-		return !found
-	})
-	return found
-}
-
 func push[T any](list *[]T, item T) Int {
 	*list = append(*list, item)
 	return len(*list) - 1
-}
-
-// lineAt ignores //line comments, since reports name the file that was read.
-func (c *converter) lineAt(position token.Pos) Int {
-	return c.positions.PositionFor(position, false).Line
-}
-
-func (c *converter) line(node ast.Node) Int { return c.lineAt(node.Pos()) }
-
-func (c *converter) text(node ast.Node) string {
-	start, end := c.positions.Offset(node.Pos()), c.positions.Offset(node.End())
-	text := string(c.source[start:min(end, start+maxTextBytes)])
-	if end > start+maxTextBytes {
-		text = strings.ToValidUTF8(text, "") + "..."
-	}
-	return strings.Join(strings.Fields(text), " ")
 }
 
 // typeOf returns the underlying type, or nil if it isn't known.
@@ -406,12 +255,12 @@ func onlyType(constraint types.Type) types.Type {
 // writtenType returns the type that a local variable or a helper's result was declared with, or nil.
 // go/types gives up on a call if the type of its receiver or of an argument is in another file.
 func (c *converter) writtenType(e ast.Expr) ast.Expr {
-	if results := c.resultsOf(e); len(results) == 1 {
+	if results := c.Functions.ResultsOf(e); len(results) == 1 {
 		return results[0]
-	} else if name, isName := ast.Unparen(e).(*ast.Ident); !isName || !c.isLocal(name) {
+	} else if name, isName := ast.Unparen(e).(*ast.Ident); !isName || !c.IsLocal(name) {
 		return nil
 	}
-	switch declaration := objectOf(e).Decl.(type) {
+	switch declaration := facts.ObjectOf(e).Decl.(type) {
 	case *ast.Field:
 		return declaration.Type
 	case *ast.ValueSpec:
@@ -419,13 +268,13 @@ func (c *converter) writtenType(e ast.Expr) ast.Expr {
 			return declaration.Type
 		}
 	}
-	return c.written[objectOf(e)]
+	return c.written[facts.ObjectOf(e)]
 }
 
 // writtenTypes has one for each value, or for each result of the only one.
 func (c *converter) writtenTypes(values []ast.Expr) (found []ast.Expr) {
-	if len(values) == 1 && len(c.resultsOf(values[0])) > 1 {
-		return c.resultsOf(values[0])
+	if len(values) == 1 && len(c.Functions.ResultsOf(values[0])) > 1 {
+		return c.Functions.ResultsOf(values[0])
 	}
 	for _, value := range values {
 		found = append(found, c.writtenType(value))
@@ -445,10 +294,6 @@ func (c *converter) isOpaque(e ast.Expr) bool {
 	return isArray || c.isBasic(e, types.IsString|types.IsFloat|types.IsComplex)
 }
 
-func (c *converter) isLocal(name *ast.Ident) bool {
-	return name.Obj != nil && name.Obj.Kind == ast.Var && c.tree.Scope.Lookup(name.Name) != name.Obj
-}
-
 func (c *converter) variable(name *ast.Ident) Int {
 	id, isKnown := c.variables[name.Obj]
 	if !isKnown || name.Obj == nil {
@@ -458,19 +303,11 @@ func (c *converter) variable(name *ast.Ident) Int {
 	return id
 }
 
-// builtin returns the name that's called, unless the file declares that name itself.
-func builtin(call *ast.CallExpr) string {
-	if name, isName := ast.Unparen(call.Fun).(*ast.Ident); isName && name.Obj == nil {
-		return name.Name
-	}
-	return ""
-}
-
 func (c *converter) makesChannel(call *ast.CallExpr) bool {
-	if builtin(call) != "make" || len(call.Args) == 0 {
+	if facts.Builtin(call) != "make" || len(call.Args) == 0 {
 		return false
 	}
-	return c.isChannelType(call.Args[0]) || c.channels[c.givenTo[call]]
+	return c.isChannelType(call.Args[0]) || c.channels[c.GivenTo(call)]
 }
 
 func (c *converter) isChannelType(t ast.Expr) bool {
@@ -494,7 +331,7 @@ var comparisons = map[token.Token]Comparison{
 
 // made adds an expression that takes its line and its text from a node.
 func (c *converter) made(node ast.Node, form Form) Int {
-	return push(&c.out.Expressions, Expression{c.line(node), c.text(node), form})
+	return push(&c.out.Expressions, Expression{c.Line(node), c.Text(node), form})
 }
 
 func (c *converter) expression(e ast.Expr) Int {
@@ -502,7 +339,7 @@ func (c *converter) expression(e ast.Expr) Int {
 	if call, isCall := e.(*ast.CallExpr); isCall && c.info.Types[e].Value == nil && c.convertsInteger(call) {
 		return c.expression(call.Args[0])
 	}
-	if c.returnedErrors[c.givenTo[e]] {
+	if c.returnedErrors[c.GivenTo(e)] {
 		return c.asError(e, c.made(e, c.form(e)))
 	}
 	return c.made(e, c.form(e))
@@ -510,9 +347,9 @@ func (c *converter) expression(e ast.Expr) Int {
 
 // convertsInteger recognizes `int64(n)` and its like, but not `int(math.Ceil(x))`.
 func (c *converter) convertsInteger(call *ast.CallExpr) bool {
-	isToInteger := strings.HasPrefix(strings.TrimPrefix(builtin(call), "u"), "int") && c.info.Types[call.Fun].IsType()
+	isToInteger := strings.HasPrefix(strings.TrimPrefix(facts.Builtin(call), "u"), "int") && c.info.Types[call.Fun].IsType()
 	return isToInteger && len(call.Args) == 1 &&
-		!c.isOpaque(call.Args[0]) && !strings.HasPrefix(c.text(call.Args[0]), "math.")
+		!c.isOpaque(call.Args[0]) && !strings.HasPrefix(c.Text(call.Args[0]), "math.")
 }
 
 func (c *converter) expressions(list []ast.Expr) (ids []Int) {
@@ -542,21 +379,6 @@ func (c *converter) assigned(values []ast.Expr, targets []types.Type) []Int {
 		}
 	}
 	return ids
-}
-
-// resultsOf returns the types of a call's results, if it's a call that may be followed.
-func (c *converter) resultsOf(e ast.Expr) []ast.Expr {
-	call, isCall := ast.Unparen(e).(*ast.CallExpr)
-	if !isCall {
-		return nil
-	} else if helper, isHelper := c.helperOf(call.Fun); isHelper {
-		return fieldTypes(helper.Type.Results)
-	} else if literal, isLiteral := ast.Unparen(call.Fun).(*ast.FuncLit); isLiteral {
-		return fieldTypes(literal.Type.Results)
-	} else if helper, isHelper := c.helpers[objectOf(call.Fun)]; isHelper {
-		return fieldTypes(helper.literal.Type.Results)
-	}
-	return nil
 }
 
 func isAddress(e ast.Expr) bool {
@@ -609,7 +431,7 @@ func (c *converter) form(e ast.Expr) Form {
 	case *ast.BasicLit:
 		return constantForm(constant.MakeFromLiteral(e.Value, e.Kind, 0))
 	case *ast.Ident:
-		if c.isLocal(e) {
+		if c.IsLocal(e) {
 			return FormVariable{c.variable(e)}
 		} else if e.Obj == nil && e.Name == "nil" {
 			return FormNil{}
@@ -778,7 +600,7 @@ func (c *converter) parts(whole ast.Expr) (ids []Int) {
 }
 
 func (c *converter) call(e *ast.CallExpr) Form {
-	name, count := builtin(e), len(e.Args)
+	name, count := facts.Builtin(e), len(e.Args)
 	group, method := c.groupMethod(e, c.holdsGroup)
 	switch {
 	case name == "new" && count == 1 && isGroup(c.info.TypeOf(e.Args[0])):
@@ -805,7 +627,7 @@ func (c *converter) call(e *ast.CallExpr) Form {
 		return FormLength{c.measured(e.Args[0])}
 	case name == "cap" && count == 1:
 		return FormCapacity{c.expression(e.Args[0])}
-	case c.text(e.Fun) == "errors.Is" && count == 2 && c.isErrorResult(e.Args[0]) && c.isFailure(e.Args[1]):
+	case c.Text(e.Fun) == "errors.Is" && count == 2 && c.isErrorResult(e.Args[0]) && c.isFailure(e.Args[1]):
 		// Like `==`, it's false for a nil error, and may go either way for any other.
 		return FormCompare{ComparisonEqual, c.expression(e.Args[0]), c.asError(e.Args[1], c.expression(e.Args[1]))}
 	case name == "min" && count == 2:
@@ -813,15 +635,13 @@ func (c *converter) call(e *ast.CallExpr) Form {
 	case name == "max" && count == 2:
 		return FormArithmetic{OperatorGreatest, c.expression(e.Args[0]), c.expression(e.Args[1])}
 	}
-	if name, isName := ast.Unparen(e.Fun).(*ast.Ident); isName {
-		if helper, isHelper := c.helpers[name.Obj]; isHelper {
-			return c.callOf(helper.id, helper.literal, e.Args)
-		}
+	if id, isBound := c.boundIds[facts.ObjectOf(e.Fun)]; isBound {
+		return c.literalCall(id, e)
 	}
-	if literal, isLiteral := ast.Unparen(e.Fun).(*ast.FuncLit); isLiteral && !isVariadic(literal.Type) {
-		return c.callOf(c.literal(literal), literal, e.Args)
+	if literal, isLiteral := ast.Unparen(e.Fun).(*ast.FuncLit); isLiteral && !facts.IsVariadic(literal.Type) {
+		return c.literalCall(c.literal(literal), e)
 	}
-	if helper, isHelper := c.helperOf(e.Fun); isHelper {
+	if helper, isHelper := c.Functions.HelperOf(e.Fun); isHelper {
 		return c.helperCall(helper, e)
 	}
 	if method, isMethod := ast.Unparen(e.Fun).(*ast.SelectorExpr); isMethod && c.changesReceiver(method) {
@@ -830,13 +650,13 @@ func (c *converter) call(e *ast.CallExpr) Form {
 	return FormCall{CalleeOther{c.expression(e.Fun)}, c.assigned(e.Args, nil)}
 }
 
-func (c *converter) callOf(id Int, literal *ast.FuncLit, arguments []ast.Expr) Form {
-	return FormCall{CalleeLiteral{id}, c.assigned(arguments, typesOf(c, names(literal.Type.Params)))}
+func (c *converter) literalCall(id Int, call *ast.CallExpr) Form {
+	return FormCall{CalleeLiteral{id}, c.assigned(call.Args, typesOf(c, c.Functions.ParametersOf(call)))}
 }
 
-func (c *converter) helperCall(function declared, call *ast.CallExpr) Form {
+func (c *converter) helperCall(function facts.Declared, call *ast.CallExpr) Form {
 	c.waiting = append(c.waiting, function)
-	helper, parameters := Helper{Function: function.id}, fieldTypes(function.Type.Params)
+	helper, parameters := Helper{Function: function.Id}, facts.FieldTypes(function.Type.Params)
 	var arguments []Int
 	if method, isMethod := ast.Unparen(call.Fun).(*ast.SelectorExpr); !isMethod {
 		helper.Name = c.expression(call.Fun)
@@ -849,7 +669,7 @@ func (c *converter) helperCall(function declared, call *ast.CallExpr) Form {
 		}
 		helper.Name, helper.Receiver = c.expression(method), &receiver
 	}
-	if isVariadic(function.Type) && !call.Ellipsis.IsValid() {
+	if facts.IsVariadic(function.Type) && !call.Ellipsis.IsValid() {
 		firstExtra := len(arguments) + len(parameters) - 1
 		helper.FirstExtra = &firstExtra
 	}
@@ -858,7 +678,7 @@ func (c *converter) helperCall(function declared, call *ast.CallExpr) Form {
 
 // implied adds an expression with the & or the * that a method's call leaves out.
 func (c *converter) implied(operator string, receiver ast.Expr, form Form) Int {
-	return push(&c.out.Expressions, Expression{c.line(receiver), operator + c.text(receiver), form})
+	return push(&c.out.Expressions, Expression{c.Line(receiver), operator + c.Text(receiver), form})
 }
 
 // isPointer takes a value or a type.
@@ -873,15 +693,6 @@ func (c *converter) isPointer(e ast.Expr) bool {
 	return hasStar
 }
 
-func isVariadic(signature *ast.FuncType) bool {
-	for _, field := range signature.Params.List {
-		if _, hasDots := field.Type.(*ast.Ellipsis); hasDots {
-			return true
-		}
-	}
-	return false
-}
-
 func (c *converter) literal(e *ast.FuncLit) Int {
 	c.literals++
 	name := fmt.Sprintf("%s.func%d", c.out.Functions[c.owner].Name, c.literals)
@@ -889,9 +700,9 @@ func (c *converter) literal(e *ast.FuncLit) Int {
 }
 
 func (c *converter) function(name string, receiver *ast.FieldList, signature *ast.FuncType, body *ast.BlockStmt) Function {
-	function := Function{Name: name, Declaration: c.owner, Line: c.line(signature), LastLine: c.lineAt(body.Rbrace)}
-	parameters := append(names(receiver), names(signature.Params)...)
-	for i, declared := range append(fieldTypes(receiver), fieldTypes(signature.Params)...) {
+	function := Function{Name: name, Declaration: c.owner, Line: c.Line(signature), LastLine: c.LineAt(body.Rbrace)}
+	parameters := append(facts.Names(receiver), facts.Names(signature.Params)...)
+	for i, declared := range append(facts.FieldTypes(receiver), facts.FieldTypes(signature.Params)...) {
 		function.Parameters = append(function.Parameters, c.variable(parameters[i]))
 		if c.isChannelType(declared) {
 			function.ChannelParameters = append(function.ChannelParameters, i)
@@ -901,9 +712,9 @@ func (c *converter) function(name string, receiver *ast.FieldList, signature *as
 	}
 	function.Copied = c.copiedFields(parameters, body)
 	b := &block{converter: c, scope: scope{labels: map[string]Int{}, ways: map[string]ways{}}}
-	b.within, b.resultTypes = &function, fieldTypes(signature.Results)
+	b.within, b.resultTypes = &function, facts.FieldTypes(signature.Results)
 	c.findReturnedErrors(signature, body)
-	resultNames := names(signature.Results)
+	resultNames := facts.Names(signature.Results)
 	for i, declared := range b.resultTypes {
 		result := Result{Zero: c.zero(declared, declared), IsChannel: c.isChannelType(declared), IsOpaque: c.isOpaqueResult(declared)}
 		if name := resultNames[i]; name.Pos().IsValid() {
@@ -923,11 +734,11 @@ func (c *converter) copiedFields(parameters []*ast.Ident, body *ast.BlockStmt) (
 	isSeen := map[string]bool{}
 	ast.Inspect(body, func(node ast.Node) bool {
 		// A shortened text is never the caller's count.
-		if field, isField := node.(*ast.SelectorExpr); isField && field.End()-field.Pos() <= maxTextBytes && !isSeen[c.text(field)] {
+		if field, isField := node.(*ast.SelectorExpr); isField && field.End()-field.Pos() <= facts.MaxTextBytes && !isSeen[c.Text(field)] {
 			holder := c.holderOf(field)
 			position := slices.IndexFunc(parameters, func(each *ast.Ident) bool { return each.Obj == holder })
 			if holder != nil && position >= 0 && !c.changesReceiver(field) && !c.holdsGroup(field.X) {
-				isSeen[c.text(field)] = true
+				isSeen[c.Text(field)] = true
 				found = append(found, Copied{position, c.expression(field)})
 			}
 		}
@@ -943,7 +754,7 @@ func (c *converter) holderOf(field *ast.SelectorExpr) *ast.Object {
 	} else if outer, isField := ast.Unparen(field.X).(*ast.SelectorExpr); isField {
 		return c.holderOf(outer)
 	}
-	return objectOf(field.X)
+	return facts.ObjectOf(field.X)
 }
 
 func (c *converter) isOpaqueResult(declared ast.Expr) bool {
@@ -956,23 +767,19 @@ func (c *converter) isOpaqueResult(declared ast.Expr) bool {
 	return c.isOpaque(declared) || isGroup(c.info.TypeOf(declared))
 }
 
-// bodyOf returns the body of the function that's called, or nil if it isn't in this file.
-func (c *converter) bodyOf(callee ast.Expr) *ast.BlockStmt {
-	if helper, isHelper := c.helperOf(callee); isHelper {
-		return helper.Body
+// bodyOf returns the body of the function that's called, or nil if it isn't in this file. It also
+// finds a method that isn't a helper, if go/types knows its receiver.
+func (c *converter) bodyOf(call *ast.CallExpr) *ast.BlockStmt {
+	if _, body := c.Functions.CalleeOf(call); body != nil {
+		return body
 	}
-	switch callee := ast.Unparen(callee).(type) {
-	case *ast.FuncLit:
-		return callee.Body
-	case *ast.SelectorExpr:
-		return c.bodyOf(callee.Sel)
-	case *ast.Ident:
-		if helper, isHelper := c.helpers[callee.Obj]; isHelper {
-			return helper.literal.Body
-		}
-		for _, each := range c.tree.Decls {
-			function, isFunction := each.(*ast.FuncDecl)
-			if used := c.info.Uses[callee]; isFunction && used != nil && used.Pos() == function.Name.Pos() {
+	name, _ := ast.Unparen(call.Fun).(*ast.Ident)
+	if method, isMethod := ast.Unparen(call.Fun).(*ast.SelectorExpr); isMethod {
+		name = method.Sel
+	}
+	if used := c.info.Uses[name]; used != nil {
+		for _, each := range c.Tree.Decls {
+			if function, isFunction := each.(*ast.FuncDecl); isFunction && used.Pos() == function.Name.Pos() {
 				return function.Body
 			}
 		}
@@ -982,40 +789,15 @@ func (c *converter) bodyOf(callee ast.Expr) *ast.BlockStmt {
 
 // recovers reports whether a deferred call stops a panic, for which it has to call recover itself.
 func (c *converter) recovers(deferred *ast.CallExpr) (found bool) {
-	if body := c.bodyOf(deferred.Fun); body != nil {
+	if body := c.bodyOf(deferred); body != nil {
 		ast.Inspect(body, func(node ast.Node) bool {
 			call, isCall := node.(*ast.CallExpr)
-			found = found || isCall && builtin(call) == "recover"
+			found = found || isCall && facts.Builtin(call) == "recover"
 			_, isLiteral := node.(*ast.FuncLit)
 			return !isLiteral
 		})
 	}
 	return found
-}
-
-// names has a blank for each field that has no name.
-func names(fields *ast.FieldList) (list []*ast.Ident) {
-	if fields == nil {
-		return nil
-	}
-	for _, field := range fields.List {
-		if len(field.Names) == 0 {
-			list = append(list, ast.NewIdent("_"))
-		}
-		list = append(list, field.Names...)
-	}
-	return list
-}
-
-// fieldTypes has a type for each of names(fields).
-func fieldTypes(fields *ast.FieldList) (list []ast.Expr) {
-	if fields == nil {
-		return nil
-	}
-	for _, field := range fields.List {
-		list = append(list, slices.Repeat([]ast.Expr{field.Type}, max(len(field.Names), 1))...)
-	}
-	return list
 }
 
 func (c *converter) zero(name ast.Expr, declared ast.Expr) Int {
@@ -1078,7 +860,7 @@ func (c *converter) mayBeGroup(e ast.Expr) bool {
 	methods, isInterface := kind.(*types.Interface)
 	_, isGeneric := c.info.TypeOf(e).(*types.TypeParam)
 	isOpen := kind == nil || kind == types.Typ[types.Invalid] || isInterface && methods.NumMethods() > 0
-	return isOpen && !isGeneric && !c.isPackage(e) || c.isKnownGroup(e)
+	return isOpen && !isGeneric && !c.IsPackage(e) || c.isKnownGroup(e)
 }
 
 // groupKey stands for a variable, or for every field with some name. It's nil for anything else.
@@ -1125,7 +907,7 @@ func (c *converter) findGroups() {
 			}
 		}
 	}
-	ast.Inspect(c.tree, func(node ast.Node) bool {
+	ast.Inspect(c.Tree, func(node ast.Node) bool {
 		switch node := node.(type) {
 		case *ast.ExprStmt:
 			note(node.X)
@@ -1138,12 +920,12 @@ func (c *converter) findGroups() {
 		case *ast.ValueSpec:
 			link(asExpressions(node.Names), node.Values)
 		case *ast.CallExpr:
-			link(asExpressions(c.parametersOf(node.Fun)), node.Args)
+			link(asExpressions(c.Functions.ParametersOf(node)), node.Args)
 		}
 		return true
 	})
-	adding, finishing := reachable(callers["Add"], linked), reachable(callers["Done"], linked)
-	c.groups = reachable(callers["Wait"], linked)
+	adding, finishing := facts.Reachable(callers["Add"], linked), facts.Reachable(callers["Done"], linked)
+	c.groups = facts.Reachable(callers["Wait"], linked)
 	maps.DeleteFunc(c.groups, func(key any, _ bool) bool { return key == nil || !adding[key] || !finishing[key] })
 }
 
@@ -1152,21 +934,6 @@ func asExpressions(list []*ast.Ident) (found []ast.Expr) {
 		found = append(found, name)
 	}
 	return found
-}
-
-// parametersOf returns those of a helper, a literal, or a variable that's declared as a literal.
-func (c *converter) parametersOf(callee ast.Expr) []*ast.Ident {
-	if helper, isHelper := c.helperOf(callee); isHelper {
-		return names(helper.Type.Params)
-	} else if variable := objectOf(callee); variable != nil {
-		if declaration, isShort := variable.Decl.(*ast.AssignStmt); isShort {
-			callee = declaration.Rhs[0]
-		}
-	}
-	if literal, isLiteral := ast.Unparen(callee).(*ast.FuncLit); isLiteral {
-		return names(literal.Type.Params)
-	}
-	return nil
 }
 
 func (c *converter) embedsGroup(holder ast.Expr) bool {
@@ -1178,7 +945,7 @@ func (c *converter) embedsGroup(holder ast.Expr) bool {
 // receiver isn't known to be one, `counts` decides.
 func (c *converter) groupMethod(call *ast.CallExpr, counts func(receiver ast.Expr) bool) (ast.Expr, string) {
 	method, isMethod := ast.Unparen(call.Fun).(*ast.SelectorExpr)
-	if _, isHelper := c.helperOf(call.Fun); !isMethod || isHelper {
+	if _, isHelper := c.Functions.HelperOf(call.Fun); !isMethod || isHelper {
 		return nil, ""
 	}
 	name, count := method.Sel.Name, len(call.Args)
@@ -1198,12 +965,12 @@ func (c *converter) groupMethod(call *ast.CallExpr, counts func(receiver ast.Exp
 func (c *converter) referTo(group ast.Expr) Form {
 	switch group := ast.Unparen(group).(type) {
 	case *ast.Ident:
-		if c.isLocal(group) {
+		if c.IsLocal(group) {
 			return FormVariable{c.variable(group)}
 		}
 		return FormGroupField{Name: group.Name}
 	case *ast.SelectorExpr:
-		return FormGroupField{c.text(group), []Int{c.expression(group.X)}}
+		return FormGroupField{c.Text(group), []Int{c.expression(group.X)}}
 	case *ast.StarExpr:
 		if c.holdsGroup(group.X) {
 			return c.referTo(group.X)
@@ -1215,7 +982,7 @@ func (c *converter) referTo(group ast.Expr) Form {
 func (c *converter) groupCall(receiver ast.Expr, method GroupMethod, arguments ...Int) Form {
 	var group Form
 	if c.embedsGroup(receiver) {
-		group = FormGroupField{c.text(receiver) + ".WaitGroup", []Int{c.expression(receiver)}}
+		group = FormGroupField{c.Text(receiver) + ".WaitGroup", []Int{c.expression(receiver)}}
 	} else {
 		group = c.referTo(receiver)
 	}
@@ -1229,19 +996,19 @@ var errorType = types.Universe.Lookup("error").Type().Underlying().(*types.Inter
 
 // isErrorType goes by the name too, since a type or its methods may be in another file.
 func (c *converter) isErrorType(t ast.Expr) bool {
-	return c.typeOf(t) != nil && types.Implements(c.info.TypeOf(t), errorType) || strings.HasSuffix(c.text(t), "Error")
+	return c.typeOf(t) != nil && types.Implements(c.info.TypeOf(t), errorType) || strings.HasSuffix(c.Text(t), "Error")
 }
 
 func (c *converter) findReturnedErrors(signature *ast.FuncType, body *ast.BlockStmt) {
-	results := fieldTypes(signature.Results)
-	for i, name := range names(signature.Results) {
+	results := facts.FieldTypes(signature.Results)
+	for i, name := range facts.Names(signature.Results) {
 		if !c.isErrorType(results[i]) {
 			continue
 		}
 		c.returnedErrors[name.Obj] = true
 		ast.Inspect(body, func(node ast.Node) bool {
 			if s, isReturn := node.(*ast.ReturnStmt); isReturn && len(s.Results) == len(results) {
-				c.returnedErrors[objectOf(s.Results[i])] = true
+				c.returnedErrors[facts.ObjectOf(s.Results[i])] = true
 			}
 			_, isLiteral := node.(*ast.FuncLit)
 			return !isLiteral
@@ -1254,12 +1021,12 @@ func (c *converter) findReturnedErrors(signature *ast.FuncType, body *ast.BlockS
 // not of a variable that a worker or a function value may set. Logging may come before the return.
 func (c *converter) noteTest(s *ast.IfStmt) {
 	test, isBinary := ast.Unparen(s.Cond).(*ast.BinaryExpr)
-	if !isBinary || test.Op != token.NEQ || c.text(test.Y) != "nil" || !c.returnedErrors[objectOf(test.X)] {
+	if !isBinary || test.Op != token.NEQ || c.Text(test.Y) != "nil" || !c.returnedErrors[facts.ObjectOf(test.X)] {
 		return
 	}
 	for _, statement := range s.Body.List {
-		if finish, isReturn := statement.(*ast.ReturnStmt); isReturn && !hasCall(finish, func(*ast.CallExpr) bool { return true }) {
-			c.justTested[finish] = objectOf(test.X)
+		if finish, isReturn := statement.(*ast.ReturnStmt); isReturn && !facts.HasCall(finish, func(*ast.CallExpr) bool { return true }) {
+			c.justTested[finish] = facts.ObjectOf(test.X)
 		} else if !c.onlyCallsPackage(statement) {
 			return
 		}
@@ -1277,9 +1044,9 @@ func (c *converter) onlyCallsPackage(statement ast.Stmt) bool {
 		return false
 	}
 	function, isQualified := call.Fun.(*ast.SelectorExpr)
-	return isQualified && c.isPackage(function.X) && !slices.ContainsFunc(call.Args, func(argument ast.Expr) bool {
+	return isQualified && c.IsPackage(function.X) && !slices.ContainsFunc(call.Args, func(argument ast.Expr) bool {
 		_, isConstant := argument.(*ast.BasicLit)
-		return !isConstant && !c.returnedErrors[objectOf(argument)]
+		return !isConstant && !c.returnedErrors[facts.ObjectOf(argument)]
 	})
 }
 
@@ -1300,27 +1067,18 @@ func (c *converter) isFailure(e ast.Expr) bool {
 		return e.Op == token.AND && isLiteral
 	case *ast.CallExpr:
 		function, isQualified := ast.Unparen(e.Fun).(*ast.SelectorExpr)
-		return isQualified && objectOf(function.X) == nil && (c.text(function) == "errors.New" || c.text(function) == "fmt.Errorf")
+		return isQualified && facts.ObjectOf(function.X) == nil && (c.Text(function) == "errors.New" || c.Text(function) == "fmt.Errorf")
 	case *ast.Ident:
-		return strings.HasPrefix(e.Name, "Err") && !c.isLocal(e)
+		return strings.HasPrefix(e.Name, "Err") && !c.IsLocal(e)
 	case *ast.SelectorExpr:
-		return strings.HasPrefix(e.Sel.Name, "Err") && c.isPackage(e.X)
+		return strings.HasPrefix(e.Sel.Name, "Err") && c.IsPackage(e.X)
 	}
 	return false
 }
 
-// isPackage takes any word of an import's path for its name, as in "gopkg.in/yaml.v3".
-func (c *converter) isPackage(e ast.Expr) bool {
-	name, isName := e.(*ast.Ident)
-	return isName && name.Obj == nil && slices.ContainsFunc(c.tree.Imports, func(each *ast.ImportSpec) bool {
-		words := strings.FieldsFunc(c.text(each), func(r rune) bool { return strings.ContainsRune(` "/.-`, r) })
-		return slices.Contains(words, name.Name)
-	})
-}
-
 // isErrorResult reports whether an error comes from a call that may be followed.
 func (c *converter) isErrorResult(e ast.Expr) bool {
-	return c.typeOf(e) == errorType && (len(c.resultsOf(e)) == 1 || c.written[objectOf(e)] != nil)
+	return c.typeOf(e) == errorType && (len(c.Functions.ResultsOf(e)) == 1 || c.written[facts.ObjectOf(e)] != nil)
 }
 
 // beside converts one side of an operator. It's an error if the other side is one.
@@ -1353,7 +1111,7 @@ type block struct {
 }
 
 func (b *block) add(node ast.Node, kind Kind) {
-	b.ids = append(b.ids, push(&b.out.Statements, Statement{b.line(node), kind}))
+	b.ids = append(b.ids, push(&b.out.Statements, Statement{b.Line(node), kind}))
 }
 
 func (b *block) assign(node ast.Node, target Target, value Int) {
@@ -1393,7 +1151,7 @@ func (b *block) target(e ast.Expr) Target {
 	if e == nil || isName && name.Name == "_" {
 		return TargetBlank{}
 	}
-	if isName && b.isLocal(name) {
+	if isName && b.IsLocal(name) {
 		if name.Obj.Pos() == name.Pos() {
 			return TargetDeclare{b.variable(name)}
 		} else if b.loopInit != nil && name.Obj.Pos() >= b.loopInit.Pos() {
@@ -1481,7 +1239,7 @@ func (b *block) evaluate(s *ast.ExprStmt) {
 		return
 	}
 	name := types.ExprString(ast.Unparen(call.Fun))
-	if name == "runtime.Goexit" || builtin(call) == "panic" {
+	if name == "runtime.Goexit" || facts.Builtin(call) == "panic" {
 		b.add(s, KindUnwind{name == "panic"})
 	} else if endsProgram.MatchString(name) {
 		b.add(s, KindExit{})
@@ -1512,33 +1270,20 @@ func (b *block) update(target ast.Expr, op token.Token, operand Int) {
 }
 
 func (b *block) assignment(s *ast.AssignStmt) {
-	if len(s.Lhs) == 2 && len(s.Rhs) == 1 && received(s.Rhs[0]) != nil {
+	if len(s.Lhs) == 2 && len(s.Rhs) == 1 && facts.Received(s.Rhs[0]) != nil {
 		b.add(s, KindSelect{Clauses: []Clause{b.clause(s)}})
-	} else if name, literal := b.helper(s); literal != nil {
-		b.helpers[name.Obj] = helper{b.literal(literal), literal}
+	} else if variable, literal := b.Functions.Binding(s); literal != nil {
+		b.boundIds[variable] = b.literal(literal)
+		b.Functions.Bind(variable, literal)
 	} else {
 		targets, written := b.targets(s.Lhs), b.writtenTypes(s.Rhs)
 		for i := range min(len(targets), len(written)) {
 			if _, isNew := targets[i].(TargetDeclare); isNew {
-				b.written[objectOf(s.Lhs[i])] = written[i]
+				b.written[facts.ObjectOf(s.Lhs[i])] = written[i]
 			}
 		}
 		b.add(s, KindAssign{targets, b.valuesFor(s, typesOf(b.converter, s.Lhs), s.Rhs)})
 	}
-}
-
-// helper recognizes `work := func() { ... }`, if work is only ever called. Each call of it is then
-// converted as a call of the literal. Its own body can't name it, so it isn't recursive.
-func (c *converter) helper(s *ast.AssignStmt) (*ast.Ident, *ast.FuncLit) {
-	name, isName := s.Lhs[0].(*ast.Ident)
-	literal, isLiteral := s.Rhs[0].(*ast.FuncLit)
-	if len(s.Lhs) != 1 || !isName || !isLiteral || isVariadic(literal.Type) {
-		return nil, nil
-	}
-	if !c.isLocal(name) || name.Obj.Pos() != name.Pos() || c.otherUses[name.Obj] != 1 {
-		return nil, nil
-	}
-	return name, literal
 }
 
 // valuesFor has unknown values for targets that share one expression, as in `x, ok := m[k]`.
@@ -1609,10 +1354,10 @@ func (b *block) markErrors(s *ast.ReturnStmt, values []Int) []Int {
 	for i, declared := range b.resultTypes {
 		if len(s.Results) == len(b.resultTypes) && b.isErrorType(declared) {
 			value := s.Results[i]
-			if wrapped, isOther := b.out.Expressions[values[i]].Form.(FormOther); isOther && len(wrapped.Parts) == 1 && objectOf(value) != nil {
+			if wrapped, isOther := b.out.Expressions[values[i]].Form.(FormOther); isOther && len(wrapped.Parts) == 1 && facts.ObjectOf(value) != nil {
 				values[i] = b.made(value, FormBoxed{wrapped.Parts[0]})
 			}
-			if tested := b.justTested[s]; b.isFailure(value) || tested != nil && tested == objectOf(value) {
+			if tested := b.justTested[s]; b.isFailure(value) || tested != nil && tested == facts.ObjectOf(value) {
 				values[i] = b.made(value, FormFailure{values[i]})
 			}
 		}
@@ -1704,7 +1449,7 @@ func (c *converter) rangeKind(e ast.Expr) RangeKind {
 	case *types.Map:
 		return RangeKindCollection
 	}
-	if c.channels[objectOf(e)] {
+	if c.channels[facts.ObjectOf(e)] {
 		return RangeKindChannel
 	} else if c.isBasic(e, types.IsInteger) {
 		return RangeKindInteger
@@ -1714,25 +1459,17 @@ func (c *converter) rangeKind(e ast.Expr) RangeKind {
 	return RangeKindOther
 }
 
-// received returns the channel of a receive, or nil for any other expression.
-func received(e ast.Expr) ast.Expr {
-	if unary, isUnary := ast.Unparen(e).(*ast.UnaryExpr); isUnary && unary.Op == token.ARROW {
-		return unary.X
-	}
-	return nil
-}
-
 func (b *block) clause(communication ast.Stmt) Clause {
-	clause := Clause{Line: b.line(communication), Direction: DirectionReceive}
+	clause := Clause{Line: b.Line(communication), Direction: DirectionReceive}
 	var channel ast.Expr
 	switch s := communication.(type) {
 	case *ast.SendStmt:
 		sent := b.expression(s.Value)
 		channel, clause.Direction, clause.Sent = s.Chan, DirectionSend, &sent
 	case *ast.ExprStmt:
-		channel = received(s.X)
+		channel = facts.Received(s.X)
 	case *ast.AssignStmt:
-		channel, clause.Targets = received(s.Rhs[0]), b.targets(s.Lhs)
+		channel, clause.Targets = facts.Received(s.Rhs[0]), b.targets(s.Lhs)
 	}
 	if channel == nil {
 		b.reject(communication, "select case must be a send or a receive")
@@ -1763,14 +1500,14 @@ func (b *block) caseTest(tag ast.Expr) func(ast.Expr) Int {
 	if tag == nil {
 		return b.expression
 	}
-	saved := push(&b.out.VariableNames, b.text(tag))
+	saved := push(&b.out.VariableNames, b.Text(tag))
 	b.assign(tag, TargetDeclare{saved}, b.expression(tag))
 	return func(e ast.Expr) Int {
 		form := FormCompare{ComparisonEqual, b.made(tag, FormVariable{saved}), b.beside(tag, e)}
-		if b.returnedErrors[objectOf(tag)] {
+		if b.returnedErrors[facts.ObjectOf(tag)] {
 			form.Left = b.expression(tag) // What `case nil` finds out is about the variable itself.
 		}
-		return push(&b.out.Expressions, Expression{b.line(e), b.text(tag) + " == " + b.text(e), form})
+		return push(&b.out.Expressions, Expression{b.Line(e), b.Text(tag) + " == " + b.Text(e), form})
 	}
 }
 
@@ -1778,7 +1515,7 @@ func (b *block) typeSwitch(s *ast.TypeSwitchStmt) {
 	b.statement(s.Init, "")
 	b.statement(s.Assign, "")
 	b.cases(s.Body, func(e ast.Expr) Int {
-		return push(&b.out.Expressions, Expression{b.line(e), "case " + b.text(e), FormOther{}})
+		return push(&b.out.Expressions, Expression{b.Line(e), "case " + b.Text(e), FormOther{}})
 	})
 }
 
