@@ -23,15 +23,11 @@ import (
 
 type converter struct {
 	*facts.Facts
-	out File
-	// Imports aren't read, so types are only hints.
-	info           *types.Info
-	checked        *types.Package
+	out            File
 	variables      map[*ast.Object]Int
 	boundIds       map[*ast.Object]Int             // The function that each bound literal's variable stands for.
 	channels       map[*ast.Object]bool            // The variables that are sent on, received from or closed.
 	groups         map[any]bool                    // The names that are used as wait groups, by their groupKey.
-	written        map[*ast.Object]ast.Expr        // The type that each `:=` variable's value was declared with.
 	returnedErrors map[*ast.Object]bool            // The variables that are returned as errors.
 	justTested     map[*ast.ReturnStmt]*ast.Object // The variable that each knows not to be nil.
 	lastLabel      Int
@@ -55,10 +51,9 @@ func Parse(source []byte) (File, error) {
 	}
 
 	c := &converter{Facts: facts.Of(files, tree, source)}
-	c.checked, c.info = inferTypes(files, tree)
 	c.variables, c.boundIds = map[*ast.Object]Int{}, map[*ast.Object]Int{}
 	c.findChannels()
-	c.written, c.returnedErrors = map[*ast.Object]ast.Expr{}, map[*ast.Object]bool{}
+	c.returnedErrors = map[*ast.Object]bool{}
 	c.justTested = map[*ast.ReturnStmt]*ast.Object{}
 	all := c.Functions.All
 	for _, function := range all {
@@ -106,8 +101,8 @@ func (c *converter) leadingToMake(all []facts.Declared) map[Int]bool {
 // needsNoChannel reports whether a call may be followed though its caller makes no channel.
 func (c *converter) needsNoChannel(call *ast.CallExpr) bool {
 	helper, isHelper := c.Functions.HelperOf(call.Fun)
-	return isHelper && (slices.ContainsFunc(c.Functions.ResultsOf(call), c.isChannelType) ||
-		slices.ContainsFunc(typesOf(c, call.Args), isGroupPointer) ||
+	return isHelper && (slices.ContainsFunc(c.Functions.ResultsOf(call), c.Types.IsChannel) ||
+		slices.ContainsFunc(c.Types.OfEach(call.Args), isGroupPointer) ||
 		slices.ContainsFunc(facts.Names(helper.Type.Params), func(name *ast.Ident) bool { return c.holdsGroup(name) }))
 }
 
@@ -116,62 +111,6 @@ func (c *converter) reject(node ast.Node, message string) {
 	if c.problem == nil {
 		c.problem = SyntaxError{c.Line(node), message}
 	}
-}
-
-// go/types skips a map's entry if its key is from another file. If a function is lost that way, the
-// entry's value stands in for its key while the file is checked again.
-func inferTypes(files *token.FileSet, tree *ast.File) (*types.Package, *types.Info) {
-	checked, info := checkTypes(files, tree)
-	keys := map[*ast.KeyValueExpr]ast.Expr{}
-	ast.Inspect(tree, func(node ast.Node) bool {
-		if entry, isEntry := node.(*ast.KeyValueExpr); isEntry && hasSkippedLiteral(entry.Value, info) {
-			keys[entry] = entry.Key
-		}
-		return true
-	})
-	if len(keys) == 0 {
-		return checked, info
-	}
-	for entry, key := range keys {
-		entry.Key = entry.Value
-		defer func() { entry.Key = key }()
-	}
-	return checkTypes(files, tree)
-}
-
-func hasSkippedLiteral(value ast.Expr, info *types.Info) (found bool) {
-	ast.Inspect(value, func(node ast.Node) bool {
-		literal, isLiteral := node.(*ast.FuncLit)
-		found = found || isLiteral && info.TypeOf(literal.Type) == nil
-		return !isLiteral
-	})
-	return found
-}
-
-func checkTypes(files *token.FileSet, tree *ast.File) (*types.Package, *types.Info) {
-	info := &types.Info{
-		Types: map[ast.Expr]types.TypeAndValue{},
-		Defs:  map[*ast.Ident]types.Object{},
-		Uses:  map[*ast.Ident]types.Object{},
-	}
-	// Errors are expected, since the rest of the package and its imports are missing.
-	config := types.Config{Importer: syncOnly{files}, Error: func(error) {}}
-	checked, _ := config.Check("", files, []*ast.File{tree}, info)
-	return checked, info
-}
-
-// syncOnly supplies just enough of package sync for a wait group to be recognized.
-type syncOnly struct{ files *token.FileSet }
-
-func (importer syncOnly) Import(path string) (*types.Package, error) {
-	if path != "sync" {
-		return nil, errors.New("imports aren't read")
-	}
-	stub, err := parser.ParseFile(importer.files, "", "package sync; type WaitGroup struct{}", 0)
-	if err != nil {
-		return nil, err
-	}
-	return new(types.Config).Check(path, importer.files, []*ast.File{stub}, nil)
 }
 
 func isGroup(t types.Type) bool {
@@ -207,93 +146,6 @@ func push[T any](list *[]T, item T) Int {
 	return len(*list) - 1
 }
 
-// typeOf returns the underlying type, or nil if it isn't known.
-func (c *converter) typeOf(e ast.Expr) types.Type {
-	if conversion, isCall := ast.Unparen(e).(*ast.CallExpr); isCall && c.info.Types[conversion.Fun].IsType() {
-		e = conversion.Fun // This is known even if what's converted isn't.
-	}
-	if known := c.info.TypeOf(e); known != nil && known.Underlying() != types.Typ[types.Invalid] {
-		if parameter, isParameter := known.(*types.TypeParam); isParameter {
-			return onlyType(parameter)
-		}
-		return known.Underlying()
-	} else if written := c.writtenType(e); written != nil && c.info.Types[written].IsType() {
-		return c.typeOf(written)
-	}
-	return nil
-}
-
-// containerType also knows an item's type from that of what it's in, where go/types gave up.
-func (c *converter) containerType(e ast.Expr) types.Type {
-	if item, isItem := ast.Unparen(e).(*ast.IndexExpr); isItem && c.typeOf(e) == nil {
-		if outer, hasItems := c.containerType(item.X).(interface{ Elem() types.Type }); hasItems {
-			return outer.Elem().Underlying()
-		}
-	}
-	return c.typeOf(e)
-}
-
-// onlyType returns the underlying type that a constraint such as `~[]E` allows, if there's just one.
-func onlyType(constraint types.Type) types.Type {
-	switch kind := constraint.Underlying().(type) {
-	case *types.Interface:
-		if kind.NumEmbeddeds() == 1 {
-			return onlyType(kind.EmbeddedType(0))
-		}
-	case *types.Union:
-		if kind.Len() == 1 {
-			return onlyType(kind.Term(0).Type())
-		}
-	default:
-		if kind != types.Typ[types.Invalid] {
-			return kind
-		}
-	}
-	return nil
-}
-
-// writtenType returns the type that a local variable or a helper's result was declared with, or nil.
-// go/types gives up on a call if the type of its receiver or of an argument is in another file.
-func (c *converter) writtenType(e ast.Expr) ast.Expr {
-	if results := c.Functions.ResultsOf(e); len(results) == 1 {
-		return results[0]
-	} else if name, isName := ast.Unparen(e).(*ast.Ident); !isName || !c.IsLocal(name) {
-		return nil
-	}
-	switch declaration := facts.ObjectOf(e).Decl.(type) {
-	case *ast.Field:
-		return declaration.Type
-	case *ast.ValueSpec:
-		if declaration.Type != nil {
-			return declaration.Type
-		}
-	}
-	return c.written[facts.ObjectOf(e)]
-}
-
-// writtenTypes has one for each value, or for each result of the only one.
-func (c *converter) writtenTypes(values []ast.Expr) (found []ast.Expr) {
-	if len(values) == 1 && len(c.Functions.ResultsOf(values[0])) > 1 {
-		return c.Functions.ResultsOf(values[0])
-	}
-	for _, value := range values {
-		found = append(found, c.writtenType(value))
-	}
-	return found
-}
-
-func (c *converter) isBasic(e ast.Expr, kinds types.BasicInfo) bool {
-	basic, isBasic := c.typeOf(e).(*types.Basic)
-	return isBasic && basic.Info()&kinds != 0
-}
-
-// isOpaque reports whether a value is of a type that the model can't add or compare. It would take
-// a float for an integer, and a string or an array for its length.
-func (c *converter) isOpaque(e ast.Expr) bool {
-	_, isArray := c.typeOf(e).(*types.Array)
-	return isArray || c.isBasic(e, types.IsString|types.IsFloat|types.IsComplex)
-}
-
 func (c *converter) variable(name *ast.Ident) Int {
 	id, isKnown := c.variables[name.Obj]
 	if !isKnown || name.Obj == nil {
@@ -307,13 +159,7 @@ func (c *converter) makesChannel(call *ast.CallExpr) bool {
 	if facts.Builtin(call) != "make" || len(call.Args) == 0 {
 		return false
 	}
-	return c.isChannelType(call.Args[0]) || c.channels[c.GivenTo(call)]
-}
-
-func (c *converter) isChannelType(t ast.Expr) bool {
-	_, isWritten := ast.Unparen(t).(*ast.ChanType)
-	_, isNamed := c.typeOf(t).(*types.Chan)
-	return isWritten || isNamed
+	return c.Types.IsChannel(call.Args[0]) || c.channels[c.GivenTo(call)]
 }
 
 // Expressions
@@ -336,20 +182,13 @@ func (c *converter) made(node ast.Node, form Form) Int {
 
 func (c *converter) expression(e ast.Expr) Int {
 	e = ast.Unparen(e)
-	if call, isCall := e.(*ast.CallExpr); isCall && c.info.Types[e].Value == nil && c.convertsInteger(call) {
+	if call, isCall := e.(*ast.CallExpr); isCall && c.Types.Constant(e) == nil && c.Types.ConvertsInteger(call) {
 		return c.expression(call.Args[0])
 	}
 	if c.returnedErrors[c.GivenTo(e)] {
 		return c.asError(e, c.made(e, c.form(e)))
 	}
 	return c.made(e, c.form(e))
-}
-
-// convertsInteger recognizes `int64(n)` and its like, but not `int(math.Ceil(x))`.
-func (c *converter) convertsInteger(call *ast.CallExpr) bool {
-	isToInteger := strings.HasPrefix(strings.TrimPrefix(facts.Builtin(call), "u"), "int") && c.info.Types[call.Fun].IsType()
-	return isToInteger && len(call.Args) == 1 &&
-		!c.isOpaque(call.Args[0]) && !strings.HasPrefix(c.Text(call.Args[0]), "math.")
 }
 
 func (c *converter) expressions(list []ast.Expr) (ids []Int) {
@@ -363,10 +202,10 @@ func (c *converter) expressions(list []ast.Expr) (ids []Int) {
 // call. An interface that's given a nil pointer isn't nil itself, so the model doesn't follow such a
 // value into one.
 func (c *converter) assigned(values []ast.Expr, targets []types.Type) []Int {
-	ids, kinds, written := c.expressions(values), typesOf(c, values), c.writtenTypes(values)
+	ids, kinds, written := c.expressions(values), c.Types.OfEach(values), c.Types.AsWritten(values)
 	if len(written) > len(values) {
 		call := ids[0]
-		ids, kinds, values = nil, typesOf(c, written), slices.Repeat(values, len(written))
+		ids, kinds, values = nil, c.Types.OfEach(written), slices.Repeat(values, len(written))
 		for i, value := range values {
 			ids = append(ids, c.made(value, FormResult{call, i}))
 		}
@@ -395,13 +234,6 @@ func hasOwnNil(kind types.Type) bool {
 	return false
 }
 
-func typesOf[E ast.Expr](c *converter, list []E) (found []types.Type) {
-	for _, e := range list {
-		found = append(found, c.typeOf(e))
-	}
-	return found
-}
-
 func constantForm(value constant.Value) Form {
 	if value.Kind() == constant.Bool && constant.BoolVal(value) {
 		return FormNumber{1}
@@ -416,12 +248,12 @@ func constantForm(value constant.Value) Form {
 }
 
 func (c *converter) form(e ast.Expr) Form {
-	if value := c.info.Types[e].Value; value != nil {
+	if value := c.Types.Constant(e); value != nil {
 		return constantForm(value)
 	}
 	switch e.(type) {
 	case *ast.Ident, *ast.SelectorExpr:
-		if isGroup(c.declaredType(e)) {
+		if isGroup(c.Types.WithName(e)) {
 			return FormOther{[]Int{c.made(e, c.referTo(e))}} // The model can't follow a copy.
 		} else if c.holdsGroup(e) {
 			return c.referTo(e)
@@ -438,7 +270,7 @@ func (c *converter) form(e ast.Expr) Form {
 		}
 		return FormField{}
 	case *ast.SelectorExpr:
-		if c.changesReceiver(e) {
+		if c.Types.ChangesReceiver(e) {
 			return FormOther{[]Int{c.changed(e.X)}}
 		} else if e.Sel.Name == "Wait" && c.isKnownGroup(e.X) {
 			// A method value lets the wait group out, and is its wait in a report.
@@ -448,9 +280,9 @@ func (c *converter) form(e ast.Expr) Form {
 	case *ast.FuncLit:
 		return FormClosure{c.literal(e)}
 	case *ast.CompositeLit:
-		if isGroup(c.info.TypeOf(e)) {
+		if isGroup(c.Types.Info.TypeOf(e)) {
 			return FormMakeGroup{}
-		} else if c.isSlice(e.Type) && !slices.ContainsFunc(e.Elts, isKeyed) {
+		} else if c.Types.IsSlice(e.Type) && !slices.ContainsFunc(e.Elts, isKeyed) {
 			return FormList{c.made(e, FormNumber{len(e.Elts)}), c.expressions(e.Elts)}
 		}
 	case *ast.IndexExpr, *ast.StarExpr:
@@ -466,36 +298,25 @@ func (c *converter) form(e ast.Expr) Form {
 		case token.NOT:
 			return FormNegation{c.expression(e.X)}
 		case token.ADD, token.SUB:
-			if !c.isOpaque(e.X) {
+			if !c.Types.IsOpaque(e.X) {
 				return binary(e.Op, c.made(e, FormNumber{0}), c.expression(e.X))
 			}
 		case token.AND:
-			if c.holdsGroup(e.X) && !isGroupPointer(c.declaredType(e.X)) {
+			if c.holdsGroup(e.X) && !isGroupPointer(c.Types.WithName(e.X)) {
 				return c.referTo(e.X)
 			}
 			return FormAddress{c.expression(e.X)}
 		}
 	case *ast.BinaryExpr:
-		if !c.isOpaque(e.X) && !c.isOpaque(e.Y) {
+		if !c.Types.IsOpaque(e.X) && !c.Types.IsOpaque(e.Y) {
 			return binary(e.Op, c.beside(e.Y, e.X), c.beside(e.X, e.Y))
 		}
 	case *ast.KeyValueExpr:
-		// The parser takes a field's name for a variable that's spelled the same.
-		if key, isName := e.Key.(*ast.Ident); isName {
-			if field, isVariable := c.info.Uses[key].(*types.Var); isVariable && field.IsField() {
-				return FormOther{[]Int{c.expression(e.Value)}}
-			}
+		if c.Types.IsFieldName(e.Key) {
+			return FormOther{[]Int{c.expression(e.Value)}}
 		}
 	}
 	return FormOther{c.parts(e)}
-}
-
-func (c *converter) isSlice(t ast.Expr) bool {
-	if written, isArray := t.(*ast.ArrayType); isArray {
-		return written.Len == nil
-	}
-	_, isSlice := c.typeOf(t).(*types.Slice)
-	return isSlice
 }
 
 func isKeyed(element ast.Expr) bool {
@@ -503,19 +324,9 @@ func isKeyed(element ast.Expr) bool {
 	return hasKey
 }
 
-// array returns the type of an array, or of one that's pointed to, or nil.
-func (c *converter) array(e ast.Expr) *types.Array {
-	kind := c.typeOf(e)
-	if pointer, isPointer := kind.(*types.Pointer); isPointer {
-		kind = pointer.Elem().Underlying()
-	}
-	array, _ := kind.(*types.Array)
-	return array
-}
-
 // measured converts something whose length is wanted. An array's is in its type.
 func (c *converter) measured(e ast.Expr) Int {
-	if array := c.array(e); array != nil && array.Len() >= 0 {
+	if array := c.Types.Array(e); array != nil && array.Len() >= 0 {
 		return c.made(e, FormList{c.made(e, FormNumber{Int(array.Len())}), []Int{c.expression(e)}})
 	}
 	return c.expression(e)
@@ -554,26 +365,6 @@ func (c *converter) appended(e *ast.CallExpr) Form {
 // changed converts something that a call or an assignment may change the length of.
 func (c *converter) changed(e ast.Expr) Int { return c.made(e, FormAddress{c.expression(e)}) }
 
-// changesReceiver reports whether a method may get its receiver's address without an &.
-// A struct's doesn't count, since methods are taken to leave fields alone, as they are for a pointer.
-func (c *converter) changesReceiver(method *ast.SelectorExpr) bool {
-	if c.info.Uses[method.Sel] == nil { // It's declared in another file.
-		_, isSlice := c.typeOf(method.X).(*types.Slice)
-		return isSlice || c.isBasic(method.X, types.IsInteger|types.IsBoolean)
-	}
-	function, isFunction := c.info.Uses[method.Sel].(*types.Func)
-	_, isStruct := c.typeOf(method.X).(*types.Struct)
-	if _, isPointer := c.typeOf(method.X).(*types.Pointer); isPointer || isStruct || !isFunction {
-		return false
-	}
-	receiver := function.Type().(*types.Signature).Recv()
-	if receiver == nil {
-		return false
-	}
-	_, takesPointer := receiver.Type().(*types.Pointer)
-	return takesPointer
-}
-
 func binary(op token.Token, left, right Int) Form {
 	switch {
 	case op == token.LAND:
@@ -603,7 +394,7 @@ func (c *converter) call(e *ast.CallExpr) Form {
 	name, count := facts.Builtin(e), len(e.Args)
 	group, method := c.groupMethod(e, c.holdsGroup)
 	switch {
-	case name == "new" && count == 1 && isGroup(c.info.TypeOf(e.Args[0])):
+	case name == "new" && count == 1 && isGroup(c.Types.Info.TypeOf(e.Args[0])):
 		return FormMakeGroup{}
 	case method == "Add":
 		return c.groupCall(group, GroupMethodAdd, c.expression(e.Args[0]))
@@ -617,7 +408,7 @@ func (c *converter) call(e *ast.CallExpr) Form {
 		return FormMakeChannel{c.expression(e.Args[1])}
 	case name == "close" && count == 1:
 		return FormCall{CalleeClose{}, c.expressions(e.Args)}
-	case name == "make" && count >= 2 && c.isSlice(e.Args[0]):
+	case name == "make" && count >= 2 && c.Types.IsSlice(e.Args[0]):
 		return FormList{c.expression(e.Args[1]), c.expressions(e.Args[2:])}
 	case name == "append" && count >= 1:
 		return c.appended(e)
@@ -644,14 +435,14 @@ func (c *converter) call(e *ast.CallExpr) Form {
 	if helper, isHelper := c.Functions.HelperOf(e.Fun); isHelper {
 		return c.helperCall(helper, e)
 	}
-	if method, isMethod := ast.Unparen(e.Fun).(*ast.SelectorExpr); isMethod && c.changesReceiver(method) {
+	if method, isMethod := ast.Unparen(e.Fun).(*ast.SelectorExpr); isMethod && c.Types.ChangesReceiver(method) {
 		return FormCall{CalleeOther{c.made(method, FormOther{})}, append([]Int{c.changed(method.X)}, c.assigned(e.Args, nil)...)}
 	}
 	return FormCall{CalleeOther{c.expression(e.Fun)}, c.assigned(e.Args, nil)}
 }
 
 func (c *converter) literalCall(id Int, call *ast.CallExpr) Form {
-	return FormCall{CalleeLiteral{id}, c.assigned(call.Args, typesOf(c, c.Functions.ParametersOf(call)))}
+	return FormCall{CalleeLiteral{id}, c.assigned(call.Args, c.Types.OfEach(facts.AsExpressions(c.Functions.ParametersOf(call))))}
 }
 
 func (c *converter) helperCall(function facts.Declared, call *ast.CallExpr) Form {
@@ -660,11 +451,11 @@ func (c *converter) helperCall(function facts.Declared, call *ast.CallExpr) Form
 	var arguments []Int
 	if method, isMethod := ast.Unparen(call.Fun).(*ast.SelectorExpr); !isMethod {
 		helper.Name = c.expression(call.Fun)
-	} else if c.changesReceiver(method) {
+	} else if c.Types.ChangesReceiver(method) {
 		helper.Name, arguments = c.made(method, FormOther{}), []Int{c.implied("&", method.X, FormAddress{c.expression(method.X)})}
 	} else {
 		receiver := c.expression(method.X)
-		if c.isPointer(method.X) && !c.isPointer(function.Recv.List[0].Type) {
+		if c.Types.IsPointer(method.X) && !c.Types.IsPointer(function.Recv.List[0].Type) {
 			receiver = c.implied("*", method.X, FormOther{[]Int{receiver}})
 		}
 		helper.Name, helper.Receiver = c.expression(method), &receiver
@@ -673,24 +464,12 @@ func (c *converter) helperCall(function facts.Declared, call *ast.CallExpr) Form
 		firstExtra := len(arguments) + len(parameters) - 1
 		helper.FirstExtra = &firstExtra
 	}
-	return FormCall{CalleeHelper{helper}, append(arguments, c.assigned(call.Args, typesOf(c, parameters))...)}
+	return FormCall{CalleeHelper{helper}, append(arguments, c.assigned(call.Args, c.Types.OfEach(parameters))...)}
 }
 
 // implied adds an expression with the & or the * that a method's call leaves out.
 func (c *converter) implied(operator string, receiver ast.Expr, form Form) Int {
 	return push(&c.out.Expressions, Expression{c.Line(receiver), operator + c.Text(receiver), form})
-}
-
-// isPointer takes a value or a type.
-func (c *converter) isPointer(e ast.Expr) bool {
-	if kind := c.typeOf(e); kind != nil {
-		_, isPointer := kind.(*types.Pointer)
-		return isPointer
-	} else if written := c.writtenType(e); written != nil {
-		e = written
-	}
-	_, hasStar := e.(*ast.StarExpr)
-	return hasStar
 }
 
 func (c *converter) literal(e *ast.FuncLit) Int {
@@ -704,9 +483,9 @@ func (c *converter) function(name string, receiver *ast.FieldList, signature *as
 	parameters := append(facts.Names(receiver), facts.Names(signature.Params)...)
 	for i, declared := range append(facts.FieldTypes(receiver), facts.FieldTypes(signature.Params)...) {
 		function.Parameters = append(function.Parameters, c.variable(parameters[i]))
-		if c.isChannelType(declared) {
+		if c.Types.IsChannel(declared) {
 			function.ChannelParameters = append(function.ChannelParameters, i)
-		} else if c.holdsGroup(parameters[i]) && !isGroup(c.info.TypeOf(declared)) {
+		} else if c.holdsGroup(parameters[i]) && !isGroup(c.Types.Info.TypeOf(declared)) {
 			function.GroupParameters = append(function.GroupParameters, i)
 		}
 	}
@@ -716,7 +495,7 @@ func (c *converter) function(name string, receiver *ast.FieldList, signature *as
 	c.findReturnedErrors(signature, body)
 	resultNames := facts.Names(signature.Results)
 	for i, declared := range b.resultTypes {
-		result := Result{Zero: c.zero(declared, declared), IsChannel: c.isChannelType(declared), IsOpaque: c.isOpaqueResult(declared)}
+		result := Result{Zero: c.zero(declared, declared), IsChannel: c.Types.IsChannel(declared), IsOpaque: c.isOpaqueResult(declared)}
 		if name := resultNames[i]; name.Pos().IsValid() {
 			id := c.variable(name)
 			b.assign(name, TargetDeclare{id}, c.zero(name, declared))
@@ -737,7 +516,7 @@ func (c *converter) copiedFields(parameters []*ast.Ident, body *ast.BlockStmt) (
 		if field, isField := node.(*ast.SelectorExpr); isField && field.End()-field.Pos() <= facts.MaxTextBytes && !isSeen[c.Text(field)] {
 			holder := c.holderOf(field)
 			position := slices.IndexFunc(parameters, func(each *ast.Ident) bool { return each.Obj == holder })
-			if holder != nil && position >= 0 && !c.changesReceiver(field) && !c.holdsGroup(field.X) {
+			if holder != nil && position >= 0 && !c.Types.ChangesReceiver(field) && !c.holdsGroup(field.X) {
 				isSeen[c.Text(field)] = true
 				found = append(found, Copied{position, c.expression(field)})
 			}
@@ -749,7 +528,7 @@ func (c *converter) copiedFields(parameters []*ast.Ident, body *ast.BlockStmt) (
 
 // holderOf returns the variable that a field is part of, or nil if there's a pointer on the way.
 func (c *converter) holderOf(field *ast.SelectorExpr) *ast.Object {
-	if c.isPointer(field.X) {
+	if c.Types.IsPointer(field.X) {
 		return nil
 	} else if outer, isField := ast.Unparen(field.X).(*ast.SelectorExpr); isField {
 		return c.holderOf(outer)
@@ -758,38 +537,18 @@ func (c *converter) holderOf(field *ast.SelectorExpr) *ast.Object {
 }
 
 func (c *converter) isOpaqueResult(declared ast.Expr) bool {
-	switch kind := c.typeOf(declared).(type) {
+	switch kind := c.Types.Of(declared).(type) {
 	case *types.Slice, *types.Map:
 		return true
 	case *types.Pointer:
 		return isGroup(kind.Elem())
 	}
-	return c.isOpaque(declared) || isGroup(c.info.TypeOf(declared))
-}
-
-// bodyOf returns the body of the function that's called, or nil if it isn't in this file. It also
-// finds a method that isn't a helper, if go/types knows its receiver.
-func (c *converter) bodyOf(call *ast.CallExpr) *ast.BlockStmt {
-	if _, body := c.Functions.CalleeOf(call); body != nil {
-		return body
-	}
-	name, _ := ast.Unparen(call.Fun).(*ast.Ident)
-	if method, isMethod := ast.Unparen(call.Fun).(*ast.SelectorExpr); isMethod {
-		name = method.Sel
-	}
-	if used := c.info.Uses[name]; used != nil {
-		for _, each := range c.Tree.Decls {
-			if function, isFunction := each.(*ast.FuncDecl); isFunction && used.Pos() == function.Name.Pos() {
-				return function.Body
-			}
-		}
-	}
-	return nil
+	return c.Types.IsOpaque(declared) || isGroup(c.Types.Info.TypeOf(declared))
 }
 
 // recovers reports whether a deferred call stops a panic, for which it has to call recover itself.
 func (c *converter) recovers(deferred *ast.CallExpr) (found bool) {
-	if body := c.bodyOf(deferred); body != nil {
+	if body := c.Types.BodyOf(deferred); body != nil {
 		ast.Inspect(body, func(node ast.Node) bool {
 			call, isCall := node.(*ast.CallExpr)
 			found = found || isCall && facts.Builtin(call) == "recover"
@@ -801,11 +560,11 @@ func (c *converter) recovers(deferred *ast.CallExpr) (found bool) {
 }
 
 func (c *converter) zero(name ast.Expr, declared ast.Expr) Int {
-	if isGroup(c.info.TypeOf(declared)) {
+	if isGroup(c.Types.Info.TypeOf(declared)) {
 		return c.made(name, FormMakeGroup{})
 	}
 	var form Form = FormOther{}
-	switch kind := c.typeOf(declared).(type) {
+	switch kind := c.Types.Of(declared).(type) {
 	case *types.Basic:
 		if kind.Info()&(types.IsInteger|types.IsBoolean) != 0 {
 			form = FormNumber{0}
@@ -818,31 +577,9 @@ func (c *converter) zero(name ast.Expr, declared ast.Expr) Int {
 
 // Wait groups
 
-// member finds a field or a method of what an expression holds, or returns nil.
-func (c *converter) member(holder ast.Expr, name string) (found types.Object) {
-	if kind := c.typeOf(holder); kind != nil {
-		found, _, _ = types.LookupFieldOrMethod(kind, true, c.checked, name)
-	}
-	return found
-}
-
-// declaredType is like typeOf, but it keeps a type's name. It's nil if that isn't known.
-func (c *converter) declaredType(e ast.Expr) types.Type {
-	if known := c.info.TypeOf(e); known != nil && known != types.Typ[types.Invalid] {
-		return known
-	} else if written := c.writtenType(e); written != nil {
-		return c.info.TypeOf(written)
-	} else if field, isField := ast.Unparen(e).(*ast.SelectorExpr); isField {
-		if found := c.member(field.X, field.Sel.Name); found != nil {
-			return found.Type()
-		}
-	}
-	return nil
-}
-
 // isKnownGroup reports whether a value's type says that it's a wait group, or points to one.
 func (c *converter) isKnownGroup(e ast.Expr) bool {
-	kind := c.declaredType(e)
+	kind := c.Types.WithName(e)
 	return isGroup(kind) || isGroupPointer(kind)
 }
 
@@ -853,12 +590,12 @@ func (c *converter) holdsGroup(e ast.Expr) bool {
 
 // mayBeGroup reports whether the file leaves it open that a value is a wait group.
 func (c *converter) mayBeGroup(e ast.Expr) bool {
-	kind := c.typeOf(e)
+	kind := c.Types.Of(e)
 	if pointer, isPointer := kind.(*types.Pointer); isPointer {
 		kind = pointer.Elem().Underlying()
 	}
 	methods, isInterface := kind.(*types.Interface)
-	_, isGeneric := c.info.TypeOf(e).(*types.TypeParam)
+	_, isGeneric := c.Types.Info.TypeOf(e).(*types.TypeParam)
 	isOpen := kind == nil || kind == types.Typ[types.Invalid] || isInterface && methods.NumMethods() > 0
 	return isOpen && !isGeneric && !c.IsPackage(e) || c.isKnownGroup(e)
 }
@@ -918,9 +655,9 @@ func (c *converter) findGroups() {
 		case *ast.AssignStmt:
 			link(node.Lhs, node.Rhs)
 		case *ast.ValueSpec:
-			link(asExpressions(node.Names), node.Values)
+			link(facts.AsExpressions(node.Names), node.Values)
 		case *ast.CallExpr:
-			link(asExpressions(c.Functions.ParametersOf(node)), node.Args)
+			link(facts.AsExpressions(c.Functions.ParametersOf(node)), node.Args)
 		}
 		return true
 	})
@@ -929,15 +666,8 @@ func (c *converter) findGroups() {
 	maps.DeleteFunc(c.groups, func(key any, _ bool) bool { return key == nil || !adding[key] || !finishing[key] })
 }
 
-func asExpressions(list []*ast.Ident) (found []ast.Expr) {
-	for _, name := range list {
-		found = append(found, name)
-	}
-	return found
-}
-
 func (c *converter) embedsGroup(holder ast.Expr) bool {
-	field, isField := c.member(holder, "WaitGroup").(*types.Var)
+	field, isField := c.Types.Member(holder, "WaitGroup").(*types.Var)
 	return isField && field.Embedded() && (isGroup(field.Type()) || isGroupPointer(field.Type()))
 }
 
@@ -950,11 +680,11 @@ func (c *converter) groupMethod(call *ast.CallExpr, counts func(receiver ast.Exp
 	}
 	name, count := method.Sel.Name, len(call.Args)
 	fits := (name == "Done" || name == "Wait") && count == 0 ||
-		name == "Add" && count == 1 && (c.typeOf(call.Args[0]) == nil || c.isBasic(call.Args[0], types.IsNumeric))
+		name == "Add" && count == 1 && (c.Types.Of(call.Args[0]) == nil || c.Types.IsBasic(call.Args[0], types.IsNumeric))
 	if !fits && name != "Go" {
 		return nil, ""
 	}
-	isPromoted := c.embedsGroup(method.X) && c.info.Uses[method.Sel] == nil && c.member(method.X, name) == nil
+	isPromoted := c.embedsGroup(method.X) && c.Types.Info.Uses[method.Sel] == nil && c.Types.Member(method.X, name) == nil
 	if isPromoted || c.isKnownGroup(method.X) || fits && counts(method.X) {
 		return method.X, name
 	}
@@ -996,7 +726,7 @@ var errorType = types.Universe.Lookup("error").Type().Underlying().(*types.Inter
 
 // isErrorType goes by the name too, since a type or its methods may be in another file.
 func (c *converter) isErrorType(t ast.Expr) bool {
-	return c.typeOf(t) != nil && types.Implements(c.info.TypeOf(t), errorType) || strings.HasSuffix(c.Text(t), "Error")
+	return c.Types.Of(t) != nil && types.Implements(c.Types.Info.TypeOf(t), errorType) || strings.HasSuffix(c.Text(t), "Error")
 }
 
 func (c *converter) findReturnedErrors(signature *ast.FuncType, body *ast.BlockStmt) {
@@ -1078,12 +808,12 @@ func (c *converter) isFailure(e ast.Expr) bool {
 
 // isErrorResult reports whether an error comes from a call that may be followed.
 func (c *converter) isErrorResult(e ast.Expr) bool {
-	return c.typeOf(e) == errorType && (len(c.Functions.ResultsOf(e)) == 1 || c.written[facts.ObjectOf(e)] != nil)
+	return c.Types.Of(e) == errorType && (len(c.Functions.ResultsOf(e)) == 1 || c.Types.HasWritten(facts.ObjectOf(e)))
 }
 
 // beside converts one side of an operator. It's an error if the other side is one.
 func (c *converter) beside(other, e ast.Expr) Int {
-	if c.isFailure(e) && c.typeOf(other) == errorType {
+	if c.isFailure(e) && c.Types.Of(other) == errorType {
 		return c.asError(e, c.expression(e))
 	}
 	return c.expression(e)
@@ -1162,11 +892,9 @@ func (b *block) target(e ast.Expr) Target {
 	if _, isField := ast.Unparen(e).(*ast.SelectorExpr); (isName || isField) && b.holdsGroup(e) {
 		return TargetExisting{b.made(e, b.referTo(e))}
 	}
-	if entry, isIndex := ast.Unparen(e).(*ast.IndexExpr); isIndex {
-		if _, isMap := b.containerType(entry.X).(*types.Map); isMap {
-			insertion := FormCall{CalleeOther{b.made(e, FormOther{})}, []Int{b.changed(entry.X), b.expression(entry.Index)}}
-			return TargetExisting{b.made(e, insertion)}
-		}
+	if entry, isIndex := ast.Unparen(e).(*ast.IndexExpr); isIndex && b.Types.IsMap(entry.X) {
+		insertion := FormCall{CalleeOther{b.made(e, FormOther{})}, []Int{b.changed(entry.X), b.expression(entry.Index)}}
+		return TargetExisting{b.made(e, insertion)}
 	}
 	return TargetExisting{b.expression(e)}
 }
@@ -1263,7 +991,7 @@ func (b *block) goInGroup(group ast.Expr, task *ast.FuncLit) {
 // update converts `x += y` and its like.
 func (b *block) update(target ast.Expr, op token.Token, operand Int) {
 	var value Form = FormOther{[]Int{operand}}
-	if _, isName := ast.Unparen(target).(*ast.Ident); isName && !b.isOpaque(target) {
+	if _, isName := ast.Unparen(target).(*ast.Ident); isName && !b.Types.IsOpaque(target) {
 		value = binary(op, b.expression(target), operand)
 	}
 	b.assign(target, b.target(target), b.made(target, value))
@@ -1276,13 +1004,13 @@ func (b *block) assignment(s *ast.AssignStmt) {
 		b.boundIds[variable] = b.literal(literal)
 		b.Functions.Bind(variable, literal)
 	} else {
-		targets, written := b.targets(s.Lhs), b.writtenTypes(s.Rhs)
+		targets, written := b.targets(s.Lhs), b.Types.AsWritten(s.Rhs)
 		for i := range min(len(targets), len(written)) {
 			if _, isNew := targets[i].(TargetDeclare); isNew {
-				b.written[facts.ObjectOf(s.Lhs[i])] = written[i]
+				b.Types.NoteWritten(facts.ObjectOf(s.Lhs[i]), written[i])
 			}
 		}
-		b.add(s, KindAssign{targets, b.valuesFor(s, typesOf(b.converter, s.Lhs), s.Rhs)})
+		b.add(s, KindAssign{targets, b.valuesFor(s, b.Types.OfEach(s.Lhs), s.Rhs)})
 	}
 }
 
@@ -1317,7 +1045,7 @@ func (b *block) declaration(declaration *ast.GenDecl) {
 
 // finish sets any named results first, since a deferred call may read them.
 func (b *block) finish(s *ast.ReturnStmt) {
-	results, kinds := b.within.Results, typesOf(b.converter, b.resultTypes)
+	results, kinds := b.within.Results, b.Types.OfEach(b.resultTypes)
 	if len(results) == 0 || slices.ContainsFunc(results, func(each Result) bool { return each.Variable == nil }) {
 		b.add(s, KindFinish{b.markErrors(s, b.assigned(s.Results, kinds))})
 		return
@@ -1403,7 +1131,7 @@ func (b *block) breakable(statement ast.Stmt, label string) {
 		b.add(s, KindRepeat{Loop{condition, b.loopBody(s.Body), b.post(s)}})
 	case *ast.RangeStmt:
 		kind, over := b.rangeOver(s.X)
-		if b.typeOf(s.X) == nil && kind == RangeKindOther && s.Value != nil {
+		if b.Types.Of(s.X) == nil && kind == RangeKindOther && s.Value != nil {
 			kind = RangeKindCollection // Neither a number nor a channel gives two values.
 		}
 		b.add(s, KindRange{Range{kind, over, b.target(s.Key), b.target(s.Value), b.loopBody(s.Body)}})
@@ -1434,14 +1162,14 @@ func (b *block) post(s *ast.ForStmt) []Int {
 }
 
 func (c *converter) rangeOver(e ast.Expr) (RangeKind, Int) {
-	if value := c.info.Types[e].Value; value != nil && value.Kind() == constant.String {
+	if value := c.Types.Constant(e); value != nil && value.Kind() == constant.String {
 		return RangeKindOther, c.made(e, FormNumber{utf8.RuneCountInString(constant.StringVal(value))})
 	}
 	return c.rangeKind(e), c.measured(e)
 }
 
 func (c *converter) rangeKind(e ast.Expr) RangeKind {
-	switch c.typeOf(e).(type) {
+	switch c.Types.Of(e).(type) {
 	case *types.Chan:
 		return RangeKindChannel
 	case *types.Slice, *types.Array:
@@ -1451,9 +1179,9 @@ func (c *converter) rangeKind(e ast.Expr) RangeKind {
 	}
 	if c.channels[facts.ObjectOf(e)] {
 		return RangeKindChannel
-	} else if c.isBasic(e, types.IsInteger) {
+	} else if c.Types.IsBasic(e, types.IsInteger) {
 		return RangeKindInteger
-	} else if c.isBasic(e, types.IsString) {
+	} else if c.Types.IsBasic(e, types.IsString) {
 		return RangeKindText
 	}
 	return RangeKindOther

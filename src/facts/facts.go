@@ -12,10 +12,13 @@ import (
 type Facts struct {
 	*Source
 	Functions *Functions
+	Types     *Types
 }
 
 // Of takes a tree that has been parsed from these bytes, as the only file in the set.
 func Of(files *token.FileSet, tree *ast.File, bytes []byte) *Facts {
 	source := newSource(tree, bytes, files.File(tree.Pos()))
-	return &Facts{source, findFunctions(source)}
+	f := &Facts{Source: source, Functions: findFunctions(source)}
+	f.Types = guessTypes(files, f.Functions)
+	return f
 }

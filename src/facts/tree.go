@@ -84,3 +84,10 @@ func Reachable[T comparable](waiting []T, next map[T][]T) map[T]bool {
 	}
 	return found
 }
+
+func AsExpressions(list []*ast.Ident) (found []ast.Expr) {
+	for _, name := range list {
+		found = append(found, name)
+	}
+	return found
+}
