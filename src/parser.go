@@ -12,7 +12,6 @@ import (
 	"go/scanner"
 	"go/token"
 	"go/types"
-	"maps"
 	"regexp"
 	"slices"
 	"strings"
@@ -27,7 +26,6 @@ type converter struct {
 	variables      map[*ast.Object]Int
 	boundIds       map[*ast.Object]Int             // The function that each bound literal's variable stands for.
 	channels       map[*ast.Object]bool            // The variables that are sent on, received from or closed.
-	groups         map[any]bool                    // The names that are used as wait groups, by their groupKey.
 	returnedErrors map[*ast.Object]bool            // The variables that are returned as errors.
 	justTested     map[*ast.ReturnStmt]*ast.Object // The variable that each knows not to be nil.
 	lastLabel      Int
@@ -59,7 +57,6 @@ func Parse(source []byte) (File, error) {
 	for _, function := range all {
 		c.out.Functions = append(c.out.Functions, Function{Name: function.FullName})
 	}
-	c.findGroups()
 	leadsToMake := c.leadingToMake(all)
 	for _, function := range all {
 		if facts.HasCall(function.Body, c.makesChannel) || leadsToMake[function.Id] && facts.HasCall(function.Body, c.needsNoChannel) {
@@ -102,8 +99,8 @@ func (c *converter) leadingToMake(all []facts.Declared) map[Int]bool {
 func (c *converter) needsNoChannel(call *ast.CallExpr) bool {
 	helper, isHelper := c.Functions.HelperOf(call.Fun)
 	return isHelper && (slices.ContainsFunc(c.Functions.ResultsOf(call), c.Types.IsChannel) ||
-		slices.ContainsFunc(c.Types.OfEach(call.Args), isGroupPointer) ||
-		slices.ContainsFunc(facts.Names(helper.Type.Params), func(name *ast.Ident) bool { return c.holdsGroup(name) }))
+		slices.ContainsFunc(c.Types.OfEach(call.Args), facts.IsGroupPointer) ||
+		slices.ContainsFunc(facts.Names(helper.Type.Params), func(name *ast.Ident) bool { return c.Groups.Holds(name) }))
 }
 
 // reject reports a mistake that go/parser leaves to the compiler.
@@ -111,15 +108,6 @@ func (c *converter) reject(node ast.Node, message string) {
 	if c.problem == nil {
 		c.problem = SyntaxError{c.Line(node), message}
 	}
-}
-
-func isGroup(t types.Type) bool {
-	return t != nil && types.TypeString(types.Unalias(t), nil) == "sync.WaitGroup"
-}
-
-func isGroupPointer(t types.Type) bool {
-	pointer, isPointer := t.(*types.Pointer)
-	return isPointer && isGroup(pointer.Elem())
 }
 
 // findChannels goes by how variables are used, since a channel's type may be in another file.
@@ -229,7 +217,7 @@ func isAddress(e ast.Expr) bool {
 func hasOwnNil(kind types.Type) bool {
 	switch kind.(type) {
 	case *types.Pointer, *types.Slice, *types.Map, *types.Signature:
-		return !isGroupPointer(kind)
+		return !facts.IsGroupPointer(kind)
 	}
 	return false
 }
@@ -253,9 +241,9 @@ func (c *converter) form(e ast.Expr) Form {
 	}
 	switch e.(type) {
 	case *ast.Ident, *ast.SelectorExpr:
-		if isGroup(c.Types.WithName(e)) {
+		if c.Groups.IsByValue(e) {
 			return FormOther{[]Int{c.made(e, c.referTo(e))}} // The model can't follow a copy.
-		} else if c.holdsGroup(e) {
+		} else if c.Groups.Holds(e) {
 			return c.referTo(e)
 		}
 	}
@@ -272,7 +260,7 @@ func (c *converter) form(e ast.Expr) Form {
 	case *ast.SelectorExpr:
 		if c.Types.ChangesReceiver(e) {
 			return FormOther{[]Int{c.changed(e.X)}}
-		} else if e.Sel.Name == "Wait" && c.isKnownGroup(e.X) {
+		} else if e.Sel.Name == "Wait" && c.Groups.IsKnown(e.X) {
 			// A method value lets the wait group out, and is its wait in a report.
 			return FormOther{[]Int{c.expression(e.X), c.made(e, c.groupCall(e.X, GroupMethodWait))}}
 		}
@@ -280,7 +268,7 @@ func (c *converter) form(e ast.Expr) Form {
 	case *ast.FuncLit:
 		return FormClosure{c.literal(e)}
 	case *ast.CompositeLit:
-		if isGroup(c.Types.Info.TypeOf(e)) {
+		if c.Groups.IsGroupType(e) {
 			return FormMakeGroup{}
 		} else if c.Types.IsSlice(e.Type) && !slices.ContainsFunc(e.Elts, isKeyed) {
 			return FormList{c.made(e, FormNumber{len(e.Elts)}), c.expressions(e.Elts)}
@@ -302,7 +290,7 @@ func (c *converter) form(e ast.Expr) Form {
 				return binary(e.Op, c.made(e, FormNumber{0}), c.expression(e.X))
 			}
 		case token.AND:
-			if c.holdsGroup(e.X) && !isGroupPointer(c.Types.WithName(e.X)) {
+			if c.Groups.Holds(e.X) && !c.Groups.IsByPointer(e.X) {
 				return c.referTo(e.X)
 			}
 			return FormAddress{c.expression(e.X)}
@@ -392,9 +380,9 @@ func (c *converter) parts(whole ast.Expr) (ids []Int) {
 
 func (c *converter) call(e *ast.CallExpr) Form {
 	name, count := facts.Builtin(e), len(e.Args)
-	group, method := c.groupMethod(e, c.holdsGroup)
+	group, method := c.Groups.MethodOf(e)
 	switch {
-	case name == "new" && count == 1 && isGroup(c.Types.Info.TypeOf(e.Args[0])):
+	case name == "new" && count == 1 && c.Groups.IsGroupType(e.Args[0]):
 		return FormMakeGroup{}
 	case method == "Add":
 		return c.groupCall(group, GroupMethodAdd, c.expression(e.Args[0]))
@@ -485,7 +473,7 @@ func (c *converter) function(name string, receiver *ast.FieldList, signature *as
 		function.Parameters = append(function.Parameters, c.variable(parameters[i]))
 		if c.Types.IsChannel(declared) {
 			function.ChannelParameters = append(function.ChannelParameters, i)
-		} else if c.holdsGroup(parameters[i]) && !isGroup(c.Types.Info.TypeOf(declared)) {
+		} else if c.Groups.Holds(parameters[i]) && !c.Groups.IsGroupType(declared) {
 			function.GroupParameters = append(function.GroupParameters, i)
 		}
 	}
@@ -516,7 +504,7 @@ func (c *converter) copiedFields(parameters []*ast.Ident, body *ast.BlockStmt) (
 		if field, isField := node.(*ast.SelectorExpr); isField && field.End()-field.Pos() <= facts.MaxTextBytes && !isSeen[c.Text(field)] {
 			holder := c.holderOf(field)
 			position := slices.IndexFunc(parameters, func(each *ast.Ident) bool { return each.Obj == holder })
-			if holder != nil && position >= 0 && !c.Types.ChangesReceiver(field) && !c.holdsGroup(field.X) {
+			if holder != nil && position >= 0 && !c.Types.ChangesReceiver(field) && !c.Groups.Holds(field.X) {
 				isSeen[c.Text(field)] = true
 				found = append(found, Copied{position, c.expression(field)})
 			}
@@ -541,9 +529,9 @@ func (c *converter) isOpaqueResult(declared ast.Expr) bool {
 	case *types.Slice, *types.Map:
 		return true
 	case *types.Pointer:
-		return isGroup(kind.Elem())
+		return facts.IsGroupPointer(kind)
 	}
-	return c.Types.IsOpaque(declared) || isGroup(c.Types.Info.TypeOf(declared))
+	return c.Types.IsOpaque(declared) || c.Groups.IsGroupType(declared)
 }
 
 // recovers reports whether a deferred call stops a panic, for which it has to call recover itself.
@@ -560,7 +548,7 @@ func (c *converter) recovers(deferred *ast.CallExpr) (found bool) {
 }
 
 func (c *converter) zero(name ast.Expr, declared ast.Expr) Int {
-	if isGroup(c.Types.Info.TypeOf(declared)) {
+	if c.Groups.IsGroupType(declared) {
 		return c.made(name, FormMakeGroup{})
 	}
 	var form Form = FormOther{}
@@ -577,120 +565,6 @@ func (c *converter) zero(name ast.Expr, declared ast.Expr) Int {
 
 // Wait groups
 
-// isKnownGroup reports whether a value's type says that it's a wait group, or points to one.
-func (c *converter) isKnownGroup(e ast.Expr) bool {
-	kind := c.Types.WithName(e)
-	return isGroup(kind) || isGroupPointer(kind)
-}
-
-// holdsGroup also goes by how the value is used.
-func (c *converter) holdsGroup(e ast.Expr) bool {
-	return c.isKnownGroup(e) || c.groups[groupKey(e)] && c.mayBeGroup(e)
-}
-
-// mayBeGroup reports whether the file leaves it open that a value is a wait group.
-func (c *converter) mayBeGroup(e ast.Expr) bool {
-	kind := c.Types.Of(e)
-	if pointer, isPointer := kind.(*types.Pointer); isPointer {
-		kind = pointer.Elem().Underlying()
-	}
-	methods, isInterface := kind.(*types.Interface)
-	_, isGeneric := c.Types.Info.TypeOf(e).(*types.TypeParam)
-	isOpen := kind == nil || kind == types.Typ[types.Invalid] || isInterface && methods.NumMethods() > 0
-	return isOpen && !isGeneric && !c.IsPackage(e) || c.isKnownGroup(e)
-}
-
-// groupKey stands for a variable, or for every field with some name. It's nil for anything else.
-func groupKey(e ast.Expr) any {
-	switch e := ast.Unparen(e).(type) {
-	case *ast.Ident:
-		if e.Obj != nil {
-			return e.Obj
-		} else if e.Name != "_" && e.Name != "nil" {
-			return e.Name
-		}
-	case *ast.SelectorExpr:
-		return "." + e.Sel.Name
-	case *ast.StarExpr:
-		return groupKey(e.X)
-	case *ast.UnaryExpr:
-		if e.Op == token.AND {
-			return groupKey(e.X)
-		}
-	}
-	return nil
-}
-
-// findGroups takes a name for a wait group if the file calls all three methods on it, or on the names
-// that it's passed or assigned to or from. Whether one function makes those calls is decided later.
-func (c *converter) findGroups() {
-	linked, callers := map[any][]any{}, map[string][]any{}
-	link := func(targets, values []ast.Expr) {
-		for i := range min(len(targets), len(values)) {
-			to, from := groupKey(targets[i]), groupKey(values[i])
-			if to != nil && from != nil && c.mayBeGroup(targets[i]) && c.mayBeGroup(values[i]) {
-				linked[to], linked[from] = append(linked[to], from), append(linked[from], to)
-			}
-		}
-	}
-	// A wait group's methods return nothing, so each call of one is a statement.
-	note := func(e ast.Expr) {
-		if call, isCall := ast.Unparen(e).(*ast.CallExpr); isCall {
-			if receiver, name := c.groupMethod(call, c.mayBeGroup); name == "Go" {
-				callers["Add"] = append(callers["Add"], groupKey(receiver))
-				callers["Done"] = append(callers["Done"], groupKey(receiver))
-			} else {
-				callers[name] = append(callers[name], groupKey(receiver))
-			}
-		}
-	}
-	ast.Inspect(c.Tree, func(node ast.Node) bool {
-		switch node := node.(type) {
-		case *ast.ExprStmt:
-			note(node.X)
-		case *ast.GoStmt:
-			note(node.Call)
-		case *ast.DeferStmt:
-			note(node.Call)
-		case *ast.AssignStmt:
-			link(node.Lhs, node.Rhs)
-		case *ast.ValueSpec:
-			link(facts.AsExpressions(node.Names), node.Values)
-		case *ast.CallExpr:
-			link(facts.AsExpressions(c.Functions.ParametersOf(node)), node.Args)
-		}
-		return true
-	})
-	adding, finishing := facts.Reachable(callers["Add"], linked), facts.Reachable(callers["Done"], linked)
-	c.groups = facts.Reachable(callers["Wait"], linked)
-	maps.DeleteFunc(c.groups, func(key any, _ bool) bool { return key == nil || !adding[key] || !finishing[key] })
-}
-
-func (c *converter) embedsGroup(holder ast.Expr) bool {
-	field, isField := c.Types.Member(holder, "WaitGroup").(*types.Var)
-	return isField && field.Embedded() && (isGroup(field.Type()) || isGroupPointer(field.Type()))
-}
-
-// groupMethod returns the receiver and the name of a wait group's method, or nil and "". If the
-// receiver isn't known to be one, `counts` decides.
-func (c *converter) groupMethod(call *ast.CallExpr, counts func(receiver ast.Expr) bool) (ast.Expr, string) {
-	method, isMethod := ast.Unparen(call.Fun).(*ast.SelectorExpr)
-	if _, isHelper := c.Functions.HelperOf(call.Fun); !isMethod || isHelper {
-		return nil, ""
-	}
-	name, count := method.Sel.Name, len(call.Args)
-	fits := (name == "Done" || name == "Wait") && count == 0 ||
-		name == "Add" && count == 1 && (c.Types.Of(call.Args[0]) == nil || c.Types.IsBasic(call.Args[0], types.IsNumeric))
-	if !fits && name != "Go" {
-		return nil, ""
-	}
-	isPromoted := c.embedsGroup(method.X) && c.Types.Info.Uses[method.Sel] == nil && c.Types.Member(method.X, name) == nil
-	if isPromoted || c.isKnownGroup(method.X) || fits && counts(method.X) {
-		return method.X, name
-	}
-	return nil, ""
-}
-
 // referTo converts a wait group that's used in place. In the model, its variable is a reference.
 func (c *converter) referTo(group ast.Expr) Form {
 	switch group := ast.Unparen(group).(type) {
@@ -702,7 +576,7 @@ func (c *converter) referTo(group ast.Expr) Form {
 	case *ast.SelectorExpr:
 		return FormGroupField{c.Text(group), []Int{c.expression(group.X)}}
 	case *ast.StarExpr:
-		if c.holdsGroup(group.X) {
+		if c.Groups.Holds(group.X) {
 			return c.referTo(group.X)
 		}
 	}
@@ -711,12 +585,12 @@ func (c *converter) referTo(group ast.Expr) Form {
 
 func (c *converter) groupCall(receiver ast.Expr, method GroupMethod, arguments ...Int) Form {
 	var group Form
-	if c.embedsGroup(receiver) {
+	if c.Groups.IsEmbeddedIn(receiver) {
 		group = FormGroupField{c.Text(receiver) + ".WaitGroup", []Int{c.expression(receiver)}}
 	} else {
 		group = c.referTo(receiver)
 	}
-	isKnown := c.isKnownGroup(receiver) || c.embedsGroup(receiver)
+	isKnown := c.Groups.IsKnown(receiver) || c.Groups.IsEmbeddedIn(receiver)
 	return FormCall{CalleeGroup{method, isKnown}, append([]Int{c.made(ast.Unparen(receiver), group)}, arguments...)}
 }
 
@@ -889,7 +763,7 @@ func (b *block) target(e ast.Expr) Target {
 		}
 		return TargetExisting{b.made(name, FormVariable{b.variable(name)})}
 	}
-	if _, isField := ast.Unparen(e).(*ast.SelectorExpr); (isName || isField) && b.holdsGroup(e) {
+	if _, isField := ast.Unparen(e).(*ast.SelectorExpr); (isName || isField) && b.Groups.Holds(e) {
 		return TargetExisting{b.made(e, b.referTo(e))}
 	}
 	if entry, isIndex := ast.Unparen(e).(*ast.IndexExpr); isIndex && b.Types.IsMap(entry.X) {
@@ -956,7 +830,7 @@ func (b *block) statement(statement ast.Stmt, label string) {
 func (b *block) evaluate(s *ast.ExprStmt) {
 	call, isCall := ast.Unparen(s.X).(*ast.CallExpr)
 	if isCall && len(call.Args) == 1 {
-		group, method := b.groupMethod(call, b.holdsGroup)
+		group, method := b.Groups.MethodOf(call)
 		if task, isLiteral := ast.Unparen(call.Args[0]).(*ast.FuncLit); isLiteral && method == "Go" {
 			b.goInGroup(group, task)
 			return

@@ -13,6 +13,7 @@ type Facts struct {
 	*Source
 	Functions *Functions
 	Types     *Types
+	Groups    *Groups
 }
 
 // Of takes a tree that has been parsed from these bytes, as the only file in the set.
@@ -20,5 +21,6 @@ func Of(files *token.FileSet, tree *ast.File, bytes []byte) *Facts {
 	source := newSource(tree, bytes, files.File(tree.Pos()))
 	f := &Facts{Source: source, Functions: findFunctions(source)}
 	f.Types = guessTypes(files, f.Functions)
+	f.Groups = findGroups(f.Functions, f.Types)
 	return f
 }
