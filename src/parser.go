@@ -22,17 +22,15 @@ import (
 
 type converter struct {
 	*facts.Facts
-	out            File
-	variables      map[*ast.Object]Int
-	boundIds       map[*ast.Object]Int             // The function that each bound literal's variable stands for.
-	channels       map[*ast.Object]bool            // The variables that are sent on, received from or closed.
-	returnedErrors map[*ast.Object]bool            // The variables that are returned as errors.
-	justTested     map[*ast.ReturnStmt]*ast.Object // The variable that each knows not to be nil.
-	lastLabel      Int
-	owner          Int              // The declaration that's being converted, after which literals are named.
-	waiting        []facts.Declared // Those to convert: the ones that may get a report, and then their helpers.
-	literals       int
-	problem        error
+	out       File
+	variables map[*ast.Object]Int
+	boundIds  map[*ast.Object]Int  // The function that each bound literal's variable stands for.
+	channels  map[*ast.Object]bool // The variables that are sent on, received from or closed.
+	lastLabel Int
+	owner     Int              // The declaration that's being converted, after which literals are named.
+	waiting   []facts.Declared // Those to convert: the ones that may get a report, and then their helpers.
+	literals  int
+	problem   error
 }
 
 func Parse(source []byte) (File, error) {
@@ -51,8 +49,6 @@ func Parse(source []byte) (File, error) {
 	c := &converter{Facts: facts.Of(files, tree, source)}
 	c.variables, c.boundIds = map[*ast.Object]Int{}, map[*ast.Object]Int{}
 	c.findChannels()
-	c.returnedErrors = map[*ast.Object]bool{}
-	c.justTested = map[*ast.ReturnStmt]*ast.Object{}
 	all := c.Functions.All
 	for _, function := range all {
 		c.out.Functions = append(c.out.Functions, Function{Name: function.FullName})
@@ -173,7 +169,7 @@ func (c *converter) expression(e ast.Expr) Int {
 	if call, isCall := e.(*ast.CallExpr); isCall && c.Types.Constant(e) == nil && c.Types.ConvertsInteger(call) {
 		return c.expression(call.Args[0])
 	}
-	if c.returnedErrors[c.GivenTo(e)] {
+	if c.Errors.IsReturned(c.GivenTo(e)) {
 		return c.asError(e, c.made(e, c.form(e)))
 	}
 	return c.made(e, c.form(e))
@@ -406,7 +402,7 @@ func (c *converter) call(e *ast.CallExpr) Form {
 		return FormLength{c.measured(e.Args[0])}
 	case name == "cap" && count == 1:
 		return FormCapacity{c.expression(e.Args[0])}
-	case c.Text(e.Fun) == "errors.Is" && count == 2 && c.isErrorResult(e.Args[0]) && c.isFailure(e.Args[1]):
+	case c.Text(e.Fun) == "errors.Is" && count == 2 && c.Errors.IsResult(e.Args[0]) && c.Errors.IsFailure(e.Args[1]):
 		// Like `==`, it's false for a nil error, and may go either way for any other.
 		return FormCompare{ComparisonEqual, c.expression(e.Args[0]), c.asError(e.Args[1], c.expression(e.Args[1]))}
 	case name == "min" && count == 2:
@@ -480,7 +476,7 @@ func (c *converter) function(name string, receiver *ast.FieldList, signature *as
 	function.Copied = c.copiedFields(parameters, body)
 	b := &block{converter: c, scope: scope{labels: map[string]Int{}, ways: map[string]ways{}}}
 	b.within, b.resultTypes = &function, facts.FieldTypes(signature.Results)
-	c.findReturnedErrors(signature, body)
+	c.Errors.NoteFunction(signature, body)
 	resultNames := facts.Names(signature.Results)
 	for i, declared := range b.resultTypes {
 		result := Result{Zero: c.zero(declared, declared), IsChannel: c.Types.IsChannel(declared), IsOpaque: c.isOpaqueResult(declared)}
@@ -534,19 +530,6 @@ func (c *converter) isOpaqueResult(declared ast.Expr) bool {
 	return c.Types.IsOpaque(declared) || c.Groups.IsGroupType(declared)
 }
 
-// recovers reports whether a deferred call stops a panic, for which it has to call recover itself.
-func (c *converter) recovers(deferred *ast.CallExpr) (found bool) {
-	if body := c.Types.BodyOf(deferred); body != nil {
-		ast.Inspect(body, func(node ast.Node) bool {
-			call, isCall := node.(*ast.CallExpr)
-			found = found || isCall && facts.Builtin(call) == "recover"
-			_, isLiteral := node.(*ast.FuncLit)
-			return !isLiteral
-		})
-	}
-	return found
-}
-
 func (c *converter) zero(name ast.Expr, declared ast.Expr) Int {
 	if c.Groups.IsGroupType(declared) {
 		return c.made(name, FormMakeGroup{})
@@ -596,98 +579,17 @@ func (c *converter) groupCall(receiver ast.Expr, method GroupMethod, arguments .
 
 // Errors
 
-var errorType = types.Universe.Lookup("error").Type().Underlying().(*types.Interface)
-
-// isErrorType goes by the name too, since a type or its methods may be in another file.
-func (c *converter) isErrorType(t ast.Expr) bool {
-	return c.Types.Of(t) != nil && types.Implements(c.Types.Info.TypeOf(t), errorType) || strings.HasSuffix(c.Text(t), "Error")
-}
-
-func (c *converter) findReturnedErrors(signature *ast.FuncType, body *ast.BlockStmt) {
-	results := facts.FieldTypes(signature.Results)
-	for i, name := range facts.Names(signature.Results) {
-		if !c.isErrorType(results[i]) {
-			continue
-		}
-		c.returnedErrors[name.Obj] = true
-		ast.Inspect(body, func(node ast.Node) bool {
-			if s, isReturn := node.(*ast.ReturnStmt); isReturn && len(s.Results) == len(results) {
-				c.returnedErrors[facts.ObjectOf(s.Results[i])] = true
-			}
-			_, isLiteral := node.(*ast.FuncLit)
-			return !isLiteral
-		})
-	}
-	delete(c.returnedErrors, nil)
-}
-
-// noteTest recognizes `if err != nil { return err }`. The model remembers most tests by itself, but
-// not of a variable that a worker or a function value may set. Logging may come before the return.
-func (c *converter) noteTest(s *ast.IfStmt) {
-	test, isBinary := ast.Unparen(s.Cond).(*ast.BinaryExpr)
-	if !isBinary || test.Op != token.NEQ || c.Text(test.Y) != "nil" || !c.returnedErrors[facts.ObjectOf(test.X)] {
-		return
-	}
-	for _, statement := range s.Body.List {
-		if finish, isReturn := statement.(*ast.ReturnStmt); isReturn && !facts.HasCall(finish, func(*ast.CallExpr) bool { return true }) {
-			c.justTested[finish] = facts.ObjectOf(test.X)
-		} else if !c.onlyCallsPackage(statement) {
-			return
-		}
-	}
-}
-
-// onlyCallsPackage reports whether a statement just hands errors and constants to another package.
-func (c *converter) onlyCallsPackage(statement ast.Stmt) bool {
-	evaluated, isExpression := statement.(*ast.ExprStmt)
-	if !isExpression {
-		return false
-	}
-	call, isCall := evaluated.X.(*ast.CallExpr)
-	if !isCall {
-		return false
-	}
-	function, isQualified := call.Fun.(*ast.SelectorExpr)
-	return isQualified && c.IsPackage(function.X) && !slices.ContainsFunc(call.Args, func(argument ast.Expr) bool {
-		_, isConstant := argument.(*ast.BasicLit)
-		return !isConstant && !c.returnedErrors[facts.ObjectOf(argument)]
-	})
-}
-
 // asError marks a value that's used as an error, if it can't be nil.
 func (c *converter) asError(e ast.Expr, converted Int) Int {
-	if c.isFailure(e) {
+	if c.Errors.IsFailure(e) {
 		return c.made(e, FormFailure{converted})
 	}
 	return converted
 }
 
-func (c *converter) isFailure(e ast.Expr) bool {
-	switch e := ast.Unparen(e).(type) {
-	case *ast.CompositeLit:
-		return true
-	case *ast.UnaryExpr:
-		_, isLiteral := ast.Unparen(e.X).(*ast.CompositeLit)
-		return e.Op == token.AND && isLiteral
-	case *ast.CallExpr:
-		function, isQualified := ast.Unparen(e.Fun).(*ast.SelectorExpr)
-		return isQualified && facts.ObjectOf(function.X) == nil && (c.Text(function) == "errors.New" || c.Text(function) == "fmt.Errorf")
-	case *ast.Ident:
-		return strings.HasPrefix(e.Name, "Err") && !c.IsLocal(e)
-	case *ast.SelectorExpr:
-		return strings.HasPrefix(e.Sel.Name, "Err") && c.IsPackage(e.X)
-	}
-	return false
-}
-
-// isErrorResult reports whether an error comes from a call that may be followed.
-func (c *converter) isErrorResult(e ast.Expr) bool {
-	return c.Types.Of(e) == errorType && (len(c.Functions.ResultsOf(e)) == 1 || c.Types.HasWritten(facts.ObjectOf(e)))
-}
-
 // beside converts one side of an operator. It's an error if the other side is one.
 func (c *converter) beside(other, e ast.Expr) Int {
-	if c.isFailure(e) && c.Types.Of(other) == errorType {
+	if c.Errors.IsFailure(e) && c.Errors.IsError(other) {
 		return c.asError(e, c.expression(e))
 	}
 	return c.expression(e)
@@ -804,7 +706,7 @@ func (b *block) statement(statement ast.Stmt, label string) {
 	case *ast.GoStmt:
 		b.add(s, KindGo{b.expression(s.Call)})
 	case *ast.DeferStmt:
-		deferral := KindDefer{b.expression(s.Call), b.recovers(s.Call)}
+		deferral := KindDefer{b.expression(s.Call), b.Errors.Recovers(s.Call)}
 		if deferral.Recovers {
 			b.within.Recoveries++
 		}
@@ -815,7 +717,7 @@ func (b *block) statement(statement ast.Stmt, label string) {
 		b.statements(s.List)
 	case *ast.IfStmt:
 		b.statement(s.Init, "")
-		b.noteTest(s)
+		b.Errors.NoteTest(s)
 		b.add(s, KindChoose{b.expression(s.Cond), b.body(s.Body), b.body(s.Else)})
 	case *ast.LabeledStmt:
 		b.add(s, KindLabel{b.namedLabel(s.Label)})
@@ -927,7 +829,7 @@ func (b *block) finish(s *ast.ReturnStmt) {
 	var returned []Int
 	for i, result := range results {
 		returned = append(returned, *result.Variable)
-		if tested := b.justTested[s]; len(s.Results) == 0 && tested != nil && tested.Name == b.out.Expressions[returned[i]].Text {
+		if tested := b.Errors.JustTested(s); len(s.Results) == 0 && tested != nil && tested.Name == b.out.Expressions[returned[i]].Text {
 			returned[i] = b.made(s, FormFailure{returned[i]})
 		}
 	}
@@ -954,12 +856,12 @@ func (b *block) finish(s *ast.ReturnStmt) {
 
 func (b *block) markErrors(s *ast.ReturnStmt, values []Int) []Int {
 	for i, declared := range b.resultTypes {
-		if len(s.Results) == len(b.resultTypes) && b.isErrorType(declared) {
+		if len(s.Results) == len(b.resultTypes) && b.Errors.IsErrorType(declared) {
 			value := s.Results[i]
 			if wrapped, isOther := b.out.Expressions[values[i]].Form.(FormOther); isOther && len(wrapped.Parts) == 1 && facts.ObjectOf(value) != nil {
 				values[i] = b.made(value, FormBoxed{wrapped.Parts[0]})
 			}
-			if tested := b.justTested[s]; b.isFailure(value) || tested != nil && tested == facts.ObjectOf(value) {
+			if tested := b.Errors.JustTested(s); b.Errors.IsFailure(value) || tested != nil && tested == facts.ObjectOf(value) {
 				values[i] = b.made(value, FormFailure{values[i]})
 			}
 		}
@@ -1106,7 +1008,7 @@ func (b *block) caseTest(tag ast.Expr) func(ast.Expr) Int {
 	b.assign(tag, TargetDeclare{saved}, b.expression(tag))
 	return func(e ast.Expr) Int {
 		form := FormCompare{ComparisonEqual, b.made(tag, FormVariable{saved}), b.beside(tag, e)}
-		if b.returnedErrors[facts.ObjectOf(tag)] {
+		if b.Errors.IsReturned(facts.ObjectOf(tag)) {
 			form.Left = b.expression(tag) // What `case nil` finds out is about the variable itself.
 		}
 		return push(&b.out.Expressions, Expression{b.Line(e), b.Text(tag) + " == " + b.Text(e), form})

@@ -14,6 +14,7 @@ type Facts struct {
 	Functions *Functions
 	Types     *Types
 	Groups    *Groups
+	Errors    *Errors
 }
 
 // Of takes a tree that has been parsed from these bytes, as the only file in the set.
@@ -22,5 +23,6 @@ func Of(files *token.FileSet, tree *ast.File, bytes []byte) *Facts {
 	f := &Facts{Source: source, Functions: findFunctions(source)}
 	f.Types = guessTypes(files, f.Functions)
 	f.Groups = findGroups(f.Functions, f.Types)
+	f.Errors = newErrors(f.Functions, f.Types)
 	return f
 }
