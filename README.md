@@ -209,6 +209,7 @@ Besides the jobs that are named above: that the rules are Go's, following helper
 - test/real_go.sh applies remedies and runs them in real Go.
 
 ## The code
-src/parser.go turns go/ast's tree into the simpler one in src/syntax.stet, and src/extract/ makes
-models of it. src/machine.stet has Go's rules, src/search.stet explores them, src/remedy.stet tries
+src/parser.go turns go/ast's tree into the simpler one in src/syntax.stet, with the help of
+src/facts/, and src/extract/ makes models of it.
+src/machine.stet has Go's rules, src/search.stet explores them, src/remedy.stet tries
 buffers, and src/report.stet writes the results.

@@ -1,6 +1,6 @@
 // The Go side of parser.stet. It parses a file and rewrites its tree as syntax.stet describes.
 // Any construct that it doesn't know becomes FormOther, with all of its subexpressions, so that no
-// mention of a channel is lost.
+// mention of a channel is lost. What it needs to know about the file, it asks of the package facts.
 package main
 
 import (
@@ -24,12 +24,11 @@ type converter struct {
 	*facts.Facts
 	out       File
 	variables map[*ast.Object]Int
-	boundIds  map[*ast.Object]Int  // The function that each bound literal's variable stands for.
-	channels  map[*ast.Object]bool // The variables that are sent on, received from or closed.
+	boundIds  map[*ast.Object]Int // The function that each bound literal's variable stands for.
+	waiting   []facts.Declared    // Those to convert: the ones that may get a report, and then their helpers.
+	owner     Int                 // The declaration that's being converted, after which literals are named.
+	literals  int                 // How many of those it has had.
 	lastLabel Int
-	owner     Int              // The declaration that's being converted, after which literals are named.
-	waiting   []facts.Declared // Those to convert: the ones that may get a report, and then their helpers.
-	literals  int
 	problem   error
 }
 
@@ -38,27 +37,32 @@ func Parse(source []byte) (File, error) {
 	tree, err := parser.ParseFile(files, "", source, parser.ParseComments)
 	var problems scanner.ErrorList
 	if errors.As(err, &problems) {
-		var positions *token.File
-		files.Iterate(func(file *token.File) bool { positions = file; return false })
-		line := positions.PositionFor(positions.Pos(problems[0].Pos.Offset), false).Line
-		return File{}, SyntaxError{line, strings.ToValidUTF8(problems[0].Msg, "?")}
+		return File{}, syntaxError(files, problems[0])
 	} else if err != nil {
 		return File{}, err
 	}
 
-	c := &converter{Facts: facts.Of(files, tree, source)}
-	c.variables, c.boundIds = map[*ast.Object]Int{}, map[*ast.Object]Int{}
-	c.findChannels()
-	all := c.Functions.All
-	for _, function := range all {
+	c := &converter{Facts: facts.Of(files, tree, source), variables: map[*ast.Object]Int{}, boundIds: map[*ast.Object]Int{}}
+	c.file()
+	return c.out, c.problem
+}
+
+// syntaxError works out the line again, since go/scanner's heeds //line comments.
+func syntaxError(files *token.FileSet, problem *scanner.Error) SyntaxError {
+	var positions *token.File
+	files.Iterate(func(file *token.File) bool { positions = file; return false })
+	line := positions.PositionFor(positions.Pos(problem.Pos.Offset), false).Line
+	return SyntaxError{line, strings.ToValidUTF8(problem.Msg, "?")}
+}
+
+func (c *converter) file() {
+	// These come first in the list, so each is at its id.
+	for _, function := range c.Functions.All {
 		c.out.Functions = append(c.out.Functions, Function{Name: function.FullName})
 	}
-	leadsToMake := c.leadingToMake(all)
-	for _, function := range all {
-		if facts.HasCall(function.Body, c.makesChannel) || leadsToMake[function.Id] && facts.HasCall(function.Body, c.needsNoChannel) {
-			c.out.TopLevel = append(c.out.TopLevel, function.Id)
-			c.waiting = append(c.waiting, function)
-		}
+	c.waiting = c.MayGetReports()
+	for _, function := range c.waiting {
+		c.out.TopLevel = append(c.out.TopLevel, function.Id)
 	}
 	isDone := map[Int]bool{}
 	for i := 0; i < len(c.waiting); i++ {
@@ -69,34 +73,6 @@ func Parse(source []byte) (File, error) {
 			c.out.Functions[next.Id] = function
 		}
 	}
-	return c.out, c.problem
-}
-
-// leadingToMake finds the functions that make a channel, or call a helper that leads to one.
-func (c *converter) leadingToMake(all []facts.Declared) map[Int]bool {
-	var waiting []Int
-	callers := map[Int][]Int{}
-	for _, function := range all {
-		ast.Inspect(function.Body, func(node ast.Node) bool {
-			if call, isCall := node.(*ast.CallExpr); !isCall {
-				return true
-			} else if c.makesChannel(call) {
-				waiting = append(waiting, function.Id)
-			} else if helper, isHelper := c.Functions.HelperOf(call.Fun); isHelper {
-				callers[helper.Id] = append(callers[helper.Id], function.Id)
-			}
-			return true
-		})
-	}
-	return facts.Reachable(waiting, callers)
-}
-
-// needsNoChannel reports whether a call may be followed though its caller makes no channel.
-func (c *converter) needsNoChannel(call *ast.CallExpr) bool {
-	helper, isHelper := c.Functions.HelperOf(call.Fun)
-	return isHelper && (slices.ContainsFunc(c.Functions.ResultsOf(call), c.Types.IsChannel) ||
-		slices.ContainsFunc(c.Types.OfEach(call.Args), facts.IsGroupPointer) ||
-		slices.ContainsFunc(facts.Names(helper.Type.Params), func(name *ast.Ident) bool { return c.Groups.Holds(name) }))
 }
 
 // reject reports a mistake that go/parser leaves to the compiler.
@@ -104,25 +80,6 @@ func (c *converter) reject(node ast.Node, message string) {
 	if c.problem == nil {
 		c.problem = SyntaxError{c.Line(node), message}
 	}
-}
-
-// findChannels goes by how variables are used, since a channel's type may be in another file.
-func (c *converter) findChannels() {
-	c.channels = map[*ast.Object]bool{}
-	ast.Inspect(c.Tree, func(node ast.Node) bool {
-		switch node := node.(type) {
-		case *ast.SendStmt:
-			c.channels[facts.ObjectOf(node.Chan)] = true
-		case *ast.UnaryExpr:
-			c.channels[facts.ObjectOf(facts.Received(node))] = true
-		case *ast.CallExpr:
-			if facts.Builtin(node) == "close" && len(node.Args) == 1 {
-				c.channels[facts.ObjectOf(node.Args[0])] = true
-			}
-		}
-		return true
-	})
-	delete(c.channels, nil)
 }
 
 func push[T any](list *[]T, item T) Int {
@@ -137,13 +94,6 @@ func (c *converter) variable(name *ast.Ident) Int {
 		c.variables[name.Obj] = id
 	}
 	return id
-}
-
-func (c *converter) makesChannel(call *ast.CallExpr) bool {
-	if facts.Builtin(call) != "make" || len(call.Args) == 0 {
-		return false
-	}
-	return c.Types.IsChannel(call.Args[0]) || c.channels[c.GivenTo(call)]
 }
 
 // Expressions
@@ -386,9 +336,9 @@ func (c *converter) call(e *ast.CallExpr) Form {
 		return c.groupCall(group, GroupMethodDone)
 	case method == "Wait":
 		return c.groupCall(group, GroupMethodWait)
-	case c.makesChannel(e) && count == 1:
+	case c.Channels.IsMake(e) && count == 1:
 		return FormMakeChannel{c.made(e, FormNumber{0})}
-	case c.makesChannel(e):
+	case c.Channels.IsMake(e):
 		return FormMakeChannel{c.expression(e.Args[1])}
 	case name == "close" && count == 1:
 		return FormCall{CalleeClose{}, c.expressions(e.Args)}
@@ -426,7 +376,8 @@ func (c *converter) call(e *ast.CallExpr) Form {
 }
 
 func (c *converter) literalCall(id Int, call *ast.CallExpr) Form {
-	return FormCall{CalleeLiteral{id}, c.assigned(call.Args, c.Types.OfEach(facts.AsExpressions(c.Functions.ParametersOf(call))))}
+	parameters := facts.AsExpressions(c.Functions.ParametersOf(call))
+	return FormCall{CalleeLiteral{id}, c.assigned(call.Args, c.Types.OfEach(parameters))}
 }
 
 func (c *converter) helperCall(function facts.Declared, call *ast.CallExpr) Form {
@@ -455,6 +406,8 @@ func (c *converter) helperCall(function facts.Declared, call *ast.CallExpr) Form
 func (c *converter) implied(operator string, receiver ast.Expr, form Form) Int {
 	return push(&c.out.Expressions, Expression{c.Line(receiver), operator + c.Text(receiver), form})
 }
+
+// Functions
 
 func (c *converter) literal(e *ast.FuncLit) Int {
 	c.literals++
@@ -546,7 +499,7 @@ func (c *converter) zero(name ast.Expr, declared ast.Expr) Int {
 	return c.made(name, form)
 }
 
-// Wait groups
+// Wait groups and errors
 
 // referTo converts a wait group that's used in place. In the model, its variable is a reference.
 func (c *converter) referTo(group ast.Expr) Form {
@@ -576,8 +529,6 @@ func (c *converter) groupCall(receiver ast.Expr, method GroupMethod, arguments .
 	isKnown := c.Groups.IsKnown(receiver) || c.Groups.IsEmbeddedIn(receiver)
 	return FormCall{CalleeGroup{method, isKnown}, append([]Int{c.made(ast.Unparen(receiver), group)}, arguments...)}
 }
-
-// Errors
 
 // asError marks a value that's used as an error, if it can't be nil.
 func (c *converter) asError(e ast.Expr, converted Int) Int {
@@ -953,7 +904,7 @@ func (c *converter) rangeKind(e ast.Expr) RangeKind {
 	case *types.Map:
 		return RangeKindCollection
 	}
-	if c.channels[facts.ObjectOf(e)] {
+	if c.Channels.IsUsedAsOne(e) {
 		return RangeKindChannel
 	} else if c.Types.IsBasic(e, types.IsInteger) {
 		return RangeKindInteger

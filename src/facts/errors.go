@@ -29,7 +29,7 @@ func (r *Errors) IsError(e ast.Expr) bool { return r.types.Of(e) == errorType }
 
 // IsErrorType goes by the name too, since a type or its methods may be in another file.
 func (r *Errors) IsErrorType(t ast.Expr) bool {
-	return r.types.Of(t) != nil && types.Implements(r.types.Info.TypeOf(t), errorType) || strings.HasSuffix(r.Text(t), "Error")
+	return r.types.Of(t) != nil && types.Implements(r.types.info.TypeOf(t), errorType) || strings.HasSuffix(r.Text(t), "Error")
 }
 
 // IsResult reports whether an error comes from a call that may be followed.

@@ -6,6 +6,7 @@ package facts
 import (
 	"go/ast"
 	"go/token"
+	"slices"
 )
 
 // Facts has a part for each kind of question. Each only asks those that come before it.
@@ -13,6 +14,7 @@ type Facts struct {
 	*Source
 	Functions *Functions
 	Types     *Types
+	Channels  *Channels
 	Groups    *Groups
 	Errors    *Errors
 }
@@ -22,7 +24,46 @@ func Of(files *token.FileSet, tree *ast.File, bytes []byte) *Facts {
 	source := newSource(tree, bytes, files.File(tree.Pos()))
 	f := &Facts{Source: source, Functions: findFunctions(source)}
 	f.Types = guessTypes(files, f.Functions)
+	f.Channels = findChannels(f.Types)
 	f.Groups = findGroups(f.Functions, f.Types)
 	f.Errors = newErrors(f.Functions, f.Types)
 	return f
+}
+
+// MayGetReports returns the functions that make a channel, or may follow a helper that makes one.
+func (f *Facts) MayGetReports() (found []Declared) {
+	leadsToMake := f.leadingToMake()
+	for _, function := range f.Functions.All {
+		if HasCall(function.Body, f.Channels.IsMake) || leadsToMake[function.Id] && HasCall(function.Body, f.needsNoChannel) {
+			found = append(found, function)
+		}
+	}
+	return found
+}
+
+// leadingToMake finds the functions that make a channel, or call a helper that leads to one.
+func (f *Facts) leadingToMake() map[int]bool {
+	var waiting []int
+	callers := map[int][]int{}
+	for _, function := range f.Functions.All {
+		ast.Inspect(function.Body, func(node ast.Node) bool {
+			if call, isCall := node.(*ast.CallExpr); !isCall {
+				return true
+			} else if f.Channels.IsMake(call) {
+				waiting = append(waiting, function.Id)
+			} else if helper, isHelper := f.Functions.HelperOf(call.Fun); isHelper {
+				callers[helper.Id] = append(callers[helper.Id], function.Id)
+			}
+			return true
+		})
+	}
+	return reachable(waiting, callers)
+}
+
+// needsNoChannel reports whether a call may be followed though its caller makes no channel.
+func (f *Facts) needsNoChannel(call *ast.CallExpr) bool {
+	helper, isHelper := f.Functions.HelperOf(call.Fun)
+	return isHelper && (slices.ContainsFunc(f.Functions.ResultsOf(call), f.Types.IsChannel) ||
+		slices.ContainsFunc(f.Types.OfEach(call.Args), IsGroupPointer) ||
+		slices.ContainsFunc(Names(helper.Type.Params), func(name *ast.Ident) bool { return f.Groups.Holds(name) }))
 }

@@ -31,15 +31,15 @@ func IsGroupPointer(t types.Type) bool {
 }
 
 // IsGroupType takes a type's name, or a composite literal.
-func (g *Groups) IsGroupType(e ast.Expr) bool { return isGroup(g.types.Info.TypeOf(e)) }
+func (g *Groups) IsGroupType(e ast.Expr) bool { return isGroup(g.types.info.TypeOf(e)) }
 
-func (g *Groups) IsByValue(e ast.Expr) bool { return isGroup(g.types.WithName(e)) }
+func (g *Groups) IsByValue(e ast.Expr) bool { return isGroup(g.types.withName(e)) }
 
-func (g *Groups) IsByPointer(e ast.Expr) bool { return IsGroupPointer(g.types.WithName(e)) }
+func (g *Groups) IsByPointer(e ast.Expr) bool { return IsGroupPointer(g.types.withName(e)) }
 
 // IsKnown reports whether a value's type says that it's a wait group, or points to one.
 func (g *Groups) IsKnown(e ast.Expr) bool {
-	kind := g.types.WithName(e)
+	kind := g.types.withName(e)
 	return isGroup(kind) || IsGroupPointer(kind)
 }
 
@@ -55,13 +55,13 @@ func (g *Groups) mayHold(e ast.Expr) bool {
 		kind = pointer.Elem().Underlying()
 	}
 	methods, isInterface := kind.(*types.Interface)
-	_, isGeneric := g.types.Info.TypeOf(e).(*types.TypeParam)
+	_, isGeneric := g.types.info.TypeOf(e).(*types.TypeParam)
 	isOpen := kind == nil || kind == types.Typ[types.Invalid] || isInterface && methods.NumMethods() > 0
 	return isOpen && !isGeneric && !g.IsPackage(e) || g.IsKnown(e)
 }
 
 func (g *Groups) IsEmbeddedIn(holder ast.Expr) bool {
-	field, isField := g.types.Member(holder, "WaitGroup").(*types.Var)
+	field, isField := g.types.member(holder, "WaitGroup").(*types.Var)
 	return isField && field.Embedded() && (isGroup(field.Type()) || IsGroupPointer(field.Type()))
 }
 
@@ -80,7 +80,7 @@ func (g *Groups) methodOn(call *ast.CallExpr, counts func(receiver ast.Expr) boo
 	if !fits && name != "Go" {
 		return nil, ""
 	}
-	isPromoted := g.IsEmbeddedIn(method.X) && g.types.Info.Uses[method.Sel] == nil && g.types.Member(method.X, name) == nil
+	isPromoted := g.IsEmbeddedIn(method.X) && g.types.info.Uses[method.Sel] == nil && g.types.member(method.X, name) == nil
 	if isPromoted || g.IsKnown(method.X) || fits && counts(method.X) {
 		return method.X, name
 	}
@@ -108,8 +108,9 @@ func groupKey(e ast.Expr) any {
 	return nil
 }
 
-// findUsedAsGroups takes a name for a wait group if the file calls all three methods on it, or on the names
-// that it's passed or assigned to or from. Whether one function makes those calls is decided later.
+// findUsedAsGroups takes a name for a wait group if the file calls all three methods on it, or on
+// the names that it's passed or assigned to or from. Whether one function makes those calls is
+// decided later.
 func (g *Groups) findUsedAsGroups() {
 	linked, callers := map[any][]any{}, map[string][]any{}
 	link := func(targets, values []ast.Expr) {
@@ -148,7 +149,7 @@ func (g *Groups) findUsedAsGroups() {
 		}
 		return true
 	})
-	adding, finishing := Reachable(callers["Add"], linked), Reachable(callers["Done"], linked)
-	g.usedAsGroups = Reachable(callers["Wait"], linked)
+	adding, finishing := reachable(callers["Add"], linked), reachable(callers["Done"], linked)
+	g.usedAsGroups = reachable(callers["Wait"], linked)
 	maps.DeleteFunc(g.usedAsGroups, func(key any, _ bool) bool { return key == nil || !adding[key] || !finishing[key] })
 }

@@ -75,7 +75,7 @@ func FieldTypes(fields *ast.FieldList) (list []ast.Expr) {
 	return list
 }
 
-func Reachable[T comparable](waiting []T, next map[T][]T) map[T]bool {
+func reachable[T comparable](waiting []T, next map[T][]T) map[T]bool {
 	found := map[T]bool{}
 	for i := 0; i < len(waiting); i++ {
 		if each := waiting[i]; !found[each] {

@@ -12,12 +12,12 @@ import (
 //
 // Ask one of the Is methods if there's one that fits. Otherwise:
 //   - Of says what kind of thing a value is, such as a slice or a pointer. It's the usual choice.
-//   - WithName is for telling a named type from others of its kind.
+//   - withName is for telling a named type from others of its kind. Only Groups needs to.
 //   - AsWritten is for a type from another file, of which only its spelling is known.
 type Types struct {
 	*Source
 	functions *Functions
-	Info      *types.Info
+	info      *types.Info
 	checked   *types.Package
 	written   map[*ast.Object]ast.Expr // What NoteWritten has been told so far.
 }
@@ -34,15 +34,15 @@ func (t *Types) HasWritten(variable *ast.Object) bool { return t.written[variabl
 
 // Of returns the underlying type of a value or of a type's name, or nil if it isn't known.
 func (t *Types) Of(e ast.Expr) types.Type {
-	if conversion, isCall := ast.Unparen(e).(*ast.CallExpr); isCall && t.Info.Types[conversion.Fun].IsType() {
+	if conversion, isCall := ast.Unparen(e).(*ast.CallExpr); isCall && t.info.Types[conversion.Fun].IsType() {
 		e = conversion.Fun // This is known even if what's converted isn't.
 	}
-	if known := t.Info.TypeOf(e); known != nil && known.Underlying() != types.Typ[types.Invalid] {
+	if known := t.info.TypeOf(e); known != nil && known.Underlying() != types.Typ[types.Invalid] {
 		if parameter, isParameter := known.(*types.TypeParam); isParameter {
 			return onlyType(parameter)
 		}
 		return known.Underlying()
-	} else if written := t.asWritten(e); written != nil && t.Info.Types[written].IsType() {
+	} else if written := t.asWritten(e); written != nil && t.info.Types[written].IsType() {
 		return t.Of(written)
 	}
 	return nil
@@ -74,22 +74,22 @@ func (t *Types) OfEach(list []ast.Expr) (found []types.Type) {
 	return found
 }
 
-// WithName returns a type such as sync.WaitGroup, which Of would reduce to a struct, or nil.
-func (t *Types) WithName(e ast.Expr) types.Type {
-	if known := t.Info.TypeOf(e); known != nil && known != types.Typ[types.Invalid] {
+// withName returns a type such as sync.WaitGroup, which Of would reduce to a struct, or nil.
+func (t *Types) withName(e ast.Expr) types.Type {
+	if known := t.info.TypeOf(e); known != nil && known != types.Typ[types.Invalid] {
 		return known
 	} else if written := t.asWritten(e); written != nil {
-		return t.Info.TypeOf(written)
+		return t.info.TypeOf(written)
 	} else if field, isField := ast.Unparen(e).(*ast.SelectorExpr); isField {
-		if found := t.Member(field.X, field.Sel.Name); found != nil {
+		if found := t.member(field.X, field.Sel.Name); found != nil {
 			return found.Type()
 		}
 	}
 	return nil
 }
 
-// Member finds a field or a method of what an expression holds, or returns nil.
-func (t *Types) Member(holder ast.Expr, name string) (found types.Object) {
+// member finds a field or a method of what an expression holds, or returns nil.
+func (t *Types) member(holder ast.Expr, name string) (found types.Object) {
 	if kind := t.Of(holder); kind != nil {
 		found, _, _ = types.LookupFieldOrMethod(kind, true, t.checked, name)
 	}
@@ -192,7 +192,7 @@ func (t *Types) Array(e ast.Expr) *types.Array {
 
 // ConvertsInteger recognizes `int64(n)` and its like, but not `int(math.Ceil(x))`.
 func (t *Types) ConvertsInteger(call *ast.CallExpr) bool {
-	isToInteger := strings.HasPrefix(strings.TrimPrefix(Builtin(call), "u"), "int") && t.Info.Types[call.Fun].IsType()
+	isToInteger := strings.HasPrefix(strings.TrimPrefix(Builtin(call), "u"), "int") && t.info.Types[call.Fun].IsType()
 	return isToInteger && len(call.Args) == 1 &&
 		!t.IsOpaque(call.Args[0]) && !strings.HasPrefix(t.Text(call.Args[0]), "math.")
 }
@@ -200,11 +200,11 @@ func (t *Types) ConvertsInteger(call *ast.CallExpr) bool {
 // ChangesReceiver reports whether a method may get its receiver's address without an &.
 // A struct's doesn't count, since methods are taken to leave fields alone, as they are for a pointer.
 func (t *Types) ChangesReceiver(method *ast.SelectorExpr) bool {
-	if t.Info.Uses[method.Sel] == nil { // It's declared in another file.
+	if t.info.Uses[method.Sel] == nil { // It's declared in another file.
 		_, isSlice := t.Of(method.X).(*types.Slice)
 		return isSlice || t.IsBasic(method.X, types.IsInteger|types.IsBoolean)
 	}
-	function, isFunction := t.Info.Uses[method.Sel].(*types.Func)
+	function, isFunction := t.info.Uses[method.Sel].(*types.Func)
 	_, isStruct := t.Of(method.X).(*types.Struct)
 	if _, isPointer := t.Of(method.X).(*types.Pointer); isPointer || isStruct || !isFunction {
 		return false
@@ -218,13 +218,13 @@ func (t *Types) ChangesReceiver(method *ast.SelectorExpr) bool {
 }
 
 // Constant returns an expression's value, or nil if it isn't a constant.
-func (t *Types) Constant(e ast.Expr) constant.Value { return t.Info.Types[e].Value }
+func (t *Types) Constant(e ast.Expr) constant.Value { return t.info.Types[e].Value }
 
 // IsFieldName reports whether a composite literal's key is known to name a field. go/parser takes it
 // for a variable that's spelled the same.
 func (t *Types) IsFieldName(key ast.Expr) bool {
 	name, _ := key.(*ast.Ident)
-	field, isVariable := t.Info.Uses[name].(*types.Var)
+	field, isVariable := t.info.Uses[name].(*types.Var)
 	return isVariable && field.IsField()
 }
 
@@ -238,7 +238,7 @@ func (t *Types) BodyOf(call *ast.CallExpr) *ast.BlockStmt {
 	if method, isMethod := ast.Unparen(call.Fun).(*ast.SelectorExpr); isMethod {
 		name = method.Sel
 	}
-	if used := t.Info.Uses[name]; used != nil {
+	if used := t.info.Uses[name]; used != nil {
 		for _, each := range t.Tree.Decls {
 			if function, isFunction := each.(*ast.FuncDecl); isFunction && used.Pos() == function.Name.Pos() {
 				return function.Body
