@@ -56,7 +56,7 @@ fn Lowering.snapshot(edit self, id: ExpressionId) -> Operand {
 // An operand that's used as a number. An unknown one is named by its text, so that two uses of
 // `runtime.NumCPU()` can be the same count. Two receives never are.
 fn Lowering.amount(edit self, id: ExpressionId) -> Operand {
-  first_mention = @mentions.size
+  first_mention = @body.mentions.size
   operand = @operand(id)
   if operand is not :unknown { return operand }
   file = @file
@@ -67,7 +67,7 @@ fn Lowering.amount(edit self, id: ExpressionId) -> Operand {
     return :slot(received)
   }
 
-  slot = @outside_slot(text, copy @mentions[first_mention..])
+  slot = @outside_slot(text, copy @body.mentions[first_mention..])
   @draft.read(slot)
 }
 
@@ -84,9 +84,9 @@ data Argument { id: ExpressionId, operand: Operand, mentions: List<Slot> }
 
 fn Lowering.argument(edit self, id: ExpressionId) -> Argument {
   evaluated = if @file.expressions[id].form is :address(inner) { inner } else { id }
-  first_mention = @mentions.size
+  first_mention = @body.mentions.size
   operand = @operand(evaluated)
-  Argument { id, operand, mentions: @mentions[first_mention..] }
+  Argument { id, operand, mentions: @body.mentions[first_mention..] }
 }
 
 // Passes an argument to an unknown function. If that gets a variable's address, it's taken to set
@@ -134,7 +134,7 @@ fn Lowering.formula(edit self, id: ExpressionId) -> Formula {
   file = @file
   expression = file.expressions[id]
   line = expression.line
-  first_mention = @mentions.size
+  first_mention = @body.mentions.size
   match expression.form {
     :number(number) => return :value(:number(number))
     :nil => return :value(:nil)
@@ -149,12 +149,12 @@ fn Lowering.formula(edit self, id: ExpressionId) -> Formula {
     }
     :field(parts) => {
       for part in parts { @escape(part, "is used in `{expression.text}`") }
-      slot = @outside_slot(expression.text, copy @mentions[first_mention..])
+      slot = @outside_slot(expression.text, copy @body.mentions[first_mention..])
       return @mention(slot)
     }
     :group_field(name, parts) => {
       for part in parts { @escape(part, "is used in `{name}`") }
-      slot = @group_slot(name, copy @mentions[first_mention..])
+      slot = @group_slot(name, copy @body.mentions[first_mention..])
       return @mention(slot)
     }
     :boxed(inner) => return :boxed(@operand(inner))
@@ -191,11 +191,11 @@ fn Lowering.formula(edit self, id: ExpressionId) -> Formula {
 
       // Each receive gives another value, so `(<-c).jobs` is never the same count twice.
       received = @draft.declare("", line)
-      @mentions.push(received)
+      @body.mentions.push(received)
     }
     :address(of) => {
       operand = @operand(of)
-      @keep_address(line, of, operand, copy @mentions[first_mention..])
+      @keep_address(line, of, operand, copy @body.mentions[first_mention..])
     }
     :closure(function) => @pass_on(function)
     :call(_, _) => {
@@ -207,10 +207,10 @@ fn Lowering.formula(edit self, id: ExpressionId) -> Formula {
     :result(call, position) => {
       if position == 0 {
         results = @call(call, :now)
-        @results[call] = results
+        @results.of_calls[call] = results
       }
 
-      results = @results.get(call) else panic("the first result has made the call")
+      results = @results.of_calls.get(call) else panic("the first result has made the call")
       return :value(results.get(position) else :unknown)
     }
     :item(parts) | :other(parts) => for part in parts {

@@ -92,9 +92,9 @@ fn Lowering.copy_fields(edit self, id: FunctionId, arguments: [Given]) -> List<F
     stand_in = @draft.declare(file.variable_names[parameter])
     @draft.variables[stand_in].argument = spelling
     @slots[parameter] = stand_in
-    first_mention = @mentions.size
+    first_mention = @body.mentions.size
     operand = @operand(copied.field)
-    @mentions.truncate(first_mention)
+    @body.mentions.truncate(first_mention)
     :slot(field) = operand else continue
     copies.push(FieldCopy { field, value: @temporary(function.line, :value(operand)) })
   }
@@ -110,7 +110,7 @@ fn Lowering.declare_copy(edit self, line: Int, copied: FieldCopy) {
   @draft.variables[own].last_set = @draft.variables[copied.field].last_set
   @draft.emit(line, :assign(own, value))
   @draft.copied_from[own] = copied.field
-  @copies[copied.field] = own
+  @body.copies[copied.field] = own
 }
 
 fn Lowering.call_helper(
@@ -121,14 +121,14 @@ fn Lowering.call_helper(
   timing: Timing,
 ) -> List<Operand> {
   var receiver = List<Argument>(), arguments = List<Argument>()
-  first_mention = @mentions.size
+  first_mention = @body.mentions.size
   if helper.receiver is some(id) { receiver.push(@argument(id)) }
   for id in argument_ids { arguments.push(@argument(id)) }
   if not @should_follow(call, helper, receiver + arguments) {
     // It has to mention just what any other call would, to be the same count.
-    @mentions.truncate(first_mention)
+    @body.mentions.truncate(first_mention)
     @escape(helper.name, "is used in `{@file.expressions[helper.name].text}`")
-    @mentions += arguments.flat_map(argument => argument.mentions)
+    @body.mentions += arguments.flat_map(argument => argument.mentions)
     for argument in arguments { @pass(argument, helper.name, timing) }
     return []
   }

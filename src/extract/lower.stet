@@ -34,23 +34,26 @@ type Lowering {
   slots: Map<VariableId, Slot> = Map(),
   outside: Map<Identity, Slot> = Map(),
   group_fields: Map<(Identity, Address), Slot> = Map(),
-  copies: Map<Slot, Slot> = Map(),     // Of fields, by the calls that are in progress.
   prologue: List<(Point, Slot)> = [],  // Each outside value, and where it dates from.
   changes: Changes = Map(),
   deferred_changes: List<Change> = [],  // Those of the calls that are in progress.
-  uses: Map<Slot, Set<Use>> = Map(),  // By the variable that each item is in.
+  uses: Map<Slot, Set<Use>> = Map(),    // By the variable that each item is in.
   first_uses: Map<Slot, Time> = Map(),  // Of each item's value.
-  open_loops: List<Time> = [],  // When each loop around this code began, in any call.
-  mentions: List<Slot> = [],  // The variables that the innermost function has named, in order.
+  open_loops: List<Time> = [],          // When each loop around this code began, in any call.
   sites: Map<ExpressionId, code.Site> = Map(),
-  labels: Map<Label, Address> = Map(),  // Those of the innermost function.
-  deferred: List<(Time, Time)> = [],  // The bodies of the calls that it has deferred.
-  returns: List<Return> = [],  // Its return statements, if its caller is to know of them.
-  rescuers: Set<FunctionId> = Set(),  // Those that have recovered from a panic.
-  results: Map<ExpressionId, List<Operand>> = Map(),  // Of each call that has several, last time.
-  deferring: Set<FunctionId> = Set(),  // Those that have deferred any call.
   goroutines: Int = 0,
   passed_on: List<FunctionId> = [],
+  body: Body = Body {},
+  results: Results = Results {},
+}
+
+// What belongs to the innermost function body that's being written. Each call has its own.
+data Body {
+  mentions: List<Slot> = [],  // The variables that it has named, in order.
+  labels: Map<Label, Address> = Map(),
+  deferred: List<(Time, Time)> = [],  // The bodies of the calls that it has deferred.
+  returns: List<Return> = [],         // Its return statements, if its caller is to know of them.
+  copies: Map<Slot, Slot> = Map(),    // Of fields, by this call and by those that it's inside.
 }
 
 // A variable may only get its channel further down a loop, or never get one. That isn't known when
@@ -112,17 +115,13 @@ fn Lowering.function_body(edit self, id: FunctionId, caller: Caller?) -> List<Re
   if @draft.code.size > most_instructions { fail TooLarge {} }
   file = @file
   function = file.functions[id]
-  outer_labels = replace(edit @labels, Map())
-  outer_deferred = replace(edit @deferred, [])
-  outer_mentions = replace(edit @mentions, [])
-  outer_returns = replace(edit @returns, [])
+  outer = replace(edit @body, Body { copies: @body.copies })
   for i, parameter in function.parameters {
     given = caller?.arguments.get(i) else Given { operand: :unknown }
     @declare_parameter(function.line, parameter, given)
     if caller is none { @draft.variables[@slots[parameter]].is_shared = true }
   }
 
-  outer_copies = copy @copies
   for field in caller?.fields else [] { @declare_copy(function.line, field) }
   flags = List.filled_by(function.recoveries, _ => @temporary(function.line, :value(:number(0))))
   @draft.context.frames.push(Frame {
@@ -138,11 +137,7 @@ fn Lowering.function_body(edit self, id: FunctionId, caller: Caller?) -> List<Re
   @repeat_deferred_changes(first_change)
   _ = @draft.context.frames.pop()
   @draft.emit(function.last_line, :finish)
-  @copies = outer_copies
-  @labels = outer_labels
-  @deferred = outer_deferred
-  @mentions = outer_mentions
-  replace(edit @returns, outer_returns)
+  replace(edit @body, outer).returns
 }
 
 // What's needed to get back from writing a piece of code that runs elsewhere.
@@ -265,7 +260,7 @@ fn Lowering.enter(
     @draft.emit(line, :finish)
   }
 
-  if timing is :deferred { @deferred.push((body_start, @draft.now())) }
+  if timing is :deferred { @body.deferred.push((body_start, @draft.now())) }
   @end_detour(detour)
   if caller.ends_caller is some(slot) and @draft.variables[slot].written is not none {
     @finish_if(line, slot)
@@ -293,7 +288,7 @@ fn Lowering.unwind(edit self, line: Int, is_panic: Bool) {
 
 fn Lowering.recover(edit self, line: Int, rescuer: Size) {
   frame = copy @draft.context.frames[rescuer]
-  @rescuers.put(frame.function)
+  @results.rescuers.put(frame.function)
   @let_out_named(frame)
   @end_calls(line, rescuer + 1)
 }

@@ -3,7 +3,7 @@ part of lower
 
 // Notes that the expression that's being written names this variable.
 fn Lowering.mention(edit self, slot: Slot) -> Formula {
-  @mentions.push(slot)
+  @body.mentions.push(slot)
   :value(@draft.read(slot))
 }
 
@@ -61,7 +61,7 @@ fn Lowering.identity_of(edit self, spelling: Spelling) -> Identity {
 
 // The identity of an expression that has just been written, whose mentions begin at `first`.
 fn Lowering.identify(edit self, text: Str, first: Size) -> Identity {
-  @identity_of(@as_changed(@spell(text, @mentions[first..])))
+  @identity_of(@as_changed(@spell(text, @body.mentions[first..])))
 }
 
 fn Lowering.outside_slot(edit self, text: Str, mentions: [Slot]) -> Slot {
@@ -71,7 +71,7 @@ fn Lowering.outside_slot(edit self, text: Str, mentions: [Slot]) -> Slot {
   @outside[identity] = slot
   if spelling.helper is some(helper) { @draft.variables[slot].helpers.push_unique(helper) }
   if mentions.any(part => @draft.variables[part].argument is not none) {
-    while @copies.get(slot) is some(own) { slot = own }
+    while @body.copies.get(slot) is some(own) { slot = own }
   }
 
   if @draft.context.is_deferred {

@@ -1,6 +1,13 @@
 // Carries what a followed call returns back to its caller.
 part of lower
 
+// What has been seen of calls that are over, and is needed to work out their results.
+data Results {
+  of_calls: Map<ExpressionId, List<Operand>> = Map(),  // Of each that has several, last time.
+  deferring: Set<FunctionId> = Set(),                  // The functions that have deferred any call.
+  rescuers: Set<FunctionId> = Set(),                   // Those that have recovered from a panic.
+}
+
 // A return statement of a followed call. It jumps to `label`, where the results are set. That's
 // outside any loop, since a loop that's summed up forgets what's set in it.
 data Return { label: Address, line: Int, values: List<Formula> }
@@ -61,7 +68,7 @@ fn Lowering.finish(edit self, line: Int, ids: [ExpressionId]) {
 
   label = @draft.label()
   @draft.jump(label)
-  @returns.push(Return { label, line, values })
+  @body.returns.push(Return { label, line, values })
 }
 
 // A named result that the caller won't know lets out all that it's given, even by a deferred call.
@@ -107,7 +114,8 @@ fn Lowering.known_results(
   var operands = List<Operand>()
   for i, slot in slots {
     result = file.functions[function].results[i]
-    var is_known = @rescuers.has(function) or returns.any(each => not @is_unknown(each.value(i)))
+    var is_known =
+      @results.rescuers.has(function) or returns.any(each => not @is_unknown(each.value(i)))
 
     if @set_late(function, result) is some(named) {
       value: Formula = :value(:slot(named))
@@ -125,11 +133,11 @@ fn Lowering.known_results(
 
 // The variable of a named result, if a return statement may not have the last word on it.
 fn Lowering.set_late(self, function: FunctionId, result: syntax.Result) -> Slot? {
-  if not @deferring.has(function) { return none }
+  if not @results.deferring.has(function) { return none }
   :variable(id) = @file.expressions[try result.variable].form else panic("a name is a variable")
   slot = @slots.get(id) else panic("a body begins by declaring its results")
   variable = @draft.variables[slot]
-  if variable.is_written_by_defer or variable.is_untracked or @rescuers.has(function) {
+  if variable.is_written_by_defer or variable.is_untracked or @results.rescuers.has(function) {
     slot
   } else {
     none

@@ -16,9 +16,9 @@ fn Lowering.block(edit self, block: [syntax.StatementId]) {
 }
 
 fn Lowering.address_of(edit self, label: Label) -> Address {
-  if @labels.get(label) is some(address) { return address }
+  if @body.labels.get(label) is some(address) { return address }
   address = @draft.label()
-  @labels[label] = address
+  @body.labels[label] = address
   address
 }
 
@@ -33,7 +33,7 @@ fn Lowering.statement(edit self, statement: syntax.Statement) {
       _ = @call(call, :deferred)
       innermost = @draft.context.frames.size - 1
       frame = copy @draft.context.frames[innermost]
-      @deferring.put(frame.function)
+      @results.deferring.put(frame.function)
       if recovers {
         @draft.emit(line, :assign(frame.flags[frame.recoveries], :value(:number(1))))
         @draft.context.frames[innermost].recoveries += 1
@@ -57,7 +57,7 @@ fn Lowering.statement(edit self, statement: syntax.Statement) {
     }
     :jump(label) => {
       address = @address_of(label)
-      @draft.note_repeated_defers(address, @deferred)
+      @draft.note_repeated_defers(address, @body.deferred)
       @draft.jump(address)
     }
     :finish(results) => @finish(line, results)
@@ -70,7 +70,7 @@ fn Lowering.assign(edit self, line: Int, targets: [syntax.Target], values: [Expr
   file = @file
   var formulas = List<Formula>(), identities = List<Identity>()
   for value in values {
-    first_mention = @mentions.size
+    first_mention = @body.mentions.size
     formulas.push(if values.size == 1 { @formula(value) } else { :value(@snapshot(value)) })
     identities.push(@identify(file.expressions[value].text, first_mention))
   }
@@ -101,11 +101,11 @@ fn Lowering.place(edit self, id: ExpressionId) -> Formula {
   file = @file
   syntax.Expression { line, text, form } = file.expressions[id]
   :item(parts) = form else return @formula(id)
-  first_mention = @mentions.size
+  first_mention = @body.mentions.size
   var operands = List<Operand>()
   for part in parts { operands.push(@operand(part)) }
   for operand in operands { @draft.escape(operand, line, "is used in `{text}`") }
-  @change_item(line, text, copy @mentions[first_mention..])
+  @change_item(line, text, copy @body.mentions[first_mention..])
   if operands[0] is :slot(whole) { @draft.note_change(line, whole) }
   :value(:unknown)
 }
@@ -232,17 +232,17 @@ fn Lowering.drain(edit self, line: Int, range: syntax.Range) {
 fn Lowering.count(edit self, line: Int, range: syntax.Range) {
   file = @file
   text = file.expressions[range.over].text
-  first_mention = @mentions.size
+  first_mention = @body.mentions.size
   over = @amount(range.over)
   whole = @identify(text, first_mention)
-  changes = @changes_to(@spell("{text}[]", @mentions[first_mention..]))
+  changes = @changes_to(@spell("{text}[]", @body.mentions[first_mention..]))
   @draft.escape(over, line, "is ranged over in a way that isn't understood")
   var rounds = @temporary(line, if range.kind is :integer { :value(over) } else { :length(over) })
   if range.kind is :other { @draft.untyped_rounds.put(rounds) }
 
   // A string has a round for each rune, which may be fewer than its length.
   if range.kind is :text {
-    runes = @outside_slot("[]rune({text})", copy @mentions[first_mention..])
+    runes = @outside_slot("[]rune({text})", copy @body.mentions[first_mention..])
     operand = @draft.read(runes)
     rune_count = @temporary(line, :length(operand))
     rounds = @temporary(line, :arithmetic(:least, :slot(rounds), :slot(rune_count)))
