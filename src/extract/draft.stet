@@ -85,6 +85,9 @@ pub data Frame {
   recoveries: Size = 0,  // How many of those have been written so far.
 }
 
+// When a call runs: on the spot, after `go` or after `defer`.
+pub type Timing = now | concurrent | deferred
+
 // Where the code that's being written will run.
 pub data Context {
   helper: Text? = none,  // The one that it's in, unless it's in the function itself.

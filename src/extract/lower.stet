@@ -1,18 +1,18 @@
 // Turns a function's syntax into instructions. A function literal that's called on the spot, or by
 // `go` or `defer`, becomes part of the same code, and so does a helper that's followed. A literal
 // that's passed on is a function of its own.
-part expressions, helpers, items, outside, results, statements
+part expressions, helpers, outside, results, statements
 
 import /src/code { Action, Address, Branch, Case, Formula, Operand, Rescue, Slot, Test }
 import /src/flow
 import /src/model { Escape, Origin }
 import /src/syntax { ExpressionId, File, FunctionId, Label, VariableId }
-import ./draft { Context, Draft, Frame, GroupCall, Input, Point, Spelling, Time }
+import ./draft { Context, Draft, Frame, GroupCall, Input, Point, Spelling, Time, Timing }
 import ./escapes
 import ./groups
 import ./identity { Identity }
+import ./items { Changes, Items }
 import ./lists
-import ./paths { Path }
 import ./rename
 
 // Each call of a helper gets its own copy, so helpers that call each other can grow exponentially.
@@ -35,15 +35,11 @@ type Lowering {
   outside: Map<Identity, Slot> = Map(),
   group_fields: Map<(Identity, Address), Slot> = Map(),
   prologue: List<(Point, Slot)> = [],  // Each outside value, and where it dates from.
-  changes: Changes = Map(),
-  deferred_changes: List<Change> = [],  // Those of the calls that are in progress.
-  uses: Map<Slot, Set<Use>> = Map(),    // By the variable that each item is in.
-  first_uses: Map<Slot, Time> = Map(),  // Of each item's value.
-  open_loops: List<Time> = [],          // When each loop around this code began, in any call.
   sites: Map<ExpressionId, code.Site> = Map(),
   goroutines: Int = 0,
   passed_on: List<FunctionId> = [],
   body: Body = Body {},
+  items: Items = Items.new(),
   results: Results = Results {},
 }
 
@@ -132,9 +128,9 @@ fn Lowering.function_body(edit self, id: FunctionId, caller: Caller?) -> List<Re
     flags,
   })
 
-  first_change = @deferred_changes.size
+  first_change = @items.next_deferred()
   @block(function.body)
-  @repeat_deferred_changes(first_change)
+  @items.repeat_deferred(edit @draft, first_change)
   _ = @draft.context.frames.pop()
   @draft.emit(function.last_line, :finish)
   replace(edit @body, outer).returns
@@ -151,12 +147,13 @@ fn Lowering.begin_detour(edit self, entry: Address, take context: Context) -> De
 }
 
 fn Lowering.end_detour(edit self, take detour: Detour) {
-  if @draft.context.goroutine != detour.context.goroutine { @race_with(@draft.context.goroutine) }
+  if @draft.context.goroutine != detour.context.goroutine {
+    @items.race_with(@draft.context.goroutine)
+  }
+
   @draft.context = detour.context
   @draft.place(detour.resume)
 }
-
-type Timing = now | concurrent | deferred
 
 fn Lowering.context_for(edit self, timing: Timing) -> Context {
   var context = Context { ..@draft.context, loop_start: none }

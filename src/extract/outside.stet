@@ -61,11 +61,11 @@ fn Lowering.identity_of(edit self, spelling: Spelling) -> Identity {
 
 // The identity of an expression that has just been written, whose mentions begin at `first`.
 fn Lowering.identify(edit self, text: Str, first: Size) -> Identity {
-  @identity_of(@as_changed(@spell(text, @body.mentions[first..])))
+  @identity_of(@items.as_changed(@spell(text, @body.mentions[first..])))
 }
 
 fn Lowering.outside_slot(edit self, text: Str, mentions: [Slot]) -> Slot {
-  spelling = @as_changed(@spell(text, mentions))
+  spelling = @items.as_changed(@spell(text, mentions))
   identity = @identity_of(spelling)
   var slot = @outside.get(identity) else @declare_outside(spelling)
   @outside[identity] = slot
@@ -78,8 +78,13 @@ fn Lowering.outside_slot(edit self, text: Str, mentions: [Slot]) -> Slot {
     for part in mentions { @draft.variables[part].deferred_uses.push_unique(slot) }
   }
 
-  @note_use(slot, spelling)
+  @items.note_use(edit @draft, slot, spelling)
   slot
+}
+
+fn Lowering.change_item(edit self, line: Int, text: Str, mentions: [Slot], timing: Timing = :now) {
+  spelling = @spell(text, mentions)
+  @items.note_change(edit @draft, line, spelling, timing)
 }
 
 // A wait group stays the same one until a variable in its text is assigned. Passing on the struct

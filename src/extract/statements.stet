@@ -7,12 +7,24 @@ fn Lowering.block(edit self, block: [syntax.StatementId]) {
   var earlier: Changes? = none
   for at, id in block {
     begins_run = at == 0 or not is_straight(file.statements[block[at - 1]])
-    if begins_run and @leads_to_end(block[at..]) { earlier = @changes }
+    if begins_run and @leads_to_end(block[at..]) { earlier = @items.latest }
     @statement(file.statements[id])
     if not is_straight(file.statements[id]) and earlier.take() is some(changes) {
-      @changes = changes
+      @items.latest = changes
     }
   }
+}
+
+// Whether these statements go straight on to end the function. If so, what they change can't affect
+// the code that's written after them.
+fn Lowering.leads_to_end(self, statements: [syntax.StatementId]) -> Bool {
+  if @draft.context.goroutine != 0 or @draft.context.frames.size > 1 { return false }
+  end = statements.first_where(id => not is_straight(@file.statements[id])) else return false
+  @file.statements[end].kind is (:finish(_) | :exit)
+}
+
+fn is_straight(statement: syntax.Statement) -> Bool {
+  statement.kind is (:evaluate(_) | :assign(_, _))
 }
 
 fn Lowering.address_of(edit self, label: Label) -> Address {
@@ -182,7 +194,7 @@ fn Lowering.begin_loop(edit self) -> OpenLoop {
   outer = @draft.context
   @draft.context.is_repeated = true
   @draft.context.loop_start = outer.loop_start else @draft.now()
-  @open_loops.push(@draft.now())
+  @items.begin_loop(@draft.now())
   @draft.place(head)
   OpenLoop { head, body, end, outer }
 }
@@ -191,7 +203,7 @@ fn Lowering.end_loop(edit self, take open: OpenLoop) {
   @draft.jump(open.head)
   @draft.place(open.end)
   @draft.context = open.outer
-  _ = @open_loops.pop()
+  @items.end_loop()
 }
 
 fn Lowering.repeat(edit self, line: Int, repeat: syntax.Loop) {
@@ -235,7 +247,7 @@ fn Lowering.count(edit self, line: Int, range: syntax.Range) {
   first_mention = @body.mentions.size
   over = @amount(range.over)
   whole = @identify(text, first_mention)
-  changes = @changes_to(@spell("{text}[]", @body.mentions[first_mention..]))
+  changes = @items.changes_to(@spell("{text}[]", @body.mentions[first_mention..]))
   @draft.escape(over, line, "is ranged over in a way that isn't understood")
   var rounds = @temporary(line, if range.kind is :integer { :value(over) } else { :length(over) })
   if range.kind is :other { @draft.untyped_rounds.put(rounds) }
