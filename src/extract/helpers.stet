@@ -1,9 +1,6 @@
 // Follows calls into the functions of the same file.
 part of lower
 
-// An argument of a call that wasn't followed, since it didn't seem to be given anything local.
-data PassedOver { call: ExpressionId, slot: Slot, is_channel: Bool }
-
 // A function value's calls are followed in its own model, where it has no local channel of ours.
 fn Lowering.should_follow(
   edit self,
@@ -14,7 +11,10 @@ fn Lowering.should_follow(
   if @inside.has(helper.function) or @draft.context.passed_on is not none { return false }
   file = @file
   function = file.functions[helper.function]
-  if @to_follow.has(call) or function.results.any(result => result.is_channel) { return true }
+  if @retries.to_follow.has(call) or function.results.any(result => result.is_channel) {
+    return true
+  }
+
   var doubtful = List<PassedOver>(), given_groups = List<Slot>()
   for i, argument in arguments {
     :slot(slot) = argument.operand else continue
@@ -25,28 +25,13 @@ fn Lowering.should_follow(
   }
 
   // Only the helper's own calls can show whether a wait group from outside counts as a local one.
-  if not given_groups.is_empty() and not @not_to_follow.has(call) {
-    @on_trial.get_or_insert(call, []).append(given_groups)
+  if not given_groups.is_empty() and not @retries.not_to_follow.has(call) {
+    @retries.on_trial.get_or_insert(call, []).append(given_groups)
     return true
   }
 
-  @passed_over.append(doubtful)
+  @retries.passed_over.append(doubtful)
   false
-}
-
-fn Lowering.missed_calls(self) -> List<ExpressionId> {
-  if @passed_over.is_empty() { return [] }
-  (is_local, is_set) = (escapes.ever_local(@draft), escapes.ever_set(@draft))
-  @passed_over
-    .filter(each => is_local[each.slot] or (each.is_channel and not is_set[each.slot]))
-    .map(each => each.call)
-}
-
-// The calls that were followed for a wait group that doesn't count as a local one after all.
-fn Lowering.needless_calls(self) -> List<ExpressionId> {
-  if @on_trial.is_empty() { return [] }
-  (is_local, holders) = (escapes.ever_local(@draft), groups.holders_of_complete(@draft))
-  @on_trial.filter((_, slots) => not slots.any(slot => is_local[slot] or holders.has(slot))).keys()
 }
 
 // What a followed call's parameter gets. Later assignments can't change it.

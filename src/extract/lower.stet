@@ -8,12 +8,11 @@ import /src/flow
 import /src/model { Escape, Origin }
 import /src/syntax { ExpressionId, File, FunctionId, Label, VariableId }
 import ./draft { Context, Draft, Frame, GroupCall, Input, Point, Spelling, Time, Timing }
-import ./escapes
-import ./groups
 import ./identity { Identity }
 import ./items { Changes, Items }
 import ./lists
 import ./rename
+import ./retries { PassedOver, Retries }
 
 // Each call of a helper gets its own copy, so helpers that call each other can grow exponentially.
 const most_instructions = 200_000
@@ -24,23 +23,19 @@ pub data Lowered { draft: Draft, passed_on: List<FunctionId> }
 
 type Lowering {
   file: read File,
-  first_line: Int,
-  inside: List<FunctionId>,  // The declaration, and then each helper whose body is being written.
-  to_follow: Set<ExpressionId>,  // Calls that an earlier attempt should have followed.
-  not_to_follow: Set<ExpressionId>,  // Those that it shouldn't have.
-  on_trial: Map<ExpressionId, List<Slot>> = Map(),  // Each is only followed for these wait groups.
-  passed_over: List<PassedOver> = [],
   draft: Draft = Draft {},
   slots: Map<VariableId, Slot> = Map(),
-  outside: Map<Identity, Slot> = Map(),
-  group_fields: Map<(Identity, Address), Slot> = Map(),
-  prologue: List<(Point, Slot)> = [],  // Each outside value, and where it dates from.
   sites: Map<ExpressionId, code.Site> = Map(),
-  goroutines: Int = 0,
+  inside: List<FunctionId>,  // The declaration, and then each helper whose body is being written.
+  goroutines: Int = 0,       // How many have been started, in the code so far.
   passed_on: List<FunctionId> = [],
+
+  // Each of these is the state of one job.
   body: Body = Body {},
   items: Items = Items.new(),
+  outside: Outside,
   results: Results = Results {},
+  retries: Retries,
 }
 
 // What belongs to the innermost function body that's being written. Each call has its own.
@@ -52,39 +47,19 @@ data Body {
   copies: Map<Slot, Slot> = Map(),    // Of fields, by this call and by those that it's inside.
 }
 
-// A variable may only get its channel further down a loop, or never get one. That isn't known when
-// it's passed to a helper, so this starts again if it turns out to have missed a call, or to have
-// followed one for nothing.
 pub fn lower(file: File, id: FunctionId) -> Lowered {
-  var to_follow = Set<ExpressionId>(), not_to_follow = Set<ExpressionId>()
+  var retries = Retries {}
   loop {
-    lowering = attempt(file, id, copy to_follow, copy not_to_follow)
-    missed = lowering.missed_calls()
-    needless = if missed.is_empty() { lowering.needless_calls() } else { [] }
-    if missed.is_empty() and needless.is_empty() {
-      return Lowered { draft: lowering.draft, passed_on: lowering.passed_on }
-    }
-
-    to_follow.extend(missed)
-    not_to_follow.extend(needless)
+    lowering = attempt(file, id, retries)
+    retries = lowering.retries.next(lowering.draft)
+      else return Lowered { draft: lowering.draft, passed_on: lowering.passed_on }
   }
 }
 
-fn attempt(
-  file: File,
-  id: FunctionId,
-  take to_follow: Set<ExpressionId>,
-  take not_to_follow: Set<ExpressionId>,
-) -> Lowering {
+fn attempt(file: File, id: FunctionId, take retries: Retries) -> Lowering {
   syntax.Function { line, declaration, .. } = file.functions[id]
-  var lowering = Lowering {
-    file,
-    first_line: line,
-    inside: [declaration],
-    to_follow,
-    not_to_follow,
-  }
-
+  outside = Outside { first_line: line }
+  var lowering = Lowering { file, inside: [declaration], outside, retries }
   body = lowering.draft.label()
   prologue = lowering.draft.label()
   lowering.draft.jump(prologue)
@@ -93,7 +68,10 @@ fn attempt(
 
   // Only now is it known which outside values the body reads.
   lowering.draft.place(prologue)
-  for (since, slot) in lowering.prologue { lowering.draft.input(since.line, slot, since.at) }
+  for (since, slot) in lowering.outside.prologue {
+    lowering.draft.input(since.line, slot, since.at)
+  }
+
   lowering.draft.emit_toward(0, :skip, body)
   lowering
 }

@@ -1,6 +1,14 @@
 // Fields, calls and other values that are known only by their text and by the variables in it.
 part of lower
 
+// The slots that such values have been given.
+data Outside {
+  first_line: Int,  // The function's. A value with no variable in it dates from there.
+  slots: Map<Identity, Slot> = Map(),
+  group_fields: Map<(Identity, Address), Slot> = Map(),  // By their texts and holders' assignments.
+  prologue: List<(Point, Slot)> = [],                    // Each of them, and where it dates from.
+}
+
 // Notes that the expression that's being written names this variable.
 fn Lowering.mention(edit self, slot: Slot) -> Formula {
   @body.mentions.push(slot)
@@ -15,7 +23,7 @@ fn Lowering.as_written(self, text: Str, mentions: [Slot]) -> Spelling {
     text,
     parts: mentions.map(slot => @draft.variables[slot].identity),
     variables: mentions,
-    since: points.max_by(point => point.at) else Point { at: 0, line: @first_line },
+    since: points.max_by(point => point.at) else Point { at: 0, line: @outside.first_line },
     assigned: @last_assigned(mentions),
     helper: @draft.context.helper,
   }
@@ -67,8 +75,8 @@ fn Lowering.identify(edit self, text: Str, first: Size) -> Identity {
 fn Lowering.outside_slot(edit self, text: Str, mentions: [Slot]) -> Slot {
   spelling = @items.as_changed(@spell(text, mentions))
   identity = @identity_of(spelling)
-  var slot = @outside.get(identity) else @declare_outside(spelling)
-  @outside[identity] = slot
+  var slot = @outside.slots.get(identity) else @declare_outside(spelling)
+  @outside.slots[identity] = slot
   if spelling.helper is some(helper) { @draft.variables[slot].helpers.push_unique(helper) }
   if mentions.any(part => @draft.variables[part].argument is not none) {
     while @body.copies.get(slot) is some(own) { slot = own }
@@ -92,9 +100,9 @@ fn Lowering.change_item(edit self, line: Int, text: Str, mentions: [Slot], timin
 fn Lowering.group_slot(edit self, text: Str, mentions: [Slot]) -> Slot {
   spelling = @spell(text, mentions)
   key = (@draft.identities.of(spelling.text, []), spelling.assigned)
-  if @group_fields.get(key) is some(slot) { return slot }
+  if @outside.group_fields.get(key) is some(slot) { return slot }
   slot = @declare_outside(spelling)
-  @group_fields[key] = slot
+  @outside.group_fields[key] = slot
   edit variable = @draft.variables[slot]
   variable.declared = spelling.assigned
   variable.is_shared = true
@@ -104,7 +112,7 @@ fn Lowering.group_slot(edit self, text: Str, mentions: [Slot]) -> Slot {
 
 fn Lowering.declare_outside(edit self, spelling: Spelling) -> Slot {
   slot = @draft.declare_outside(spelling.text, spelling.since)
-  @prologue.push((spelling.since, slot))
+  @outside.prologue.push((spelling.since, slot))
   slot
 }
 
