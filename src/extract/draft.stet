@@ -32,14 +32,13 @@ pub data Variable {
   declared: Time,
   identity: Identity,  // Of what it holds now.
   last_set: Point,
-  assigned: Address = 0,           // Where it was last given a whole new value.
-  argument: Spelling? = none,      // What a parameter was given, until it changes.
-  deferred_uses: List<Slot> = [],  // Its fields and the like, if a deferred call reads them.
-  is_outside: Bool = false,        // A field, say, which may change at any time.
-  // A wait group in it may be followed: it's a parameter, a field or the like.
-  is_shared: Bool = false,
-  is_group_field: Bool = false,
-  captured: Time? = none,  // When another goroutine last read it.
+  assigned: Address = 0,             // Where it was last given a whole new value.
+  argument: Spelling? = none,        // What a parameter was given, until it changes.
+  deferred_uses: List<Slot> = [],    // Its fields and the like, if a deferred call reads them.
+  is_outside: Bool = false,          // A field, say, which may change at any time.
+  may_follow_group: Bool = false,    // If it holds one from outside, as a parameter or a field may.
+  holder_assigned: Address? = none,  // For a wait group in a field, where its struct was assigned.
+  captured: Time? = none,            // When another goroutine last read it.
   written: Time? = none,
   is_tally: Bool = false,   // An open-ended loop does arithmetic on it, which the model forgets.
   is_result: Bool = false,  // It carries what a followed call returns.
@@ -51,6 +50,8 @@ pub data Variable {
 }
 
 pub fn Variable.may_be_stale(self) -> Bool { @is_stale_in_workers or @is_untracked }
+
+pub fn Variable.is_group_field(self) -> Bool { @holder_assigned is not none }
 
 // An unknown value that a variable is given, which may turn out to be a count.
 pub data Input {
@@ -203,6 +204,18 @@ pub fn Draft.declare_outside(edit self, name: Str, last_set: Point) -> Slot {
   identity = @identities.fresh()
   @variables.push(Variable { name, owner: 0, declared: 0, identity, last_set, is_outside: true })
   @variables.size - 1
+}
+
+// Notes that an outside variable is a wait group in a field, or one at package level.
+//
+// Other outside values are as old as the function, but this one is only as old as the struct that
+// holds it. So if a function value or a loop's round has a struct of its own, it has its own wait
+// group too. An address can stand for a time, since it's how many instructions came before it.
+pub fn Draft.note_group_field(edit self, slot: Slot, holder_assigned: Address) {
+  edit variable = @variables[slot]
+  variable.may_follow_group = true
+  variable.holder_assigned = holder_assigned
+  variable.declared = holder_assigned
 }
 
 pub fn Draft.read(edit self, slot: Slot) -> Operand {

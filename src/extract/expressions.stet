@@ -7,7 +7,7 @@ fn Lowering.slot_of(edit self, variable: VariableId) -> Slot {
   if @slots.get(variable) is some(slot) { return slot }
   file = @file
   slot = @declare_outside(@as_written(file.variable_names[variable], []))
-  @draft.variables[slot].is_shared = true
+  @draft.variables[slot].may_follow_group = true
   @slots[variable] = slot
   slot
 }
@@ -324,5 +324,5 @@ fn Lowering.comparison(
 fn Lowering.steady(self, operand: Operand) -> Operand {
   :slot(slot) = operand else return operand
   variable = @draft.variables[slot]
-  if variable.is_outside and not variable.is_group_field { :unknown } else { operand }
+  if variable.is_outside and not variable.is_group_field() { :unknown } else { operand }
 }

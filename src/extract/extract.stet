@@ -32,7 +32,7 @@ fn model_of(function: syntax.Function, take draft: Draft) -> Model? {
     }
   }
 
-  shared_groups = groups.follow_shared(edit draft)
+  shared_groups = groups.follow_from_outside(edit draft)
   escapes.split_sites(edit draft)
   origins = escapes.remove_escaped(edit draft)
   if not origins.any((_, origin) => calls_for_report(origin)) { return none }

@@ -31,7 +31,7 @@ fn sources(draft: Draft) -> List<Source> {
 }
 
 fn Source.is_complete(self, draft: Draft) -> Bool {
-  draft.variables[@slot].is_shared
+  draft.variables[@slot].may_follow_group
     and GroupMethod.all.all(method => @calls.any(call => call.method == method))
 }
 
@@ -48,9 +48,9 @@ pub fn holders_of_complete(draft: Draft) -> Set<Slot> {
   )
 }
 
-// Returns the wait groups that aren't followed though they're waited for, in the order of the
-// waits.
-pub fn follow_shared(edit draft: Draft) -> List<SharedGroup> {
+// Follows those that it can. Returns the rest that are waited for, which a report calls shared, in
+// the order of the waits.
+pub fn follow_from_outside(edit draft: Draft) -> List<SharedGroup> {
   var unchecked = List<SharedGroup>()
   for source in sources(draft) {
     line =
@@ -86,7 +86,7 @@ fn follow(edit draft: Draft, source: Source, origin: Origin) {
   }
 
   // A struct that's new in each round of a loop has a new wait group too.
-  since = draft.variables[source.slot].declared
+  since = draft.variables[source.slot].holder_assigned else return
   is_per_round =
     draft.loops.any(span => span.has(since) and source.calls.all(call => span.has(call.at)))
   if is_per_round and flow.target(draft.code[since].action) is not none {

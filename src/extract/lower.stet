@@ -93,7 +93,7 @@ fn Lowering.function_body(edit self, id: FunctionId, caller: Caller?) -> List<Re
   for i, parameter in function.parameters {
     given = caller?.arguments.get(i) else Given { operand: :unknown }
     @declare_parameter(function.line, parameter, given)
-    if caller is none { @draft.variables[@slots[parameter]].is_shared = true }
+    if caller is none { @draft.variables[@slots[parameter]].may_follow_group = true }
   }
 
   for field in caller?.fields else [] { @declare_copy(function.line, field) }

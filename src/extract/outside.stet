@@ -103,10 +103,7 @@ fn Lowering.group_slot(edit self, text: Str, mentions: [Slot]) -> Slot {
   if @outside.group_fields.get(key) is some(slot) { return slot }
   slot = @declare_outside(spelling)
   @outside.group_fields[key] = slot
-  edit variable = @draft.variables[slot]
-  variable.declared = spelling.assigned
-  variable.is_shared = true
-  variable.is_group_field = true
+  @draft.note_group_field(slot, spelling.assigned)
   slot
 }
 
