@@ -56,6 +56,7 @@ func syntaxError(files *token.FileSet, problem *scanner.Error) SyntaxError {
 }
 
 func (c *converter) file() {
+	c.out.LongestText = facts.LongestText
 	// These come first in the list, so each is at its id.
 	for _, function := range c.Functions.All {
 		c.out.Functions = append(c.out.Functions, Function{Name: function.FullName})
@@ -450,7 +451,7 @@ func (c *converter) copiedFields(parameters []*ast.Ident, body *ast.BlockStmt) (
 	isSeen := map[string]bool{}
 	ast.Inspect(body, func(node ast.Node) bool {
 		// A shortened text is never the caller's count.
-		if field, isField := node.(*ast.SelectorExpr); isField && field.End()-field.Pos() <= facts.MaxTextBytes && !isSeen[c.Text(field)] {
+		if field, isField := node.(*ast.SelectorExpr); isField && !c.IsShortened(field) && !isSeen[c.Text(field)] {
 			holder := c.holderOf(field)
 			position := slices.IndexFunc(parameters, func(each *ast.Ident) bool { return each.Obj == holder })
 			if holder != nil && position >= 0 && !c.Types.ChangesReceiver(field) && !c.Groups.Holds(field.X) {

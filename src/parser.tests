@@ -133,3 +133,12 @@ test "nothing else is a mark" {
 
   expect mark_after(above) is none
 }
+
+test "a text is seen to be shortened just when it's longer than the limit" {
+  size = each(100, 101)
+  file = parsed("_ = make(chan int, {"x".repeat(size)})")
+  [name] =
+    file.expressions.filter(each => each.text.starts_with("xx")) else panic("it's there once")
+  expect syntax.is_shortened(name.text) == (size > 100)
+  expect name.text.trim_suffix("...").size == file.longest_text
+}

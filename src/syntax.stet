@@ -15,6 +15,7 @@ pub data File {
   functions: List<Function>,  // One that no report needs has only its name.
   variable_names: List<Text>,
   top_level: List<FunctionId>,  // Only those that make a channel, or whose helpers may.
+  longest_text: Size,  // The parser keeps this many bytes of a longer text, and adds "...".
 }
 
 pub data Function {
@@ -44,6 +45,9 @@ pub data Result {
 
 // The text is the source, on one line, and shortened if it's long.
 pub data Expression { line: Int, text: Text, form: Form }
+
+// A shortened text may stand for several expressions, so it can't be used to tell them apart.
+pub fn is_shortened(text: Str) -> Bool { text.ends_with("...") }
 
 pub type Comparison = equal | not_equal | less | less_or_equal | greater | greater_or_equal
 

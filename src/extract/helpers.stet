@@ -40,7 +40,8 @@ data Given { operand: Operand, spelling: Spelling? = none }
 fn Lowering.hand_over(edit self, argument: Argument) -> Given {
   file = @file
   syntax.Expression { line, text, form } = file.expressions[argument.id]
-  has_name = form is not (:receive(_) | :result(_, _) | :closure(_)) and not text.ends_with("...")
+  has_name =
+    form is not (:receive(_) | :result(_, _) | :closure(_)) and not syntax.is_shortened(text)
   spelling: Spelling? = if has_name { @spell(text, argument.mentions) } else { none }
   var operand = argument.operand
   if form is :address(inner) {

@@ -1,5 +1,6 @@
 // Tells apart the values that the model can't work out. Two mentions of `s.jobs` are the same count
 // only if `s` holds the same thing at both.
+import /src/syntax
 
 pub type Identity { number: Size }
 
@@ -18,7 +19,6 @@ fn Identities.of_recipe(edit self, recipe: Recipe) -> Identity {
 
 pub fn Identities.fresh(edit self) -> Identity { @of_recipe(:alone(@recipes.size)) }
 
-// A text that the parser has shortened may stand for several expressions, so it's never shared.
 pub fn Identities.of(edit self, text: Str, parts: [Identity]) -> Identity {
-  if text.ends_with("...") { @fresh() } else { @of_recipe(:expression(text, parts)) }
+  if syntax.is_shortened(text) { @fresh() } else { @of_recipe(:expression(text, parts)) }
 }

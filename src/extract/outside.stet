@@ -15,8 +15,6 @@ fn Lowering.mention(edit self, slot: Slot) -> Formula {
   :value(@draft.read(slot))
 }
 
-const longest_text = 100  // As in the parser.
-
 fn Lowering.as_written(self, text: Str, mentions: [Slot]) -> Spelling {
   points = mentions.map(slot => @draft.variables[slot].last_set)
   Spelling {
@@ -57,7 +55,7 @@ fn Lowering.spell(self, text: Str, mentions: [Slot]) -> Spelling {
 
   if arguments.is_empty() { return @as_written(text, mentions) }
   renamed = rename.with_arguments(text, arguments)
-  if renamed.size > longest_text { return @as_written(text, mentions) }
+  if renamed.size > @file.longest_text { return @as_written(text, mentions) }
   since = points.max_by(point => point.at) else panic("a parameter is mentioned")
   helper = if helpers is [only] { only } else { none }
   Spelling { text: renamed, parts, variables, since, assigned: @last_assigned(mentions), helper }

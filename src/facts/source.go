@@ -7,7 +7,8 @@ import (
 	"strings"
 )
 
-const MaxTextBytes = 100
+// LongestText is in bytes. The Stet side reads it from the converted file.
+const LongestText = 100
 
 // Source is a parsed file, with its text and what its names stand for. Names are resolved by
 // go/parser, which needs no types.
@@ -52,15 +53,17 @@ func (s *Source) LineAt(position token.Pos) int {
 
 func (s *Source) Line(node ast.Node) int { return s.LineAt(node.Pos()) }
 
-// Text is a node's source on one line, shortened if it's long.
+// Text is a node's source on one line, shortened if it's long, as syntax.stet describes.
 func (s *Source) Text(node ast.Node) string {
 	start, end := s.positions.Offset(node.Pos()), s.positions.Offset(node.End())
-	text := string(s.bytes[start:min(end, start+MaxTextBytes)])
-	if end > start+MaxTextBytes {
+	text := string(s.bytes[start:min(end, start+LongestText)])
+	if s.IsShortened(node) {
 		text = strings.ToValidUTF8(text, "") + "..."
 	}
 	return strings.Join(strings.Fields(text), " ")
 }
+
+func (s *Source) IsShortened(node ast.Node) bool { return node.End()-node.Pos() > LongestText }
 
 func (s *Source) IsLocal(name *ast.Ident) bool {
 	return name.Obj != nil && name.Obj.Kind == ast.Var && s.Tree.Scope.Lookup(name.Name) != name.Obj
