@@ -1,4 +1,4 @@
-import ./extract/sources { model_of }
+import ./snippets { model_of }
 
 fn worst_of(body: Str, workers: Workers = 3) -> Trial {
   worst(trials(model_of(body), Bounds { workers, limit: 1_000_000 }))

@@ -1,14 +1,10 @@
 // Holds the reports on a file that has marks against those on the same file without them.
 import ./check { Bounds }
-import ./extract/extract
-import ./parser { Parser }
 import ./programs
 import ./report { Report }
+import ./snippets { reports_on }
 
-fn reports_on(source: Str, limit: Int = 100_000) -> List<Report> {
-  bounds = Bounds { workers: programs.largest_count, limit, largest_buffer: 8 }
-  extract.extract(Parser.parse(source)).map(function => report.of("a.go", function, bounds))
-}
+const brief = Bounds { ..programs.bounds, limit: 100_000 }
 
 // What a mark with the reason "why" should make of a report. It goes by the printed words alone.
 fn once_covered(plain: Report) -> Report {
@@ -23,9 +19,9 @@ fn once_covered(plain: Report) -> Report {
 
 test "a mark shrinks a made-up program's fault, and changes no other report" {
   source = programs.program(u64(each(0..200))).source
-  limit = each(300, 100_000)
-  plain = reports_on(source.replace("func f(", "\n// why\nfunc f("), limit)
-  marked = reports_on(source.replace("func f(", "\n//stranded:accept why\nfunc f("), limit)
+  bounds = each(Bounds { ..brief, limit: 300 }, brief)
+  plain = reports_on(source.replace("func f(", "\n// why\nfunc f("), bounds)
+  marked = reports_on(source.replace("func f(", "\n//stranded:accept why\nfunc f("), bounds)
   expect marked == plain.map(found => once_covered(found))
 }
 
@@ -50,9 +46,9 @@ fn family_with_mark(marked: Size?) -> Text {
 
 test "a mark covers what's written in its function, and no caller, helper or namesake" {
   marked = each(0..family.size)
-  plain = reports_on(family_with_mark(none))
+  plain = reports_on(family_with_mark(none), brief)
   expect plain.count(found => found.outcome is :faulty) == 8
-  expect reports_on(family_with_mark(marked)) == plain.map(found => {
+  expect reports_on(family_with_mark(marked), brief) == plain.map(found => {
     if found.lines[0].starts_with("a.go:{2 * marked + 3}:") { once_covered(found) } else { found }
   })
 }
@@ -63,7 +59,7 @@ test "a mark above a literal or a variable covers nothing" {
     "//stranded:accept why\nvar f = func() \{ <-make(chan int) }",
   )
 
-  expect reports_on("package p\n{source}").map(found => found.outcome) == [:faulty]
+  expect reports_on("package p\n{source}", brief).map(found => found.outcome) == [:faulty]
 }
 
 expect report.summary([:unchecked, :safe, :incomplete, :accepted, :accepted, :faulty])

@@ -1,20 +1,11 @@
 // Moves each literal of a made-up program out to a named function, which must change nothing in its
 // report but the lines. printed.tests holds the program's own report against the plain explorer.
-import ./check { Bounds }
-import ./extract/extract
-import ./parser { Parser }
-import ./programs
-import ./report
+import ./programs { bounds }
+import ./snippets { report_on }
 
-const bounds = Bounds { workers: programs.largest_count, limit: 10_000_000, largest_buffer: 8 }
 const parameters = "(a, b chan int, wg *sync.WaitGroup, n int, xs []int)"
 const arguments = "(a, b, wg, n, xs)"
 const digits = ascii_set("0123456789")
-
-fn report_on(source: Str) -> List<Text> {
-  [function] = extract.extract(Parser.parse(source)) else panic("only f makes a channel")
-  report.of("a.go", function, bounds).lines
-}
 
 fn opens_literal(line: Str) -> Bool {
   line.ends_with(" \{") and line.contains("func(") and not line.starts_with("wg.Go")
@@ -67,9 +58,9 @@ fn on_first_page(line: Str, page_size: Size) -> Text {
 fn compare(seed: u64, recovers: Bool = false) {
   source = programs.program(seed, recovers).source
   lines = source.lines().map(line => with_parameters(line))
-  named = report_on(with_helpers(lines)).map(line => on_first_page(line, lines.size))
-  expect named == report_on(lines.join("\n"))
-  original = report_on(source)
+  named = report_on(with_helpers(lines), bounds).lines.map(line => on_first_page(line, lines.size))
+  expect named == report_on(lines.join("\n"), bounds).lines
+  original = report_on(source, bounds).lines
   expect named == original or (named[0].contains(": can ") and original[0].contains(": can "))
 }
 

@@ -1,22 +1,13 @@
 // Reads the report on a made-up program as a user would, and holds it against the plain explorer.
 import graph
-import ./check { Bounds }
-import ./extract/extract
-import ./parser { Parser }
 import ./plain { Fate, Setup, Step, World }
-import ./programs { Pipe, Program, count_names, largest_count, pipe_names }
+import ./programs { Pipe, Program, bounds, count_names, largest_count, pipe_names }
 import ./report { Report }
 import ./samples { value_in_go }
-
-const bounds = Bounds { workers: largest_count, limit: 10_000_000, largest_buffer: 8 }
+import ./snippets { report_on }
 
 // The smallest sums are first.
 const all_counts: List<List<Int>> = [[1, 1], [2, 1], [1, 2], [2, 2]]
-
-fn report_on(program: Program) -> Report {
-  [function] = extract.extract(Parser.parse(program.source)) else panic("there's one function")
-  report.of("a.go", function, bounds)
-}
 
 // What follows the function's name.
 fn headline(found: Report) -> Text {
@@ -237,7 +228,7 @@ fn check_unchecked(program: Program, found: Report) {
 fn check_report(seed: u64, recovers: Bool = false) {
   program = programs.program(seed, recovers)
   for line in program.source.lines() { Log.line("{line}") }  // A test that fails shows its log.
-  found = report_on(program)
+  found = report_on(program.source, bounds)
   for line in found.lines { Log.line("{line}") }
   check_unchecked(program, found)
   if found.outcome is :unchecked { return }

@@ -1,11 +1,15 @@
 // Makes up small Go functions, each as source for the tool and as statements for plain.tests.
 import random { Rng }
+import ./check { Bounds }
 import ./code { Direction }
 
 pub type Pipe = Size where it <= 1
 pub const pipe_names: List<Text> = ["a", "b"]
 pub const count_names: List<Text> = ["n", "len(xs)"]
 pub const largest_count = 2
+
+// The options that the tool is given for these programs.
+pub const bounds = Bounds { workers: largest_count, limit: 10_000_000, largest_buffer: 8 }
 
 pub type Amount = fixed(Int) | count(Size)
 pub type Timing = now | concurrent | deferred

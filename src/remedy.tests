@@ -1,4 +1,4 @@
-import ./extract/sources { model_of }
+import ./snippets { model_of }
 
 fn advice_for(body: Str, limit: Size = 1_000_000, largest_buffer: Int = 50) -> Advice {
   model = model_of(body)

@@ -1,5 +1,6 @@
 import ./extract/extract
 import ./parser { Parser }
+import ./snippets { report_on, reports_on }
 
 const source = `
   package p
@@ -62,10 +63,7 @@ test "a damaged file is refused or reported on, and never crashes the tool" (
   }
 }
 
-fn report_with(declarations: Str, workers: check.Workers = 3) -> Report {
-  functions = extract.extract(Parser.parse("package p; {declarations}"))
-  of("a.go", functions[0], Bounds { workers, limit: 100_000 })
-}
+const usual = Bounds { workers: 3, limit: 100_000 }
 
 // Each only runs BODY if n is at least LEAST.
 const guards: List<Text> = [
@@ -83,7 +81,7 @@ test "a channel is only passed if some count that was tried makes it" {
   body = each("$", "go func() \{ $ }()", "func() \{ defer func() \{ $ }() }()", "helper(first)")
   guarded = guards[each(0..guards.size)].replace("LEAST", "{least}").replace("BODY", body)
   text = "func f(n int) \{ first := make(chan int, n); {guarded} }; func helper(chan int) \{ $ }"
-  found = report_with(text.replace("$", making), workers)
+  found = reports_on("package p; {text.replace("$", making)}", Bounds { ..usual, workers })[0]
   if least <= workers {
     expect found.outcome is :safe and found.lines[0].contains("stranded on `first`, `c`, with n ")
   } else {
@@ -94,8 +92,8 @@ test "a channel is only passed if some count that was tried makes it" {
 
 fn headline_for(body: Str) -> Text {
   helper = `func fresh() chan int { return make(chan int) }`
-  found = report_with("func f(n int) \{ a := make(chan int, n); {body} }; {helper}")
-  found.lines[0].trim_prefix("a.go:1: f: ")
+  text = "package p; func f(n int) \{ a := make(chan int, n); {body} }; {helper}"
+  reports_on(text, usual)[0].lines[0].trim_prefix("a.go:1: f: ")
 }
 
 test "only a checked channel that no call makes keeps a function from passing" {
@@ -110,7 +108,8 @@ expect headline_for(`if n > 9 { b, c := make(chan int), make(chan int); close(c)
 expect headline_for(`if n > 9 { fresh() }; <-a`) == "can wait forever, with n = 1"
 
 test "a function with no counts passes though it never reaches a make" {
-  expect report_with(`func f() { if k := 0; k > 0 { <-make(chan int) } }`).outcome is :safe
+  text = `package p; func f() { if k := 0; k > 0 { <-make(chan int) } }`
+  expect report_on(text, usual).outcome is :safe
 }
 
 expect headline_for(`defer func() { recover() }(); b := make(chan int, -n); close(b)`)

@@ -1,12 +1,8 @@
 // Moves a made-up program's wait group out of the function. printed.tests holds the program's own
 // report against the plain explorer.
-import ./check { Bounds }
-import ./extract/extract
-import ./parser { Parser }
-import ./programs
-import ./report
+import ./programs { bounds }
+import ./snippets { report_on }
 
-const bounds = Bounds { workers: programs.largest_count, limit: 10_000_000, largest_buffer: 8 }
 const local_opening = `func f(n int, xs []int) { var wg sync.WaitGroup`
 
 table Home     | name: Str | is_known: Bool | opening: Str {
@@ -16,11 +12,6 @@ table Home     | name: Str | is_known: Bool | opening: Str {
   far_field    | "p.in.wg" | false          | `func f(p *Pool, n int, xs []int) {`
   far_argument | "wg"      | false          | `func f(wg *Group, n int, xs []int) {`
   far_package  | "wg"      | false          | `func f(n int, xs []int) {`
-}
-
-fn report_on(source: Str) -> List<Text> {
-  [function] = extract.extract(Parser.parse(source)) else panic("only f makes a channel")
-  report.of("a.go", function, bounds).lines
 }
 
 fn compare(seed: u64, home: Home) {
@@ -33,13 +24,14 @@ fn compare(seed: u64, home: Home) {
   has_all =
     first_wait is not none and (has_go or (body.contains("wg.Add(") and body.contains("wg.Done(")))
 
-  moved = report_on(`package p; import "sync"; ` + home.opening + body.replace("wg", name))
+  moved =
+    report_on(`package p; import "sync"; ` + home.opening + body.replace("wg", name), bounds).lines
   if has_all and not program.leaks.has("wg") {
-    expect moved == report_on(source).map(line => line.replace("wg", name))
+    expect moved == report_on(source, bounds).lines.map(line => line.replace("wg", name))
     return
   }
 
-  var expected = report_on(source.replace(local_opening, "{local_opening}; use(&wg)"))
+  var expected = report_on(source.replace(local_opening, "{local_opening}; use(&wg)"), bounds).lines
   expected.retain(line => not line.contains("wait group"))
   if first_wait is some(at) and (has_all or home.is_known) {
     expected.push("  unchecked: wait group `{name}`, waited for at line {at + 1}, is shared")

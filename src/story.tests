@@ -1,5 +1,5 @@
 import ./check { Bounds }
-import ./extract/sources { model_of }
+import ./snippets { model_of }
 
 fn story_of(body: Str) -> List<Text> {
   model = model_of(body)

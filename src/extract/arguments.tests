@@ -1,5 +1,5 @@
 // What's passed to a helper is its caller's count.
-import ./sources { report_on }
+import /src/snippets { lines_about_f }
 
 // The headline, if h starts a worker for each of `inside`, and its caller waits for each of
 // `outside`.
@@ -9,8 +9,9 @@ fn headline(argument: Str, parameter: Str, inside: Str, outside: Str, change: St
   signature = "(d chan int, {parameter})"
   opening = "func f(s *Pool, cfg Config, xs []int, n int) \{ c := make(chan int)"
   named =
-    report_on("{opening}; h(c, {argument}); {wait} }; func h{signature} \{ {change}; {start} }")
-  literal = report_on("{opening}; func{signature} \{ {change}; {start} }(c, {argument}); {wait} }")
+    lines_about_f("{opening}; h(c, {argument}); {wait} }; func h{signature} \{ {change}; {start} }")
+  literal =
+    lines_about_f("{opening}; func{signature} \{ {change}; {start} }(c, {argument}); {wait} }")
   expect named == literal
   named[0]
 }
@@ -52,7 +53,7 @@ test "a count keeps its name through generic helpers, and `...`" {
     func b(d chan int, some ...int) { z(d, some) }
     func z[S ~[]E, E any](d chan int, all S) { for range all { d <- 1 } }
     `
-  expect report_on(source) == ["nobody is stranded on `c`, with len(s.jobs) from 1 to 3"]
+  expect lines_about_f(source) == ["nobody is stranded on `c`, with len(s.jobs) from 1 to 3"]
 }
 
 test "a receiver that's a list is the same list, with or without a pointer" {
@@ -61,13 +62,13 @@ test "a receiver that's a list is the same list, with or without a pointer" {
     + "func (s {ours}S) f() \{ c := make(chan int); go s.h(c); for range {ours}s \{ <-c } }"
 
   // A worker may change a list through its address.
-  expect report_on(source)[0].starts_with("nobody") == ((theirs, ours) != ("*", ""))
+  expect lines_about_f(source)[0].starts_with("nobody") == ((theirs, ours) != ("*", ""))
 }
 
 test "a name that doubles in each call doesn't grow without end" {
   chain = List.filled_by(60, i => "func h{i}(d chan int, k int) \{ h{i + 1}(d, k|k) }")
   source = "func f(n int) \{ c := make(chan int); h0(c, n) }; func h60(chan int, int) \{}; "
-  expect report_on(source + chain.join("; ")) == ["nobody is stranded on `c`"]
+  expect lines_about_f(source + chain.join("; ")) == ["nobody is stranded on `c`"]
 }
 
 test "a parameter that's copied under its own name is still its caller's" {
@@ -75,7 +76,7 @@ test "a parameter that's copied under its own name is still its caller's" {
     func f(s *Pool) { c := make(chan int); go h(c, s); for i := 0; i < s.size; i++ { <-c } }
     func h(d chan int, p *Pool) { { p := p; for i := 0; i < p.size; i++ { d <- 1 } } }
     `
-  expect report_on(source) == ["nobody is stranded on `c`, with s.size from 1 to 3"]
+  expect lines_about_f(source) == ["nobody is stranded on `c`, with s.size from 1 to 3"]
 }
 
 // A struct that's passed by value is a copy.
@@ -92,7 +93,7 @@ test "a call has a struct's fields as they were when it was passed" {
   source =
     "func f(cfg Config) \{ c := make(chan int, cfg.size); {timing} h(c, cfg); cfg.size = 9 }; "
       + `func h(d chan int, v Config) { for i := 0; i < v.size; i++ { d <- 1 } }`
-  expect report_on(source)
+  expect lines_about_f(source)
     == ["nobody is stranded on `c`, with cfg.size (as of line 1) from 1 to 3"]
 }
 
@@ -101,7 +102,7 @@ test "a loop that waits for a copied field to run out can end" {
     func f(cfg Config) { h(make(chan int, 1), cfg) }
     func h(d chan int, v Config) { for v.size > 0 { d <- 1; <-d; v.shrink() }; <-d }
     `
-  expect report_on(source)[0].starts_with("can wait forever")
+  expect lines_about_f(source)[0].starts_with("can wait forever")
 }
 
 // The notes, if gen makes a channel on which this loop sends, and nobody receives.
@@ -110,7 +111,7 @@ fn notes(before: Str, sending: Str) -> List<Text> {
     + `func some(chan int) int { if few() { return 1 }; return many() }; `
     + "func gen(p *Pool, k int) chan int \{ {before}; out := make(chan int); go {sending}; return out }"
 
-  report_on(source).filter(line => line.starts_with("note: "))
+  lines_about_f(source).filter(line => line.starts_with("note: "))
 }
 
 fn sending(bound: Str) -> Text { "func() \{ for i := 0; i < {bound}; i++ \{ out <- 1 } }()" }
@@ -131,7 +132,7 @@ test "a helper's variable doesn't take a name from its caller's count" {
     func f() { c := make(chan int, 9); h(c, 1); var n int = size(); h(c, n) }
     func h(d chan int, n int) { for range n { d <- 1 } }
     `
-  expect report_on(source) == ["nobody is stranded on `c`, with n from 1 to 3"]
+  expect lines_about_f(source) == ["nobody is stranded on `c`, with n from 1 to 3"]
 }
 
 test "a make that runs in two calls gets a size for both" {
@@ -139,7 +140,7 @@ test "a make that runs in two calls gets a size for both" {
     func f(a, b []int) { gen(a); gen(b) }
     func gen(xs []int) chan int { out := make(chan int); go func() { for range xs { out <- 1 } }(); return out }
     `
-  expect report_on(source).last_items(4) == [
+  expect lines_about_f(source).last_items(4) == [
     "remedy: give `out`, made at line 2, a buffer of len(a) + len(b)",
     "rechecked: nobody is stranded then, with len(a) and len(b) from 1 to 3",
     "note: len(a) comes from outside gen, where `out` is made",
@@ -153,5 +154,5 @@ test "a method's result is one count, whether or not it's called on a receiver" 
     func h(d chan int, p *S) { for i := 0; i < p.Size(1); i++ { d <- 1 } }
     func (s *S) Size(k int) int { return s.size * k }
     `
-  expect report_on(source) == ["nobody is stranded on `c`, with s.Size(1) from 1 to 3"]
+  expect lines_about_f(source) == ["nobody is stranded on `c`, with s.Size(1) from 1 to 3"]
 }

@@ -1,5 +1,5 @@
 // Which calls of helpers are followed, and what happens inside them.
-import ./sources { is_sure, report_on }
+import /src/snippets { is_sure, lines_about_f }
 
 const helpers = `
   func send(out chan int) { out <- 1 }
@@ -12,8 +12,8 @@ const helpers = `
   func bodiless(out chan int)
   `
 
-fn report_with(body: Str, more: Str = "") -> List<Text> {
-  report_on("func (s *S) f(t *S) \{ c := make(chan int); {body} }; {more}\n{helpers}")
+fn lines_for(body: Str, more: Str = "") -> List<Text> {
+  lines_about_f("func (s *S) f(t *S) \{ c := make(chan int); {body} }; {more}\n{helpers}")
 }
 
 test "a helper that's given a local channel is followed" {
@@ -32,7 +32,7 @@ test "a helper that's given a local channel is followed" {
     `func() { s.send(c) }()`,
   )
 
-  expect report_with("{timing}{call}").any(line => line.contains(" to send on "))
+  expect lines_for("{timing}{call}").any(line => line.contains(" to send on "))
 }
 
 test "a channel is still passed to any other call" {
@@ -49,7 +49,7 @@ test "a channel is still passed to any other call" {
     ("go s.f(c)", "s.f"),
   )
 
-  ["not checked", line] = report_with(call) else panic("it was checked")
+  ["not checked", line] = lines_for(call) else panic("it was checked")
   expect line.contains("is passed to `{name}` at line")
 }
 
@@ -62,20 +62,20 @@ test "a channel that a helper lets out is unchecked at that line, at any depth" 
   )
 
   chain = "func a(d chan int) \{ go b(d) }; func b(d any) \{ defer z(d) }\nfunc z(d any) \{ {way} }"
-  expect report_with("a(c); <-c", chain)
+  expect lines_for("a(c); <-c", chain)
     == ["not checked", "unchecked: `c`, made at line 1, {how} at line 2"]
 }
 
 test "a pointer to a local wait group is enough" {
   body = "var wg sync.WaitGroup; wg.Add(1); go work({each("&wg", "p")}); wg.Wait()"
   work = `func work(g *sync.WaitGroup) { if ok() { g.Done() } }`
-  expect report_with(body.replace("go ", "p := &wg; go "), work)[0] == "can wait forever"
+  expect lines_for(body.replace("go ", "p := &wg; go "), work)[0] == "can wait forever"
 }
 
 test "a helper that's given nothing local isn't followed" {
-  expect report_with("stop(outside); <-c", `func stop(chan int) { os.Exit(1) }`)[0]
+  expect lines_for("stop(outside); <-c", `func stop(chan int) { os.Exit(1) }`)[0]
     == "can wait forever"
-  expect report_with("stop(c); <-c", `func stop(chan int) { os.Exit(1) }`)
+  expect lines_for("stop(c); <-c", `func stop(chan int) { os.Exit(1) }`)
     == ["nobody is stranded on `c`"]
 }
 
@@ -90,14 +90,13 @@ expect is_sure(
 
 test "a panic in a helper goes as far as a call that recovers" {
   more = `func fall(chan int) { panic(1) }; func (*S) rescue(chan int) { recover() }`
-  expect report_with("go send(c); fall(c); <-c", more) == ["nobody is stranded on `c`"]
-  expect report_with("defer s.rescue(c); go send(c); fall(c); <-c", more)[0]
-    == "can strand a worker"
+  expect lines_for("go send(c); fall(c); <-c", more) == ["nobody is stranded on `c`"]
+  expect lines_for("defer s.rescue(c); go send(c); fall(c); <-c", more)[0] == "can strand a worker"
 }
 
 test "the limit on size is for the whole model" {
   chain = List.filled_by(40, i => "func h{i}(d chan int) \{ h{i + 1}(d); h{i + 1}(d) }")
-  expect report_with("h0(c)", chain.join("; ")) == ["inconclusive: it's too large to model"]
+  expect lines_for("h0(c)", chain.join("; ")) == ["inconclusive: it's too large to model"]
 }
 
 const stages = `
@@ -120,19 +119,19 @@ test "a channel that a helper returns is checked, though the types around it are
     "c := stream()",
   )
 
-  expect report_on("func (s *S) f() \{ {source}; for range c \{} }\n{stages}")
+  expect lines_about_f("func (s *S) f() \{ {source}; for range c \{} }\n{stages}")
     == ["nobody is stranded on `out`"]
-  expect report_on("func (s *S) f() \{ {source}; _ = c }\n{stages}")[0] == "can strand a worker"
+  expect lines_about_f("func (s *S) f() \{ {source}; _ = c }\n{stages}")[0] == "can strand a worker"
 }
 
 test "a result that `go` or `defer` drops is never received from" {
-  expect report_on("func f() \{ {each("go", "defer")} gen() }\n{stages}")[0]
+  expect lines_about_f("func f() \{ {each("go", "defer")} gen() }\n{stages}")[0]
     == "can strand a worker"
 }
 
 test "a helper's channel that leaves is only listed if there's a report anyway" {
-  expect report_on("func f() \{ use(gen()) }\n{stages}").is_empty()
-  expect report_on("func f() any \{ _ = make(chan int); return gen() }\n{stages}")[1]
+  expect lines_about_f("func f() \{ use(gen()) }\n{stages}").is_empty()
+  expect lines_about_f("func f() any \{ _ = make(chan int); return gen() }\n{stages}")[1]
     == "unchecked: `out`, made at line 2, is returned at line 1"
 }
 
@@ -141,7 +140,7 @@ test "a function gets a report for a helper that's only given its wait group" {
     func f() { var wg sync.WaitGroup; wg.Add(1); go work(&wg); wg.Wait() }
     func work(g *sync.WaitGroup) { defer g.Done(); c := make(chan int, 1); c <- 1 }
     `
-  expect report_on(source) == ["nobody is stranded on `c`"]
+  expect lines_about_f(source) == ["nobody is stranded on `c`"]
 }
 
 // Neither the zero value of a type parameter nor an error that holds a nil pointer need be nil.
@@ -154,10 +153,10 @@ expect not is_sure(
 
 test "one call's channel is checked though another's leaves" {
   unchecked = "unchecked: `out`, made at line 2, is passed to `use` at line 1"
-  expect report_on("func f() \{ use(gen()); for range gen() \{}; use(gen()) }\n{stages}")
+  expect lines_about_f("func f() \{ use(gen()); for range gen() \{}; use(gen()) }\n{stages}")
     == ["nobody is stranded on `out`", unchecked]
 
-  found = report_on("func f() \{ gen(); use(gen()) }\n{stages}")
+  found = lines_about_f("func f() \{ gen(); use(gen()) }\n{stages}")
   expect found.has("stranded: worker 1 waits forever at line 2 to send on `out`")
   expect found.last() == unchecked
 }
@@ -169,7 +168,7 @@ test "a channel is local though it's only made later, or never" {
     `var d chan int; go relay(d)`,
   )
 
-  expect report_with(body).any(line => line.contains(" to send on "))
+  expect lines_for(body).any(line => line.contains(" to send on "))
 }
 
 test "a length that a helper reads is a step, if it changes in the middle of the caller's test" {
@@ -180,7 +179,7 @@ test "a length that a helper reads is a step, if it changes in the middle of the
       if size(c) < size(c) { c <- 1 }
     }
     `
-  expect report_on(source).has("3. line 1: f finds that `c` holds 0 of 1")
+  expect lines_about_f(source).has("3. line 1: f finds that `c` holds 0 of 1")
 }
 
 test "a channel leaves whichever of a call's results it is" {
@@ -191,7 +190,7 @@ test "a channel leaves whichever of a call's results it is" {
     ("all = append(pair(c))", "is used in `pair(c)`"),
   )
 
-  expect report_with(use, `func pair(d chan int) (any, any) { return nil, d }`)
+  expect lines_for(use, `func pair(d chan int) (any, any) { return nil, d }`)
     == ["not checked", "unchecked: `c`, made at line 1, {how} at line 1"]
 }
 
@@ -201,5 +200,5 @@ test "what a deferred call puts in a named result is returned, whatever the retu
     `func f() { h(make(chan int)) }; func h(chan int) (g *sync.WaitGroup) { defer func() { g = new(sync.WaitGroup) }(); return nil }`,
   )
 
-  expect report_on(source).any(line => line.ends_with("is returned at line 1"))
+  expect lines_about_f(source).any(line => line.ends_with("is returned at line 1"))
 }

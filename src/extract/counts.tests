@@ -1,4 +1,4 @@
-import ./sources { model_of }
+import /src/snippets { model_of }
 
 fn counts_of(body: Str) -> List<Text> {
   model_of("c := make(chan int)\n{body}").counts.map(count => count.name)

@@ -1,5 +1,5 @@
 import /src/check { Bounds }
-import ./sources { model_of, models_of }
+import /src/snippets { model_of, models_of }
 
 // How the channel `c` leaves, or "" if it doesn't.
 fn way_out(body: Str) -> Text {

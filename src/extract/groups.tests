@@ -1,4 +1,4 @@
-import ./sources { model_of, report_on }
+import /src/snippets { model_of, lines_about_f }
 
 const declarations = `
   type Pool struct { wg sync.WaitGroup; ptr *sync.WaitGroup; in *Pool; all []sync.WaitGroup }
@@ -19,7 +19,7 @@ const declarations = `
 const parameters = `p *Pool, e *Embedding, s *Far, own Own, wg *sync.WaitGroup, from chan *sync.WaitGroup, x any, n int`
 
 fn lines_for(body: Str) -> List<Text> {
-  report_on("func f({parameters}) \{ c := make(chan int); {body} }\n{declarations}")
+  lines_about_f("func f({parameters}) \{ c := make(chan int); {body} }\n{declarations}")
 }
 
 fn is_named(lines: [Text]) -> Bool { lines.any(line => line.ends_with(", is shared")) }
@@ -158,9 +158,10 @@ test "a wait group that's followed isn't nil" {
 
 test "a helper isn't followed for a wait group that isn't" {
   helper = `func work(g *sync.WaitGroup) { defer g.Done(); <-make(chan int) }`
-  expect report_on("func f(wg *sync.WaitGroup) \{ wg.Add(1); go work(wg) }; {helper}").is_empty()
+  expect lines_about_f("func f(wg *sync.WaitGroup) \{ wg.Add(1); go work(wg) }; {helper}")
+    .is_empty()
   waiting = "func f(s *Far) \{ s.wg.Add(1); go work(&s.wg); s.wg.Wait() }; {helper}"
-  expect report_on(waiting)[0] == "can strand a worker"
+  expect lines_about_f(waiting)[0] == "can strand a worker"
 }
 
 test "a local wait group that's returned is only named once" {

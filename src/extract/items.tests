@@ -1,5 +1,5 @@
 // Holds the verdict on a map or a list that's inside another against the verdict on a flat one.
-import ./sources { report_on }
+import /src/snippets { lines_about_f }
 
 const declarations = `
   type List []int
@@ -17,7 +17,7 @@ fn passes(kind: Str, place: Str, body: Str) -> Bool {
     .replace("RECEIVE", `for range $ { <-c }`)
     .replace("$", place)
   source = "func f({parameters}) \{ c := make(chan int); {code} }\n{declarations}"
-  report_on(source.replace("KIND", kind))[0].starts_with("nobody is stranded")
+  lines_about_f(source.replace("KIND", kind))[0].starts_with("nobody is stranded")
 }
 
 const changes: List<(Text, Text)> = [
@@ -109,5 +109,5 @@ test "an inner map is known for one by the result that it's in" {
     }
     func (s *S) all(ID) map[ID]map[ID]bool { return nil }
     `
-  expect report_on(source)[0].starts_with("can strand a worker")
+  expect lines_about_f(source)[0].starts_with("can strand a worker")
 }

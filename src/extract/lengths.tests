@@ -1,6 +1,6 @@
 import /src/check { Bounds }
 import /src/search { Verdict }
-import ./sources { model_of }
+import /src/snippets { model_of }
 
 fn verdict_of(body: Str) -> Verdict {
   check.worst(check.trials(model_of(body), Bounds { workers: 3, limit: 100_000 })).verdict

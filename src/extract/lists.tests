@@ -1,11 +1,5 @@
 // A list that nothing has changed has the same length in each loop over it, wherever it came from.
-import /src/check { Bounds }
-import /src/report
-import ./sources { model_of }
-
-fn report_on(body: Str) -> List<Text> {
-  report.of("a.go", :modeled(model_of(body), none), Bounds { workers: 2, limit: 100_000 }).lines
-}
+import /src/snippets { report_on_body }
 
 // They wait for their workers, or an open-ended loop around them would pile those up without end.
 const workers = `c := make(chan int); var wg sync.WaitGroup; `
@@ -37,11 +31,11 @@ const filling_loops: List<Text> = [
 // The loop is on line 2. Its list has one count, which passes a sound pool and mends a leaky one.
 fn check_filled(body: Str, list: Str) {
   count = "len({list}) (as of line 2)"
-  expect report_on(body.replace("REST", sound_pool).replace("LIST", list))
+  expect report_on_body(body.replace("REST", sound_pool).replace("LIST", list)).lines
     == ["a.go:1: f: nobody is stranded on `c`, with {count} from 1 to 2"]
 
   line = body.cut_text("REST").0.count("\n") + 1
-  expect report_on(body.replace("REST", leaky_pool).replace("LIST", list))
+  expect report_on_body(body.replace("REST", leaky_pool).replace("LIST", list)).lines
     .has("  remedy: give `c`, made at line {line}, a buffer of {count}")
 }
 
@@ -74,13 +68,13 @@ test "a list keeps its length between two changes" {
     `for i := 0; i < len(xs); i++ { xs = grow(xs) }; REST`,
   )
 
-  headline = report_on(body.replace("REST", sound_pool).replace("LIST", "xs"))[0]
+  headline = report_on_body(body.replace("REST", sound_pool).replace("LIST", "xs")).lines[0]
   expect headline.starts_with("a.go:1: f: nobody is stranded")
 }
 
 test "what a loop sets isn't made a count just because the variable once sized something" {
   body = `c := make(chan int, n); for range 2 { n = next(); if n == 0 { <-c } }`
-  expect report_on(body)[0].starts_with("a.go:1: f: can wait forever")
+  expect report_on_body(body).lines[0].starts_with("a.go:1: f: can wait forever")
 }
 
 test "what's known of a variable at a break is still known after it" {
@@ -90,7 +84,7 @@ test "what's known of a variable at a break is still known after it" {
     for { if err = try(); err == nil { break } }
     if err != nil { <-c }
     `
-  expect report_on(body) == ["a.go:1: f: nobody is stranded on `c`"]
+  expect report_on_body(body).lines == ["a.go:1: f: nobody is stranded on `c`"]
 }
 
 test "a list keeps its length though workers read it, if only the function itself changes it" {
@@ -102,7 +96,8 @@ test "a list keeps its length though workers read it, if only the function itsel
   )
 
   pool = sound_pool.replace("LIST", "xs").replace("c <- x", "c <- xs[0]")
-  expect report_on(body.replace("REST", pool))[0].starts_with("a.go:1: f: nobody is stranded")
+  expect report_on_body(body.replace("REST", pool)).lines[0]
+    .starts_with("a.go:1: f: nobody is stranded")
 }
 
 test "a list that may change between two loops has no one length" {
@@ -117,7 +112,7 @@ test "a list that may change between two loops has no one length" {
     .replace("SENDS", `for range xs { go func() { c <- 1 }() }`)
     .replace("RECEIVES", `for range xs { <-c }`)
 
-  expect report_on("c := make(chan int); {loops}")[0].starts_with("a.go:1: f: can ")
+  expect report_on_body("c := make(chan int); {loops}").lines[0].starts_with("a.go:1: f: can ")
 }
 
 test "a loop that waits for a channel still has its rounds counted" {
@@ -127,6 +122,6 @@ test "a loop that waits for a channel still has its rounds counted" {
   )
 
   setup = `k, d := 0, make(chan int, 2); d <- 1; d <- 1; close(d)`
-  expect report_on("{setup}; {counting}; if k != 2 \{ d <- 1 }")
+  expect report_on_body("{setup}; {counting}; if k != 2 \{ d <- 1 }").lines
     == ["a.go:1: f: nobody is stranded on `d`"]
 }

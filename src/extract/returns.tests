@@ -1,5 +1,5 @@
 // What a caller knows of the results of a call that's followed.
-import ./sources { is_sure, model_of, report_on }
+import /src/snippets { is_sure, model_of, lines_about_f }
 
 expect is_sure(`func() bool { return true }()`)
 expect not is_sure(`func() bool { return ready() }()`)
@@ -75,7 +75,7 @@ test "a tally's count doesn't take the place of a number that's returned from it
 
 test "results are worked out in order" {
   body = `k, _ := func() (int, int) { return len(c), <-c }(); if k == 0 { <-c }`
-  expect report_on("func f() \{ c := make(chan int, 1); c <- 1; {body} }")
+  expect lines_about_f("func f() \{ c := make(chan int, 1); c <- 1; {body} }")
     == ["nobody is stranded on `c`"]
 }
 
@@ -138,7 +138,8 @@ test "a known result is found as it is, though the call may give a count in anot
   // Only a call that has sent may return something.
   next = "func next(d chan int) {kind} \{ if empty() \{ return {nothing} }; d <- 1; return load() }"
   round = "{each("v :=", "v =")} next(c); if {test} \{ break }; <-c; for range v \{ c <- 1; <-c }"
-  found = report_on("func f() \{ c := make(chan int, 1); var v {kind}; for \{ {round} } }; {next}")
+  found =
+    lines_about_f("func f() \{ c := make(chan int, 1); var v {kind}; for \{ {round} } }; {next}")
   expect found[0].starts_with("nobody is stranded")
 }
 
@@ -147,7 +148,7 @@ test "a loop that waits for a result to run out can end" {
     func f() { c := make(chan int, 1); for { k := next(c); if k == 0 { break }; for range k { c <- 1; <-c } }; <-c }
     func next(chan int) int { if few() { return 1 }; return load() }
     `
-  expect report_on(source)[0].starts_with("can wait forever")
+  expect lines_about_f(source)[0].starts_with("can wait forever")
 }
 
 test "an error that's returned straight after its test isn't nil, whoever else may set it" {
@@ -169,5 +170,5 @@ test "an error that a loop compares isn't a count" {
     func f() { c := make(chan int, 1); for err := h(c); errors.Is(err, ErrBusy); err = h(c) {} }
     func h(d chan int) error { d <- 1; <-d; if ok() { return nil }; return open() }
     `
-  expect report_on(source) == ["nobody is stranded on `c`"]
+  expect lines_about_f(source) == ["nobody is stranded on `c`"]
 }

@@ -1,12 +1,9 @@
 // A worker that can never move again is reported just when the program can go on for ever.
-import /src/check { Bounds }
-import /src/report
-import ./sources { model_of }
+import /src/snippets { report_on_body }
 
 // Nobody receives from `c`.
-fn report_on(body: Str) -> List<Text> {
-  model = model_of("c, d := make(chan int), make(chan int, 1); go func() \{ c <- 1 }(); {body}")
-  report.of("a.go", :modeled(model, none), Bounds { workers: 2, limit: 100_000 }).lines
+fn lines_for(body: Str) -> List<Text> {
+  report_on_body("c, d := make(chan int), make(chan int, 1); go func() \{ c <- 1 }(); {body}").lines
 }
 
 test "a loop that may exit is reported just as it is without the exit" {
@@ -26,9 +23,9 @@ test "a loop that may exit is reported just as it is without the exit" {
   )
 
   body = each(`$`, `go func() { $ }()`, `func() { $ }()`).replace("$", service)
-  found = report_on(body.replace("EXIT", each(`log.Fatal(1)`, `panic(1)`)))
+  found = lines_for(body.replace("EXIT", each(`log.Fatal(1)`, `panic(1)`)))
   expect found[0] == "a.go:1: f: can strand a worker"
-  expect found == report_on(body.replace("EXIT", "log()"))
+  expect found == lines_for(body.replace("EXIT", "log()"))
 }
 
 test "a program can go on for ever, whatever it does on its way to an exit" {
@@ -52,7 +49,7 @@ test "a program can go on for ever, whatever it does on its way to an exit" {
     `for more() { if serving() { for { if bad() { close(d); os.Exit(1) } } } }; os.Exit(0)`,
   )
 
-  expect report_on(body)[0] == "a.go:1: f: can strand a worker"
+  expect lines_for(body)[0] == "a.go:1: f: can strand a worker"
 }
 
 test "nobody is stranded in a program that's bound to end" {
@@ -75,12 +72,12 @@ test "nobody is stranded in a program that's bound to end" {
 
   // A busy worker can't keep the function from getting its turn.
   other = each("", `go func() { for { d <- 1; <-d } }();`, `go func() { for { work() } }();`)
-  expect report_on("{other} {ending}")[0].starts_with("a.go:1: f: nobody is stranded")
+  expect lines_for("{other} {ending}")[0].starts_with("a.go:1: f: nobody is stranded")
 }
 
 test "a worker that's heard on the way to an exit can still move" {
   body = `for { if bad() { log.Fatal(<-c) } }`
-  expect report_on(body)[0].starts_with("a.go:1: f: nobody is stranded")
+  expect lines_for(body)[0].starts_with("a.go:1: f: nobody is stranded")
 }
 
 test "a worker isn't blamed for a future that the search can't follow" {
@@ -89,5 +86,5 @@ test "a worker isn't blamed for a future that the search can't follow" {
     (`close(c); _ = make(chan int, n-9)`, "can panic"),
   )
 
-  expect report_on("for more() \{ d <- 1; <-d }; {rest}")[0].starts_with("a.go:1: f: {headline}")
+  expect lines_for("for more() \{ d <- 1; <-d }; {rest}")[0].starts_with("a.go:1: f: {headline}")
 }
