@@ -1,14 +1,28 @@
 // These tests run the real main on a simulated machine.
 import server/scenarios { CommandResult, run_command, write_file }
 
-const thumbnails: [u8] = embed "../examples/thumbnails.go"
+const thumbnails: Str = embed "../examples/thumbnails.go"
 
-fn with_tool(scene: fn()) { scenarios.run(main, autostart: false, scene) }
+// Each run has a new machine, with just these files on it.
+pub fn run_tool(arguments: Str, files: [(Str, Str)] = []) -> CommandResult {
+  var result = CommandResult {}
+  scenarios.run(main, autostart: false, () => {
+    for (name, source) in files { write_file(name, source) }
+    result = run_command(arguments)
+  })
 
-// Runs the tool on a.go, which has a function f with this body on line 1.
-fn run_on(body: Str, options: Str = "") -> CommandResult {
-  write_file("a.go", "package p; func f(xs []Item, n int) \{ {body} }")
-  run_command("{options} a.go".trim())
+  result
+}
+
+pub fn run_on(name: Str, source: Str, options: Str = "") -> CommandResult {
+  run_tool("{options} {name}".trim(), [(name, source)])
+}
+
+// A file that has a function f with this body, on line 1.
+pub fn file_with(body: Str) -> Text { "package p; func f(xs []Item, n int) \{ {body} }" }
+
+pub fn run_on_body(body: Str, options: Str = "") -> CommandResult {
+  run_on("a.go", file_with(body), options)
 }
 
 test "the photo service's early failure strands a worker" with scenarios {
@@ -29,10 +43,7 @@ test "the photo service's early failure strands a worker" with scenarios {
     2 functions: 1 with a fault, 1 not checked.
 
     """
-  with_tool(() => {
-    write_file("thumbnails.go", thumbnails)
-    expect run_command("thumbnails.go") == CommandResult { exit_code: 1, stdout }
-  })
+  expect run_on("thumbnails.go", thumbnails) == CommandResult { exit_code: 1, stdout }
 }
 
 test "a safe function's report says what was and wasn't checked" with scenarios {
@@ -43,7 +54,7 @@ test "a safe function's report says what was and wasn't checked" with scenarios 
 
     """
   body = `c, d := make(chan int, n), make(chan int); for range n { c <- 1 }; use(d); <-d`
-  with_tool(() => { expect run_on(body, "-w 5") == CommandResult { stdout } })
+  expect run_on_body(body, "-w 5") == CommandResult { stdout }
 }
 
 test "a search that reaches its limit is inconclusive" with scenarios {
@@ -53,35 +64,29 @@ test "a search that reaches its limit is inconclusive" with scenarios {
 
     """
   body = `c := make(chan int); for { go func() { c <- 1 }() }`
-  with_tool(() => {
-    expect run_on(body, "--limit 1000") == CommandResult { exit_code: 3, stdout }
-  })
+  expect run_on_body(body, "--limit 1000") == CommandResult { exit_code: 3, stdout }
 }
 
 test "buffers that were rechecked together are all printed" with scenarios {
   worker = `go func() { results <- 1; results <- 2 }()`
   body = `results, done := make(chan int), make(chan bool); go func() { done <- true }(); `
     + "for range xs \{ for range n \{ {worker} } }"
-  with_tool(() => {
-    expect run_on(body, "-w 2").stdout.lines().filter(line => line.starts_with("  re")) == [
-      "  remedy: give `done`, made at line 1, a buffer of 1",
-      "  remedy: give `results`, made at line 1, a buffer of 2*len(xs)*n",
-      "  rechecked: nobody is stranded then, with len(xs) and n from 1 to 2",
-    ]
-  })
+  expect run_on_body(body, "-w 2").stdout.lines().filter(line => line.starts_with("  re")) == [
+    "  remedy: give `done`, made at line 1, a buffer of 1",
+    "  remedy: give `results`, made at line 1, a buffer of 2*len(xs)*n",
+    "  rechecked: nobody is stranded then, with len(xs) and n from 1 to 2",
+  ]
 }
 
 test "a size that can't be written as it stands comes with a note" with scenarios {
   body =
     "c := make(chan int)\nqueue := open()\nfor job := range queue \{ go func() \{ c <- job }() }"
-  with_tool(() => {
-    expect run_on(body).stdout.lines().last_items(5)[..4] == [
-      "  remedy: give `c`, made at line 1, a buffer of rounds(queue)",
-      "  rechecked: nobody is stranded then, with rounds(queue) from 1 to 3",
-      "  note: rounds(queue) gets its value at line 2, after `c` is made",
-      "  note: rounds(queue) isn't Go, but stands for how many rounds a range over it has",
-    ]
-  })
+  expect run_on_body(body).stdout.lines().last_items(5)[..4] == [
+    "  remedy: give `c`, made at line 1, a buffer of rounds(queue)",
+    "  rechecked: nobody is stranded then, with rounds(queue) from 1 to 3",
+    "  note: rounds(queue) gets its value at line 2, after `c` is made",
+    "  note: rounds(queue) isn't Go, but stands for how many rounds a range over it has",
+  ]
 }
 
 test "a size that can't be known is inconclusive" with scenarios {
@@ -91,23 +96,18 @@ test "a size that can't be known is inconclusive" with scenarios {
 
     """
   body = `k := 0; go func() { k++ }(); _ = make(chan int, k)`
-  with_tool(() => {
-    expect run_on(body) == CommandResult { exit_code: 3, stdout }
-  })
+  expect run_on_body(body) == CommandResult { exit_code: 3, stdout }
 }
 
 test "a buffer that doesn't help isn't recommended" with scenarios {
-  with_tool(() => {
-    output = run_on(`c := make(chan int); go func() { for { c <- 1 } }()`, "--max-buffer 9").stdout
-    expect output.contains("\n  no remedy: even a buffer of 9 on `c` leaves a fault\n")
-  })
+  output =
+    run_on_body(`c := make(chan int); go func() { for { c <- 1 } }()`, "--max-buffer 9").stdout
+  expect output.contains("\n  no remedy: even a buffer of 9 on `c` leaves a fault\n")
 }
 
 test "a step isn't said to be at a line that doesn't exist" with scenarios {
-  with_tool(() => {
-    output = run_on(`c := make(chan int); go func() { for { work() } }(); <-c`).stdout
-    expect output.lines()[3] == "    3. worker 1 goes on forever without using a checked channel"
-  })
+  output = run_on_body(`c := make(chan int); go func() { for { work() } }(); <-c`).stdout
+  expect output.lines()[3] == "    3. worker 1 goes on forever without using a checked channel"
 }
 
 test "a channel isn't passed over for its type, or for never being made" with scenarios {
@@ -116,9 +116,7 @@ test "a channel isn't passed over for its type, or for never being made" with sc
     `c := make(chan int); var done chan bool; go func() { c <- 1; done <- true }(); <-c`,
   )
 
-  with_tool(() => {
-    expect run_on(body).stdout.starts_with("a.go:1: f: can strand a worker\n")
-  })
+  expect run_on_body(body).stdout.starts_with("a.go:1: f: can strand a worker\n")
 }
 
 test "a panic is a fault too" with scenarios {
@@ -132,36 +130,30 @@ test "a panic is a fault too" with scenarios {
 
     """
   body = `c := make(chan int); close(c); c <- 1`
-  with_tool(() => {
-    expect run_on(body) == CommandResult { exit_code: 1, stdout }
-  })
+  expect run_on_body(body) == CommandResult { exit_code: 1, stdout }
 }
 
 test "a search that finds a panic still says that it reached its limit" with scenarios {
   workers =
     each(`for { go func() { c <- 1 }() }`, `for range 1000 * (n - 1) { go func() { c <- 1 }() }`)
-  with_tool(() => {
-    result =
-      run_on("c := make(chan int); if bad() \{ close(c); close(c) }; {workers}", "--limit 1000")
-    expect result.exit_code == 1
-      and result.stdout.lines().last_items(3)[..2] == [
-        "  panic: close of closed channel",
-        "  unfinished: the search reached its limit, so it may have missed a stranded worker",
-      ]
-  })
+  result =
+    run_on_body("c := make(chan int); if bad() \{ close(c); close(c) }; {workers}", "--limit 1000")
+  expect result.exit_code == 1
+    and result.stdout.lines().last_items(3)[..2] == [
+      "  panic: close of closed channel",
+      "  unfinished: the search reached its limit, so it may have missed a stranded worker",
+    ]
 }
 
 test "a bad file is reported, and the others are still checked" with scenarios {
-  with_tool(() => {
-    write_file("bad.go", "package p\nfunc")
-    result = run_on(`c := make(chan int); <-c`, "missing.go bad.go")
-    expect result.exit_code == 2 and result.stdout.starts_with("a.go:1: f: can wait forever\n")
-    expect result.stderr == """
-      stranded: missing.go: no such file or folder
-      stranded: bad.go:2: expected 'IDENT', found 'EOF'
+  (bad, stuck) = ("package p\nfunc", file_with(`c := make(chan int); <-c`))
+  result = run_tool("missing.go bad.go a.go", [("bad.go", bad), ("a.go", stuck)])
+  expect result.exit_code == 2 and result.stdout.starts_with("a.go:1: f: can wait forever\n")
+  expect result.stderr == """
+    stranded: missing.go: no such file or folder
+    stranded: bad.go:2: expected 'IDENT', found 'EOF'
 
-      """
-  })
+    """
 }
 
 test "the exit code is that of the most serious result, in either order" with scenarios {
@@ -174,10 +166,9 @@ test "the exit code is that of the most serious result, in either order" with sc
   ]
 
   (first, second) = (each(0..5), each(0..5))
-  with_tool(() => {
-    write_file("b.go", "package p; func g() \{ {kinds[first].0} }")
-    expect run_on(kinds[second].0, "--limit 1000 b.go").exit_code == kinds[max(first, second)].1
-  })
+  (b, a) = ("package p; func g() \{ {kinds[first].0} }", file_with(kinds[second].0))
+  expect run_tool("--limit 1000 b.go a.go", [("b.go", b), ("a.go", a)]).exit_code
+    == kinds[max(first, second)].1
 }
 
 test "a mark only takes its own function's fault out of the exit code" with scenarios {
@@ -188,54 +179,46 @@ test "a mark only takes its own function's fault out of the exit code" with scen
     (`)`, 2),
   )
 
-  with_tool(() => {
-    write_file("b.go", "package p\n//stranded:accept why\nfunc f() \{ <-make(chan int) }")
-    expect run_on(body, "--limit 1000 b.go").exit_code == exit_code
-  })
+  (marked, other) =
+    ("package p\n//stranded:accept why\nfunc f() \{ <-make(chan int) }", file_with(body))
+  expect run_tool("--limit 1000 b.go a.go", [("b.go", marked), ("a.go", other)]).exit_code
+    == exit_code
 }
 
 test "a folder is searched for Go files" with scenarios {
-  with_tool(() => {
-    for name in [
-      "a.go", "deep/b.go", "vendor/c.go", "deep/testdata/d.go", ".git/e.go", "_f.go", "g.txt",
-    ] {
-      write_file("app/{name}", `package p; func f() { _ = make(chan int) }`)
-    }
+  names = [
+    "app/a.go", "app/deep/b.go", "app/vendor/c.go", "app/deep/testdata/d.go", "app/.git/e.go",
+    "app/_f.go", "app/g.txt",
+  ]
 
-    headings = run_command("app/").stdout.lines().map(line => copy line.cut(':').0)
-    expect headings == ["app/a.go", "app/deep/b.go", "2 functions"]
-  })
+  files = names.map(name => (name, `package p; func f() { _ = make(chan int) }`))
+  headings = run_tool("app/", files).stdout.lines().map(line => copy line.cut(':').0)
+  expect headings == ["app/a.go", "app/deep/b.go", "2 functions"]
 }
 
 test "source text can't control the terminal" with scenarios {
-  with_tool(() => {
-    output = run_on("c := make(chan int); if is(`\u{1b}[2J`) \{ <-c }").stdout
-    expect output.contains("[2J") and not output.contains("\u{1b}")
-  })
+  output = run_on_body("c := make(chan int); if is(`\u{1b}[2J`) \{ <-c }").stdout
+  expect output.contains("[2J") and not output.contains("\u{1b}")
 }
 
 test "the command line is checked" with scenarios {
-  with_tool(() => {
-    expect run_on("") == CommandResult { stdout: "No function makes a channel.\n" }
-    expect run_command(each("", "-w 0 a.go", "--limit 0 a.go")).exit_code == 2
-    expect run_command("--max-buffer {Int.max_value()} a.go").exit_code == 2
-  })
+  expect run_on_body("") == CommandResult { stdout: "No function makes a channel.\n" }
+  expect run_tool("").exit_code == 2
+  expect run_on_body("", each("-w 0", "--limit 0")).exit_code == 2
+  expect run_on_body("", "--max-buffer {Int.max_value()}").exit_code == 2
 }
 
 test "the help says how to write a mark" with scenarios {
-  with_tool(() => {
-    expect run_command("--help").stdout.contains("`//stranded:accept REASON`")
-  })
+  expect run_tool("--help").stdout.contains("`//stranded:accept REASON`")
 }
 
 test "the help gives each number one lower bound, which is the real one" with scenarios {
   option = each("--workers", "--limit", "--max-buffer")
-  with_tool(() => {
-    help = run_command("--help").stdout
-    [line] = help.lines().filter(each => each.contains("{option} N")) else panic("it has one line")
-    expect line.count("(at least ") == 1 and line.contains("(at least 1)")
-    expect (run_on("", "{option} 0").exit_code, run_on("", "{option} 1").exit_code) == (2, 0)
-  })
+  help = run_tool("--help").stdout
+  [line] = help.lines().filter(each => each.contains("{option} N")) else panic("it has one line")
+  expect line.count("(at least ") == 1 and line.contains("(at least 1)")
+  expect (run_on_body("", "{option} 0").exit_code, run_on_body("", "{option} 1").exit_code)
+    == (2, 0)
 }
 
 test "a list that's read in until a break has one length" with scenarios {
@@ -265,10 +248,7 @@ test "a list that's read in until a break has one length" with scenarios {
     1 function: 1 with no fault found.
 
     """
-  with_tool(() => {
-    write_file("read.go", source)
-    expect run_command("read.go") == CommandResult { stdout }
-  })
+  expect run_on("read.go", source) == CommandResult { stdout }
 }
 
 test "a list that's read in until a break can size a buffer" with scenarios {
@@ -306,10 +286,7 @@ test "a list that's read in until a break can size a buffer" with scenarios {
     1 function: 1 with no fault found.
 
     """
-  with_tool(() => {
-    write_file("sized.go", source)
-    expect run_command("sized.go") == CommandResult { stdout }
-  })
+  expect run_on("sized.go", source) == CommandResult { stdout }
 }
 
 test "a channel that's found to hold something can be received from" with scenarios {
@@ -342,10 +319,7 @@ test "a channel that's found to hold something can be received from" with scenar
     1 function: 1 with no fault found.
 
     """
-  with_tool(() => {
-    write_file("first.go", source)
-    expect run_command("first.go") == CommandResult { stdout }
-  })
+  expect run_on("first.go", source) == CommandResult { stdout }
 }
 
 test "a channel can be filled and drained by its length" with scenarios {
@@ -371,10 +345,7 @@ test "a channel can be filled and drained by its length" with scenarios {
     1 function: 1 with no fault found.
 
     """
-  with_tool(() => {
-    write_file("drain.go", source)
-    expect run_command("drain.go") == CommandResult { stdout }
-  })
+  expect run_on("drain.go", source) == CommandResult { stdout }
 }
 
 test "a schedule shows a test of a channel's length" with scenarios {
@@ -401,10 +372,7 @@ test "a schedule shows a test of a channel's length" with scenarios {
     1 function: 1 with a fault.
 
     """
-  with_tool(() => {
-    write_file("twice.go", source)
-    expect run_command("twice.go") == CommandResult { exit_code: 1, stdout }
-  })
+  expect run_on("twice.go", source) == CommandResult { exit_code: 1, stdout }
 }
 
 test "a worker is stranded in a service that might exit" with scenarios {
@@ -434,10 +402,7 @@ test "a worker is stranded in a service that might exit" with scenarios {
     1 function: 1 with a fault.
 
     """
-  with_tool(() => {
-    write_file("serve.go", source)
-    expect run_command("serve.go") == CommandResult { exit_code: 1, stdout }
-  })
+  expect run_on("serve.go", source) == CommandResult { exit_code: 1, stdout }
 }
 
 test "an exit strands nobody, and a loop with an ordinary way out ends" with scenarios {
@@ -475,10 +440,7 @@ test "an exit strands nobody, and a loop with an ordinary way out ends" with sce
     2 functions: 2 with no fault found.
 
     """
-  with_tool(() => {
-    write_file("ends.go", source)
-    expect run_command("ends.go") == CommandResult { stdout }
-  })
+  expect run_on("ends.go", source) == CommandResult { stdout }
 }
 
 test "a named worker is followed" with scenarios {
@@ -517,10 +479,7 @@ test "a named worker is followed" with scenarios {
     1 function: 1 with a fault.
 
     """
-  with_tool(() => {
-    write_file("named.go", source)
-    expect run_command("named.go") == CommandResult { exit_code: 1, stdout }
-  })
+  expect run_on("named.go", source) == CommandResult { exit_code: 1, stdout }
 }
 
 test "a channel that gets out through a helper is unchecked" with scenarios {
@@ -582,11 +541,8 @@ test "a channel that gets out through a helper is unchecked" with scenarios {
     1 function: 1 with no fault found.
 
     """
-  with_tool(() => {
-    write_file("leave.go", source)
-    write_file("other.go", other)
-    expect run_command("leave.go other.go") == CommandResult { stdout }
-  })
+  expect run_tool("leave.go other.go", [("leave.go", source), ("other.go", other)])
+    == CommandResult { stdout }
 }
 
 test "a helper that fails after it starts its worker strands it" with scenarios {
@@ -621,10 +577,7 @@ test "a helper that fails after it starts its worker strands it" with scenarios 
     1 function: 1 with a fault.
 
     """
-  with_tool(() => {
-    write_file("early.go", source)
-    expect run_command("early.go") == CommandResult { exit_code: 1, stdout }
-  })
+  expect run_on("early.go", source) == CommandResult { exit_code: 1, stdout }
 }
 
 test "a pipeline's stages are followed" with scenarios {
@@ -672,10 +625,7 @@ test "a pipeline's stages are followed" with scenarios {
     3 functions: 1 with no fault found, 2 not checked.
 
     """
-  with_tool(() => {
-    write_file("pipeline.go", source)
-    expect run_command("pipeline.go") == CommandResult { stdout }
-  })
+  expect run_on("pipeline.go", source) == CommandResult { stdout }
 }
 
 test "a make that runs in two calls gets one remedy" with scenarios {
@@ -711,10 +661,7 @@ test "a make that runs in two calls gets one remedy" with scenarios {
     2 functions: 1 with a fault, 1 not checked.
 
     """
-  with_tool(() => {
-    write_file("both.go", source)
-    expect run_command("both.go") == CommandResult { exit_code: 1, stdout }
-  })
+  expect run_on("both.go", source) == CommandResult { exit_code: 1, stdout }
 }
 
 test "a caller knows whether its helper or its literal failed" with scenarios {
@@ -765,10 +712,7 @@ test "a caller knows whether its helper or its literal failed" with scenarios {
     2 functions: 2 with no fault found.
 
     """
-  with_tool(() => {
-    write_file("results.go", source)
-    expect run_command("results.go") == CommandResult { stdout }
-  })
+  expect run_on("results.go", source) == CommandResult { stdout }
 }
 
 test "a method's field is its caller's count" with scenarios {
@@ -801,10 +745,7 @@ test "a method's field is its caller's count" with scenarios {
     1 function: 1 with no fault found.
 
     """
-  with_tool(() => {
-    write_file("method.go", source)
-    expect run_command("method.go") == CommandResult { stdout }
-  })
+  expect run_on("method.go", source) == CommandResult { stdout }
 }
 
 test "a remedy says if its count comes from outside the helper" with scenarios {
@@ -842,10 +783,7 @@ test "a remedy says if its count comes from outside the helper" with scenarios {
     2 functions: 1 with a fault, 1 not checked.
 
     """
-  with_tool(() => {
-    write_file("stage.go", source)
-    expect run_command("stage.go") == CommandResult { exit_code: 1, stdout }
-  })
+  expect run_on("stage.go", source) == CommandResult { exit_code: 1, stdout }
 }
 
 test "an accepted fault shrinks to its headline, and doesn't fail the run" with scenarios {
@@ -866,10 +804,7 @@ test "an accepted fault shrinks to its headline, and doesn't fail the run" with 
     1 function: 1 accepted.
 
     """
-  with_tool(() => {
-    write_file("one.go", source)
-    expect run_command("one.go") == CommandResult { stdout }
-  })
+  expect run_on("one.go", source) == CommandResult { stdout }
 }
 
 test "a mark changes no other report, and no other fault is accepted" with scenarios {
@@ -906,10 +841,7 @@ test "a mark changes no other report, and no other fault is accepted" with scena
     3 functions: 1 with a fault, 1 accepted, 1 with no fault found.
 
     """
-  with_tool(() => {
-    write_file("mixed.go", source)
-    expect run_command("mixed.go") == CommandResult { exit_code: 1, stdout }
-  })
+  expect run_on("mixed.go", source) == CommandResult { exit_code: 1, stdout }
 }
 
 test "a method's first mark with a reason counts" with scenarios {
@@ -933,10 +865,7 @@ test "a method's first mark with a reason counts" with scenarios {
     1 function: 1 accepted.
 
     """
-  with_tool(() => {
-    write_file("method.go", source)
-    expect run_command("method.go") == CommandResult { stdout }
-  })
+  expect run_on("method.go", source) == CommandResult { stdout }
 }
 
 test "what only looks like a mark accepts nothing" with scenarios {
@@ -976,10 +905,7 @@ test "what only looks like a mark accepts nothing" with scenarios {
     4 functions: 4 with a fault.
 
     """
-  with_tool(() => {
-    write_file("unmarked.go", source)
-    expect run_command("unmarked.go") == CommandResult { exit_code: 1, stdout }
-  })
+  expect run_on("unmarked.go", source) == CommandResult { exit_code: 1, stdout }
 }
 
 test "a mark covers the literals in its function" with scenarios {
@@ -999,10 +925,7 @@ test "a mark covers the literals in its function" with scenarios {
     1 function: 1 accepted.
 
     """
-  with_tool(() => {
-    write_file("literal.go", source)
-    expect run_command("literal.go") == CommandResult { stdout }
-  })
+  expect run_on("literal.go", source) == CommandResult { stdout }
 }
 
 test "a mark doesn't cover its function's callers" with scenarios {
@@ -1030,10 +953,7 @@ test "a mark doesn't cover its function's callers" with scenarios {
     1 function: 1 with a fault.
 
     """
-  with_tool(() => {
-    write_file("helper.go", source)
-    expect run_command("helper.go") == CommandResult { exit_code: 1, stdout }
-  })
+  expect run_on("helper.go", source) == CommandResult { exit_code: 1, stdout }
 }
 
 test "an inconclusive search still sets the exit code beside an accepted fault" with scenarios {
@@ -1060,10 +980,7 @@ test "an inconclusive search still sets the exit code beside an accepted fault" 
     2 functions: 1 accepted, 1 inconclusive.
 
     """
-  with_tool(() => {
-    write_file("endless.go", source)
-    expect run_command("--limit 100000 endless.go") == CommandResult { exit_code: 3, stdout }
-  })
+  expect run_on("endless.go", source, "--limit 100000") == CommandResult { exit_code: 3, stdout }
 }
 
 test "an accepted fault still lists the channels that leave, and nothing else" with scenarios {
@@ -1086,10 +1003,7 @@ test "an accepted fault still lists the channels that leave, and nothing else" w
     1 function: 1 accepted.
 
     """
-  with_tool(() => {
-    write_file("a.go", source)
-    expect run_command("a.go") == CommandResult { stdout }
-  })
+  expect run_on("a.go", source) == CommandResult { stdout }
 }
 
 test "an accepted panic still says that its search reached the limit" with scenarios {
@@ -1109,10 +1023,7 @@ test "an accepted panic still says that its search reached the limit" with scena
     1 function: 1 accepted.
 
     """
-  with_tool(() => {
-    write_file("a.go", source)
-    expect run_command("--limit 1000 a.go") == CommandResult { stdout }
-  })
+  expect run_on("a.go", source, "--limit 1000") == CommandResult { stdout }
 }
 
 test "a worker for each item of either list needs room for both" with scenarios {
@@ -1152,10 +1063,7 @@ test "a worker for each item of either list needs room for both" with scenarios 
     1 function: 1 with a fault.
 
     """
-  with_tool(() => {
-    write_file("either.go", source)
-    expect run_command("either.go") == CommandResult { exit_code: 1, stdout }
-  })
+  expect run_on("either.go", source) == CommandResult { exit_code: 1, stdout }
 }
 
 test "a need that's a sum or a product of counts is given as just that" with scenarios {
@@ -1203,10 +1111,7 @@ test "a need that's a sum or a product of counts is given as just that" with sce
     2 functions: 2 with a fault.
 
     """
-  with_tool(() => {
-    write_file("sizes.go", source)
-    expect run_command("sizes.go") == CommandResult { exit_code: 1, stdout }
-  })
+  expect run_on("sizes.go", source) == CommandResult { exit_code: 1, stdout }
 }
 
 test "a channel that no tried count makes is inconclusive" with scenarios {
@@ -1257,10 +1162,7 @@ test "a channel that no tried count makes is inconclusive" with scenarios {
     3 functions: 2 inconclusive, 1 with no fault found.
 
     """
-  with_tool(() => {
-    write_file("retry.go", source)
-    expect run_command("retry.go") == CommandResult { exit_code: 3, stdout }
-  })
+  expect run_on("retry.go", source) == CommandResult { exit_code: 3, stdout }
 }
 
 test "a recovered panic is no fault, and doesn't hide a leak" with scenarios {
@@ -1312,10 +1214,7 @@ test "a recovered panic is no fault, and doesn't hide a leak" with scenarios {
     3 functions: 2 with a fault, 1 with no fault found.
 
     """
-  with_tool(() => {
-    write_file("recover.go", source)
-    expect run_command("recover.go") == CommandResult { exit_code: 1, stdout }
-  })
+  expect run_on("recover.go", source) == CommandResult { exit_code: 1, stdout }
 }
 
 test "a change to an inner map gives it a new count, and filling an inner list doesn't"
@@ -1358,10 +1257,7 @@ test "a change to an inner map gives it a new count, and filling an inner list d
     2 functions: 1 with a fault, 1 with no fault found.
 
     """
-  with_tool(() => {
-    write_file("inner.go", source)
-    expect run_command("inner.go") == CommandResult { exit_code: 1, stdout }
-  })
+  expect run_on("inner.go", source) == CommandResult { exit_code: 1, stdout }
 }
 
 test "a pool that waits for its field's wait group before it receives is stuck" with scenarios {
@@ -1396,10 +1292,7 @@ test "a pool that waits for its field's wait group before it receives is stuck" 
     1 function: 1 with a fault.
 
     """
-  with_tool(() => {
-    write_file("stuck.go", source)
-    expect run_command("stuck.go") == CommandResult { exit_code: 1, stdout }
-  })
+  expect run_on("stuck.go", source) == CommandResult { exit_code: 1, stdout }
 }
 
 test "a wait group in a field or a parameter is followed" with scenarios {
@@ -1441,10 +1334,7 @@ test "a wait group in a field or a parameter is followed" with scenarios {
     2 functions: 2 with no fault found.
 
     """
-  with_tool(() => {
-    write_file("sound.go", source)
-    expect run_command("sound.go") == CommandResult { stdout }
-  })
+  expect run_on("sound.go", source) == CommandResult { stdout }
 }
 
 test "a wait group that's only waited for is named as shared" with scenarios {
@@ -1475,10 +1365,7 @@ test "a wait group that's only waited for is named as shared" with scenarios {
     2 functions: 2 with no fault found.
 
     """
-  with_tool(() => {
-    write_file("shared.go", source)
-    expect run_command("shared.go") == CommandResult { stdout }
-  })
+  expect run_on("shared.go", source) == CommandResult { stdout }
 }
 
 test "a folder's report leaves out what the go command does" with scenarios {
@@ -1490,15 +1377,18 @@ test "a folder's report leaves out what the go command does" with scenarios {
     2 functions: 2 with no fault found.
 
     """
-  with_tool(() => {
-    write_file("app/a.go", sound.replace("NAME", "one"))
-    write_file("app/sub/b.go", sound.replace("NAME", "two"))
-    for name in ["vendor/v.go", "testdata/t.go", "_old.go", ".cache/c.go", "notes.txt"] {
-      write_file("app/{name}", stuck)
-    }
+  (one, two) = (sound.replace("NAME", "one"), sound.replace("NAME", "two"))
+  files: [(Str, Str)] = [
+    ("app/a.go", one),
+    ("app/sub/b.go", two),
+    ("app/vendor/v.go", stuck),
+    ("app/testdata/t.go", stuck),
+    ("app/_old.go", stuck),
+    ("app/.cache/c.go", stuck),
+    ("app/notes.txt", stuck),
+  ]
 
-    expect run_command("app") == CommandResult { stdout }
-  })
+  expect run_tool("app", files) == CommandResult { stdout }
 }
 
 test "a file that can't be parsed isn't in the summary" with scenarios {
@@ -1518,12 +1408,9 @@ test "a file that can't be parsed isn't in the summary" with scenarios {
     1 function: 1 with a fault.
 
     """
-  with_tool(() => {
-    write_file("broken.go", "package p\n\nfunc f( \{\n")
-    write_file("park.go", source)
-    result = run_command("broken.go park.go")
-    expect result.exit_code == 2 and result.stdout == stdout and result.stderr.contains("broken.go")
-  })
+  broken = "package p\n\nfunc f( \{\n"
+  result = run_tool("broken.go park.go", [("broken.go", broken), ("park.go", source)])
+  expect result.exit_code == 2 and result.stdout == stdout and result.stderr.contains("broken.go")
 }
 
 test "a function that only uses its parameters' channels has no report" with scenarios {
@@ -1540,10 +1427,7 @@ test "a function that only uses its parameters' channels has no report" with sce
     No function makes a channel.
 
     """
-  with_tool(() => {
-    write_file("plain.go", source)
-    expect run_command("plain.go") == CommandResult { stdout }
-  })
+  expect run_on("plain.go", source) == CommandResult { stdout }
 }
 
 test "more workers show that a fixed buffer is too small" with scenarios {
@@ -1577,10 +1461,7 @@ test "more workers show that a fixed buffer is too small" with scenarios {
     1 function: 1 with a fault.
 
     """
-  with_tool(() => {
-    write_file("fixed.go", source)
-    expect run_command("--workers 4 fixed.go") == CommandResult { exit_code: 1, stdout }
-  })
+  expect run_on("fixed.go", source, "--workers 4") == CommandResult { exit_code: 1, stdout }
 }
 
 test "a size can have all three notes, with the helper's last" with scenarios {
@@ -1615,10 +1496,7 @@ test "a size can have all three notes, with the helper's last" with scenarios {
     2 functions: 1 with a fault, 1 not checked.
 
     """
-  with_tool(() => {
-    write_file("notes.go", source)
-    expect run_command("notes.go") == CommandResult { exit_code: 1, stdout }
-  })
+  expect run_on("notes.go", source) == CommandResult { exit_code: 1, stdout }
 }
 
 test "unchecked lines go by where each is made, with shared wait groups last" with scenarios {
@@ -1661,10 +1539,7 @@ test "unchecked lines go by where each is made, with shared wait groups last" wi
     2 functions: 1 with a fault, 1 with no fault found.
 
     """
-  with_tool(() => {
-    write_file("groups.go", source)
-    expect run_command("groups.go") == CommandResult { exit_code: 1, stdout }
-  })
+  expect run_on("groups.go", source) == CommandResult { exit_code: 1, stdout }
 }
 
 test "each lack of a remedy has its reason" with scenarios {
@@ -1703,10 +1578,7 @@ test "each lack of a remedy has its reason" with scenarios {
     2 functions: 2 with a fault.
 
     """
-  with_tool(() => {
-    write_file("none.go", source)
-    expect run_command("--max-buffer 9 none.go") == CommandResult { exit_code: 1, stdout }
-  })
+  expect run_on("none.go", source, "--max-buffer 9") == CommandResult { exit_code: 1, stdout }
 }
 
 test "a remedy is given though no tried count makes another channel" with scenarios {
@@ -1747,8 +1619,5 @@ test "a remedy is given though no tried count makes another channel" with scenar
     2 functions: 1 with a fault, 1 inconclusive.
 
     """
-  with_tool(() => {
-    write_file("untried.go", source)
-    expect run_command("untried.go") == CommandResult { exit_code: 1, stdout }
-  })
+  expect run_on("untried.go", source) == CommandResult { exit_code: 1, stdout }
 }
