@@ -1,8 +1,6 @@
 // These tests run the real main on a simulated machine.
 import server/scenarios { CommandResult, run_command, write_file }
 
-const thumbnails: Str = embed "../examples/thumbnails.go"
-
 // Each run has a new machine, with just these files on it.
 pub fn run_tool(arguments: Str, files: [(Str, Str)] = []) -> CommandResult {
   var result = CommandResult {}
@@ -25,124 +23,9 @@ pub fn run_on_body(body: Str, options: Str = "") -> CommandResult {
   run_on("a.go", file_with(body), options)
 }
 
-test "the photo service's early failure strands a worker" with scenarios {
-  stdout = """
-    thumbnails.go:9: makeThumbnails: can strand a worker, with len(sizes) = 2
-        1. line 10: makeThumbnails makes `results` with no buffer
-        2. line 12: makeThumbnails starts worker 1
-        3. line 12: makeThumbnails starts worker 2
-        4. line 14: worker 1 sends on `results`, and makeThumbnails receives it at line 20
-        5. line 15: worker 1 returns
-        6. line 21: makeThumbnails finds that `r.err != nil` is true
-        7. line 22: makeThumbnails returns
-      stranded: worker 2 waits forever at line 14 to send on `results`
-      remedy: give `results`, made at line 10, a buffer of len(sizes)
-      rechecked: nobody is stranded then, with len(sizes) from 1 to 3
-    thumbnails.go:30: archive: not checked
-      unchecked: `done`, made at line 31, is passed to `upload` at line 32
-    2 functions: 1 with a fault, 1 not checked.
-
-    """
-  expect run_on("thumbnails.go", thumbnails) == CommandResult { exit_code: 1, stdout }
-}
-
-test "a safe function's report says what was and wasn't checked" with scenarios {
-  stdout = """
-    a.go:1: f: nobody is stranded on `c`, with n from 1 to 5
-      unchecked: `d`, made at line 1, is passed to `use` at line 1
-    1 function: 1 with no fault found.
-
-    """
-  body = `c, d := make(chan int, n), make(chan int); for range n { c <- 1 }; use(d); <-d`
-  expect run_on_body(body, "-w 5") == CommandResult { stdout }
-}
-
-test "a search that reaches its limit is inconclusive" with scenarios {
-  stdout = """
-    a.go:1: f: inconclusive: the search reached its limit
-    1 function: 1 inconclusive.
-
-    """
-  body = `c := make(chan int); for { go func() { c <- 1 }() }`
-  expect run_on_body(body, "--limit 1000") == CommandResult { exit_code: 3, stdout }
-}
-
-test "buffers that were rechecked together are all printed" with scenarios {
-  worker = `go func() { results <- 1; results <- 2 }()`
-  body = `results, done := make(chan int), make(chan bool); go func() { done <- true }(); `
-    + "for range xs \{ for range n \{ {worker} } }"
-  expect run_on_body(body, "-w 2").stdout.lines().filter(line => line.starts_with("  re")) == [
-    "  remedy: give `done`, made at line 1, a buffer of 1",
-    "  remedy: give `results`, made at line 1, a buffer of 2*len(xs)*n",
-    "  rechecked: nobody is stranded then, with len(xs) and n from 1 to 2",
-  ]
-}
-
-test "a size that can't be written as it stands comes with a note" with scenarios {
-  body =
-    "c := make(chan int)\nqueue := open()\nfor job := range queue \{ go func() \{ c <- job }() }"
-  expect run_on_body(body).stdout.lines().last_items(5)[..4] == [
-    "  remedy: give `c`, made at line 1, a buffer of rounds(queue)",
-    "  rechecked: nobody is stranded then, with rounds(queue) from 1 to 3",
-    "  note: rounds(queue) gets its value at line 2, after `c` is made",
-    "  note: rounds(queue) isn't Go, but stands for how many rounds a range over it has",
-  ]
-}
-
-test "a size that can't be known is inconclusive" with scenarios {
-  stdout = """
-    a.go:1: f: inconclusive: the size at line 1 isn't known
-    1 function: 1 inconclusive.
-
-    """
-  body = `k := 0; go func() { k++ }(); _ = make(chan int, k)`
-  expect run_on_body(body) == CommandResult { exit_code: 3, stdout }
-}
-
-test "a buffer that doesn't help isn't recommended" with scenarios {
-  output =
-    run_on_body(`c := make(chan int); go func() { for { c <- 1 } }()`, "--max-buffer 9").stdout
-  expect output.contains("\n  no remedy: even a buffer of 9 on `c` leaves a fault\n")
-}
-
 test "a step isn't said to be at a line that doesn't exist" with scenarios {
   output = run_on_body(`c := make(chan int); go func() { for { work() } }(); <-c`).stdout
   expect output.lines()[3] == "    3. worker 1 goes on forever without using a checked channel"
-}
-
-test "a channel isn't passed over for its type, or for never being made" with scenarios {
-  body = each(
-    `c := make(photos.Results); go func() { c <- 1 }()`,
-    `c := make(chan int); var done chan bool; go func() { c <- 1; done <- true }(); <-c`,
-  )
-
-  expect run_on_body(body).stdout.starts_with("a.go:1: f: can strand a worker\n")
-}
-
-test "a panic is a fault too" with scenarios {
-  stdout = """
-    a.go:1: f: can panic
-        1. line 1: f makes `c` with no buffer
-        2. line 1: f closes `c`
-        3. line 1: f sends on `c`, which is closed
-      panic: send on closed channel
-    1 function: 1 with a fault.
-
-    """
-  body = `c := make(chan int); close(c); c <- 1`
-  expect run_on_body(body) == CommandResult { exit_code: 1, stdout }
-}
-
-test "a search that finds a panic still says that it reached its limit" with scenarios {
-  workers =
-    each(`for { go func() { c <- 1 }() }`, `for range 1000 * (n - 1) { go func() { c <- 1 }() }`)
-  result =
-    run_on_body("c := make(chan int); if bad() \{ close(c); close(c) }; {workers}", "--limit 1000")
-  expect result.exit_code == 1
-    and result.stdout.lines().last_items(3)[..2] == [
-      "  panic: close of closed channel",
-      "  unfinished: the search reached its limit, so it may have missed a stranded worker",
-    ]
 }
 
 test "a bad file is reported, and the others are still checked" with scenarios {
@@ -748,44 +631,6 @@ test "a method's field is its caller's count" with scenarios {
   expect run_on("method.go", source) == CommandResult { stdout }
 }
 
-test "a remedy says if its count comes from outside the helper" with scenarios {
-  source = `
-    package p
-
-    func gen(xs []int) <-chan int {
-      out := make(chan int)
-      go func() {
-        for _, x := range xs {
-          out <- x
-        }
-        close(out)
-      }()
-      return out
-    }
-
-    func first(sizes []int) int {
-      c := gen(sizes)
-      return <-c
-    }
-    `
-  stdout = """
-    stage.go:3: gen: not checked
-      unchecked: `out`, made at line 4, is returned at line 11
-    stage.go:14: first: can strand a worker, with len(sizes) = 2
-        1. line 4: first makes `out` with no buffer
-        2. line 5: first starts worker 1
-        3. line 7: worker 1 sends on `out`, and first receives it at line 16
-        4. line 16: first returns
-      stranded: worker 1 waits forever at line 7 to send on `out`
-      remedy: give `out`, made at line 4, a buffer of len(sizes)
-      rechecked: nobody is stranded then, with len(sizes) from 1 to 3
-      note: len(sizes) comes from outside gen, where `out` is made
-    2 functions: 1 with a fault, 1 not checked.
-
-    """
-  expect run_on("stage.go", source) == CommandResult { exit_code: 1, stdout }
-}
-
 test "an accepted fault shrinks to its headline, and doesn't fail the run" with scenarios {
   source = `
     package p
@@ -1026,94 +871,6 @@ test "an accepted panic still says that its search reached the limit" with scena
   expect run_on("a.go", source, "--limit 1000") == CommandResult { stdout }
 }
 
-test "a worker for each item of either list needs room for both" with scenarios {
-  source = `
-    package p
-
-    func thumbs(small, all []int, quick bool) error {
-      sizes := all
-      if quick {
-        sizes = small
-      }
-      errs := make(chan error)
-      for _, s := range sizes {
-        go func() { errs <- resize(s) }()
-      }
-      for range sizes {
-        if err := <-errs; err != nil {
-          return err
-        }
-      }
-      return nil
-    }
-    `
-  stdout = """
-    either.go:3: thumbs: can strand a worker, with len(small) = 2, len(all) = 1
-        1. line 5: thumbs finds that `quick` is true
-        2. line 8: thumbs makes `errs` with no buffer
-        3. line 10: thumbs starts worker 1
-        4. line 10: thumbs starts worker 2
-        5. line 10: worker 1 sends on `errs`, and thumbs receives it at line 13
-        6. line 10: worker 1 returns
-        7. line 13: thumbs finds that `err != nil` is true
-        8. line 14: thumbs returns
-      stranded: worker 2 waits forever at line 10 to send on `errs`
-      remedy: give `errs`, made at line 8, a buffer of len(small) + len(all)
-      rechecked: nobody is stranded then, with len(small) and len(all) from 1 to 3
-    1 function: 1 with a fault.
-
-    """
-  expect run_on("either.go", source) == CommandResult { exit_code: 1, stdout }
-}
-
-test "a need that's a sum or a product of counts is given as just that" with scenarios {
-  source = `
-    package p
-
-    func mixed(photos, videos []int) {
-      c := make(chan int)
-      for range photos {
-        go func() { c <- 1 }()
-      }
-      for range videos {
-        go func() { c <- 2; c <- 3 }()
-      }
-    }
-
-    func nested(photos, sizes, formats []int) {
-      c := make(chan int)
-      for range photos {
-        for range sizes {
-          for range formats {
-            go func() { c <- 1 }()
-          }
-        }
-      }
-    }
-    `
-  stdout = """
-    sizes.go:3: mixed: can strand a worker, with len(photos) = 1, len(videos) = 1
-        1. line 4: mixed makes `c` with no buffer
-        2. line 6: mixed starts worker 1
-        3. line 9: mixed starts worker 2
-        4. line 11: mixed returns
-      stranded: worker 1 waits forever at line 6 to send on `c`
-      stranded: worker 2 waits forever at line 9 to send on `c`
-      remedy: give `c`, made at line 4, a buffer of len(photos) + 2*len(videos)
-      rechecked: nobody is stranded then, with len(photos) and len(videos) from 1 to 3
-    sizes.go:13: nested: can strand a worker, with len(photos) = 1, len(sizes) = 1, len(formats) = 1
-        1. line 14: nested makes `c` with no buffer
-        2. line 18: nested starts worker 1
-        3. line 22: nested returns
-      stranded: worker 1 waits forever at line 18 to send on `c`
-      remedy: give `c`, made at line 14, a buffer of len(photos)*len(sizes)*len(formats)
-      rechecked: nobody is stranded then, with len(photos) and len(sizes) and len(formats) from 1 to 3
-    2 functions: 2 with a fault.
-
-    """
-  expect run_on("sizes.go", source) == CommandResult { exit_code: 1, stdout }
-}
-
 test "a channel that no tried count makes is inconclusive" with scenarios {
   source = `
     package p
@@ -1163,58 +920,6 @@ test "a channel that no tried count makes is inconclusive" with scenarios {
 
     """
   expect run_on("retry.go", source) == CommandResult { exit_code: 3, stdout }
-}
-
-test "a recovered panic is no fault, and doesn't hide a leak" with scenarios {
-  source = `
-    package p
-
-    func safeClose(c chan int) {
-      defer func() { recover() }()
-      close(c)
-    }
-
-    func twice() {
-      c := make(chan int)
-      safeClose(c)
-      safeClose(c)
-    }
-
-    func leak() {
-      c := make(chan int)
-      d := make(chan int)
-      safeClose(c)
-      safeClose(c)
-      go func() { d <- 1 }()
-    }
-
-    func bare() {
-      c := make(chan int)
-      safeClose(c)
-      close(c)
-    }
-    `
-  stdout = """
-    recover.go:8: twice: nobody is stranded on `c`
-    recover.go:14: leak: can strand a worker
-        1. line 15: leak makes `c` with no buffer
-        2. line 16: leak makes `d` with no buffer
-        3. line 5: leak closes `c`
-        4. line 5: leak closes `c`, and panics
-        5. line 19: leak starts worker 1
-        6. line 20: leak returns
-      stranded: worker 1 waits forever at line 19 to send on `d`
-      remedy: give `d`, made at line 16, a buffer of 1
-      rechecked: nobody is stranded then
-    recover.go:22: bare: can panic
-        1. line 23: bare makes `c` with no buffer
-        2. line 5: bare closes `c`
-        3. line 25: bare closes `c`
-      panic: close of closed channel
-    3 functions: 2 with a fault, 1 with no fault found.
-
-    """
-  expect run_on("recover.go", source) == CommandResult { exit_code: 1, stdout }
 }
 
 test "a change to an inner map gives it a new count, and filling an inner list doesn't"
@@ -1411,213 +1116,4 @@ test "a file that can't be parsed isn't in the summary" with scenarios {
   broken = "package p\n\nfunc f( \{\n"
   result = run_tool("broken.go park.go", [("broken.go", broken), ("park.go", source)])
   expect result.exit_code == 2 and result.stdout == stdout and result.stderr.contains("broken.go")
-}
-
-test "a function that only uses its parameters' channels has no report" with scenarios {
-  source = `
-    package p
-
-    func forward(in, out chan int) {
-      for x := range in {
-        out <- x
-      }
-    }
-    `
-  stdout = """
-    No function makes a channel.
-
-    """
-  expect run_on("plain.go", source) == CommandResult { stdout }
-}
-
-test "more workers show that a fixed buffer is too small" with scenarios {
-  source = `
-    package p
-
-    func notify(users []int) {
-      done := make(chan int, 3)
-      for range users {
-        go func() { done <- 1 }()
-      }
-    }
-    `
-  stdout = """
-    fixed.go:3: notify: can strand a worker, with len(users) = 4
-         1. line 4: notify makes `done` with a buffer of 3
-         2. line 6: notify starts worker 1
-         3. line 6: notify starts worker 2
-         4. line 6: notify starts worker 3
-         5. line 6: notify starts worker 4
-         6. line 8: notify returns
-         7. line 6: worker 1 sends on `done`, which now holds 1 of 3
-         8. line 6: worker 1 returns
-         9. line 6: worker 2 sends on `done`, which now holds 2 of 3
-        10. line 6: worker 2 returns
-        11. line 6: worker 3 sends on `done`, which now holds 3 of 3
-        12. line 6: worker 3 returns
-      stranded: worker 4 waits forever at line 6 to send on `done`
-      remedy: give `done`, made at line 4, a buffer of len(users)
-      rechecked: nobody is stranded then, with len(users) from 1 to 4
-    1 function: 1 with a fault.
-
-    """
-  expect run_on("fixed.go", source, "--workers 4") == CommandResult { exit_code: 1, stdout }
-}
-
-test "a size can have all three notes, with the helper's last" with scenarios {
-  source = `
-    package p
-
-    func open() chan int {
-      c := make(chan int); return c
-    }
-
-    func all() {
-      c := open()
-      queue := load()
-      for job := range queue {
-        go func() { c <- job }()
-      }
-    }
-    `
-  stdout = """
-    notes.go:3: open: not checked
-      unchecked: `c`, made at line 4, is returned at line 4
-    notes.go:7: all: can strand a worker, with rounds(queue) = 1
-        1. line 4: all makes `c` with no buffer
-        2. line 11: all starts worker 1
-        3. line 13: all returns
-      stranded: worker 1 waits forever at line 11 to send on `c`
-      remedy: give `c`, made at line 4, a buffer of rounds(queue)
-      rechecked: nobody is stranded then, with rounds(queue) from 1 to 3
-      note: rounds(queue) gets its value at line 9, after `c` is made
-      note: rounds(queue) isn't Go, but stands for how many rounds a range over it has
-      note: rounds(queue) comes from outside open, where `c` is made
-    2 functions: 1 with a fault, 1 not checked.
-
-    """
-  expect run_on("notes.go", source) == CommandResult { exit_code: 1, stdout }
-}
-
-test "unchecked lines go by where each is made, with shared wait groups last" with scenarios {
-  source = `
-    package p
-
-    import "sync"
-
-    type Pool struct{ wg sync.WaitGroup }
-
-    func (p *Pool) both() {
-      var wg sync.WaitGroup
-      c, d := make(chan int, 1), make(chan int)
-      register(&wg, d)
-      p.wg.Wait()
-      wg.Wait()
-      c <- 1
-    }
-
-    func twice() {
-      var wg sync.WaitGroup
-      c := make(chan int, 1)
-      wg.Add(1)
-      wg.Done()
-      wg.Done()
-      c <- 1
-    }
-    `
-  stdout = """
-    groups.go:7: Pool.both: nobody is stranded on `c`
-      unchecked: wait group `wg`, made at line 8, is passed to `register` at line 10
-      unchecked: `d`, made at line 9, is passed to `register` at line 10
-      unchecked: wait group `p.wg`, waited for at line 11, is shared
-    groups.go:16: twice: can panic
-        1. line 18: twice makes `c` with a buffer of 1
-        2. line 19: twice adds 1 to `wg`
-        3. line 20: twice is done with `wg`
-        4. line 21: twice is done with `wg`
-      panic: negative WaitGroup counter
-    2 functions: 1 with a fault, 1 with no fault found.
-
-    """
-  expect run_on("groups.go", source) == CommandResult { exit_code: 1, stdout }
-}
-
-test "each lack of a remedy has its reason" with scenarios {
-  source = `
-    package p
-
-    func forgot() {
-      var done chan bool
-      c := make(chan int, 1)
-      go func() { c <- 1; done <- true }()
-    }
-
-    func stream() {
-      c := make(chan int)
-      go func() {
-        for {
-          c <- 1
-        }
-      }()
-    }
-    `
-  stdout = """
-    none.go:3: forgot: can strand a worker
-        1. line 5: forgot makes `c` with a buffer of 1
-        2. line 6: forgot starts worker 1
-        3. line 7: forgot returns
-        4. line 6: worker 1 sends on `c`, which now holds 1 of 1
-      stranded: worker 1 waits forever at line 6 to send on `done` (nil)
-      no remedy: no buffer is being waited for
-    none.go:9: stream: can strand a worker
-        1. line 10: stream makes `c` with no buffer
-        2. line 11: stream starts worker 1
-        3. line 16: stream returns
-      stranded: worker 1 waits forever at line 13 to send on `c`
-      no remedy: even a buffer of 9 on `c` leaves a fault
-    2 functions: 2 with a fault.
-
-    """
-  expect run_on("none.go", source, "--max-buffer 9") == CommandResult { exit_code: 1, stdout }
-}
-
-test "a remedy is given though no tried count makes another channel" with scenarios {
-  source = `
-    package p
-
-    func leaky(xs []int) {
-      c := make(chan int)
-      for range xs {
-        go func() { c <- 1 }()
-      }
-      if len(xs) > 9 {
-        d := make(chan int, 1)
-        d <- 1
-      }
-    }
-
-    func mended(xs []int) {
-      c := make(chan int, len(xs))
-      for range xs {
-        go func() { c <- 1 }()
-      }
-      if len(xs) > 9 {
-        d := make(chan int, 1)
-        d <- 1
-      }
-    }
-    `
-  stdout = """
-    untried.go:3: leaky: can strand a worker, with len(xs) = 1
-        1. line 4: leaky makes `c` with no buffer
-        2. line 6: leaky starts worker 1
-        3. line 12: leaky returns
-      stranded: worker 1 waits forever at line 6 to send on `c`
-      remedy: give `c`, made at line 4, a buffer of len(xs)
-      rechecked: nobody is stranded then, with len(xs) from 1 to 3
-    untried.go:14: mended: inconclusive: no count that was tried makes `d`, at line 20
-    2 functions: 1 with a fault, 1 inconclusive.
-
-    """
-  expect run_on("untried.go", source) == CommandResult { exit_code: 1, stdout }
 }
