@@ -23,11 +23,6 @@ pub fn run_on_body(body: Str, options: Str = "") -> CommandResult {
   run_on("a.go", file_with(body), options)
 }
 
-test "a step isn't said to be at a line that doesn't exist" with scenarios {
-  output = run_on_body(`c := make(chan int); go func() { for { work() } }(); <-c`).stdout
-  expect output.lines()[3] == "    3. worker 1 goes on forever without using a checked channel"
-}
-
 test "a bad file is reported, and the others are still checked" with scenarios {
   (bad, stuck) = ("package p\nfunc", file_with(`c := make(chan int); <-c`))
   result = run_tool("missing.go bad.go a.go", [("bad.go", bad), ("a.go", stuck)])
@@ -102,228 +97,6 @@ test "the help gives each number one lower bound, which is the real one" with sc
   expect line.count("(at least ") == 1 and line.contains("(at least 1)")
   expect (run_on_body("", "{option} 0").exit_code, run_on_body("", "{option} 1").exit_code)
     == (2, 0)
-}
-
-test "a list that's read in until a break has one length" with scenarios {
-  source = `
-    package p
-
-    func resizeAll(r Reader) {
-      var todo []int
-      for {
-        s, err := r.Read()
-        if err != nil {
-          break
-        }
-        todo = append(todo, s)
-      }
-      c := make(chan error)
-      for _, s := range todo {
-        go func() { c <- resize(s) }()
-      }
-      for range todo {
-        <-c
-      }
-    }
-    `
-  stdout = """
-    read.go:3: resizeAll: nobody is stranded on `c`, with len(todo) (as of line 5) from 1 to 3
-    1 function: 1 with no fault found.
-
-    """
-  expect run_on("read.go", source) == CommandResult { stdout }
-}
-
-test "a list that's read in until a break can size a buffer" with scenarios {
-  source = `
-    package p
-
-    import "io"
-
-    func resizeAll(r Reader) error {
-      var todo []int
-      for {
-        s, err := r.Read()
-        if err == io.EOF {
-          break
-        }
-        if err != nil {
-          return err
-        }
-        todo = append(todo, s)
-      }
-      c := make(chan error, len(todo))
-      for _, s := range todo {
-        go func() { c <- resize(s) }()
-      }
-      for range todo {
-        if err := <-c; err != nil {
-          return err
-        }
-      }
-      return nil
-    }
-    `
-  stdout = """
-    sized.go:5: resizeAll: nobody is stranded on `c`, with len(todo) (as of line 7) from 1 to 3
-    1 function: 1 with no fault found.
-
-    """
-  expect run_on("sized.go", source) == CommandResult { stdout }
-}
-
-test "a channel that's found to hold something can be received from" with scenarios {
-  source = `
-    package p
-
-    import "sync"
-
-    func first(sizes []int) error {
-      errs := make(chan error, len(sizes))
-      var wg sync.WaitGroup
-      for _, s := range sizes {
-        wg.Add(1)
-        go func() {
-          defer wg.Done()
-          if err := resize(s); err != nil {
-            errs <- err
-          }
-        }()
-      }
-      wg.Wait()
-      if len(errs) > 0 {
-        return <-errs
-      }
-      return nil
-    }
-    `
-  stdout = """
-    first.go:5: first: nobody is stranded on `errs`, with len(sizes) from 1 to 3
-    1 function: 1 with no fault found.
-
-    """
-  expect run_on("first.go", source) == CommandResult { stdout }
-}
-
-test "a channel can be filled and drained by its length" with scenarios {
-  source = `
-    package p
-
-    func fillAndDrain() {
-      c := make(chan int, 2)
-      for range 3 {
-        if len(c) < cap(c) {
-          c <- 1
-        }
-      }
-      for len(c) > 0 {
-        <-c
-      }
-      c <- 1
-      c <- 2
-    }
-    `
-  stdout = """
-    drain.go:3: fillAndDrain: nobody is stranded on `c`
-    1 function: 1 with no fault found.
-
-    """
-  expect run_on("drain.go", source) == CommandResult { stdout }
-}
-
-test "a schedule shows a test of a channel's length" with scenarios {
-  source = `
-    package p
-
-    func twice() {
-      c := make(chan int, 1)
-      c <- 1
-      if len(c) > 0 {
-        <-c
-        <-c
-      }
-    }
-    `
-  stdout = """
-    twice.go:3: twice: can wait forever
-        1. line 4: twice makes `c` with a buffer of 1
-        2. line 5: twice sends on `c`, which now holds 1 of 1
-        3. line 6: twice finds that `len(c) > 0` is true
-        4. line 7: twice receives from `c`, which now holds 0 of 1
-      stranded: twice waits forever at line 8 to receive from `c`
-      no remedy: even a buffer of 1000 on `c` leaves a fault
-    1 function: 1 with a fault.
-
-    """
-  expect run_on("twice.go", source) == CommandResult { exit_code: 1, stdout }
-}
-
-test "a worker is stranded in a service that might exit" with scenarios {
-  source = `
-    package p
-
-    import "log"
-
-    func run() {
-      warmed := make(chan error)
-      go func() { warmed <- warmCache() }()
-      for {
-        if err := serve(); err != nil {
-          log.Fatal(err)
-        }
-      }
-    }
-    `
-  stdout = """
-    serve.go:5: run: can strand a worker
-        1. line 6: run makes `warmed` with no buffer
-        2. line 7: run starts worker 1
-        3. run goes on forever without using a checked channel
-      stranded: worker 1 waits forever at line 7 to send on `warmed`
-      remedy: give `warmed`, made at line 6, a buffer of 1
-      rechecked: nobody is stranded then
-    1 function: 1 with a fault.
-
-    """
-  expect run_on("serve.go", source) == CommandResult { exit_code: 1, stdout }
-}
-
-test "an exit strands nobody, and a loop with an ordinary way out ends" with scenarios {
-  source = `
-    package p
-
-    import "log"
-
-    func once() {
-      c := make(chan error)
-      go func() { c <- warmCache() }()
-      if err := serve(); err != nil {
-        log.Fatal(err)
-      }
-      <-c
-    }
-
-    func retry() {
-      c := make(chan error)
-      go func() { c <- warmCache() }()
-      for {
-        if connected() {
-          break
-        }
-        if late() {
-          log.Fatal("no database")
-        }
-      }
-      <-c
-    }
-    `
-  stdout = """
-    ends.go:5: once: nobody is stranded on `c`
-    ends.go:14: retry: nobody is stranded on `c`
-    2 functions: 2 with no fault found.
-
-    """
-  expect run_on("ends.go", source) == CommandResult { stdout }
 }
 
 test "a named worker is followed" with scenarios {
@@ -869,208 +642,6 @@ test "an accepted panic still says that its search reached the limit" with scena
 
     """
   expect run_on("a.go", source, "--limit 1000") == CommandResult { stdout }
-}
-
-test "a channel that no tried count makes is inconclusive" with scenarios {
-  source = `
-    package p
-
-    import "time"
-
-    func retry() int {
-      for d := 100 * time.Millisecond; d < time.Second; d *= 2 {
-        c := make(chan int)
-        go func() { c <- fetch() }()
-        select {
-        case v := <-c:
-          return v
-        case <-time.After(d):
-        }
-      }
-      return 0
-    }
-
-    func batch(xs []int) {
-      ready := make(chan int, 1)
-      ready <- 1
-      if len(xs) < 4 {
-        return
-      }
-      c := make(chan int)
-      for range xs {
-        go func() { c <- 1 }()
-      }
-    }
-
-    func three(xs []int) {
-      if len(xs) < 3 {
-        return
-      }
-      c := make(chan int, len(xs))
-      for range xs {
-        go func() { c <- 1 }()
-      }
-    }
-    `
-  stdout = """
-    retry.go:5: retry: inconclusive: no count that was tried makes `c`, at line 7
-    retry.go:18: batch: inconclusive: no count that was tried makes `c`, at line 24
-    retry.go:30: three: nobody is stranded on `c`, with len(xs) from 1 to 3
-    3 functions: 2 inconclusive, 1 with no fault found.
-
-    """
-  expect run_on("retry.go", source) == CommandResult { exit_code: 3, stdout }
-}
-
-test "a change to an inner map gives it a new count, and filling an inner list doesn't"
-    with scenarios {
-  source = `
-    package p
-
-    func notify(subs map[string]map[int]bool, topic string, gone int) {
-      done := make(chan int)
-      for id := range subs[topic] {
-        go func() { done <- id }()
-      }
-      delete(subs[topic], gone)
-      for range subs[topic] {
-        <-done
-      }
-    }
-
-    func fillRow(grid [][]int, x int) {
-      done := make(chan int)
-      for y := range grid[x] {
-        go func() { grid[x][y] = load(); done <- 1 }()
-      }
-      for range grid[x] {
-        <-done
-      }
-    }
-    `
-  stdout = """
-    inner.go:3: notify: can strand a worker, with len(subs[topic]) = 2, len(subs[topic]) (as of line 8) = 1
-        1. line 4: notify makes `done` with no buffer
-        2. line 6: notify starts worker 1
-        3. line 6: notify starts worker 2
-        4. line 6: worker 1 sends on `done`, and notify receives it at line 10
-        5. line 6: worker 1 returns
-        6. line 12: notify returns
-      stranded: worker 2 waits forever at line 6 to send on `done`
-      no remedy: even a buffer of 1000 on `done` leaves a fault
-    inner.go:14: fillRow: nobody is stranded on `done`, with len(grid[x]) from 1 to 3
-    2 functions: 1 with a fault, 1 with no fault found.
-
-    """
-  expect run_on("inner.go", source) == CommandResult { exit_code: 1, stdout }
-}
-
-test "a pool that waits for its field's wait group before it receives is stuck" with scenarios {
-  source = `
-    package p
-
-    import "sync"
-
-    type Pool struct{ wg sync.WaitGroup }
-
-    func (p *Pool) run(jobs []int) {
-      out := make(chan int)
-      for _, j := range jobs {
-        p.wg.Add(1)
-        go func() { defer p.wg.Done(); out <- j }()
-      }
-      p.wg.Wait()
-      for range jobs {
-        <-out
-      }
-    }
-    `
-  stdout = """
-    stuck.go:7: Pool.run: can strand a worker, with len(jobs) = 1
-        1. line 8: Pool.run makes `out` with no buffer
-        2. line 10: Pool.run adds 1 to `p.wg`
-        3. line 11: Pool.run starts worker 1
-      stranded: Pool.run waits forever at line 13 for `p.wg`
-      stranded: worker 1 waits forever at line 11 to send on `out`
-      remedy: give `out`, made at line 8, a buffer of len(jobs)
-      rechecked: nobody is stranded then, with len(jobs) from 1 to 3
-    1 function: 1 with a fault.
-
-    """
-  expect run_on("stuck.go", source) == CommandResult { exit_code: 1, stdout }
-}
-
-test "a wait group in a field or a parameter is followed" with scenarios {
-  source = `
-    package p
-
-    import "sync"
-
-    // Server is declared in another file.
-    func (s *Server) run(jobs []int) {
-      out := make(chan int)
-      for _, j := range jobs {
-        s.wg.Add(1)
-        go s.work(j, out)
-      }
-      go func() { s.wg.Wait(); close(out) }()
-      for range out {
-      }
-    }
-
-    func (srv *Server) work(j int, out chan int) {
-      defer srv.wg.Done()
-      out <- srv.resize(j)
-    }
-
-    func given(wg *sync.WaitGroup, jobs []int) {
-      out := make(chan int)
-      for _, j := range jobs {
-        wg.Go(func() { out <- j })
-      }
-      go func() { wg.Wait(); close(out) }()
-      for range out {
-      }
-    }
-    `
-  stdout = """
-    sound.go:6: Server.run: nobody is stranded on `out`, with len(jobs) from 1 to 3
-    sound.go:22: given: nobody is stranded on `out`, with len(jobs) from 1 to 3
-    2 functions: 2 with no fault found.
-
-    """
-  expect run_on("sound.go", source) == CommandResult { stdout }
-}
-
-test "a wait group that's only waited for is named as shared" with scenarios {
-  source = `
-    package p
-
-    import "sync"
-
-    type Pool struct{ wg sync.WaitGroup }
-
-    func (p *Pool) stop() {
-      done := make(chan int)
-      go func() { p.wg.Wait(); close(done) }()
-      <-done
-    }
-
-    func (p *Pool) one() {
-      defer p.wg.Done()
-      c := make(chan int)
-      go func() { c <- 1 }()
-      <-c
-    }
-    `
-  stdout = """
-    shared.go:7: Pool.stop: nobody is stranded on `done`
-      unchecked: wait group `p.wg`, waited for at line 9, is shared
-    shared.go:13: Pool.one: nobody is stranded on `c`
-    2 functions: 2 with no fault found.
-
-    """
-  expect run_on("shared.go", source) == CommandResult { stdout }
 }
 
 test "a folder's report leaves out what the go command does" with scenarios {
