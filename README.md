@@ -201,7 +201,7 @@ Besides the jobs that are named above: that the rules are Go's, following helper
 - test/against_go.sh runs some 3,900 small functions in real Go, and compares the verdicts. They vary
   how rounds are counted, when a count or a variable changes, how a loop ends, how a list is
   filled, `recover`, and what helpers are given and return.
-- src/extract/lists.tests crosses ways to fill a list with ways to leave its loop. services.tests,
+- src/extract/loop_totals.tests crosses ways to fill a list with ways to leave its loop. loop_endings.tests,
   beside it, compares the report on a loop that may exit with the report on one that can't.
 - src/extract/items.tests holds the verdicts on a map or a list inside another against those on a
   flat one.

@@ -165,6 +165,17 @@ pub fn writes(action: Action) -> List<Slot> {
   if target(action) is some(slot) { [slot] } else { [] }
 }
 
+// These slots, and those that the code works out from them.
+pub fn derived_from(code: [Instruction], slots: [Slot]) -> Set<Slot> {
+  var results = Map<Slot, List<Slot>>()
+  for instruction in code {
+    :assign(to, _) = instruction.action else continue
+    for from in reads(instruction.action) { results.get_or_insert(from, []).push(to) }
+  }
+
+  graph.reachable(slots, slot => copy (results.get(slot) else []))
+}
+
 // For each address, the slots that may be read from there on, before they're set again. It stops at
 // a `finish`, so a goroutine also needs those of its pending addresses.
 pub fn live_slots(code: [Instruction]) -> List<Set<Slot>> {

@@ -1,11 +1,11 @@
 // Compares the search with a slow, plain explorer on generated models. The plain one has its own
 // statement of Go's rules, and takes no shortcuts.
 import ./code { Action, Branch, Case, Direction, Instruction }
-import ./snippets { model_of }
 import ./futures { Edge, Node, stranded_in_each }
 import ./machine
 import ./samples { case, in_order, make }
 import ./search
+import ./snippets { model_of }
 import ./space { Budget }
 
 type Pipe = Size where it <= 1

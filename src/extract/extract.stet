@@ -1,17 +1,17 @@
 // Builds a model of each function that makes a channel, itself or through its helpers.
 import /src/model { Count, Model, Origin }
 import /src/syntax { File, FunctionId }
+import ./channel_lengths
 import ./counts
 import ./draft { Draft }
 import ./escapes
 import ./groups
-import ./lengths
-import ./lists
-import ./loops
+import ./known_results
+import ./loop_endings
+import ./loop_totals
 import ./lower
-import ./services
-import ./shadows
 import ./slice
+import ./unsteady_counts
 
 // The mark is the reason for accepting a fault. A literal has that of the function it's written in.
 pub type Extracted = modeled(Model, mark: Text?) | too_large(name: Text, line: Int)
@@ -36,23 +36,28 @@ fn model_of(function: syntax.Function, take draft: Draft) -> Model? {
   escapes.split_sites(edit draft)
   origins = escapes.remove_escaped(edit draft)
   if not origins.any((_, origin) => calls_for_report(origin)) { return none }
-  lengths.mark_tests(edit draft.code)
-  services.mark_brief_loops(edit draft)
-  services.drop_optional_exits(edit draft)
+  channel_lengths.mark_tests(edit draft.code)
+  loop_endings.mark_brief_loops(edit draft)
+  loop_endings.drop_optional_exits(edit draft)
   relevant = slice.of(draft.code)
-  lists.settle_inputs(edit draft, relevant)
+  loop_totals.settle_inputs(edit draft, relevant)
   candidates = counts.find(draft, relevant)
-  unsteady = loops.unsteady_tests(draft, relevant, candidates)
-  of_results = shadows.tests_of_results(draft, unsteady)
-  loops.blur(edit draft.code, unsteady.difference(of_results))
+  unsteady = unsteady_counts.find_tests(draft, relevant, candidates)
+  of_results = known_results.tests_among(draft, unsteady)
+  unsteady_counts.blur(edit draft.code, unsteady.difference(of_results))
   counts.blur_comparisons(edit draft.code, candidates)
 
   // Blurring may have left less that matters.
   var kept = slice.of(draft.code)
-  if services.restore_idle_rounds(edit draft, kept) { kept = slice.of(draft.code) }
+  if loop_endings.restore_idle_rounds(edit draft, kept) { kept = slice.of(draft.code) }
   moved = kept.new_addresses()
   var code = kept.apply(draft.code)
-  shadows.add(edit code, of_results.filter_map(at => moved.get(at)), draft, candidates)
+  known_results.add_shadows(
+    edit code,
+    of_results.filter_map(at => moved.get(at)),
+    draft,
+    candidates,
+  )
   remaining = candidates.filter_map(count => {
     at = count.at.filter_map(each => moved.get(each))
     if at.is_empty() { none } else { Count { ..count, at } }

@@ -10,7 +10,7 @@ import /src/syntax { ExpressionId, File, FunctionId, Label, VariableId }
 import ./draft { Context, Draft, Frame, GroupCall, Input, Point, Spelling, Time, Timing }
 import ./identity { Identity }
 import ./items { Changes, Items }
-import ./lists
+import ./loop_totals
 import ./rename
 import ./retries { PassedOver, Retries }
 

@@ -1,6 +1,6 @@
 import /src/search
-import /src/space { Budget }
 import /src/snippets { model_of }
+import /src/space { Budget }
 
 fn kept_conditions(body: Str) -> List<Text> {
   model_of("c := make(chan int)\n{body}").code.filter_map(instruction => {

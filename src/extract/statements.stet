@@ -216,7 +216,7 @@ fn Lowering.repeat(edit self, line: Int, repeat: syntax.Loop) {
   @block(repeat.post)
   is_counted = @draft.note_loop_tests(test_start, body_start)
   @end_loop(open)
-  if not is_counted { lists.sum_up(edit @draft, line) }
+  if not is_counted { loop_totals.sum_up(edit @draft, line) }
 }
 
 // Branches on whether a range has another item.

@@ -8,7 +8,7 @@ import /src/code { Action, Address, Instruction, Slot }
 import /src/flow
 import ./counts
 import ./draft { Draft, Input, Loop }
-import ./loops { Sources }
+import ./loop_sources { Sources }
 import ./readers { Readers }
 import ./slice { Slice }
 
@@ -57,7 +57,7 @@ pub fn sum_up(edit draft: Draft, line: Int) {
   // This loop's counts take the place of any inside it.
   inner = draft.inputs.filter(input => input.is_tentative and input.at[0] >= start)
   draft.inputs.retain(input => not input.is_tentative or input.at[0] < start)
-  lost = with_results(draft.code[start..], blurred.keys() + inner.map(input => input.slot))
+  lost = flow.derived_from(draft.code[start..], blurred.keys() + inner.map(input => input.slot))
   filled = lost.keys().filter(slot => draft.variables[slot].declared <= start)
   if not filled.is_empty() { add_inputs(edit draft, line, span.head, filled) }
 }
@@ -82,17 +82,6 @@ fn blur_arithmetic(edit draft: Draft, span: Loop, loss: Loss) -> Set<Slot> {
   }
 
   blurred
-}
-
-// These slots, and those that the code works out from them.
-pub fn with_results(code: [Instruction], slots: [Slot]) -> Set<Slot> {
-  var results = Map<Slot, List<Slot>>()
-  for instruction in code {
-    :assign(to, _) = instruction.action else continue
-    for from in flow.reads(instruction.action) { results.get_or_insert(from, []).push(to) }
-  }
-
-  graph.reachable(slots, slot => copy (results.get(slot) else []))
 }
 
 // Whether this is a return, or a jump to a label that's before `head` or has yet to be placed.

@@ -1,28 +1,27 @@
 // Keeps a known result from being blurred along with a count.
 //
-// An open-ended loop's test of a count may go either way, as loops.stet says. But a call may return
-// a count in one round, and 0 or nil in another. So a test of its result reads a shadow, which is
-// worked out just as the result is, except that such counts are unknown.
+// An open-ended loop's test of a count may go either way, as unsteady_counts.stet says. But a call
+// may return a count in one round, and 0 or nil in another. So a test of its result reads a shadow,
+// which is worked out just as the result is, except that such counts are unknown.
 import /src/code { Address, Instruction, Operand, Slot }
 import /src/flow
 import /src/model { Count }
 import ./draft { Draft }
-import ./lists
 
 // Those of these tests that depend on a followed call's result.
-pub fn tests_of_results(draft: Draft, tests: Set<Address>) -> Set<Address> {
+pub fn tests_among(draft: Draft, tests: Set<Address>) -> Set<Address> {
   if tests.is_empty() { return tests }
   var results = List<Slot>()
   for slot, variable in draft.variables {
     if variable.is_result { results.push(slot) }
   }
 
-  derived = lists.with_results(draft.code, results)
+  derived = flow.derived_from(draft.code, results)
   tests.filter(at => flow.reads(draft.code[at].action).any(slot => derived.has(slot)))
 }
 
 // Has these tests read shadows. The code has been sliced, and the counts are as they were before.
-pub fn add(edit code: List<Instruction>, tests: [Address], draft: Draft, counts: [Count]) {
+pub fn add_shadows(edit code: List<Instruction>, tests: [Address], draft: Draft, counts: [Count]) {
   claim code.size >= old code.size and every at, instruction in code {
     flow.site_made(instruction.action) is none
       or (at < old code.size and instruction == (old code)[at])
@@ -33,7 +32,7 @@ pub fn add(edit code: List<Instruction>, tests: [Address], draft: Draft, counts:
     draft.variables[count.slot].is_outside or draft.loops.any(span => span.has(count.at[0]))
   })
 
-  shadowed = lists.with_results(code, reread.map(count => count.slot))
+  shadowed = flow.derived_from(code, reread.map(count => count.slot))
   offset = draft.variables.size
   for at in 0..code.size {
     instruction = copy code[at]

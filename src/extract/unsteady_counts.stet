@@ -3,45 +3,16 @@
 // In the model a count is the same in every round, but the length of each new batch isn't, and nor
 // is `queue.Len()`. A loop that waited for such a count to run out would never end, and the code
 // after it would never be explored.
-import graph
 import /src/code { Address, Instruction, Slot }
 import /src/flow
 import /src/model { Count }
 import ./draft { Draft, Loop }
+import ./loop_sources { Sources }
 import ./slice { Slice }
-
-// What each slot is worked out from, within one loop.
-pub type Sources { direct: Map<Slot, List<Slot>>, start: Address }
-
-pub fn Sources.new(draft: Draft, span: Loop) -> Sources {
-  var direct = Map<Slot, List<Slot>>()
-  for instruction in draft.code[span.start..span.end] {
-    slot = flow.target(instruction.action) else continue
-    direct.get_or_insert(slot, []).extend(flow.reads(instruction.action))
-  }
-
-  // A call's copy of a field is read afresh in each round, as the field itself is.
-  for own, field in draft.copied_from { direct.get_or_insert(own, []).push(field) }
-  Sources { direct, start: span.start }
-}
-
-// These slots, and all that they come from.
-pub fn Sources.behind(self, slots: [Slot]) -> Set<Slot> {
-  graph.reachable(slots, slot => copy (@direct.get(slot) else []))
-}
-
-fn Sources.comes_from_itself(self, slot: Slot) -> Bool {
-  @direct.get(slot) is some(direct) and @behind(direct).has(slot)
-}
-
-// Whether one of these slots is carried from round to round, as `i` is by `i++`.
-pub fn Sources.has_counter(self, draft: Draft, slots: Set<Slot>) -> Bool {
-  slots.any(slot => draft.variables[slot].declared <= @start and @comes_from_itself(slot))
-}
 
 // The tests of such counts, apart from those against a channel's length, or against a counter, as
 // in `i < n`. Even that is unsteady if its loop gives `n` new values.
-pub fn unsteady_tests(draft: Draft, slice: Slice, counts: [Count]) -> Set<Address> {
+pub fn find_tests(draft: Draft, slice: Slice, counts: [Count]) -> Set<Address> {
   var counting = Set<Address>(), rereading = Set<Address>(), moving = Set<Address>()
   for span in draft.loops {
     sources = Sources.new(draft, span)
