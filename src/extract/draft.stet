@@ -51,6 +51,9 @@ pub data Variable {
 
 pub fn Variable.may_be_stale(self) -> Bool { @is_stale_in_workers or @is_untracked }
 
+// Whether a channel or a wait group that it holds is out of the model's sight.
+pub fn Variable.lets_value_out(self) -> Bool { @escape is not none or @may_be_stale() }
+
 pub fn Variable.is_group_field(self) -> Bool { @holder_assigned is not none }
 
 // An unknown value that a variable is given, which may turn out to be a count.

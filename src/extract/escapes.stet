@@ -6,8 +6,8 @@ import /src/model { Escape, Origin }
 import ./draft { Draft, Variable }
 
 fn escape_through(variable: Variable, origin: Origin) -> Escape? {
+  if not variable.lets_value_out() { return none }
   if variable.escape is some(escape) { return escape }
-  if not variable.may_be_stale() { return none }
   how = "is in a variable that changes while a worker or a deferred call may use it"
   Escape { line: origin.line, how }
 }
@@ -61,7 +61,7 @@ pub fn split_sites(edit draft: Draft) {
   is_reached = flow.graph_of(draft.code).reached([0])
   var leaky = List<Int>(), staying = Set<Site>(), leaving = Map<Site, List<Address>>()
   for slot, variable in draft.variables {
-    if variable.escape is not none or variable.may_be_stale() { leaky.push(slot) }
+    if variable.lets_value_out() { leaky.push(slot) }
   }
 
   does_leave = copy_graph(draft).reversed().reached(leaky)

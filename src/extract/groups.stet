@@ -36,9 +36,7 @@ fn Source.is_complete(self, draft: Draft) -> Bool {
 }
 
 fn Source.leaves(self, draft: Draft) -> Bool {
-  @holders.any(
-    slot => draft.variables[slot].escape is not none or draft.variables[slot].may_be_stale()
-  )
+  @holders.any(slot => draft.variables[slot].lets_value_out())
 }
 
 // The slots that may hold a wait group that counts as a local one.
