@@ -46,6 +46,14 @@ pub spec fn make_the_same(code: [Instruction], original: [Instruction]) -> Bool 
   }
 }
 
+pub spec fn makes_no_more(code: [Instruction], original: [Instruction]) -> Bool {
+  every instruction in code {
+    if site_made(instruction.action) is some(site) {
+      any earlier in original { site_made(earlier.action) == site }
+    }
+  }
+}
+
 pub fn with_successors(instruction: Instruction, change: fn(Address) -> Address) -> Instruction {
   claim site_made(result.action) == site_made(instruction.action)
 
