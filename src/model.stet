@@ -15,6 +15,8 @@ pub data Origin {
   escape: Escape? = none,
 }
 
+pub fn Origin.is_checked_channel(self) -> Bool { @is_channel and @escape is none }
+
 // A wait group from outside that isn't followed, with the line of its first wait.
 pub data SharedGroup { name: Text, line: Int }
 

@@ -84,16 +84,17 @@ fn advice_lines(model: Model, bounds: Bounds, advice: Advice) -> List<Text> {
   }
 }
 
-// Says why a recommended size can't be written just as it's printed.
+// Says why a recommended size can't be written just as it's printed. The counts that would have to
+// be passed to a helper come last.
 fn note_lines(advice: Advice) -> List<Text> {
   :enlarge(found) = advice else return []
-  var notes = List<Text>()
+  var notes = List<Text>(), last = List<Text>()
   for site, size in found.buffers {
-    channel = found.model.origin(site).name
+    origin = found.model.origin(site)
     for position in size.counts() {
-      Count { name, line, made_before, is_go, .. } = found.model.counts[position]
+      Count { name, line, made_before, is_go, helpers, .. } = found.model.counts[position]
       if made_before.has(site) {
-        notes.push("note: {name} gets its value at line {line}, after `{channel}` is made")
+        notes.push("note: {name} gets its value at line {line}, after `{origin.name}` is made")
       }
 
       if not is_go {
@@ -101,27 +102,14 @@ fn note_lines(advice: Advice) -> List<Text> {
           "note: {name} isn't Go, but stands for how many rounds a range over it has"
         )
       }
+
+      if origin.helper is some(helper) and not helpers.has(helper) {
+        last.push("note: {name} comes from outside {helper}, where `{origin.name}` is made")
+      }
     }
   }
 
-  notes
-}
-
-// Says which counts would have to be passed to the helper that makes a channel.
-fn helper_notes(advice: Advice) -> List<Text> {
-  :enlarge(found) = advice else return []
-  var notes = List<Text>()
-  for site, size in found.buffers {
-    origin = found.model.origin(site)
-    helper = origin.helper else continue
-    for position in size.counts() {
-      count = found.model.counts[position]
-      if count.helpers.has(helper) { continue }
-      notes.push("note: {count.name} comes from outside {helper}, where `{origin.name}` is made")
-    }
-  }
-
-  notes
+  notes + last
 }
 
 spec fn has_checked_channel(model: Model) -> Bool {
@@ -143,9 +131,7 @@ spec fn is_cleared(model: Model, bounds: Bounds) -> Bool {
 
 fn first_unmade(model: Model, trials: [Trial]) -> Origin? {
   for site, origin in model.origins {
-    if origin.is_channel and origin.escape is none and not trials.any(each => each.has_made(site)) {
-      return origin
-    }
+    if origin.is_checked_channel() and not trials.any(each => each.has_made(site)) { return origin }
   }
 
   none
@@ -174,7 +160,7 @@ fn findings(model: Model, bounds: Bounds) -> Report {
       and every line in advice_lines(model, bounds, advice) { result.lines[1..].has(line) }
   }
 
-  checked = model.origins.values().filter(origin => origin.is_channel and origin.escape is none)
+  checked = model.origins.values().filter(origin => origin.is_checked_channel())
   if checked.is_empty() {
     return Report { outcome: :unchecked, lines: ["not checked"] }
   }
@@ -211,7 +197,7 @@ fn findings(model: Model, bounds: Bounds) -> Report {
       lines += story.waits(model, schedule, waiting).map(wait => "stranded: {wait}")
       advice = remedy.advise(model, bounds, schedule, waiting)
       lines += advice_lines(model, bounds, advice)
-      lines += note_lines(advice) + helper_notes(advice)
+      lines += note_lines(advice)
       prove lines[0].starts_with("can ")  // So it can't be taken for the headline of a pass.
       Report { outcome: :faulty, lines }
     }
