@@ -1,5 +1,6 @@
-// Checks one function, and writes what was found.
-import ./check { Bounds, Trial }
+// Writes what was found out about one function.
+import ./check { Bounds }
+import ./conclusion { Conclusion, has_checked_channel, is_cleared }
 import ./extract/extract { Extracted }
 import ./machine { Panic }
 import ./model { Count, Escape, Model, Origin, SharedGroup }
@@ -30,9 +31,9 @@ fn gap_text(gap: Gap) -> Text {
 const unfinished_line = "unfinished: {gap_text(:limit)}, so it may have missed a stranded worker"
 
 // As in ", with len(sizes) = 2".
-fn values_text(model: Model, trial: Trial) -> Text {
+fn values_text(model: Model, counts: [Int]) -> Text {
   if model.counts.is_empty() { return "" }
-  values = List.filled_by(model.counts.size, i => "{model.counts[i].name} = {trial.counts[i]}")
+  values = List.filled_by(model.counts.size, i => "{model.counts[i].name} = {counts[i]}")
   ", with {values.join(", ")}"
 }
 
@@ -112,41 +113,66 @@ fn note_lines(advice: Advice) -> List<Text> {
   notes + last
 }
 
-spec fn has_checked_channel(model: Model) -> Bool {
-  any origin in model.origins.values() { origin.is_channel and origin.escape is none }
+table outcome_of(concluded: Conclusion) -> Outcome {
+  :unchecked            => :unchecked
+  :safe                 => :safe
+  :unmade(_)            => :incomplete
+  :incomplete(_, _)     => :incomplete
+  :panics(_, _, _, _)   => :faulty
+  :stranded(_, _, _, _) => :faulty
 }
 
-// With counts, the code that makes a channel may need larger ones than were tried.
-spec fn makes_every_channel(model: Model, bounds: Bounds) -> Bool {
-  model.counts.is_empty() or every site, origin in model.origins {
-    if origin.is_channel and origin.escape is none {
-      any trial in check.trials(model, bounds) { trial.has_made(site) }
+fn headline_of(model: Model, bounds: Bounds, concluded: Conclusion) -> Text {
+  claim result.starts_with("nobody is stranded") == (concluded is :safe)
+  claim result.starts_with("can ") == (concluded is (:panics(_, _, _, _) | :stranded(_, _, _, _)))
+
+  headline: Text = match concluded {
+    :unchecked => "not checked"
+    :safe => {
+      checked = model.origins.values().filter(origin => origin.is_checked_channel())
+      names = checked.map(origin => "`{origin.name}`").join(", ")
+      "nobody is stranded on {names}{range_text(model, bounds)}"
+    }
+    :unmade(origin) =>
+      "inconclusive: no count that was tried makes `{origin.name}`, at line {origin.line}"
+    :incomplete(counts, gap) => "inconclusive: {gap_text(gap)}{values_text(model, counts)}"
+    :panics(counts, _, _, _) => "can panic{values_text(model, counts)}"
+    :stranded(counts, schedule, waiting, _) => {
+      is_worker = waiting.any(position => schedule.end.goroutines[position].number != 0)
+      values = values_text(model, counts)
+      if is_worker { "can strand a worker{values}" } else { "can wait forever{values}" }
+    }
+  }
+
+  // The third letter is enough to tell the headline of a pass from any other.
+  prove (headline[2] == 'b') == (concluded is :safe)
+  headline
+}
+
+fn details_of(model: Model, bounds: Bounds, concluded: Conclusion) -> List<Text> {
+  match concluded {
+    :unchecked | :safe | :unmade(_) | :incomplete(_, _) => []
+    :panics(_, schedule, reason, _) =>
+      schedule_lines(model, schedule) + ["panic: {panic_text(reason)}"]
+    :stranded(_, schedule, waiting, advice) => {
+      steps = schedule_lines(model, schedule)
+      waits = story.waits(model, schedule, waiting).map(wait => "stranded: {wait}")
+      steps + waits + advice_lines(model, bounds, advice) + note_lines(advice)
     }
   }
 }
 
-spec fn is_cleared(model: Model, bounds: Bounds) -> Bool {
-  has_checked_channel(model) and check.passes(model, bounds) and makes_every_channel(model, bounds)
-}
+// A conclusion in words, before any mark is taken into account.
+data Findings { outcome: Outcome, headline: Text, details: List<Text>, is_unfinished: Bool }
 
-fn first_unmade(model: Model, trials: [Trial]) -> Origin? {
-  for site, origin in model.origins {
-    if origin.is_checked_channel() and not trials.any(each => each.has_made(site)) { return origin }
-  }
-
-  none
-}
-
-// The first line is the headline.
-fn findings(model: Model, bounds: Bounds) -> Report {
+fn findings(model: Model, bounds: Bounds) -> Findings {
   claim (result.outcome is :unchecked) == not has_checked_channel(model)
   claim (result.outcome is :safe) == is_cleared(model, bounds)
-  claim result.lines.size > 0
-    and result.lines[0].starts_with("nobody is stranded") == (result.outcome is :safe)
+  claim result.headline.starts_with("nobody is stranded") == (result.outcome is :safe)
 
   // A headline that says what can go wrong is always a fault here, where marks aren't known.
   claim result.outcome is not :accepted
-  claim result.lines[0].starts_with("can ") == (result.outcome is :faulty)
+  claim result.headline.starts_with("can ") == (result.outcome is :faulty)
 
   // A fault is never passed off as an inconclusive search.
   claim if result.outcome is :incomplete {
@@ -157,50 +183,15 @@ fn findings(model: Model, bounds: Bounds) -> Report {
   claim every remedy.advise(advised, within, _, _) returned advice {
     identical(advised, model)
       and within == bounds
-      and every line in advice_lines(model, bounds, advice) { result.lines[1..].has(line) }
+      and every line in advice_lines(model, bounds, advice) { result.details.has(line) }
   }
 
-  checked = model.origins.values().filter(origin => origin.is_checked_channel())
-  if checked.is_empty() {
-    return Report { outcome: :unchecked, lines: ["not checked"] }
-  }
-
-  trials = check.trials(model, bounds)
-  trial = check.worst(trials)
-  match trial.verdict {
-    :safe(_) => {
-      if not model.counts.is_empty() and first_unmade(model, trials) is some(origin) {
-        gap = "no count that was tried makes `{origin.name}`, at line {origin.line}"
-        return Report { outcome: :incomplete, lines: ["inconclusive: {gap}"] }
-      }
-
-      names = checked.map(origin => "`{origin.name}`").join(", ")
-      Report { outcome: :safe, lines: ["nobody is stranded on {names}{range_text(model, bounds)}"] }
-    }
-    :incomplete(gap) => {
-      headline = "inconclusive: {gap_text(gap)}{values_text(model, trial)}"
-      Report { outcome: :incomplete, lines: [headline] }
-    }
-    :panics(schedule, reason, _) => {
-      var lines: List<Text> = ["can panic{values_text(model, trial)}"]
-      lines += schedule_lines(model, schedule)
-      lines.push("panic: {panic_text(reason)}")
-      if trials.any(each => each.verdict.has_reached_limit()) { lines.push(unfinished_line) }
-
-      Report { outcome: :faulty, lines }
-    }
-    :stranded(schedule, waiting) => {
-      is_worker = waiting.any(position => schedule.end.goroutines[position].number != 0)
-      harm = if is_worker { "can strand a worker" } else { "can wait forever" }
-      var lines: List<Text> = ["{harm}{values_text(model, trial)}"]
-      lines += schedule_lines(model, schedule)
-      lines += story.waits(model, schedule, waiting).map(wait => "stranded: {wait}")
-      advice = remedy.advise(model, bounds, schedule, waiting)
-      lines += advice_lines(model, bounds, advice)
-      lines += note_lines(advice)
-      prove lines[0].starts_with("can ")  // So it can't be taken for the headline of a pass.
-      Report { outcome: :faulty, lines }
-    }
+  concluded = conclusion.of(model, bounds)
+  Findings {
+    outcome: outcome_of(concluded),
+    headline: headline_of(model, bounds, concluded),
+    details: details_of(model, bounds, concluded),
+    is_unfinished: concluded is :panics(_, _, _, true),
   }
 }
 
@@ -221,11 +212,15 @@ fn shared_line(group: SharedGroup) -> Text {
   "unchecked: wait group `{group.name}`, waited for at line {group.line}, is shared"
 }
 
-// What's left below the headline of an accepted fault. A mark doesn't hide that the search was cut
-// short, or that a channel wasn't checked.
-fn caveats(model: Model, found: Report) -> List<Text> {
-  channels = model.origins.values().filter(origin => origin.is_channel)
-  found.lines.filter(line => line == unfinished_line) + unchecked_lines(channels)
+// What comes after a report's details. A mark doesn't hide that the search was cut short, or that a
+// channel wasn't checked.
+fn caveats(model: Model, is_unfinished: Bool, is_accepted: Bool) -> List<Text> {
+  var lines: List<Text> = if is_unfinished { [unfinished_line] } else { [] }
+  lines += unchecked_lines(
+    model.origins.values().filter(origin => origin.is_channel or not is_accepted)
+  )
+  if not is_accepted { lines += model.shared_groups.map(shared_line) }
+  lines
 }
 
 pub fn of(file_name: Str, function: Extracted, bounds: Bounds) -> Report {
@@ -246,7 +241,7 @@ pub fn of(file_name: Str, function: Extracted, bounds: Bounds) -> Report {
     == (function is :modeled(model, some(_)) and findings(model, bounds).outcome is :faulty)
 
   claim if function is :modeled(model, some(reason)) and result.outcome is :accepted {
-    fault = findings(model, bounds).lines[0]
+    fault = findings(model, bounds).headline
     result.lines[0] == "{file_name}:{model.line}: {model.name}: {fault} (accepted: {reason})"
   }
 
@@ -254,13 +249,12 @@ pub fn of(file_name: Str, function: Extracted, bounds: Bounds) -> Report {
   claim if function is :modeled(model, _) and result.outcome is not :accepted {
     found = findings(model, bounds)
     result.outcome == found.outcome
-      and result.lines[0] == "{file_name}:{model.line}: {model.name}: {found.lines[0]}"
-      and every line in found.lines[1..] { result.lines.has("  {line}") }
+      and result.lines[0] == "{file_name}:{model.line}: {model.name}: {found.headline}"
+      and every line in found.details { result.lines.has("  {line}") }
   }
 
   // No mark hides that a search reached its limit, or that a channel leaves.
-  claim if function is :modeled(model, _)
-      and findings(model, bounds).lines[1..].has(unfinished_line) {
+  claim if function is :modeled(model, _) and findings(model, bounds).is_unfinished {
     result.lines.has("  {unfinished_line}")
   }
 
@@ -283,15 +277,14 @@ pub fn of(file_name: Str, function: Extracted, bounds: Bounds) -> Report {
     }
     :modeled(model, mark) => {
       found = findings(model, bounds)
-      headline = "{file_name}:{model.line}: {model.name}: {found.lines[0]}"
+      headline = "{file_name}:{model.line}: {model.name}: {found.headline}"
       if found.outcome is :faulty and mark is some(reason) {
-        kept = caveats(model, found).map(line => "  {line}")
+        kept = caveats(model, found.is_unfinished, is_accepted: true).map(line => "  {line}")
         return Report { outcome: :accepted, lines: ["{headline} (accepted: {reason})"] + kept }
       }
 
-      unchecked = unchecked_lines(model.origins.values()) + model.shared_groups.map(shared_line)
-      details = (found.lines[1..] + unchecked).map(line => "  {line}")
-      Report { outcome: found.outcome, lines: [headline] + details }
+      below = found.details + caveats(model, found.is_unfinished, is_accepted: false)
+      Report { outcome: found.outcome, lines: [headline] + below.map(line => "  {line}") }
     }
   }
 }
