@@ -1,10 +1,10 @@
 // Looks for a schedule that goes wrong.
 import ./code { Instruction, Site }
-import ./endless
 import ./machine { Panic, State }
 import ./schedule { Schedule }
 import ./shortcuts { Shortcuts }
 import ./space { Budget, Space }
+import ./stuck
 
 // Why a search couldn't cover every ordering.
 pub type Gap = limit | unknown_size(line: Int)
@@ -29,9 +29,9 @@ fn stranded_at(shortcuts: Shortcuts, explored: Space, position: Size) -> Verdict
   // This only covers ground that the search has paid for already.
   var budget = Budget { left: Int.max_value() }, waiting = List<Size>()
   for each in 0..schedule.end.goroutines.size {
-    invariant every earlier in waiting { endless.waits_forever(shortcuts, schedule.end, earlier) }
+    invariant every earlier in waiting { stuck.waits_forever(shortcuts, schedule.end, earlier) }
 
-    can_move = endless.can_move_again(shortcuts, schedule.end, each, edit budget)
+    can_move = stuck.can_move_again(shortcuts, schedule.end, each, edit budget)
     if can_move == false { waiting.push(each) }
   }
 
@@ -41,7 +41,7 @@ fn stranded_at(shortcuts: Shortcuts, explored: Space, position: Size) -> Verdict
 
 spec fn are_stranded(shortcuts: Shortcuts, state: State, waiting: [Size]) -> Bool {
   not waiting.is_empty()
-    and every position in waiting { endless.waits_forever(shortcuts, state, position) }
+    and every position in waiting { stuck.waits_forever(shortcuts, state, position) }
 }
 
 // The start is among these states, and no move that's worth trying leads out of them. None of them
@@ -66,7 +66,7 @@ pub fn search(code: [Instruction], edit budget: Budget) -> Verdict {
     any space.explore(shortcuts, _) returned explored {
       shortcuts.code == code
         and explored.ending is :complete
-        and any endless.find_stranded(searched_with, searched, _) returned finding {
+        and any stuck.find_stranded(searched_with, searched, _) returned finding {
           finding is :nobody
             and identical(searched_with, shortcuts)
             and identical(searched, explored)
@@ -92,7 +92,7 @@ pub fn search(code: [Instruction], edit budget: Budget) -> Verdict {
   match explored.ending {
     :deadlock(position) => return stranded_at(shortcuts, explored, position)
     :out_of_budget => gap = :limit
-    :complete => match endless.find_stranded(shortcuts, explored, edit budget) {
+    :complete => match stuck.find_stranded(shortcuts, explored, edit budget) {
       :stranded(position) => return stranded_at(shortcuts, explored, position)
       :out_of_budget => gap = :limit
       :nobody => {}

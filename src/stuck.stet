@@ -1,5 +1,5 @@
 // Finds a goroutine that waits for ever while others keep running, which is never a deadlock.
-import ./lasting
+import ./fairness
 import ./machine { State }
 import ./shortcuts { Shortcuts, watched_position, watching }
 import ./space { Budget, Space }
@@ -80,7 +80,7 @@ pub fn can_move_again(
 fn has_stuck(shortcuts: Shortcuts, state: State, edit budget: Budget) -> Bool {
   for goroutine in 0..state.goroutines.size {
     can_move = can_move_again(shortcuts, state, goroutine, edit budget)
-      else fail lasting.OutOfBudget {}
+      else fail fairness.OutOfBudget {}
     if not can_move { return true }
   }
 
@@ -98,7 +98,7 @@ fn first_stranding(shortcuts: Shortcuts, explored: Space, edit budget: Budget) -
   var is_clear =
     explored.states.map(state => state.status is :running and state.goroutines.is_empty())
   var open = List<List<Size>>()
-  for cycle in lasting.cycles_in(explored.edges) {
+  for cycle in fairness.cycles_in(explored.edges) {
     if can_be_left(explored, cycle) {
       open.push(cycle)
     } else if has_stuck(shortcuts, explored.states.key_at(cycle[0]), edit budget) {
@@ -113,7 +113,7 @@ fn first_stranding(shortcuts: Shortcuts, explored: Space, edit budget: Budget) -
   for cycle in open {
     if not is_clear[cycle[0]]
         and has_stuck(shortcuts, explored.states.key_at(cycle[0]), edit budget)
-        and lasting.find(shortcuts, explored, cycle, edit budget) is some(position) {
+        and fairness.find(shortcuts, explored, cycle, edit budget) is some(position) {
       return position
     }
   }
