@@ -23,7 +23,10 @@ data Options {
 
 type Files = List<cli.File> where it.size > 0
 type Limit = Int where it >= 1
-type BufferSize = Int where 1 <= it <= 1 << 56  // With Size, the help would also say "at least 0".
+
+// A channel's capacity is a Size, which stops at 1 << 56, so a larger buffer couldn't be tried.
+// This isn't declared as a Size, since the help would then also say "at least 0".
+type BufferSize = Int where 1 <= it <= 1 << 56
 
 Options is cli.Cli {
   files as "PATH", workers as "-w --workers N", limit as "--limit N", max_buffer as "--max-buffer N"

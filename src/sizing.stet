@@ -29,18 +29,20 @@ pub fn Sizing.counts(self) -> Set<Size> {
   Set.of(@terms.flat_map(term => term.counts))
 }
 
-const operators = ascii_set("+-*/%&|^<>")
+const number_operators = ascii_set("+-*/%&|^<>")
 
-// A count may be named by an expression such as `n>>1`, and `2*n>>1` isn't twice that.
-fn as_operand(name: Str) -> Text {
-  if name.find_in(operators) is none { name } else { "({name})" }
+// A count may be named by an expression such as `n>>1`, and `2*n>>1` isn't twice that. A size is
+// only printed, so unlike in extract/rename.stet, needless parentheses do no harm. And a count is a
+// number, so it isn't made by `==` or `!`.
+fn as_factor(name: Str) -> Text {
+  if name.find_in(number_operators) is none { name } else { "({name})" }
 }
 
 // As a Go expression.
 pub fn Sizing.source(self, names: [Text]) -> Text {
   if @terms is [Term { factor: 1, counts: [only] }] and @extra == 0 { return names[only] }
   var parts = @terms.map(term => {
-    product = term.counts.map(count => as_operand(names[count])).join("*")
+    product = term.counts.map(count => as_factor(names[count])).join("*")
     if term.factor == 1 { product } else { "{term.factor}*{product}" }
   })
 

@@ -31,8 +31,12 @@ pub fn tokens_of(text: Str) -> List<Str> {
   tokens
 }
 
+// An argument may be a truth value, so these include `!` and `==`.
 const operators = ascii_set("+-*/%&|^<>!=")
 
+// Adds parentheses only for an operator that's outside any brackets or quotes. Two counts are the
+// same only if their texts are, so `all[i+1]` has to stay as its caller would write it. sizing.stet
+// has a rougher rule, for text that's only printed.
 fn as_operand(text: Str) -> Text {
   var depth = 0
   for token in tokens_of(text) {
