@@ -15,7 +15,9 @@ pub data Bounds {
 // One search, with a value for each of the model's counts.
 pub data Trial { counts: List<Int>, verdict: Verdict }
 
-pub fn Trial.has_made(self, site: Site) -> Bool { @verdict is :safe(peaks) and peaks.has(site) }
+pub fn Trial.has_made(self, site: Site) -> Bool {
+  @verdict is :safe(usage) and usage.has_made(site)
+}
 
 spec fn has_raised(found: [List<Int>], counts: [Int], raised: Int) -> Bool {
   any next in found {

@@ -56,10 +56,8 @@ fn suspects(schedule: Schedule, waiting: [Size], tried: Buffers) -> List<Site> {
 // Returns none if the need outgrows the largest buffer with some of the counts.
 fn suggested_size(site: Site, safe_trials: [Trial], largest: Int) -> Sizing? {
   needs = safe_trials.map(trial => {
-    :safe(peaks) = trial.verdict else panic("every trial was safe")
-
-    // It wasn't made if it's missing.
-    Need { counts: trial.counts, peak: peaks.get(site) else 0 }
+    :safe(usage) = trial.verdict else panic("every trial was safe")
+    Need { counts: trial.counts, peak: usage.peak(site) }
   })
 
   // A sender that fills any buffer says nothing about the size that's needed.

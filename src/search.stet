@@ -1,16 +1,16 @@
 // Looks for a schedule that goes wrong.
-import ./code { Instruction, Site }
+import ./code { Instruction }
 import ./machine { Panic, State }
 import ./schedule { Schedule }
 import ./shortcuts { Shortcuts }
-import ./space { Budget, Space }
+import ./space { Budget, Space, Usage }
 import ./stuck
 
 // Why a search couldn't cover every ordering.
 pub type Gap = limit | unknown_size(line: Int)
 
 pub type Verdict =
-  | safe(peaks: Map<Site, Int>)              // Every site that made a channel has one.
+  | safe(Usage)
   | stranded(Schedule, waiting: List<Size>)  // Positions among the goroutines at its end.
   | panics(Schedule, Panic, is_cut_short: Bool)
   | incomplete(Gap)
@@ -121,5 +121,5 @@ pub fn search(code: [Instruction], edit budget: Budget) -> Verdict {
   }
 
   prove if gap is none { are_all_clear(shortcuts, explored.states) }
-  if gap is some(reason) { :incomplete(reason) } else { :safe(explored.peaks(code)) }
+  if gap is some(reason) { :incomplete(reason) } else { :safe(explored.usage(code)) }
 }

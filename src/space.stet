@@ -94,9 +94,17 @@ pub fn explore(shortcuts: Shortcuts, edit budget: Budget) -> Space {
   Space { states, arrivals, edges }
 }
 
-// For each site that made a channel, the most values that a send ever asked one to hold. It looks
-// at goroutines and not at buffers, because a state forgets a channel once nobody will use it.
-pub fn Space.peaks(self, code: [Instruction]) -> Map<Site, Int> {
+// Which sites made a channel in some state, and how full those channels got.
+pub type Usage { peaks: Map<Site, Int> }  // Each such site has a peak, even if that's 0.
+
+pub fn Usage.has_made(self, site: Site) -> Bool { @peaks.has(site) }
+
+// The most values that a send ever asked one of the site's channels to hold.
+pub fn Usage.peak(self, site: Site) -> Int { @peaks.get(site) else 0 }
+
+// This looks at goroutines and not at buffers, because a state forgets a channel once nobody will
+// use it.
+pub fn Space.usage(self, code: [Instruction]) -> Usage {
   var peaks = Map<Site, Int>()
   for state in @states {
     for goroutine in state.goroutines {
@@ -118,7 +126,7 @@ pub fn Space.peaks(self, code: [Instruction]) -> Map<Site, Int> {
     }
   }
 
-  peaks
+  Usage { peaks }
 }
 
 // A shortest list of moves from the start to this state.
