@@ -65,9 +65,9 @@ Counts
 - In a loop that no counter bounds, a test such as `len(batch) == 0` or `q.Len() > 0` may go either way, though it's of a count, since each round reads it afresh. A test against a checked channel's length takes the count as it is, and a call's known result is found as it is.
 - After an open-ended loop that fills a list or keeps a tally, however it's left, the length or the tally is one count, named with the loop's line. It isn't tied to any other count. If the loop also uses a local channel or a wait group, or starts a worker, each length is followed, so the search may be inconclusive.
 - An unknown value that a loop gives to an older variable is a count too, if that very value goes on to bound another loop or to be a size.
-- A range over a string has the count `len([]rune(s))`, which is cut down to `len(s)`. Sums and comparisons of strings and floats aren't worked out.
+- A range over a string has the count `len([]rune(s))`, which is cut down to `len(s)`. Sums and comparisons aren't worked out if the file shows that they're of strings or floats.
 - Constants and the lengths of arrays keep their values, so a function with hundreds of workers may be inconclusive. So is one that starts workers in an open-ended loop, unless a fault turns up.
-- Files are read one at a time, so a constant from another file is a count. Fields and calls with the same text are the same count, unless it's over 100 bytes long, or a variable in it holds something else by then. A variable does once it or an item of it is assigned, or `&` passes its address, and two that were each given a call's result differ. Each receive is a count of its own.
+- Files are read one at a time, so a constant from another file is a count. Fields and calls with the same text are the same count, unless it's over 100 bytes long, or a variable in it holds something else by then. A variable does once it or an item of it is assigned, or its address is passed by `&` or to a method that the file shows may change it, and two that were each given a call's result differ. Each receive is a count of its own.
 - A map or a list inside another, or behind a `*`, gets a new count wherever a flat one would. That's for all code that's written after the change, unless the function returns straight after it. Any two indexes may be the same, unless they're different literals.
 - Assigning an item of a list keeps its length, and assigning one of a map doesn't. If the file doesn't show which it is, it's taken for a list.
 - A count whose variable is reassigned, or has the name of an earlier one, is named with a line, as in `n (as of line 4)`.
@@ -78,7 +78,7 @@ The model
 - A type parameter that allows one underlying type, as `~[]E` does, is taken for that type. Any other's zero value is unknown.
 - `make(T)`, for a T from another file, is taken for a channel only if its variable is sent on, received from or closed. A result of type T isn't a channel result.
 - A channel that's never made is nil, and holds up whoever uses it. That's only seen in a function that has a checked channel too.
-- `len` of a checked channel is what its buffer holds at that moment, and others may move just before and after it's read. `len` and `cap` of nil are 0. An unchecked channel's are unknown.
+- `len` of a checked channel is what its buffer holds at that moment, and others may move just before and after it's read. `len` and `cap` of nil are 0. Any other channel's are unknown, but the length of one from outside can be a count.
 - A channel is also unchecked if its variable may change while a worker or a deferred call uses it.
 - A list's length isn't known, and may differ in each loop over it, if a worker or a function value assigns it, or its address is kept. If only its own goroutine does, that goroutine still knows the length.
 - Other functions are taken to return, and not to keep the address of a variable that they're passed. If it's passed by `go` or `defer`, nothing is known of that variable.

@@ -34,7 +34,7 @@ func changedCounts() (samples []sample) {
 	for _, bound := range bounds {
 		for _, between := range slices.Concat(harmless, changes) {
 			if bound == "same(s).jobs" && strings.HasPrefix(between, "s.jobs") {
-				continue // It's changed under another name, which NOTES.md says isn't seen.
+				continue // It's changed under another name, which README.md says isn't seen.
 			}
 			rest := fill(between, "for range "+bound+" { RECEIVE }")
 			body := fmt.Sprintf("i := 0; _ = i; for range %s { SEND }; %s", bound, rest)
