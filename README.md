@@ -49,7 +49,7 @@ they needn't compile. If you move the program, keep the folder tmp/main.foreign 
 | Option | Default | What it does |
 |-|-|-|
 | `-w`, `--workers N` | 3 | Each count is tried from 1 to N, in every combination. |
-| `--limit N` | 5000000 | A search gives up after this much work, and its function is called *inconclusive*. The default is about a second and 300 MB. |
+| `--limit N` | 5000000 | The command gives up on a function after this much work, and calls it *inconclusive* unless it has found a fault. The default is about a second and 300 MB. |
 | `--max-buffer N` | 1000 | A buffer of this size is tried, to see whether any would help. |
 
 It exits with 2 if some input couldn't be read, or else 1 if it found a fault that isn't accepted, or
