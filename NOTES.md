@@ -34,7 +34,7 @@ Helpers and literals
 - A helper has to have a body, and may be generic. A method of an embedded field isn't one, since that field is its receiver.
 - A call is followed whether it's plain, `go` or `defer`, and so are the helper's own calls, to any depth. A channel variable that's never made counts as local. A call is already inside a helper even if it got there by `go` or in a function value.
 - A function literal is followed if it's called on the spot, by `go`, `defer` or `WaitGroup.Go`, or through a local variable that's declared with it and is only ever called. Any other is checked as a function of its own.
-- A wait group leaves by a call just as a channel does, and one that's returned is unchecked. One of either that a helper lets out is unchecked at that line.
+- A wait group leaves by a call just as a channel does, and one that's returned is unchecked. A channel or a wait group that a helper lets out is unchecked at that line.
 - A helper that makes a channel keeps its own report. A function that makes none itself also gets one if it's too large to tell whether its helpers make a checked one.
 - Each call has its own variables and channels, and runs its own deferred calls when it returns. Exits, panics and `recover` work in a helper as in a literal.
 - If a `make` runs in two calls and only one call's channel leaves, the other's is still checked. So the same name can be both in the headline and on an `unchecked:` line.
@@ -65,7 +65,7 @@ Types and values
 - A channel that's never made is nil, and holds up whoever uses it. That's only seen in a function that has a checked channel too.
 - Others may move just before and after a checked channel's `len` is read. `len` and `cap` of nil are 0. Any other channel's are unknown, but the length of one from outside can be a count.
 - A channel is also unchecked if its variable may change while a worker or a deferred call uses it.
-- A list has no one length if its address is kept, or if it's assigned while a worker may read it. If only its own goroutine assigns it, that goroutine still knows the length.
+- A list also has no one length if its address is kept. If only its own goroutine assigns it, that goroutine still knows the length.
 - Other functions are taken not to keep the address of a variable that they're passed. If it's passed by `go` or `defer`, nothing is known of that variable.
 - An interface that's given a nil channel, or a nil value whose type isn't known, is taken to be nil.
 - Each round of a loop has its own variables, as in Go 1.22 and later.
